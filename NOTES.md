@@ -1,0 +1,15 @@
+# Notes
+
+## Open questions
+- **May a declined interpreter still be on the team?** The spec only keeps them out of chains. So they're set aside and named in the report, and the team passes if the others can do without them.
+- **Does each interpreter need a rest partner of their own?** Here interpreters rest one at a time, so one colleague may relieve several, and may do so on top of their own work.
+- **Does a credential cover all of an interpreter's languages?** Here it does. If one doesn't, leave the directions that it doesn't cover out of the booking.
+
+## Rules that must always hold
+1. A team passes only if every required pair has a qualified chain in both directions.
+2. Skill in one signed language never implies skill in another. Nobody is asked to work a direction that they didn't list.
+3. An interpreter whom a participant has declined appears in no accepted chain, even one between two other people.
+4. Nobody interprets a subject without its credentials, and no relay is longer than the agency allows.
+5. A team never passes if it keeps someone working past the agency's limit with nobody to take over.
+6. A team that would work is never turned down.
+7. If the report says that one more person is enough, booking such a person makes the team pass.
