@@ -1,0 +1,26 @@
+// The names of people, languages, subjects and credentials.
+import unicode
+
+// A line break or an escape code in a name could forge a line of the report.
+pub type Name = Text where is_name(it), "must be a name, with no control characters or outer spaces"
+
+fn is_name(text: Str) -> Bool {
+  not text.is_empty()
+    and unicode.trim(text) == text
+    and not text.chars.any(c => c.is_unsafe_to_print())
+}
+
+// Finds a name that a reader would take for an earlier one, as "ana" for "Ana".
+pub fn first_repeated(names: [Name]) -> Name? {
+  var seen = Set<Text>()
+  for name in names {
+    if not seen.add(unicode.name_key(name)) { return name }
+  }
+
+  none
+}
+
+expect Name.of(each("Ana", "Zoë O'Neil", "李明")) is not none
+expect Name.of(each("", " ", "Ana ", " Ana", "Ana\nThe team passes.")) is none
+expect first_repeated(["Ana", "Bo", "ANA"]) == "ANA"
+expect first_repeated(["Ana", "Anna"]) is none
