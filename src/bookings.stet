@@ -1,0 +1,106 @@
+// What the agency supplies, and the mistakes that leave a booking with no clear meaning.
+import json { Json }
+import ./languages { Direction, Language }
+import ./names { Name, first_repeated }
+
+pub data Booking {
+  rules: Rules,
+  subject: Name,
+  minutes: Minutes,
+  participants: List<Participant>,
+  required_pairs: List<(Name, Name)>? = none,  // If there's no list, every pair is required.
+  interpreters: List<Interpreter>,  // This has the team, and anyone else who has been declined.
+  team: List<Name>,
+}
+
+pub Booking is Json
+
+pub data Participant {
+  name: Name,
+  expresses: Languages,
+  understands: Languages,
+  declines: List<Name> = [],
+}
+
+pub data Interpreter { name: Name, directions: List<Direction>, credentials: List<Name> = [] }
+
+pub data Rules {
+  subjects: Map<Name, List<Name>>,  // An interpreter needs all of the subject's credentials.
+  max_relay: RelayLength,
+  solo_minutes: SoloMinutes,
+}
+
+// The longest appointment that someone may interpret without a rest partner.
+pub data SoloMinutes { signed: Size, spoken: Size, tactile: Size }
+
+pub type Languages = List<Language> where it.size > 0, "needs at least one language"
+pub type Minutes = Int where it >= 1
+
+// This counts the interpreters in a chain, so 1 allows no relays.
+pub type RelayLength = Int where it >= 1
+
+pub type Mistake =
+  | too_few_participants
+  | repeated_participant(Name)
+  | repeated_interpreter(Name)
+  | repeated_member(Name)
+  | unknown_member(Name)
+  | unknown_declined(Name)
+  | unknown_subject(Name)
+  | no_required_pairs
+  | unknown_in_pair(Name)
+  | paired_with_self(Name)
+
+pub Mistake is Shown {
+  fn text(self) -> Text {
+    match self {
+      :too_few_participants => "an appointment needs at least two participants"
+      :repeated_participant(name) => "two participants are called {name}"
+      :repeated_interpreter(name) => "two interpreters are called {name}"
+      :repeated_member(name) => "{name} is on the team twice"
+      :unknown_member(name) => "{name} is on the team, but isn't among the interpreters"
+      :unknown_declined(name) => "{name} is declined, but isn't among the interpreters"
+      :unknown_subject(name) => "the rules have no subject called {name}"
+      :no_required_pairs => "required_pairs is empty; leave it out to require every pair"
+      :unknown_in_pair(name) => "{name} is in a required pair, but isn't a participant"
+      :paired_with_self(name) => "a required pair names {name} twice"
+    }
+  }
+}
+
+// Every name has to refer to something, or a typing slip could cancel a participant's refusal or a
+// subject's credentials.
+pub fn Booking.validate(self) {
+  if not @rules.subjects.has(@subject) { fail Mistake.unknown_subject(@subject) }
+  @validate_participants()
+  @validate_interpreters()
+}
+
+fn Booking.validate_participants(self) {
+  present = @participants.map(participant => participant.name)
+  if present.size < 2 { fail Mistake.too_few_participants }
+  if first_repeated(present) is some(name) { fail Mistake.repeated_participant(name) }
+
+  pairs = @required_pairs else return
+  if pairs.is_empty() { fail Mistake.no_required_pairs }
+  for (first, second) in pairs {
+    if not present.has(first) { fail Mistake.unknown_in_pair(first) }
+    if not present.has(second) { fail Mistake.unknown_in_pair(second) }
+    if first == second { fail Mistake.paired_with_self(first) }
+  }
+}
+
+fn Booking.validate_interpreters(self) {
+  known = @interpreters.map(interpreter => interpreter.name)
+  if first_repeated(known) is some(name) { fail Mistake.repeated_interpreter(name) }
+  if first_repeated(@team) is some(name) { fail Mistake.repeated_member(name) }
+  for name in @team {
+    if not known.has(name) { fail Mistake.unknown_member(name) }
+  }
+
+  for participant in @participants {
+    for name in participant.declines {
+      if not known.has(name) { fail Mistake.unknown_declined(name) }
+    }
+  }
+}

@@ -1,0 +1,46 @@
+// People and bookings for the tests to start from.
+import ./bookings { Booking, Interpreter, Participant, Rules, SoloMinutes }
+import ./languages { Direction, Language }
+import ./names { Name }
+
+pub const asl = Language { modality: :signed, name: "ASL" }
+pub const bsl = Language { modality: :signed, name: "BSL" }
+pub const tactile_asl = Language { modality: :tactile, name: "ASL" }
+pub const english = Language { modality: :spoken, name: "English" }
+pub const spanish = Language { modality: :spoken, name: "Spanish" }
+
+pub fn person(name: Name, language: Language) -> Participant {
+  Participant { name, expresses: [language], understands: [language] }
+}
+
+pub fn one_way(name: Name, from: Language, to: Language) -> Interpreter {
+  Interpreter { name, directions: [Direction { from, to }] }
+}
+
+pub fn both_ways(name: Name, first: Language, second: Language) -> Interpreter {
+  Interpreter {
+    name,
+    directions: [Direction { from: first, to: second }, Direction { from: second, to: first }],
+  }
+}
+
+// Books all of the interpreters for half an hour, on a subject that needs no credentials.
+pub fn meeting(participants: [Participant], interpreters: [Interpreter]) -> Booking {
+  var subjects = Map<Name, List<Name>>()
+  subjects["general"] = []
+  subjects["medical"] = ["certified", "medical"]
+  solo_minutes = SoloMinutes { signed: 60, spoken: 120, tactile: 30 }
+  Booking {
+    rules: Rules { subjects, max_relay: 2, solo_minutes },
+    subject: "general",
+    minutes: 30,
+    participants,
+    interpreters,
+    team: interpreters.map(interpreter => interpreter.name),
+  }
+}
+
+// A meeting of Pat, who uses the given language, and Doc, who speaks English.
+pub fn visit(language: Language, interpreters: [Interpreter]) -> Booking {
+  meeting([person("Pat", language), person("Doc", english)], interpreters)
+}
