@@ -1,0 +1,57 @@
+import ./samples { asl, bsl, english, spanish, tactile_asl }
+
+fn link(interpreter: Name, from: Language, to: Language) -> Link {
+  Link { interpreter, direction: Direction { from, to } }
+}
+
+// Names the interpreters in the chain that's found.
+fn traced(links: [Link], from: Language, to: Language, max_links: Size = 3) -> Text? {
+  chain = try shortest_chain(links, Goal { sources: [from], targets: [to], max_links })
+  chain.map(step => step.interpreter).join(" ")
+}
+
+test "a shared language needs no interpreter" {
+  expect traced([], asl, asl) == ""
+  expect traced([link("Ana", asl, english), link("Bo", english, asl)], asl, asl) == ""
+}
+
+test "a link works only in its own direction and languages" {
+  links = [link("Ana", english, asl)]
+  expect traced(links, english, asl) == "Ana"
+  expect traced(links, asl, english) is none
+  expect traced(links, english, each(bsl, tactile_asl)) is none
+}
+
+test "a relay may be as long as the limit, and no longer" {
+  links = [link("Cy", asl, tactile_asl), link("Bo", english, asl), link("Ana", spanish, english)]
+  expect traced(links, spanish, tactile_asl, max_links: 3) == "Ana Bo Cy"
+  expect traced(links, spanish, tactile_asl, max_links: 2) is none
+}
+
+test "the shortest chain wins, from whichever source" {
+  links = [link("Ana", spanish, english), link("Bo", english, asl), link("Cy", bsl, asl)]
+  goal = Goal { sources: [spanish, bsl], targets: [tactile_asl, asl], max_links: 2 }
+  expect shortest_chain(links, goal) == [link("Cy", bsl, asl)]
+}
+
+test "nobody relays to themselves" {
+  expect traced([link("Ana", asl, english), link("Ana", english, bsl)], asl, bsl) is none
+}
+
+test "an interpreter is saved for the link that only they can work" {
+  links = [link("Ana", asl, english), link("Ana", english, bsl), link("Bo", asl, english)]
+  expect traced(links, asl, bsl) == "Bo Ana"
+}
+
+test "a hopeless search ends at once, even with no limit on relays" {
+  spoken = List.filled_by(20, i => Language { modality: :spoken, name: "L{i}" })
+  var links = List<Link>()
+  for from in spoken {
+    for to in spoken {
+      if from != to { links.push(link("{from.name} {to.name}", from, to)) }
+    }
+  }
+
+  goal = Goal { sources: [spoken[0]], targets: [asl], max_links: Int.max_value() }
+  expect shortest_chain(links, goal) is none
+}
