@@ -39,6 +39,17 @@ pub type Minutes = Int where it >= 1
 // This counts the interpreters in a chain, so 1 allows no relays.
 pub type RelayLength = Int where it >= 1
 
+// Lists the credentials that the subject calls for.
+pub fn Booking.credentials(self) -> [Name] {
+  @rules.subjects.get(@subject) else fail Mistake.unknown_subject(@subject)
+}
+
+// A pair is required in both directions, whichever way around it's written.
+pub fn Booking.requires(self, first: Name, second: Name) -> Bool {
+  pairs = @required_pairs else return true
+  pairs.has((first, second)) or pairs.has((second, first))
+}
+
 pub type Mistake =
   | too_few_participants
   | repeated_participant(Name)

@@ -1,0 +1,39 @@
+// The library's entry point: judges whether a team lets everyone understand everyone else.
+import ./bookings { Booking }
+import ./chains { Link }
+import ./routes { Route, trace_route }
+import ./staffing { SetAside }
+import ./names { Name }
+
+pub data Report {
+  set_aside: List<SetAside>,
+  routes: List<Route>,  // There's one from each participant to each other one, required or not.
+}
+
+// Fails with a Mistake if the booking has no clear meaning.
+pub fn judge(booking: Booking) -> Report {
+  booking.validate()
+  links = staffing.usable_links(booking)
+  Report { set_aside: staffing.set_aside(booking), routes: trace_routes(booking, links) }
+}
+
+fn trace_routes(booking: Booking, links: [Link]) -> List<Route> {
+  var traced = List<Route>()
+  for speaker in booking.participants {
+    for listener in booking.participants {
+      if speaker.name != listener.name {
+        traced.push(trace_route(booking, links, speaker, listener))
+      }
+    }
+  }
+
+  traced
+}
+
+pub fn Report.passes(self) -> Bool { not @routes.any(route => route.fails_team()) }
+
+// Lists the speaker and the listener of each required route that has no chain.
+pub fn Report.unsupported(self) -> List<(Name, Name)> {
+  missing = @routes.filter(route => route.is_required and route.chain is none)
+  missing.map(route => (route.speaker, route.listener))
+}

@@ -1,0 +1,38 @@
+// Decides which members of the team may work at this appointment.
+import ./bookings { Booking, Interpreter }
+import ./chains { Link }
+import ./names { Name }
+
+// A member of the team who may not work, and all the reasons why.
+pub data SetAside { interpreter: Name, declined_by: List<Name>, missing_credentials: List<Name> }
+
+// Chains are built from these links alone, so someone who's set aside can't be in one.
+pub fn usable_links(booking: Booking) -> List<Link> {
+  var links = List<Link>()
+  for interpreter in booking.interpreters {
+    if not booking.team.has(interpreter.name) { continue }
+    if objection_to(booking, interpreter) is not none { continue }
+    for direction in interpreter.directions {
+      links.push(Link { interpreter: interpreter.name, direction })
+    }
+  }
+
+  links
+}
+
+pub fn set_aside(booking: Booking) -> List<SetAside> {
+  members = booking.interpreters.filter(interpreter => booking.team.has(interpreter.name))
+  members.filter_map(member => objection_to(booking, member))
+}
+
+fn objection_to(booking: Booking, interpreter: Interpreter) -> SetAside? {
+  objectors = booking.participants.filter(participant => participant.declines.has(interpreter.name))
+  missing = booking.credentials().filter(credential => not interpreter.credentials.has(credential))
+  if objectors.is_empty() and missing.is_empty() { return none }
+
+  SetAside {
+    interpreter: interpreter.name,
+    declined_by: objectors.map(participant => participant.name),
+    missing_credentials: missing,
+  }
+}
