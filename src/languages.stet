@@ -14,7 +14,7 @@ pub Language is Shown {
 }
 
 pub Language is FromText {
-  misfit = "must be signed, spoken or tactile, then a space and the language's name"
+  misfit = "must be signed, spoken or tactile, then a name"
 
   fn read(text: Str) -> Language? {
     (modality, name) = text.cut(' ')
