@@ -1,6 +1,6 @@
 // What the agency supplies, and the mistakes that leave a booking with no clear meaning.
 import json { Json }
-import ./languages { Direction, Language }
+import ./languages { Direction, Language, Modality }
 import ./names { Name, first_repeated }
 
 pub data Booking {
@@ -48,6 +48,20 @@ pub fn Booking.credentials(self) -> [Name] {
 pub fn Booking.requires(self, first: Name, second: Name) -> Bool {
   pairs = @required_pairs else return true
   pairs.has((first, second)) or pairs.has((second, first))
+}
+
+// A direction between two modalities takes the stricter of their limits.
+pub fn Booking.needs_partner(self, direction: Direction) -> Bool {
+  limits = @rules.solo_minutes
+  @minutes > min(limits.of(direction.from.modality), limits.of(direction.to.modality))
+}
+
+fn SoloMinutes.of(self, modality: Modality) -> Size {
+  match modality {
+    :signed => @signed
+    :spoken => @spoken
+    :tactile => @tactile
+  }
 }
 
 pub type Mistake =

@@ -34,6 +34,10 @@ pub fn Report.passes(self) -> Bool { not @routes.any(route => route.fails_team()
 
 // Lists the speaker and the listener of each required route that has no chain.
 pub fn Report.unsupported(self) -> List<(Name, Name)> {
-  missing = @routes.filter(route => route.is_required and route.chain is none)
-  missing.map(route => (route.speaker, route.listener))
+  @routes.filter(route => route.is_unsupported()).map(route => (route.speaker, route.listener))
+}
+
+// Lists each interpreter who needs a rest partner and has none, on some required route.
+pub fn Report.overloaded(self) -> List<Name> {
+  Set.of(@routes.flat_map(route => route.overloaded())).keys()
 }

@@ -1,3 +1,5 @@
+import ./bookings { Interpreter }
+import ./languages { Language }
 import ./samples {
   asl, both_ways, bsl, english, meeting, one_way, person, spanish, tactile_asl, visit,
 }
@@ -80,4 +82,56 @@ test "a pair that isn't required is traced, but can't fail the team" {
 
 test "a booking with a mistake gets no verdict" {
   expect judge(meeting([], [])) fails :too_few_participants
+}
+
+test "someone may work alone up to the limit, and not a minute more" {
+  (language, limit) = each((asl, 60), (spanish, 120), (tactile_asl, 30))
+  booking = visit(language, [both_ways("Ana", language, english)])
+  expect judge(Booking { ..booking, minutes: limit }).passes()
+
+  report = judge(Booking { ..booking, minutes: each(limit + 1, Int.max_value()) })
+  expect not report.passes() and report.unsupported().is_empty()
+  expect report.overloaded() == ["Ana"]
+}
+
+fn long_visit(language: Language, interpreters: [Interpreter]) -> Booking {
+  Booking { ..visit(language, interpreters), minutes: 90 }
+}
+
+test "two interpreters relieve each other, unless one is declined" {
+  var booking = long_visit(asl, [both_ways("Ana", asl, english), both_ways("Bo", asl, english)])
+  expect judge(booking).passes()
+
+  booking.participants[1].declines = ["Ana"]
+  expect judge(booking).overloaded() == ["Bo"]
+}
+
+test "a rest partner has to cover each direction, in the same language" {
+  partner = each(one_way("Bo", english, asl), both_ways("Bo", bsl, english))
+  expect judge(long_visit(asl, [both_ways("Ana", asl, english), partner])).overloaded() == ["Ana"]
+}
+
+test "listing a direction twice doesn't make someone their own partner" {
+  var ana = both_ways("Ana", asl, english)
+  ana.directions += both_ways("Ana", asl, english).directions
+  expect judge(long_visit(asl, [ana])).overloaded() == ["Ana"]
+}
+
+test "a relay can relieve someone" {
+  team = [both_ways("Ana", bsl, english), both_ways("Bo", asl, english), both_ways("Dee", asl, bsl)]
+  expect judge(long_visit(bsl, team)).passes()
+}
+
+test "the two halves of a relay can't rest by swapping places" {
+  directions = both_ways("Ana", asl, english).directions + both_ways("Ana", asl, bsl).directions
+  team = [Interpreter { name: "Ana", directions }, Interpreter { name: "Bo", directions }]
+  expect judge(long_visit(bsl, team)).overloaded() == ["Ana", "Bo"]
+}
+
+test "a pair that isn't required overloads nobody" {
+  var booking = long_visit(asl, [both_ways("Ana", asl, english)])
+  booking.participants.push(person("Mum", english))
+  booking.required_pairs = [("Doc", "Mum")]
+  report = judge(booking)
+  expect report.passes() and report.overloaded().is_empty()
 }

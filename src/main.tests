@@ -47,6 +47,24 @@ test "a team that fails is shown with the reasons" with scenarios {
   })
 }
 
+test "a long appointment shows who can't be relieved" with scenarios {
+  stdout = """
+    The team does not pass.
+
+    Overloaded interpreters:
+      Dee needs a rest partner
+
+    Chains:
+      Pat to Dr Lee: Ana (signed ASL to spoken English)
+      Dr Lee to Pat: Ana (spoken English to signed ASL), then Dee (signed ASL to tactile ASL)
+        to relieve Dee: no qualified chain
+
+    """
+  with_tool(() => {
+    expect run_edited(`"minutes": 30`, `"minutes": 45`) == CommandResult { exit_code: 1, stdout }
+  })
+}
+
 fn refusal(message: Str) -> CommandResult {
   CommandResult { exit_code: 2, stderr: "team-fit: {message}\n" }
 }

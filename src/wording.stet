@@ -1,17 +1,19 @@
 // Words a report for the person who makes the booking.
-import ./chains { Link }
+import ./chains { Chain }
 import ./fit { Report }
-import ./routes { Route }
+import ./routes { Rest, Route }
 import ./staffing { SetAside }
 
 pub fn describe(report: Report) -> Text {
   verdict = if report.passes() { "The team passes." } else { "The team does not pass." }
   unsupported = report.unsupported().map(((speaker, listener)) => "{speaker} to {listener}")
+  overloaded = report.overloaded().map(name => "{name} needs a rest partner")
 
   "{verdict}\n"
     + section("Unsupported pairs", unsupported)
+    + section("Overloaded interpreters", overloaded)
     + section("Set aside", report.set_aside.flat_map(member => set_aside_lines(member)))
-    + section("Chains", report.routes.map(route => route_line(route)))
+    + section("Chains", report.routes.flat_map(route => route_lines(route)))
 }
 
 fn section(title: Str, lines: [Text]) -> Text {
@@ -23,13 +25,16 @@ fn set_aside_lines(member: SetAside) -> List<Text> {
     + member.missing_credentials.map(name => "{member.interpreter} lacks the credential {name}")
 }
 
-fn route_line(route: Route) -> Text {
+fn route_lines(route: Route) -> List<Text> {
   remark = if route.is_required { "" } else { " (not required)" }
-  way = if route.chain is some(chain) { chain_text(chain) } else { "no qualified chain" }
-  "{route.speaker} to {route.listener}{remark}: {way}"
+  heading = "{route.speaker} to {route.listener}{remark}: {chain_text(route.chain)}"
+  [heading] + route.rests.map(rest => rest_line(rest))
 }
 
-fn chain_text(chain: [Link]) -> Text {
+fn rest_line(rest: Rest) -> Text { "  to relieve {rest.interpreter}: {chain_text(rest.relief)}" }
+
+fn chain_text(found: Chain?) -> Text {
+  chain = found else return "no qualified chain"
   if chain.is_empty() { return "understood directly" }
   chain.map(link => "{link.interpreter} ({link.direction})").join(", then ")
 }
