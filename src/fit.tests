@@ -1,3 +1,5 @@
+import random
+import ./model
 import ./bookings { Interpreter }
 import ./languages { Language }
 import ./samples {
@@ -134,4 +136,37 @@ test "a pair that isn't required overloads nobody" {
   booking.required_pairs = [("Doc", "Mum")]
   report = judge(booking)
   expect report.passes() and report.overloaded().is_empty()
+}
+
+test "the verdict and its reasons match the model's" {
+  var rng = random.new(1), passed = 0, unsupported = 0, overloaded = 0
+  for _ in 0..3000 {
+    booking = model.random_booking(edit rng)
+    report = judge(booking)
+    expected = model.verdict(booking)
+    expect report.passes() == model.passes(booking)
+    expect report.unsupported() == expected.unsupported
+    expect report.overloaded().sorted() == expected.overloaded.keys().sorted()
+
+    if report.passes() { passed += 1 }
+    if not expected.unsupported.is_empty() { unsupported += 1 }
+    if not expected.overloaded.is_empty() { overloaded += 1 }
+  }
+
+  expect passed > 300 and unsupported > 300 and overloaded > 300
+}
+
+test "each chain is a shortest one, and each relief spares its interpreter" (seed: u64) {
+  var rng = random.new(seed)
+  booking = model.random_booking(edit rng)
+  people = Map.of(booking.participants, participant => (participant.name, participant))
+  for route in judge(booking).routes {
+    possible = model.all_chains(booking, people[route.speaker], people[route.listener])
+    expect route.chain?.size == possible.map(chain => chain.size).min()
+    if route.chain is some(chain) { expect possible.has(chain) }
+    for rest in route.rests {
+      relief = rest.relief else continue
+      expect possible.has(relief) and not model.tires(booking, relief, rest.interpreter)
+    }
+  }
 }

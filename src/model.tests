@@ -1,0 +1,130 @@
+// A slow, plain reading of the spec, which tries every sequence of interpreters. It shares only
+// types with the library.
+import random
+import ./bookings { Booking, Interpreter, Participant }
+import ./chains { Chain, Link }
+import ./languages { Direction, Language }
+import ./names { Name }
+import ./samples { asl, bsl, english, meeting, spanish, tactile_asl }
+
+pub fn all_chains(booking: Booking, speaker: Participant, listener: Participant) -> List<Chain> {
+  speaker.expresses.flat_map(language => chains_after(booking, [], language, listener))
+}
+
+fn chains_after(
+  booking: Booking,
+  begun: [Link],
+  language: Language,
+  listener: Participant,
+) -> List<Chain> {
+  var found = List<Chain>()
+  if listener.understands.has(language) { found.push(begun) }
+  if begun.size == booking.rules.max_relay { return found }
+
+  for interpreter in booking.interpreters {
+    is_busy = begun.any(link => link.interpreter == interpreter.name)
+    if is_busy or not may_work(booking, interpreter) { continue }
+    for direction in interpreter.directions {
+      if direction.from != language { continue }
+      longer = begun + [Link { interpreter: interpreter.name, direction }]
+      found += chains_after(booking, longer, direction.to, listener)
+    }
+  }
+
+  found
+}
+
+fn may_work(booking: Booking, interpreter: Interpreter) -> Bool {
+  booking.team.has(interpreter.name)
+    and booking.participants.all(participant => not participant.declines.has(interpreter.name))
+    and booking.rules.subjects[booking.subject].all(needed => interpreter.credentials.has(needed))
+}
+
+// True if the chain has this interpreter work in a language for longer than they may alone.
+pub fn tires(booking: Booking, chain: [Link], name: Name) -> Bool {
+  chain.any(link => {
+    sides = [link.direction.from, link.direction.to]
+    link.interpreter == name and sides.any(language => is_too_long(booking, language))
+  })
+}
+
+fn is_too_long(booking: Booking, language: Language) -> Bool {
+  match language.modality {
+    :signed => booking.minutes > booking.rules.solo_minutes.signed
+    :spoken => booking.minutes > booking.rules.solo_minutes.spoken
+    :tactile => booking.minutes > booking.rules.solo_minutes.tactile
+  }
+}
+
+pub data Verdict { unsupported: List<(Name, Name)> = [], overloaded: Set<Name> = Set() }
+
+pub fn verdict(booking: Booking) -> Verdict {
+  var found = Verdict {}
+  for i, speaker in booking.participants {
+    for j, listener in booking.participants {
+      if i == j or not is_required(booking, [speaker.name, listener.name]) { continue }
+      possible = all_chains(booking, speaker, listener)
+      if possible.is_empty() {
+        found.unsupported.push((speaker.name, listener.name))
+        continue
+      }
+
+      for name in booking.team {
+        if possible.all(chain => tires(booking, chain, name)) { found.overloaded.add(name) }
+      }
+    }
+  }
+
+  found
+}
+
+pub fn passes(booking: Booking) -> Bool { verdict(booking) == Verdict {} }
+
+fn is_required(booking: Booking, both: [Name]) -> Bool {
+  pairs = booking.required_pairs else return true
+  pairs.any(pair => both.has(pair.0) and both.has(pair.1))
+}
+
+const world: List<Language> = [english, asl, spanish, tactile_asl, bsl]
+
+pub fn all_directions(known: [Language] = world) -> List<Direction> {
+  known.flat_map(from => known.filter(to => to != from).map(to => Direction { from, to }))
+}
+
+// Draws a small booking over a few languages, so that relays, refusals and rests often interact.
+pub fn random_booking(edit rng: random.Rng) -> Booking {
+  known = world[..3 + rng.below(3)]
+  var interpreters = List<Interpreter>()
+  for i in 0..rng.below(7) {
+    var interpreter = Interpreter {
+      name: "I{i}",
+      directions: some_of(edit rng, all_directions(known), 25),
+    }
+
+    interpreter.credentials = some_of<Name>(edit rng, ["certified", "medical", "legal"], 85)
+    interpreters.push(interpreter)
+  }
+
+  var booking = meeting([], interpreters)
+  for i in 0..2 + rng.below(2) {
+    expresses = some_languages(edit rng, known)
+    understands = if rng.below(3) == 0 { some_languages(edit rng, known) } else { expresses }
+    declines = some_of(edit rng, booking.team, 5)
+    booking.participants.push(Participant { name: "P{i}", expresses, understands, declines })
+  }
+
+  booking.team = some_of(edit rng, booking.team, 90)
+  booking.minutes = [30, 31, 60, 61, 120, 121][rng.below(6)]
+  booking.rules.max_relay = [1, 2, 2, 3, 4, Int.max_value()][rng.below(6)]
+  if rng.below(2) == 0 { booking.subject = "medical" }
+  if rng.below(4) == 0 { booking.required_pairs = [("P1", "P0")] }
+  booking
+}
+
+fn some_languages(edit rng: random.Rng, known: [Language]) -> List<Language> {
+  some_of(edit rng, known, 10) + [known[rng.below(known.size)]]
+}
+
+pub fn some_of<T: Copy>(edit rng: random.Rng, items: [T], percent: Int) -> List<T> {
+  items.filter(_ => rng.below(100) < percent)
+}
