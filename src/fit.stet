@@ -1,6 +1,7 @@
 // The library's entry point: judges whether a team lets everyone understand everyone else.
 import ./bookings { Booking }
 import ./chains { Link }
+import ./recruiting { Newcomer }
 import ./routes { Route, trace_route }
 import ./staffing { SetAside }
 import ./names { Name }
@@ -8,13 +9,16 @@ import ./names { Name }
 pub data Report {
   set_aside: List<SetAside>,
   routes: List<Route>,  // There's one from each participant to each other one, required or not.
+  newcomer: Newcomer?,  // This is none if the team passes.
 }
 
 // Fails with a Mistake if the booking has no clear meaning.
 pub fn judge(booking: Booking) -> Report {
   booking.validate()
   links = staffing.usable_links(booking)
-  Report { set_aside: staffing.set_aside(booking), routes: trace_routes(booking, links) }
+  traced = trace_routes(booking, links)
+  newcomer = recruiting.newcomer_for(booking, links, traced)
+  Report { set_aside: staffing.set_aside(booking), routes: traced, newcomer }
 }
 
 fn trace_routes(booking: Booking, links: [Link]) -> List<Route> {

@@ -37,6 +37,11 @@ test "a team that fails is shown with the reasons" with scenarios {
       Bo is declined by Pat
       Bo lacks the credential medical
 
+    One more person would need:
+      the credential certified
+      the credential medical
+      spoken English to tactile ASL, or signed ASL to tactile ASL
+
     Chains:
       Pat to Dr Lee: Ana (signed ASL to spoken English)
       Dr Lee to Pat: no qualified chain
@@ -54,6 +59,11 @@ test "a long appointment shows who can't be relieved" with scenarios {
     Overloaded interpreters:
       Dee needs a rest partner
 
+    One more person would need:
+      the credential certified
+      the credential medical
+      spoken English to tactile ASL, or signed ASL to tactile ASL
+
     Chains:
       Pat to Dr Lee: Ana (signed ASL to spoken English)
       Dr Lee to Pat: Ana (spoken English to signed ASL), then Dee (signed ASL to tactile ASL)
@@ -63,6 +73,11 @@ test "a long appointment shows who can't be relieved" with scenarios {
   with_tool(() => {
     expect run_edited(`"minutes": 30`, `"minutes": 45`) == CommandResult { exit_code: 1, stdout }
   })
+}
+
+test "the report says so if one more person isn't enough" {
+  booking = Booking { ..json.decode_strict<Booking>(clinic), minutes: 45, team: ["Ana"] }
+  expect wording.describe(fit.judge(booking)).contains("Two would be enough, each with:")
 }
 
 fn refusal(message: Str) -> CommandResult {

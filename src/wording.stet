@@ -1,6 +1,7 @@
 // Words a report for the person who makes the booking.
 import ./chains { Chain }
 import ./fit { Report }
+import ./recruiting { Newcomer }
 import ./routes { Rest, Route }
 import ./staffing { SetAside }
 
@@ -13,6 +14,7 @@ pub fn describe(report: Report) -> Text {
     + section("Unsupported pairs", unsupported)
     + section("Overloaded interpreters", overloaded)
     + section("Set aside", report.set_aside.flat_map(member => set_aside_lines(member)))
+    + (report.newcomer.map(newcomer => newcomer_section(newcomer)) else "")
     + section("Chains", report.routes.flat_map(route => route_lines(route)))
 }
 
@@ -23,6 +25,18 @@ fn section(title: Str, lines: [Text]) -> Text {
 fn set_aside_lines(member: SetAside) -> List<Text> {
   member.declined_by.map(name => "{member.interpreter} is declined by {name}")
     + member.missing_credentials.map(name => "{member.interpreter} lacks the credential {name}")
+}
+
+fn newcomer_section(newcomer: Newcomer) -> Text {
+  title = if newcomer.needs_partner {
+    "One more person would have no rest partner. Two would be enough, each with"
+  } else {
+    "One more person would need"
+  }
+
+  credentials = newcomer.credentials.map(name => "the credential {name}")
+  directions = newcomer.needs.map(need => need.map(direction => "{direction}").join(", or "))
+  section(title, credentials + directions)
 }
 
 fn route_lines(route: Route) -> List<Text> {
