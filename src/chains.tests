@@ -43,6 +43,13 @@ test "an interpreter is saved for the link that only they can work" {
   expect traced(links, asl, bsl) == "Bo Ana"
 }
 
+test "an interpreter may keep the first of two links, or take a longer way around" {
+  links: List<Link> = [link("Ana", asl, english), link("Ana", english, bsl)]
+  detour = [link("Cy", asl, spanish), link("Dee", spanish, english)]
+  expect traced(links + detour, asl, bsl) == "Cy Dee Ana"
+  expect traced(links + detour + [link("Bo", english, bsl)], asl, bsl) == "Ana Bo"
+}
+
 test "a hopeless search ends at once, even with no limit on relays" {
   spoken = List.filled_by(20, i => Language { modality: :spoken, name: "L{i}" })
   var links = List<Link>()
@@ -53,5 +60,9 @@ test "a hopeless search ends at once, even with no limit on relays" {
   }
 
   goal = Goal { sources: [spoken[0]], targets: [asl], max_links: Int.max_value() }
+  expect shortest_chain(links, goal) is none
+
+  // Now there's a way to the target, but it needs the same person twice.
+  links += [link("Ana", spoken[19], bsl), link("Ana", bsl, asl)]
   expect shortest_chain(links, goal) is none
 }

@@ -41,7 +41,8 @@ pub fn Report.unsupported(self) -> List<(Name, Name)> {
   @routes.filter(route => route.is_unsupported()).map(route => (route.speaker, route.listener))
 }
 
-// Lists each interpreter who needs a rest partner and has none, on some required route.
+// Lists each interpreter who needs a rest partner and has none, on some required route. They're
+// sorted, so that the order doesn't depend on which of two equal chains was found.
 pub fn Report.overloaded(self) -> List<Name> {
-  Set.of(@routes.flat_map(route => route.overloaded())).keys()
+  Set.of(@routes.flat_map(route => route.overloaded())).keys().sorted()
 }

@@ -146,7 +146,7 @@ test "the verdict and its reasons match the model's" {
     expected = model.verdict(booking)
     expect report.passes() == model.passes(booking)
     expect report.unsupported() == expected.unsupported
-    expect report.overloaded().sorted() == expected.overloaded.keys().sorted()
+    expect report.overloaded() == expected.overloaded.keys().sorted()
 
     if report.passes() { passed += 1 }
     if not expected.unsupported.is_empty() { unsupported += 1 }
