@@ -11,10 +11,45 @@ pub type Chain = List<Link>
 // What a chain has to do: get from any of the sources to any of the targets.
 pub data Goal { sources: List<Language>, targets: List<Language>, max_links: Int }
 
+// Each link takes the message in the very language that the one before left it in, and the last
+// leaves it in a target.
+pub spec fn is_walk(walk: [Link], source: Language, targets: [Language]) -> Bool {
+  if walk.size == 0 { return targets.has(source) }
+  walk[0].direction.from == source
+    and targets.has(walk[walk.size - 1].direction.to)
+    and every i in 1..walk.size { walk[i - 1].direction.to == walk[i].direction.from }
+}
+
+pub spec fn uses_nobody_twice(walk: [Link]) -> Bool {
+  every i in 0..walk.size {
+    every j in i + 1..walk.size { walk[i].interpreter != walk[j].interpreter }
+  }
+}
+
+pub spec fn is_made_of(walk: [Link], links: [Link]) -> Bool {
+  every link in walk { links.has(link) }
+}
+
+pub spec fn reaches(walk: [Link], goal: Goal) -> Bool {
+  any source in goal.sources { is_walk(walk, source, goal.targets) }
+}
+
+pub spec fn is_chain(chain: [Link], links: [Link], goal: Goal) -> Bool {
+  is_made_of(chain, links)
+    and reaches(chain, goal)
+    and uses_nobody_twice(chain)
+    and chain.size <= goal.max_links
+}
+
 // A walk is like a chain, except that it may use an interpreter twice. The shortest walk is quick
 // to find, and is nearly always a chain. If it does give someone two links, then a chain has to do
 // without the first of them, or else without the rest of that person's links, so this tries both.
 pub fn shortest_chain(links: [Link], goal: Goal) -> Chain? {
+  claim if result is some(chain) { is_chain(chain, links, goal) }
+  claim every other: Chain {
+    if is_chain(other, links, goal) { result is some(chain) and chain.size <= other.size }
+  }
+
   walk = try shortest_walk(links, goal)
   if walk.size > goal.max_links { return none }
   clash = first_clash(walk) else return walk
@@ -30,6 +65,8 @@ pub fn shortest_chain(links: [Link], goal: Goal) -> Chain? {
 
 // Finds a link whose interpreter also works a later one.
 fn first_clash(walk: [Link]) -> Link? {
+  claim if result is none { uses_nobody_twice(walk) }
+
   for i, link in walk {
     if walk[i + 1..].any(later => later.interpreter == link.interpreter) { return link }
   }
@@ -46,18 +83,48 @@ fn shorter(take first: Chain?, take second: Chain?) -> Chain? {
 }
 
 fn shortest_walk(links: [Link], goal: Goal) -> List<Link>? {
+  claim if result is some(walk) { is_made_of(walk, links) and reaches(walk, goal) }
+  claim every other: List<Link> {
+    if is_made_of(other, links) and reaches(other, goal) {
+      result is some(walk) and walk.size <= other.size
+    }
+  }
+
   walks = walks_to(goal.targets, links)
+  prove every other: List<Link> {
+    every source in goal.sources {
+      if is_made_of(other, links) and is_walk(other, source, goal.targets) {
+        has_within(walks, source, other.size)
+      }
+    }
+  } by {
+    settled_is_shortest(walks, goal.targets, links, other, source)
+  }
+
   goal.sources.filter_map(source => walks.get(source)).min_by(walk => walk.size)
 }
 
+type Walks = Map<Language, List<Link>>
+
 // Finds a shortest walk to a target from each language that has one.
-fn walks_to(targets: [Language], links: [Link]) -> Map<Language, List<Link>> {
-  var walks = Map<Language, List<Link>>()
+fn walks_to(targets: [Language], links: [Link]) -> Walks {
+  claim are_walks(result, targets, links) and are_settled(result, targets, links)
+
+  var walks = Walks()
   for target in targets { walks[target] = [] }
 
   loop {
+    invariant are_walks(walks, targets, links)
+    invariant every target in targets { has_within(walks, target, 0) }
+
     var is_settled = true
-    for link in links {
+    for at, link in links {
+      invariant are_walks(walks, targets, links)
+      invariant every target in targets { has_within(walks, target, 0) }
+      invariant if is_settled {
+        every done in links[..at] { is_no_shortcut(walks, done) }
+      }
+
       onward = walks.get(link.direction.to) else continue
       if walks.get(link.direction.from) is some(known) and known.size <= onward.size + 1 {
         continue
@@ -68,5 +135,40 @@ fn walks_to(targets: [Language], links: [Link]) -> Map<Language, List<Link>> {
     }
 
     if is_settled { return walks }
+  }
+}
+
+spec fn are_walks(walks: Walks, targets: [Language], links: [Link]) -> Bool {
+  every source, walk in walks { is_walk(walk, source, targets) and is_made_of(walk, links) }
+}
+
+spec fn has_within(walks: Walks, source: Language, size: Int) -> Bool {
+  walks.get(source) is some(walk) and walk.size <= size
+}
+
+spec fn is_no_shortcut(walks: Walks, link: Link) -> Bool {
+  onward = walks.get(link.direction.to) else return true
+  has_within(walks, link.direction.from, onward.size + 1)
+}
+
+spec fn are_settled(walks: Walks, targets: [Language], links: [Link]) -> Bool {
+  (every target in targets { has_within(walks, target, 0) })
+    and every link in links { is_no_shortcut(walks, link) }
+}
+
+proof fn settled_is_shortest(
+  walks: Walks,
+  targets: [Language],
+  links: [Link],
+  other: [Link],
+  source: Language,
+) {
+  require are_settled(walks, targets, links)
+  claim if is_made_of(other, links) and is_walk(other, source, targets) {
+    has_within(walks, source, other.size)
+  }
+
+  if other.size > 0 {
+    settled_is_shortest(walks, targets, links, other[1..], other[0].direction.to)
   }
 }

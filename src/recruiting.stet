@@ -60,7 +60,7 @@ fn failing_pairs(booking: Booking, traced: [Route]) -> List<(Participant, Partic
 
 fn unused_name(team: [Name]) -> Name {
   var name = "newcomer"
-  while team.has(name) { name += "+" }
+  while team.has(Name(name)) { name += "+" }
   name
 }
 
