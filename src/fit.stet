@@ -1,8 +1,9 @@
 // The library's entry point: judges whether a team lets everyone understand everyone else.
-import ./bookings { Booking }
-import ./chains { Link }
+import ./bookings { Booking, Participant }
+import ./chains { Chain, Link }
+import ./promises { are_all_allowed_links, is_declined, team_works }
 import ./recruiting { Newcomer }
-import ./routes { Route, trace_route }
+import ./routes { Route, is_right, trace_route }
 import ./staffing { SetAside }
 import ./names { Name }
 
@@ -14,6 +15,26 @@ pub data Report {
 
 // Fails with a Mistake if the booking has no clear meaning.
 pub fn judge(booking: Booking) -> Report {
+  // A team passes exactly when every required pair has a qualified chain in both directions, and
+  // still has one while any one interpreter rests.
+  claim if succeeds { result.passes() == team_works(booking) }
+
+  // Each chain that's shown, even as a relief, is qualified for the two people that it's shown for.
+  claim if succeeds {
+    every route in result.routes { is_right_for_its_pair(booking, route) }
+  }
+
+  // Nobody has to face an interpreter whom they've declined.
+  claim if succeeds {
+    every route in result.routes {
+      every chain: Chain {
+        if route.shows(chain) {
+          every link in chain { not is_declined(booking, link.interpreter) }
+        }
+      }
+    }
+  }
+
   booking.validate()
   links = staffing.usable_links(booking)
   traced = trace_routes(booking, links)
@@ -21,7 +42,31 @@ pub fn judge(booking: Booking) -> Report {
   Report { set_aside: staffing.set_aside(booking), routes: traced, newcomer }
 }
 
+pub spec fn is_right_for_its_pair(booking: Booking, route: Route) -> Bool {
+  any speaker in booking.participants {
+    any listener in booking.participants {
+      speaker.name != listener.name and is_right(booking, speaker, listener, route)
+    }
+  }
+}
+
+spec fn has_route(
+  booking: Booking,
+  speaker: Participant,
+  listener: Participant,
+  traced: [Route],
+) -> Bool {
+  speaker.name == listener.name
+    or any route in traced { is_right(booking, speaker, listener, route) }
+}
+
 fn trace_routes(booking: Booking, links: [Link]) -> List<Route> {
+  proved require are_all_allowed_links(booking, links)
+  claim every route in result { is_right_for_its_pair(booking, route) }
+  claim every speaker in booking.participants {
+    every listener in booking.participants { has_route(booking, speaker, listener, result) }
+  }
+
   var traced = List<Route>()
   for speaker in booking.participants {
     for listener in booking.participants {

@@ -1,7 +1,10 @@
 // Traces how one participant's words reach another.
 import ./bookings { Booking, Participant }
-import ./chains { Chain, Goal, Link, shortest_chain }
+import ./chains { Chain, Goal, Link, is_chain, shortest_chain }
 import ./names { Name }
+import ./promises {
+  are_all_allowed_links, can_rest, is_qualified, is_required_pair, is_served, is_supported, spares,
+}
 
 // One direction of a pair. The speaker may be signing, and the listener watching or touching.
 pub data Route {
@@ -18,12 +21,35 @@ pub data Rest {
   relief: Chain?,  // This is none if nobody can take over.
 }
 
+// Everything that the route shows is qualified, and it fails the team just when it should.
+pub spec fn is_right(
+  booking: Booking,
+  speaker: Participant,
+  listener: Participant,
+  route: Route,
+) -> Bool {
+  is_required = is_required_pair(booking, speaker.name, listener.name)
+  route.speaker == speaker.name
+    and route.listener == listener.name
+    and (route.chain is not none) == is_supported(booking, speaker, listener)
+    and route.fails_team() == (is_required and not is_served(booking, speaker, listener))
+    and every chain: Chain {
+      if route.shows(chain) { is_qualified(booking, speaker, listener, chain) }
+    }
+}
+
+pub spec fn Route.shows(self, chain: Chain) -> Bool {
+  @chain == chain or any rest in @rests { rest.relief == chain }
+}
+
 pub fn trace_route(
   booking: Booking,
   links: [Link],
   speaker: Participant,
   listener: Participant,
 ) -> Route {
+  claim if are_all_allowed_links(booking, links) { is_right(booking, speaker, listener, result) }
+
   goal = Goal {
     sources: speaker.expresses,
     targets: listener.understands,
@@ -31,22 +57,64 @@ pub fn trace_route(
   }
 
   chain = shortest_chain(links, goal)
-  Route {
+  route = Route {
     speaker: speaker.name,
     listener: listener.name,
     is_required: booking.requires(speaker.name, listener.name),
     rests: if chain is some(found) { plan_rests(booking, links, goal, found) } else { [] },
     chain,
   }
+
+  spec has_links = are_all_allowed_links(booking, links)
+  prove if has_links {
+    every other: Chain {
+      is_chain(other, links, goal) == is_qualified(booking, speaker, listener, other)
+    }
+  }
+
+  prove if has_links {
+    every rest in route.rests {
+      (rest.relief is not none) == can_rest(booking, speaker, listener, rest.interpreter)
+    }
+  }
+
+  prove if has_links and route.chain is not none and route.has_every_relief() {
+    every member in booking.team { can_rest(booking, speaker, listener, member) }
+  }
+
+  prove if has_links {
+    every rest in route.rests {
+      rest.relief is not none or booking.team.has(rest.interpreter)
+    }
+  }
+
+  route
 }
 
 // Someone who can't be relieved is in every chain, so it doesn't matter which one is given.
 fn plan_rests(booking: Booking, links: [Link], goal: Goal, chain: [Link]) -> List<Rest> {
+  claim every rest in result { is_right_rest(booking, links, goal, rest) }
+  claim every name: Name {
+    spares(booking, chain, name) or any rest in result { rest.interpreter == name }
+  }
+
   tiring = chain.filter(link => booking.needs_partner(link.direction))
   tiring.map(link => plan_rest(booking, links, goal, link.interpreter))
 }
 
+spec fn is_right_rest(booking: Booking, links: [Link], goal: Goal, rest: Rest) -> Bool {
+  if rest.relief is some(relief) {
+    return is_chain(relief, links, goal) and spares(booking, relief, rest.interpreter)
+  }
+
+  every other: Chain {
+    not (is_chain(other, links, goal) and spares(booking, other, rest.interpreter))
+  }
+}
+
 fn plan_rest(booking: Booking, links: [Link], goal: Goal, interpreter: Name) -> Rest {
+  claim result.interpreter == interpreter and is_right_rest(booking, links, goal, result)
+
   remaining = links.filter(
     link => link.interpreter != interpreter or not booking.needs_partner(link.direction)
   )
@@ -60,4 +128,12 @@ pub fn Route.overloaded(self) -> List<Name> {
   @rests.filter(rest => @is_required and rest.relief is none).map(rest => rest.interpreter)
 }
 
-pub fn Route.fails_team(self) -> Bool { @is_unsupported() or not @overloaded().is_empty() }
+pub fn Route.fails_team(self) -> Bool {
+  claim result == (@is_required and (@chain is none or not @has_every_relief()))
+
+  @is_unsupported() or not @overloaded().is_empty()
+}
+
+pub spec fn Route.has_every_relief(self) -> Bool {
+  every rest in @rests { rest.relief is not none }
+}

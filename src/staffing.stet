@@ -2,12 +2,15 @@
 import ./bookings { Booking, Interpreter }
 import ./chains { Link }
 import ./names { Name }
+import ./promises { are_all_allowed_links, has_credentials, is_declined }
 
 // A member of the team who may not work, and all the reasons why.
 pub data SetAside { interpreter: Name, declined_by: List<Name>, missing_credentials: List<Name> }
 
 // Chains are built from these links alone, so someone who's set aside can't be in one.
 pub fn usable_links(booking: Booking) -> List<Link> {
+  claim if succeeds { are_all_allowed_links(booking, result) }
+
   var links = List<Link>()
   for interpreter in booking.interpreters {
     if not booking.team.has(interpreter.name) { continue }
@@ -26,6 +29,11 @@ pub fn set_aside(booking: Booking) -> List<SetAside> {
 }
 
 fn objection_to(booking: Booking, interpreter: Interpreter) -> SetAside? {
+  claim if succeeds {
+    (result is none)
+      == (has_credentials(booking, interpreter) and not is_declined(booking, interpreter.name))
+  }
+
   objectors = booking.participants.filter(participant => participant.declines.has(interpreter.name))
   missing = booking.credentials().filter(credential => not interpreter.credentials.has(credential))
   if objectors.is_empty() and missing.is_empty() { return none }

@@ -1,0 +1,96 @@
+// The spec's terms, defined straight from a booking, for the claims to use. Nothing here calls the
+// code that it's used to check.
+import ./bookings { Booking, Interpreter, Participant }
+import ./chains { Chain, Link, is_walk, uses_nobody_twice }
+import ./languages { Language }
+import ./names { Name }
+
+pub spec fn is_declined(booking: Booking, interpreter: Name) -> Bool {
+  any participant in booking.participants { participant.declines.has(interpreter) }
+}
+
+pub spec fn has_credentials(booking: Booking, interpreter: Interpreter) -> Bool {
+  needed = booking.rules.subjects.get(booking.subject) else return false
+  every credential in needed { interpreter.credentials.has(credential) }
+}
+
+// The interpreter has to list this very direction, so no skill is inferred from another.
+pub spec fn is_allowed(booking: Booking, link: Link) -> Bool {
+  booking.team.has(link.interpreter)
+    and not is_declined(booking, link.interpreter)
+    and any interpreter in booking.interpreters {
+      interpreter.name == link.interpreter
+        and interpreter.directions.has(link.direction)
+        and has_credentials(booking, interpreter)
+    }
+}
+
+pub spec fn are_all_allowed_links(booking: Booking, links: [Link]) -> Bool {
+  every link: Link { links.has(link) == is_allowed(booking, link) }
+}
+
+pub spec fn is_qualified(
+  booking: Booking,
+  speaker: Participant,
+  listener: Participant,
+  chain: [Link],
+) -> Bool {
+  chain.size <= booking.rules.max_relay
+    and uses_nobody_twice(chain)
+    and (every link in chain { is_allowed(booking, link) })
+    and any language in speaker.expresses { is_walk(chain, language, listener.understands) }
+}
+
+pub spec fn is_too_long_alone(booking: Booking, language: Language) -> Bool {
+  match language.modality {
+    :signed => booking.minutes > booking.rules.solo_minutes.signed
+    :spoken => booking.minutes > booking.rules.solo_minutes.spoken
+    :tactile => booking.minutes > booking.rules.solo_minutes.tactile
+  }
+}
+
+pub spec fn is_tiring(booking: Booking, link: Link) -> Bool {
+  is_too_long_alone(booking, link.direction.from) or is_too_long_alone(booking, link.direction.to)
+}
+
+pub spec fn spares(booking: Booking, chain: [Link], interpreter: Name) -> Bool {
+  every link in chain {
+    link.interpreter != interpreter or not is_tiring(booking, link)
+  }
+}
+
+pub spec fn is_supported(booking: Booking, speaker: Participant, listener: Participant) -> Bool {
+  any chain: Chain { is_qualified(booking, speaker, listener, chain) }
+}
+
+pub spec fn can_rest(
+  booking: Booking,
+  speaker: Participant,
+  listener: Participant,
+  interpreter: Name,
+) -> Bool {
+  any chain: Chain {
+    is_qualified(booking, speaker, listener, chain) and spares(booking, chain, interpreter)
+  }
+}
+
+pub spec fn is_served(booking: Booking, speaker: Participant, listener: Participant) -> Bool {
+  is_supported(booking, speaker, listener)
+    and every member in booking.team { can_rest(booking, speaker, listener, member) }
+}
+
+pub spec fn is_required_pair(booking: Booking, first: Name, second: Name) -> Bool {
+  pairs = booking.required_pairs else return true
+  any pair in pairs { pair == (first, second) or pair == (second, first) }
+}
+
+// Each pair comes up twice here, once in each direction.
+pub spec fn team_works(booking: Booking) -> Bool {
+  every speaker in booking.participants {
+    every listener in booking.participants {
+      if speaker.name != listener.name and is_required_pair(booking, speaker.name, listener.name) {
+        is_served(booking, speaker, listener)
+      }
+    }
+  }
+}
