@@ -114,13 +114,12 @@ fn walks_to(targets: [Language], links: [Link]) -> Walks {
   for target in targets { walks[target] = [] }
 
   loop {
+    // Each entry is always a real walk. A pass that changes nothing shows that it's a shortest one.
     invariant are_walks(walks, targets, links)
     invariant every target in targets { has_within(walks, target, 0) }
 
     var is_settled = true
     for at, link in links {
-      invariant are_walks(walks, targets, links)
-      invariant every target in targets { has_within(walks, target, 0) }
       invariant if is_settled {
         every done in links[..at] { is_no_shortcut(walks, done) }
       }

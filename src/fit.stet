@@ -1,11 +1,11 @@
 // The library's entry point: judges whether a team lets everyone understand everyone else.
 import ./bookings { Booking, Participant }
 import ./chains { Chain, Link }
+import ./names { Name }
 import ./promises { are_all_allowed_links, is_declined, team_works }
 import ./recruiting { Newcomer }
 import ./routes { Route, is_right, trace_route }
 import ./staffing { SetAside }
-import ./names { Name }
 
 pub data Report {
   set_aside: List<SetAside>,

@@ -65,6 +65,7 @@ pub fn trace_route(
     chain,
   }
 
+  // These steps restate what the search found among the links in the booking's own terms.
   spec has_links = are_all_allowed_links(booking, links)
   prove if has_links {
     every other: Chain {
