@@ -13,3 +13,13 @@
 5. A team never passes if it keeps someone working past the agency's limit with nobody to take over.
 6. A team that would work is never turned down.
 7. If the report says that one more person is enough, booking such a person makes the team pass.
+
+## Other rules
+- Names are matched exactly as they're spelled. A misspelled language or credential is a different one, so it gives no chain.
+- Two participants, or two interpreters, can't have names that differ only in case.
+- A name can't be blank, have spaces at either end, or hold a control character.
+- A booking needs two participants, who each express and understand at least one language. An empty `required_pairs` is refused, since any team would pass.
+- A decline counts even if the participant is in no required pair.
+- Participants never relay for each other.
+- A pair that isn't required overloads nobody.
+- When it takes two more people, the description is of two who could each do the whole job. A pair who relay to each other may also do, but isn't described.
