@@ -34,7 +34,9 @@ fn report_error(exit: Exit, message: Str) -> u8 {
 fn main() -> u8 {
   options = cli.read<Options>("team-fit") catch e { return cli.report(e) }
   report = fit.judge(read_booking(options.file)) catch e { return report_error(:bad_input, "{e}") }
-  io.with_stdout(print => print(wording.describe(report))) catch e {
+
+  // Unlike the buffered ways to print, this lets the command choose its code if a pipe is closed.
+  io.write_stdout(wording.describe(report)) catch e {
     return report_error(:lost_output, "the report is incomplete: {e}")
   }
 

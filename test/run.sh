@@ -50,5 +50,31 @@ expect_text out 'Doc to Pat: no qualified chain'
 expect_exit 2 "$PROGRAM" missing
 expect_text err 'no such file or folder'
 
+# A report that's lost gives neither verdict's code, whether the team passes or not.
+without_output() { "$PROGRAM" "$1" >&-; }
+to_full_disk() { "$PROGRAM" "$1" > /dev/full; }
+
+for file in booking.json other.json; do
+  expect_exit 3 without_output "$file"
+  expect_text err 'the report is incomplete'
+  if [ -c /dev/full ]; then
+    expect_exit 3 to_full_disk "$file"
+    expect_text err 'the disk is full'
+  fi
+done
+
+# The reader closes its end of the pipe before it lets the program have the booking.
+to_closed_pipe() {
+  mkfifo input
+  { "$PROGRAM" < input && echo 0 > status || echo $? > status; } | { exec <&-; cat "$1" > input; }
+  return "$(cat status)"
+}
+
+expect_exit 3 to_closed_pipe booking.json
+expect_text err 'the report is incomplete'
+
+expect_exit 2 "$PROGRAM" --nonsense
+expect_text err 'unknown option'
+
 expect_exit 0 "$PROGRAM" --help
 expect_text out usage
