@@ -138,22 +138,47 @@ test "a pair that isn't required overloads nobody" {
   expect report.passes() and report.overloaded().is_empty()
 }
 
+fn expect_models_verdict(booking: Booking, report: Report) {
+  expected = model.verdict(booking)
+  expect report.passes() == model.passes(booking)
+  expect report.unsupported() == expected.unsupported
+  expect report.overloaded() == expected.overloaded.keys().sorted()
+}
+
 test "the verdict and its reasons match the model's" {
   var rng = random.new(1), passed = 0, unsupported = 0, overloaded = 0
   for _ in 0..3000 {
     booking = model.random_booking(edit rng)
     report = judge(booking)
-    expected = model.verdict(booking)
-    expect report.passes() == model.passes(booking)
-    expect report.unsupported() == expected.unsupported
-    expect report.overloaded() == expected.overloaded.keys().sorted()
+    expect_models_verdict(booking, report)
 
     if report.passes() { passed += 1 }
-    if not expected.unsupported.is_empty() { unsupported += 1 }
-    if not expected.overloaded.is_empty() { overloaded += 1 }
+    if not report.unsupported().is_empty() { unsupported += 1 }
+    if not report.overloaded().is_empty() { overloaded += 1 }
   }
 
   expect passed > 300 and unsupported > 300 and overloaded > 300
+}
+
+test "the drawn bookings include crowded ones, with several required pairs and any strictest limit" {
+  var rng = random.new(1)
+  drawn = List.filled_by(3000, _ => model.random_booking(edit rng))
+  crowded = drawn.filter(
+    booking => booking.participants.size > 3 and (booking.required_pairs?.size else 0) > 1
+  )
+  expect crowded.count(booking => model.passes(booking)) > 50
+  expect crowded.count(booking => not model.passes(booking)) > 50
+
+  limits = drawn.map(booking => booking.rules.solo_minutes)
+  expect limits.any(each => each.signed < min(each.spoken, each.tactile))
+  expect limits.any(each => each.spoken < min(each.signed, each.tactile))
+  expect limits.any(each => each.tactile < min(each.signed, each.spoken))
+}
+
+test "on any drawn booking, the verdict and its reasons match the model's" (seed: u64) {
+  var rng = random.new(seed)
+  booking = model.random_booking(edit rng)
+  expect_models_verdict(booking, judge(booking))
 }
 
 test "each chain is a shortest one, and each relief spares its interpreter" (seed: u64) {

@@ -1,7 +1,7 @@
 // A slow, plain reading of the spec, which tries every sequence of interpreters. It shares only
 // types with the library.
 import random
-import ./bookings { Booking, Interpreter, Participant }
+import ./bookings { Booking, Interpreter, Participant, SoloMinutes }
 import ./chains { Chain, Link }
 import ./languages { Direction, Language }
 import ./names { Name }
@@ -94,32 +94,53 @@ pub fn all_directions(known: [Language] = world) -> List<Direction> {
 // Draws a small booking over a few languages, so that relays, refusals and rests often interact.
 pub fn random_booking(edit rng: random.Rng) -> Booking {
   known = world[..3 + rng.below(3)]
-  var interpreters = List<Interpreter>()
-  for i in 0..rng.below(7) {
-    var interpreter = Interpreter {
-      name: "I{i}",
-      directions: some_of(edit rng, all_directions(known), 25),
-    }
-
-    interpreter.credentials = some_of<Name>(edit rng, ["certified", "medical", "legal"], 85)
-    interpreters.push(interpreter)
-  }
-
-  var booking = meeting([], interpreters)
-  for i in 0..2 + rng.below(2) {
+  var booking = meeting([], random_interpreters(edit rng, known))
+  for i in 0..[2, 2, 2, 3, 3, 4, 5, 6][rng.below(8)] {
     expresses = some_languages(edit rng, known)
     understands = if rng.below(3) == 0 { some_languages(edit rng, known) } else { expresses }
-    declines = some_of(edit rng, booking.team, 5)
+    declines = some_of(edit rng, booking.team, 4)
     booking.participants.push(Participant { name: "P{i}", expresses, understands, declines })
   }
 
   booking.team = some_of(edit rng, booking.team, 90)
-  booking.minutes = [30, 31, 60, 61, 120, 121][rng.below(6)]
+  rng.shuffle(edit booking.team)
+  if rng.below(2) == 0 {
+    booking.required_pairs = random_pairs(edit rng, booking.participants)
+  }
+
+  booking.minutes = [1, 30, 31, 60, 61, 120, 121, Int.max_value()][rng.below(8)]
+  booking.rules.solo_minutes = SoloMinutes {
+    signed: random_limit(edit rng),
+    spoken: random_limit(edit rng),
+    tactile: random_limit(edit rng),
+  }
+
   booking.rules.max_relay = [1, 2, 2, 3, 4, Int.max_value()][rng.below(6)]
   if rng.below(2) == 0 { booking.subject = "medical" }
-  if rng.below(4) == 0 { booking.required_pairs = [("P1", "P0")] }
   booking
 }
+
+// Some have the names that the library gives the newcomer whom it imagines.
+const interpreter_names: List<Name> = ["Ana", "newcomer", "Bo", "newcomer+", "Cy", "Dee"]
+
+fn random_interpreters(edit rng: random.Rng, known: [Language]) -> List<Interpreter> {
+  interpreter_names[..rng.below(7)].map(name => Interpreter {
+    name,
+    directions: some_of(edit rng, all_directions(known), 25),
+    credentials: some_of<Name>(edit rng, ["certified", "medical", "legal"], 85),
+  })
+}
+
+// A pair may be written either way around, or more than once.
+fn random_pairs(edit rng: random.Rng, people: [Participant]) -> List<(Name, Name)> {
+  List.filled_by(1 + rng.below(people.size), _ => {
+    first = rng.below(people.size)
+    second = (first + 1 + rng.below(people.size - 1)) % people.size
+    (people[first].name, people[second].name)
+  })
+}
+
+fn random_limit(edit rng: random.Rng) -> Size { [0, 30, 60, 60, 120, 120][rng.below(6)] }
 
 fn some_languages(edit rng: random.Rng, known: [Language]) -> List<Language> {
   some_of(edit rng, known, 10) + [known[rng.below(known.size)]]

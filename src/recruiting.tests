@@ -44,6 +44,12 @@ test "a direction that would overload the newcomer isn't offered if another will
   expect not advice(booking).needs_partner
 }
 
+test "two people who express the same language may each need a direction of their own" {
+  pat = Participant { name: "Pat", expresses: [english], understands: [asl] }
+  kim = Participant { name: "Kim", expresses: [english], understands: [bsl] }
+  expect wanted(meeting([pat, kim], [])) == ["English>BSL", "English>ASL"]
+}
+
 fn joined(booking: Booking, interpreter: Interpreter) -> Booking {
   Booking {
     ..booking,
