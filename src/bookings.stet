@@ -2,6 +2,7 @@
 import json { Json }
 import ./languages { Direction, Language, Modality }
 import ./names { Name, first_repeated }
+import ./soundness { has_mistake, has_sound_interpreters, has_sound_participants, is_sound }
 
 pub data Booking {
   rules: Rules,
@@ -96,12 +97,18 @@ pub Mistake is Shown {
 // Every name has to refer to something, or a typing slip could cancel a participant's refusal or a
 // subject's credentials.
 pub fn Booking.validate(self) {
+  claim succeeds == is_sound(self)
+  claim if fails mistake { has_mistake(self, mistake) }
+
   if not @rules.subjects.has(@subject) { fail Mistake.unknown_subject(@subject) }
   @validate_participants()
   @validate_interpreters()
 }
 
 fn Booking.validate_participants(self) {
+  claim succeeds == has_sound_participants(self)
+  claim if fails mistake { has_mistake(self, mistake) }
+
   present = @participants.map(participant => participant.name)
   if present.size < 2 { fail Mistake.too_few_participants }
   if first_repeated(present) is some(name) { fail Mistake.repeated_participant(name) }
@@ -116,6 +123,9 @@ fn Booking.validate_participants(self) {
 }
 
 fn Booking.validate_interpreters(self) {
+  claim succeeds == has_sound_interpreters(self)
+  claim if fails mistake { has_mistake(self, mistake) }
+
   known = @interpreters.map(interpreter => interpreter.name)
   if first_repeated(known) is some(name) { fail Mistake.repeated_interpreter(name) }
   if first_repeated(@team) is some(name) { fail Mistake.repeated_member(name) }

@@ -55,3 +55,18 @@ test "a value that's out of range is refused as it's read" {
   )
   expect json.try_decode<Booking>(json.encode(sound()).replace(good, bad)) is none
 }
+
+fn message(mistake: Mistake) -> Text { "{mistake}" }
+
+test message {
+  :too_few_participants        => "an appointment needs at least two participants"
+  :repeated_participant("Pat") => "two participants are called Pat"
+  :repeated_interpreter("Ana") => "two interpreters are called Ana"
+  :repeated_member("Ana")      => "Ana is on the team twice"
+  :unknown_member("Bo")        => "Bo is on the team, but isn't among the interpreters"
+  :unknown_declined("Bo")      => "Bo is declined, but isn't among the interpreters"
+  :unknown_subject("legal")    => "the rules have no subject called legal"
+  :no_required_pairs           => "required_pairs is empty; leave it out to require every pair"
+  :unknown_in_pair("Kim")      => "Kim is in a required pair, but isn't a participant"
+  :paired_with_self("Pat")     => "a required pair names Pat twice"
+}

@@ -5,6 +5,7 @@ import ./names { Name }
 import ./promises { are_all_allowed_links, is_declined, team_works }
 import ./recruiting { Newcomer }
 import ./routes { Route, is_right, trace_route }
+import ./soundness { has_mistake, is_sound }
 import ./staffing { SetAside }
 
 pub data Report {
@@ -15,6 +16,17 @@ pub data Report {
 
 // Fails with a Mistake if the booking has no clear meaning.
 pub fn judge(booking: Booking) -> Report {
+  // A sound booking is never refused. Any other is, for a mistake that it really has.
+  claim succeeds == is_sound(booking)
+  claim if fails mistake { has_mistake(booking, mistake) }
+
+  // A misspelled decline is never ignored.
+  claim every participant in booking.participants {
+    every declined in participant.declines {
+      fails or any interpreter in booking.interpreters { interpreter.name == declined }
+    }
+  }
+
   // A team passes exactly when every required pair has a qualified chain in both directions, and
   // still has one while any one interpreter rests.
   claim if succeeds { result.passes() == team_works(booking) }
