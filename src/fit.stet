@@ -2,7 +2,7 @@
 import ./bookings { Booking, Participant }
 import ./chains { Chain, Link }
 import ./names { Name }
-import ./promises { are_all_allowed_links, is_declined, team_works }
+import ./promises { are_all_allowed_links, is_declined, spares, team_works }
 import ./recruiting { Newcomer }
 import ./routes { Route, is_right, trace_route }
 import ./soundness { has_mistake, is_sound }
@@ -31,9 +31,24 @@ pub fn judge(booking: Booking) -> Report {
   // still has one while any one interpreter rests.
   claim if succeeds { result.passes() == team_works(booking) }
 
+  // There's exactly one route from each participant to each other one.
+  claim if succeeds { has_every_route(booking, result.routes) }
+  claim if succeeds {
+    result.routes.all_distinct(route => (route.speaker, route.listener))
+  }
+
   // Each chain that's shown, even as a relief, is qualified for the two people that it's shown for.
   claim if succeeds {
     every route in result.routes { is_right_for_its_pair(booking, route) }
+  }
+
+  // A relief never leaves the interpreter whom it relieves on work that needs a rest partner.
+  claim if succeeds {
+    every route in result.routes {
+      every rest in route.rests {
+        if rest.relief is some(relief) { spares(booking, relief, rest.interpreter) }
+      }
+    }
   }
 
   // Nobody has to face an interpreter whom they've declined.
@@ -62,6 +77,12 @@ pub spec fn is_right_for_its_pair(booking: Booking, route: Route) -> Bool {
   }
 }
 
+pub spec fn has_every_route(booking: Booking, traced: [Route]) -> Bool {
+  every speaker in booking.participants {
+    every listener in booking.participants { has_route(booking, speaker, listener, traced) }
+  }
+}
+
 spec fn has_route(
   booking: Booking,
   speaker: Participant,
@@ -72,16 +93,28 @@ spec fn has_route(
     or any route in traced { is_right(booking, speaker, listener, route) }
 }
 
+spec fn is_among(people: [Participant], name: Name) -> Bool {
+  any person in people { person.name == name }
+}
+
 fn trace_routes(booking: Booking, links: [Link]) -> List<Route> {
   proved require are_all_allowed_links(booking, links)
+  proved require booking.participants.all_distinct(participant => participant.name)
   claim every route in result { is_right_for_its_pair(booking, route) }
-  claim every speaker in booking.participants {
-    every listener in booking.participants { has_route(booking, speaker, listener, result) }
-  }
+  claim has_every_route(booking, result)
+  claim result.all_distinct(route => (route.speaker, route.listener))
 
   var traced = List<Route>()
-  for speaker in booking.participants {
-    for listener in booking.participants {
+  for row, speaker in booking.participants {
+    invariant every route in traced { is_among(booking.participants[..row], route.speaker) }
+
+    for column, listener in booking.participants {
+      invariant every route in traced {
+        is_among(booking.participants[..row], route.speaker)
+          or route.speaker == speaker.name
+            and is_among(booking.participants[..column], route.listener)
+      }
+
       if speaker.name != listener.name {
         traced.push(trace_route(booking, links, speaker, listener))
       }

@@ -31,11 +31,36 @@ pub spec fn is_right(
   is_required = is_required_pair(booking, speaker.name, listener.name)
   route.speaker == speaker.name
     and route.listener == listener.name
+    and route.is_required == is_required
     and (route.chain is not none) == is_supported(booking, speaker, listener)
+    and has_right_rests(booking, speaker, listener, route)
     and route.fails_team() == (is_required and not is_served(booking, speaker, listener))
     and every chain: Chain {
       if route.shows(chain) { is_qualified(booking, speaker, listener, chain) }
     }
+}
+
+// Just those whom the chain tires have a rest. Its relief spares them, and is missing only if no
+// qualified chain would.
+pub spec fn has_right_rests(
+  booking: Booking,
+  speaker: Participant,
+  listener: Participant,
+  route: Route,
+) -> Bool {
+  chain = route.chain else return route.rests.size == 0
+  (every name: Name { route.has_rest_for(name) == not spares(booking, chain, name) })
+    and every rest in route.rests {
+      if rest.relief is some(relief) {
+        spares(booking, relief, rest.interpreter)
+      } else {
+        not can_rest(booking, speaker, listener, rest.interpreter)
+      }
+    }
+}
+
+pub spec fn Route.has_rest_for(self, interpreter: Name) -> Bool {
+  any rest in @rests { rest.interpreter == interpreter }
 }
 
 pub spec fn Route.shows(self, chain: Chain) -> Bool {
@@ -96,7 +121,7 @@ pub fn trace_route(
 fn plan_rests(booking: Booking, links: [Link], goal: Goal, chain: [Link]) -> List<Rest> {
   claim every rest in result { is_right_rest(booking, links, goal, rest) }
   claim every name: Name {
-    spares(booking, chain, name) or any rest in result { rest.interpreter == name }
+    spares(booking, chain, name) == not any rest in result { rest.interpreter == name }
   }
 
   tiring = chain.filter(link => booking.needs_partner(link.direction))
