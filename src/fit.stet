@@ -1,8 +1,13 @@
 // The library's entry point: judges whether a team lets everyone understand everyone else.
+part proofs/fit
+
 import ./bookings { Booking, Participant }
 import ./chains { Chain, Link }
 import ./names { Name }
-import ./promises { are_all_allowed_links, is_declined, spares, team_works }
+import ./promises {
+  are_all_allowed_links, can_rest, is_declined, is_overloaded, is_required_pair, is_supported,
+  is_unsupported_pair, spares, team_works,
+}
 import ./recruiting { Newcomer }
 import ./routes { Route, is_right, trace_route }
 import ./soundness { has_mistake, is_sound }
@@ -30,6 +35,19 @@ pub fn judge(booking: Booking) -> Report {
   // A team passes exactly when every required pair has a qualified chain in both directions, and
   // still has one while any one interpreter rests.
   claim if succeeds { result.passes() == team_works(booking) }
+
+  // The two lists that the agency acts on leave nothing out, and have nothing that's untrue.
+  claim if succeeds {
+    every pair: (Name, Name) {
+      result.unsupported().has(pair) == is_unsupported_pair(booking, pair)
+    }
+  }
+
+  claim if succeeds {
+    every name: Name {
+      result.overloaded().has(name) == is_overloaded(booking, name)
+    }
+  }
 
   // There's exactly one route from each participant to each other one.
   claim if succeeds { has_every_route(booking, result.routes) }
@@ -65,6 +83,12 @@ pub fn judge(booking: Booking) -> Report {
   booking.validate()
   links = staffing.usable_links(booking)
   traced = trace_routes(booking, links)
+  prove every name: Name {
+    (any route in traced { route.overloads(name) }) == is_overloaded(booking, name)
+  } by {
+    overloaded_exactly(booking, traced, name)
+  }
+
   newcomer = recruiting.newcomer_for(booking, links, traced)
   Report { set_aside: staffing.set_aside(booking), routes: traced, newcomer }
 }
@@ -124,15 +148,30 @@ fn trace_routes(booking: Booking, links: [Link]) -> List<Route> {
   traced
 }
 
-pub fn Report.passes(self) -> Bool { not @routes.any(route => route.fails_team()) }
+pub fn Report.passes(self) -> Bool {
+  // A team never fails without a reason in one of the two lists.
+  claim result == (@unsupported().is_empty() and @overloaded().is_empty())
+
+  not @routes.any(route => route.fails_team())
+}
 
 // Lists the speaker and the listener of each required route that has no chain.
 pub fn Report.unsupported(self) -> List<(Name, Name)> {
+  claim every pair: (Name, Name) {
+    result.has(pair) == any route in @routes {
+      route.is_unsupported() and pair == (route.speaker, route.listener)
+    }
+  }
+
   @routes.filter(route => route.is_unsupported()).map(route => (route.speaker, route.listener))
 }
 
 // Lists each interpreter who needs a rest partner and has none, on some required route. They're
 // sorted, so that the order doesn't depend on which of two equal chains was found.
 pub fn Report.overloaded(self) -> List<Name> {
+  claim every name: Name {
+    result.has(name) == any route in @routes { route.overloads(name) }
+  }
+
   Set.of(@routes.flat_map(route => route.overloaded())).keys().sorted()
 }

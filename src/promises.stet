@@ -84,13 +84,36 @@ pub spec fn is_required_pair(booking: Booking, first: Name, second: Name) -> Boo
   any pair in pairs { pair == (first, second) or pair == (second, first) }
 }
 
+pub spec fn must_reach(booking: Booking, speaker: Participant, listener: Participant) -> Bool {
+  speaker.name != listener.name and is_required_pair(booking, speaker.name, listener.name)
+}
+
 // Each pair comes up twice here, once in each direction.
 pub spec fn team_works(booking: Booking) -> Bool {
   every speaker in booking.participants {
     every listener in booking.participants {
-      if speaker.name != listener.name and is_required_pair(booking, speaker.name, listener.name) {
-        is_served(booking, speaker, listener)
-      }
+      if must_reach(booking, speaker, listener) { is_served(booking, speaker, listener) }
+    }
+  }
+}
+
+pub spec fn is_unsupported_pair(booking: Booking, pair: (Name, Name)) -> Bool {
+  any speaker in booking.participants {
+    any listener in booking.participants {
+      pair == (speaker.name, listener.name)
+        and must_reach(booking, speaker, listener)
+        and not is_supported(booking, speaker, listener)
+    }
+  }
+}
+
+// Some required pair has qualified chains, but none of them lets this interpreter rest.
+pub spec fn is_overloaded(booking: Booking, interpreter: Name) -> Bool {
+  any speaker in booking.participants {
+    any listener in booking.participants {
+      must_reach(booking, speaker, listener)
+        and is_supported(booking, speaker, listener)
+        and not can_rest(booking, speaker, listener, interpreter)
     }
   }
 }

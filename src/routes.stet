@@ -151,7 +151,13 @@ pub fn Route.is_unsupported(self) -> Bool { @is_required and @chain is none }
 
 // Lists the interpreters who can't rest without cutting this route, if it's required.
 pub fn Route.overloaded(self) -> List<Name> {
+  claim every name: Name { result.has(name) == @overloads(name) }
+
   @rests.filter(rest => @is_required and rest.relief is none).map(rest => rest.interpreter)
+}
+
+pub spec fn Route.overloads(self, interpreter: Name) -> Bool {
+  @is_required and any rest in @rests { rest.interpreter == interpreter and rest.relief is none }
 }
 
 pub fn Route.fails_team(self) -> Bool {
