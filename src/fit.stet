@@ -11,7 +11,7 @@ import ./promises {
 import ./recruiting { Newcomer }
 import ./routes { Route, is_right, trace_route }
 import ./soundness { has_mistake, is_sound }
-import ./staffing { SetAside }
+import ./staffing { SetAside, are_all_set_aside }
 
 pub data Report {
   set_aside: List<SetAside>,
@@ -79,6 +79,9 @@ pub fn judge(booking: Booking) -> Report {
       }
     }
   }
+
+  // Just those members who are declined or lack a credential are set aside, with the reasons.
+  claim if succeeds { are_all_set_aside(booking, result.set_aside) }
 
   booking.validate()
   links = staffing.usable_links(booking)

@@ -7,6 +7,39 @@ import ./promises { are_all_allowed_links, has_credentials, is_declined }
 // A member of the team who may not work, and all the reasons why.
 pub data SetAside { interpreter: Name, declined_by: List<Name>, missing_credentials: List<Name> }
 
+// The entries are for just those members who may not work, and give just the true reasons.
+pub spec fn are_all_set_aside(booking: Booking, entries: [SetAside]) -> Bool {
+  (every entry in entries {
+    any interpreter in booking.interpreters {
+      is_barred(booking, interpreter) and gives_reasons(booking, interpreter, entry)
+    }
+  })
+    and every interpreter in booking.interpreters {
+      if is_barred(booking, interpreter) {
+        any entry in entries { gives_reasons(booking, interpreter, entry) }
+      }
+    }
+}
+
+spec fn is_barred(booking: Booking, interpreter: Interpreter) -> Bool {
+  booking.team.has(interpreter.name)
+    and (is_declined(booking, interpreter.name) or not has_credentials(booking, interpreter))
+}
+
+spec fn gives_reasons(booking: Booking, interpreter: Interpreter, entry: SetAside) -> Bool {
+  needed = booking.rules.subjects.get(booking.subject) else return false
+  entry.interpreter == interpreter.name
+    and (every name: Name {
+      entry.declined_by.has(name) == any participant in booking.participants {
+        participant.name == name and participant.declines.has(interpreter.name)
+      }
+    })
+    and every name: Name {
+      entry.missing_credentials.has(name)
+        == (needed.has(name) and not interpreter.credentials.has(name))
+    }
+}
+
 // Chains are built from these links alone, so someone who's set aside can't be in one.
 pub fn usable_links(booking: Booking) -> List<Link> {
   claim if succeeds { are_all_allowed_links(booking, result) }
@@ -24,6 +57,8 @@ pub fn usable_links(booking: Booking) -> List<Link> {
 }
 
 pub fn set_aside(booking: Booking) -> List<SetAside> {
+  claim if succeeds { are_all_set_aside(booking, result) }
+
   members = booking.interpreters.filter(interpreter => booking.team.has(interpreter.name))
   members.filter_map(member => objection_to(booking, member))
 }
@@ -33,6 +68,8 @@ fn objection_to(booking: Booking, interpreter: Interpreter) -> SetAside? {
     (result is none)
       == (has_credentials(booking, interpreter) and not is_declined(booking, interpreter.name))
   }
+
+  claim if succeeds and result is some(entry) { gives_reasons(booking, interpreter, entry) }
 
   objectors = booking.participants.filter(participant => participant.declines.has(interpreter.name))
   missing = booking.credentials().filter(credential => not interpreter.credentials.has(credential))
