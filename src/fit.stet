@@ -1,6 +1,7 @@
 // The library's entry point: judges whether a team lets everyone understand everyone else.
 part proofs/fit
 
+import ./advice { one_is_enough }
 import ./bookings { Booking, Participant }
 import ./chains { Chain, Link }
 import ./names { Name }
@@ -83,6 +84,13 @@ pub fn judge(booking: Booking) -> Report {
   // Just those members who are declined or lack a credential are set aside, with the reasons.
   claim if succeeds { are_all_set_aside(booking, result.set_aside) }
 
+  // A team that fails always gets advice. If that says one more person is enough, then booking
+  // anyone who fits it makes the team pass.
+  claim if succeeds { (result.newcomer is none) == result.passes() }
+  claim if succeeds and result.newcomer is some(advice) {
+    advice.needs_partner or one_is_enough(booking, advice)
+  }
+
   booking.validate()
   links = staffing.usable_links(booking)
   traced = trace_routes(booking, links)
@@ -102,6 +110,13 @@ pub spec fn is_right_for_its_pair(booking: Booking, route: Route) -> Bool {
       speaker.name != listener.name and is_right(booking, speaker, listener, route)
     }
   }
+}
+
+// There's a right route for each pair, and its two names say who the people are.
+pub spec fn are_all_routes(booking: Booking, traced: [Route]) -> Bool {
+  booking.participants.all_distinct(participant => participant.name)
+    and has_every_route(booking, traced)
+    and every route in traced { is_right_for_its_pair(booking, route) }
 }
 
 pub spec fn has_every_route(booking: Booking, traced: [Route]) -> Bool {

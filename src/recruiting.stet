@@ -2,11 +2,21 @@
 //
 // Nobody is in a chain twice, so each missing chain or relief takes just one of the newcomer's
 // directions. Trying the directions one at a time therefore finds every way to fill each gap.
-import ./bookings { Booking, Languages, Participant }
-import ./chains { Link }
+//
+// To read the code without its proof, run `stet doc src/recruiting.stet --code`.
+part proofs/recruiting
+
+import ./advice { fits_advice, is_joined_by, meets, one_is_enough }
+import ./bookings { Booking, Interpreter, Languages, Participant }
+import ./chains { Chain, Goal, Link, is_chain, is_walk, reaches, uses_nobody_twice }
+import ./fit { are_all_routes }
 import ./languages { Direction }
 import ./names { Name }
-import ./routes { Route, trace_route }
+import ./promises {
+  are_all_allowed_links, can_rest, has_credentials, is_allowed, is_declined, is_qualified,
+  is_served, is_supported, must_reach, spares, team_works,
+}
+import ./routes { Route, goal_for, is_right, trace_route }
 
 // Describes someone whom no participant has declined, and with whom the team would pass.
 pub data Newcomer {
@@ -23,42 +33,100 @@ data Trial { direction: Direction, overloaded: List<Name> }
 
 // Returns none if no route fails the team.
 pub fn newcomer_for(booking: Booking, links: [Link], traced: [Route]) -> Newcomer? {
+  proved require are_all_allowed_links(booking, links), are_all_routes(booking, traced)
+  claim if succeeds { (result is none) == team_works(booking) }
+  claim if succeeds and result is some(advice) {
+    advice.needs_partner or one_is_enough(booking, advice)
+  }
+
   failing = failing_pairs(booking, traced)
   if failing.is_empty() { return none }
 
   newcomer = unused_name(booking.team)
   var team_needs = Set<Need>(), solo_needs = Set<Need>()
-  for (speaker, listener) in failing {
+  for at, (speaker, listener) in failing {
+    invariant are_remedied(booking, newcomer, failing[..at], team_needs, solo_needs)
+
     trials = try_directions(booking, links, newcomer, speaker, listener)
-    team_needs.add(trials.map(trial => trial.direction))
-    for member in booking.team { team_needs.add(sparing(member, trials)) }
-    solo_needs.add(sparing(newcomer, trials))
+    spec goal = goal_for(booking, speaker, listener)
+    spec team_before = team_needs
+    spec solo_before = solo_needs
+    for_team = needs_of_team(booking.team, trials)
+    for_newcomer = sparing(newcomer, trials)
+    team_needs.extend(for_team)
+    solo_needs.add(for_newcomer)
+    proof trials_give_remedies(booking, goal, newcomer, trials, for_team, for_newcomer)
+    proof one_more_remedied(
+      booking, newcomer, failing, at, team_before, solo_before, team_needs, solo_needs, for_team,
+      for_newcomer,
+    )
   }
 
+  spec all_team_needs = team_needs
   needs_partner = solo_needs.any(need => need.is_empty())
   needs = if needs_partner { team_needs } else { team_needs.union(solo_needs) }
-  Newcomer {
+  advice = Newcomer {
     credentials: booking.credentials(),
     needs: without_implied(needs.keys()),
     needs_partner,
   }
+
+  prove remedies_every_pair(booking, newcomer, advice) by {
+    all_remedied(booking, newcomer, failing, all_team_needs, solo_needs, advice)
+  }
+
+  prove every applicant: Interpreter {
+    every joined: Booking {
+      if not needs_partner
+          and is_joined_by(booking, applicant, joined)
+          and fits_advice(booking, applicant, advice) {
+        team_works(joined)
+      }
+    }
+  } by {
+    one_mends(booking, newcomer, advice, applicant, joined)
+  }
+
+  advice
 }
 
 // Routes between the same languages fail in the same way, so this keeps one of each kind.
 fn failing_pairs(booking: Booking, traced: [Route]) -> List<(Participant, Participant)> {
+  proved require are_all_routes(booking, traced)
+  claim are_failing_pairs(booking, result)
+
   people = Map.of(booking.participants, participant => (participant.name, participant))
+  prove every person in booking.participants { people.get(person.name) == person }
   var pairs = Map<(Languages, Languages), (Participant, Participant)>()
-  for route in traced {
+  for at, route in traced {
+    invariant every _, pair in pairs { is_failing_pair(booking, pair) }
+    invariant every key, pair in pairs { key == (pair.0.expresses, pair.1.understands) }
+    invariant every done in traced[..at] {
+      if done.fails_team() {
+        pairs.has((people[done.speaker].expresses, people[done.listener].understands))
+      }
+    }
+
     if not route.fails_team() { continue }
     speaker = people[route.speaker]
     listener = people[route.listener]
     pairs[(speaker.expresses, listener.understands)] = (speaker, listener)
   }
 
+  prove every speaker in booking.participants {
+    every listener in booking.participants {
+      if is_failing(booking, speaker, listener) {
+        pairs.has((speaker.expresses, listener.understands))
+      }
+    }
+  }
+
   pairs.values()
 }
 
 fn unused_name(team: [Name]) -> Name {
+  claim not team.has(result)
+
   var name = "newcomer"
   while team.has(Name(name)) { name += "+" }
   name
@@ -71,9 +139,22 @@ fn try_directions(
   speaker: Participant,
   listener: Participant,
 ) -> List<Trial> {
+  proved require are_all_allowed_links(booking, links), must_reach(booking, speaker, listener)
+  spec goal = goal_for(booking, speaker, listener)
+  claim every trial in result { is_right_trial(booking, goal, newcomer, trial) }
+
   var trials = List<Trial>(), extended = copy links
   for direction in candidates(links, speaker, listener) {
+    invariant extended == links
+
     extended.push(Link { interpreter: newcomer, direction })
+    proof chains_with_extra(
+      booking,
+      links,
+      goal,
+      Link { interpreter: newcomer, direction },
+      extended,
+    )
     route = trace_route(booking, extended, speaker, listener)
     if route.chain is not none {
       trials.push(Trial { direction, overloaded: route.overloaded() })
@@ -93,13 +174,24 @@ fn candidates(links: [Link], speaker: Participant, listener: Participant) -> Lis
   sources.flat_map(from => targets.filter(to => to != from).map(to => Direction { from, to }))
 }
 
+// The route needs a chain, and a way to spare each member of the team.
+fn needs_of_team(team: [Name], trials: [Trial]) -> List<Need> {
+  claim are_team_needs(team, trials, result)
+
+  [trials.map(trial => trial.direction)] + team.map(member => sparing(member, trials))
+}
+
 // Lists the directions that leave this interpreter with the rest that they need.
 fn sparing(interpreter: Name, trials: [Trial]) -> Need {
+  claim is_sparing(interpreter, trials, result)
+
   trials.filter(trial => not trial.overloaded.has(interpreter)).map(trial => trial.direction)
 }
 
 // Drops each need that's met by anyone who meets a narrower one.
 fn without_implied(needs: [Need]) -> List<Need> {
+  claim narrows(result, needs)
+
   var kept = List<Need>()
   for need in needs.sorted_by(each => each.size) {
     is_implied = kept.any(narrower => narrower.all(direction => need.has(direction)))

@@ -67,6 +67,26 @@ pub spec fn Route.shows(self, chain: Chain) -> Bool {
   @chain == chain or any rest in @rests { rest.relief == chain }
 }
 
+pub spec fn goal_for(booking: Booking, speaker: Participant, listener: Participant) -> Goal {
+  Goal {
+    sources: speaker.expresses,
+    targets: listener.understands,
+    max_links: booking.rules.max_relay,
+  }
+}
+
+pub spec fn is_right_for_links(booking: Booking, links: [Link], goal: Goal, route: Route) -> Bool {
+  if route.chain is none {
+    return not any chain: Chain { is_chain(chain, links, goal) }
+  }
+
+  (any chain: Chain { is_chain(chain, links, goal) }) and every name: Name {
+    route.overloads(name) == not any chain: Chain {
+      is_chain(chain, links, goal) and spares(booking, chain, name)
+    }
+  }
+}
+
 pub fn trace_route(
   booking: Booking,
   links: [Link],
@@ -74,6 +94,11 @@ pub fn trace_route(
   listener: Participant,
 ) -> Route {
   claim if are_all_allowed_links(booking, links) { is_right(booking, speaker, listener, result) }
+
+  // This holds for any links, so that a route can be tried with someone who isn't on the team.
+  claim if is_required_pair(booking, speaker.name, listener.name) {
+    is_right_for_links(booking, links, goal_for(booking, speaker, listener), result)
+  }
 
   goal = Goal {
     sources: speaker.expresses,

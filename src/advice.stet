@@ -1,0 +1,45 @@
+// Says what it means for the description of one more person to be right, for the claims to use.
+// Nothing here calls the code that it's used to check.
+import ./bookings { Booking, Interpreter }
+import ./names { Name }
+import ./promises { is_declined, team_works }
+import ./recruiting { Need, Newcomer }
+
+// The second booking is the first with the applicant added to its team, and nothing else changed.
+// They may already have been among its interpreters, and the lists may be in any order.
+pub spec fn is_joined_by(booking: Booking, applicant: Interpreter, joined: Booking) -> Bool {
+  identical(joined, Booking { ..booking, interpreters: joined.interpreters, team: joined.team })
+    and not booking.team.has(applicant.name)
+    and (every name: Name {
+      joined.team.has(name) == (name == applicant.name or booking.team.has(name))
+    })
+    and every other: Interpreter {
+      joined.interpreters.has(other)
+        == if other.name == applicant.name {
+          other == applicant
+        } else {
+          booking.interpreters.has(other)
+        }
+    }
+}
+
+pub spec fn meets(applicant: Interpreter, need: Need) -> Bool {
+  any direction in need { applicant.directions.has(direction) }
+}
+
+pub spec fn fits_advice(booking: Booking, applicant: Interpreter, newcomer: Newcomer) -> Bool {
+  not is_declined(booking, applicant.name)
+    and (every credential in newcomer.credentials { applicant.credentials.has(credential) })
+    and every need in newcomer.needs { meets(applicant, need) }
+}
+
+// Booking anyone who fits the description makes the team work.
+pub spec fn one_is_enough(booking: Booking, newcomer: Newcomer) -> Bool {
+  every applicant: Interpreter {
+    every joined: Booking {
+      if is_joined_by(booking, applicant, joined) and fits_advice(booking, applicant, newcomer) {
+        team_works(joined)
+      }
+    }
+  }
+}
