@@ -33,12 +33,31 @@ pub spec fn fits_advice(booking: Booking, applicant: Interpreter, newcomer: Newc
     and every need in newcomer.needs { meets(applicant, need) }
 }
 
+pub spec fn is_enough(booking: Booking, newcomer: Newcomer) -> Bool {
+  if newcomer.needs_partner {
+    two_are_enough(booking, newcomer)
+  } else {
+    one_is_enough(booking, newcomer)
+  }
+}
+
 // Booking anyone who fits the description makes the team work.
 pub spec fn one_is_enough(booking: Booking, newcomer: Newcomer) -> Bool {
   every applicant: Interpreter {
     every joined: Booking {
       if is_joined_by(booking, applicant, joined) and fits_advice(booking, applicant, newcomer) {
         team_works(joined)
+      }
+    }
+  }
+}
+
+// Booking any two who each fit the description makes the team work.
+spec fn two_are_enough(booking: Booking, newcomer: Newcomer) -> Bool {
+  every first: Interpreter {
+    every with_one: Booking {
+      if is_joined_by(booking, first, with_one) and fits_advice(booking, first, newcomer) {
+        one_is_enough(with_one, newcomer)
       }
     }
   }

@@ -1,7 +1,7 @@
 // The library's entry point: judges whether a team lets everyone understand everyone else.
 part proofs/fit
 
-import ./advice { one_is_enough }
+import ./advice { is_enough }
 import ./bookings { Booking, Participant }
 import ./chains { Chain, Link }
 import ./names { Name }
@@ -85,11 +85,9 @@ pub fn judge(booking: Booking) -> Report {
   claim if succeeds { are_all_set_aside(booking, result.set_aside) }
 
   // A team that fails always gets advice. If that says one more person is enough, then booking
-  // anyone who fits it makes the team pass.
+  // anyone who fits it makes the team pass. If it says two, then booking any two who fit it does.
   claim if succeeds { (result.newcomer is none) == result.passes() }
-  claim if succeeds and result.newcomer is some(advice) {
-    advice.needs_partner or one_is_enough(booking, advice)
-  }
+  claim if succeeds and result.newcomer is some(advice) { is_enough(booking, advice) }
 
   booking.validate()
   links = staffing.usable_links(booking)

@@ -6,7 +6,7 @@
 // To read the code without its proof, run `stet doc src/recruiting.stet --code`.
 part proofs/recruiting
 
-import ./advice { fits_advice, is_joined_by, meets, one_is_enough }
+import ./advice { fits_advice, is_enough, is_joined_by, meets, one_is_enough }
 import ./bookings { Booking, Interpreter, Languages, Participant }
 import ./chains { Chain, Goal, Link, is_chain, is_walk, reaches, uses_nobody_twice }
 import ./fit { are_all_routes }
@@ -35,9 +35,7 @@ data Trial { direction: Direction, overloaded: List<Name> }
 pub fn newcomer_for(booking: Booking, links: [Link], traced: [Route]) -> Newcomer? {
   proved require are_all_allowed_links(booking, links), are_all_routes(booking, traced)
   claim if succeeds { (result is none) == team_works(booking) }
-  claim if succeeds and result is some(advice) {
-    advice.needs_partner or one_is_enough(booking, advice)
-  }
+  claim if succeeds and result is some(advice) { is_enough(booking, advice) }
 
   failing = failing_pairs(booking, traced)
   if failing.is_empty() { return none }
@@ -75,18 +73,7 @@ pub fn newcomer_for(booking: Booking, links: [Link], traced: [Route]) -> Newcome
     all_remedied(booking, newcomer, failing, all_team_needs, solo_needs, advice)
   }
 
-  prove every applicant: Interpreter {
-    every joined: Booking {
-      if not needs_partner
-          and is_joined_by(booking, applicant, joined)
-          and fits_advice(booking, applicant, advice) {
-        team_works(joined)
-      }
-    }
-  } by {
-    one_mends(booking, newcomer, advice, applicant, joined)
-  }
-
+  proof advice_is_enough(booking, newcomer, advice)
   advice
 }
 

@@ -344,15 +344,18 @@ proof fn links_after_joining(booking: Booking, applicant: Interpreter, joined: B
 }
 
 // Nobody loses a chain or a relief by a newcomer's joining.
-proof fn stays_served(
+proof fn nothing_is_lost(
   booking: Booking,
   applicant: Interpreter,
   joined: Booking,
   speaker: Participant,
   listener: Participant,
 ) {
-  require is_joined_by(booking, applicant, joined), is_served(booking, speaker, listener)
-  claim is_served(joined, speaker, listener)
+  require is_joined_by(booking, applicant, joined), is_supported(booking, speaker, listener)
+  claim is_supported(joined, speaker, listener), can_rest(joined, speaker, listener, applicant.name)
+  claim every name: Name {
+    if can_rest(booking, speaker, listener, name) { can_rest(joined, speaker, listener, name) }
+  }
 
   links_after_joining(booking, applicant, joined)
   prove every chain: Chain {
@@ -451,9 +454,138 @@ proof fn one_mends(
     }
   } by {
     if is_served(booking, speaker, listener) {
-      stays_served(booking, applicant, joined, speaker, listener)
+      nothing_is_lost(booking, applicant, joined, speaker, listener)
     } else {
       remedies_work(booking, newcomer, advice.needs, applicant, joined, speaker, listener)
+    }
+  }
+}
+
+// The second newcomer's chain is the first one's relief.
+proof fn second_relieves_first(
+  booking: Booking,
+  first: Interpreter,
+  with_one: Booking,
+  second: Interpreter,
+  with_two: Booking,
+  speaker: Participant,
+  listener: Participant,
+  direction: Direction,
+) {
+  require is_joined_by(booking, first, with_one), is_joined_by(with_one, second, with_two)
+  require may_work(with_one, second), second.directions.has(direction)
+
+  spec goal = goal_for(booking, speaker, listener)
+  spec extra = Link { interpreter: second.name, direction }
+  claim if connects(booking, goal, extra) { can_rest(with_two, speaker, listener, first.name) }
+
+  links_after_joining(booking, first, with_one)
+  links_after_joining(with_one, second, with_two)
+  prove every chain: Chain {
+    if is_chain_with(booking, goal, extra, chain) {
+      is_qualified(with_two, speaker, listener, chain) and spares(with_two, chain, first.name)
+    }
+  }
+}
+
+proof fn two_serve(
+  booking: Booking,
+  newcomer: Name,
+  needs: [Need],
+  first: Interpreter,
+  with_one: Booking,
+  second: Interpreter,
+  with_two: Booking,
+  speaker: Participant,
+  listener: Participant,
+) {
+  require is_joined_by(booking, first, with_one), is_joined_by(with_one, second, with_two)
+  require may_work(booking, first), may_work(with_one, second), not booking.team.has(newcomer)
+  require every need in needs { meets(first, need) and meets(second, need) }
+
+  spec goal = goal_for(booking, speaker, listener)
+
+  require has_team_remedies(booking, goal, newcomer, needs)
+
+  claim is_served(with_two, speaker, listener)
+
+  remedies_work(booking, newcomer, needs, first, with_one, speaker, listener)
+  nothing_is_lost(with_one, second, with_two, speaker, listener)
+  prove every direction in second.directions {
+    if connects(booking, goal, Link { interpreter: newcomer, direction }) {
+      can_rest(with_two, speaker, listener, first.name)
+    }
+  } by {
+    same_help(booking, goal, direction, newcomer, second.name)
+    second_relieves_first(booking, first, with_one, second, with_two, speaker, listener, direction)
+  }
+
+  prove can_rest(with_two, speaker, listener, first.name)
+}
+
+proof fn two_mend(
+  booking: Booking,
+  newcomer: Name,
+  advice: Newcomer,
+  first: Interpreter,
+  with_one: Booking,
+  second: Interpreter,
+  with_two: Booking,
+) {
+  require not booking.team.has(newcomer), remedies_every_pair(booking, newcomer, advice)
+  require booking.rules.subjects.get(booking.subject) == advice.credentials
+  require is_joined_by(booking, first, with_one), fits_advice(booking, first, advice)
+  require is_joined_by(with_one, second, with_two), fits_advice(with_one, second, advice)
+  claim team_works(with_two)
+
+  prove every speaker in booking.participants {
+    every listener in booking.participants {
+      if must_reach(booking, speaker, listener) { is_served(with_two, speaker, listener) }
+    }
+  } by {
+    if is_served(booking, speaker, listener) {
+      nothing_is_lost(booking, first, with_one, speaker, listener)
+      nothing_is_lost(with_one, second, with_two, speaker, listener)
+    } else {
+      two_serve(
+        booking, newcomer, advice.needs, first, with_one, second, with_two, speaker, listener,
+      )
+    }
+  }
+}
+
+proof fn advice_is_enough(booking: Booking, newcomer: Name, advice: Newcomer) {
+  require not booking.team.has(newcomer), remedies_every_pair(booking, newcomer, advice)
+  require booking.rules.subjects.get(booking.subject) == advice.credentials
+  claim is_enough(booking, advice)
+
+  prove every applicant: Interpreter {
+    every joined: Booking {
+      if not advice.needs_partner
+          and is_joined_by(booking, applicant, joined)
+          and fits_advice(booking, applicant, advice) {
+        team_works(joined)
+      }
+    }
+  } by {
+    one_mends(booking, newcomer, advice, applicant, joined)
+  }
+
+  prove every first: Interpreter {
+    every with_one: Booking {
+      if is_joined_by(booking, first, with_one) and fits_advice(booking, first, advice) {
+        one_is_enough(with_one, advice)
+      }
+    }
+  } by {
+    prove every second: Interpreter {
+      every with_two: Booking {
+        if is_joined_by(with_one, second, with_two) and fits_advice(with_one, second, advice) {
+          team_works(with_two)
+        }
+      }
+    } by {
+      two_mend(booking, newcomer, advice, first, with_one, second, with_two)
     }
   }
 }
