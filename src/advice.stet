@@ -62,3 +62,19 @@ spec fn two_are_enough(booking: Booking, newcomer: Newcomer) -> Bool {
     }
   }
 }
+
+// Nobody else can make the team work alone. If the description is of two, nobody at all can.
+pub spec fn nothing_less_will_do(booking: Booking, newcomer: Newcomer) -> Bool {
+  every applicant: Interpreter {
+    every joined: Booking {
+      if is_joined_by(booking, applicant, joined) and team_works(joined) {
+        not newcomer.needs_partner and fits_advice(booking, applicant, newcomer)
+      }
+    }
+  }
+}
+
+// A need with no directions would be met by nobody.
+pub spec fn can_be_met(newcomer: Newcomer) -> Bool {
+  every need in newcomer.needs { need.size > 0 }
+}

@@ -1,7 +1,7 @@
 // The library's entry point: judges whether a team lets everyone understand everyone else.
 part proofs/fit
 
-import ./advice { is_enough }
+import ./advice { can_be_met, is_enough, nothing_less_will_do }
 import ./bookings { Booking, Participant }
 import ./chains { Chain, Link }
 import ./names { Name }
@@ -88,6 +88,11 @@ pub fn judge(booking: Booking) -> Report {
   // anyone who fits it makes the team pass. If it says two, then booking any two who fit it does.
   claim if succeeds { (result.newcomer is none) == result.passes() }
   claim if succeeds and result.newcomer is some(advice) { is_enough(booking, advice) }
+
+  // The advice turns away nobody who would make the team pass, and it's possible to fit it.
+  claim if succeeds and result.newcomer is some(advice) {
+    nothing_less_will_do(booking, advice) and can_be_met(advice)
+  }
 
   booking.validate()
   links = staffing.usable_links(booking)

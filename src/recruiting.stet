@@ -4,13 +4,15 @@
 // directions. Trying the directions one at a time therefore finds every way to fill each gap.
 //
 // To read the code without its proof, run `stet doc src/recruiting.stet --code`.
-part proofs/recruiting
+part proofs/sufficiency, proofs/necessity
 
-import ./advice { fits_advice, is_enough, is_joined_by, meets, one_is_enough }
+import ./advice {
+  can_be_met, fits_advice, is_enough, is_joined_by, meets, nothing_less_will_do, one_is_enough,
+}
 import ./bookings { Booking, Interpreter, Languages, Participant }
 import ./chains { Chain, Goal, Link, is_chain, is_walk, reaches, uses_nobody_twice }
 import ./fit { are_all_routes }
-import ./languages { Direction }
+import ./languages { Direction, Language }
 import ./names { Name }
 import ./promises {
   are_all_allowed_links, can_rest, has_credentials, is_allowed, is_declined, is_qualified,
@@ -34,8 +36,12 @@ data Trial { direction: Direction, overloaded: List<Name> }
 // Returns none if no route fails the team.
 pub fn newcomer_for(booking: Booking, links: [Link], traced: [Route]) -> Newcomer? {
   proved require are_all_allowed_links(booking, links), are_all_routes(booking, traced)
+  claim if booking.rules.subjects.has(booking.subject) { succeeds }
   claim if succeeds { (result is none) == team_works(booking) }
   claim if succeeds and result is some(advice) { is_enough(booking, advice) }
+  claim if succeeds and result is some(advice) {
+    nothing_less_will_do(booking, advice) and can_be_met(advice)
+  }
 
   failing = failing_pairs(booking, traced)
   if failing.is_empty() { return none }
@@ -44,6 +50,8 @@ pub fn newcomer_for(booking: Booking, links: [Link], traced: [Route]) -> Newcome
   var team_needs = Set<Need>(), solo_needs = Set<Need>()
   for at, (speaker, listener) in failing {
     invariant are_remedied(booking, newcomer, failing[..at], team_needs, solo_needs)
+    invariant every need in team_needs { need.size > 0 and is_necessary(booking, need) }
+    invariant every need in solo_needs { is_necessary(booking, need) }
 
     trials = try_directions(booking, links, newcomer, speaker, listener)
     spec goal = goal_for(booking, speaker, listener)
@@ -51,6 +59,15 @@ pub fn newcomer_for(booking: Booking, links: [Link], traced: [Route]) -> Newcome
     spec solo_before = solo_needs
     for_team = needs_of_team(booking.team, trials)
     for_newcomer = sparing(newcomer, trials)
+    proof trials_give_necessities(
+      booking,
+      links,
+      newcomer,
+      failing[at],
+      trials,
+      for_team,
+      for_newcomer,
+    )
     team_needs.extend(for_team)
     solo_needs.add(for_newcomer)
     proof trials_give_remedies(booking, goal, newcomer, trials, for_team, for_newcomer)
@@ -74,6 +91,7 @@ pub fn newcomer_for(booking: Booking, links: [Link], traced: [Route]) -> Newcome
   }
 
   proof advice_is_enough(booking, newcomer, advice)
+  proof advice_is_needed(booking, links, failing[0], advice)
   advice
 }
 
@@ -128,11 +146,18 @@ fn try_directions(
 ) -> List<Trial> {
   proved require are_all_allowed_links(booking, links), must_reach(booking, speaker, listener)
   spec goal = goal_for(booking, speaker, listener)
-  claim every trial in result { is_right_trial(booking, goal, newcomer, trial) }
+  claim are_all_trials(booking, links, goal, newcomer, result)
 
   var trials = List<Trial>(), extended = copy links
-  for direction in candidates(links, speaker, listener) {
+  directions = candidates(links, speaker, listener)
+  for at, direction in directions {
     invariant extended == links
+    invariant every trial in trials { is_right_trial(booking, goal, newcomer, trial) }
+    invariant every done in directions[..at] {
+      if connects(booking, goal, Link { interpreter: newcomer, direction: done }) {
+        any trial in trials { trial.direction == done }
+      }
+    }
 
     extended.push(Link { interpreter: newcomer, direction })
     proof chains_with_extra(
@@ -156,8 +181,28 @@ fn try_directions(
 // The newcomer takes the message from the speaker or a colleague, and passes it to the listener or
 // a colleague.
 fn candidates(links: [Link], speaker: Participant, listener: Participant) -> List<Direction> {
+  claim every direction: Direction {
+    if is_candidate(links, speaker.expresses, listener.understands, direction) {
+      result.has(direction)
+    }
+  }
+
   sources = Set.of(speaker.expresses + links.map(link => link.direction.to)).keys()
   targets = Set.of(listener.understands + links.map(link => link.direction.from)).keys()
+  prove every direction: Direction {
+    if is_candidate(links, speaker.expresses, listener.understands, direction) {
+      sources.has(direction.from) and targets.has(direction.to)
+    }
+  }
+
+  directions_between(sources, targets)
+}
+
+fn directions_between(sources: [Language], targets: [Language]) -> List<Direction> {
+  claim every direction: Direction {
+    if sources.has(direction.from) and targets.has(direction.to) { result.has(direction) }
+  }
+
   sources.flat_map(from => targets.filter(to => to != from).map(to => Direction { from, to }))
 }
 
@@ -178,6 +223,7 @@ fn sparing(interpreter: Name, trials: [Trial]) -> Need {
 // Drops each need that's met by anyone who meets a narrower one.
 fn without_implied(needs: [Need]) -> List<Need> {
   claim narrows(result, needs)
+  claim every need in result { needs.has(need) }
 
   var kept = List<Need>()
   for need in needs.sorted_by(each => each.size) {

@@ -42,6 +42,7 @@ spec fn gives_reasons(booking: Booking, interpreter: Interpreter, entry: SetAsid
 
 // Chains are built from these links alone, so someone who's set aside can't be in one.
 pub fn usable_links(booking: Booking) -> List<Link> {
+  claim if booking.rules.subjects.has(booking.subject) { succeeds }
   claim if succeeds { are_all_allowed_links(booking, result) }
 
   var links = List<Link>()
@@ -57,6 +58,7 @@ pub fn usable_links(booking: Booking) -> List<Link> {
 }
 
 pub fn set_aside(booking: Booking) -> List<SetAside> {
+  claim if booking.rules.subjects.has(booking.subject) { succeeds }
   claim if succeeds { are_all_set_aside(booking, result) }
 
   members = booking.interpreters.filter(interpreter => booking.team.has(interpreter.name))

@@ -1,4 +1,4 @@
-// Why the description of one more person is right. The code tries one direction at a time, under a
+// Why the description of one more person is enough. The code tries one direction at a time, under a
 // made-up name. These lemmas carry what it finds over to a real applicant with many directions.
 part of recruiting
 
