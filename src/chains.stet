@@ -50,9 +50,16 @@ pub fn shortest_chain(links: [Link], goal: Goal) -> Chain? {
     if is_chain(other, links, goal) { result is some(chain) and chain.size <= other.size }
   }
 
+  decreases links.size
+
   walk = try shortest_walk(links, goal)
   if walk.size > goal.max_links { return none }
   clash = first_clash(walk) else return walk
+
+  // Both searches have fewer links, since each leaves out one of the two that clash.
+  prove links.has(clash)
+  proof shortest_repeats_no_link(links, goal, walk)
+  prove any other in links { other != clash and other.interpreter == clash.interpreter }
 
   dropped = shortest_chain(links.filter(link => link != clash), goal)
   if dropped is some(chain) and chain.size == walk.size { return chain }
@@ -66,6 +73,11 @@ pub fn shortest_chain(links: [Link], goal: Goal) -> Chain? {
 // Finds a link whose interpreter also works a later one.
 fn first_clash(walk: [Link]) -> Link? {
   claim if result is none { uses_nobody_twice(walk) }
+  claim if result is some(clash) {
+    any i in 0..walk.size {
+      walk[i] == clash and any j in i + 1..walk.size { walk[j].interpreter == clash.interpreter }
+    }
+  }
 
   for i, link in walk {
     if walk[i + 1..].any(later => later.interpreter == link.interpreter) { return link }
@@ -117,9 +129,12 @@ fn walks_to(targets: [Language], links: [Link]) -> Walks {
     // Each entry is always a real walk. A pass that changes nothing shows that it's a shortest one.
     invariant are_walks(walks, targets, links)
     invariant every target in targets { has_within(walks, target, 0) }
+    decreases (unreached(walks, links), total_size(walks))
 
+    spec before = walks
     var is_settled = true
     for at, link in links {
+      invariant if is_settled { identical(walks, before) } else { improves(walks, before, links) }
       invariant if is_settled {
         every done in links[..at] { is_no_shortcut(walks, done) }
       }
@@ -135,6 +150,19 @@ fn walks_to(targets: [Language], links: [Link]) -> Walks {
 
     if is_settled { return walks }
   }
+}
+
+spec fn unreached(walks: Walks, links: [Link]) -> Int {
+  links.count(link => not walks.has(link.direction.from))
+}
+
+spec fn total_size(walks: Walks) -> Int { walks.values().sum(walk => walk.size) }
+
+// Another language has a walk, or else the walks are shorter.
+spec fn improves(walks: Walks, before: Walks, links: [Link]) -> Bool {
+  unreached(walks, links) < unreached(before, links)
+    or unreached(walks, links) == unreached(before, links)
+      and total_size(walks) < total_size(before)
 }
 
 spec fn are_walks(walks: Walks, targets: [Language], links: [Link]) -> Bool {
@@ -169,5 +197,26 @@ proof fn settled_is_shortest(
 
   if other.size > 0 {
     settled_is_shortest(walks, targets, links, other[1..], other[0].direction.to)
+  }
+}
+
+// A walk that took the same link twice could skip from the first time to the second.
+proof fn shortest_repeats_no_link(links: [Link], goal: Goal, walk: Chain) {
+  require is_made_of(walk, links), reaches(walk, goal)
+  require every other: Chain {
+    if is_made_of(other, links) and reaches(other, goal) { walk.size <= other.size }
+  }
+
+  claim every i in 0..walk.size {
+    every j in i + 1..walk.size { walk[i] != walk[j] }
+  } by {
+    if walk[i] == walk[j] {
+      skipping = walk[..i] + walk[j..]
+      prove every source in goal.sources {
+        if is_walk(walk, source, goal.targets) { is_walk(skipping, source, goal.targets) }
+      }
+
+      prove is_made_of(skipping, links) and reaches(skipping, goal)
+    }
   }
 }

@@ -26,6 +26,10 @@ pub fn judge(booking: Booking) -> Report {
   claim succeeds == is_sound(booking)
   claim if fails mistake { has_mistake(booking, mistake) }
 
+  // So a sound booking gets a verdict, if there's the memory and the stack for it.
+  claim terminates
+  claim never panics except ["deep recursion"]
+
   // A misspelled decline is never ignored.
   claim every participant in booking.participants {
     every declined in participant.declines {

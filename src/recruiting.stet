@@ -133,7 +133,12 @@ fn unused_name(team: [Name]) -> Name {
   claim not team.has(result)
 
   var name = "newcomer"
-  while team.has(Name(name)) { name += "+" }
+  while team.has(Name(name)) {
+    decreases team.sum(member => member.size) - name.size + 1
+
+    name += "+"
+  }
+
   name
 }
 
