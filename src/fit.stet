@@ -1,8 +1,8 @@
 // The library's entry point: judges whether a team lets everyone understand everyone else.
 part proofs/fit
 
-import ./advice { can_be_met, is_enough, nothing_less_will_do }
-import ./bookings { Booking, Participant }
+import ./advice { can_be_met, fits_advice, is_enough, is_joined_by, nothing_less_will_do }
+import ./bookings { Booking, Interpreter, Participant }
 import ./chains { Chain, Link }
 import ./names { Name }
 import ./promises {
@@ -109,6 +109,32 @@ pub fn judge(booking: Booking) -> Report {
 
   newcomer = recruiting.newcomer_for(booking, links, traced)
   Report { set_aside: staffing.set_aside(booking), routes: traced, newcomer }
+}
+
+// This is the advice as the agency uses it: add someone new to both lists, and judge again.
+pub proof fn judging_again(booking: Booking, applicant: Interpreter, joined: Booking) {
+  require identical(joined, Booking {
+    ..booking,
+    interpreters: joined.interpreters,
+    team: joined.team,
+  })
+
+  require joined.interpreters == booking.interpreters + [applicant]
+  require joined.team == booking.team + [applicant.name]
+  claim if judge(booking) returns report
+      and report.newcomer is some(advice)
+      and judge(joined) returns again {
+    again.passes() == (not advice.needs_partner and fits_advice(booking, applicant, advice))
+  }
+
+  if is_sound(joined) {
+    prove every i, other in booking.interpreters {
+      joined.interpreters[i] == other and other.name != applicant.name
+    }
+
+    prove every i, member in booking.team { joined.team[i] == member and member != applicant.name }
+    prove is_joined_by(booking, applicant, joined)
+  }
 }
 
 pub spec fn is_right_for_its_pair(booking: Booking, route: Route) -> Bool {
