@@ -1,5 +1,7 @@
 // These tests run the real main on a simulated machine.
+import random
 import server/scenarios { CommandResult, run_command }
+import ./model
 
 const clinic: [u8] = embed "../examples/clinic.json"
 
@@ -78,6 +80,35 @@ test "a long appointment shows who can't be relieved" with scenarios {
 test "the report says so if one more person isn't enough" {
   booking = Booking { ..json.decode_strict<Booking>(clinic), minutes: 45, team: ["Ana"] }
   expect wording.describe(fit.judge(booking)).contains("Two would be enough, each with:")
+}
+
+// Lists the lines under a heading of the report.
+fn lines_under(heading: Str, report: Str) -> List<Text> {
+  (_, some(rest)) = report.cut_text("\n{heading}:\n") else return []
+  (section, _) = rest.cut_text("\n\n")
+  section.lines().map(line => "{line.trim()}")
+}
+
+// The proofs stop at the library's report, so this covers the way from JSON to what's printed.
+test "the command's exit code, verdict and lists match the model's" (seed: u64) with scenarios {
+  var rng = random.new(seed)
+  booking = model.random_booking(edit rng)
+  expected = model.verdict(booking)
+  (exit_code, verdict) = if model.passes(booking) {
+    (0, "The team passes.")
+  } else {
+    (1, "The team does not pass.")
+  }
+
+  with_tool(() => {
+    run = run_command("", input: json.encode(booking))
+    expect run.exit_code == exit_code and run.stderr == ""
+    expect run.stdout.lines()[0] == verdict
+    expect lines_under("Unsupported pairs", run.stdout)
+      == expected.unsupported.map(((speaker, listener)) => "{speaker} to {listener}")
+    expect lines_under("Overloaded interpreters", run.stdout)
+      == expected.overloaded.keys().sorted().map(name => "{name} needs a rest partner")
+  })
 }
 
 fn refusal(message: Str) -> CommandResult {
