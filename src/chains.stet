@@ -59,7 +59,6 @@ pub fn shortest_chain(links: [Link], goal: Goal) -> Chain? {
   // Both searches have fewer links, since each leaves out one of the two that clash.
   prove links.has(clash)
   proof shortest_repeats_no_link(links, goal, walk)
-  prove any other in links { other != clash and other.interpreter == clash.interpreter }
 
   dropped = shortest_chain(links.filter(link => link != clash), goal)
   if dropped is some(chain) and chain.size == walk.size { return chain }
@@ -134,10 +133,12 @@ fn walks_to(targets: [Language], links: [Link]) -> Walks {
     spec before = walks
     var is_settled = true
     for at, link in links {
-      invariant if is_settled { identical(walks, before) } else { improves(walks, before, links) }
+      // A pass that has changed nothing has found no shortcut, and any other has made progress.
       invariant if is_settled {
         every done in links[..at] { is_no_shortcut(walks, done) }
       }
+
+      invariant if is_settled { identical(walks, before) } else { improves(walks, before, links) }
 
       onward = walks.get(link.direction.to) else continue
       if walks.get(link.direction.from) is some(known) and known.size <= onward.size + 1 {
@@ -215,8 +216,6 @@ proof fn shortest_repeats_no_link(links: [Link], goal: Goal, walk: Chain) {
       prove every source in goal.sources {
         if is_walk(walk, source, goal.targets) { is_walk(skipping, source, goal.targets) }
       }
-
-      prove is_made_of(skipping, links) and reaches(skipping, goal)
     }
   }
 }

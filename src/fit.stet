@@ -127,14 +127,7 @@ pub proof fn judging_again(booking: Booking, applicant: Interpreter, joined: Boo
     again.passes() == (not advice.needs_partner and fits_advice(booking, applicant, advice))
   }
 
-  if is_sound(joined) {
-    prove every i, other in booking.interpreters {
-      joined.interpreters[i] == other and other.name != applicant.name
-    }
-
-    prove every i, member in booking.team { joined.team[i] == member and member != applicant.name }
-    prove is_joined_by(booking, applicant, joined)
-  }
+  if is_sound(joined) { prove is_joined_by(booking, applicant, joined) }
 }
 
 pub spec fn is_right_for_its_pair(booking: Booking, route: Route) -> Bool {
@@ -181,9 +174,8 @@ fn trace_routes(booking: Booking, links: [Link]) -> List<Route> {
 
   var traced = List<Route>()
   for row, speaker in booking.participants {
-    invariant every route in traced { is_among(booking.participants[..row], route.speaker) }
-
     for column, listener in booking.participants {
+      // Only earlier pairs have routes, so this pair doesn't get a second one.
       invariant every route in traced {
         is_among(booking.participants[..row], route.speaker)
           or route.speaker == speaker.name

@@ -18,7 +18,6 @@ pub fn first_repeated(names: [Name]) -> Name? {
 
   var seen = Set<Text>()
   for at, name in names {
-    invariant are_told_apart(names[..at])
     invariant every key: Text {
       seen.has(key) == any j in 0..at { unicode.name_key(names[j]) == key }
     }

@@ -101,6 +101,8 @@ fn failing_pairs(booking: Booking, traced: [Route]) -> List<(Participant, Partic
   claim are_failing_pairs(booking, result)
 
   people = Map.of(booking.participants, participant => (participant.name, participant))
+
+  // Participants' names differ, so a route's names lead back to the people it was traced for.
   prove every person in booking.participants { people.get(person.name) == person }
   var pairs = Map<(Languages, Languages), (Participant, Participant)>()
   for at, route in traced {
@@ -134,6 +136,7 @@ fn unused_name(team: [Name]) -> Name {
 
   var name = "newcomer"
   while team.has(Name(name)) {
+    // The name ends up longer than any member's.
     decreases team.sum(member => member.size) - name.size + 1
 
     name += "+"
@@ -156,6 +159,7 @@ fn try_directions(
   var trials = List<Trial>(), extended = copy links
   directions = candidates(links, speaker, listener)
   for at, direction in directions {
+    // Each trial adds just its own link to the team's.
     invariant extended == links
     invariant every trial in trials { is_right_trial(booking, goal, newcomer, trial) }
     invariant every done in directions[..at] {

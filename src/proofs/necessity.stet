@@ -62,15 +62,12 @@ proof fn new_chain_takes_a_candidate(
   }
 
   links_after_joining(booking, applicant, joined)
-  prove any link in chain { link.interpreter == applicant.name }
   if chain.find_where(link => link.interpreter == applicant.name) is some(at) {
     extra = chain[at]
     prove applicant.directions.has(extra.direction)
     prove every i in 0..chain.size { i == at or links.has(chain[i]) }
-    prove is_chain_with(booking, goal, extra, chain)
     prove at == 0 or chain[at - 1].direction.to == extra.direction.from
     prove at == chain.size - 1 or chain[at + 1].direction.from == extra.direction.to
-    prove is_candidate(links, goal.sources, goal.targets, extra.direction)
   }
 }
 
@@ -146,12 +143,8 @@ proof fn a_candidate_helps(
       and helps(booking, goal, Link { interpreter: newcomer, direction }, resting)
   }
 
-  if is_qualified(booking, speaker, listener, chain) {
-    prove spares(booking, chain, newcomer)
-    prove every direction in applicant.directions {
-      is_chain_with(booking, goal, Link { interpreter: newcomer, direction }, chain)
-    }
-  } else {
+  // A chain that the team already had is still there whichever direction is tried.
+  if not is_qualified(booking, speaker, listener, chain) {
     new_chain_takes_a_candidate(booking, links, applicant, joined, speaker, listener, chain)
     prove every direction in applicant.directions {
       if is_chain_with(booking, goal, Link { interpreter: applicant.name, direction }, chain) {
@@ -163,6 +156,8 @@ proof fn a_candidate_helps(
   }
 }
 
+// Whoever mends the team gives the pair a chain that spares the one who's resting. A trial found
+// that chain, so its direction is in the need.
 proof fn sparing_is_necessary(
   booking: Booking,
   links: [Link],
@@ -182,28 +177,19 @@ proof fn sparing_is_necessary(
   claim is_necessary(booking, need)
 
   (speaker, listener) = pair
-  prove every direction: Direction {
-    if is_candidate(links, goal.sources, goal.targets, direction)
-        and helps(booking, goal, Link { interpreter: newcomer, direction }, resting) {
-      need.has(direction)
-    }
-  }
 
   prove every applicant: Interpreter {
     every joined: Booking {
       if is_joined_by(booking, applicant, joined) and team_works(joined) { meets(applicant, need) }
     }
   } by {
-    prove is_served(joined, speaker, listener)
     mender_has_a_candidate(booking, links, applicant, joined, speaker, listener)
     spared = if resting is some(name) and name != newcomer { name } else { applicant.name }
-    prove can_rest(joined, speaker, listener, spared)
     prove every chain: Chain {
       if is_qualified(joined, speaker, listener, chain) and spares(joined, chain, spared) {
         meets(applicant, need)
       }
     } by {
-      prove spares(booking, chain, spared)
       a_candidate_helps(
         booking, links, newcomer, applicant, joined, speaker, listener, resting, chain,
       )
@@ -230,17 +216,13 @@ proof fn sparing_is_possible(
 
   from = pair.0.expresses[0]
   to = pair.1.understands[0]
+
+  // People who shared a language wouldn't be failing.
   empty: Chain = []
   prove if from == to { is_qualified(booking, pair.0, pair.1, empty) }
-  prove from != to
   extra = Link { interpreter: newcomer, direction: Direction { from, to } }
   direct: Chain = [extra]
-  prove is_walk(direct, from, goal.targets)
   prove is_chain_with(booking, goal, extra, direct)
-  prove if resting is some(name) { spares(booking, direct, name) }
-  prove helps(booking, goal, extra, resting)
-  prove is_candidate(links, goal.sources, goal.targets, extra.direction)
-  prove need.has(extra.direction)
 }
 
 proof fn trials_give_necessities(
@@ -268,6 +250,7 @@ proof fn trials_give_necessities(
   }
 }
 
+// Any one pair that fails shows that the credentials are needed too.
 proof fn advice_is_needed(booking: Booking, links: [Link], pair: Pair, advice: Newcomer) {
   require are_all_allowed_links(booking, links), is_failing_pair(booking, pair)
   require booking.rules.subjects.get(booking.subject) == advice.credentials
@@ -282,7 +265,6 @@ proof fn advice_is_needed(booking: Booking, links: [Link], pair: Pair, advice: N
       }
     }
   } by {
-    prove is_served(joined, pair.0, pair.1)
     mender_has_a_candidate(booking, links, applicant, joined, pair.0, pair.1)
   }
 }

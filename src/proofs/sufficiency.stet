@@ -48,7 +48,8 @@ spec fn is_remedy(
   resting: Name?,
   need: Need,
 ) -> Bool {
-  opaque
+  opaque  // The loop over the failing pairs only has to carry this along.
+
   every direction in need {
     extra = Link { interpreter: newcomer, direction }
     if resting is some(name) {
@@ -112,6 +113,7 @@ spec fn are_failing_pairs(booking: Booking, pairs: [Pair]) -> Bool {
     }
 }
 
+// The need has just the directions whose trials spare whoever is resting, if anyone is.
 spec fn is_sparing(resting: Name?, trials: [Trial], need: Need) -> Bool {
   every direction: Direction {
     need.has(direction) == any trial in trials {
@@ -152,8 +154,6 @@ proof fn trials_give_remedies(
   claim has_team_remedies(booking, goal, newcomer, for_team)
   claim is_remedy(booking, goal, newcomer, newcomer, for_newcomer)
 
-  sparing_is_remedy(booking, goal, newcomer, trials, none, for_team[0])
-  sparing_is_remedy(booking, goal, newcomer, trials, newcomer, for_newcomer)
   prove every i, member in booking.team {
     is_remedy(booking, goal, newcomer, member, for_team[1 + i])
   } by {
@@ -179,6 +179,7 @@ proof fn narrowing(booking: Booking, goal: Goal, newcomer: Name, needs: [Need], 
   }
 }
 
+// The needs that have been gathered so far cover these pairs.
 spec fn are_remedied(
   booking: Booking,
   newcomer: Name,
@@ -247,15 +248,6 @@ proof fn all_remedied(
       and (advice.needs_partner or has_remedy(booking, goal, newcomer, newcomer, advice.needs))
   } by {
     narrowing(booking, goal_for(booking, pair.0, pair.1), newcomer, team_needs.keys(), advice.needs)
-    if not advice.needs_partner {
-      narrowing(
-        booking,
-        goal_for(booking, pair.0, pair.1),
-        newcomer,
-        solo_needs.keys(),
-        advice.needs,
-      )
-    }
   }
 }
 
@@ -278,19 +270,12 @@ proof fn renaming(booking: Booking, goal: Goal, extra: Link, name: Name, chain: 
 
   other = renamed(chain, extra.interpreter, name)
   prove other.size == chain.size
-  prove every i in 0..chain.size {
-    other[i] == if chain[i] == extra { link } else { chain[i] }
-  }
 
   prove every source in goal.sources {
     is_walk(other, source, goal.targets) == is_walk(chain, source, goal.targets)
   }
 
-  prove uses_nobody_twice(other)
   prove is_chain_with(booking, goal, link, other)
-  prove every member in booking.team {
-    spares(booking, chain, member) == spares(booking, other, member)
-  }
 
   prove spares(booking, chain, extra.interpreter) == spares(booking, other, name)
 }
@@ -334,13 +319,6 @@ proof fn links_after_joining(booking: Booking, applicant: Interpreter, joined: B
         is_allowed(booking, link)
       }
   }
-
-  prove joined.interpreters.has(applicant)
-  prove every other: Interpreter {
-    has_credentials(joined, other) == has_credentials(booking, other)
-  }
-
-  prove every name: Name { is_declined(joined, name) == is_declined(booking, name) }
 }
 
 // Nobody loses a chain or a relief by a newcomer's joining.
@@ -362,10 +340,6 @@ proof fn nothing_is_lost(
     if is_qualified(booking, speaker, listener, chain) {
       is_qualified(joined, speaker, listener, chain) and spares(joined, chain, applicant.name)
     }
-  }
-
-  prove every chain: Chain {
-    every name: Name { spares(joined, chain, name) == spares(booking, chain, name) }
   }
 }
 
@@ -392,12 +366,9 @@ proof fn helps_after_joining(
   prove every chain: Chain {
     if is_chain_with(booking, goal, extra, chain) { is_qualified(joined, speaker, listener, chain) }
   }
-
-  prove every chain: Chain {
-    every name: Name { spares(joined, chain, name) == spares(booking, chain, name) }
-  }
 }
 
+// Someone who meets every need has a direction for each of the pair's gaps.
 proof fn remedies_work(
   booking: Booking,
   newcomer: Name,
