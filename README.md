@@ -29,7 +29,7 @@ That team passes. Make the appointment longer, and it doesn't:
         to relieve Dee: no qualified chain
 
 It exits with 0 if the team passes, 1 if it doesn't, 2 for bad input, and 3 if the report couldn't
-be written.
+be written, as on a full disk or a closed pipe.
 
 ## A booking
 
@@ -87,20 +87,47 @@ A report also has `unsupported()`, `newcomer`, `set_aside` and `routes`.
 
 ## What's proved, and what's tested
 
-These are proved for every report that `judge` returns, in terms defined in src/promises.stet:
+The claims are on `judge` in src/fit.stet. Their terms are defined apart from the code, in
+src/promises.stet, src/soundness.stet and src/advice.stet, and src/proofs/ has the longer lemmas.
+
+**Proved, for every booking:**
+
+- A sound booking gets a verdict. Judging ends, and doesn't panic unless memory or the stack runs
+  out.
+- Any other booking is refused, for a mistake that it really has: an unknown subject or person, as
+  in a misspelled decline, a repeated name, fewer than two participants, an empty list of required
+  pairs, or someone paired with themselves. Which names count as the same is left to
+  `unicode.name_key`, and only tested.
+
+**Proved, for every report:**
 
 - The team passes exactly when every required pair has a qualified chain in both directions, and
   still has one while any one interpreter is relieved. So a team that would work is never failed.
+- The lists of unsupported pairs and overloaded interpreters leave nothing out, and have nothing
+  that's untrue. The team passes exactly when both are empty.
+- There's exactly one route from each participant to each other one. It has no chain only if no
+  qualified one exists.
 - Every chain in the report, including each relief, is qualified. Nobody is given a direction that
   they didn't list, so skill in one signed language never stands in for another.
 - No chain in the report has an interpreter whom any participant has declined.
-- A route in the report has no chain only if no qualified one exists.
+- Each interpreter in a route's chain who needs a rest partner is shown a relief, unless no
+  qualified one exists. It keeps them off all work that needs a rest partner.
+- Just those members who are declined or lack a credential are set aside, with all the reasons.
+- A team that fails gets a description of one more person, in which each need offers at least one
+  direction. If it says that one is enough, then adding someone who isn't on the team yet makes it
+  pass exactly when they fit the description and aren't declined. If it says two, then no one
+  person is enough, and any two such people are. Two who don't fit it may also do.
 
-These are only tested, against a model that tries every chain: the lists of unsupported pairs and
-overloaded interpreters, and that one more person mends the team exactly when they fit the
-description. Reading a booking, which bookings are refused, the reasons given for setting someone
-aside, the wording and the exit codes 0 to 2 are tested by examples.
+**Checked at run time,** as a booking is read or built: that names are well formed, that numbers are
+in range, that each participant has languages, and that a direction joins two different ones.
 
-That `judge` always finishes is only tested too. A conference of 200 people, 25 languages and 47
-interpreters takes a few seconds. The search is exact, so it can take exponential time if dozens of
-interpreters each offer a different way through that only they could complete.
+**Only tested.** The proofs begin at a `Booking` and end at a `Report`, so they don't cover reading
+the JSON, the wording, or the exit codes. Examples test those, including all four codes. The
+library and the command are also compared with a model that tries every chain, on drawn bookings
+of up to six participants, with varied required pairs and solo limits. It's also only tested that a
+route shows a shortest chain, that the two lists are in order with no repeats, and that the
+description leaves out needs that others imply.
+
+No limit on time or memory is proved. A conference of 200 people, 25 languages and 47 interpreters
+takes a few seconds. The search is exact, so it can take exponential time if dozens of interpreters
+each offer a different way through that only they could complete.
