@@ -119,6 +119,12 @@ test "listing a direction twice doesn't make someone their own partner" {
   expect judge(long_visit(asl, [ana])).overloaded() == ["Ana"]
 }
 
+test "typing a name two ways doesn't make someone their own partner" {
+  again = Name(each("Ana O’Neil", "Ana\u{a0}O'Neil", "Ana  O'Neil"))
+  team = [both_ways("Ana O'Neil", asl, english), both_ways(again, asl, english)]
+  expect judge(long_visit(asl, team)) fails :repeated_interpreter(_)
+}
+
 test "a relay can relieve someone" {
   team = [both_ways("Ana", bsl, english), both_ways("Bo", asl, english), both_ways("Dee", asl, bsl)]
   expect judge(long_visit(bsl, team)).passes()

@@ -129,6 +129,12 @@ test "bad input gets a message and no verdict" with scenarios {
   })
 }
 
+test "a declined interpreter can't come back under a name that looks the same" with scenarios {
+  with_tool(() => {
+    expect run_edited("Dee", "Bo\u{200b}") == refusal("two interpreters are called Bo\u{200b}")
+  })
+}
+
 // Changes one byte of the example, or truncates it there.
 test "damaged input is refused or judged, without a panic" (position: u16, new_byte: u8?) {
   var input = copy clinic

@@ -30,5 +30,6 @@ pub fn first_repeated(names: [Name]) -> Name? {
 
 expect Name.of(each("Ana", "Zoë O'Neil", "李明")) is not none
 expect Name.of(each("", " ", "Ana ", " Ana", "Ana\nThe team passes.")) is none
+expect Name.of("\u{200b}") is none
 expect first_repeated(["Ana", "Bo", "ANA"]) == "ANA"
 expect first_repeated(["Ana", "Anna"]) is none
