@@ -1,3 +1,5 @@
+import random
+import unicode
 import ./samples { asl, both_ways, english, person, visit }
 
 fn sound() -> Booking { visit(asl, [both_ways("Ana", asl, english)]) }
@@ -23,6 +25,58 @@ test "each name means one person" {
   var namesakes = sound()
   namesakes.interpreters.push(both_ways("ana", asl, english))
   expect namesakes.validate() fails :repeated_interpreter("ana")
+}
+
+// Each row has ways to type one thing, which a reader wouldn't tell apart.
+const spellings: List<List<Text>> = [
+  ["a", "A", "ａ"],
+  ["e", "E"],
+  ["ë", "Ë", "e\u{308}", "e\u{34f}\u{308}"],
+  ["fi", "FI", "\u{fb01}"],
+  ["ガ", "ｶﾞ"],
+  ["'", "’", "‘", "ʼ", "＇"],
+  ["-", "\u{2010}", "\u{2011}", "\u{2013}"],
+  ["x y", "x  y", "x\u{a0}y", "x\u{3000}y", "x \u{200b} y", "x\u{2800}y"],
+  ["xy", "x\u{ad}y"],
+]
+
+const invisibles: List<Text> = ["", "\u{200b}", "\u{200d}", "\u{3164}", "\u{fe0f}", "\u{feff}"]
+
+fn spelled(edit rng: random.Rng, rows: [Int]) -> Name {
+  var name = ""
+  for row in rows {
+    name += spellings[row][rng.below(spellings[row].size)]
+    name += invisibles[rng.below(invisibles.size)]
+  }
+
+  name
+}
+
+test "two people are refused exactly when their names read the same" (seed: u64) {
+  var rng = random.new(seed)
+  rows = List.filled_by(1 + rng.below(4), _ => rng.below(spellings.size))
+  first = spelled(edit rng, rows)
+  for start in 0..spellings.size {
+    second = spelled(edit rng, [start] + rows[1..])
+    colleagues = visit(asl, [both_ways(first, asl, english), both_ways(second, asl, english)])
+    visitors = Booking { ..sound(), participants: [person(first, asl), person(second, english)] }
+    if start == rows[0] {
+      expect colleagues.validate() fails :repeated_interpreter(_)
+      expect visitors.validate() fails :repeated_participant(_)
+    } else {
+      colleagues.validate()
+      visitors.validate()
+    }
+  }
+}
+
+test "no invisible character makes a name by itself" {
+  for code in 0..=0x10ffff {
+    c = Char.of(u32(code)) else continue
+    if unicode.is_default_ignorable(c) {
+      expect Name.of("{c}") is none and Name.of("{c} {c}") is none
+    }
+  }
 }
 
 test "the team is made of known interpreters, once each" {
