@@ -16,8 +16,8 @@
 
 ## Other rules
 - Names are matched exactly as they're spelled. A misspelled language or credential is a different one, so it gives no chain.
-- Two participants, or two interpreters, can't have names that differ only in case.
-- A name can't be blank, have spaces at either end, or hold a control character.
+- Two participants, or two interpreters, can't have names that differ only in case, in invisible characters, or in how a letter, space, dash or apostrophe was typed.
+- A name can't be blank or wholly invisible, have spaces at either end, or hold a control character.
 - A booking needs two participants, who each express and understand at least one language. An empty `required_pairs` is refused, since any team would pass.
 - A decline counts even if the participant is in no required pair.
 - Participants never relay for each other.

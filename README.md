@@ -96,8 +96,8 @@ src/promises.stet, src/soundness.stet and src/advice.stet, and src/proofs/ has t
   out.
 - Any other booking is refused, for a mistake that it really has: an unknown subject or person, as
   in a misspelled decline, a repeated name, fewer than two participants, an empty list of required
-  pairs, or someone paired with themselves. Which names count as the same is left to
-  `unicode.name_key`, and only tested.
+  pairs, or someone paired with themselves. Which names count as the same is left to `as_read` in
+  src/names.stet, and only tested.
 
 **Proved, for every report:**
 

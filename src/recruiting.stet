@@ -136,6 +136,9 @@ fn unused_name(team: [Name]) -> Name {
 
   var name = "newcomer"
   while team.has(Name(name)) {
+    // It always has a visible character, as a Name must.
+    invariant name.size > 0 and name[0] == 'n'
+
     // The name ends up longer than any member's.
     decreases team.sum(member => member.size) - name.size + 1
 

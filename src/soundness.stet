@@ -1,8 +1,7 @@
 // Says which bookings have a clear meaning, for the claims to use. Nothing here calls the code that
-// it's used to check.
-import unicode
+// it's used to check, except `as_read`, which is only tested.
 import ./bookings { Booking, Mistake }
-import ./names { Name }
+import ./names { Name, as_read }
 
 pub spec fn is_sound(booking: Booking) -> Bool {
   booking.rules.subjects.has(booking.subject)
@@ -67,9 +66,7 @@ pub spec fn is_repeated(names: [Name], name: Name) -> Bool {
   }
 }
 
-spec fn are_alike(first: Name, second: Name) -> Bool {
-  unicode.name_key(first) == unicode.name_key(second)
-}
+spec fn are_alike(first: Name, second: Name) -> Bool { as_read(first) == as_read(second) }
 
 spec fn participant_names(booking: Booking) -> [Name] {
   booking.participants.map(participant => participant.name)
