@@ -1,3 +1,5 @@
+import random
+import ./model
 import ./samples { asl, bsl, english, spanish, tactile_asl }
 
 fn link(interpreter: Name, from: Language, to: Language) -> Link {
@@ -65,4 +67,49 @@ test "a hopeless search ends at once, even with no limit on relays" {
   // Now there's a way to the target, but it needs the same person twice.
   links += [link("Ana", spoken[19], bsl), link("Ana", bsl, asl)]
   expect shortest_chain(links, goal) is none
+}
+
+// Repeats a group of interpreters. Each copy has signed languages of its own, and shares the rest.
+fn copies(group: [Link], count: Size) -> List<Link> {
+  var links = List<Link>()
+  for i in 0..count {
+    for Link { interpreter, direction } in group {
+      links.push(link("{interpreter} {i}", own(direction.from, i), own(direction.to, i)))
+    }
+  }
+
+  links
+}
+
+fn own(language: Language, number: Int) -> Language {
+  if language.modality is not :signed { return language }
+  Language { ..language, name: "{language.name} {number}" }
+}
+
+// A search whose work doubles with each copy runs out of time here.
+test "forty copies of any group are searched promptly, and do no better than three" {
+  var rng = random.new(3), found = 0, hopeless = 0
+  relayed =
+    model.all_directions().filter(way => way.from.modality is :signed or way.to.modality is :signed)
+  for _ in 0..150 {
+    names: List<Name> = ["Ana", "Bo", "Cy"]
+    group = names[..1 + rng.below(3)].flat_map(
+      name => model.some_of(edit rng, relayed, 20).map(way => link(name, way.from, way.to))
+    )
+
+    sources = [english] + model.some_of(edit rng, [spanish], 50)
+    goal = Goal { sources, targets: [tactile_asl], max_links: 2 + rng.below(2) }
+    expected = shortest_chain(copies(group, 3), goal)?.size
+    var links = copies(group, 40)
+    rng.shuffle(edit links)
+    expect shortest_chain(links, goal)?.size == expected
+
+    if expected is not none {
+      found += 1
+    } else if shortest_walk(links, goal) is not none {
+      hopeless += 1
+    }
+  }
+
+  expect found > 10 and hopeless > 10
 }
