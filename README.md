@@ -129,5 +129,6 @@ route shows a shortest chain, that the two lists are in order with no repeats, a
 description leaves out needs that others imply.
 
 No limit on time or memory is proved. A conference of 200 people, 25 languages and 47 interpreters
-takes a few seconds. The search is exact, so it can take exponential time if dozens of interpreters
-each offer a different way through that only they could complete.
+takes a few seconds. Describing one more person is slow if many languages all fail: about 12 seconds
+for 25 languages, and 40 for 35. The search is exact, so if `max_relay` is above 3, it can take
+exponential time on a team with many separate relays that each need someone twice in the middle.

@@ -42,8 +42,8 @@ pub spec fn is_chain(chain: [Link], links: [Link], goal: Goal) -> Bool {
 }
 
 // A walk is like a chain, except that it may use an interpreter twice. The shortest walk is quick
-// to find, and is nearly always a chain. If it does give someone two links, then a chain has to do
-// without the first of them, or else without the rest of that person's links, so this tries both.
+// to find, and is nearly always a chain. If it does give someone two links, then a shortest chain
+// does without one of them, or else without that link's rivals, so this tries both.
 pub fn shortest_chain(links: [Link], goal: Goal) -> Chain? {
   claim if result is some(chain) { is_chain(chain, links, goal) }
   claim every other: Chain {
@@ -54,7 +54,7 @@ pub fn shortest_chain(links: [Link], goal: Goal) -> Chain? {
 
   walk = try shortest_walk(links, goal)
   if walk.size > goal.max_links { return none }
-  clash = first_clash(walk) else return walk
+  clash = pick_clash(walk) else return walk
 
   // Both searches have fewer links, since each leaves out one of the two that clash.
   prove links.has(clash)
@@ -62,22 +62,47 @@ pub fn shortest_chain(links: [Link], goal: Goal) -> Chain? {
 
   dropped = shortest_chain(links.filter(link => link != clash), goal)
   if dropped is some(chain) and chain.size == walk.size { return chain }
-  kept = shortest_chain(
-    links.filter(link => link == clash or link.interpreter != clash.interpreter),
-    goal,
-  )
-  shorter(dropped, kept)
-}
+  kept =
+    shortest_chain(links.filter(link => link == clash or not are_rivals(link, clash, goal)), goal)
 
-// Finds a link whose interpreter also works a later one.
-fn first_clash(walk: [Link]) -> Link? {
-  claim if result is none { uses_nobody_twice(walk) }
-  claim if result is some(clash) {
-    any i in 0..walk.size {
-      walk[i] == clash and any j in i + 1..walk.size { walk[j].interpreter == clash.interpreter }
+  // One of the two searches covers each chain without rivals, and any other can be cut down to one.
+  prove every other: Chain {
+    if is_chain(other, links, goal) and has_no_rivals(other, goal) {
+      (if other.has(clash) { kept } else { dropped }) is some(chain) and chain.size <= other.size
     }
   }
 
+  prove every other: Chain {
+    if is_chain(other, links, goal) { has_direct_chain(links, goal, other.size) }
+  } by {
+    rivals_can_be_skipped(links, goal, other)
+  }
+
+  shorter(dropped, kept)
+}
+
+// No shortest chain has both links, since it would use someone twice or could skip a part.
+fn are_rivals(a: Link, b: Link, goal: Goal) -> Bool {
+  a.interpreter == b.interpreter
+    or a.direction.from == b.direction.from
+    or a.direction.to == b.direction.to
+    or goal.sources.has(a.direction.from) and goal.sources.has(b.direction.from)
+    or goal.targets.has(a.direction.to) and goal.targets.has(b.direction.to)
+}
+
+// Finds a link whose interpreter also works another. One at an end of the walk is best, since
+// keeping it rules out every other way to begin or end.
+fn pick_clash(walk: [Link]) -> Link? {
+  claim if result is none { uses_nobody_twice(walk) }
+  claim if result is some(clash) {
+    any i in 0..walk.size {
+      walk[i] == clash
+        and any j in 0..walk.size { j != i and walk[j].interpreter == clash.interpreter }
+    }
+  }
+
+  last = try walk.last()
+  if walk[..walk.size - 1].any(earlier => earlier.interpreter == last.interpreter) { return last }
   for i, link in walk {
     if walk[i + 1..].any(later => later.interpreter == link.interpreter) { return link }
   }
@@ -218,4 +243,47 @@ proof fn shortest_repeats_no_link(links: [Link], goal: Goal, walk: Chain) {
       }
     }
   }
+}
+
+spec fn has_no_rivals(chain: [Link], goal: Goal) -> Bool {
+  every i in 0..chain.size {
+    every j in i + 1..chain.size { not are_rivals(chain[i], chain[j], goal) }
+  }
+}
+
+spec fn has_direct_chain(links: [Link], goal: Goal, max_size: Int) -> Bool {
+  any chain: Chain {
+    is_chain(chain, links, goal) and has_no_rivals(chain, goal) and chain.size <= max_size
+  }
+}
+
+// Cutting out the part that one of two rivals could skip leaves a shorter chain.
+proof fn rivals_can_be_skipped(links: [Link], goal: Goal, chain: Chain) {
+  claim if is_chain(chain, links, goal) { has_direct_chain(links, goal, chain.size) }
+  decreases chain.size
+
+  prove every i in 0..chain.size {
+    every j in i + 1..chain.size {
+      if is_chain(chain, links, goal) and are_rivals(chain[i], chain[j], goal) {
+        has_direct_chain(links, goal, chain.size)
+      }
+    }
+  } by {
+    rivals_can_be_skipped(links, goal, cut_short(chain, i, j, goal))
+  }
+}
+
+spec fn cut_short(chain: [Link], i: Int, j: Int, goal: Goal) -> [Link] {
+  require 0 <= i < j < chain.size
+  claim result.size < chain.size and is_made_of(result, chain)
+  claim if uses_nobody_twice(chain) { uses_nobody_twice(result) }
+  claim if uses_nobody_twice(chain)
+      and reaches(chain, goal)
+      and are_rivals(chain[i], chain[j], goal) {
+    reaches(result, goal)
+  }
+
+  if chain[i].direction.from == chain[j].direction.from { return chain[..i] + chain[j..] }
+  if chain[i].direction.to == chain[j].direction.to { return chain[..i + 1] + chain[j + 1..] }
+  if goal.sources.has(chain[j].direction.from) { chain[j..] } else { chain[..i + 1] }
 }
