@@ -21,3 +21,48 @@ END
 
 stet run < "$library/examples/clinic.json" > printed
 echo 'passes: false, overloaded: Ana and Dee' | diff - printed
+
+# A caller can build a booking without JSON, tell its mistakes apart, and name each part of a report.
+cat > src/main.tests <<'END'
+import agency/team_fit {
+  Chain, Direction, Interpreter, Language, Languages, Link, Minutes, Mistake, Modality, Name, Need,
+  Newcomer, Participant, RelayLength, Report, Rest, Route, Rules, SetAside, SoloMinutes, judge,
+}
+
+test "the whole interface can be used from outside" {
+  asl = Language { modality: Modality.signed, name: Name("ASL") }
+  english = Language { modality: :spoken, name: "English" }
+  both: Languages = [asl, english]
+  voicing = Direction { from: asl, to: english }
+  booking = Booking {
+    rules: Rules {
+      subjects: Map.of_pairs([(Name("general"), List<Name>())]),
+      max_relay: RelayLength(1),
+      solo_minutes: SoloMinutes { signed: 60, spoken: 60, tactile: 30 },
+    },
+    subject: "general",
+    minutes: Minutes(90),
+    participants: [
+      Participant { name: "Pat", expresses: [asl], understands: both, declines: ["Bo"] },
+      Participant { name: "Doc", expresses: [english], understands: [english] },
+    ],
+    interpreters: [
+      Interpreter { name: "Ana", directions: [voicing] },
+      Interpreter { name: "Bo", directions: [voicing] },
+    ],
+    team: ["Ana", "Bo"],
+  }
+
+  report: Report = judge(booking)
+  route: Route = report.routes[0]
+  chain: Chain = [Link { interpreter: "Ana", direction: voicing }]
+  need: Need = [voicing]
+  expect route.chain == chain and route.rests == [Rest { interpreter: "Ana", relief: none }]
+  expect report.newcomer == Newcomer { credentials: [], needs: [need], needs_partner: false }
+  expect report.set_aside
+    == [SetAside { interpreter: "Bo", declined_by: ["Pat"], missing_credentials: [] }]
+  expect judge(Booking { ..booking, team: ["Cy"] }) fails Mistake.unknown_member("Cy")
+}
+END
+
+stet test
