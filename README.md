@@ -67,18 +67,17 @@ An unknown field, person or subject is refused, so that a typing slip can't canc
 
 ## Using the library
 
-`judge` in src/fit.stet takes a `Booking` and returns a `Report`, or fails with a `Mistake`. It
-does no input or output. From a file in src/:
+`judge` in team_fit.stet takes a `Booking` and returns a `Report`, or fails with a `Mistake`. It
+does no input or output. In your own project, run `stet add THIS_FOLDER agency/team_fit`, and then:
 
 ```stet
 import io
 import json
-import ./bookings { Booking }
-import ./fit
+import agency/team_fit { Booking }
 
 fn main() {
   booking = json.decode_strict<Booking>(io.read_stdin())
-  report = fit.judge(Booking { ..booking, minutes: 90 })
+  report = team_fit.judge(Booking { ..booking, minutes: 90 })
   Console.print("passes: {report.passes()}, overloaded: {report.overloaded()}")
 }
 ```

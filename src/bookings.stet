@@ -41,7 +41,7 @@ pub type Minutes = Int where it >= 1
 pub type RelayLength = Int where it >= 1
 
 // Lists the credentials that the subject calls for.
-pub fn Booking.credentials(self) -> [Name] {
+pub fn Booking.credentials(self) -> [Name] fails Mistake {
   @rules.subjects.get(@subject) else fail Mistake.unknown_subject(@subject)
 }
 
@@ -96,7 +96,7 @@ pub Mistake is Shown {
 
 // Every name has to refer to something, or a typing slip could cancel a participant's refusal or a
 // subject's credentials.
-pub fn Booking.validate(self) {
+pub fn Booking.validate(self) fails Mistake {
   claim succeeds == is_sound(self)
   claim if fails mistake { has_mistake(self, mistake) }
 

@@ -1,4 +1,4 @@
-// The library's entry point: judges whether a team lets everyone understand everyone else.
+// Judges whether a team lets everyone understand everyone else.
 part proofs/fit
 
 import ./advice { can_be_met, fits_advice, is_enough, is_joined_by, nothing_less_will_do }

@@ -1,0 +1,44 @@
+// Decides whether a team of interpreters lets everyone at an appointment understand everyone else.
+// This is all that another project can import.
+pub module
+
+import ./src/bookings
+import ./src/chains
+import ./src/fit
+import ./src/languages
+import ./src/names
+import ./src/recruiting
+import ./src/routes
+import ./src/staffing
+
+// Fails if the booking has no clear meaning. The claims in src/fit.stet say what a report means.
+pub fn judge(booking: Booking) -> Report fails Mistake {
+  claim same as fit.judge
+
+  fit.judge(booking)
+}
+
+// What the agency supplies.
+pub type Booking = bookings.Booking
+pub type Participant = bookings.Participant
+pub type Interpreter = bookings.Interpreter
+pub type Rules = bookings.Rules
+pub type SoloMinutes = bookings.SoloMinutes
+pub type Minutes = bookings.Minutes
+pub type RelayLength = bookings.RelayLength
+pub type Languages = bookings.Languages
+pub type Language = languages.Language
+pub type Modality = languages.Modality
+pub type Direction = languages.Direction
+pub type Name = names.Name
+
+// What it gets back.
+pub type Report = fit.Report
+pub type Route = routes.Route
+pub type Rest = routes.Rest
+pub type Chain = chains.Chain
+pub type Link = chains.Link
+pub type SetAside = staffing.SetAside
+pub type Newcomer = recruiting.Newcomer
+pub type Need = recruiting.Need
+pub type Mistake = bookings.Mistake
