@@ -117,11 +117,14 @@ src/promises.stet, src/soundness.stet and src/advice.stet, and src/proofs/ has t
   pass exactly when they fit the description and aren't declined. If it says two, then no one
   person is enough, and any two such people are. Two who don't fit it may also do.
 
+**Proved, for every language that's read:** two different texts, such as `signed ASL` and
+`tactile ASL`, are never read as the same language. Which texts are accepted is only tested.
+
 **Checked at run time,** as a booking is read or built: that names are well formed, that numbers are
 in range, that each participant has languages, and that a direction joins two different ones.
 
-**Only tested.** The proofs begin at a `Booking` and end at a `Report`, so they don't cover reading
-the JSON, the wording, or the exit codes. Examples test those, including all four codes. The
+**Only tested.** The other proofs begin at a `Booking` and end at a `Report`, so they don't cover
+reading the JSON, the wording, or the exit codes. Examples test those, including all four codes. The
 library and the command are also compared with a model that tries every chain, on drawn bookings
 of up to six participants, with varied required pairs and solo limits. It's also only tested that a
 route shows a shortest chain, that the two lists are in order with no repeats, and that the

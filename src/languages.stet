@@ -17,6 +17,9 @@ pub Language is FromText {
   misfit = "must be signed, spoken or tactile, then a name"
 
   fn read(text: Str) -> Language? {
+    // Nothing in the text is dropped, so two different languages are never read as one.
+    claim if result is some(language) { language.text() == text }
+
     (modality, name) = text.cut(' ')
     Language { modality: try Modality.from_name(modality), name: try Name.of(try name) }
   }
