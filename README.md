@@ -59,7 +59,8 @@ An unknown field, person or subject is refused, so that a typing slip can't canc
   of its languages. An interpreter is overloaded if taking them off all such directions would cut
   a required pair's last chain. They may do lighter work meanwhile.
 - **The verdict.** A team passes if every required pair has a chain both ways, and nobody is
-  overloaded.
+  overloaded. Each pair is judged by itself, so one interpreter may be counted on for several
+  listeners and languages at once.
 - **One more person** needs something from each line of that section, and mustn't be declined. If
   any one person would be overloaded in turn, the report says that it takes two.
 
@@ -86,8 +87,9 @@ A report also has `unsupported()`, `newcomer`, `set_aside` and `routes`.
 
 ## What's proved, and what's tested
 
-The claims are on `judge` in src/fit.stet. Their terms are defined apart from the code, in
-src/promises.stet, src/soundness.stet and src/advice.stet, and src/proofs/ has the longer lemmas.
+The claims are on `judge` in src/fit.stet. Their terms are defined in src/promises.stet,
+src/soundness.stet and src/advice.stet, and by the spec functions beside the code. src/proofs/ has
+the longer lemmas.
 
 **Proved, for every booking:**
 
