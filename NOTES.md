@@ -1,11 +1,7 @@
 # Notes
 
 ## Open questions
-- **Can one interpreter work into several languages at once?** Here they can, as if taking turns, since each pair is judged by itself. So one person passes as both the ASL and the BSL interpreter for the same speaker. The alternative is to call them overloaded.
-- **Does each tactile listener need an interpreter of their own?** Here one interpreter may sign to any number of them. The alternative is a limit in the agency's rules.
-- **May a declined interpreter still be on the team?** The spec only keeps them out of chains. So they're set aside and named in the report, and the team passes if the others can do without them.
-- **Does each interpreter need a rest partner of their own?** Here interpreters rest one at a time, so one colleague may relieve several, and may do so on top of their own work.
-- **Does a credential cover all of an interpreter's languages?** Here it does. If one doesn't, leave the directions that it doesn't cover out of the booking.
+None.
 
 ## Rules that must always hold
 1. A team passes only if every required pair has a qualified chain in both directions.
@@ -15,6 +11,7 @@
 5. A team never passes if it keeps someone working past the agency's limit with nobody to take over.
 6. A team that would work is never turned down.
 7. If the report says that one more person is enough, booking such a person makes the team pass, unless a participant has declined them.
+8. Unless people take turns, a team never passes if an interpreter would have to do two things at once, even to cover a colleague's rest. That means working two directions, or signing into two people's hands, for one speaker.
 
 ## Other rules
 - Names are matched exactly as they're spelled. A misspelled language or credential is a different one, so it gives no chain. That includes an accent that was typed as a separate character.
@@ -24,4 +21,12 @@
 - A decline counts even if the participant is in no required pair.
 - Participants never relay for each other.
 - A pair that isn't required overloads nobody.
+- A declined member is set aside and named, and the team passes if the others can do without them.
+- Interpreters rest one at a time, so one colleague may relieve several, where the plans allow.
+- A credential covers all of an interpreter's directions. If one doesn't, leave the directions that it doesn't cover out of the booking.
+- People have no ids, so they're told apart by name alone.
+- Only a link into a tactile language is limited to one person. A speaker who expresses one may be followed by any number of listeners and interpreters.
+- Each speaker has a plan of their own, and so does each rest. Colleagues may change places while someone rests, but the report shows a relief only under the chains that tire that person.
+- A speaker keeps their shortest chains if all of those together form a plan, and otherwise any of them may change. The same goes for one interpreter's reliefs under one speaker.
 - When it takes two more people, the description is of two who could each do the whole job. A pair who relay to each other, or who split the work, may also do, but isn't described.
+- If no one person would do, two are described only when people take turns, or when one chain would serve each speaker: the required listeners who need a link are at most one person, or all understand just the same languages, none tactile.
