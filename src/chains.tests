@@ -1,10 +1,6 @@
 import random
 import ./model
-import ./samples { asl, bsl, english, spanish, tactile_asl }
-
-fn link(interpreter: Name, from: Language, to: Language) -> Link {
-  Link { interpreter, direction: Direction { from, to } }
-}
+import ./samples { asl, bsl, english, link, spanish, tactile_asl }
 
 // Names the interpreters in the chain that's found.
 fn traced(links: [Link], from: Language, to: Language, max_links: Size = 3) -> Text? {

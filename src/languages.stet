@@ -8,6 +8,8 @@ pub type Modality = signed | spoken | tactile
 // to signed BSL than it is to spoken French.
 pub data Language { modality: Modality, name: Name }
 
+pub fn Language.is_tactile(self) -> Bool { @modality is :tactile }
+
 // In a booking and in a report, a language is written as in "signed ASL".
 pub Language is Shown {
   fn text(self) -> Text { "{@modality.name} {@name}" }

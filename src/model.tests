@@ -56,6 +56,30 @@ fn is_too_long(booking: Booking, language: Language) -> Bool {
   }
 }
 
+// True if the chains to two different listeners can be worked at once.
+pub fn go_together(first: [Link], second: [Link]) -> Bool {
+  for i, a in first {
+    for j, b in second {
+      if a.interpreter != b.interpreter { continue }
+      if a.direction != b.direction { return false }
+      if a.direction.to.modality is not :tactile { continue }
+      next = first.get(i + 1) else return false
+      if second.get(j + 1)?.interpreter != next.interpreter { return false }
+    }
+  }
+
+  true
+}
+
+// True if one of each listener's chains can be chosen so that they all go together.
+pub fn can_choose(choices: [List<Chain>]) -> Bool {
+  at = choices.find_min_by(chains => chains.size) else return true
+  others = choices[..at] + choices[at + 1..]
+  choices[at].any(
+    chosen => can_choose(others.map(chains => chains.filter(chain => go_together(chosen, chain))))
+  )
+}
+
 pub data Verdict { unsupported: List<(Name, Name)> = [], overloaded: Set<Name> = Set() }
 
 pub fn verdict(booking: Booking) -> Verdict {

@@ -88,6 +88,29 @@ pub spec fn must_reach(booking: Booking, speaker: Participant, listener: Partici
   speaker.name != listener.name and is_required_pair(booking, speaker.name, listener.name)
 }
 
+// No interpreter has two different directions, and a link into a tactile language reaches just one
+// person. Each chain is for a different listener.
+pub spec fn can_work_at_once(plan: [Chain]) -> Bool {
+  every i in 0..plan.size {
+    every p in 0..plan[i].size {
+      every j in 0..plan.size {
+        every q in 0..plan[j].size {
+          if plan[i][p].interpreter == plan[j][q].interpreter {
+            plan[i][p] == plan[j][q]
+              and if plan[i][p].direction.to.modality is :tactile {
+                if p + 1 < plan[i].size and q + 1 < plan[j].size {
+                  plan[i][p + 1].interpreter == plan[j][q + 1].interpreter
+                } else {
+                  i == j and p == q
+                }
+              }
+          }
+        }
+      }
+    }
+  }
+}
+
 // Each pair comes up twice here, once in each direction.
 pub spec fn team_works(booking: Booking) -> Bool {
   every speaker in booking.participants {

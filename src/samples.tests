@@ -1,5 +1,6 @@
 // People and bookings for the tests to start from.
 import ./bookings { Booking, Interpreter, Participant, Rules, SoloMinutes }
+import ./chains { Link }
 import ./languages { Direction, Language }
 import ./names { Name }
 
@@ -11,6 +12,10 @@ pub const spanish = Language { modality: :spoken, name: "Spanish" }
 
 pub fn person(name: Name, language: Language) -> Participant {
   Participant { name, expresses: [language], understands: [language] }
+}
+
+pub fn link(interpreter: Name, from: Language, to: Language) -> Link {
+  Link { interpreter, direction: Direction { from, to } }
 }
 
 pub fn one_way(name: Name, from: Language, to: Language) -> Interpreter {

@@ -1,0 +1,33 @@
+// Says when the chains from one speaker can all be worked at the same time.
+import ./chains { Chain, Link }
+import ./names { Name }
+import ./promises { can_work_at_once }
+
+// A plan has a chain for each participant, in the booking's order. It's empty for those who need no
+// link, or whom the speaker doesn't have to reach.
+pub type Plan = List<Chain>
+
+// Whom a link is worked for.
+type Receiver = anyone | listener(Size) | colleague(Name)
+
+// True if each interpreter has one direction, and works into at most one person's hands.
+pub fn is_simultaneous(plan: [Chain]) -> Bool {
+  claim result == can_work_at_once(plan)
+
+  var duties = Map<Name, (Link, Receiver)>()
+  for listener, chain in plan {
+    for at, link in chain {
+      duty = (link, receiver_of(chain, at, listener))
+      if duties.get_or_insert(link.interpreter, duty) != duty { return false }
+    }
+  }
+
+  true
+}
+
+fn receiver_of(chain: [Link], at: Size, listener: Size) -> Receiver {
+  require at < chain.size
+
+  if not chain[at].direction.to.is_tactile() { return :anyone }
+  if chain.get(at + 1) is some(next) { :colleague(next.interpreter) } else { :listener(listener) }
+}
