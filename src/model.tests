@@ -5,7 +5,7 @@ import ./bookings { Booking, Interpreter, Participant, SoloMinutes }
 import ./chains { Chain, Link }
 import ./languages { Direction, Language }
 import ./names { Name }
-import ./samples { asl, bsl, english, meeting, spanish, tactile_asl }
+import ./samples { asl, bsl, english, meeting, spanish, tactile_asl, tactile_bsl }
 
 pub fn all_chains(booking: Booking, speaker: Participant, listener: Participant) -> List<Chain> {
   speaker.expresses.flat_map(language => chains_after(booking, [], language, listener))
@@ -54,6 +54,10 @@ fn is_too_long(booking: Booking, language: Language) -> Bool {
     :spoken => booking.minutes > booking.rules.solo_minutes.spoken
     :tactile => booking.minutes > booking.rules.solo_minutes.tactile
   }
+}
+
+pub fn needs_link(speaker: Participant, listener: Participant) -> Bool {
+  not speaker.expresses.any(language => listener.understands.has(language))
 }
 
 // True if the chains to two different listeners can be worked at once.
@@ -141,6 +145,30 @@ pub fn random_booking(edit rng: random.Rng) -> Booking {
 
   booking.rules.max_relay = [1, 2, 2, 3, 4, Int.max_value()][rng.below(6)]
   if rng.below(2) == 0 { booking.subject = "medical" }
+  booking
+}
+
+// Draws a booking in which most pairs have a chain, but the team is stretched to work them at once.
+pub fn busy_booking(edit rng: random.Rng) -> Booking {
+  var known = world + [tactile_bsl]
+  rng.shuffle(edit known)
+  known.truncate(3 + rng.below(2))
+
+  percent = [20, 30, 45][rng.below(3)]
+  interpreters = interpreter_names[..3 + rng.below(4)].map(
+    name => Interpreter { name, directions: some_of(edit rng, all_directions(known), percent) }
+  )
+
+  var booking = meeting([], interpreters)
+  for i in 0..3 + rng.below(3) {
+    expresses = some_languages(edit rng, known)
+    understands = if rng.below(3) == 0 { some_languages(edit rng, known) } else { expresses }
+    booking.participants.push(Participant { name: "P{i}", expresses, understands })
+  }
+
+  if rng.below(2) == 0 { booking.required_pairs = random_pairs(edit rng, booking.participants) }
+  booking.minutes = [30, 30, 45, 90, 150][rng.below(5)]
+  booking.rules.max_relay = [1, 2, 2, 3, 3, Int.max_value()][rng.below(6)]
   booking
 }
 

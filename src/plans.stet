@@ -1,11 +1,32 @@
 // Says when the chains from one speaker can all be worked at the same time.
-import ./chains { Chain, Link }
+import ./bookings { Languages, RelayLength }
+import ./chains { Chain, Goal, Link, is_chain }
+import ./languages { Language }
 import ./names { Name }
 import ./promises { can_work_at_once }
 
 // A plan has a chain for each participant, in the booking's order. It's empty for those who need no
 // link, or whom the speaker doesn't have to reach.
 pub type Plan = List<Chain>
+
+// What a plan has to do.
+pub data Speech {
+  sources: List<Language>,
+  audience: List<Languages?>,  // What each participant understands, or none if they need no link.
+  max_links: RelayLength,
+}
+
+pub spec fn is_plan_for(plan: [Chain], links: [Link], speech: Speech) -> Bool {
+  plan.size == speech.audience.size
+    and can_work_at_once(plan)
+    and every listener, chain in plan { is_chain_for(chain, links, speech, listener) }
+}
+
+pub spec fn is_chain_for(chain: [Link], links: [Link], speech: Speech, listener: Int) -> Bool {
+  some(some(targets)) = speech.audience.get(listener) else return chain.size == 0
+  goal = Goal { sources: speech.sources, targets, max_links: speech.max_links }
+  chain.size > 0 and is_chain(chain, links, goal)
+}
 
 // Whom a link is worked for.
 type Receiver = anyone | listener(Size) | colleague(Name)

@@ -7,6 +7,7 @@ import ./names { Name }
 pub const asl = Language { modality: :signed, name: "ASL" }
 pub const bsl = Language { modality: :signed, name: "BSL" }
 pub const tactile_asl = Language { modality: :tactile, name: "ASL" }
+pub const tactile_bsl = Language { modality: :tactile, name: "BSL" }
 pub const english = Language { modality: :spoken, name: "English" }
 pub const spanish = Language { modality: :spoken, name: "Spanish" }
 

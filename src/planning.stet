@@ -1,0 +1,232 @@
+// Searches for a plan. It works back from the listeners to decide which jobs there are, and leaves
+// it to a matching to say who does them. So interpreters who could swap places cost it nothing.
+import ./bookings { RelayLength }
+import ./chains { Chain, Link }
+import ./languages { Language }
+import ./matching { Options, match_jobs }
+import ./plans { Plan, Speech, is_plan_for }
+
+// One link into a language that can be seen or heard serves everyone. One into a tactile language
+// is for a single listener, or for whoever has another job.
+type Duty = share(Language) | reach(listener: Size) | feed(job: Size)
+
+// A job's link may be no further along a chain than its deadline, counting from 1.
+data Job { duty: Duty, deadline: RelayLength, options: Options }
+
+// A job that has been filled.
+data Post { duty: Duty, deadline: RelayLength, link: Link }
+
+// For each language that the speech might get into, it takes at least this many links.
+type Distances = Map<Language, Size>
+
+// What one branch of the search has decided.
+data Draft { jobs: List<Job>, distances: Frozen<Distances> }
+
+pub fn find_plan(links: [Link], speech: Speech) -> Plan? {
+  claim if result is some(plan) { is_plan_for(plan, links, speech) }
+  claim if result is none {
+    every other: Plan { not is_plan_for(other, links, speech) }
+  }
+
+  // Jobs that feed each other in a circle are given up when their deadlines run out, so those are
+  // no later than a chain of the whole team would need.
+  people = Set.of(links.map(link => link.interpreter))
+  deadline = min(speech.max_links, max(people.size, 1))
+  draft = Draft { jobs: [], distances: Frozen.of(distances_from(speech.sources, links)) }
+
+  // Those with the fewest languages leave the fewest choices, and may serve the others too.
+  listeners = List.filled_by(speech.audience.size, listener => listener)
+  waiting = listeners.sorted_by(listener => speech.audience[listener]?.size else 0)
+  posts = try serve(links, speech, deadline, waiting, draft)
+  listeners.map(listener => chain_to(posts, speech, listener))
+}
+
+fn distances_from(sources: [Language], links: [Link]) -> Distances {
+  var distances = Distances()
+  for source in sources { distances[source] = 0 }
+
+  for distance in 0..links.size {
+    size_before = distances.size
+    for link in links {
+      if distances.get(link.direction.from) == distance and not distances.has(link.direction.to) {
+        distances[link.direction.to] = distance + 1
+      }
+    }
+
+    if distances.size == size_before { break }
+  }
+
+  distances
+}
+
+fn Draft.may_arrive(self, language: Language, max_links: Int) -> Bool {
+  @distances.value.get(language) is some(distance) and distance <= max_links
+}
+
+// Makes sure that each waiting listener has a job that serves them, and then fills the jobs.
+fn serve(
+  links: [Link],
+  speech: Speech,
+  deadline: RelayLength,
+  waiting: [Int],
+  draft: Draft,
+) -> List<Post>? {
+  claim terminates
+
+  listener = waiting.first() else return fill(links, speech.sources, draft)
+  others = waiting[1..]
+
+  // allow(deep-input): each level serves a listener, or rules out one of their languages.
+  targets = speech.audience[listener] else return serve(links, speech, deadline, others, draft)
+  if draft.jobs.any(job => job.duty.serves(listener, targets)) {
+    return serve(links, speech, deadline, others, draft)
+  }
+
+  if match_jobs(draft.jobs.map(job => job.options)) is none { return none }
+
+  // Either someone works into one of their shared languages, or nobody does.
+  shared =
+    targets.first_where(target => not target.is_tactile() and draft.may_arrive(target, deadline))
+  if shared is some(language) {
+    sharing = draft.with_job(links, :share(language), [language], deadline)
+    return serve(links, speech, deadline, others, sharing)
+      else serve(links, speech, deadline, waiting, draft.delaying(language, deadline))
+  }
+
+  tactile = targets.filter(target => target.is_tactile())
+  serve(links, speech, deadline, others, draft.with_job(links, :reach(listener), tactile, deadline))
+}
+
+fn Duty.serves(self, listener: Size, targets: [Language]) -> Bool {
+  match self {
+    :share(language) => targets.has(language)
+    :reach(reached) => reached == listener
+    :feed(_) => false
+  }
+}
+
+// Fills the jobs, adding others until every interpreter has something to work from.
+fn fill(links: [Link], sources: [Language], draft: Draft) -> List<Post>? {
+  claim terminates
+
+  picked = try match_jobs(draft.jobs.map(job => job.options))
+  posts = List.filled_by(picked.size, at => {
+    Post { duty: draft.jobs[at].duty, deadline: draft.jobs[at].deadline, link: picked[at] }
+  })
+
+  at = most_urgent(posts, sources) else return posts
+  job = draft.jobs[at]
+  from = picked[at].direction.from
+
+  // Either this job works from that language, or it doesn't.
+  if (from.is_tactile() or job.duty is not :reach(_))
+      and job.options.value.any(link => link.direction.from != from) {
+    // allow(deep-input): each level adds a job, or takes an option or some time from one.
+    return fill(links, sources, draft.narrowing(at, from, true))
+      else fill(links, sources, draft.narrowing(at, from, false))
+  }
+
+  // Either the language arrives in time, or it's no use to any job that's as urgent as this one.
+  if job.deadline > 1 {
+    fed = draft.with_job(links, feeding(at, from), [from], job.deadline - 1)
+    if fill(links, sources, fed) is some(filled) { return filled }
+  }
+
+  if from.is_tactile() { return none }
+  fill(links, sources, draft.delaying(from, job.deadline - 1))
+}
+
+// Finds a post that has nothing to work from.
+fn most_urgent(posts: [Post], sources: [Language]) -> Size? {
+  var urgent: Size? = none
+  for at, post in posts {
+    if urgent is some(other) and posts[other].deadline <= post.deadline { continue }
+    if not sources.has(post.link.direction.from) and feeder_of(posts, at) is none { urgent = at }
+  }
+
+  urgent
+}
+
+fn feeding(job: Size, from: Language) -> Duty {
+  if from.is_tactile() { :feed(job) } else { :share(from) }
+}
+
+fn feeder_of(posts: [Post], at: Size) -> Size? {
+  from = posts[at].link.direction.from
+  duty = feeding(at, from)
+  posts.find_where(
+    post => post.deadline < posts[at].deadline
+      and post.duty == duty
+      and post.link.direction.to == from
+  )
+}
+
+// Adds a job that works into one of the languages. If there's one for that duty, it's hurried.
+fn Draft.with_job(
+  self,
+  links: [Link],
+  duty: Duty,
+  into: [Language],
+  deadline: RelayLength,
+) -> Draft {
+  var jobs = copy @jobs
+  if jobs.find_where(job => job.duty == duty) is some(at) {
+    jobs[at] = @job_from(jobs[at].options.value, duty, into, min(deadline, jobs[at].deadline))
+  } else {
+    jobs.push(@job_from(links, duty, into, deadline))
+  }
+
+  Draft { jobs, distances: @distances }
+}
+
+// The options that are nearest the speaker come first, since they need the fewest other jobs.
+fn Draft.job_from(self, links: [Link], duty: Duty, into: [Language], deadline: RelayLength) -> Job {
+  var options = links.filter(
+    link => into.has(link.direction.to) and @may_arrive(link.direction.from, deadline - 1)
+  )
+  options.sort_by(link => @distances.value.get(link.direction.from) else 0)
+  Job { duty, deadline, options: Frozen.of(options) }
+}
+
+// Keeps just the job's options that work from the language, or just the others.
+fn Draft.narrowing(self, at: Size, from: Language, is_used: Bool) -> Draft {
+  var jobs = copy @jobs
+  jobs[at] = jobs[at].keeping(from, is_used)
+  Draft { jobs, distances: @distances }
+}
+
+fn Job.keeping(self, from: Language, is_used: Bool) -> Job {
+  options = @options.value.filter(link => (link.direction.from == from) == is_used)
+  Job { ..self, options: Frozen.of(options) }
+}
+
+// Supposes that it takes more than this many links to get into the language.
+fn Draft.delaying(self, language: Language, links: Size) -> Draft {
+  var distances = copy @distances.value
+  distances[language] = links + 1
+  jobs =
+    @jobs.map(job => if job.deadline <= links + 1 { job.keeping(language, false) } else { job })
+  Draft { jobs, distances: Frozen.of(distances) }
+}
+
+fn chain_to(posts: [Post], speech: Speech, listener: Size) -> Chain {
+  targets = speech.audience[listener] else return []
+  var paths = List<List<Size>>()
+  for at, post in posts {
+    if post.duty.serves(listener, targets) { paths.push(path_to(posts, speech.sources, at)) }
+  }
+
+  path = paths.min_by(each => each.size) else panic("every listener is served")
+  path.map(at => posts[at].link)
+}
+
+// Lists the posts that the speech passes through, up to this one.
+fn path_to(posts: [Post], sources: [Language], at: Size) -> List<Size> {
+  claim terminates
+
+  if sources.has(posts[at].link.direction.from) { return [at] }
+  feeder = feeder_of(posts, at) else panic("every post has something to work from")
+
+  // allow(deep-input): each level is another member of the team.
+  path_to(posts, sources, feeder) + [at]
+}
