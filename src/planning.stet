@@ -4,7 +4,7 @@ import ./bookings { RelayLength }
 import ./chains { Chain, Link }
 import ./languages { Language }
 import ./matching { Options, match_jobs }
-import ./plans { Plan, Speech, is_plan_for }
+import ./plans { Plan, Speech, is_chain_for, is_plan_for, is_simultaneous }
 
 // One link into a language that can be seen or heard serves everyone. One into a tactile language
 // is for a single listener, or for whoever has another job.
@@ -28,11 +28,60 @@ pub fn find_plan(links: [Link], speech: Speech) -> Plan? {
     every other: Plan { not is_plan_for(other, links, speech) }
   }
 
+  search(links, speech, [])
+}
+
+// Finds a plan that has the wanted chains, if they're shortest ones and there is such a plan, and
+// otherwise any plan.
+pub fn plan_around(wanted: [Chain?], links: [Link], speech: Speech) -> Plan? {
+  proved require can_be_wanted(wanted, links, speech)
+  claim if result is some(plan) { is_plan_for(plan, links, speech) }
+  claim if result is none {
+    every other: Plan { not is_plan_for(other, links, speech) }
+  }
+
+  if search(links, speech, jobs_in(wanted)) is some(found) {
+    plan = List.filled_by(found.size, listener => wanted[listener] else found[listener])
+    if is_simultaneous(plan) { return plan }
+  }
+
+  find_plan(links, speech)
+}
+
+pub spec fn can_be_wanted(wanted: [Chain?], links: [Link], speech: Speech) -> Bool {
+  wanted.size == speech.audience.size and every listener, wish in wanted {
+    if wish is some(chain) { is_chain_for(chain, links, speech, listener) }
+  }
+}
+
+// Makes a job for each link in the chains, with that link as its only option.
+fn jobs_in(wanted: [Chain?]) -> List<Job> {
+  var jobs = List<Job>()
+  for listener, wish in wanted {
+    chain = wish else continue
+    var next = Duty.reach(listener)
+    for at, link in reverse chain {
+      if jobs.find_where(job => job.options.value.has(link)) is some(known) {
+        jobs[known].deadline = min(jobs[known].deadline, at + 1)
+        next = :feed(known)
+      } else {
+        duty = if link.direction.to.is_tactile() { next } else { :share(link.direction.to) }
+        next = :feed(jobs.size)
+        jobs.push(Job { duty, deadline: at + 1, options: Frozen.of([link]) })
+      }
+    }
+  }
+
+  jobs
+}
+
+// Adds to the jobs until they make a plan.
+fn search(links: [Link], speech: Speech, take jobs: List<Job>) -> Plan? {
   // Jobs that feed each other in a circle are given up when their deadlines run out, so those are
   // no later than a chain of the whole team would need.
   people = Set.of(links.map(link => link.interpreter))
   deadline = min(speech.max_links, max(people.size, 1))
-  draft = Draft { jobs: [], distances: Frozen.of(distances_from(speech.sources, links)) }
+  draft = Draft { jobs, distances: Frozen.of(distances_from(speech.sources, links)) }
 
   // Those with the fewest languages leave the fewest choices, and may serve the others too.
   listeners = List.filled_by(speech.audience.size, listener => listener)

@@ -1,5 +1,5 @@
 import random
-import ./bookings { Languages }
+import ./bookings { Booking, Languages }
 import ./model
 import ./samples { asl, bsl, english, link, spanish, tactile_asl }
 import ./staffing
@@ -55,26 +55,65 @@ test "one pair of hands too many is noticed at once" {
   expect find_plan(links, speech_to(List.filled(41, tactile_asl))) is none
 }
 
+// Gives what the first participant's plan has to do, and every chain to each of their listeners.
+fn first_speech(booking: Booking) -> (Speech, List<List<Chain>>) {
+  speaker = booking.participants[0]
+  listeners = booking.participants.filter(listener => model.needs_link(speaker, listener))
+  audience: List<Languages?> = listeners.map(listener => listener.understands)
+  speech = Speech { sources: speaker.expresses, audience, max_links: booking.rules.max_relay }
+  (speech, listeners.map(listener => model.all_chains(booking, speaker, listener)))
+}
+
+fn expect_plan_among(choices: [List<Chain>], plan: Plan) {
+  for listener, chains in choices { expect chains.has(plan[listener]) }
+  expect model.can_choose(plan.map(chain => [chain]))
+}
+
 test "a plan is found whenever the model has one, and it's one of the model's" {
   var rng = random.new(5), found = 0, crowded_out = 0
   for _ in 0..3000 {
     booking = model.busy_booking(edit rng)
-    speaker = booking.participants[0]
-    listeners = booking.participants.filter(listener => model.needs_link(speaker, listener))
-    choices = listeners.map(listener => model.all_chains(booking, speaker, listener))
-    audience: List<Languages?> = listeners.map(listener => listener.understands)
-    speech = Speech { sources: speaker.expresses, audience, max_links: booking.rules.max_relay }
+    (speech, choices) = first_speech(booking)
     answer = find_plan(staffing.usable_links(booking), speech)
     expect (answer is not none) == model.can_choose(choices)
 
     if answer is some(plan) {
-      for listener, chains in choices { expect chains.has(plan[listener]) }
-      expect model.can_choose(plan.map(chain => [chain]))
-      if listeners.size > 1 { found += 1 }
+      expect_plan_among(choices, plan)
+      if choices.size > 1 { found += 1 }
     } else if choices.all(chains => not chains.is_empty()) {
       crowded_out += 1
     }
   }
 
   expect found > 300 and crowded_out > 100
+}
+
+test "shortest chains that are wanted are kept whenever the model has a plan with them" {
+  var rng = random.new(6), kept = 0, replaced = 0
+  for _ in 0..3000 {
+    booking = model.busy_booking(edit rng)
+    (speech, choices) = first_speech(booking)
+    var wanted = List<Chain?>(), narrowed = List<List<Chain>>()
+    for chains in choices {
+      var shuffled = copy chains
+      rng.shuffle(edit shuffled)
+      wish: Chain? = if rng.below(3) == 0 { none } else { shuffled.min_by(chain => chain.size) }
+      narrowed.push(if wish is some(chain) { [chain] } else { chains })
+      wanted.push(wish)
+    }
+
+    answer = plan_around(wanted, staffing.usable_links(booking), speech)
+    expect (answer is not none) == model.can_choose(choices)
+
+    plan = answer else continue
+    if model.can_choose(narrowed) {
+      expect_plan_among(narrowed, plan)
+      if choices.size > 1 { kept += 1 }
+    } else {
+      expect_plan_among(choices, plan)
+      replaced += 1
+    }
+  }
+
+  expect kept > 300 and replaced > 100
 }
