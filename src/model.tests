@@ -84,6 +84,30 @@ pub fn can_choose(choices: [List<Chain>]) -> Bool {
   )
 }
 
+pub fn listeners_of(booking: Booking, speaker: Participant) -> List<Participant> {
+  booking.participants.filter(
+    listener => listener != speaker and is_required(booking, [speaker.name, listener.name])
+  )
+}
+
+// Lists every chain to each of the speaker's required listeners.
+pub fn choices_of(booking: Booking, speaker: Participant) -> List<List<Chain>> {
+  listeners_of(booking, speaker).map(listener => all_chains(booking, speaker, listener))
+}
+
+pub fn sparing(booking: Booking, choices: [List<Chain>], name: Name) -> List<List<Chain>> {
+  choices.map(chains => chains.filter(chain => not tires(booking, chain, name)))
+}
+
+// Lists whose rests leave the speaker with no plan. If they never have one, it has just none.
+pub fn too_much_for(booking: Booking, speaker: Participant) -> List<Name?> {
+  choices = choices_of(booking, speaker)
+  if choices.any(chains => chains.is_empty()) { return [] }
+  if not can_choose(choices) { return [none] }
+  stuck = booking.team.filter(name => not can_choose(sparing(booking, choices, name)))
+  stuck.sorted().map(name => name)
+}
+
 pub data Verdict { unsupported: List<(Name, Name)> = [], overloaded: Set<Name> = Set() }
 
 pub fn verdict(booking: Booking) -> Verdict {
@@ -155,20 +179,27 @@ pub fn busy_booking(edit rng: random.Rng) -> Booking {
   known.truncate(3 + rng.below(2))
 
   percent = [20, 30, 45][rng.below(3)]
-  interpreters = interpreter_names[..3 + rng.below(4)].map(
-    name => Interpreter { name, directions: some_of(edit rng, all_directions(known), percent) }
-  )
+  interpreters = interpreter_names[..3 + rng.below(4)].map(name => Interpreter {
+    name,
+    directions: some_of(edit rng, all_directions(known), percent),
+  })
 
   var booking = meeting([], interpreters)
   for i in 0..3 + rng.below(3) {
-    expresses = some_languages(edit rng, known)
-    understands = if rng.below(3) == 0 { some_languages(edit rng, known) } else { expresses }
+    expresses = some_of(edit rng, known, 5) + [known[i % known.size]]
+    understands = if rng.below(4) == 0 { some_languages(edit rng, known) } else { expresses }
     booking.participants.push(Participant { name: "P{i}", expresses, understands })
   }
 
-  if rng.below(2) == 0 { booking.required_pairs = random_pairs(edit rng, booking.participants) }
-  booking.minutes = [30, 30, 45, 90, 150][rng.below(5)]
-  booking.rules.max_relay = [1, 2, 2, 3, 3, Int.max_value()][rng.below(6)]
+  if rng.below(3) == 0 {
+    booking.required_pairs = random_pairs(edit rng, booking.participants)
+  }
+
+  booking.minutes = [30, 45, 90, 150][rng.below(4)]
+
+  // A larger team would have too many long chains for the model to try.
+  longest = if interpreters.size <= 4 { Int.max_value() } else { 3 }
+  booking.rules.max_relay = [1, 2, longest][rng.below(3)]
   booking
 }
 

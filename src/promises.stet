@@ -111,6 +111,33 @@ pub spec fn can_work_at_once(plan: [Chain]) -> Bool {
   }
 }
 
+// The plan has a qualified chain to each required listener, in the order of the participants.
+pub spec fn is_plan(booking: Booking, speaker: Participant, plan: [Chain]) -> Bool {
+  plan.size == booking.participants.size
+    and can_work_at_once(plan)
+    and every at, listener in booking.participants {
+      if must_reach(booking, speaker, listener) {
+        is_qualified(booking, speaker, listener, plan[at])
+      } else {
+        plan[at].size == 0
+      }
+    }
+}
+
+pub spec fn gives_rest(booking: Booking, plan: [Chain], interpreter: Name) -> Bool {
+  every chain in plan { spares(booking, chain, interpreter) }
+}
+
+pub spec fn has_plan(booking: Booking, speaker: Participant) -> Bool {
+  any plan: List<Chain> { is_plan(booking, speaker, plan) }
+}
+
+pub spec fn has_plan_to_rest(booking: Booking, speaker: Participant, interpreter: Name) -> Bool {
+  any plan: List<Chain> {
+    is_plan(booking, speaker, plan) and gives_rest(booking, plan, interpreter)
+  }
+}
+
 // Each pair comes up twice here, once in each direction.
 pub spec fn team_works(booking: Booking) -> Bool {
   every speaker in booking.participants {

@@ -149,11 +149,10 @@ fn plan_rests(booking: Booking, links: [Link], goal: Goal, chain: [Link]) -> Lis
     spares(booking, chain, name) == not any rest in result { rest.interpreter == name }
   }
 
-  tiring = chain.filter(link => booking.needs_partner(link.direction))
-  tiring.map(link => plan_rest(booking, links, goal, link.interpreter))
+  tired_by(booking, chain).map(interpreter => plan_rest(booking, links, goal, interpreter))
 }
 
-spec fn is_right_rest(booking: Booking, links: [Link], goal: Goal, rest: Rest) -> Bool {
+pub spec fn is_right_rest(booking: Booking, links: [Link], goal: Goal, rest: Rest) -> Bool {
   if rest.relief is some(relief) {
     return is_chain(relief, links, goal) and spares(booking, relief, rest.interpreter)
   }
@@ -163,13 +162,20 @@ spec fn is_right_rest(booking: Booking, links: [Link], goal: Goal, rest: Rest) -
   }
 }
 
-fn plan_rest(booking: Booking, links: [Link], goal: Goal, interpreter: Name) -> Rest {
+pub fn plan_rest(booking: Booking, links: [Link], goal: Goal, interpreter: Name) -> Rest {
   claim result.interpreter == interpreter and is_right_rest(booking, links, goal, result)
 
-  remaining = links.filter(
-    link => link.interpreter != interpreter or not booking.needs_partner(link.direction)
-  )
-  Rest { interpreter, relief: shortest_chain(remaining, goal) }
+  Rest { interpreter, relief: shortest_chain(while_resting(booking, links, interpreter), goal) }
+}
+
+// Lists the links that can still be worked while the interpreter rests.
+pub fn while_resting(booking: Booking, links: [Link], interpreter: Name) -> List<Link> {
+  links.filter(link => link.interpreter != interpreter or not booking.needs_partner(link.direction))
+}
+
+// Lists the interpreters in the chain who need a rest partner.
+pub fn tired_by(booking: Booking, chain: [Link]) -> List<Name> {
+  chain.filter(link => booking.needs_partner(link.direction)).map(link => link.interpreter)
 }
 
 pub fn Route.is_unsupported(self) -> Bool { @is_required and @chain is none }

@@ -1,0 +1,105 @@
+import random
+import ./model
+import ./routes { trace_route }
+import ./staffing
+
+// Gives the first participant's routes as they're traced alone, and as they're fitted together.
+fn first_turn(booking: Booking) -> (List<Route>, Turn) {
+  links = staffing.usable_links(booking)
+  speaker = booking.participants[0]
+  alone = booking.participants.map(listener => trace_route(booking, links, speaker, listener))
+  (alone, plan_turn(booking, links, speaker, alone))
+}
+
+fn required(routes: [Route]) -> List<Route> { routes[1..].filter(route => route.is_required) }
+
+fn Route.relief_for(self, name: Name) -> Chain? {
+  (try @rests.first_where(rest => rest.interpreter == name)).relief
+}
+
+// True if some plan among the choices has all of the chains that are given.
+fn belong_to_a_plan(given: [Chain?], choices: [List<Chain>]) -> Bool {
+  model.can_choose(
+    List.filled_by(given.size, at => choices[at].filter(each => (given[at] else each) == each))
+  )
+}
+
+test "the plans that a speaker lacks are the ones that the model lacks" {
+  var rng = random.new(7), planless = 0, restless = 0
+  for _ in 0..2000 {
+    booking = model.busy_booking(edit rng)
+    resting = first_turn(booking).1.too_much.map(entry => entry.resting)
+    expect resting == model.too_much_for(booking, booking.participants[0])
+
+    if resting.has(none) { planless += 1 } else if not resting.is_empty() { restless += 1 }
+  }
+
+  expect planless > 50 and restless > 50
+}
+
+test "the chains form a plan if there is one, and change only if they must" {
+  var rng = random.new(8), changed = 0
+  for _ in 0..2000 {
+    booking = model.busy_booking(edit rng)
+    (alone, turn) = first_turn(booking)
+    choices = model.choices_of(booking, booking.participants[0])
+    if not model.can_choose(choices) {
+      expect turn.routes == alone
+      continue
+    }
+
+    before = required(alone).map(route => route.chain)
+    after = required(turn.routes).map(route => route.chain)
+    expect not after.has(none) and belong_to_a_plan(after, choices)
+    expect (after == before) == belong_to_a_plan(before, choices)
+    for at, route in alone {
+      if not route.is_required or route.chain == [] { expect turn.routes[at] == route }
+    }
+
+    if after != before { changed += 1 }
+  }
+
+  expect changed > 100
+}
+
+test "an interpreter's reliefs belong to one plan if there is one, and change only if they must" {
+  var rng = random.new(9), changed = 0, unplanned = 0
+  for _ in 0..2000 {
+    booking = model.busy_booking(edit rng)
+    choices = model.choices_of(booking, booking.participants[0])
+    if not model.can_choose(choices) { continue }
+
+    (alone, turn) = first_turn(booking)
+    routes = required(turn.routes)
+    for name in booking.team {
+      is_shown = routes.map(route => route.rests.any(rest => rest.interpreter == name))
+      expect is_shown == routes.map(route => model.tires(booking, route.chain else [], name))
+
+      resting = model.sparing(booking, choices, name)
+      after = routes.map(route => route.relief_for(name))
+      before: List<Chain?> = List.filled_by(routes.size, at => if is_shown[at] {
+        required(alone)[at].relief_for(name)
+      } else {
+        none
+      })
+
+      are_kept = List.filled_by(routes.size, at => before[at] else after[at]) == after
+      if model.can_choose(resting) {
+        expect after.map(relief => relief is not none) == is_shown
+        expect belong_to_a_plan(after, resting) and are_kept == belong_to_a_plan(before, resting)
+        if not are_kept { changed += 1 }
+      } else {
+        expect are_kept
+        for at, chains in resting {
+          if is_shown[at] {
+            expect after[at]?.size == chains.map(chain => chain.size).min()
+          }
+        }
+
+        unplanned += 1
+      }
+    }
+  }
+
+  expect changed > 30 and unplanned > 100
+}
