@@ -108,6 +108,12 @@ pub fn too_much_for(booking: Booking, speaker: Participant) -> List<Name?> {
   stuck.sorted().map(name => name)
 }
 
+pub fn has_all_plans(booking: Booking) -> Bool {
+  booking.participants.all(
+    speaker => can_choose(choices_of(booking, speaker)) and too_much_for(booking, speaker) == []
+  )
+}
+
 pub data Verdict { unsupported: List<(Name, Name)> = [], overloaded: Set<Name> = Set() }
 
 pub fn verdict(booking: Booking) -> Verdict {
@@ -135,6 +141,15 @@ pub fn passes(booking: Booking) -> Bool { verdict(booking) == Verdict {} }
 fn is_required(booking: Booking, both: [Name]) -> Bool {
   pairs = booking.required_pairs else return true
   pairs.any(pair => both.has(pair.0) and both.has(pair.1))
+}
+
+// Lists the languages that anyone in the booking has.
+pub fn languages_in(booking: Booking) -> List<Language> {
+  worked = booking.interpreters.flat_map(interpreter => interpreter.directions.flat_map(way => [
+    way.from,
+    way.to,
+  ]))
+  Set.of(booking.participants.flat_map(each => each.expresses + each.understands) + worked).keys()
 }
 
 const world: List<Language> = [english, asl, spanish, tactile_asl, bsl]

@@ -131,7 +131,7 @@ fn failing_pairs(booking: Booking, traced: [Route]) -> List<(Participant, Partic
   pairs.values()
 }
 
-fn unused_name(team: [Name]) -> Name {
+pub fn unused_name(team: [Name]) -> Name {
   claim not team.has(result)
 
   var name = "newcomer"
@@ -160,7 +160,7 @@ fn try_directions(
   claim are_all_trials(booking, links, goal, newcomer, result)
 
   var trials = List<Trial>(), extended = copy links
-  directions = candidates(links, speaker, listener)
+  directions = candidates(links, speaker.expresses, listener.understands)
   for at, direction in directions {
     // Each trial adds just its own link to the team's.
     invariant extended == links
@@ -192,17 +192,15 @@ fn try_directions(
 
 // The newcomer takes the message from the speaker or a colleague, and passes it to the listener or
 // a colleague.
-fn candidates(links: [Link], speaker: Participant, listener: Participant) -> List<Direction> {
+pub fn candidates(links: [Link], expressed: [Language], understood: [Language]) -> List<Direction> {
   claim every direction: Direction {
-    if is_candidate(links, speaker.expresses, listener.understands, direction) {
-      result.has(direction)
-    }
+    if is_candidate(links, expressed, understood, direction) { result.has(direction) }
   }
 
-  sources = Set.of(speaker.expresses + links.map(link => link.direction.to)).keys()
-  targets = Set.of(listener.understands + links.map(link => link.direction.from)).keys()
+  sources = Set.of(expressed + links.map(link => link.direction.to)).keys()
+  targets = Set.of(understood + links.map(link => link.direction.from)).keys()
   prove every direction: Direction {
-    if is_candidate(links, speaker.expresses, listener.understands, direction) {
+    if is_candidate(links, expressed, understood, direction) {
       sources.has(direction.from) and targets.has(direction.to)
     }
   }

@@ -2,7 +2,7 @@ import random
 import ./bookings { Interpreter }
 import ./fit { judge }
 import ./model
-import ./samples { asl, both_ways, bsl, english, meeting, one_way, person, spanish, visit }
+import ./samples { asl, both_ways, bsl, english, joined, meeting, one_way, person, spanish, visit }
 
 fn advice(booking: Booking) -> Newcomer { judge(booking).newcomer else panic("the team passes") }
 
@@ -48,14 +48,6 @@ test "two people who express the same language may each need a direction of thei
   pat = Participant { name: "Pat", expresses: [english], understands: [asl] }
   kim = Participant { name: "Kim", expresses: [english], understands: [bsl] }
   expect wanted(meeting([pat, kim], [])) == ["English>BSL", "English>ASL"]
-}
-
-fn joined(booking: Booking, interpreter: Interpreter) -> Booking {
-  Booking {
-    ..booking,
-    interpreters: booking.interpreters + [interpreter],
-    team: booking.team + [interpreter.name],
-  }
 }
 
 fn fits(applicant: Interpreter, newcomer: Newcomer) -> Bool {

@@ -50,3 +50,11 @@ pub fn meeting(participants: [Participant], interpreters: [Interpreter]) -> Book
 pub fn visit(language: Language, interpreters: [Interpreter]) -> Booking {
   meeting([person("Pat", language), person("Doc", english)], interpreters)
 }
+
+pub fn joined(booking: Booking, interpreter: Interpreter) -> Booking {
+  Booking {
+    ..booking,
+    interpreters: booking.interpreters + [interpreter],
+    team: booking.team + [interpreter.name],
+  }
+}

@@ -13,7 +13,7 @@ spec fn is_necessary(booking: Booking, need: Need) -> Bool {
   }
 }
 
-spec fn is_candidate(
+pub spec fn is_candidate(
   links: [Link],
   sources: [Language],
   targets: [Language],

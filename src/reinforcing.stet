@@ -1,0 +1,54 @@
+// Works out what one more interpreter would need for every speaker to have their plans.
+//
+// A plan gives the newcomer just one direction. So each plan that's missing makes one need, which
+// lists the directions that would complete it.
+import ./bookings { Booking }
+import ./chains { Link }
+import ./names { Name }
+import ./planning { find_plan }
+import ./plans { Speech }
+import ./recruiting { Need, candidates, unused_name }
+import ./routes { tired_by, while_resting }
+import ./speaking { speech_of }
+
+// Stops at a need that no direction meets, since then no one person would do.
+fn needs_of_plans(booking: Booking, links: [Link]) -> List<Need> {
+  // The newcomer has to rest too, and a plan for that also serves while nobody is resting.
+  newcomer = unused_name(booking.team)
+  resting = [newcomer] + Set.of(tired_by(booking, links)).keys()
+
+  var needs = List<Need>()
+  for speech in Set.of(booking.participants.map(speaker => speech_of(booking, speaker))) {
+    for name in resting {
+      remaining = while_resting(booking, links, name)
+      if find_plan(remaining, speech) is not none { continue }
+
+      offered = while_resting(booking, offers(links, speech, newcomer), name)
+      need = completing(remaining, offered, speech)
+      if need.is_empty() { return [need] }
+      needs.push(need)
+    }
+  }
+
+  needs
+}
+
+// Lists the newcomer's links that could be in a plan.
+fn offers(links: [Link], speech: Speech, newcomer: Name) -> List<Link> {
+  understood = speech.audience.flat_map(targets => targets else [])
+  directions = candidates(links, speech.sources, understood)
+  directions.map(direction => Link { interpreter: newcomer, direction })
+}
+
+// Lists the directions of the offered links that would each make a plan possible. A search that
+// fails is the slow kind, so this offers them all at once, and withdraws each one that's taken.
+fn completing(links: [Link], offered: [Link], speech: Speech) -> Need {
+  var untaken = copy offered
+  while find_plan(links + untaken, speech) is some(plan) {
+    taken = plan.flat_map(chain => chain).first_where(link => untaken.has(link))
+      else panic("there's no plan without the newcomer")
+    untaken.retain(link => link != taken)
+  }
+
+  offered.filter(link => not untaken.has(link)).map(link => link.direction)
+}
