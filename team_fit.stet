@@ -9,6 +9,7 @@ import ./src/languages
 import ./src/names
 import ./src/recruiting
 import ./src/routes
+import ./src/speaking
 import ./src/staffing
 
 // Fails if the booking has no clear meaning. The claims in src/fit.stet say what a report means.
@@ -38,6 +39,7 @@ pub type Route = routes.Route
 pub type Rest = routes.Rest
 pub type Chain = chains.Chain
 pub type Link = chains.Link
+pub type TooMuch = speaking.TooMuch
 pub type SetAside = staffing.SetAside
 pub type Newcomer = recruiting.Newcomer
 pub type Need = recruiting.Need

@@ -12,6 +12,7 @@ pub data Booking {
   required_pairs: List<(Name, Name)>? = none,  // If there's no list, every pair is required.
   interpreters: List<Interpreter>,  // This has the team, and anyone else who has been declined.
   team: List<Name>,
+  take_turns: Bool = false,  // If so, people wait while an interpreter repeats things for others.
 }
 
 pub Booking is Json

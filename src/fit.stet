@@ -10,14 +10,17 @@ import ./promises {
   is_unsupported_pair, spares, team_works,
 }
 import ./recruiting { Newcomer }
+import ./reinforcing
 import ./routes { Route, is_right, trace_route }
 import ./soundness { has_mistake, is_sound }
+import ./speaking { TooMuch, Turn, plan_turn }
 import ./staffing { SetAside, are_all_set_aside }
 
 pub data Report {
   set_aside: List<SetAside>,
-  routes: List<Route>,  // There's one from each participant to each other one, required or not.
-  newcomer: Newcomer?,  // This is none if the team passes.
+  routes: List<Route>,      // There's one from each participant to each other one, required or not.
+  too_much: List<TooMuch>,  // This leaves out what an unsupported pair or an overload explains.
+  newcomer: Newcomer?,      // This is none if the team passes.
 }
 
 // Fails with a Mistake if the booking has no clear meaning.
@@ -100,15 +103,26 @@ pub fn judge(booking: Booking) -> Report {
 
   booking.validate()
   links = staffing.usable_links(booking)
-  traced = trace_routes(booking, links)
+  (traced, missing) = trace_routes(booking, links)
   prove every name: Name {
     (any route in traced { route.overloads(name) }) == is_overloaded(booking, name)
   } by {
     overloaded_exactly(booking, traced, name)
   }
 
-  newcomer = recruiting.newcomer_for(booking, links, traced)
-  Report { set_aside: staffing.set_aside(booking), routes: traced, newcomer }
+  overloaded = overloaded_on(traced)
+  var report = Report {
+    set_aside: staffing.set_aside(booking),
+    routes: traced,
+    too_much: missing.filter(entry => not (entry.resting is some(name) and overloaded.has(name))),
+    newcomer: none,
+  }
+
+  if not report.passes() {
+    report.newcomer = reinforcing.newcomer_for(booking, links, report.routes)
+  }
+
+  report
 }
 
 // This is the advice as the agency uses it: add someone new to both lists, and judge again.
@@ -161,41 +175,37 @@ spec fn has_route(
     or any route in traced { is_right(booking, speaker, listener, route) }
 }
 
-spec fn is_among(people: [Participant], name: Name) -> Bool {
-  any person in people { person.name == name }
-}
-
-fn trace_routes(booking: Booking, links: [Link]) -> List<Route> {
+// Gives every route, and every plan that's missing.
+fn trace_routes(booking: Booking, links: [Link]) -> (List<Route>, List<TooMuch>) {
   proved require are_all_allowed_links(booking, links)
   proved require booking.participants.all_distinct(participant => participant.name)
-  claim every route in result { is_right_for_its_pair(booking, route) }
-  claim has_every_route(booking, result)
-  claim result.all_distinct(route => (route.speaker, route.listener))
+  claim every route in result.0 { is_right_for_its_pair(booking, route) }
+  claim has_every_route(booking, result.0)
+  claim result.0.all_distinct(route => (route.speaker, route.listener))
 
-  var traced = List<Route>()
-  for row, speaker in booking.participants {
-    for column, listener in booking.participants {
-      // Only earlier pairs have routes, so this pair doesn't get a second one.
-      invariant every route in traced {
-        is_among(booking.participants[..row], route.speaker)
-          or route.speaker == speaker.name
-            and is_among(booking.participants[..column], route.listener)
-      }
+  var traced = List<Route>(), missing = List<TooMuch>()
+  for speaker in booking.participants {
+    alone = booking.participants.map(listener => trace_route(booking, links, speaker, listener))
+    Turn { routes, too_much } = if booking.take_turns {
+      Turn { routes: alone, too_much: [] }
+    } else {
+      plan_turn(booking, links, speaker, alone)
+    }
 
-      if speaker.name != listener.name {
-        traced.push(trace_route(booking, links, speaker, listener))
-      }
+    missing += too_much
+    for route in take routes {
+      if route.listener != speaker.name { traced.push(route) }
     }
   }
 
-  traced
+  (traced, missing)
 }
 
 pub fn Report.passes(self) -> Bool {
-  // A team never fails without a reason in one of the two lists.
-  claim result == (@unsupported().is_empty() and @overloaded().is_empty())
+  // A team never fails without a reason in one of the three lists.
+  claim result == (@unsupported().is_empty() and @overloaded().is_empty() and @too_much.is_empty())
 
-  not @routes.any(route => route.fails_team())
+  @too_much.is_empty() and not @routes.any(route => route.fails_team())
 }
 
 // Lists the speaker and the listener of each required route that has no chain.
@@ -216,5 +226,13 @@ pub fn Report.overloaded(self) -> List<Name> {
     result.has(name) == any route in @routes { route.overloads(name) }
   }
 
-  Set.of(@routes.flat_map(route => route.overloaded())).keys().sorted()
+  overloaded_on(@routes)
+}
+
+fn overloaded_on(traced: [Route]) -> List<Name> {
+  claim every name: Name {
+    result.has(name) == any route in traced { route.overloads(name) }
+  }
+
+  Set.of(traced.flat_map(route => route.overloaded())).keys().sorted()
 }

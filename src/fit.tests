@@ -161,6 +161,7 @@ fn expect_models_verdict(booking: Booking, report: Report) {
   expect report.passes() == model.passes(booking)
   expect report.unsupported() == expected.unsupported
   expect report.overloaded() == expected.overloaded.keys().sorted()
+  expect report.too_much.map(entry => (entry.speaker, entry.resting)) == expected.too_much
 }
 
 test "the verdict and its reasons match the model's" {
@@ -195,17 +196,50 @@ test "the drawn bookings include crowded ones, with several required pairs and a
 
 test "on any drawn booking, the verdict and its reasons match the model's" (seed: u64) {
   var rng = random.new(seed)
-  booking = model.random_booking(edit rng)
+  booking = Booking { ..model.random_booking(edit rng), take_turns: each(false, true) }
   expect_models_verdict(booking, judge(booking))
 }
 
-test "each chain is a shortest one, and each relief spares its interpreter" (seed: u64) {
+test "on busy bookings, what's too much at once matches the model's list" {
+  var rng = random.new(11), passed = 0, planless = 0, restless = 0
+  for _ in 0..1500 {
+    booking = model.busy_booking(edit rng)
+    report = judge(booking)
+    expect_models_verdict(booking, report)
+
+    if report.passes() { passed += 1 }
+    if report.too_much.any(entry => entry.resting is none) { planless += 1 }
+    if report.too_much.any(entry => entry.resting is not none) { restless += 1 }
+  }
+
+  expect passed > 100 and planless > 100 and restless > 100
+}
+
+test "taking turns changes no pair that isn't required, and neither of the first two lists" (
+  seed: u64,
+) {
   var rng = random.new(seed)
-  booking = model.random_booking(edit rng)
+  booking = model.busy_booking(edit rng)
+  at_once = judge(booking)
+  in_turns = judge(Booking { ..booking, take_turns: true })
+  expect at_once.unsupported() == in_turns.unsupported()
+  expect at_once.overloaded() == in_turns.overloaded() and in_turns.too_much == []
+  for at, route in in_turns.routes {
+    if not route.is_required { expect at_once.routes[at] == route }
+  }
+}
+
+test "each chain is a shortest one if people take turns, and reliefs spare people" (seed: u64) {
+  var rng = random.new(seed)
+  booking = Booking { ..model.random_booking(edit rng), take_turns: each(false, true) }
   people = Map.of(booking.participants, participant => (participant.name, participant))
   for route in judge(booking).routes {
     possible = model.all_chains(booking, people[route.speaker], people[route.listener])
-    expect route.chain?.size == possible.map(chain => chain.size).min()
+    expect (route.chain is none) == possible.is_empty()
+    if booking.take_turns {
+      expect route.chain?.size == possible.map(chain => chain.size).min()
+    }
+
     if route.chain is some(chain) { expect possible.has(chain) }
     for rest in route.rests {
       relief = rest.relief else continue

@@ -92,7 +92,13 @@ fn lines_under(heading: Str, report: Str) -> List<Text> {
 // The proofs stop at the library's report, so this covers the way from JSON to what's printed.
 test "the command's exit code, verdict and lists match the model's" (seed: u64) with scenarios {
   var rng = random.new(seed)
-  booking = model.random_booking(edit rng)
+  drawn = if rng.below(3) == 0 {
+    model.busy_booking(edit rng)
+  } else {
+    model.random_booking(edit rng)
+  }
+
+  booking = Booking { ..drawn, take_turns: rng.below(4) == 0 }
   expected = model.verdict(booking)
   (exit_code, verdict) = if model.passes(booking) {
     (0, "The team passes.")
@@ -108,6 +114,14 @@ test "the command's exit code, verdict and lists match the model's" (seed: u64) 
       == expected.unsupported.map(((speaker, listener)) => "{speaker} to {listener}")
     expect lines_under("Overloaded interpreters", run.stdout)
       == expected.overloaded.keys().sorted().map(name => "{name} needs a rest partner")
+    expect lines_under("Too much at once", run.stdout)
+      == expected.too_much.map(((speaker, resting)) => {
+        if resting is some(name) {
+          "while {speaker} speaks and {name} rests"
+        } else {
+          "while {speaker} speaks"
+        }
+      })
   })
 }
 
@@ -126,6 +140,14 @@ test "bad input gets a message and no verdict" with scenarios {
       == refusal(`"participants[0].declines": appears twice`)
     expect run_edited(`["signed ASL"]`, `["ASL"]`)
       == refusal(`"participants[0].expresses[0]": must be signed, spoken or tactile, then a name`)
+  })
+}
+
+test "take_turns is true or false, and not a text or a number" with scenarios {
+  value = each(`"true"`, `"yes"`, "1", "0")
+  with_tool(() => {
+    expect run_edited(`"minutes": 30`, `"minutes": 30, "take_turns": ` + value)
+      == refusal(`"take_turns": must be true or false`)
   })
 }
 

@@ -114,7 +114,11 @@ pub fn has_all_plans(booking: Booking) -> Bool {
   )
 }
 
-pub data Verdict { unsupported: List<(Name, Name)> = [], overloaded: Set<Name> = Set() }
+pub data Verdict {
+  unsupported: List<(Name, Name)> = [],
+  overloaded: Set<Name> = Set(),
+  too_much: List<(Name, Name?)> = [],
+}
 
 pub fn verdict(booking: Booking) -> Verdict {
   var found = Verdict {}
@@ -133,10 +137,30 @@ pub fn verdict(booking: Booking) -> Verdict {
     }
   }
 
+  if booking.take_turns { return found }
+  for speaker in booking.participants {
+    for resting in too_much_for(booking, speaker) {
+      if resting is some(name) and found.overloaded.has(name) { continue }
+      found.too_much.push((speaker.name, resting))
+    }
+  }
+
   found
 }
 
-pub fn passes(booking: Booking) -> Bool { verdict(booking) == Verdict {} }
+pub fn passes(booking: Booking) -> Bool {
+  if booking.take_turns { verdict(booking) == Verdict {} } else { has_all_plans(booking) }
+}
+
+// True if two people are to be described when no one person would do.
+pub fn may_advise_two(booking: Booking) -> Bool {
+  booking.take_turns or booking.participants.all(speaker => {
+    linked = listeners_of(booking, speaker).filter(listener => needs_link(speaker, listener))
+    kinds = linked.map(listener => Set.of(listener.understands))
+    is_touched = kinds.any(kind => kind.any(language => language.modality is :tactile))
+    linked.size <= 1 or not is_touched and kinds.all(kind => kind == kinds[0])
+  })
+}
 
 fn is_required(booking: Booking, both: [Name]) -> Bool {
   pairs = booking.required_pairs else return true

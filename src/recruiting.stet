@@ -27,6 +27,10 @@ pub data Newcomer {
   needs_partner: Bool,  // If so, no one person is enough, but two who fit this description are.
 }
 
+// This is false if no one person would do and there's no advice for two. The only need then has no
+// directions, so that nobody fits the description.
+pub fn Newcomer.is_possible(self) -> Bool { @needs.all(need => not need.is_empty()) }
+
 // The newcomer has to work in at least one of these directions.
 pub type Need = List<Direction>
 
@@ -231,7 +235,7 @@ fn sparing(interpreter: Name, trials: [Trial]) -> Need {
 }
 
 // Drops each need that's met by anyone who meets a narrower one.
-fn without_implied(needs: [Need]) -> List<Need> {
+pub fn without_implied(needs: [Need]) -> List<Need> {
   claim narrows(result, needs)
   claim every need in result { needs.has(need) }
 

@@ -64,8 +64,9 @@ fn has_relay_between(booking: Booking, both: [Name]) -> Bool {
 
 test "by the model, an applicant mends the team exactly when they fit the description" {
   var rng = random.new(2), mended_by_one = 0, mended_by_two = 0, unfit = 0
+  take_turns = each(false, true)
   for _ in 0..600 {
-    booking = model.random_booking(edit rng)
+    booking = Booking { ..model.random_booking(edit rng), take_turns }
     newcomer = judge(booking).newcomer else {
       expect model.passes(booking)
       continue

@@ -3,6 +3,7 @@ import ./chains { Chain }
 import ./fit { Report }
 import ./recruiting { Newcomer }
 import ./routes { Rest, Route }
+import ./speaking { TooMuch }
 import ./staffing { SetAside }
 
 pub fn describe(report: Report) -> Text {
@@ -13,6 +14,7 @@ pub fn describe(report: Report) -> Text {
   "{verdict}\n"
     + section("Unsupported pairs", unsupported)
     + section("Overloaded interpreters", overloaded)
+    + section("Too much at once", report.too_much.map(entry => too_much_line(entry)))
     + section("Set aside", report.set_aside.flat_map(member => set_aside_lines(member)))
     + (report.newcomer.map(newcomer => newcomer_section(newcomer)) else "")
     + section("Chains", report.routes.flat_map(route => route_lines(route)))
@@ -22,12 +24,19 @@ fn section(title: Str, lines: [Text]) -> Text {
   if lines.is_empty() { "" } else { "\n{title}:\n  {lines.join("\n  ")}\n" }
 }
 
+fn too_much_line(entry: TooMuch) -> Text {
+  remark = entry.resting.map(name => " and {name} rests") else ""
+  "while {entry.speaker} speaks{remark}"
+}
+
 fn set_aside_lines(member: SetAside) -> List<Text> {
   member.declined_by.map(name => "{member.interpreter} is declined by {name}")
     + member.missing_credentials.map(name => "{member.interpreter} lacks the credential {name}")
 }
 
 fn newcomer_section(newcomer: Newcomer) -> Text {
+  if not newcomer.is_possible() { return "\nOne more person would not be enough.\n" }
+
   title = if newcomer.needs_partner {
     "One more person would have no rest partner. Two would be enough, each with"
   } else {

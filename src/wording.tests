@@ -1,6 +1,8 @@
-import ./bookings { Booking }
+import ./bookings { Booking, Interpreter, Participant }
 import ./fit { judge }
-import ./samples { asl, both_ways, english, person, spanish, visit }
+import ./languages { Language }
+import ./names { Name }
+import ./samples { asl, both_ways, english, meeting, one_way, person, spanish, tactile_asl, visit }
 
 test "a relief is shown under its route, and a pair that isn't required says so" {
   var booking = visit(asl, [both_ways("Ana", asl, english), both_ways("Bo", asl, english)])
@@ -42,4 +44,199 @@ test "each need has a line of its own, even when it takes two people" {
       Doc to Pat: no qualified chain
 
     """
+}
+
+// Doc has to reach Pat, who signs, and Mum, who speaks Spanish.
+fn family_visit(interpreters: [Interpreter]) -> Booking {
+  people = [person("Doc", english), person("Pat", asl), person("Mum", spanish)]
+  Booking { ..certified(people, interpreters), required_pairs: [("Doc", "Pat"), ("Doc", "Mum")] }
+}
+
+fn certified(people: [Participant], interpreters: [Interpreter]) -> Booking {
+  var booking = meeting(people, interpreters)
+  for edit interpreter in booking.interpreters { interpreter.credentials = ["certified"] }
+  booking.rules.subjects["medical"] = ["certified"]
+  booking.rules.max_relay = 1
+  booking.subject = "medical"
+  booking
+}
+
+fn trilingual(name: Name) -> Interpreter {
+  var interpreter = both_ways(name, english, asl)
+  interpreter.directions += both_ways(name, english, spanish).directions
+  interpreter
+}
+
+test "one interpreter can't work into two languages at once" {
+  expect describe(judge(family_visit([trilingual("Tri")]))) == """
+    The team does not pass.
+
+    Too much at once:
+      while Doc speaks
+
+    One more person would need:
+      the credential certified
+      spoken English to signed ASL, or spoken English to spoken Spanish
+
+    Chains:
+      Doc to Pat: Tri (spoken English to signed ASL)
+      Doc to Mum: Tri (spoken English to spoken Spanish)
+      Pat to Doc: Tri (signed ASL to spoken English)
+      Pat to Mum (not required): no qualified chain
+      Mum to Doc: Tri (spoken Spanish to spoken English)
+      Mum to Pat (not required): no qualified chain
+
+    """
+}
+
+test "one interpreter can, if people take turns" {
+  expect describe(judge(Booking { ..family_visit([trilingual("Tri")]), take_turns: true })) == """
+    The team passes.
+
+    Chains:
+      Doc to Pat: Tri (spoken English to signed ASL)
+      Doc to Mum: Tri (spoken English to spoken Spanish)
+      Pat to Doc: Tri (signed ASL to spoken English)
+      Pat to Mum (not required): no qualified chain
+      Mum to Doc: Tri (spoken Spanish to spoken English)
+      Mum to Pat (not required): no qualified chain
+
+    """
+}
+
+test "the chains that are shown share out the work" {
+  expect describe(judge(family_visit([trilingual("Tri"), one_way("Zed", english, asl)]))) == """
+    The team passes.
+
+    Chains:
+      Doc to Pat: Zed (spoken English to signed ASL)
+      Doc to Mum: Tri (spoken English to spoken Spanish)
+      Pat to Doc: Tri (signed ASL to spoken English)
+      Pat to Mum (not required): no qualified chain
+      Mum to Doc: Tri (spoken Spanish to spoken English)
+      Mum to Pat (not required): no qualified chain
+
+    """
+}
+
+test "a listener and a relay may share a link" {
+  lsm = Language { modality: :signed, name: "LSM" }
+  people = [person("Doc", english), person("Pat", asl), person("Luz", lsm)]
+  var booking = certified(people, [both_ways("Ana", english, asl), both_ways("Dee", asl, lsm)])
+  booking.rules.max_relay = 2
+  expect describe(judge(booking)) == """
+    The team passes.
+
+    Chains:
+      Doc to Pat: Ana (spoken English to signed ASL)
+      Doc to Luz: Ana (spoken English to signed ASL), then Dee (signed ASL to signed LSM)
+      Pat to Doc: Ana (signed ASL to spoken English)
+      Pat to Luz: Dee (signed ASL to signed LSM)
+      Luz to Doc: Dee (signed LSM to signed ASL), then Ana (signed ASL to spoken English)
+      Luz to Pat: Dee (signed LSM to signed ASL)
+
+    """
+}
+
+fn tactile_visit() -> Booking {
+  people = [person("Doc", english), person("Kim", tactile_asl), person("Lou", tactile_asl)]
+  certified(people, [both_ways("Bo", english, tactile_asl)])
+}
+
+test "each tactile listener needs an interpreter of their own" {
+  expect describe(judge(tactile_visit())) == """
+    The team does not pass.
+
+    Too much at once:
+      while Doc speaks
+
+    One more person would need:
+      the credential certified
+      spoken English to tactile ASL
+
+    Chains:
+      Doc to Kim: Bo (spoken English to tactile ASL)
+      Doc to Lou: Bo (spoken English to tactile ASL)
+      Kim to Doc: Bo (tactile ASL to spoken English)
+      Kim to Lou: understood directly
+      Lou to Doc: Bo (tactile ASL to spoken English)
+      Lou to Kim: understood directly
+
+    """
+}
+
+test "a colleague who's busy can't cover a rest" {
+  booking = family_visit([both_ways("Ana", english, asl), trilingual("Bo")])
+  expect describe(judge(Booking { ..booking, minutes: 90 })) == """
+    The team does not pass.
+
+    Too much at once:
+      while Doc speaks and Ana rests
+
+    One more person would need:
+      the credential certified
+      spoken English to signed ASL, or spoken English to spoken Spanish
+
+    Chains:
+      Doc to Pat: Ana (spoken English to signed ASL)
+        to relieve Ana: Bo (spoken English to signed ASL)
+      Doc to Mum: Bo (spoken English to spoken Spanish)
+      Pat to Doc: Ana (signed ASL to spoken English)
+        to relieve Ana: Bo (signed ASL to spoken English)
+      Pat to Mum (not required): no qualified chain
+      Mum to Doc: Bo (spoken Spanish to spoken English)
+      Mum to Pat (not required): no qualified chain
+
+    """
+}
+
+test "the relief that's shown is someone who's free" {
+  team = [both_ways("Ana", english, asl), trilingual("Bo"), one_way("Cy", english, asl)]
+  expect describe(judge(Booking { ..family_visit(team), minutes: 90 })) == """
+    The team passes.
+
+    Chains:
+      Doc to Pat: Ana (spoken English to signed ASL)
+        to relieve Ana: Cy (spoken English to signed ASL)
+      Doc to Mum: Bo (spoken English to spoken Spanish)
+      Pat to Doc: Ana (signed ASL to spoken English)
+        to relieve Ana: Bo (signed ASL to spoken English)
+      Pat to Mum (not required): no qualified chain
+      Mum to Doc: Bo (spoken Spanish to spoken English)
+      Mum to Pat (not required): no qualified chain
+
+    """
+}
+
+test "two people aren't described if a speaker needs more than one chain" {
+  expect describe(judge(Booking { ..tactile_visit(), minutes: 45 })) == """
+    The team does not pass.
+
+    Overloaded interpreters:
+      Bo needs a rest partner
+
+    Too much at once:
+      while Doc speaks
+
+    One more person would not be enough.
+
+    Chains:
+      Doc to Kim: Bo (spoken English to tactile ASL)
+        to relieve Bo: no qualified chain
+      Doc to Lou: Bo (spoken English to tactile ASL)
+        to relieve Bo: no qualified chain
+      Kim to Doc: Bo (tactile ASL to spoken English)
+        to relieve Bo: no qualified chain
+      Kim to Lou: understood directly
+      Lou to Doc: Bo (tactile ASL to spoken English)
+        to relieve Bo: no qualified chain
+      Lou to Kim: understood directly
+
+    """
+}
+
+test "what's too much at once comes before those who are set aside" {
+  var booking = family_visit([trilingual("Tri"), one_way("Zed", english, asl)])
+  booking.participants[1].declines = ["Zed"]
+  expect describe(judge(booking)).contains("  while Doc speaks\n\nSet aside:\n")
 }

@@ -26,7 +26,8 @@ echo 'passes: false, overloaded: Ana and Dee' | diff - printed
 cat > src/main.tests <<'END'
 import agency/team_fit {
   Chain, Direction, Interpreter, Language, Languages, Link, Minutes, Mistake, Modality, Name, Need,
-  Newcomer, Participant, RelayLength, Report, Rest, Route, Rules, SetAside, SoloMinutes, judge,
+  Newcomer, Participant, RelayLength, Report, Rest, Route, Rules, SetAside, SoloMinutes, TooMuch,
+  judge,
 }
 
 test "the whole interface can be used from outside" {
@@ -61,6 +62,8 @@ test "the whole interface can be used from outside" {
   expect report.newcomer == Newcomer { credentials: [], needs: [need], needs_partner: false }
   expect report.set_aside
     == [SetAside { interpreter: "Bo", declined_by: ["Pat"], missing_credentials: [] }]
+  expect report.too_much == List<TooMuch>() and report.newcomer?.is_possible() == true
+  expect judge(Booking { ..booking, take_turns: true }).routes == report.routes
   expect judge(Booking { ..booking, team: ["Cy"] }) fails Mistake.unknown_member("Cy")
 }
 END

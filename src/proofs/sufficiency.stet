@@ -162,7 +162,7 @@ proof fn trials_give_remedies(
 }
 
 // Whoever meets the first needs meets the second.
-spec fn narrows(narrower: [Need], needs: [Need]) -> Bool {
+pub spec fn narrows(narrower: [Need], needs: [Need]) -> Bool {
   every need in needs {
     any other in narrower {
       every direction in other { need.has(direction) }
