@@ -163,46 +163,83 @@ fn fill(links: [Link], sources: [Language], draft: Draft) -> List<Post>? {
     Post { duty: draft.jobs[at].duty, deadline: draft.jobs[at].deadline, link: picked[at] }
   })
 
-  at = most_urgent(posts, sources) else return posts
+  Step { at, action, .. } = next_step(draft.jobs, posts, sources) else return posts
   job = draft.jobs[at]
-  from = picked[at].direction.from
-
-  // Either this job works from that language, or it doesn't.
-  if (from.is_tactile() or job.duty is not :reach(_))
-      and job.options.value.any(link => link.direction.from != from) {
+  match action {
+    // Either the job works from one of these languages, or it doesn't.
     // allow(deep-input): each level adds a job, or takes an option or some time from one.
-    return fill(links, sources, draft.narrowing(at, from, true))
-      else fill(links, sources, draft.narrowing(at, from, false))
-  }
+    :split(languages) => fill(links, sources, draft.using(at, languages))
+      else fill(links, sources, draft.avoiding(at, languages))
 
-  // Either the language arrives in time, or it's no use to any job that's as urgent as this one.
-  if job.deadline > 1 {
-    fed = draft.with_job(links, feeding(at, from), [from], job.deadline - 1)
-    if fill(links, sources, fed) is some(filled) { return filled }
-  }
+    :relay => {
+      if job.deadline == 1 { return none }
+      fill(links, sources, draft.with_job(links, :feed(at), job.inputs(), job.deadline - 1))
+    }
 
-  if from.is_tactile() { return none }
-  fill(links, sources, draft.delaying(from, job.deadline - 1))
+    // Either the language arrives in time, or it's no use to any job that's as urgent as this one.
+    :share(language) => {
+      if job.deadline > 1 {
+        sharing = draft.with_job(links, :share(language), [language], job.deadline - 1)
+        if fill(links, sources, sharing) is some(filled) { return filled }
+      }
+
+      fill(links, sources, draft.delaying(language, job.deadline - 1))
+    }
+  }
 }
 
-// Finds a post that has nothing to work from.
-fn most_urgent(posts: [Post], sources: [Language]) -> Size? {
-  var urgent: Size? = none
+// What to decide about a post that has nothing to work from.
+data Step { at: Size, action: Action, stage: Stage }
+
+type Action = split(List<Language>) | relay | share(Language)
+
+// Steps are taken in this order. A shortage of people shows once the jobs are all known, so the
+// language in which each tactile relay is worked is left until last.
+type Stage = forced | counting | sharing | pairing
+
+// Returns none if every post has something to work from.
+fn next_step(jobs: [Job], posts: [Post], sources: [Language]) -> Step? {
+  var steps = List<Step>()
   for at, post in posts {
-    if urgent is some(other) and posts[other].deadline <= post.deadline { continue }
-    if not sources.has(post.link.direction.from) and feeder_of(posts, at) is none { urgent = at }
+    if not sources.has(post.link.direction.from) and feeder_of(posts, at) is none {
+      steps.push(step_for(jobs, posts, sources, at))
+    }
   }
 
-  urgent
+  steps.min_by(step => (Int(step.stage), posts[step.at].deadline))
 }
 
-fn feeding(job: Size, from: Language) -> Duty {
-  if from.is_tactile() { :feed(job) } else { :share(from) }
+fn step_for(jobs: [Job], posts: [Post], sources: [Language], at: Size) -> Step {
+  from = posts[at].link.direction.from
+  inputs = jobs[at].inputs()
+  if not from.is_tactile() {
+    // A job that could be in a circle is held to one language, so that the circle is tried once.
+    is_held = inputs.size == 1 or jobs[at].duty is :reach(_)
+    return Step { at, action: if is_held { :share(from) } else { :split([from]) }, stage: :sharing }
+  }
+
+  open = inputs.filter(input => not input.is_tactile() or sources.has(input))
+  if not open.is_empty() { return Step { at, action: :split(open), stage: :counting } }
+
+  relay = Step { at, action: :relay, stage: :forced }
+  feeder = jobs.find_where(job => job.duty == :feed(at)) else return relay
+  if jobs[feeder].deadline >= jobs[at].deadline { return relay }
+  if not inputs.has(posts[feeder].link.direction.to) { return relay }
+
+  can_feed = jobs[feeder].options.value.any(link => link.direction.to == from)
+  Step { at, action: :split([from]), stage: if can_feed { :pairing } else { :forced } }
+}
+
+// Lists the languages that the job might work from.
+fn Job.inputs(self) -> List<Language> {
+  var inputs = List<Language>()
+  for link in @options.value { inputs.push_unique(link.direction.from) }
+  inputs
 }
 
 fn feeder_of(posts: [Post], at: Size) -> Size? {
   from = posts[at].link.direction.from
-  duty = feeding(at, from)
+  duty: Duty = if from.is_tactile() { :feed(at) } else { :share(from) }
   posts.find_where(
     post => post.deadline < posts[at].deadline
       and post.duty == duty
@@ -237,15 +274,38 @@ fn Draft.job_from(self, links: [Link], duty: Duty, into: [Language], deadline: R
   Job { duty, deadline, options: Frozen.of(options) }
 }
 
-// Keeps just the job's options that work from the language, or just the others.
-fn Draft.narrowing(self, at: Size, from: Language, is_used: Bool) -> Draft {
+// Supposes that the job works from one of the languages.
+fn Draft.using(self, at: Size, languages: [Language]) -> Draft {
   var jobs = copy @jobs
-  jobs[at] = jobs[at].keeping(from, is_used)
+  options = jobs[at].options.value.filter(link => languages.has(link.direction.from))
+  jobs[at].options = Frozen.of(options)
   Draft { jobs, distances: @distances }
 }
 
-fn Job.keeping(self, from: Language, is_used: Bool) -> Job {
-  options = @options.value.filter(link => (link.direction.from == from) == is_used)
+// Supposes that it can't. Then nor can any twin of it, since the two could swap their chains.
+fn Draft.avoiding(self, at: Size, languages: [Language]) -> Draft {
+  jobs = List.filled_by(@jobs.size, other => {
+    if other == at or are_twins(@jobs, at, other) {
+      @jobs[other].without(languages)
+    } else {
+      @jobs[other]
+    }
+  })
+
+  Draft { jobs, distances: @distances }
+}
+
+// True if nothing tells the two jobs apart, except which listener they reach.
+fn are_twins(jobs: [Job], first: Size, second: Size) -> Bool {
+  jobs[first].duty is :reach(_)
+    and jobs[second].duty is :reach(_)
+    and jobs[first].deadline == jobs[second].deadline
+    and jobs[first].options.value == jobs[second].options.value
+    and not jobs.any(job => job.duty == :feed(first) or job.duty == :feed(second))
+}
+
+fn Job.without(self, languages: [Language]) -> Job {
+  options = @options.value.filter(link => not languages.has(link.direction.from))
   Job { ..self, options: Frozen.of(options) }
 }
 
@@ -253,8 +313,7 @@ fn Job.keeping(self, from: Language, is_used: Bool) -> Job {
 fn Draft.delaying(self, language: Language, links: Size) -> Draft {
   var distances = copy @distances.value
   distances[language] = links + 1
-  jobs =
-    @jobs.map(job => if job.deadline <= links + 1 { job.keeping(language, false) } else { job })
+  jobs = @jobs.map(job => if job.deadline <= links + 1 { job.without([language]) } else { job })
   Draft { jobs, distances: Frozen.of(distances) }
 }
 

@@ -117,3 +117,26 @@ test "shortest chains that are wanted are kept whenever the model has a plan wit
 
   expect kept > 300 and replaced > 100
 }
+
+// Nobody works from English into the listeners' language, unless they're among the first few. The
+// others have to relay through any of four tactile languages.
+fn relay_team(size: Size, direct: Size) -> List<Link> {
+  between = List.filled_by(4, i => Language { modality: :tactile, name: "T{i}" })
+  directions = model.all_directions([english, tactile_asl] + between)
+  var links = List<Link>()
+  for i in 0..size {
+    for direction in directions {
+      is_direct = direction.from == english and direction.to == tactile_asl
+      if i < direct or not is_direct { links.push(Link { interpreter: "I{i}", direction }) }
+    }
+  }
+
+  links
+}
+
+// A search that tries each choice of listeners, or of languages, runs out of time here.
+test "a team that's one short for its tactile relays is turned down promptly" {
+  speech = speech_to(List.filled(12, tactile_asl), max_links: 2)
+  expect find_plan(relay_team(18, direct: 6), speech) is not none
+  expect find_plan(relay_team(17, direct: 6), speech) is none
+}
