@@ -13,7 +13,7 @@ import ./recruiting { Newcomer }
 import ./reinforcing
 import ./routes { Route, is_right, trace_route }
 import ./soundness { has_mistake, is_sound }
-import ./speaking { TooMuch, Turn, plan_turn }
+import ./speaking { KnownPlans, TooMuch, Turn, plan_turn }
 import ./staffing { SetAside, are_all_set_aside }
 
 pub data Report {
@@ -183,13 +183,13 @@ fn trace_routes(booking: Booking, links: [Link]) -> (List<Route>, List<TooMuch>)
   claim has_every_route(booking, result.0)
   claim result.0.all_distinct(route => (route.speaker, route.listener))
 
-  var traced = List<Route>(), missing = List<TooMuch>()
+  var traced = List<Route>(), missing = List<TooMuch>(), known = KnownPlans()
   for speaker in booking.participants {
     alone = booking.participants.map(listener => trace_route(booking, links, speaker, listener))
     Turn { routes, too_much } = if booking.take_turns {
       Turn { routes: alone, too_much: [] }
     } else {
-      plan_turn(booking, links, speaker, alone)
+      plan_turn(booking, links, speaker, alone, edit known)
     }
 
     missing += too_much

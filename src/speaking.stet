@@ -29,46 +29,67 @@ fn is_listening(booking: Booking, speaker: Participant, listener: Participant) -
   speaker.name != listener.name and booking.requires(speaker.name, listener.name)
 }
 
+// The plans for one speech. Anyone whom the usual plan doesn't tire can already rest in it.
+pub data Plans {
+  usual: Plan,
+  reliefs: Map<Name, Plan>,
+  restless: List<Name>,  // These are tired by every plan.
+}
+
+// What has been found for each speech so far, since many speakers may have the same one.
+pub type KnownPlans = Map<Speech, Plans?>
+
 // Starts from routes that were each traced alone, and keeps them where they fit together.
 pub fn plan_turn(
   booking: Booking,
   links: [Link],
   speaker: Participant,
   take alone: List<Route>,
+  edit known: KnownPlans,
 ) -> Turn {
   speech = speech_of(booking, speaker)
-  var wanted = List<Chain?>()
   for at, route in alone {
-    if speech.audience[at] is none {
-      wanted.push(none)
-    } else {
-      wanted.push(route.chain else return Turn { routes: alone, too_much: [] })
+    if speech.audience[at] is not none and route.chain is none {
+      return Turn { routes: alone, too_much: [] }
     }
   }
 
-  plan = plan_around(wanted, links, speech)
+  if not known.has(speech) { known[speech] = find_plans(booking, links, speech, alone) }
+  plans = known[speech]
     else return Turn { routes: alone, too_much: [TooMuch { speaker: speaker.name, resting: none }] }
-
-  // Anyone whom this plan doesn't tire can already rest in it.
-  var reliefs = Map<Name, Plan>(), too_much = List<TooMuch>()
-  for name in Set.of(plan.flat_map(chain => tired_by(booking, chain))).keys().sorted() {
-    shown = List.filled_by(plan.size, at => relief_shown(booking, alone[at], plan[at], name))
-    if plan_around(shown, while_resting(booking, links, name), speech) is some(relief) {
-      reliefs[name] = relief
-    } else {
-      too_much.push(TooMuch { speaker: speaker.name, resting: name })
-    }
-  }
 
   routes = List.filled_by(alone.size, at => {
     if is_listening(booking, speaker, booking.participants[at]) {
-      planned_route(booking, links, speaker, at, plan, reliefs)
+      planned_route(booking, links, speaker, at, plans)
     } else {
       alone[at]
     }
   })
 
+  too_much = plans.restless.map(name => TooMuch { speaker: speaker.name, resting: name })
   Turn { routes, too_much }
+}
+
+fn find_plans(booking: Booking, links: [Link], speech: Speech, alone: [Route]) -> Plans? {
+  wanted: List<Chain?> = List.filled_by(alone.size, at => if speech.audience[at] is none {
+    none
+  } else {
+    alone[at].chain
+  })
+
+  usual = try plan_around(wanted, links, speech)
+
+  var reliefs = Map<Name, Plan>(), restless = List<Name>()
+  for name in Set.of(usual.flat_map(chain => tired_by(booking, chain))).keys().sorted() {
+    shown = List.filled_by(usual.size, at => relief_shown(booking, alone[at], usual[at], name))
+    if plan_around(shown, while_resting(booking, links, name), speech) is some(relief) {
+      reliefs[name] = relief
+    } else {
+      restless.push(name)
+    }
+  }
+
+  Plans { usual, reliefs, restless }
 }
 
 // Finds the route's relief for the interpreter, if it would still be shown under the planned chain.
@@ -84,8 +105,7 @@ fn planned_route(
   links: [Link],
   speaker: Participant,
   at: Size,
-  plan: Plan,
-  reliefs: Map<Name, Plan>,
+  plans: Plans,
 ) -> Route {
   listener = booking.participants[at]
   goal = Goal {
@@ -94,8 +114,8 @@ fn planned_route(
     max_links: booking.rules.max_relay,
   }
 
-  rests = tired_by(booking, plan[at]).map(interpreter => {
-    if reliefs.get(interpreter) is some(relief) {
+  rests = tired_by(booking, plans.usual[at]).map(interpreter => {
+    if plans.reliefs.get(interpreter) is some(relief) {
       Rest { interpreter, relief: relief[at] }
     } else {
       plan_rest(booking, links, goal, interpreter)
@@ -106,7 +126,7 @@ fn planned_route(
     speaker: speaker.name,
     listener: listener.name,
     is_required: true,
-    chain: plan[at],
+    chain: plans.usual[at],
     rests,
   }
 }

@@ -8,7 +8,8 @@ fn first_turn(booking: Booking) -> (List<Route>, Turn) {
   links = staffing.usable_links(booking)
   speaker = booking.participants[0]
   alone = booking.participants.map(listener => trace_route(booking, links, speaker, listener))
-  (alone, plan_turn(booking, links, speaker, alone))
+  var known = KnownPlans()
+  (alone, plan_turn(booking, links, speaker, alone, edit known))
 }
 
 fn required(routes: [Route]) -> List<Route> { routes[1..].filter(route => route.is_required) }
@@ -102,4 +103,22 @@ test "an interpreter's reliefs belong to one plan if there is one, and change on
   }
 
   expect changed > 30 and unplanned > 100
+}
+
+test "plans that were found for other speakers change nothing" {
+  var rng = random.new(13), reused = 0
+  for _ in 0..1000 {
+    booking = model.busy_booking(edit rng)
+    links = staffing.usable_links(booking)
+    var known = KnownPlans()
+    for speaker in booking.participants {
+      if known.has(speech_of(booking, speaker)) { reused += 1 }
+      alone = booking.participants.map(listener => trace_route(booking, links, speaker, listener))
+      var fresh = KnownPlans()
+      expect plan_turn(booking, links, speaker, alone, edit known)
+        == plan_turn(booking, links, speaker, alone, edit fresh)
+    }
+  }
+
+  expect reused > 100
 }
