@@ -2,25 +2,11 @@
 // it to a matching to say who does them. So interpreters who could swap places cost it nothing.
 import ./bookings { RelayLength }
 import ./chains { Chain, Link }
+import ./drafts { Draft, Duty, Job, distances_from }
 import ./languages { Language }
-import ./matching { Options, match_jobs }
+import ./matching { match_jobs }
 import ./plans { Plan, Speech, is_chain_for, is_plan_for, is_simultaneous }
-
-// One link into a language that can be seen or heard serves everyone. One into a tactile language
-// is for a single listener, or for whoever has another job.
-type Duty = share(Language) | reach(listener: Size) | feed(job: Size)
-
-// A job's link may be no further along a chain than its deadline, counting from 1.
-data Job { duty: Duty, deadline: RelayLength, options: Options }
-
-// A job that has been filled.
-data Post { duty: Duty, deadline: RelayLength, link: Link }
-
-// For each language that the speech might get into, it takes at least this many links.
-type Distances = Map<Language, Size>
-
-// What one branch of the search has decided.
-data Draft { jobs: List<Job>, distances: Frozen<Distances> }
+import ./posts { Post, chain_to, feeder_of }
 
 pub fn find_plan(links: [Link], speech: Speech) -> Plan? {
   claim if result is some(plan) { is_plan_for(plan, links, speech) }
@@ -90,28 +76,6 @@ fn search(links: [Link], speech: Speech, take jobs: List<Job>) -> Plan? {
   listeners.map(listener => chain_to(posts, speech, listener))
 }
 
-fn distances_from(sources: [Language], links: [Link]) -> Distances {
-  var distances = Distances()
-  for source in sources { distances[source] = 0 }
-
-  for distance in 0..links.size {
-    size_before = distances.size
-    for link in links {
-      if distances.get(link.direction.from) == distance and not distances.has(link.direction.to) {
-        distances[link.direction.to] = distance + 1
-      }
-    }
-
-    if distances.size == size_before { break }
-  }
-
-  distances
-}
-
-fn Draft.may_arrive(self, language: Language, max_links: Int) -> Bool {
-  @distances.value.get(language) is some(distance) and distance <= max_links
-}
-
 // Makes sure that each waiting listener has a job that serves them, and then fills the jobs.
 fn serve(
   links: [Link],
@@ -144,14 +108,6 @@ fn serve(
 
   tactile = targets.filter(target => target.is_tactile())
   serve(links, speech, deadline, others, draft.with_job(links, :reach(listener), tactile, deadline))
-}
-
-fn Duty.serves(self, listener: Size, targets: [Language]) -> Bool {
-  match self {
-    :share(language) => targets.has(language)
-    :reach(reached) => reached == listener
-    :feed(_) => false
-  }
 }
 
 // Fills the jobs, adding others until every interpreter has something to work from.
@@ -228,113 +184,4 @@ fn step_for(jobs: [Job], posts: [Post], sources: [Language], at: Size) -> Step {
 
   can_feed = jobs[feeder].options.value.any(link => link.direction.to == from)
   Step { at, action: :split([from]), stage: if can_feed { :pairing } else { :forced } }
-}
-
-// Lists the languages that the job might work from.
-fn Job.inputs(self) -> List<Language> {
-  var inputs = List<Language>()
-  for link in @options.value { inputs.push_unique(link.direction.from) }
-  inputs
-}
-
-fn feeder_of(posts: [Post], at: Size) -> Size? {
-  from = posts[at].link.direction.from
-  duty: Duty = if from.is_tactile() { :feed(at) } else { :share(from) }
-  posts.find_where(
-    post => post.deadline < posts[at].deadline
-      and post.duty == duty
-      and post.link.direction.to == from
-  )
-}
-
-// Adds a job that works into one of the languages. If there's one for that duty, it's hurried.
-fn Draft.with_job(
-  self,
-  links: [Link],
-  duty: Duty,
-  into: [Language],
-  deadline: RelayLength,
-) -> Draft {
-  var jobs = copy @jobs
-  if jobs.find_where(job => job.duty == duty) is some(at) {
-    jobs[at] = @job_from(jobs[at].options.value, duty, into, min(deadline, jobs[at].deadline))
-  } else {
-    jobs.push(@job_from(links, duty, into, deadline))
-  }
-
-  Draft { jobs, distances: @distances }
-}
-
-// The options that are nearest the speaker come first, since they need the fewest other jobs.
-fn Draft.job_from(self, links: [Link], duty: Duty, into: [Language], deadline: RelayLength) -> Job {
-  var options = links.filter(
-    link => into.has(link.direction.to) and @may_arrive(link.direction.from, deadline - 1)
-  )
-  options.sort_by(link => @distances.value.get(link.direction.from) else 0)
-  Job { duty, deadline, options: Frozen.of(options) }
-}
-
-// Supposes that the job works from one of the languages.
-fn Draft.using(self, at: Size, languages: [Language]) -> Draft {
-  var jobs = copy @jobs
-  options = jobs[at].options.value.filter(link => languages.has(link.direction.from))
-  jobs[at].options = Frozen.of(options)
-  Draft { jobs, distances: @distances }
-}
-
-// Supposes that it can't. Then nor can any twin of it, since the two could swap their chains.
-fn Draft.avoiding(self, at: Size, languages: [Language]) -> Draft {
-  jobs = List.filled_by(@jobs.size, other => {
-    if other == at or are_twins(@jobs, at, other) {
-      @jobs[other].without(languages)
-    } else {
-      @jobs[other]
-    }
-  })
-
-  Draft { jobs, distances: @distances }
-}
-
-// True if nothing tells the two jobs apart, except which listener they reach.
-fn are_twins(jobs: [Job], first: Size, second: Size) -> Bool {
-  jobs[first].duty is :reach(_)
-    and jobs[second].duty is :reach(_)
-    and jobs[first].deadline == jobs[second].deadline
-    and jobs[first].options.value == jobs[second].options.value
-    and not jobs.any(job => job.duty == :feed(first) or job.duty == :feed(second))
-}
-
-fn Job.without(self, languages: [Language]) -> Job {
-  options = @options.value.filter(link => not languages.has(link.direction.from))
-  Job { ..self, options: Frozen.of(options) }
-}
-
-// Supposes that it takes more than this many links to get into the language.
-fn Draft.delaying(self, language: Language, links: Size) -> Draft {
-  var distances = copy @distances.value
-  distances[language] = links + 1
-  jobs = @jobs.map(job => if job.deadline <= links + 1 { job.without([language]) } else { job })
-  Draft { jobs, distances: Frozen.of(distances) }
-}
-
-fn chain_to(posts: [Post], speech: Speech, listener: Size) -> Chain {
-  targets = speech.audience[listener] else return []
-  var paths = List<List<Size>>()
-  for at, post in posts {
-    if post.duty.serves(listener, targets) { paths.push(path_to(posts, speech.sources, at)) }
-  }
-
-  path = paths.min_by(each => each.size) else panic("every listener is served")
-  path.map(at => posts[at].link)
-}
-
-// Lists the posts that the speech passes through, up to this one.
-fn path_to(posts: [Post], sources: [Language], at: Size) -> List<Size> {
-  claim terminates
-
-  if sources.has(posts[at].link.direction.from) { return [at] }
-  feeder = feeder_of(posts, at) else panic("every post has something to work from")
-
-  // allow(deep-input): each level is another member of the team.
-  path_to(posts, sources, feeder) + [at]
 }
