@@ -15,11 +15,20 @@ pub data Speech {
   audience: List<Languages?>,  // What each participant understands, or none if they need no link.
   max_links: RelayLength,
 }
+  where every wish in audience {
+    if wish is some(targets) {
+      every target in targets { not sources.has(target) }
+    }
+  }
 
 pub spec fn is_plan_for(plan: [Chain], links: [Link], speech: Speech) -> Bool {
   plan.size == speech.audience.size
     and can_work_at_once(plan)
     and every listener, chain in plan { is_chain_for(chain, links, speech, listener) }
+}
+
+pub spec fn is_solvable(links: [Link], speech: Speech) -> Bool {
+  any plan: Plan { is_plan_for(plan, links, speech) }
 }
 
 pub spec fn is_chain_for(chain: [Link], links: [Link], speech: Speech, listener: Int) -> Bool {
@@ -37,7 +46,11 @@ pub fn is_simultaneous(plan: [Chain]) -> Bool {
 
   var duties = Map<Name, (Link, Receiver)>()
   for listener, chain in plan {
+    invariant are_duties_so_far(duties, plan, listener, 0)
+
     for at, link in chain {
+      invariant are_duties_so_far(duties, plan, listener, at)
+
       duty = (link, receiver_of(chain, at, listener))
       if duties.get_or_insert(link.interpreter, duty) != duty { return false }
     }
@@ -51,4 +64,36 @@ fn receiver_of(chain: [Link], at: Size, listener: Size) -> Receiver {
 
   if not chain[at].direction.to.is_tactile() { return :anyone }
   if chain.get(at + 1) is some(next) { :colleague(next.interpreter) } else { :listener(listener) }
+}
+
+// The map has just what the links before this position ask of their interpreters.
+spec fn are_duties_so_far(
+  duties: Map<Name, (Link, Receiver)>,
+  plan: [Chain],
+  listener: Int,
+  at: Int,
+) -> Bool {
+  (every i in 0..plan.size {
+    every p in 0..plan[i].size {
+      if i < listener or i == listener and p < at {
+        duties.get(plan[i][p].interpreter) is some(duty) and is_duty(duty, plan, i, p)
+      }
+    }
+  })
+    and every name, duty in duties {
+      any i in 0..plan.size {
+        any p in 0..plan[i].size { plan[i][p].interpreter == name and is_duty(duty, plan, i, p) }
+      }
+    }
+}
+
+spec fn is_duty(duty: (Link, Receiver), plan: [Chain], i: Int, p: Int) -> Bool {
+  require 0 <= i < plan.size, 0 <= p < plan[i].size
+
+  is_tactile = plan[i][p].direction.to.modality is :tactile
+  duty.0 == plan[i][p] and match duty.1 {
+    :anyone => not is_tactile
+    :listener(listener) => is_tactile and p + 1 == plan[i].size and listener == i
+    :colleague(name) => is_tactile and p + 1 < plan[i].size and name == plan[i][p + 1].interpreter
+  }
 }

@@ -138,6 +138,23 @@ pub spec fn has_plan_to_rest(booking: Booking, speaker: Participant, interpreter
   }
 }
 
+// The speaker has a chain to each required listener but no plan, or has a plan but none that rests
+// this interpreter.
+pub spec fn lacks_plan(booking: Booking, speaker: Participant, resting: Name?) -> Bool {
+  if resting is some(name) {
+    return has_plan(booking, speaker) and not has_plan_to_rest(booking, speaker, name)
+  }
+
+  not has_plan(booking, speaker) and every listener in booking.participants {
+    if must_reach(booking, speaker, listener) { is_supported(booking, speaker, listener) }
+  }
+}
+
+pub spec fn needs_link(booking: Booking, speaker: Participant, listener: Participant) -> Bool {
+  must_reach(booking, speaker, listener)
+    and every language in speaker.expresses { not listener.understands.has(language) }
+}
+
 // Each pair comes up twice here, once in each direction.
 pub spec fn team_works(booking: Booking) -> Bool {
   every speaker in booking.participants {

@@ -3,7 +3,8 @@ import ./bookings { Booking, Participant }
 import ./chains { Chain, Goal, Link, is_chain, shortest_chain }
 import ./names { Name }
 import ./promises {
-  are_all_allowed_links, can_rest, is_qualified, is_required_pair, is_served, is_supported, spares,
+  are_all_allowed_links, can_rest, is_qualified, is_required_pair, is_served, is_supported,
+  is_tiring, spares,
 }
 
 // One direction of a pair. The speaker may be signing, and the listener watching or touching.
@@ -170,11 +171,22 @@ pub fn plan_rest(booking: Booking, links: [Link], goal: Goal, interpreter: Name)
 
 // Lists the links that can still be worked while the interpreter rests.
 pub fn while_resting(booking: Booking, links: [Link], interpreter: Name) -> List<Link> {
+  claim are_left_by(booking, links, interpreter, result)
+
   links.filter(link => link.interpreter != interpreter or not booking.needs_partner(link.direction))
+}
+
+pub spec fn are_left_by(booking: Booking, links: [Link], resting: Name, remaining: [Link]) -> Bool {
+  every link: Link {
+    remaining.has(link)
+      == (links.has(link) and not (link.interpreter == resting and is_tiring(booking, link)))
+  }
 }
 
 // Lists the interpreters in the chain who need a rest partner.
 pub fn tired_by(booking: Booking, chain: [Link]) -> List<Name> {
+  claim every name: Name { result.has(name) == not spares(booking, chain, name) }
+
   chain.filter(link => booking.needs_partner(link.direction)).map(link => link.interpreter)
 }
 

@@ -1,10 +1,20 @@
 // Fits one speaker's routes together, so that the team can work them all at once.
+part proofs/speaking
+
 import ./bookings { Booking, Languages, Participant }
-import ./chains { Chain, Goal, Link }
+import ./chains { Chain, Goal, Link, is_chain }
 import ./names { Name }
-import ./planning { plan_around }
-import ./plans { Plan, Speech }
-import ./routes { Rest, Route, plan_rest, tired_by, while_resting }
+import ./planning { can_be_wanted, plan_around }
+import ./plans { Plan, Speech, is_chain_for, is_plan_for, is_solvable }
+import ./promises {
+  are_all_allowed_links, can_rest, can_work_at_once, gives_rest, has_plan, has_plan_to_rest,
+  is_allowed, is_plan, is_qualified, is_required_pair, is_supported, is_tiring, lacks_plan,
+  must_reach, needs_link, spares,
+}
+import ./routes {
+  Rest, Route, are_left_by, has_right_rests, is_right, is_right_rest, plan_rest, tired_by,
+  while_resting,
+}
 
 // The speaker has no plan, or has one but none that lets this interpreter rest.
 pub data TooMuch { speaker: Name, resting: Name? }
@@ -15,17 +25,100 @@ pub data Turn {
   too_much: List<TooMuch>,
 }
 
+// There's a right route to each participant.
+pub spec fn are_routes_from(booking: Booking, speaker: Participant, routes: [Route]) -> Bool {
+  routes.size == booking.participants.size and every at, listener in booking.participants {
+    is_right(booking, speaker, listener, routes[at])
+  }
+}
+
+pub spec fn is_right_turn(booking: Booking, speaker: Participant, turn: Turn) -> Bool {
+  are_routes_from(booking, speaker, turn.routes)
+    and shows_plans(booking, speaker, turn.routes)
+    and every entry: TooMuch {
+      turn.too_much.has(entry)
+        == (entry.speaker == speaker.name and lacks_plan(booking, speaker, entry.resting))
+    }
+}
+
+// The speaker's chains form a plan, and the reliefs for each interpreter belong to one that rests
+// them, wherever there is such a plan.
+pub spec fn shows_plans(booking: Booking, speaker: Participant, routes: [Route]) -> Bool {
+  (if has_plan(booking, speaker) {
+    any plan: Plan {
+      is_plan(booking, speaker, plan) and shows(booking, speaker, routes, plan, none)
+    }
+  })
+    and every name: Name {
+      if has_plan_to_rest(booking, speaker, name) {
+        any plan: Plan {
+          is_plan(booking, speaker, plan)
+            and gives_rest(booking, plan, name)
+            and shows(booking, speaker, routes, plan, name)
+        }
+      }
+    }
+}
+
+// The speaker's required routes have the plan's chains, or have them as this person's reliefs.
+pub spec fn shows(
+  booking: Booking,
+  speaker: Participant,
+  routes: [Route],
+  plan: [Chain],
+  resting: Name?,
+) -> Bool {
+  plan.size == booking.participants.size and every route in routes {
+    every at, listener in booking.participants {
+      if route.speaker == speaker.name
+          and route.listener == listener.name
+          and must_reach(booking, speaker, listener) {
+        if resting is some(name) {
+          every rest in route.rests {
+            if rest.interpreter == name { rest.relief == plan[at] }
+          }
+        } else {
+          route.chain == plan[at]
+        }
+      }
+    }
+  }
+}
+
+pub spec fn is_speech_of(booking: Booking, speaker: Participant, speech: Speech) -> Bool {
+  speech.sources == speaker.expresses
+    and speech.max_links == booking.rules.max_relay
+    and speech.audience.size == booking.participants.size
+    and every at, listener in booking.participants {
+      if needs_link(booking, speaker, listener) {
+        speech.audience[at] == listener.understands
+      } else {
+        speech.audience[at] is none
+      }
+    }
+}
+
 pub fn speech_of(booking: Booking, speaker: Participant) -> Speech {
+  claim is_speech_of(booking, speaker, result)
+
   audience = booking.participants.map(listener => targets_for(booking, speaker, listener))
   Speech { sources: speaker.expresses, audience, max_links: booking.rules.max_relay }
 }
 
 fn targets_for(booking: Booking, speaker: Participant, listener: Participant) -> Languages? {
+  claim if needs_link(booking, speaker, listener) {
+    result == listener.understands
+  } else {
+    result is none
+  }
+
   if speaker.expresses.any(language => listener.understands.has(language)) { return none }
   if is_listening(booking, speaker, listener) { listener.understands } else { none }
 }
 
 fn is_listening(booking: Booking, speaker: Participant, listener: Participant) -> Bool {
+  claim result == must_reach(booking, speaker, listener)
+
   speaker.name != listener.name and booking.requires(speaker.name, listener.name)
 }
 
@@ -47,17 +140,32 @@ pub fn plan_turn(
   take alone: List<Route>,
   edit known: KnownPlans,
 ) -> Turn {
+  proved require are_all_allowed_links(booking, links), are_routes_from(booking, speaker, alone)
+  proved require booking.participants.all_distinct(participant => participant.name)
+  proved require are_all_right(booking, links, known)
+  claim is_right_turn(booking, speaker, result) and are_all_right(booking, links, known)
+
   speech = speech_of(booking, speaker)
+  proof plans_match(booking, links, speaker, speech)
   for at, route in alone {
+    invariant every done in 0..at {
+      speech.audience[done] is none or alone[done].chain is not none
+    }
+
     if speech.audience[at] is not none and route.chain is none {
+      prove not is_supported(booking, speaker, booking.participants[at])
+      prove not has_plan(booking, speaker)
       return Turn { routes: alone, too_much: [] }
     }
   }
 
+  proof routes_can_be_wanted(booking, links, speaker, speech, alone)
   if not known.has(speech) { known[speech] = find_plans(booking, links, speech, alone) }
+  prove are_right(booking, links, speech, known[speech])
   plans = known[speech]
     else return Turn { routes: alone, too_much: [TooMuch { speaker: speaker.name, resting: none }] }
 
+  proof plans_are_the_speakers(booking, links, speaker, speech, plans)
   routes = List.filled_by(alone.size, at => {
     if is_listening(booking, speaker, booking.participants[at]) {
       planned_route(booking, links, speaker, at, plans)
@@ -66,11 +174,23 @@ pub fn plan_turn(
     }
   })
 
-  too_much = plans.restless.map(name => TooMuch { speaker: speaker.name, resting: name })
-  Turn { routes, too_much }
+  proof plans_are_shown(booking, links, speaker, speech, plans, routes)
+  Turn { routes, too_much: rests_missed(speaker.name, plans.restless) }
+}
+
+fn rests_missed(speaker: Name, restless: [Name]) -> List<TooMuch> {
+  claim every entry: TooMuch {
+    result.has(entry)
+      == (entry.speaker == speaker and entry.resting is some(name) and restless.has(name))
+  }
+
+  restless.map(name => TooMuch { speaker, resting: name })
 }
 
 fn find_plans(booking: Booking, links: [Link], speech: Speech, alone: [Route]) -> Plans? {
+  proved require are_usable(booking, links, speech, alone)
+  claim are_right(booking, links, speech, result)
+
   wanted: List<Chain?> = List.filled_by(alone.size, at => if speech.audience[at] is none {
     none
   } else {
@@ -80,9 +200,17 @@ fn find_plans(booking: Booking, links: [Link], speech: Speech, alone: [Route]) -
   usual = try plan_around(wanted, links, speech)
 
   var reliefs = Map<Name, Plan>(), restless = List<Name>()
-  for name in Set.of(usual.flat_map(chain => tired_by(booking, chain))).keys().sorted() {
+  tired = all_tired_by(booking, usual)
+  for done, name in tired {
+    invariant are_reliefs(booking, links, speech, reliefs)
+    invariant every stuck in restless { not can_relieve(booking, links, speech, stuck) }
+    invariant every earlier in tired[..done] { reliefs.has(earlier) or restless.has(earlier) }
+
+    remaining = while_resting(booking, links, name)
+    proof resting_plans(booking, links, speech, name, remaining)
     shown = List.filled_by(usual.size, at => relief_shown(booking, alone[at], usual[at], name))
-    if plan_around(shown, while_resting(booking, links, name), speech) is some(relief) {
+    proof reliefs_can_be_wanted(booking, links, speech, alone, usual, name, remaining, shown)
+    if plan_around(shown, remaining, speech) is some(relief) {
       reliefs[name] = relief
     } else {
       restless.push(name)
@@ -92,8 +220,16 @@ fn find_plans(booking: Booking, links: [Link], speech: Speech, alone: [Route]) -
   Plans { usual, reliefs, restless }
 }
 
+fn all_tired_by(booking: Booking, plan: [Chain]) -> List<Name> {
+  claim every name: Name { result.has(name) or gives_rest(booking, plan, name) }
+
+  Set.of(plan.flat_map(chain => tired_by(booking, chain))).keys().sorted()
+}
+
 // Finds the route's relief for the interpreter, if it would still be shown under the planned chain.
 fn relief_shown(booking: Booking, route: Route, planned: [Link], interpreter: Name) -> Chain? {
+  claim is_relief_shown(route, planned, interpreter, result)
+
   is_tired =
     planned.any(link => link.interpreter == interpreter and booking.needs_partner(link.direction))
   if not is_tired { return none }
@@ -107,6 +243,13 @@ fn planned_route(
   at: Size,
   plans: Plans,
 ) -> Route {
+  require at < booking.participants.size
+  proved require are_all_allowed_links(booking, links)
+  proved require must_reach(booking, speaker, booking.participants[at])
+  proved require are_plans_of(booking, speaker, plans)
+  claim is_right(booking, speaker, booking.participants[at], result)
+    and is_planned(result, plans, at)
+
   listener = booking.participants[at]
   goal = Goal {
     sources: speaker.expresses,
@@ -122,11 +265,20 @@ fn planned_route(
     }
   })
 
-  Route {
+  route = Route {
     speaker: speaker.name,
     listener: listener.name,
     is_required: true,
     chain: plans.usual[at],
     rests,
   }
+
+  prove every other: Chain {
+    is_chain(other, links, goal) == is_qualified(booking, speaker, listener, other)
+  }
+
+  prove every rest in route.rests { is_right_rest(booking, links, goal, rest) }
+  prove has_right_rests(booking, speaker, listener, route)
+  proof rests_make_route_right(booking, speaker, listener, route)
+  route
 }

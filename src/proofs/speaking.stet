@@ -1,0 +1,294 @@
+// Lemmas that carry what the search finds for a speech over to the booking's own terms.
+part of speaking
+
+pub proof fn found_plan_is_a_plan(
+  booking: Booking,
+  links: [Link],
+  speaker: Participant,
+  speech: Speech,
+  plan: [Chain],
+) {
+  require is_speech_of(booking, speaker, speech), is_plan_for(plan, links, speech)
+  require every link in links { is_allowed(booking, link) }
+  claim is_plan(booking, speaker, plan)
+
+  prove every at, listener in booking.participants {
+    is_chain_for(plan[at], links, speech, at)
+      and if must_reach(booking, speaker, listener) {
+        is_qualified(booking, speaker, listener, plan[at])
+      }
+  }
+}
+
+// A plan might give links to someone who needs none, but it can do without them.
+pub proof fn plan_can_be_found(
+  booking: Booking,
+  links: [Link],
+  speaker: Participant,
+  speech: Speech,
+  plan: Plan,
+) {
+  require is_speech_of(booking, speaker, speech), is_plan(booking, speaker, plan)
+  require every chain in plan {
+    every link in chain { links.has(link) }
+  }
+
+  claim is_solvable(links, speech)
+  claim every name: Name {
+    if gives_rest(booking, plan, name) { can_relieve(booking, links, speech, name) }
+  }
+
+  empty: Chain = []
+  trimmed =
+    range_list(0, plan.size).map(at => if speech.audience[at] is none { empty } else { plan[at] })
+  prove can_work_at_once(trimmed)
+  prove every at, chain in trimmed { is_chain_for(chain, links, speech, at) }
+  prove is_plan_for(trimmed, links, speech)
+  prove every name: Name {
+    if gives_rest(booking, plan, name) { gives_rest(booking, trimmed, name) }
+  }
+}
+
+pub spec fn can_relieve(booking: Booking, links: [Link], speech: Speech, name: Name) -> Bool {
+  any plan: Plan {
+    is_plan_for(plan, links, speech) and gives_rest(booking, plan, name)
+  }
+}
+
+proof fn plans_match(booking: Booking, links: [Link], speaker: Participant, speech: Speech) {
+  require are_all_allowed_links(booking, links), is_speech_of(booking, speaker, speech)
+  claim has_plan(booking, speaker) == is_solvable(links, speech)
+  claim every name: Name {
+    has_plan_to_rest(booking, speaker, name) == can_relieve(booking, links, speech, name)
+  }
+
+  prove every plan: Plan {
+    if is_plan_for(plan, links, speech) { is_plan(booking, speaker, plan) }
+  } by {
+    found_plan_is_a_plan(booking, links, speaker, speech, plan)
+  }
+
+  prove every plan: Plan {
+    if is_plan(booking, speaker, plan) {
+      is_solvable(links, speech) and every name: Name {
+        if gives_rest(booking, plan, name) { can_relieve(booking, links, speech, name) }
+      }
+    }
+  } by {
+    plan_can_be_found(booking, links, speaker, speech, plan)
+  }
+}
+
+pub proof fn resting_plans(
+  booking: Booking,
+  links: [Link],
+  speech: Speech,
+  name: Name,
+  remaining: [Link],
+) {
+  require are_left_by(booking, links, name, remaining)
+  claim every plan: Plan {
+    is_plan_for(plan, remaining, speech)
+      == (is_plan_for(plan, links, speech) and gives_rest(booking, plan, name))
+  } by {
+    prove every at, chain in plan {
+      is_chain_for(chain, remaining, speech, at)
+        == (is_chain_for(chain, links, speech, at) and spares(booking, chain, name))
+    }
+  }
+}
+
+spec fn are_reliefs(
+  booking: Booking,
+  links: [Link],
+  speech: Speech,
+  reliefs: Map<Name, Plan>,
+) -> Bool {
+  every name, relief in reliefs {
+    is_plan_for(relief, links, speech) and gives_rest(booking, relief, name)
+  }
+}
+
+spec fn are_right(booking: Booking, links: [Link], speech: Speech, found: Plans?) -> Bool {
+  plans = found else return not is_solvable(links, speech)
+  is_plan_for(plans.usual, links, speech)
+    and are_reliefs(booking, links, speech, plans.reliefs)
+    and (every name in plans.restless { not can_relieve(booking, links, speech, name) })
+    and every name: Name {
+      gives_rest(booking, plans.usual, name) or plans.reliefs.has(name) or plans.restless.has(name)
+    }
+}
+
+pub spec fn are_all_right(booking: Booking, links: [Link], known: KnownPlans) -> Bool {
+  every speech, found in known { are_right(booking, links, speech, found) }
+}
+
+// What the routes show to those who need a link could go in a plan.
+spec fn are_usable(booking: Booking, links: [Link], speech: Speech, routes: [Route]) -> Bool {
+  routes.size == speech.audience.size and every at, route in routes {
+    if speech.audience[at] is not none {
+      (if route.chain is some(chain) { is_chain_for(chain, links, speech, at) })
+        and every rest in route.rests {
+          if rest.relief is some(relief) {
+            is_chain_for(relief, links, speech, at) and spares(booking, relief, rest.interpreter)
+          }
+        }
+    }
+  }
+}
+
+proof fn routes_can_be_wanted(
+  booking: Booking,
+  links: [Link],
+  speaker: Participant,
+  speech: Speech,
+  routes: [Route],
+) {
+  require are_all_allowed_links(booking, links), is_speech_of(booking, speaker, speech)
+  require are_routes_from(booking, speaker, routes)
+  claim are_usable(booking, links, speech, routes)
+  claim every at, listener in booking.participants {
+    if must_reach(booking, speaker, listener) and speech.audience[at] is none {
+      is_supported(booking, speaker, listener)
+    }
+  } by {
+    empty: Chain = []
+    prove is_qualified(booking, speaker, listener, empty)
+      or not must_reach(booking, speaker, listener)
+      or speech.audience[at] is not none
+  }
+
+  prove every at, route in routes {
+    every chain: Chain {
+      if speech.audience[at] is not none and route.shows(chain) {
+        is_chain_for(chain, links, speech, at)
+      }
+    }
+  }
+
+  prove every route in routes {
+    (if route.chain is some(chain) { route.shows(chain) }) and every rest in route.rests {
+      if rest.relief is some(relief) {
+        route.shows(relief) and spares(booking, relief, rest.interpreter)
+      }
+    }
+  }
+}
+
+spec fn is_relief_shown(route: Route, planned: [Link], name: Name, shown: Chain?) -> Bool {
+  shown is none
+    or planned.size > 0
+      and any rest in route.rests { rest.interpreter == name and rest.relief == shown }
+}
+
+proof fn reliefs_can_be_wanted(
+  booking: Booking,
+  links: [Link],
+  speech: Speech,
+  routes: [Route],
+  usual: Plan,
+  name: Name,
+  remaining: [Link],
+  shown: [Chain?],
+) {
+  require are_usable(booking, links, speech, routes), is_plan_for(usual, links, speech)
+  require are_left_by(booking, links, name, remaining), shown.size == usual.size
+  require every at, wish in shown { is_relief_shown(routes[at], usual[at], name, wish) }
+  claim can_be_wanted(shown, remaining, speech)
+}
+
+spec fn are_plans_of(booking: Booking, speaker: Participant, plans: Plans) -> Bool {
+  is_plan(booking, speaker, plans.usual) and every name, relief in plans.reliefs {
+    is_plan(booking, speaker, relief) and gives_rest(booking, relief, name)
+  }
+}
+
+proof fn plans_are_the_speakers(
+  booking: Booking,
+  links: [Link],
+  speaker: Participant,
+  speech: Speech,
+  plans: Plans,
+) {
+  require are_all_allowed_links(booking, links), is_speech_of(booking, speaker, speech)
+  require are_right(booking, links, speech, plans)
+  claim are_plans_of(booking, speaker, plans)
+  claim every name: Name {
+    plans.restless.has(name) == not can_relieve(booking, links, speech, name)
+  }
+
+  prove every plan: Plan {
+    if is_plan_for(plan, links, speech) { is_plan(booking, speaker, plan) }
+  } by {
+    found_plan_is_a_plan(booking, links, speaker, speech, plan)
+  }
+}
+
+spec fn is_planned(route: Route, plans: Plans, at: Int) -> Bool {
+  0 <= at < plans.usual.size and route.chain == plans.usual[at] and every rest in route.rests {
+    if plans.reliefs.get(rest.interpreter) is some(relief) {
+      at < relief.size and rest.relief == relief[at]
+    }
+  }
+}
+
+proof fn plans_are_shown(
+  booking: Booking,
+  links: [Link],
+  speaker: Participant,
+  speech: Speech,
+  plans: Plans,
+  routes: [Route],
+) {
+  require booking.participants.all_distinct(participant => participant.name)
+  require are_right(booking, links, speech, plans), are_plans_of(booking, speaker, plans)
+  require every name in plans.restless { not has_plan_to_rest(booking, speaker, name) }
+  require are_routes_from(booking, speaker, routes)
+  require every at, listener in booking.participants {
+    if must_reach(booking, speaker, listener) { is_planned(routes[at], plans, at) }
+  }
+
+  claim shows_plans(booking, speaker, routes)
+
+  prove every at, route in routes { route.listener == booking.participants[at].name }
+  prove shows(booking, speaker, routes, plans.usual, none)
+  prove every name, relief in plans.reliefs { shows(booking, speaker, routes, relief, name) }
+
+  // Nobody is shown a relief if the usual plan rests them.
+  prove every name: Name {
+    if gives_rest(booking, plans.usual, name) { shows(booking, speaker, routes, plans.usual, name) }
+  } by {
+    prove every at, listener in booking.participants {
+      if must_reach(booking, speaker, listener) { not routes[at].has_rest_for(name) }
+    }
+  }
+}
+
+proof fn rests_make_route_right(
+  booking: Booking,
+  speaker: Participant,
+  listener: Participant,
+  route: Route,
+) {
+  require route.speaker == speaker.name, route.listener == listener.name, route.is_required
+  require is_required_pair(booking, speaker.name, listener.name)
+  require route.chain is some(chain) and is_qualified(booking, speaker, listener, chain)
+  require has_right_rests(booking, speaker, listener, route)
+  require every rest in route.rests {
+    if rest.relief is some(relief) { is_qualified(booking, speaker, listener, relief) }
+  }
+
+  claim is_right(booking, speaker, listener, route)
+
+  prove every rest in route.rests {
+    (rest.relief is not none) == can_rest(booking, speaker, listener, rest.interpreter)
+  }
+
+  prove if route.has_every_relief() {
+    every member in booking.team { can_rest(booking, speaker, listener, member) }
+  }
+
+  prove every rest in route.rests {
+    route.has_rest_for(rest.interpreter) and booking.team.has(rest.interpreter)
+  }
+}
