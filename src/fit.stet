@@ -7,13 +7,16 @@ import ./chains { Chain, Link }
 import ./names { Name }
 import ./promises {
   are_all_allowed_links, can_rest, is_declined, is_overloaded, is_required_pair, is_supported,
-  is_unsupported_pair, spares, team_works,
+  is_too_much, is_unsupported_pair, lacks_plan, must_reach, serves_every_pair, spares, team_works,
+  has_plan, has_plan_to_rest, has_every_plan, is_plan, gives_rest, can_work_at_once, is_served,
 }
 import ./recruiting { Newcomer }
 import ./reinforcing
 import ./routes { Route, is_right, trace_route }
 import ./soundness { has_mistake, is_sound }
-import ./speaking { KnownPlans, TooMuch, Turn, plan_turn }
+import ./speaking {
+  KnownPlans, TooMuch, Turn, are_all_right, are_routes_from, plan_turn, shows, shows_plans,
+}
 import ./staffing { SetAside, are_all_set_aside }
 
 pub data Report {
@@ -40,11 +43,12 @@ pub fn judge(booking: Booking) -> Report {
     }
   }
 
-  // A team passes exactly when every required pair has a qualified chain in both directions, and
-  // still has one while any one interpreter rests.
+  // A team passes exactly when each speaker has a plan, and still has one while any one interpreter
+  // rests. If people take turns, it's enough for each required pair to have a chain both ways.
   claim if succeeds { result.passes() == team_works(booking) }
+  claim if succeeds and result.passes() { serves_every_pair(booking) }
 
-  // The two lists that the agency acts on leave nothing out, and have nothing that's untrue.
+  // The three lists that the agency acts on leave nothing out, and have nothing that's untrue.
   claim if succeeds {
     every pair: (Name, Name) {
       result.unsupported().has(pair) == is_unsupported_pair(booking, pair)
@@ -55,6 +59,22 @@ pub fn judge(booking: Booking) -> Report {
     every name: Name {
       result.overloaded().has(name) == is_overloaded(booking, name)
     }
+  }
+
+  claim if succeeds {
+    every entry: TooMuch {
+      result.too_much.has(entry) == is_too_much(booking, entry.speaker, entry.resting)
+    }
+  }
+
+  // What's shown for each speaker is a plan, and so are the reliefs, wherever there is one.
+  claim if succeeds and not booking.take_turns {
+    every speaker in booking.participants { shows_plans(booking, speaker, result.routes) }
+  }
+
+  // Nobody on a team that passes is shown doing two things at once, even to cover a rest.
+  claim if succeeds and result.passes() and not booking.take_turns {
+    asks_one_thing_at_a_time(result.routes)
   }
 
   // There's exactly one route from each participant to each other one.
@@ -118,6 +138,8 @@ pub fn judge(booking: Booking) -> Report {
     newcomer: none,
   }
 
+  proof verdict_is_exact(booking, report.routes, report.too_much)
+  proof plans_ask_one_thing(booking, report.routes)
   if not report.passes() {
     report.newcomer = reinforcing.newcomer_for(booking, links, report.routes)
   }
@@ -142,6 +164,37 @@ pub proof fn judging_again(booking: Booking, applicant: Interpreter, joined: Boo
   }
 
   if is_sound(joined) { prove is_joined_by(booking, applicant, joined) }
+}
+
+// Take any two chains that are shown for one speaker and their required listeners, either as usual
+// or to relieve the same person. Whoever is in both has the same link, and it doesn't end in the
+// hands of two listeners.
+pub spec fn asks_one_thing_at_a_time(traced: [Route]) -> Bool {
+  every a in traced {
+    every b in traced {
+      if a.speaker == b.speaker and a.listener != b.listener and a.is_required and b.is_required {
+        are_compatible(a, b)
+      }
+    }
+  }
+}
+
+spec fn are_compatible(a: Route, b: Route) -> Bool {
+  do_not_clash(a.chain, b.chain) and every first in a.rests {
+    every second in b.rests {
+      first.interpreter != second.interpreter or do_not_clash(first.relief, second.relief)
+    }
+  }
+}
+
+spec fn do_not_clash(first: Chain?, second: Chain?) -> Bool {
+  first is some(a) and second is some(b) and every p, link in a {
+    every other in b {
+      if link.interpreter == other.interpreter {
+        link == other and not (p == a.size - 1 and link.direction.to.modality is :tactile)
+      }
+    }
+  }
 }
 
 pub spec fn is_right_for_its_pair(booking: Booking, route: Route) -> Bool {
@@ -179,12 +232,15 @@ spec fn has_route(
 fn trace_routes(booking: Booking, links: [Link]) -> (List<Route>, List<TooMuch>) {
   proved require are_all_allowed_links(booking, links)
   proved require booking.participants.all_distinct(participant => participant.name)
-  claim every route in result.0 { is_right_for_its_pair(booking, route) }
-  claim has_every_route(booking, result.0)
-  claim result.0.all_distinct(route => (route.speaker, route.listener))
+  claim are_traced(booking, booking.participants, result.0)
+  claim are_missing(booking, booking.participants, result.1)
 
   var traced = List<Route>(), missing = List<TooMuch>(), known = KnownPlans()
-  for speaker in booking.participants {
+  for row, speaker in booking.participants {
+    invariant are_all_right(booking, links, known)
+    invariant are_traced(booking, booking.participants[..row], traced)
+    invariant are_missing(booking, booking.participants[..row], missing)
+
     alone = booking.participants.map(listener => trace_route(booking, links, speaker, listener))
     Turn { routes, too_much } = if booking.take_turns {
       Turn { routes: alone, too_much: [] }
@@ -193,12 +249,36 @@ fn trace_routes(booking: Booking, links: [Link]) -> (List<Route>, List<TooMuch>)
     }
 
     missing += too_much
-    for route in take routes {
-      if route.listener != speaker.name { traced.push(route) }
-    }
+    spec to_everyone = routes
+    var to_others = routes
+    to_others.remove(row)
+    proof one_more_traced(booking, row, traced, to_everyone, to_others)
+    traced.append(to_others)
   }
 
   (traced, missing)
+}
+
+// These are the routes from just these speakers.
+spec fn are_traced(booking: Booking, speakers: [Participant], traced: [Route]) -> Bool {
+  (every route in traced { is_right_for_its_pair(booking, route) })
+    and (every route in traced {
+      any speaker in speakers { speaker.name == route.speaker }
+    })
+    and traced.all_distinct(route => (route.speaker, route.listener))
+    and every speaker in speakers {
+      (every listener in booking.participants { has_route(booking, speaker, listener, traced) })
+        and (booking.take_turns or shows_plans(booking, speaker, traced))
+    }
+}
+
+spec fn are_missing(booking: Booking, speakers: [Participant], missing: [TooMuch]) -> Bool {
+  every entry: TooMuch {
+    missing.has(entry)
+      == (not booking.take_turns and any speaker in speakers {
+        speaker.name == entry.speaker and lacks_plan(booking, speaker, entry.resting)
+      })
+  }
 }
 
 pub fn Report.passes(self) -> Bool {

@@ -156,12 +156,35 @@ pub spec fn needs_link(booking: Booking, speaker: Participant, listener: Partici
 }
 
 // Each pair comes up twice here, once in each direction.
-pub spec fn team_works(booking: Booking) -> Bool {
+pub spec fn serves_every_pair(booking: Booking) -> Bool {
   every speaker in booking.participants {
     every listener in booking.participants {
       if must_reach(booking, speaker, listener) { is_served(booking, speaker, listener) }
     }
   }
+}
+
+pub spec fn has_every_plan(booking: Booking) -> Bool {
+  every speaker in booking.participants {
+    has_plan(booking, speaker)
+      and every member in booking.team { has_plan_to_rest(booking, speaker, member) }
+  }
+}
+
+pub spec fn team_works(booking: Booking) -> Bool {
+  // Plans only ever ask more of a team than taking turns does.
+  claim if result { serves_every_pair(booking) }
+
+  if booking.take_turns { serves_every_pair(booking) } else { has_every_plan(booking) }
+}
+
+// An overloaded interpreter's rest isn't listed again.
+pub spec fn is_too_much(booking: Booking, speaker: Name, resting: Name?) -> Bool {
+  not booking.take_turns
+    and not (resting is some(name) and is_overloaded(booking, name))
+    and any participant in booking.participants {
+      participant.name == speaker and lacks_plan(booking, participant, resting)
+    }
 }
 
 pub spec fn is_unsupported_pair(booking: Booking, pair: (Name, Name)) -> Bool {
