@@ -1,8 +1,8 @@
 // Says what it means for the description of one more person to be right, for the claims to use.
 // Nothing here calls the code that it's used to check.
-import ./bookings { Booking, Interpreter }
+import ./bookings { Booking, Interpreter, Participant }
 import ./names { Name }
-import ./promises { is_declined, team_works }
+import ./promises { is_declined, needs_link, team_works }
 import ./recruiting { Need, Newcomer }
 
 // The second booking is the first with the applicant added to its team, and nothing else changed.
@@ -77,4 +77,22 @@ pub spec fn nothing_less_will_do(booking: Booking, newcomer: Newcomer) -> Bool {
 // A need with no directions would be met by nobody.
 pub spec fn can_be_met(newcomer: Newcomer) -> Bool {
   every need in newcomer.needs { need.size > 0 }
+}
+
+// Each pair can be judged by itself, so two people are described if one wouldn't do.
+pub spec fn is_pairwise(booking: Booking) -> Bool {
+  booking.take_turns or every speaker in booking.participants { needs_one_chain(booking, speaker) }
+}
+
+// Those who need a link are at most one person, or understand the same languages, none tactile.
+pub spec fn needs_one_chain(booking: Booking, speaker: Participant) -> Bool {
+  every i, first in booking.participants {
+    every j, second in booking.participants {
+      if i != j and needs_link(booking, speaker, first) and needs_link(booking, speaker, second) {
+        every language in first.understands {
+          second.understands.has(language) and language.modality is not :tactile
+        }
+      }
+    }
+  }
 }

@@ -15,7 +15,7 @@ pub type Duty = share(Language) | reach(listener: Size) | feed(job: Size)
 pub data Job { duty: Duty, deadline: RelayLength, options: Options }
 
 // For each language that the speech might get into, it takes at least this many links.
-pub type Distances = Map<Language, Size>
+pub type Distances = Map<Language, Int>
 
 pub data Draft { jobs: List<Job>, distances: Frozen<Distances> }
 
@@ -178,7 +178,8 @@ fn Job.without(self, languages: [Language]) -> Job {
 }
 
 // Supposes that it takes more than this many links to get into the language.
-pub fn Draft.delaying(self, language: Language, links: Size) -> Draft {
+pub fn Draft.delaying(self, language: Language, links: Int) -> Draft {
+  require links < Int.max_value()
   claim is_delaying(self, result, language, links)
 
   var distances = copy @distances.value

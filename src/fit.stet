@@ -1,7 +1,9 @@
 // Judges whether a team lets everyone understand everyone else.
 part proofs/fit
 
-import ./advice { can_be_met, fits_advice, is_enough, is_joined_by, nothing_less_will_do }
+import ./advice {
+  can_be_met, fits_advice, is_enough, is_joined_by, is_pairwise, nothing_less_will_do,
+}
 import ./bookings { Booking, Interpreter, Participant }
 import ./chains { Chain, Link }
 import ./names { Name }
@@ -116,9 +118,13 @@ pub fn judge(booking: Booking) -> Report {
   claim if succeeds { (result.newcomer is none) == result.passes() }
   claim if succeeds and result.newcomer is some(advice) { is_enough(booking, advice) }
 
-  // The advice turns away nobody who would make the team pass, and it's possible to fit it.
+  // The advice turns away nobody who would make the team pass.
+  claim if succeeds and result.newcomer is some(advice) { nothing_less_will_do(booking, advice) }
+
+  // Where each pair can be judged by itself, it's possible to fit the advice. Elsewhere it's never
+  // for two, so it's impossible to fit just when no one person would do.
   claim if succeeds and result.newcomer is some(advice) {
-    nothing_less_will_do(booking, advice) and can_be_met(advice)
+    if is_pairwise(booking) { can_be_met(advice) } else { not advice.needs_partner }
   }
 
   booking.validate()

@@ -122,10 +122,11 @@ fn search(links: [Link], speech: Speech, take jobs: List<Job>) -> Plan? {
 fn serve(
   links: [Link],
   speech: Speech,
-  deadline: RelayLength,
+  deadline: Size,
   waiting: [Size],
   draft: Draft,
 ) -> List<Post>? {
+  require deadline >= 1
   proved require every listener in waiting { listener < speech.audience.size }
   proved require are_suitable(draft.jobs, links, speech), is_long_enough(deadline, links, speech)
   claim if result is some(posts) {

@@ -31,6 +31,12 @@ pub spec fn is_solvable(links: [Link], speech: Speech) -> Bool {
   any plan: Plan { is_plan_for(plan, links, speech) }
 }
 
+pub spec fn uses_only(plan: [Chain], links: [Link]) -> Bool {
+  every chain in plan {
+    every link in chain { links.has(link) }
+  }
+}
+
 pub spec fn is_chain_for(chain: [Link], links: [Link], speech: Speech, listener: Int) -> Bool {
   some(some(targets)) = speech.audience.get(listener) else return chain.size == 0
   goal = Goal { sources: speech.sources, targets, max_links: speech.max_links }

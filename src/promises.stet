@@ -145,7 +145,11 @@ pub spec fn lacks_plan(booking: Booking, speaker: Participant, resting: Name?) -
     return has_plan(booking, speaker) and not has_plan_to_rest(booking, speaker, name)
   }
 
-  not has_plan(booking, speaker) and every listener in booking.participants {
+  not has_plan(booking, speaker) and reaches_everyone(booking, speaker)
+}
+
+pub spec fn reaches_everyone(booking: Booking, speaker: Participant) -> Bool {
+  every listener in booking.participants {
     if must_reach(booking, speaker, listener) { is_supported(booking, speaker, listener) }
   }
 }

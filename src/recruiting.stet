@@ -1,13 +1,14 @@
-// Works out what one more interpreter would need for a team to pass.
+// Works out what one more interpreter would need for each pair to be served, taken by itself.
 //
 // Nobody is in a chain twice, so each missing chain or relief takes just one of the newcomer's
 // directions. Trying the directions one at a time therefore finds every way to fill each gap.
 //
 // To read the code without its proof, run `stet doc src/recruiting.stet --code`.
-part proofs/sufficiency, proofs/necessity
+part proofs/sufficiency, proofs/necessity, proofs/pairwise
 
 import ./advice {
-  can_be_met, fits_advice, is_enough, is_joined_by, meets, nothing_less_will_do, one_is_enough,
+  can_be_met, fits_advice, is_enough, is_joined_by, is_pairwise, meets, needs_one_chain,
+  nothing_less_will_do, one_is_enough,
 }
 import ./bookings { Booking, Interpreter, Languages, Participant }
 import ./chains { Chain, Goal, Link, is_chain, is_walk, reaches, uses_nobody_twice }
@@ -16,7 +17,8 @@ import ./languages { Direction, Language }
 import ./names { Name }
 import ./promises {
   are_all_allowed_links, can_rest, has_credentials, is_allowed, is_declined, is_qualified,
-  is_served, is_supported, must_reach, spares, team_works,
+  is_served, is_supported, must_reach, spares, team_works, can_work_at_once, gives_rest, has_plan,
+  has_plan_to_rest, is_plan, needs_link, serves_every_pair,
 }
 import ./routes { Route, goal_for, is_right, trace_route }
 
@@ -29,7 +31,11 @@ pub data Newcomer {
 
 // This is false if no one person would do and there's no advice for two. The only need then has no
 // directions, so that nobody fits the description.
-pub fn Newcomer.is_possible(self) -> Bool { @needs.all(need => not need.is_empty()) }
+pub fn Newcomer.is_possible(self) -> Bool {
+  claim result == can_be_met(self)
+
+  @needs.all(need => not need.is_empty())
+}
 
 // The newcomer has to work in at least one of these directions.
 pub type Need = List<Direction>
@@ -41,8 +47,11 @@ data Trial { direction: Direction, overloaded: List<Name> }
 pub fn newcomer_for(booking: Booking, links: [Link], traced: [Route]) -> Newcomer? {
   proved require are_all_allowed_links(booking, links), are_all_routes(booking, traced)
   claim if booking.rules.subjects.has(booking.subject) { succeeds }
-  claim if succeeds { (result is none) == team_works(booking) }
-  claim if succeeds and result is some(advice) { is_enough(booking, advice) }
+  claim if succeeds { (result is none) == serves_every_pair(booking) }
+  claim if succeeds and result is some(advice) and is_pairwise(booking) {
+    is_enough(booking, advice)
+  }
+
   claim if succeeds and result is some(advice) {
     nothing_less_will_do(booking, advice) and can_be_met(advice)
   }
@@ -94,7 +103,7 @@ pub fn newcomer_for(booking: Booking, links: [Link], traced: [Route]) -> Newcome
     all_remedied(booking, newcomer, failing, all_team_needs, solo_needs, advice)
   }
 
-  proof advice_is_enough(booking, newcomer, advice)
+  proof if is_pairwise(booking) { advice_is_enough(booking, newcomer, advice) }
   proof advice_is_needed(booking, links, failing[0], advice)
   advice
 }

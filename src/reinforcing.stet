@@ -2,86 +2,214 @@
 //
 // A plan gives the newcomer just one direction. So each plan that's missing makes one need, which
 // lists the directions that would complete it.
-import ./bookings { Booking }
-import ./chains { Link }
+part proofs/reinforcing
+
+import ./advice {
+  can_be_met, fits_advice, is_enough, is_joined_by, is_pairwise, meets, needs_one_chain,
+  nothing_less_will_do, one_is_enough,
+}
+import ./bookings { Booking, Interpreter, Participant }
+import ./chains { Chain, Link, is_walk, uses_nobody_twice }
+import ./fit { are_all_routes }
+import ./languages { Direction, Language }
 import ./names { Name }
 import ./planning { find_plan }
-import ./plans { Speech }
-import ./recruiting { Need, Newcomer, candidates, unused_name, without_implied }
-import ./routes { Route, tired_by, while_resting }
-import ./speaking { speech_of }
+import ./plans { Plan, Speech, is_chain_for, is_plan_for, is_solvable, uses_only }
+import ./promises {
+  are_all_allowed_links, can_work_at_once, gives_rest, has_every_plan, has_plan, has_plan_to_rest,
+  is_allowed, is_plan, is_qualified, is_tiring, serves_every_pair, spares, team_works,
+}
+import ./recruiting {
+  Need, Newcomer, candidates, is_candidate, is_necessary, links_after_joining, may_work, narrows,
+  pairs_are_enough, unused_name, without_implied,
+}
+import ./routes { Route, are_left_by, tired_by, while_resting }
+import ./speaking {
+  can_be_trimmed, found_plan_is_a_plan, is_speech_of, plan_can_be_found, speech_of,
+}
 
 // Describes whom a team that fails would need.
 pub fn newcomer_for(booking: Booking, links: [Link], traced: [Route]) -> Newcomer? {
-  if booking.take_turns
-      or booking.participants.all(speaker => takes_one_chain(speech_of(booking, speaker))) {
+  proved require are_all_allowed_links(booking, links), are_all_routes(booking, traced)
+  proved require not team_works(booking)
+  claim if booking.rules.subjects.has(booking.subject) { succeeds }
+  claim if succeeds {
+    result is some(advice)
+      and is_enough(booking, advice)
+      and nothing_less_will_do(booking, advice)
+      and if is_pairwise(booking) { can_be_met(advice) } else { not advice.needs_partner }
+  }
+
+  if booking.take_turns or booking.participants.all(speaker => takes_one_chain(booking, speaker)) {
+    proof if serves_every_pair(booking) { pairs_are_enough(booking) }
     return recruiting.newcomer_for(booking, links, traced)
   }
 
   var needs = needs_of_plans(booking, links)
+  spec for_plans = needs
 
   // What each pair needs is implied by what the plans need. It goes first so that the description
   // reads the same whether or not people take turns, wherever it means the same.
   if not needs.has([]) and recruiting.newcomer_for(booking, links, traced) is some(for_pairs) {
+    prove every need in for_pairs.needs { is_necessary(booking, need) } by {
+      unfold is_necessary(booking, need)
+    }
+
     needs = for_pairs.needs + needs
   }
 
-  Newcomer {
+  prove every need in for_plans { needs.has(need) }
+  advice = Newcomer {
     credentials: booking.credentials(),
     needs: without_implied(needs),
     needs_partner: false,
   }
+
+  proof advice_is_exact(booking, for_plans, advice)
+  advice
 }
 
 // True if a chain to any of the listeners who need one would be a plan for them all.
-fn takes_one_chain(speech: Speech) -> Bool {
-  listeners = speech.audience.filter_map(targets => targets)
-  listeners.size <= 1 or listeners.all(targets => {
-    targets.all(target => not target.is_tactile() and listeners[0].has(target))
-      and listeners[0].all(target => targets.has(target))
-  })
+fn takes_one_chain(booking: Booking, speaker: Participant) -> Bool {
+  claim result == needs_one_chain(booking, speaker)
+
+  audience = speech_of(booking, speaker).audience
+  first = audience.find_where(wish => wish is not none) else return true
+  understood = booking.participants[first].understands
+  for at in first + 1..audience.size {
+    invariant every done in first + 1..at {
+      if audience[done] is some(targets) { are_alike(understood, targets) }
+    }
+
+    targets = audience[at] else continue
+    if targets.any(target => target.is_tactile() or not understood.has(target)) { return false }
+    if understood.any(language => not targets.has(language)) { return false }
+  }
+
+  true
 }
 
 // Stops at a need that no direction meets, since then no one person would do.
 fn needs_of_plans(booking: Booking, links: [Link]) -> List<Need> {
+  proved require are_all_allowed_links(booking, links), not booking.take_turns
+  claim every need in result { is_necessary(booking, need) }
+  claim are_enough(booking, result)
+
   // The newcomer has to rest too, and a plan for that also serves while nobody is resting.
   newcomer = unused_name(booking.team)
   resting = [newcomer] + Set.of(tired_by(booking, links)).keys()
+  speeches = speeches_in(booking)
 
   var needs = List<Need>()
-  for speech in Set.of(booking.participants.map(speaker => speech_of(booking, speaker))) {
-    for name in resting {
-      remaining = while_resting(booking, links, name)
-      if find_plan(remaining, speech) is not none { continue }
+  for row, speech in speeches {
+    invariant every need in needs { is_necessary(booking, need) }
+    invariant every done in speeches[..row] {
+      every name in resting { is_covered(booking, done, newcomer, name, needs) }
+    }
 
-      offered = while_resting(booking, offers(links, speech, newcomer), name)
-      need = completing(remaining, offered, speech)
+    for column, name in resting {
+      invariant every need in needs { is_necessary(booking, need) }
+      invariant every done in speeches[..row] {
+        every earlier in resting { is_covered(booking, done, newcomer, earlier, needs) }
+      }
+
+      invariant every earlier in resting[..column] {
+        is_covered(booking, speech, newcomer, earlier, needs)
+      }
+
+      need = need_of_plan(booking, links, speech, newcomer, name) else continue
       if need.is_empty() { return [need] }
       needs.push(need)
     }
   }
 
+  proof covered_needs_are_enough(booking, links, speeches, newcomer, resting, needs)
   needs
+}
+
+// Lists each different speech once.
+fn speeches_in(booking: Booking) -> List<Speech> {
+  claim every speech in result { is_given(booking, speech) }
+  claim every speaker in booking.participants {
+    any speech in result { is_speech_of(booking, speaker, speech) }
+  }
+
+  Set.of(booking.participants.map(speaker => speech_of(booking, speaker))).keys()
+}
+
+// Returns none if the team already has a plan for the speech while this person rests.
+fn need_of_plan(
+  booking: Booking,
+  links: [Link],
+  speech: Speech,
+  newcomer: Name,
+  resting: Name,
+) -> Need? {
+  proved require are_all_allowed_links(booking, links),
+    not booking.take_turns,
+    is_given(booking, speech)
+  proved require not booking.team.has(newcomer), resting == newcomer or booking.team.has(resting)
+  claim mends(booking, speech, newcomer, resting, result)
+  claim if result is some(need) { is_necessary(booking, need) }
+
+  remaining = while_resting(booking, links, resting)
+  if find_plan(remaining, speech) is not none {
+    proof a_plan_survives_joining(booking, links, speech, newcomer, resting, remaining)
+    return none
+  }
+
+  offered = while_resting(booking, offers(links, speech, newcomer), resting)
+  need = completing(remaining, offered, speech)
+  proof need_mends(booking, links, speech, newcomer, resting, remaining, offered, need)
+  proof need_is_necessary(booking, links, speech, newcomer, resting, remaining, offered, need)
+  need
 }
 
 // Lists the newcomer's links that could be in a plan.
 fn offers(links: [Link], speech: Speech, newcomer: Name) -> List<Link> {
+  claim every link in result { link.interpreter == newcomer }
+  claim every direction: Direction {
+    if could_help(links, speech, direction) {
+      result.has(Link { interpreter: newcomer, direction })
+    }
+  }
+
   understood = speech.audience.flat_map(targets => targets else [])
+  prove every wish in speech.audience {
+    if wish is some(targets) {
+      every target in targets { understood.has(target) }
+    }
+  }
+
   directions = candidates(links, speech.sources, understood)
+  prove every direction: Direction {
+    if could_help(links, speech, direction) { directions.has(direction) }
+  }
+
   directions.map(direction => Link { interpreter: newcomer, direction })
 }
 
 // Lists the directions of the offered links that would each make a plan possible. A search that
 // fails is the slow kind, so this offers them all at once, and withdraws each one that's taken.
 fn completing(links: [Link], offered: [Link], speech: Speech) -> Need {
-  var untaken = copy offered
+  proved require not is_solvable(links, speech), are_one_persons(offered)
+  claim is_completing(links, offered, speech, result)
 
-  // allow(repeated-copy): the search that follows costs more than the copy.
-  while find_plan(links + untaken, speech) is some(plan) {
-    taken = plan.flat_map(chain => chain).first_where(link => untaken.has(link))
+  var untaken = copy offered
+  loop {
+    invariant every link in untaken { offered.has(link) }
+    invariant every link in offered { untaken.has(link) or completes(links, link, speech) }
+    decreases untaken.size
+
+    // allow(repeated-copy): the search that follows costs more than the copy.
+    plan = find_plan(links + untaken, speech) else break
+    proof plan_takes_one(links, untaken, speech, plan)
+    taken = plan.flat_map(chain => chain).first_where(link => not links.has(link))
       else panic("there's no plan without the newcomer")
+    prove untaken.has(taken) and completes(links, taken, speech)
     untaken.retain(link => link != taken)
   }
 
+  proof none_completes(links, untaken, speech)
   offered.filter(link => not untaken.has(link)).map(link => link.direction)
 }

@@ -5,11 +5,11 @@ import ./bookings { Booking, Languages, Participant }
 import ./chains { Chain, Goal, Link, is_chain }
 import ./names { Name }
 import ./planning { can_be_wanted, plan_around }
-import ./plans { Plan, Speech, is_chain_for, is_plan_for, is_solvable }
+import ./plans { Plan, Speech, is_chain_for, is_plan_for, is_solvable, uses_only }
 import ./promises {
   are_all_allowed_links, can_rest, can_work_at_once, gives_rest, has_plan, has_plan_to_rest,
   is_allowed, is_plan, is_qualified, is_required_pair, is_supported, is_tiring, lacks_plan,
-  must_reach, needs_link, spares,
+  must_reach, reaches_everyone, needs_link, spares,
 }
 import ./routes {
   Rest, Route, are_left_by, has_right_rests, is_right, is_right_rest, plan_rest, tired_by,
@@ -146,33 +146,48 @@ pub fn plan_turn(
   claim is_right_turn(booking, speaker, result) and are_all_right(booking, links, known)
 
   speech = speech_of(booking, speaker)
-  proof plans_match(booking, links, speaker, speech)
-  for at, route in alone {
-    invariant every done in 0..at {
-      speech.audience[done] is none or alone[done].chain is not none
-    }
-
-    if speech.audience[at] is not none and route.chain is none {
-      prove not is_supported(booking, speaker, booking.participants[at])
-      prove not has_plan(booking, speaker)
-      return Turn { routes: alone, too_much: [] }
-    }
+  if alone.any(route => route.listener != speaker.name and route.is_unsupported()) {
+    prove not has_plan(booking, speaker) and not reaches_everyone(booking, speaker)
+    return Turn { routes: alone, too_much: [] }
   }
 
   proof routes_can_be_wanted(booking, links, speaker, speech, alone)
   if not known.has(speech) { known[speech] = find_plans(booking, links, speech, alone) }
-  prove are_right(booking, links, speech, known[speech])
-  plans = known[speech]
+  turn_from(booking, links, speaker, speech, alone, known[speech])
+}
+
+fn turn_from(
+  booking: Booking,
+  links: [Link],
+  speaker: Participant,
+  speech: Speech,
+  take alone: List<Route>,
+  found: Plans?,
+) -> Turn {
+  proved require are_all_allowed_links(booking, links), are_routes_from(booking, speaker, alone)
+  proved require booking.participants.all_distinct(participant => participant.name)
+  proved require is_speech_of(booking, speaker, speech), are_right(booking, links, speech, found)
+  proved require reaches_everyone(booking, speaker)
+  claim is_right_turn(booking, speaker, result)
+
+  proof plans_match(booking, links, speaker, speech)
+  plans = found
     else return Turn { routes: alone, too_much: [TooMuch { speaker: speaker.name, resting: none }] }
 
   proof plans_are_the_speakers(booking, links, speaker, speech, plans)
-  routes = List.filled_by(alone.size, at => {
-    if is_listening(booking, speaker, booking.participants[at]) {
-      planned_route(booking, links, speaker, at, plans)
-    } else {
-      alone[at]
+  var routes = alone
+  for at, listener in booking.participants {
+    invariant are_routes_from(booking, speaker, routes)
+    invariant every done in 0..at {
+      if must_reach(booking, speaker, booking.participants[done]) {
+        is_planned(routes[done], plans, done)
+      }
     }
-  })
+
+    if is_listening(booking, speaker, listener) {
+      routes[at] = planned_route(booking, links, speaker, at, plans)
+    }
+  }
 
   proof plans_are_shown(booking, links, speaker, speech, plans, routes)
   Turn { routes, too_much: rests_missed(speaker.name, plans.restless) }

@@ -3,7 +3,7 @@
 part of recruiting
 
 // Nobody who doesn't meet the need can make the team work.
-spec fn is_necessary(booking: Booking, need: Need) -> Bool {
+pub spec fn is_necessary(booking: Booking, need: Need) -> Bool {
   opaque  // The loop over the failing pairs only has to carry this along.
 
   every applicant: Interpreter {

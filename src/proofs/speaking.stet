@@ -29,24 +29,44 @@ pub proof fn plan_can_be_found(
   plan: Plan,
 ) {
   require is_speech_of(booking, speaker, speech), is_plan(booking, speaker, plan)
-  require every chain in plan {
-    every link in chain { links.has(link) }
-  }
-
+  require uses_only(plan, links), has_trimmed_form(plan, speech)
   claim is_solvable(links, speech)
   claim every name: Name {
     if gives_rest(booking, plan, name) { can_relieve(booking, links, speech, name) }
   }
 
-  empty: Chain = []
-  trimmed =
-    range_list(0, plan.size).map(at => if speech.audience[at] is none { empty } else { plan[at] })
-  prove can_work_at_once(trimmed)
-  prove every at, chain in trimmed { is_chain_for(chain, links, speech, at) }
-  prove is_plan_for(trimmed, links, speech)
-  prove every name: Name {
-    if gives_rest(booking, plan, name) { gives_rest(booking, trimmed, name) }
+  prove every trimmed: Plan {
+    if is_trimmed(trimmed, plan, speech) {
+      is_plan_for(trimmed, links, speech) and every name: Name {
+        if gives_rest(booking, plan, name) { gives_rest(booking, trimmed, name) }
+      }
+    }
+  } by {
+    prove can_work_at_once(trimmed)
+    prove every at, chain in trimmed { is_chain_for(chain, links, speech, at) }
   }
+}
+
+spec fn is_trimmed(trimmed: [Chain], plan: [Chain], speech: Speech) -> Bool {
+  trimmed.size == plan.size == speech.audience.size and every at, chain in trimmed {
+    if speech.audience[at] is none { chain.size == 0 } else { chain == plan[at] }
+  }
+}
+
+pub spec fn has_trimmed_form(plan: [Chain], speech: Speech) -> Bool {
+  any trimmed: Plan { is_trimmed(trimmed, plan, speech) }
+}
+
+// This only covers values that code can hold, so it's kept apart from the lemma above, which is
+// given lists that a proof has built.
+pub proof fn can_be_trimmed(plan: Plan, speech: Speech) {
+  require plan.size == speech.audience.size
+  claim has_trimmed_form(plan, speech)
+
+  empty: Chain = []
+  chains =
+    range_list(0, plan.size).map(at => if speech.audience[at] is none { empty } else { plan[at] })
+  prove is_trimmed(chains, plan, speech)
 }
 
 pub spec fn can_relieve(booking: Booking, links: [Link], speech: Speech, name: Name) -> Bool {
@@ -75,6 +95,7 @@ proof fn plans_match(booking: Booking, links: [Link], speaker: Participant, spee
       }
     }
   } by {
+    can_be_trimmed(plan, speech)
     plan_can_be_found(booking, links, speaker, speech, plan)
   }
 }
@@ -147,16 +168,6 @@ proof fn routes_can_be_wanted(
   require are_all_allowed_links(booking, links), is_speech_of(booking, speaker, speech)
   require are_routes_from(booking, speaker, routes)
   claim are_usable(booking, links, speech, routes)
-  claim every at, listener in booking.participants {
-    if must_reach(booking, speaker, listener) and speech.audience[at] is none {
-      is_supported(booking, speaker, listener)
-    }
-  } by {
-    empty: Chain = []
-    prove is_qualified(booking, speaker, listener, empty)
-      or not must_reach(booking, speaker, listener)
-      or speech.audience[at] is not none
-  }
 
   prove every at, route in routes {
     every chain: Chain {

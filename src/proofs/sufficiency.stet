@@ -305,11 +305,11 @@ proof fn same_help(booking: Booking, goal: Goal, direction: Direction, from: Nam
   }
 }
 
-spec fn may_work(booking: Booking, applicant: Interpreter) -> Bool {
+pub spec fn may_work(booking: Booking, applicant: Interpreter) -> Bool {
   has_credentials(booking, applicant) and not is_declined(booking, applicant.name)
 }
 
-proof fn links_after_joining(booking: Booking, applicant: Interpreter, joined: Booking) {
+pub proof fn links_after_joining(booking: Booking, applicant: Interpreter, joined: Booking) {
   require is_joined_by(booking, applicant, joined)
   claim every link: Link {
     is_allowed(joined, link)
@@ -417,7 +417,7 @@ proof fn one_mends(
   require booking.rules.subjects.get(booking.subject) == advice.credentials,
     not advice.needs_partner
   require is_joined_by(booking, applicant, joined), fits_advice(booking, applicant, advice)
-  claim team_works(joined)
+  claim serves_every_pair(joined)
 
   prove every speaker in booking.participants {
     every listener in booking.participants {
@@ -507,7 +507,7 @@ proof fn two_mend(
   require booking.rules.subjects.get(booking.subject) == advice.credentials
   require is_joined_by(booking, first, with_one), fits_advice(booking, first, advice)
   require is_joined_by(with_one, second, with_two), fits_advice(with_one, second, advice)
-  claim team_works(with_two)
+  claim serves_every_pair(with_two)
 
   prove every speaker in booking.participants {
     every listener in booking.participants {
@@ -528,6 +528,7 @@ proof fn two_mend(
 proof fn advice_is_enough(booking: Booking, newcomer: Name, advice: Newcomer) {
   require not booking.team.has(newcomer), remedies_every_pair(booking, newcomer, advice)
   require booking.rules.subjects.get(booking.subject) == advice.credentials
+  require is_pairwise(booking)
   claim is_enough(booking, advice)
 
   prove every applicant: Interpreter {
@@ -540,6 +541,8 @@ proof fn advice_is_enough(booking: Booking, newcomer: Name, advice: Newcomer) {
     }
   } by {
     one_mends(booking, newcomer, advice, applicant, joined)
+    joining_keeps_it_pairwise(booking, applicant, joined)
+    pairs_are_enough(joined)
   }
 
   prove every first: Interpreter {
@@ -557,6 +560,9 @@ proof fn advice_is_enough(booking: Booking, newcomer: Name, advice: Newcomer) {
       }
     } by {
       two_mend(booking, newcomer, advice, first, with_one, second, with_two)
+      joining_keeps_it_pairwise(booking, first, with_one)
+      joining_keeps_it_pairwise(with_one, second, with_two)
+      pairs_are_enough(with_two)
     }
   }
 }
