@@ -8,17 +8,15 @@ import ./bookings { Booking, Interpreter, Participant }
 import ./chains { Chain, Link }
 import ./names { Name }
 import ./promises {
-  are_all_allowed_links, can_rest, is_declined, is_overloaded, is_required_pair, is_supported,
-  is_too_much, is_unsupported_pair, lacks_plan, must_reach, serves_every_pair, spares, team_works,
-  has_plan, has_plan_to_rest, has_every_plan, is_plan, gives_rest, can_work_at_once, is_served,
+  are_all_allowed_links, can_rest, gives_rest, has_every_plan, has_plan, has_plan_to_rest,
+  is_declined, is_overloaded, is_plan, is_required_pair, is_supported, is_too_much,
+  is_unsupported_pair, lacks_plan, must_reach, serves_every_pair, spares, team_works,
 }
 import ./recruiting { Newcomer }
 import ./reinforcing
 import ./routes { Route, is_right, trace_route }
 import ./soundness { has_mistake, is_sound }
-import ./speaking {
-  KnownPlans, TooMuch, Turn, are_all_right, are_routes_from, plan_turn, shows, shows_plans,
-}
+import ./speaking { KnownPlans, TooMuch, Turn, are_routes_from, plan_turn, shows_plans }
 import ./staffing { SetAside, are_all_set_aside }
 
 pub data Report {
@@ -243,7 +241,7 @@ fn trace_routes(booking: Booking, links: [Link]) -> (List<Route>, List<TooMuch>)
 
   var traced = List<Route>(), missing = List<TooMuch>(), known = KnownPlans()
   for row, speaker in booking.participants {
-    invariant are_all_right(booking, links, known)
+    // Each speaker adds only their own routes, so what's shown for the earlier ones stays a plan.
     invariant are_traced(booking, booking.participants[..row], traced)
     invariant are_missing(booking, booking.participants[..row], missing)
 

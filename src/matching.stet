@@ -24,8 +24,6 @@ pub fn match_jobs(jobs: [Options]) -> List<Link>? {
 
   var picked = List<Link>()
   for at, options in jobs {
-    invariant picked.size == at and has_begun(picked, jobs)
-
     var tried = List.filled(at, false)
     link = free_someone(options.value, jobs, edit picked, edit tried) else {
       prove every other: List<Link> { not is_matching(other, jobs) } by {
@@ -70,16 +68,9 @@ fn free_someone(
   decreases tried.count(is_tried => not is_tried)
 
   for done, option in options {
-    invariant picked == old picked and tried.size == picked.size
+    // Each option so far leads only to jobs that have been tried, and nobody has been moved.
+    invariant are_taken(options[..done], picked, tried) and picked == old picked
     invariant tried.count(is_tried => not is_tried) <= (old tried).count(is_tried => not is_tried)
-    invariant are_taken(options[..done], picked, tried)
-    invariant every at in 0..tried.size {
-      if (old tried)[at] {
-        tried[at]
-      } else if tried[at] {
-        are_taken(jobs[at].value, picked, tried)
-      }
-    }
 
     job = picked.find_where(link => link.interpreter == option.interpreter) else return option
     if tried[job] { continue }

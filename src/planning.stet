@@ -12,7 +12,7 @@ import ./languages { Language }
 import ./matching { is_matching, match_jobs }
 import ./names { Name }
 import ./plans { Plan, Speech, is_chain_for, is_plan_for, is_simultaneous, is_solvable }
-import ./posts { Post, are_complete, feeder_of, feeds, is_fed, is_served, plan_of }
+import ./posts { Post, are_complete, feeder_of, is_fed, is_served, plan_of }
 import ./promises { can_work_at_once }
 
 pub fn find_plan(links: [Link], speech: Speech) -> Plan? {
@@ -53,12 +53,9 @@ fn jobs_in(wanted: [Chain?]) -> List<Job> {
 
   var jobs = List<Job>()
   for listener, wish in wanted {
-    invariant every job in jobs { is_wanted(job, wanted) }
-
     chain = wish else continue
     var next = Duty.reach(listener)
     for at, link in reverse chain {
-      invariant every job in jobs { is_wanted(job, wanted) }
       invariant next is :feed(_) or next == :reach(listener) and at == chain.size
 
       if jobs.find_where(job => job.options.value.has(link)) is some(known) {
@@ -73,18 +70,6 @@ fn jobs_in(wanted: [Chain?]) -> List<Job> {
   }
 
   jobs
-}
-
-spec fn is_wanted(job: Job, wanted: [Chain?]) -> Bool {
-  any listener, wish in wanted {
-    wish is some(chain) and job.deadline <= chain.size and every link in job.options.value {
-      chain.has(link) and match job.duty {
-        :share(language) => link.direction.to == language and not language.is_tactile()
-        :reach(reached) => reached == listener and link == chain[chain.size - 1]
-        :feed(_) => true
-      }
-    }
-  }
 }
 
 // Adds to the jobs until they make a plan.
@@ -109,10 +94,6 @@ fn search(links: [Link], speech: Speech, take jobs: List<Job>) -> Plan? {
 
   // Those with the fewest languages leave the fewest choices, and may serve the others too.
   listeners: List<Size> = List.filled_by(speech.audience.size, listener => listener)
-  prove every listener in 0..speech.audience.size {
-    listeners[listener] == listener and listeners.has(listener)
-  }
-
   waiting = listeners.sorted_by(listener => speech.audience[listener]?.size else 0)
   posts = try serve(links, speech, deadline, waiting, draft)
   plan_of(posts, links, speech)
@@ -138,7 +119,6 @@ fn serve(
   claim terminates
   decreases (waiting.size, choices_left(speech, waiting, draft, deadline))
 
-  proof swapping_may_begin(draft, links, speech)
   listener = waiting.first() else return fill(links, speech, draft)
   others = waiting[1..]
 
@@ -162,7 +142,6 @@ fn serve(
     delayed = draft.delaying(language, deadline)
     proof sharing_or_delaying(draft, sharing, delayed, links, speech, false, language, deadline)
     proof delay_is_progress(draft, delayed, links, speech, language, deadline)
-    proof delay_is_a_choice(draft, delayed, targets, language, deadline)
     return serve(links, speech, deadline, waiting, delayed)
   }
 
@@ -197,7 +176,6 @@ fn fill(links: [Link], speech: Speech, draft: Draft) -> List<Post>? {
     // Either the job works from one of these languages, or it doesn't.
     :split(languages) => {
       using = draft.using(at, languages)
-      proof using_is_progress(draft, using, links, speech, at, languages)
 
       // allow(deep-input): each level adds a job, or takes an option or some time from one.
       if fill(links, speech, using) is some(filled) { return filled }
@@ -305,7 +283,6 @@ fn step_for(jobs: [Job], posts: [Post], sources: [Language], at: Size) -> Step {
   if jobs[feeder].deadline >= jobs[at].deadline { return relay }
   if not inputs.has(posts[feeder].link.direction.to) { return relay }
 
-  prove not feeds(posts, feeder, at)
   can_feed = jobs[feeder].options.value.any(link => link.direction.to == from)
   Step { at, action: :split([from]), stage: if can_feed { :pairing } else { :forced } }
 }

@@ -52,8 +52,6 @@ pub fn is_simultaneous(plan: [Chain]) -> Bool {
 
   var duties = Map<Name, (Link, Receiver)>()
   for listener, chain in plan {
-    invariant are_duties_so_far(duties, plan, listener, 0)
-
     for at, link in chain {
       invariant are_duties_so_far(duties, plan, listener, at)
 

@@ -16,11 +16,11 @@ import ./fit { are_all_routes }
 import ./languages { Direction, Language }
 import ./names { Name }
 import ./promises {
-  are_all_allowed_links, can_rest, has_credentials, is_allowed, is_declined, is_qualified,
-  is_served, is_supported, must_reach, spares, team_works, can_work_at_once, gives_rest, has_plan,
-  has_plan_to_rest, is_plan, needs_link, serves_every_pair,
+  are_all_allowed_links, can_rest, can_work_at_once, has_credentials, has_plan, has_plan_to_rest,
+  is_allowed, is_declined, is_qualified, is_served, is_supported, must_reach, needs_link,
+  serves_every_pair, spares, team_works,
 }
-import ./routes { Route, goal_for, is_right, trace_route }
+import ./routes { Route, goal_for, trace_route }
 
 // Describes someone whom no participant has declined, and with whom the team would pass.
 pub data Newcomer {

@@ -9,7 +9,7 @@ import ./advice {
   nothing_less_will_do, one_is_enough,
 }
 import ./bookings { Booking, Interpreter, Participant }
-import ./chains { Chain, Link, is_walk, uses_nobody_twice }
+import ./chains { Link, uses_nobody_twice }
 import ./fit { are_all_routes }
 import ./languages { Direction, Language }
 import ./names { Name }
@@ -17,16 +17,14 @@ import ./planning { find_plan }
 import ./plans { Plan, Speech, is_chain_for, is_plan_for, is_solvable, uses_only }
 import ./promises {
   are_all_allowed_links, can_work_at_once, gives_rest, has_every_plan, has_plan, has_plan_to_rest,
-  is_allowed, is_plan, is_qualified, is_tiring, serves_every_pair, spares, team_works,
+  is_allowed, is_plan, is_tiring, serves_every_pair, spares, team_works,
 }
 import ./recruiting {
-  Need, Newcomer, candidates, is_candidate, is_necessary, links_after_joining, may_work, narrows,
+  Need, Newcomer, candidates, is_necessary, links_after_joining, may_work, narrows,
   pairs_are_enough, unused_name, without_implied,
 }
 import ./routes { Route, are_left_by, tired_by, while_resting }
-import ./speaking {
-  can_be_trimmed, found_plan_is_a_plan, is_speech_of, plan_can_be_found, speech_of,
-}
+import ./speaking { can_be_trimmed, is_speech_of, plan_can_be_found, speech_of }
 
 // Describes whom a team that fails would need.
 pub fn newcomer_for(booking: Booking, links: [Link], traced: [Route]) -> Newcomer? {
@@ -51,14 +49,9 @@ pub fn newcomer_for(booking: Booking, links: [Link], traced: [Route]) -> Newcome
   // What each pair needs is implied by what the plans need. It goes first so that the description
   // reads the same whether or not people take turns, wherever it means the same.
   if not needs.has([]) and recruiting.newcomer_for(booking, links, traced) is some(for_pairs) {
-    prove every need in for_pairs.needs { is_necessary(booking, need) } by {
-      unfold is_necessary(booking, need)
-    }
-
     needs = for_pairs.needs + needs
   }
 
-  prove every need in for_plans { needs.has(need) }
   advice = Newcomer {
     credentials: booking.credentials(),
     needs: without_implied(needs),
@@ -175,17 +168,7 @@ fn offers(links: [Link], speech: Speech, newcomer: Name) -> List<Link> {
   }
 
   understood = speech.audience.flat_map(targets => targets else [])
-  prove every wish in speech.audience {
-    if wish is some(targets) {
-      every target in targets { understood.has(target) }
-    }
-  }
-
   directions = candidates(links, speech.sources, understood)
-  prove every direction: Direction {
-    if could_help(links, speech, direction) { directions.has(direction) }
-  }
-
   directions.map(direction => Link { interpreter: newcomer, direction })
 }
 

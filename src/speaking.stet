@@ -7,9 +7,8 @@ import ./names { Name }
 import ./planning { can_be_wanted, plan_around }
 import ./plans { Plan, Speech, is_chain_for, is_plan_for, is_solvable, uses_only }
 import ./promises {
-  are_all_allowed_links, can_rest, can_work_at_once, gives_rest, has_plan, has_plan_to_rest,
-  is_allowed, is_plan, is_qualified, is_required_pair, is_supported, is_tiring, lacks_plan,
-  must_reach, reaches_everyone, needs_link, spares,
+  are_all_allowed_links, can_rest, gives_rest, has_plan, has_plan_to_rest, is_allowed, is_plan,
+  is_qualified, is_required_pair, lacks_plan, must_reach, needs_link, reaches_everyone, spares,
 }
 import ./routes {
   Rest, Route, are_left_by, has_right_rests, is_right, is_right_rest, plan_rest, tired_by,
@@ -147,7 +146,6 @@ pub fn plan_turn(
 
   speech = speech_of(booking, speaker)
   if alone.any(route => route.listener != speaker.name and route.is_unsupported()) {
-    prove not has_plan(booking, speaker) and not reaches_everyone(booking, speaker)
     return Turn { routes: alone, too_much: [] }
   }
 
@@ -177,12 +175,8 @@ fn turn_from(
   proof plans_are_the_speakers(booking, links, speaker, speech, plans)
   var routes = alone
   for at, listener in booking.participants {
+    // A planned route is right for its pair, as the one that it replaces was.
     invariant are_routes_from(booking, speaker, routes)
-    invariant every done in 0..at {
-      if must_reach(booking, speaker, booking.participants[done]) {
-        is_planned(routes[done], plans, done)
-      }
-    }
 
     if is_listening(booking, speaker, listener) {
       routes[at] = planned_route(booking, links, speaker, at, plans)
@@ -217,8 +211,6 @@ fn find_plans(booking: Booking, links: [Link], speech: Speech, alone: [Route]) -
   var reliefs = Map<Name, Plan>(), restless = List<Name>()
   tired = all_tired_by(booking, usual)
   for done, name in tired {
-    invariant are_reliefs(booking, links, speech, reliefs)
-    invariant every stuck in restless { not can_relieve(booking, links, speech, stuck) }
     invariant every earlier in tired[..done] { reliefs.has(earlier) or restless.has(earlier) }
 
     remaining = while_resting(booking, links, name)

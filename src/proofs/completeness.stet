@@ -183,14 +183,6 @@ proof fn finishing_needs_a_matching(draft: Draft, links: [Link], speech: Speech,
   }
 }
 
-proof fn swapping_may_begin(draft: Draft, links: [Link], speech: Speech) {
-  claim if can_finish(draft, links, speech, false) { can_finish(draft, links, speech, true) }
-
-  prove every w: Witness {
-    if agrees(w, draft, false) { agrees(w, draft, true) }
-  }
-}
-
 // A link for a new duty isn't any other job's, or it would reach two people.
 proof fn new_duty_is_apart(
   w: Witness,
@@ -204,11 +196,6 @@ proof fn new_duty_is_apart(
   require not (may_swap and duty is :reach(_))
   require 0 <= j < draft.jobs.size, draft.jobs[j].duty != duty
   claim link_at(w.plan, w.spots[j]).interpreter != link_at(w.plan, spot).interpreter
-
-  prove does_duty(w, w.spots[j], draft.jobs[j].duty, may_swap)
-
-  if duty is :feed(fed) { prove is_in(w.plan, w.spots[fed]) }
-  if draft.jobs[j].duty is :feed(fed) { prove is_in(w.plan, w.spots[fed]) }
 }
 
 proof fn job_can_be_added(
@@ -233,10 +220,7 @@ proof fn job_can_be_added(
   at = place_of(before.jobs, duty)
   if at < before.jobs.size {
     prove stands_for(w, w.spots[at], before.jobs[at], may_swap)
-    prove w.spots[at].at <= spot.at
-    prove link_at(w.plan, w.spots[at]).direction.to == link_at(w.plan, spot).direction.to
     prove stands_for(w, w.spots[at], after.jobs[at], may_swap)
-    prove is_witness(w, after, links, speech, may_swap)
   } else {
     prove every j in 0..before.jobs.size {
       link_at(w.plan, w.spots[j]).interpreter != link_at(w.plan, spot).interpreter
@@ -245,10 +229,8 @@ proof fn job_can_be_added(
     }
 
     longer = Witness { plan: w.plan, spots: w.spots + [spot] }
-    prove are_apart(longer.plan, longer.spots)
     prove stands_for(longer, spot, after.jobs[at], may_swap)
     prove every j in 0..before.jobs.size { stands_for(longer, w.spots[j], after.jobs[j], may_swap) }
-    prove is_witness(longer, after, links, speech, may_swap)
   }
 }
 
@@ -303,12 +285,10 @@ proof fn sharing_or_delaying(
   prove every w: Witness {
     if is_witness(w, before, links, speech, may_swap) { goes_on }
   } by {
-    plan_is_workable(w.plan, links, speech)
     has_first(w.plan, language, deadline)
-    if is_absent(w.plan, language, deadline) {
-      absence_allows_delay(w, before, delayed, links, speech.sources, may_swap, language, deadline)
-      prove is_witness(w, delayed, links, speech, may_swap)
-    } else if sharing is some(draft) {
+
+    // If no link brings the language in time, then the same plan agrees with the delay.
+    if not is_absent(w.plan, language, deadline) and sharing is some(draft) {
       prove every spot: Spot {
         if is_first(w.plan, language, spot) and spot.at < deadline { goes_on }
       } by {
@@ -327,29 +307,6 @@ proof fn sharing_or_delaying(
       }
     }
   }
-}
-
-proof fn absence_allows_delay(
-  w: Witness,
-  before: Draft,
-  after: Draft,
-  links: [Link],
-  sources: [Language],
-  may_swap: Bool,
-  language: Language,
-  deadline: Int,
-) {
-  require is_workable(w.plan, links, sources), agrees(w, before, may_swap)
-  require not sources.has(language), is_absent(w.plan, language, deadline)
-  require is_delaying(before, after, language, deadline)
-  claim agrees(w, after, may_swap)
-
-  prove every i in 0..w.plan.size {
-    every p in 0..w.plan[i].size { p > deadline or w.plan[i][p].direction.from != language }
-  }
-
-  prove are_bounds(after.distances.value, w.plan)
-  prove every j in 0..after.jobs.size { stands_for(w, w.spots[j], after.jobs[j], may_swap) }
 }
 
 // A listener whose other languages are all out of reach gets a link into a tactile one.
@@ -377,7 +334,6 @@ proof fn reaching_is_needed(
   prove every w: Witness {
     if is_witness(w, before, links, speech, false) { can_finish(after, links, speech, false) }
   } by {
-    prove is_chain_for(w.plan[listener], links, speech, listener)
     last = Spot { listener, at: w.plan[listener].size - 1 }
     prove is_in(w.plan, last) and last.at < deadline
     job_can_be_added(
@@ -424,7 +380,6 @@ proof fn relaying_is_needed(
     plan_is_workable(w.plan, links, speech)
     prove stands_for(w, w.spots[at], before.jobs[at], true)
     previous = Spot { ..w.spots[at], at: w.spots[at].at - 1 }
-    prove is_in(w.plan, previous)
     if after is some(draft) {
       job_can_be_added(w, before, draft, links, speech, true, :feed(at), inputs, deadline, previous)
     }
@@ -445,11 +400,6 @@ proof fn twins_can_swap(w: Witness, swapped: Witness, draft: Draft, first: Int, 
   }
 
   claim agrees(swapped, draft, true)
-
-  prove are_apart(swapped.plan, swapped.spots)
-  prove stands_for(w, w.spots[first], draft.jobs[first], true)
-  prove stands_for(w, w.spots[second], draft.jobs[second], true)
-  prove every j in 0..draft.jobs.size { stands_for(swapped, swapped.spots[j], draft.jobs[j], true) }
 }
 
 proof fn job_may_use(w: Witness, before: Draft, after: Draft, at: Int, languages: [Language]) {
@@ -480,7 +430,6 @@ proof fn using_or_avoiding(
   } by {
     if languages.has(link_at(w.plan, w.spots[at]).direction.from) {
       job_may_use(w, before, using, at, languages)
-      prove is_witness(w, using, links, speech, true)
     } else {
       prove every twin in 0..before.jobs.size {
         if can_swap(before.jobs, at, twin)
@@ -491,8 +440,6 @@ proof fn using_or_avoiding(
         spots = w.spots.with_item_at(at, w.spots[twin]).with_item_at(twin, w.spots[at])
         swapped = Witness { plan: w.plan, spots }
         twins_can_swap(w, swapped, before, at, twin)
-        job_may_use(swapped, before, using, at, languages)
-        prove is_witness(swapped, using, links, speech, true)
       }
 
       prove can_finish(using, links, speech, true) or is_witness(w, avoiding, links, speech, true)

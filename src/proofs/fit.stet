@@ -60,7 +60,6 @@ proof fn one_more_traced(
   claim are_traced(booking, booking.participants[..row + 1], before + to_others)
 
   after = before + to_others
-  prove every route in before { route.speaker != speaker.name }
   prove every at, route in to_others {
     is_right(booking, speaker, booking.participants[if at < row { at } else { at + 1 }], route)
   }
@@ -69,8 +68,6 @@ proof fn one_more_traced(
     route.speaker == speaker.name and is_right_for_its_pair(booking, route)
   }
 
-  prove to_others.all_distinct(route => route.listener)
-  prove after.all_distinct(route => (route.speaker, route.listener))
   prove every at, listener in booking.participants {
     at == row
       or is_right(
@@ -81,7 +78,6 @@ proof fn one_more_traced(
       )
   }
 
-  prove every listener in booking.participants { has_route(booking, speaker, listener, after) }
   if not booking.take_turns {
     plans_stay_shown(booking, speaker, to_everyone, after)
     prove every earlier in booking.participants[..row] { shows_plans(booking, earlier, after) } by {
@@ -94,14 +90,6 @@ proof fn plans_stay_shown(booking: Booking, speaker: Participant, before: [Route
   require shows_plans(booking, speaker, before)
   require every route in after { route.speaker != speaker.name or before.has(route) }
   claim shows_plans(booking, speaker, after)
-
-  prove every plan: List<Chain> {
-    every resting: Name? {
-      if shows(booking, speaker, before, plan, resting) {
-        shows(booking, speaker, after, plan, resting)
-      }
-    }
-  }
 }
 
 // Every plan rests someone who isn't on the team.
@@ -124,10 +112,7 @@ proof fn verdict_is_exact(booking: Booking, traced: [Route], too_much: [TooMuch]
   claim team_works(booking)
     == (too_much.size == 0 and every route in traced { not route.fails_team() })
 
-  prove serves_every_pair(booking) == every route in traced { not route.fails_team() }
-
   if too_much.size > 0 and team_works(booking) {
-    prove too_much.has(too_much[0])
     if too_much[0].resting is some(name) {
       prove every speaker in booking.participants { has_plan_to_rest(booking, speaker, name) } by {
         anyone_can_rest(booking, speaker, name)
@@ -143,15 +128,9 @@ proof fn verdict_is_exact(booking: Booking, traced: [Route], too_much: [TooMuch]
     prove every speaker in booking.participants {
       every member in booking.team { has_plan_to_rest(booking, speaker, member) }
     } by {
-      prove not is_overloaded(booking, member)
       prove not too_much.has(TooMuch { speaker: speaker.name, resting: member })
     }
   }
-}
-
-proof fn plan_has_no_clash(plan: [Chain], i: Int, j: Int) {
-  require can_work_at_once(plan), 0 <= i < plan.size, 0 <= j < plan.size, i != j
-  claim do_not_clash(plan[i], plan[j])
 }
 
 proof fn pair_has_no_clash(
@@ -179,12 +158,6 @@ proof fn pair_has_no_clash(
   } by {
     anyone_can_rest(booking, speaker, first.interpreter)
   }
-
-  prove every plan: List<Chain> {
-    if is_plan(booking, speaker, plan) { do_not_clash(plan[i], plan[j]) }
-  } by {
-    plan_has_no_clash(plan, i, j)
-  }
 }
 
 proof fn plans_ask_one_thing(booking: Booking, traced: [Route]) {
@@ -199,7 +172,6 @@ proof fn plans_ask_one_thing(booking: Booking, traced: [Route]) {
         }
       }
     } by {
-      prove is_right_for_its_pair(booking, a) and is_right_for_its_pair(booking, b)
       people = booking.participants
       if people.first_where(each => each.name == a.speaker) is some(speaker)
           and people.find_where(each => each.name == a.listener) is some(i)

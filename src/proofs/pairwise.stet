@@ -30,17 +30,7 @@ proof fn one_chain_is_a_plan(booking: Booking, speaker: Participant, chain: Chai
     if needs_link(booking, speaker, listener) { is_qualified(booking, speaker, listener, chain) }
   }
 
-  prove every listener in booking.participants {
-    if must_reach(booking, speaker, listener) and not needs_link(booking, speaker, listener) {
-      is_qualified(booking, speaker, listener, empty)
-    }
-  }
-
   prove can_work_at_once(plan)
-  prove is_plan(booking, speaker, plan)
-  prove every name: Name {
-    if spares(booking, chain, name) { gives_rest(booking, plan, name) }
-  }
 }
 
 pub proof fn pairs_are_enough(booking: Booking) {

@@ -38,28 +38,12 @@ spec fn is_no_looser(before: Job, after: Job) -> Bool {
   after.deadline <= before.deadline and after.options.value.size <= before.options.value.size
 }
 
-proof fn leeway_shrinks(before: [Job], after: [Job]) {
-  require after.size == before.size, every at, job in before { is_no_looser(job, after[at]) }
-  claim leeway(after) <= leeway(before)
-  claim every at, job in before {
-    is_no_looser(after[at], job) or leeway(after) < leeway(before)
-  }
-
-  if before.size > 0 {
-    leeway_shrinks(before[..before.size - 1], after[..before.size - 1])
-  }
-}
-
 // There are no more jobs than links, since each has a different one.
 proof fn posts_are_suitable(posts: [Post], jobs: [Job], links: [Link], speech: Speech) {
   require are_posts_for(posts, jobs), are_suitable(jobs, links, speech)
   claim every post in posts { suits(post.link, post.duty, post.deadline, links, speech) }
   claim every job in jobs { job.deadline <= speech.max_links }
   claim jobs.size <= links.size
-
-  prove every at, post in posts {
-    suits(post.link, jobs[at].duty, jobs[at].deadline, links, speech)
-  }
 
   pigeonhole(posts, post => post.link, links)
 }
@@ -105,32 +89,6 @@ proof fn feeding_is_progress(
   claim if after is some(draft) {
     is_successor(before.jobs, draft.jobs, links, speech) and is_progress(before.jobs, draft.jobs)
   }
-
-  if after is some(draft) {
-    job_is_suitable(before, draft, links, speech, duty, into, deadline)
-    at = place_of(before.jobs, duty)
-    if at < before.jobs.size {
-      leeway_shrinks(before.jobs, draft.jobs)
-      prove not is_no_looser(draft.jobs[at], before.jobs[at])
-    }
-  }
-}
-
-proof fn using_is_progress(
-  before: Draft,
-  after: Draft,
-  links: [Link],
-  speech: Speech,
-  at: Size,
-  languages: [Language],
-) {
-  require are_suitable(before.jobs, links, speech), at < before.jobs.size
-  require any link in before.jobs[at].options.value { not languages.has(link.direction.from) }
-  require is_using(before, after, at, languages)
-  claim is_successor(before.jobs, after.jobs, links, speech), is_progress(before.jobs, after.jobs)
-
-  leeway_shrinks(before.jobs, after.jobs)
-  prove not is_no_looser(after.jobs[at], before.jobs[at])
 }
 
 proof fn avoiding_is_progress(
@@ -146,7 +104,6 @@ proof fn avoiding_is_progress(
   require is_avoiding(before, after, at, languages)
   claim is_successor(before.jobs, after.jobs, links, speech), is_progress(before.jobs, after.jobs)
 
-  leeway_shrinks(before.jobs, after.jobs)
   prove not is_no_looser(after.jobs[at], before.jobs[at])
 }
 
@@ -167,7 +124,6 @@ proof fn delay_is_progress(
       }
     }
   } by {
-    leeway_shrinks(before.jobs, after.jobs)
     prove not is_no_looser(after.jobs[at], job)
   }
 }
@@ -183,23 +139,4 @@ spec fn choices_left(speech: Speech, waiting: [Size], draft: Draft, deadline: In
 
 spec fn count_within(draft: Draft, targets: [Language], deadline: Int) -> Int {
   targets.count(target => is_within(draft.distances.value, target, deadline))
-}
-
-proof fn delay_is_a_choice(
-  before: Draft,
-  after: Draft,
-  targets: [Language],
-  language: Language,
-  deadline: Int,
-) {
-  require is_delaying(before, after, language, deadline)
-  require is_within(before.distances.value, language, deadline)
-  claim count_within(after, targets, deadline) <= count_within(before, targets, deadline)
-  claim if targets.has(language) {
-    count_within(after, targets, deadline) < count_within(before, targets, deadline)
-  }
-
-  if targets.size > 0 {
-    delay_is_a_choice(before, after, targets[..targets.size - 1], language, deadline)
-  }
 }

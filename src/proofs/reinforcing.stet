@@ -45,10 +45,7 @@ proof fn plan_takes_one(links: [Link], offered: [Link], speech: Speech, plan: Pl
     }
   } by {
     plan_uses_its_links(plan, links + offered, links + [link], speech)
-    prove links.has(link) or uses_only(plan, links + [link])
   }
-
-  plan_uses_its_links(plan, links + offered, links, speech)
 }
 
 proof fn none_completes(links: [Link], offered: [Link], speech: Speech) {
@@ -92,8 +89,6 @@ proof fn renaming(links: [Link], from: Link, to: Link, speech: Speech) {
       prove is_chain_for(plan[i], links + [from], speech, i)
       prove uses_nobody_twice(other[i])
     }
-
-    prove is_plan_for(other, links + [to], speech)
   }
 }
 
@@ -121,7 +116,6 @@ proof fn what_completes_could_help(links: [Link], extra: Link, speech: Speech) {
         links.has(link) or could_help(links, speech, extra.direction)
       }
     } by {
-      prove is_chain_for(chain, links + [extra], speech, i)
       prove link == extra or links.has(link)
       prove links.has(link) or p == 0 or links.has(chain[p - 1])
       prove links.has(link) or p + 1 == chain.size or links.has(chain[p + 1])
@@ -180,7 +174,6 @@ proof fn solvable_lets_rest(booking: Booking, links: [Link], speech: Speech, nam
       }
     }
   } by {
-    found_plan_is_a_plan(booking, links, speaker, speech, plan)
     plan_uses_its_links(plan, links, links, speech)
   }
 }
@@ -221,8 +214,6 @@ proof fn a_plan_survives_joining(
     links_after_joining(booking, applicant, joined)
     solvable_lets_rest(joined, remaining, speech, real_name(resting, newcomer, applicant))
   }
-
-  unfold mends(booking, speech, newcomer, resting, none)
 }
 
 proof fn need_mends(
@@ -260,8 +251,6 @@ proof fn need_mends(
     renaming(remaining, link, own, speech)
     solvable_lets_rest(joined, remaining + [own], speech, real_name(resting, newcomer, applicant))
   }
-
-  unfold mends(booking, speech, newcomer, resting, need)
 }
 
 // A plan that the team didn't have before takes just one of the applicant's directions.
@@ -295,17 +284,12 @@ proof fn new_plan_takes_one(
     every link in chain { is_allowed(joined, link) }
   }
 
-  prove every chain in plan {
-    every link in chain { link.interpreter == applicant.name or remaining.has(link) }
-  }
-
   one_link_is_new(joined, remaining, speaker, speech, plan, applicant.name)
   prove every chain in plan {
     every link in chain {
       if link.interpreter == applicant.name and completes(remaining, link, speech) { helps }
     }
   } by {
-    prove link == Link { interpreter: applicant.name, direction: link.direction }
     prove applicant.directions.has(link.direction)
   }
 }
@@ -329,13 +313,11 @@ proof fn one_link_is_new(
   }
 
   can_be_trimmed(plan, speech)
-  if uses_only(plan, links) { plan_can_be_found(booking, links, speaker, speech, plan) }
   prove every chain in plan {
     every link in chain {
       if link.interpreter == name { completes(links, link, speech) }
     }
   } by {
-    prove uses_only(plan, links + [link])
     plan_can_be_found(booking, links + [link], speaker, speech, plan)
   }
 }
@@ -397,8 +379,6 @@ proof fn need_is_necessary(
       }
     }
   }
-
-  unfold is_necessary(booking, need)
 }
 
 spec fn is_covered(
@@ -437,10 +417,6 @@ proof fn covered_lets_rest(
   require is_joined_by(booking, applicant, joined), may_work(booking, applicant)
   require every need in needs { meets(applicant, need) }
   claim lets_rest(joined, speech, real_name(resting, newcomer, applicant))
-
-  found = needs.first_where(need => mends(booking, speech, newcomer, resting, need))
-  prove mends(booking, speech, newcomer, resting, found) and meets_any(applicant, found)
-  unfold mends(booking, speech, newcomer, resting, found)
 }
 
 // Someone who has no tiring link is rested by any plan.
@@ -500,7 +476,6 @@ proof fn covered_needs_are_enough(
     } by {
       if speeches.first_where(each => is_speech_of(booking, speaker, each)) is some(speech) {
         covered_lets_rest(booking, speech, newcomer, name, needs, applicant, joined)
-        prove is_speech_of(joined, speaker, speech)
       }
     }
 

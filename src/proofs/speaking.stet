@@ -41,9 +41,6 @@ pub proof fn plan_can_be_found(
         if gives_rest(booking, plan, name) { gives_rest(booking, trimmed, name) }
       }
     }
-  } by {
-    prove can_work_at_once(trimmed)
-    prove every at, chain in trimmed { is_chain_for(chain, links, speech, at) }
   }
 }
 
@@ -84,8 +81,6 @@ proof fn plans_match(booking: Booking, links: [Link], speaker: Participant, spee
 
   prove every plan: Plan {
     if is_plan_for(plan, links, speech) { is_plan(booking, speaker, plan) }
-  } by {
-    found_plan_is_a_plan(booking, links, speaker, speech, plan)
   }
 
   prove every plan: Plan {
@@ -111,11 +106,6 @@ pub proof fn resting_plans(
   claim every plan: Plan {
     is_plan_for(plan, remaining, speech)
       == (is_plan_for(plan, links, speech) and gives_rest(booking, plan, name))
-  } by {
-    prove every at, chain in plan {
-      is_chain_for(chain, remaining, speech, at)
-        == (is_chain_for(chain, links, speech, at) and spares(booking, chain, name))
-    }
   }
 }
 
@@ -176,14 +166,6 @@ proof fn routes_can_be_wanted(
       }
     }
   }
-
-  prove every route in routes {
-    (if route.chain is some(chain) { route.shows(chain) }) and every rest in route.rests {
-      if rest.relief is some(relief) {
-        route.shows(relief) and spares(booking, relief, rest.interpreter)
-      }
-    }
-  }
 }
 
 spec fn is_relief_shown(route: Route, planned: [Link], name: Name, shown: Chain?) -> Bool {
@@ -230,8 +212,6 @@ proof fn plans_are_the_speakers(
 
   prove every plan: Plan {
     if is_plan_for(plan, links, speech) { is_plan(booking, speaker, plan) }
-  } by {
-    found_plan_is_a_plan(booking, links, speaker, speech, plan)
   }
 }
 
@@ -261,17 +241,12 @@ proof fn plans_are_shown(
 
   claim shows_plans(booking, speaker, routes)
 
-  prove every at, route in routes { route.listener == booking.participants[at].name }
   prove shows(booking, speaker, routes, plans.usual, none)
   prove every name, relief in plans.reliefs { shows(booking, speaker, routes, relief, name) }
 
   // Nobody is shown a relief if the usual plan rests them.
   prove every name: Name {
     if gives_rest(booking, plans.usual, name) { shows(booking, speaker, routes, plans.usual, name) }
-  } by {
-    prove every at, listener in booking.participants {
-      if must_reach(booking, speaker, listener) { not routes[at].has_rest_for(name) }
-    }
   }
 }
 
@@ -291,15 +266,7 @@ proof fn rests_make_route_right(
 
   claim is_right(booking, speaker, listener, route)
 
-  prove every rest in route.rests {
-    (rest.relief is not none) == can_rest(booking, speaker, listener, rest.interpreter)
-  }
-
   prove if route.has_every_relief() {
     every member in booking.team { can_rest(booking, speaker, listener, member) }
-  }
-
-  prove every rest in route.rests {
-    route.has_rest_for(rest.interpreter) and booking.team.has(rest.interpreter)
   }
 }

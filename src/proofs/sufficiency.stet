@@ -541,7 +541,6 @@ proof fn advice_is_enough(booking: Booking, newcomer: Name, advice: Newcomer) {
     }
   } by {
     one_mends(booking, newcomer, advice, applicant, joined)
-    joining_keeps_it_pairwise(booking, applicant, joined)
     pairs_are_enough(joined)
   }
 
@@ -560,9 +559,7 @@ proof fn advice_is_enough(booking: Booking, newcomer: Name, advice: Newcomer) {
       }
     } by {
       two_mend(booking, newcomer, advice, first, with_one, second, with_two)
-      joining_keeps_it_pairwise(booking, first, with_one)
       joining_keeps_it_pairwise(with_one, second, with_two)
-      pairs_are_enough(with_two)
     }
   }
 }
