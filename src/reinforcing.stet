@@ -172,9 +172,30 @@ fn offers(links: [Link], speech: Speech, newcomer: Name) -> List<Link> {
   directions.map(direction => Link { interpreter: newcomer, direction })
 }
 
-// Lists the directions of the offered links that would each make a plan possible. A search that
-// fails is the slow kind, so this offers them all at once, and withdraws each one that's taken.
+// A newcomer with hundreds of directions seems to join every two languages, which leaves the search
+// nothing to steer by. This many covers six languages in one batch.
+const batch_size = 30
+
+// Lists the directions of the offered links that would each make a plan possible.
 fn completing(links: [Link], offered: [Link], speech: Speech) -> Need {
+  proved require not is_solvable(links, speech), are_one_persons(offered)
+  claim is_completing(links, offered, speech, result)
+
+  var need = Need(), done = 0
+  while done < offered.size {
+    invariant 0 <= done <= offered.size and is_completing(links, offered[..done], speech, need)
+
+    end = min(done + batch_size, offered.size)
+    need += completing_batch(links, offered[done..end], speech)
+    done = end
+  }
+
+  need
+}
+
+// A search that fails is the slow kind, so this offers all of the links at once, and withdraws each
+// one that's taken.
+fn completing_batch(links: [Link], offered: [Link], speech: Speech) -> Need {
   proved require not is_solvable(links, speech), are_one_persons(offered)
   claim is_completing(links, offered, speech, result)
 

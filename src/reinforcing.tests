@@ -2,7 +2,7 @@ import random
 import ./bookings { Interpreter }
 import ./fit { judge }
 import ./model
-import ./samples { joined }
+import ./samples { asl, english, joined, meeting, one_way, person }
 import ./staffing
 
 test "by the model, an applicant gives everyone their plans exactly when they meet every need" {
@@ -65,4 +65,19 @@ test "two people are described just where one chain would do, and anything else 
 // Leaves out the order of the needs and of their directions.
 fn meaning(advice: Newcomer) -> List<List<Text>> {
   advice.needs.map(need => need.map(direction => "{direction}").sorted()).sorted()
+}
+
+test "a need has every direction that would do, even among more than are offered at once" {
+  signed = List.filled_by(9, i => Language { modality: :signed, name: "S{i}" })
+  team = signed.map(own => one_way("I{own.name}", english, own))
+  people = [person("Doc", english), Participant { ..person("Pat", english), understands: [asl] }]
+  booking = meeting(people, team)
+  expected = ([english] + signed).map(from => Direction { from, to: asl })
+  expect needs_of_plans(booking, staffing.usable_links(booking)) == [expected]
+
+  // Now each of those languages can lead on to others, which makes about a hundred directions to
+  // try.
+  onward = Interpreter { name: "Bo", directions: model.all_directions(signed) }
+  crowded = joined(booking, onward)
+  expect needs_of_plans(crowded, staffing.usable_links(crowded)) == [expected]
 }
