@@ -18,6 +18,7 @@ None.
 - Two participants, or two interpreters, can't have names that differ only in case, in invisible characters, or in how a letter, space, dash or apostrophe was typed. Letters of different alphabets still differ, even if they look alike.
 - A name can't be blank or wholly invisible, have spaces at either end, or hold a control character.
 - A booking needs two participants, who each express and understand at least one language. An empty `required_pairs` is refused, since any team would pass.
+- `take_turns` has to be `true` or `false`, so `null` is refused too.
 - A decline counts even if the participant is in no required pair.
 - Participants never relay for each other.
 - A pair that isn't required overloads nobody.

@@ -2,8 +2,8 @@
 
 A Stet library, with a small command, that decides whether a proposed team of interpreters lets
 everyone at an appointment understand everyone else. It traces a chain of interpretation between
-each pair of participants, and reports unsupported pairs, overloaded interpreters, and what one
-more person would need.
+each pair of participants, and reports unsupported pairs, overloaded interpreters, moments when
+there's too much to do at once, and what one more person would need.
 
 ## Running it
 
@@ -46,6 +46,7 @@ be written, as on a full disk or a closed pipe.
 | `required_pairs` | Such as `[["Pat", "Dr Lee"]]`. Leave it out to require every pair |
 | `interpreters` | Each has a `name`, one-way `directions`, and any `credentials`. List declined ones too |
 | `team` | The names of the interpreters who are proposed |
+| `take_turns` | `true` if people will wait while an interpreter repeats things. Left out, it's `false` |
 
 An unknown field, person or subject is refused, so that a typing slip can't cancel a decline.
 
@@ -58,11 +59,22 @@ An unknown field, person or subject is refused, so that a typing slip can't canc
 - **Rest.** A direction needs a rest partner if the appointment is longer than the limit for either
   of its languages. An interpreter is overloaded if taking them off all such directions would cut
   a required pair's last chain. They may do lighter work meanwhile.
-- **The verdict.** A team passes if every required pair has a chain both ways, and nobody is
-  overloaded. Each pair is judged by itself, so one interpreter may be counted on for several
-  listeners and languages at once.
+- **Plans.** People speak one at a time. A speaker's plan is a qualified chain to each of their
+  required listeners, in which no interpreter has two different directions. Chains may share a
+  link, but a link into a tactile language reaches one person: a listener, or the next interpreter.
+- **The verdict.** A team passes if each speaker has a plan, and still has one while any one
+  interpreter rests.
+- **Too much at once** has `while Doc speaks` if Doc has a chain to every required listener but no
+  plan. It has `while Doc speaks and Ana rests` if Doc has a plan but none that rests Ana, unless
+  Ana is already listed as overloaded.
+- **What's shown.** Each pair gets a shortest chain, and a shortest relief for each interpreter in
+  it who needs one. If a speaker's chains don't form a plan and there is one, that's shown instead.
+  The same goes for the reliefs of one interpreter. Plans leave out pairs that aren't required.
+- **Taking turns.** With `take_turns`, there are no plans, and each pair is judged by itself. The
+  team passes if every required pair has a chain both ways, and nobody is overloaded.
 - **One more person** needs something from each line of that section, and mustn't be declined. If
-  any one person would be overloaded in turn, the report says that it takes two.
+  no one person would do, the report describes two when people take turns, or when one chain would
+  serve each speaker. Otherwise it says `One more person would not be enough.`
 
 [NOTES.md](NOTES.md) has the open questions and the smaller rules.
 
@@ -83,7 +95,8 @@ fn main() {
 }
 ```
 
-A report also has `unsupported()`, `newcomer`, `set_aside` and `routes`.
+A report also has `unsupported()`, `too_much`, `newcomer`, `set_aside` and `routes`. Where one more
+person would not be enough, `newcomer.is_possible()` is false, and its only need has no directions.
 
 ## What's proved, and what's tested
 
@@ -102,10 +115,15 @@ the longer lemmas.
 
 **Proved, for every report:**
 
-- The team passes exactly when every required pair has a qualified chain in both directions, and
-  still has one while any one interpreter is relieved. So a team that would work is never failed.
-- The lists of unsupported pairs and overloaded interpreters leave nothing out, and have nothing
-  that's untrue. The team passes exactly when both are empty.
+- The team passes exactly when each speaker has a plan, and still has one while any one interpreter
+  rests. If people take turns, it passes exactly when every required pair has a qualified chain in
+  both directions, and still has one while any one interpreter rests. So a team that would work is
+  never failed, and a team that passes always has those chains.
+- The lists of unsupported pairs, overloaded interpreters and what's too much at once leave nothing
+  out, and have nothing that's untrue. The team passes exactly when all three are empty.
+- Unless people take turns, a speaker's chains to their required listeners form a plan if there is
+  one, and the reliefs shown there for an interpreter belong to one plan that rests them, if there
+  is one. So on a team that passes, neither gives anyone two directions or two listeners' hands.
 - There's exactly one route from each participant to each other one. It has no chain only if no
   qualified one exists.
 - Every chain in the report, including each relief, is qualified. Nobody is given a direction that
@@ -114,9 +132,10 @@ the longer lemmas.
 - Each interpreter in a route's chain who needs a rest partner is shown a relief, unless no
   qualified one exists. It keeps them off all work that needs a rest partner.
 - Just those members who are declined or lack a credential are set aside, with all the reasons.
-- A team that fails gets a description of one more person, in which each need offers at least one
-  direction. If it says that one is enough, then adding someone who isn't on the team yet makes it
-  pass exactly when they fit the description and aren't declined. If it says two, then no one
+- A team that fails gets a description of one more person. Unless it says two, adding someone who
+  isn't on the team yet makes it pass exactly when they fit the description and aren't declined. So
+  if one of its needs offers no direction, no one person is enough. That never happens when people
+  take turns or one chain would serve each speaker, and only then may it say two. If it does, no one
   person is enough, and any two such people are. Two who don't fit it may also do.
 
 **Proved, for every language that's read:** two different texts, such as `signed ASL` and
@@ -129,10 +148,21 @@ in range, that each participant has languages, and that a direction joins two di
 reading the JSON, the wording, or the exit codes. Examples test those, including all four codes. The
 library and the command are also compared with a model that tries every chain, on drawn bookings
 of up to six participants, with varied required pairs and solo limits. It's also only tested that a
-route shows a shortest chain, that the two lists are in order with no repeats, and that the
-description leaves out needs that others imply.
+route shows a shortest chain and shortest reliefs wherever no plan has to replace them, that the
+three lists are in order with no repeats, and that the description leaves out needs that others
+imply.
+
+## Where it gets slow
 
 No limit on time or memory is proved. A conference of 200 people, 25 languages and 47 interpreters
-takes a few seconds. Describing one more person is slow if many languages all fail: about 12 seconds
-for 25 languages, and 40 for 35. The search is exact, so if `max_relay` is above 3, it can take
-exponential time on a team with many separate relays that each need someone twice in the middle.
+takes a few seconds. With 30 people, 6 languages, 12 interpreters and relays of three, most bookings
+take a tenth of a second, and the slowest that we could find take about three.
+
+- **Many languages that all fail** make it slow to describe one more person: about 15 seconds for
+  25 languages, and 70 for 35. That's doubled or so if interpreters each have several languages.
+- **Relays through tactile languages** are the hard part of finding a plan, since each serves one
+  person. The search is exact, so it can take exponential time on a larger team that's just too
+  small for many tactile listeners, with several tactile languages to relay through.
+- **Long relays.** If `max_relay` is above 3, finding a chain can take exponential time on a team
+  with many separate relays that each need someone twice in the middle. So can finding a plan, if
+  many languages can be reached from one another and the team only just fails.
