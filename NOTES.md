@@ -12,6 +12,9 @@ None.
 6. A team that would work is never turned down.
 7. If the report says that one more person is enough, booking such a person makes the team pass, unless a participant has declined them.
 8. Unless people take turns, a team never passes if an interpreter would have to do two things at once, even to cover a colleague's rest. That means working two directions, or signing into two people's hands, for one speaker.
+9. Unless people take turns, following a passing report for the required pairs never gives anyone two things at once, even during a rest.
+10. A suggested team always passes, also with any one stand-in swapped in, and has nobody who is declined or lacks a credential.
+11. If some choice from the roster would pass, a team is suggested, and booking fewer people wouldn't do.
 
 ## Other rules
 - Names are matched exactly as they're spelled. A misspelled language or credential is a different one, so it gives no chain. That includes an accent that was typed as a separate character.
@@ -27,7 +30,11 @@ None.
 - A credential covers all of an interpreter's directions. If one doesn't, leave the directions that it doesn't cover out of the booking.
 - People have no ids, so they're told apart by name alone.
 - Only a link into a tactile language is limited to one person. A speaker who expresses one may be followed by any number of listeners and interpreters.
-- Each speaker has a plan of their own, and so does each rest. Colleagues may change places while someone rests, but the report shows a relief only under the chains that tire that person.
+- Each speaker has a plan of their own, and so does each rest. A relief is shown under the chains that tire the one who rests, and `while Ana rests` under the other chains that then have to change.
+- The reliefs are chosen first, and the changes of place are fitted around them. So other reliefs might have moved fewer people. If either of two chains could give way, only one does.
+- A team that fails is shown the changes of place too, for each rest that has a plan.
 - A speaker keeps their shortest chains if all of those together form a plan, and otherwise any of them may change. The same goes for one interpreter's reliefs under one speaker.
 - When it takes two more people, the description is of two who could each do the whole job. A pair who relay to each other, or who split the work, may also do, but isn't described.
 - If no one person would do, two are described only when people take turns, or when one chain would serve each speaker: the required listeners who need a link are at most one person, or all understand just the same languages, none tactile.
+- People are booked before anyone is released. So a suggestion books as few as it can, but may not be the smallest team that would pass.
+- A member who's released is never a stand-in, since they were on the proposed team.
