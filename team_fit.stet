@@ -37,6 +37,7 @@ pub type Name = names.Name
 pub type Report = fit.Report
 pub type Route = routes.Route
 pub type Rest = routes.Rest
+pub type Change = routes.Change
 pub type Chain = chains.Chain
 pub type Link = chains.Link
 pub type TooMuch = speaking.TooMuch

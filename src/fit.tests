@@ -225,6 +225,7 @@ test "taking turns changes no pair that isn't required, and neither of the first
   expect at_once.unsupported() == in_turns.unsupported()
   expect at_once.overloaded() == in_turns.overloaded() and in_turns.too_much == []
   for at, route in in_turns.routes {
+    expect route.changes == []
     if not route.is_required { expect at_once.routes[at] == route }
   }
 }

@@ -12,9 +12,13 @@ pub data Route {
   speaker: Name,
   listener: Name,
   is_required: Bool,
-  chain: Chain?,      // This is none if the team has no qualified chain.
+  chain: Chain?,  // This is none if the team has no qualified chain.
   rests: List<Rest>,  // There's one for each interpreter in the chain who needs a rest partner.
+  changes: List<Change> = [],  // These are sorted by who rests.
 }
+
+// The chain that a route moves to during the rest of someone whom its usual chain doesn't tire.
+pub data Change { resting: Name, chain: Chain }
 
 // How a route carries on while one interpreter is off all the work that needs a rest partner.
 pub data Rest {

@@ -3,6 +3,7 @@ part proofs/speaking
 
 import ./bookings { Booking, Languages, Participant }
 import ./chains { Chain, Goal, Link, is_chain }
+import ./changing { making_room }
 import ./names { Name }
 import ./planning { can_be_wanted, plan_around }
 import ./plans { Plan, Speech, is_chain_for, is_plan_for, is_solvable, uses_only }
@@ -11,7 +12,7 @@ import ./promises {
   is_qualified, is_required_pair, lacks_plan, must_reach, needs_link, reaches_everyone, spares,
 }
 import ./routes {
-  Rest, Route, are_left_by, has_right_rests, is_right, is_right_rest, plan_rest, tired_by,
+  Change, Rest, Route, are_left_by, has_right_rests, is_right, is_right_rest, plan_rest, tired_by,
   while_resting,
 }
 
@@ -124,8 +125,8 @@ fn is_listening(booking: Booking, speaker: Participant, listener: Participant) -
 // The plans for one speech. Anyone whom the usual plan doesn't tire can already rest in it.
 pub data Plans {
   usual: Plan,
-  reliefs: Map<Name, Plan>,
-  restless: List<Name>,  // These are tired by every plan.
+  reliefs: Map<Name, Plan>,  // These are in the order of the names.
+  restless: List<Name>,      // These are tired by every plan.
 }
 
 // What has been found for each speech so far, since many speakers may have the same one.
@@ -218,7 +219,8 @@ fn find_plans(booking: Booking, links: [Link], speech: Speech, alone: [Route]) -
     shown = List.filled_by(usual.size, at => relief_shown(booking, alone[at], usual[at], name))
     proof reliefs_can_be_wanted(booking, links, speech, alone, usual, name, remaining, shown)
     if plan_around(shown, remaining, speech) is some(relief) {
-      reliefs[name] = relief
+      is_relieved = usual.map(chain => tires(booking, chain, name))
+      reliefs[name] = making_room(usual, relief, is_relieved)
     } else {
       restless.push(name)
     }
@@ -237,10 +239,26 @@ fn all_tired_by(booking: Booking, plan: [Chain]) -> List<Name> {
 fn relief_shown(booking: Booking, route: Route, planned: [Link], interpreter: Name) -> Chain? {
   claim is_relief_shown(route, planned, interpreter, result)
 
-  is_tired =
-    planned.any(link => link.interpreter == interpreter and booking.needs_partner(link.direction))
-  if not is_tired { return none }
+  if not tires(booking, planned, interpreter) { return none }
   (try route.rests.first_where(rest => rest.interpreter == interpreter)).relief
+}
+
+fn tires(booking: Booking, chain: [Link], interpreter: Name) -> Bool {
+  claim result == not spares(booking, chain, interpreter)
+
+  chain.any(link => link.interpreter == interpreter and booking.needs_partner(link.direction))
+}
+
+// Lists the rests that move a listener to another chain, apart from those that have a relief there.
+fn changes_for(booking: Booking, plans: Plans, at: Size) -> List<Change> {
+  var changes = List<Change>()
+  for resting, relief in plans.reliefs {
+    if relief[at] != plans.usual[at] and not tires(booking, plans.usual[at], resting) {
+      changes.push(Change { resting, chain: relief[at] })
+    }
+  }
+
+  changes
 }
 
 fn planned_route(
@@ -278,6 +296,7 @@ fn planned_route(
     is_required: true,
     chain: plans.usual[at],
     rests,
+    changes: changes_for(booking, plans, at),
   }
 
   prove every other: Chain {

@@ -105,6 +105,51 @@ test "an interpreter's reliefs belong to one plan if there is one, and change on
   expect changed > 30 and unplanned > 100
 }
 
+fn Route.change_for(self, name: Name) -> Chain? {
+  (try @changes.first_where(change => change.resting == name)).chain
+}
+
+// Gives the chains that the routes show for the time that someone rests.
+fn shown_while(routes: [Route], name: Name) -> List<Chain?> {
+  routes.map(route => route.relief_for(name) else route.change_for(name) else route.chain)
+}
+
+test "reliefs, changes and unchanged chains form one plan, and no change could be left out" {
+  var rng = random.new(10), changed = 0, several = 0
+  for _ in 0..3000 {
+    booking = model.busy_booking(edit rng)
+    choices = model.choices_of(booking, booking.participants[0])
+    (_, turn) = first_turn(booking)
+    routes = required(turn.routes)
+    for name in booking.team {
+      resting = model.sparing(booking, choices, name)
+      if not model.can_choose(resting) {
+        expect routes.all(route => route.change_for(name) is none)
+        continue
+      }
+
+      shown = shown_while(routes, name)
+      expect not shown.has(none) and belong_to_a_plan(shown, resting)
+      for at, route in routes {
+        if route.change_for(name) is none { continue }
+        var without = copy shown
+        without[at] = route.chain
+        expect route.relief_for(name) is none and not belong_to_a_plan(without, resting)
+        changed += 1
+      }
+    }
+
+    for route in turn.routes {
+      names = route.changes.map(change => change.resting)
+      expect names == Set.of(names).keys().sorted()
+      expect route.is_required or names.is_empty()
+      if names.size > 1 { several += 1 }
+    }
+  }
+
+  expect changed > 200 and several > 10
+}
+
 test "plans that were found for other speakers change nothing" {
   var rng = random.new(13), reused = 0
   for _ in 0..1000 {

@@ -2,7 +2,7 @@
 import ./chains { Chain }
 import ./fit { Report }
 import ./recruiting { Newcomer }
-import ./routes { Rest, Route }
+import ./routes { Change, Rest, Route }
 import ./speaking { TooMuch }
 import ./staffing { SetAside }
 
@@ -51,10 +51,16 @@ fn newcomer_section(newcomer: Newcomer) -> Text {
 fn route_lines(route: Route) -> List<Text> {
   remark = if route.is_required { "" } else { " (not required)" }
   heading = "{route.speaker} to {route.listener}{remark}: {chain_text(route.chain)}"
-  [heading] + route.rests.map(rest => rest_line(rest))
+  [heading]
+    + route.rests.map(rest => rest_line(rest))
+    + route.changes.map(change => change_line(change))
 }
 
 fn rest_line(rest: Rest) -> Text { "  to relieve {rest.interpreter}: {chain_text(rest.relief)}" }
+
+fn change_line(change: Change) -> Text {
+  "  while {change.resting} rests: {chain_text(change.chain)}"
+}
 
 fn chain_text(found: Chain?) -> Text {
   chain = found else return "no qualified chain"

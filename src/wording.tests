@@ -208,6 +208,27 @@ test "the relief that's shown is someone who's free" {
     """
 }
 
+test "a colleague who leaves their own chain to cover a rest is replaced there" {
+  team = [both_ways("Ana", english, asl), trilingual("Bo"), both_ways("Sol", english, spanish)]
+  expect describe(judge(Booking { ..family_visit(team), minutes: 150 })) == """
+    The team passes.
+
+    Chains:
+      Doc to Pat: Ana (spoken English to signed ASL)
+        to relieve Ana: Bo (spoken English to signed ASL)
+      Doc to Mum: Bo (spoken English to spoken Spanish)
+        to relieve Bo: Sol (spoken English to spoken Spanish)
+        while Ana rests: Sol (spoken English to spoken Spanish)
+      Pat to Doc: Ana (signed ASL to spoken English)
+        to relieve Ana: Bo (signed ASL to spoken English)
+      Pat to Mum (not required): no qualified chain
+      Mum to Doc: Bo (spoken Spanish to spoken English)
+        to relieve Bo: Sol (spoken Spanish to spoken English)
+      Mum to Pat (not required): no qualified chain
+
+    """
+}
+
 test "two people aren't described if a speaker needs more than one chain" {
   expect describe(judge(Booking { ..tactile_visit(), minutes: 45 })) == """
     The team does not pass.
