@@ -1,10 +1,40 @@
 // Works out who has to change places while a colleague rests.
 import ./chains { Chain, Link }
-import ./plans { Plan }
+import ./planning { plan_with }
+import ./plans { Plan, Speech }
+
+// Keeps the reliefs in a plan for a rest, and puts back the usual chains that can go beside them.
+// The links are those that can be worked during the rest.
+pub fn changing_places(
+  usual: Plan,
+  resting: Plan,
+  is_relieved: [Bool],
+  links: [Link],
+  speech: Speech,
+) -> Plan {
+  var plan = making_room(usual, resting, is_relieved)
+  for listener, chain in usual {
+    if is_relieved[listener] or plan[listener] == chain { continue }
+
+    // This chain may only be in the way of a poor choice for another listener.
+    wanted: List<Chain?> = List.filled_by(usual.size, at => if is_relieved[at] {
+      plan[at]
+    } else if at == listener or plan[at] == usual[at] {
+      usual[at]
+    } else {
+      none
+    })
+
+    better = plan_with(wanted, links, speech) else continue
+    plan = making_room(usual, better, is_relieved)
+  }
+
+  plan
+}
 
 // Starts from the usual plan with the reliefs put in. Any other listener gets their chain from the
 // plan for the rest only if their usual one is in the way, and that may displace another in turn.
-pub fn making_room(usual: [Chain], resting: [Chain], is_relieved: [Bool]) -> Plan {
+fn making_room(usual: [Chain], resting: [Chain], is_relieved: [Bool]) -> Plan {
   var is_moved = copy is_relieved
   loop {
     moved = positions_in(usual).filter(at => is_moved[at])

@@ -1,3 +1,4 @@
+import ./bookings { Languages }
 import ./languages { Language }
 import ./names { Name }
 import ./samples { asl, bsl, english, link, spanish, tactile_asl }
@@ -28,4 +29,21 @@ test "a relief may share a signed link, but not a tactile one" {
   both = [language, language]
   expect making_room(direct(both, ["Ana", "Bo"]), direct(both, ["Bo", "Cy"]), [true, false])
     == direct(both, ["Bo", second])
+}
+
+test "someone who's free is used before a second colleague is moved" {
+  usual = direct(three, ["Ana", "Bo", "Cy"])
+  resting = direct(three, ["Bo", "Cy", "Dee"])
+  links = (usual[1..] + resting).flat_map(chain => chain)
+  audience: List<Languages?> = three.map(language => Languages([language]))
+  speech = Speech { sources: [english], audience, max_links: 1 }
+  is_relieved = [true, false, false]
+  expect changing_places(usual, resting, is_relieved, links, speech) == resting
+  expect changing_places(
+    usual,
+    resting,
+    is_relieved,
+    links + [link("Eve", english, spanish)],
+    speech,
+  ) == direct(three, ["Bo", "Eve", "Cy"])
 }

@@ -29,12 +29,17 @@ pub fn plan_around(wanted: [Chain?], links: [Link], speech: Speech) -> Plan? {
   claim if result is some(plan) { is_plan_for(plan, links, speech) }
   claim (result is not none) == is_solvable(links, speech)
 
-  if search(links, speech, jobs_in(wanted)) is some(found) {
-    plan = List.filled_by(found.size, listener => wanted[listener] else found[listener])
-    if is_simultaneous(plan) { return plan }
-  }
+  plan_with(wanted, links, speech) else find_plan(links, speech)
+}
 
-  find_plan(links, speech)
+// Finds a plan that has the wanted chains. It may miss one if they aren't shortest ones.
+pub fn plan_with(wanted: [Chain?], links: [Link], speech: Speech) -> Plan? {
+  proved require can_be_wanted(wanted, links, speech)
+  claim if result is some(plan) { is_plan_for(plan, links, speech) }
+
+  found = try search(links, speech, jobs_in(wanted))
+  plan = List.filled_by(found.size, listener => wanted[listener] else found[listener])
+  if is_simultaneous(plan) { plan } else { none }
 }
 
 pub spec fn can_be_wanted(wanted: [Chain?], links: [Link], speech: Speech) -> Bool {

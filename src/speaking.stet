@@ -3,7 +3,7 @@ part proofs/speaking
 
 import ./bookings { Booking, Languages, Participant }
 import ./chains { Chain, Goal, Link, is_chain }
-import ./changing { making_room }
+import ./changing { changing_places }
 import ./names { Name }
 import ./planning { can_be_wanted, plan_around }
 import ./plans { Plan, Speech, is_chain_for, is_plan_for, is_solvable, uses_only }
@@ -220,7 +220,7 @@ fn find_plans(booking: Booking, links: [Link], speech: Speech, alone: [Route]) -
     proof reliefs_can_be_wanted(booking, links, speech, alone, usual, name, remaining, shown)
     if plan_around(shown, remaining, speech) is some(relief) {
       is_relieved = usual.map(chain => tires(booking, chain, name))
-      reliefs[name] = making_room(usual, relief, is_relieved)
+      reliefs[name] = changing_places(usual, relief, is_relieved, remaining, speech)
     } else {
       restless.push(name)
     }

@@ -132,7 +132,14 @@ test "reliefs, changes and unchanged chains form one plan, and no change could b
       expect not shown.has(none) and belong_to_a_plan(shown, resting)
       for at, route in routes {
         if route.change_for(name) is none { continue }
-        var without = copy shown
+
+        // It has to change, whatever is done for the other listeners who change.
+        var without: List<Chain?> = routes.map(each => if each.change_for(name) is none {
+          each.relief_for(name) else each.chain
+        } else {
+          none
+        })
+
         without[at] = route.chain
         expect route.relief_for(name) is none and not belong_to_a_plan(without, resting)
         changed += 1
