@@ -121,7 +121,7 @@ fn needs_of_plans(booking: Booking, links: [Link]) -> List<Need> {
 }
 
 // Lists each different speech once.
-fn speeches_in(booking: Booking) -> List<Speech> {
+pub fn speeches_in(booking: Booking) -> List<Speech> {
   claim every speech in result { is_given(booking, speech) }
   claim every speaker in booking.participants {
     any speech in result { is_speech_of(booking, speaker, speech) }

@@ -148,7 +148,7 @@ pub fn trace_route(
 }
 
 // Someone who can't be relieved is in every chain, so it doesn't matter which one is given.
-fn plan_rests(booking: Booking, links: [Link], goal: Goal, chain: [Link]) -> List<Rest> {
+pub fn plan_rests(booking: Booking, links: [Link], goal: Goal, chain: [Link]) -> List<Rest> {
   claim every rest in result { is_right_rest(booking, links, goal, rest) }
   claim every name: Name {
     spares(booking, chain, name) == not any rest in result { rest.interpreter == name }

@@ -116,7 +116,7 @@ fn targets_for(booking: Booking, speaker: Participant, listener: Participant) ->
   if is_listening(booking, speaker, listener) { listener.understands } else { none }
 }
 
-fn is_listening(booking: Booking, speaker: Participant, listener: Participant) -> Bool {
+pub fn is_listening(booking: Booking, speaker: Participant, listener: Participant) -> Bool {
   claim result == must_reach(booking, speaker, listener)
 
   speaker.name != listener.name and booking.requires(speaker.name, listener.name)
@@ -229,7 +229,7 @@ fn find_plans(booking: Booking, links: [Link], speech: Speech, alone: [Route]) -
   Plans { usual, reliefs, restless }
 }
 
-fn all_tired_by(booking: Booking, plan: [Chain]) -> List<Name> {
+pub fn all_tired_by(booking: Booking, plan: [Chain]) -> List<Name> {
   claim every name: Name { result.has(name) or gives_rest(booking, plan, name) }
 
   Set.of(plan.flat_map(chain => tired_by(booking, chain))).keys().sorted()
