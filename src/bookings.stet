@@ -10,7 +10,8 @@ pub data Booking {
   minutes: Minutes,
   participants: List<Participant>,
   required_pairs: List<(Name, Name)>? = none,  // If there's no list, every pair is required.
-  interpreters: List<Interpreter>,  // This has the team, and anyone else who has been declined.
+  // The roster, best first. It has the team and anyone who's declined.
+  interpreters: List<Interpreter>,
   team: List<Name>,
   take_turns: Bool = false,  // If so, people wait while an interpreter repeats things for others.
 }

@@ -152,6 +152,36 @@ pub fn passes(booking: Booking) -> Bool {
   if booking.take_turns { verdict(booking) == Verdict {} } else { has_all_plans(booking) }
 }
 
+pub fn passes_with(booking: Booking, team: [Name]) -> Bool { passes(Booking { ..booking, team }) }
+
+pub fn bookable(booking: Booking) -> List<Name> {
+  booking.interpreters
+    .filter(
+      each => not booking.team.has(each.name)
+        and may_work(Booking { ..booking, team: [each.name] }, each)
+    )
+    .map(each => each.name)
+}
+
+// Lists the ways to choose this many, with those whose first people are earliest coming first.
+fn choices_among(people: [Name], size: Int) -> List<List<Name>> {
+  if size == 0 { return [[]] }
+  first = people.first() else return []
+  choices_among(people[1..], size - 1).map(others => [first] + others)
+    + choices_among(people[1..], size)
+}
+
+pub fn to_book(booking: Booking) -> List<Name>? {
+  people = bookable(booking)
+  for size in 0..=people.size {
+    for choice in choices_among(people, size) {
+      if passes_with(booking, booking.team + choice) { return choice }
+    }
+  }
+
+  none
+}
+
 // True if two people are to be described when no one person would do.
 pub fn may_advise_two(booking: Booking) -> Bool {
   booking.take_turns or booking.participants.all(speaker => {
@@ -239,6 +269,27 @@ pub fn busy_booking(edit rng: random.Rng) -> Booking {
   // A larger team would have too many long chains for the model to try.
   longest = if interpreters.size <= 4 { Int.max_value() } else { 3 }
   booking.rules.max_relay = [1, 2, longest][rng.below(3)]
+  booking
+}
+
+// Draws a booking with a short team, from a roster in which several have the same directions.
+pub fn roster_booking(edit rng: random.Rng) -> Booking {
+  var booking = if rng.below(3) == 0 { random_booking(edit rng) } else { busy_booking(edit rng) }
+  for i in 0..min(booking.interpreters.size, 3) {
+    var twin = booking.interpreters[rng.below(booking.interpreters.size)]
+    twin.name = "Twin {i}"
+    rng.shuffle(edit twin.directions)
+    booking.interpreters.push(twin)
+  }
+
+  rng.shuffle(edit booking.interpreters)
+  roster = booking.interpreters.map(interpreter => interpreter.name)
+  booking.team = some_of(edit rng, roster, [0, 30, 60][rng.below(3)])
+  rng.shuffle(edit booking.team)
+  booking.take_turns = rng.below(4) == 0
+
+  // The whole roster would have too many long chains for the model to try.
+  booking.rules.max_relay = min(booking.rules.max_relay, if roster.size <= 6 { 3 } else { 2 })
   booking
 }
 

@@ -1,4 +1,4 @@
-// Decides which members of the team may work at this appointment.
+// Decides which interpreters may work at this appointment.
 import ./bookings { Booking, Interpreter }
 import ./chains { Link }
 import ./names { Name }
@@ -63,6 +63,17 @@ pub fn set_aside(booking: Booking) -> List<SetAside> {
 
   members = booking.interpreters.filter(interpreter => booking.team.has(interpreter.name))
   members.filter_map(member => objection_to(booking, member))
+}
+
+// Lists the positions in the roster of those who aren't on the team, and could join it.
+pub fn bookable(booking: Booking) -> List<Size> {
+  var found = List<Size>()
+  for at, interpreter in booking.interpreters {
+    if booking.team.has(interpreter.name) { continue }
+    if objection_to(booking, interpreter) is none { found.push(at) }
+  }
+
+  found
 }
 
 fn objection_to(booking: Booking, interpreter: Interpreter) -> SetAside? {

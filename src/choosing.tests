@@ -1,0 +1,41 @@
+import random
+import ./model
+import ./samples { asl, both_ways, bsl, english, one_way, visit }
+import ./staffing
+
+fn to_book(booking: Booking) -> List<Name>? {
+  names_at(booking, try fewest_to_book(Tryout(booking), staffing.bookable(booking)))
+}
+
+fn unstaffed(roster: [Interpreter]) -> Booking { Booking { ..visit(asl, roster), team: [] } }
+
+test "one person late in the roster is booked before two early ones" {
+  halves = [one_way("Ana", asl, english), one_way("Bo", english, asl)]
+  expect to_book(unstaffed(halves)) == ["Ana", "Bo"]
+  expect to_book(unstaffed(halves + [both_ways("Cy", asl, english)])) == ["Cy"]
+}
+
+test "someone who has the same directions as an earlier person can still be their partner" {
+  roster = List.filled_by(3, i => both_ways("I{i}", asl, english))
+  expect to_book(Booking { ..unstaffed(roster), minutes: 90 }) == ["I0", "I1"]
+}
+
+test "nobody is added to a team that passes, and no choice is made if none would" {
+  expect to_book(visit(asl, [both_ways("Ana", asl, english)])) == []
+  expect to_book(unstaffed([both_ways("Ana", bsl, english)])) is none
+  expect to_book(unstaffed([])) is none
+}
+
+test "the choice is the one that the model finds by trying them all" {
+  var rng = random.new(15), several = 0, hopeless = 0
+  for _ in 0..400 {
+    booking = model.roster_booking(edit rng)
+    choice = to_book(booking)
+    expect choice == model.to_book(booking)
+
+    if choice is none { hopeless += 1 }
+    if (choice?.size else 0) >= 3 { several += 1 }
+  }
+
+  expect several > 20 and hopeless > 20
+}
