@@ -11,12 +11,21 @@ import ./src/recruiting
 import ./src/routes
 import ./src/speaking
 import ./src/staffing
+import ./src/suggestions
 
 // Fails if the booking has no clear meaning. The claims in src/fit.stet say what a report means.
 pub fn judge(booking: Booking) -> Report fails Mistake {
   claim same as fit.judge
 
   fit.judge(booking)
+}
+
+// Says whom to book from the roster and whom to release, and fails just when `judge` does. The
+// claims in src/suggestions.stet say what a suggestion means.
+pub fn suggest(booking: Booking) -> Suggestion fails Mistake {
+  claim same as suggestions.suggest
+
+  suggestions.suggest(booking)
 }
 
 // What the agency supplies.
@@ -44,4 +53,7 @@ pub type TooMuch = speaking.TooMuch
 pub type SetAside = staffing.SetAside
 pub type Newcomer = recruiting.Newcomer
 pub type Need = recruiting.Need
+pub type Suggestion = suggestions.Suggestion
+pub type Lineup = suggestions.Lineup
+pub type Recruit = suggestions.Recruit
 pub type Mistake = bookings.Mistake

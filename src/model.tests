@@ -6,6 +6,7 @@ import ./chains { Chain, Link }
 import ./languages { Direction, Language }
 import ./names { Name }
 import ./samples { asl, bsl, english, meeting, spanish, tactile_asl, tactile_bsl }
+import ./suggestions { Lineup, Recruit }
 
 pub fn all_chains(booking: Booking, speaker: Participant, listener: Participant) -> List<Chain> {
   speaker.expresses.flat_map(language => chains_after(booking, [], language, listener))
@@ -180,6 +181,23 @@ pub fn to_book(booking: Booking) -> List<Name>? {
   }
 
   none
+}
+
+pub fn lineup_for(booking: Booking) -> Lineup? {
+  booked = try to_book(booking)
+  var kept = copy booking.team
+  for at in reverse 0..booking.team.size {
+    if passes_with(booking, kept[..at] + kept[at + 1..] + booked) { kept.remove(at) }
+  }
+
+  recruits = booked.map(name => {
+    staying = kept + booked.filter(other => other != name)
+    able = bookable(booking)
+      .filter(other => not booked.has(other) and passes_with(booking, staying + [other]))
+    Recruit { name, stand_ins: able.first_items(3) }
+  })
+
+  Lineup { proposed: booking.team, kept, booked: recruits }
 }
 
 // True if two people are to be described when no one person would do.

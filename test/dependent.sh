@@ -25,9 +25,9 @@ echo 'passes: false, overloaded: Ana and Dee' | diff - printed
 # A caller can build a booking without JSON, tell its mistakes apart, and name each part of a report.
 cat > src/main.tests <<'END'
 import agency/team_fit {
-  Chain, Direction, Interpreter, Language, Languages, Link, Minutes, Mistake, Modality, Name, Need,
-  Newcomer, Participant, RelayLength, Report, Rest, Route, Rules, SetAside, SoloMinutes, TooMuch,
-  judge,
+  Chain, Change, Direction, Interpreter, Language, Languages, Lineup, Link, Minutes, Mistake,
+  Modality, Name, Need, Newcomer, Participant, Recruit, RelayLength, Report, Rest, Route, Rules,
+  SetAside, SoloMinutes, Suggestion, TooMuch, judge, suggest,
 }
 
 test "the whole interface can be used from outside" {
@@ -65,6 +65,13 @@ test "the whole interface can be used from outside" {
   expect report.too_much == List<TooMuch>() and report.newcomer?.is_possible() == true
   expect judge(Booking { ..booking, take_turns: true }).routes == report.routes
   expect judge(Booking { ..booking, team: ["Cy"] }) fails Mistake.unknown_member("Cy")
+  expect route.changes == List<Change>()
+
+  suggestion: Suggestion = suggest(Booking { ..booking, minutes: 30, team: ["Bo"] })
+  booked: List<Recruit> = [Recruit { name: "Ana", stand_ins: [] }]
+  expect suggestion.lineup == Lineup { proposed: ["Bo"], kept: [], booked }
+  expect suggestion.lineup?.team() == ["Ana"] and suggestion.lineup?.released() == ["Bo"]
+  expect suggestion.report.passes() and suggest(booking).lineup is none
 }
 END
 
