@@ -1,4 +1,4 @@
-// team-fit [FILE]
+// team-fit [--suggest] [FILE]
 //
 // Reads a booking in JSON from the named file, or from standard input, and prints the report.
 import cli
@@ -7,10 +7,14 @@ import json
 import system
 import ./bookings { Booking }
 import ./fit
+import ./suggestions
 import ./wording
 
 // Judges whether a booking's team of interpreters lets everyone understand everyone else.
-data Options { file: cli.File? }
+data Options {
+  suggest: Bool,  // say whom to book from the roster, and whom to release
+  file: cli.File?,
+}
 
 Options is cli.Cli { file as "FILE" }
 
@@ -26,6 +30,18 @@ fn read_booking(file: cli.File?) -> Booking {
   json.decode_strict<Booking>(input.read_all())
 }
 
+// Gives what to print, and whether the team that it reports on passes.
+fn answer(options: Options) -> (Text, Bool) {
+  booking = read_booking(options.file)
+  if options.suggest {
+    suggestion = suggestions.suggest(booking)
+    return (wording.describe_suggestion(suggestion), suggestion.report.passes())
+  }
+
+  report = fit.judge(booking)
+  (wording.describe(report), report.passes())
+}
+
 // Prints the message on standard error, with any control characters escaped, and returns the code.
 fn report_error(exit: Exit, message: Str) -> u8 {
   io.report(exit.code, "team-fit: {system.unquoted_line(message)}")
@@ -33,12 +49,12 @@ fn report_error(exit: Exit, message: Str) -> u8 {
 
 fn main() -> u8 {
   options = cli.read<Options>("team-fit") catch e { return cli.report(e) }
-  report = fit.judge(read_booking(options.file)) catch e { return report_error(:bad_input, "{e}") }
+  (text, passes) = answer(options) catch e { return report_error(:bad_input, "{e}") }
 
   // Unlike the buffered ways to print, this lets the command choose its code if a pipe is closed.
-  io.write_stdout(wording.describe(report)) catch e {
+  io.write_stdout(text) catch e {
     return report_error(:lost_output, "the report is incomplete: {e}")
   }
 
-  if report.passes() { Exit.team_passes.code } else { Exit.team_fails.code }
+  if passes { Exit.team_passes.code } else { Exit.team_fails.code }
 }

@@ -143,6 +143,29 @@ test "bad input gets a message and no verdict" with scenarios {
   })
 }
 
+test "--suggest exits with 0 for a team, 1 for none, and 2 for bad input" with scenarios {
+  with_tool(() => {
+    report = run_command("clinic.json").stdout
+    expect run_command("--suggest clinic.json")
+      == CommandResult { stdout: "Suggested team:\n  keep Ana\n  keep Dee\n\n{report}" }
+
+    example = clinic.utf8_lossy()
+    expect run_command("--suggest", input: example.replace(`["Ana", "Dee"]`, `["Bo", "Ana"]`))
+      == CommandResult {
+        stdout: "Suggested team:\n  release Bo\n  keep Ana\n  book Dee\n\n{report}",
+      }
+
+    longer = example.replace(`"minutes": 30`, `"minutes": 45`)
+    heading = "No team from this roster would pass. With everyone who may be booked:"
+    failure = run_command("", input: longer).stdout
+    expect run_command("--suggest", input: longer)
+      == CommandResult { exit_code: 1, stdout: "{heading}\n\n{failure}" }
+
+    expect run_command("--suggest", input: example.replace(`["Bo"]`, `["Bob"]`))
+      == refusal("Bob is declined, but isn't among the interpreters")
+  })
+}
+
 test "take_turns is true or false, and not a text or a number" with scenarios {
   value = each(`"true"`, `"yes"`, "1", "0")
   with_tool(() => {

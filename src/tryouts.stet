@@ -38,7 +38,7 @@ fn goals_in(booking: Booking) -> List<Goal> {
     for listener in booking.participants {
       if not is_listening(booking, speaker, listener) { continue }
       goals.add(Goal {
-        sources: speaker.expresses,
+        sources: copy speaker.expresses,
         targets: listener.understands,
         max_links: booking.rules.max_relay,
       })

@@ -5,6 +5,7 @@ import ./recruiting { Newcomer }
 import ./routes { Change, Rest, Route }
 import ./speaking { TooMuch }
 import ./staffing { SetAside }
+import ./suggestions { Recruit, Suggestion }
 
 pub fn describe(report: Report) -> Text {
   verdict = if report.passes() { "The team passes." } else { "The team does not pass." }
@@ -18,6 +19,26 @@ pub fn describe(report: Report) -> Text {
     + section("Set aside", report.set_aside.flat_map(member => set_aside_lines(member)))
     + (report.newcomer.map(newcomer => newcomer_section(newcomer)) else "")
     + section("Chains", report.routes.flat_map(route => route_lines(route)))
+}
+
+pub fn describe_suggestion(suggestion: Suggestion) -> Text {
+  report = describe(suggestion.report)
+  lineup = suggestion.lineup
+    else return "No team from this roster would pass. With everyone who may be booked:\n\n{report}"
+
+  members = lineup.proposed.map(name => if lineup.kept.has(name) {
+    "keep {name}"
+  } else {
+    "release {name}"
+  })
+
+  lines = members + lineup.booked.flat_map(recruit => recruit_lines(recruit))
+  listed = if lines.is_empty() { "nobody" } else { lines.join("\n  ") }
+  "Suggested team:\n  {listed}\n\n{report}"
+}
+
+fn recruit_lines(recruit: Recruit) -> List<Text> {
+  ["book {recruit.name}"] + recruit.stand_ins.map(name => "  or else {name}")
 }
 
 fn section(title: Str, lines: [Text]) -> Text {
