@@ -1,0 +1,85 @@
+#!/bin/sh
+# Runs --suggest on a roster of 200, for six participants in four languages. Each interpreter works
+# between English and one of twelve languages. The three that are needed come last in each dozen, so
+# that nearly every other choice of six is tried first.
+set -eu
+
+# Calls a function on each number from 1 to a count, and joins what it prints with commas.
+list() { for i in $(seq "$2"); do "$1" "$i"; done | paste -sd, -; }
+
+language() {
+  case $1 in
+    0) echo '"tactile ASL"' ;;
+    english) echo '"spoken English"' ;;
+    *) echo "\"signed S$1\"" ;;
+  esac
+}
+
+participant() {
+  case $1 in
+    1 | 2) own=$(language english) ;;
+    3 | 4) own=$(language 10) ;;
+    5) own=$(language 11) ;;
+    6) own=$(language 0) ;;
+  esac
+  echo "{\"name\": \"P$1\", \"expresses\": [$own], \"understands\": [$own]}"
+}
+
+# Those past the last tactile interpreter have S1 where they would have had tactile ASL.
+interpreter() {
+  a=$(language english)
+  b=$(language $(($1 % 12 == 0 && $1 > last_tactile ? 1 : $1 % 12)))
+  echo "{\"name\": \"I$1\", \"directions\": [{\"from\": $a, \"to\": $b}, {\"from\": $b, \"to\": $a}]}"
+}
+
+# Takes the last tactile interpreter, take_turns and the exit code. What's printed has to begin with
+# the file called expected.
+try() {
+  last_tactile=$1
+  cat > booking.json <<END
+{
+  "rules": {
+    "subjects": {"general": []},
+    "max_relay": 3,
+    "solo_minutes": {"signed": 60, "spoken": 120, "tactile": 30}
+  },
+  "subject": "general",
+  "minutes": 480,
+  "participants": [$(list participant 6)],
+  "interpreters": [$(list interpreter 200)],
+  "team": [],
+  "take_turns": $2
+}
+END
+
+  code=0
+  "$PROGRAM" --suggest booking.json > out || code=$?
+  [ "$code" = "$3" ]
+  head -n "$(wc -l < expected)" out | diff expected -
+}
+
+{
+  echo 'Suggested team:'
+  for i in 10 11 12 22 23 24; do
+    echo "  book I$i"
+    for later in 24 36 48; do echo "    or else I$((10 + (i - 10) % 12 + later))"; done
+  done
+  printf '\nThe team passes.\n'
+} > expected
+
+try 200 false 0
+try 200 true 0
+
+cat > expected <<END
+No team from this roster would pass. With everyone who may be booked:
+
+The team does not pass.
+
+Overloaded interpreters:
+  I12 needs a rest partner
+
+One more person would need:
+END
+
+try 12 false 1
+try 12 true 1
