@@ -8,9 +8,9 @@ import ./bookings { Booking, Interpreter, Participant }
 import ./chains { Chain, Link }
 import ./names { Name }
 import ./promises {
-  are_all_allowed_links, can_rest, gives_rest, has_every_plan, has_plan, has_plan_to_rest,
-  is_declined, is_overloaded, is_plan, is_required_pair, is_supported, is_too_much,
-  is_unsupported_pair, lacks_plan, must_reach, serves_every_pair, spares, team_works,
+  are_all_allowed_links, can_go_together, can_rest, gives_rest, has_every_plan, has_plan,
+  has_plan_to_rest, is_declined, is_overloaded, is_plan, is_required_pair, is_supported,
+  is_too_much, is_unsupported_pair, lacks_plan, must_reach, serves_every_pair, spares, team_works,
 }
 import ./recruiting { Newcomer }
 import ./reinforcing
@@ -67,14 +67,15 @@ pub fn judge(booking: Booking) -> Report {
     }
   }
 
-  // What's shown for each speaker is a plan, and so are the reliefs, wherever there is one.
+  // What's shown for each speaker is a plan, and so is what's shown for each rest, wherever there
+  // is one. A change of place is only shown where the usual chain would be in the way.
   claim if succeeds and not booking.take_turns {
     every speaker in booking.participants { shows_plans(booking, speaker, result.routes) }
   }
 
   // Nobody on a team that passes is shown doing two things at once, even to cover a rest.
   claim if succeeds and result.passes() and not booking.take_turns {
-    asks_one_thing_at_a_time(result.routes)
+    asks_one_thing_at_a_time(result.routes) and can_be_followed_in_rests(result.routes)
   }
 
   // There's exactly one route from each participant to each other one.
@@ -178,6 +179,30 @@ pub spec fn asks_one_thing_at_a_time(traced: [Route]) -> Bool {
     every b in traced {
       if a.speaker == b.speaker and a.listener != b.listener and a.is_required and b.is_required {
         are_compatible(a, b)
+      }
+    }
+  }
+}
+
+// Take any two chains that someone who follows the report would use for one speaker and their
+// required listeners while anyone rests, whether each is a relief, a change or the usual chain.
+pub spec fn can_be_followed_in_rests(traced: [Route]) -> Bool {
+  every a in traced {
+    every b in traced {
+      if a.speaker == b.speaker and a.listener != b.listener and a.is_required and b.is_required {
+        are_compatible_in_rests(a, b)
+      }
+    }
+  }
+}
+
+spec fn are_compatible_in_rests(a: Route, b: Route) -> Bool {
+  every resting: Name {
+    every first: Chain {
+      every second: Chain {
+        if a.shows_while(resting, first) and b.shows_while(resting, second) {
+          can_go_together(first, second)
+        }
       }
     }
   }

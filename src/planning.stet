@@ -35,7 +35,10 @@ pub fn plan_around(wanted: [Chain?], links: [Link], speech: Speech) -> Plan? {
 // Finds a plan that has the wanted chains. It may miss one if they aren't shortest ones.
 pub fn plan_with(wanted: [Chain?], links: [Link], speech: Speech) -> Plan? {
   proved require can_be_wanted(wanted, links, speech)
-  claim if result is some(plan) { is_plan_for(plan, links, speech) }
+  claim if result is some(plan) {
+    is_plan_for(plan, links, speech)
+      and every listener, wish in wanted { wish is none or wish == plan[listener] }
+  }
 
   found = try search(links, speech, jobs_in(wanted))
   plan = List.filled_by(found.size, listener => wanted[listener] else found[listener])

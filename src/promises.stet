@@ -111,6 +111,29 @@ pub spec fn can_work_at_once(plan: [Chain]) -> Bool {
   }
 }
 
+// The same, of just the chains to two different listeners.
+pub spec fn can_go_together(first: [Link], second: [Link]) -> Bool {
+  every p in 0..first.size {
+    every q in 0..second.size {
+      if first[p].interpreter == second[q].interpreter {
+        first[p] == second[q]
+          and if first[p].direction.to.modality is :tactile {
+            p + 1 < first.size
+              and q + 1 < second.size
+              and first[p + 1].interpreter == second[q + 1].interpreter
+          }
+      }
+    }
+  }
+}
+
+// The chain couldn't take this listener's place in the plan.
+pub spec fn is_in_the_way(chain: [Link], plan: [Chain], listener: Int) -> Bool {
+  any other in 0..plan.size {
+    other != listener and not can_go_together(chain, plan[other])
+  }
+}
+
 // The plan has a qualified chain to each required listener, in the order of the participants.
 pub spec fn is_plan(booking: Booking, speaker: Participant, plan: [Chain]) -> Bool {
   plan.size == booking.participants.size

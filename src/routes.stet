@@ -3,8 +3,8 @@ import ./bookings { Booking, Participant }
 import ./chains { Chain, Goal, Link, is_chain, shortest_chain }
 import ./names { Name }
 import ./promises {
-  are_all_allowed_links, can_rest, is_qualified, is_required_pair, is_served, is_supported,
-  is_tiring, spares,
+  are_all_allowed_links, can_rest, has_plan_to_rest, is_qualified, is_required_pair, is_served,
+  is_supported, is_tiring, spares,
 }
 
 // One direction of a pair. The speaker may be signing, and the listener watching or touching.
@@ -39,6 +39,7 @@ pub spec fn is_right(
     and route.is_required == is_required
     and (route.chain is not none) == is_supported(booking, speaker, listener)
     and has_right_rests(booking, speaker, listener, route)
+    and has_right_changes(booking, speaker, route)
     and route.fails_team() == (is_required and not is_served(booking, speaker, listener))
     and every chain: Chain {
       if route.shows(chain) { is_qualified(booking, speaker, listener, chain) }
@@ -64,12 +65,35 @@ pub spec fn has_right_rests(
     }
 }
 
+// A change is only shown for a rest that has a plan, and never beside a relief for the same person.
+pub spec fn has_right_changes(booking: Booking, speaker: Participant, route: Route) -> Bool {
+  every change in route.changes {
+    route.is_required
+      and not booking.take_turns
+      and has_plan_to_rest(booking, speaker, change.resting)
+      and not route.has_rest_for(change.resting)
+  }
+}
+
 pub spec fn Route.has_rest_for(self, interpreter: Name) -> Bool {
   any rest in @rests { rest.interpreter == interpreter }
 }
 
 pub spec fn Route.shows(self, chain: Chain) -> Bool {
-  @chain == chain or any rest in @rests { rest.relief == chain }
+  @chain == chain
+    or (any rest in @rests { rest.relief == chain })
+    or any change in @changes { change.chain == chain }
+}
+
+pub spec fn Route.has_change_for(self, resting: Name) -> Bool {
+  any change in @changes { change.resting == resting }
+}
+
+// Someone who follows the report would use this chain while the interpreter rests.
+pub spec fn Route.shows_while(self, resting: Name, chain: Chain) -> Bool {
+  (any rest in @rests { rest.interpreter == resting and rest.relief == chain })
+    or (any change in @changes { change.resting == resting and change.chain == chain })
+    or @chain == chain and not @has_rest_for(resting) and not @has_change_for(resting)
 }
 
 pub spec fn goal_for(booking: Booking, speaker: Participant, listener: Participant) -> Goal {

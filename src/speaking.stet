@@ -3,17 +3,18 @@ part proofs/speaking
 
 import ./bookings { Booking, Languages, Participant }
 import ./chains { Chain, Goal, Link, is_chain }
-import ./changing { changing_places }
+import ./changing { can_stay, changes_little, changing_places }
 import ./names { Name }
 import ./planning { can_be_wanted, plan_around }
 import ./plans { Plan, Speech, is_chain_for, is_plan_for, is_solvable, uses_only }
 import ./promises {
-  are_all_allowed_links, can_rest, gives_rest, has_plan, has_plan_to_rest, is_allowed, is_plan,
-  is_qualified, is_required_pair, lacks_plan, must_reach, needs_link, reaches_everyone, spares,
+  are_all_allowed_links, can_rest, gives_rest, has_plan, has_plan_to_rest, is_allowed,
+  is_in_the_way, is_plan, is_qualified, is_required_pair, lacks_plan, must_reach, needs_link,
+  reaches_everyone, spares,
 }
 import ./routes {
-  Change, Rest, Route, are_left_by, has_right_rests, is_right, is_right_rest, plan_rest, tired_by,
-  while_resting,
+  Change, Rest, Route, are_left_by, has_right_changes, has_right_rests, is_right, is_right_rest,
+  plan_rest, tired_by, while_resting,
 }
 
 // The speaker has no plan, or has one but none that lets this interpreter rest.
@@ -41,8 +42,8 @@ pub spec fn is_right_turn(booking: Booking, speaker: Participant, turn: Turn) ->
     }
 }
 
-// The speaker's chains form a plan, and the reliefs for each interpreter belong to one that rests
-// them, wherever there is such a plan.
+// The speaker's chains form a plan, and what's shown for each interpreter's rest forms one that
+// rests them, wherever there is such a plan.
 pub spec fn shows_plans(booking: Booking, speaker: Participant, routes: [Route]) -> Bool {
   (if has_plan(booking, speaker) {
     any plan: Plan {
@@ -60,7 +61,7 @@ pub spec fn shows_plans(booking: Booking, speaker: Participant, routes: [Route])
     }
 }
 
-// The speaker's required routes have the plan's chains, or have them as this person's reliefs.
+// The speaker's required routes have the plan's chains, as usual or while this person rests.
 pub spec fn shows(
   booking: Booking,
   speaker: Participant,
@@ -74,15 +75,27 @@ pub spec fn shows(
           and route.listener == listener.name
           and must_reach(booking, speaker, listener) {
         if resting is some(name) {
-          every rest in route.rests {
-            if rest.interpreter == name { rest.relief == plan[at] }
-          }
+          shows_rest(route, name, plan, at)
         } else {
           route.chain == plan[at]
         }
       }
     }
   }
+}
+
+// The route has the plan's chain as a relief, as a change that's needed, or else as its usual one.
+pub spec fn shows_rest(route: Route, resting: Name, plan: [Chain], at: Int) -> Bool {
+  0 <= at < plan.size
+    and (every rest in route.rests {
+      if rest.interpreter == resting { rest.relief == plan[at] }
+    })
+    and (every change in route.changes {
+      if change.resting == resting {
+        change.chain == plan[at] and route.chain is some(usual) and is_in_the_way(usual, plan, at)
+      }
+    })
+    and (route.has_rest_for(resting) or route.has_change_for(resting) or route.chain == plan[at])
 }
 
 pub spec fn is_speech_of(booking: Booking, speaker: Participant, speech: Speech) -> Bool {
@@ -143,6 +156,7 @@ pub fn plan_turn(
   proved require are_all_allowed_links(booking, links), are_routes_from(booking, speaker, alone)
   proved require booking.participants.all_distinct(participant => participant.name)
   proved require are_all_right(booking, links, known)
+  proved require not booking.take_turns
   claim is_right_turn(booking, speaker, result) and are_all_right(booking, links, known)
 
   speech = speech_of(booking, speaker)
@@ -166,7 +180,7 @@ fn turn_from(
   proved require are_all_allowed_links(booking, links), are_routes_from(booking, speaker, alone)
   proved require booking.participants.all_distinct(participant => participant.name)
   proved require is_speech_of(booking, speaker, speech), are_right(booking, links, speech, found)
-  proved require reaches_everyone(booking, speaker)
+  proved require reaches_everyone(booking, speaker), not booking.take_turns
   claim is_right_turn(booking, speaker, result)
 
   proof plans_match(booking, links, speaker, speech)
@@ -213,6 +227,7 @@ fn find_plans(booking: Booking, links: [Link], speech: Speech, alone: [Route]) -
   tired = all_tired_by(booking, usual)
   for done, name in tired {
     invariant every earlier in tired[..done] { reliefs.has(earlier) or restless.has(earlier) }
+    invariant are_reliefs(booking, links, speech, usual, reliefs)
 
     remaining = while_resting(booking, links, name)
     proof resting_plans(booking, links, speech, name, remaining)
@@ -220,7 +235,9 @@ fn find_plans(booking: Booking, links: [Link], speech: Speech, alone: [Route]) -
     proof reliefs_can_be_wanted(booking, links, speech, alone, usual, name, remaining, shown)
     if plan_around(shown, remaining, speech) is some(relief) {
       is_relieved = usual.map(chain => tires(booking, chain, name))
+      prove can_stay(usual, is_relieved, remaining, speech)
       reliefs[name] = changing_places(usual, relief, is_relieved, remaining, speech)
+      prove moves_few(booking, usual, name, reliefs[name])
     } else {
       restless.push(name)
     }
@@ -251,6 +268,9 @@ fn tires(booking: Booking, chain: [Link], interpreter: Name) -> Bool {
 
 // Lists the rests that move a listener to another chain, apart from those that have a relief there.
 fn changes_for(booking: Booking, plans: Plans, at: Size) -> List<Change> {
+  proved require at < plans.usual.size, every _, relief in plans.reliefs { at < relief.size }
+  claim are_changes(booking, plans, at, result)
+
   var changes = List<Change>()
   for resting, relief in plans.reliefs {
     if relief[at] != plans.usual[at] and not tires(booking, plans.usual[at], resting) {
@@ -271,9 +291,9 @@ fn planned_route(
   require at < booking.participants.size
   proved require are_all_allowed_links(booking, links)
   proved require must_reach(booking, speaker, booking.participants[at])
-  proved require are_plans_of(booking, speaker, plans)
+  proved require are_plans_of(booking, speaker, plans), not booking.take_turns
   claim is_right(booking, speaker, booking.participants[at], result)
-    and is_planned(result, plans, at)
+    and is_planned(booking, result, plans, at)
 
   listener = booking.participants[at]
   goal = Goal {
@@ -305,6 +325,7 @@ fn planned_route(
 
   prove every rest in route.rests { is_right_rest(booking, links, goal, rest) }
   prove has_right_rests(booking, speaker, listener, route)
+  prove has_right_changes(booking, speaker, route)
   proof rests_make_route_right(booking, speaker, listener, route)
   route
 }

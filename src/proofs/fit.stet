@@ -158,17 +158,33 @@ proof fn pair_has_no_clash(
   } by {
     anyone_can_rest(booking, speaker, first.interpreter)
   }
+
+  claim are_compatible_in_rests(a, b)
+
+  prove every resting: Name {
+    every first: Chain {
+      every second: Chain {
+        if a.shows_while(resting, first) and b.shows_while(resting, second) {
+          can_go_together(first, second)
+        }
+      }
+    }
+  } by {
+    anyone_can_rest(booking, speaker, resting)
+  }
 }
 
 proof fn plans_ask_one_thing(booking: Booking, traced: [Route]) {
   require are_traced(booking, booking.participants, traced)
-  claim if has_every_plan(booking) and not booking.take_turns { asks_one_thing_at_a_time(traced) }
+  claim if has_every_plan(booking) and not booking.take_turns {
+    asks_one_thing_at_a_time(traced) and can_be_followed_in_rests(traced)
+  }
 
   if has_every_plan(booking) and not booking.take_turns {
     prove every a in traced {
       every b in traced {
         if a.speaker == b.speaker and a.listener != b.listener and a.is_required and b.is_required {
-          are_compatible(a, b)
+          are_compatible(a, b) and are_compatible_in_rests(a, b)
         }
       }
     } by {

@@ -113,17 +113,27 @@ spec fn are_reliefs(
   booking: Booking,
   links: [Link],
   speech: Speech,
+  usual: Plan,
   reliefs: Map<Name, Plan>,
 ) -> Bool {
   every name, relief in reliefs {
-    is_plan_for(relief, links, speech) and gives_rest(booking, relief, name)
+    is_plan_for(relief, links, speech)
+      and gives_rest(booking, relief, name)
+      and moves_few(booking, usual, name, relief)
+  }
+}
+
+// A chain that doesn't tire the one who rests is only replaced if it would be in the way.
+spec fn moves_few(booking: Booking, usual: Plan, resting: Name, relief: Plan) -> Bool {
+  relief.size == usual.size and every at, chain in usual {
+    not spares(booking, chain, resting) or relief[at] == chain or is_in_the_way(chain, relief, at)
   }
 }
 
 spec fn are_right(booking: Booking, links: [Link], speech: Speech, found: Plans?) -> Bool {
   plans = found else return not is_solvable(links, speech)
   is_plan_for(plans.usual, links, speech)
-    and are_reliefs(booking, links, speech, plans.reliefs)
+    and are_reliefs(booking, links, speech, plans.usual, plans.reliefs)
     and (every name in plans.restless { not can_relieve(booking, links, speech, name) })
     and every name: Name {
       gives_rest(booking, plans.usual, name) or plans.reliefs.has(name) or plans.restless.has(name)
@@ -215,12 +225,31 @@ proof fn plans_are_the_speakers(
   }
 }
 
-spec fn is_planned(route: Route, plans: Plans, at: Int) -> Bool {
-  0 <= at < plans.usual.size and route.chain == plans.usual[at] and every rest in route.rests {
-    if plans.reliefs.get(rest.interpreter) is some(relief) {
-      at < relief.size and rest.relief == relief[at]
+spec fn are_changes(booking: Booking, plans: Plans, at: Int, changes: [Change]) -> Bool {
+  0 <= at < plans.usual.size
+    and (every change in changes {
+      plans.reliefs.get(change.resting) is some(relief)
+        and at < relief.size
+        and change.chain == relief[at]
+        and change.chain != plans.usual[at]
+        and spares(booking, plans.usual[at], change.resting)
+    })
+    and every name, relief in plans.reliefs {
+      at < relief.size
+        and if relief[at] != plans.usual[at] and spares(booking, plans.usual[at], name) {
+          any change in changes { change.resting == name }
+        }
     }
-  }
+}
+
+spec fn is_planned(booking: Booking, route: Route, plans: Plans, at: Int) -> Bool {
+  are_changes(booking, plans, at, route.changes)
+    and route.chain == plans.usual[at]
+    and every rest in route.rests {
+      if plans.reliefs.get(rest.interpreter) is some(relief) {
+        at < relief.size and rest.relief == relief[at]
+      }
+    }
 }
 
 proof fn plans_are_shown(
@@ -236,7 +265,7 @@ proof fn plans_are_shown(
   require every name in plans.restless { not has_plan_to_rest(booking, speaker, name) }
   require are_routes_from(booking, speaker, routes)
   require every at, listener in booking.participants {
-    if must_reach(booking, speaker, listener) { is_planned(routes[at], plans, at) }
+    if must_reach(booking, speaker, listener) { is_planned(booking, routes[at], plans, at) }
   }
 
   claim shows_plans(booking, speaker, routes)
@@ -246,7 +275,9 @@ proof fn plans_are_shown(
 
   // Nobody is shown a relief if the usual plan rests them.
   prove every name: Name {
-    if gives_rest(booking, plans.usual, name) { shows(booking, speaker, routes, plans.usual, name) }
+    if gives_rest(booking, plans.usual, name) and not plans.reliefs.has(name) {
+      shows(booking, speaker, routes, plans.usual, name)
+    }
   }
 }
 
@@ -264,6 +295,8 @@ proof fn rests_make_route_right(
     if rest.relief is some(relief) { is_qualified(booking, speaker, listener, relief) }
   }
 
+  require has_right_changes(booking, speaker, route)
+  require every change in route.changes { is_qualified(booking, speaker, listener, change.chain) }
   claim is_right(booking, speaker, listener, route)
 
   prove if route.has_every_relief() {
