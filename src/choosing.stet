@@ -1,15 +1,57 @@
 // Finds the fewest people to add to a team. Each is given by their position in the roster.
+part proofs/choosing
+
 import ./bookings { Booking, Interpreter }
+import ./chains { Link }
 import ./names { Name }
+import ./teams {
+  are_bookable, is_bookable, is_offered, more_still_work, replacement_works, works_with,
+}
 import ./tryouts { Tryout }
+
+// Some team that's drawn from the proposed members and the chosen people would pass.
+pub spec fn suffices(booking: Booking, chosen: [Size]) -> Bool {
+  any team: List<Name> {
+    is_drawn_from(booking, chosen, team) and works_with(booking, team)
+  }
+}
+
+pub spec fn is_drawn_from(booking: Booking, chosen: [Size], team: [Name]) -> Bool {
+  every name in team {
+    booking.team.has(name) or any at in chosen {
+      at < booking.interpreters.size and booking.interpreters[at].name == name
+    }
+  }
+}
+
+// It would be enough to add at most this many of the candidates to those who are chosen.
+pub spec fn can_add(booking: Booking, chosen: [Size], candidates: [Size], size: Int) -> Bool {
+  any others: List<Size> {
+    others.size <= size and is_among(others, candidates) and suffices(booking, chosen + others)
+  }
+}
+
+pub spec fn is_among(choice: [Size], candidates: [Size]) -> Bool {
+  every at in choice { candidates.has(at) }
+}
 
 // Of the smallest choices that make the team pass, this gives the earliest in the roster.
 pub fn fewest_to_book(tryout: Tryout, candidates: [Size]) -> List<Size>? {
+  spec booking = tryout.booking
+  proved require can_choose_from(booking, [], candidates)
+  claim (result is not none) == suffices(booking, candidates)
+  claim if result is some(choice) {
+    is_choice(booking, [], candidates, choice)
+      and not can_add(booking, [], candidates, choice.size - 1)
+  }
+
   if is_enough(tryout, []) { return [] }
 
   // One more person never makes a team fail, so this saves trying every smaller choice.
   if not is_enough(tryout, candidates) { return none }
   for size in 1..=candidates.size {
+    invariant not can_add(booking, [], candidates, size - 1)
+
     if first_choice(tryout, [], candidates, size) is some(choice) { return choice }
   }
 
@@ -18,6 +60,18 @@ pub fn fewest_to_book(tryout: Tryout, candidates: [Size]) -> List<Size>? {
 
 // Finds this many more people to add to those who are chosen, given that fewer won't do.
 fn first_choice(tryout: Tryout, chosen: [Size], candidates: [Size], size: Size) -> List<Size>? {
+  spec booking = tryout.booking
+  proved require can_choose_from(booking, chosen, candidates)
+  proved require not can_add(booking, chosen, candidates, size - 1)
+  claim if result is some(choice) {
+    choice.size == size and is_choice(booking, chosen, candidates, choice)
+  } else {
+    not can_add(booking, chosen, candidates, size)
+  }
+
+  claim terminates
+  decreases size
+
   if size == 0 {
     return if is_enough(tryout, chosen) { [] } else { none }
   }
@@ -25,7 +79,14 @@ fn first_choice(tryout: Tryout, chosen: [Size], candidates: [Size], size: Size) 
   roster = tryout.booking.interpreters
   var left = copy candidates
   while left.size >= size {
+    invariant are_bookable(booking, left) and is_among(left, candidates)
+    invariant if can_add(booking, chosen, candidates, size) { can_add(booking, chosen, left, size) }
+    decreases left.size
+
+    spec before = left
     first = left.remove(0)
+    spec later = left
+    proof fewer_still_fail(booking, chosen, candidates, first, later, size)
 
     // allow(deep-input): each level books another person.
     if first_choice(tryout, chosen + [first], left, size - 1) is some(others) {
@@ -35,19 +96,31 @@ fn first_choice(tryout: Tryout, chosen: [Size], candidates: [Size], size: Size) 
     // No choice has this person, so none has anyone whom they could replace. That's why the time
     // depends on how many sets of directions there are, and not on how many people have each.
     left.retain(other => not covers(roster[first], roster[other]))
+    proof covered_can_be_dropped(booking, chosen, before, later, left, size)
   }
 
+  proof too_few_are_left(booking, chosen, candidates, left, size)
   none
 }
 
 fn is_enough(tryout: Tryout, chosen: [Size]) -> Bool {
-  tryout.passes(tryout.booking.team + names_at(tryout.booking, chosen))
+  proved require every at in chosen { at < tryout.booking.interpreters.size }
+  claim result == suffices(tryout.booking, chosen)
+
+  team = tryout.booking.team + names_at(tryout.booking, chosen)
+  proof whole_team_decides(tryout.booking, chosen, team)
+  tryout.passes(team)
 }
 
 pub fn names_at(booking: Booking, positions: [Size]) -> List<Name> {
+  proved require every at in positions { at < booking.interpreters.size }
+  claim are_names_at(booking, positions, result)
+
   positions.map(at => booking.interpreters[at].name)
 }
 
 fn covers(first: Interpreter, second: Interpreter) -> Bool {
+  claim result == can_replace(first, second)
+
   second.directions.all(direction => first.directions.has(direction))
 }

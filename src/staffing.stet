@@ -3,6 +3,7 @@ import ./bookings { Booking, Interpreter }
 import ./chains { Link }
 import ./names { Name }
 import ./promises { are_all_allowed_links, has_credentials, is_declined }
+import ./teams { are_bookable, is_bookable }
 
 // A member of the team who may not work, and all the reasons why.
 pub data SetAside { interpreter: Name, declined_by: List<Name>, missing_credentials: List<Name> }
@@ -67,8 +68,20 @@ pub fn set_aside(booking: Booking) -> List<SetAside> {
 
 // Lists the positions in the roster of those who aren't on the team, and could join it.
 pub fn bookable(booking: Booking) -> List<Size> {
+  claim if booking.rules.subjects.has(booking.subject) { succeeds }
+  claim if succeeds {
+    are_bookable(booking, result) and every at in 0..booking.interpreters.size {
+      if is_bookable(booking, at) { result.has(at) }
+    }
+  }
+
   var found = List<Size>()
   for at, interpreter in booking.interpreters {
+    invariant are_bookable(booking, found) and every each in found { each < at }
+    invariant every done in 0..at {
+      if is_bookable(booking, done) { found.has(done) }
+    }
+
     if booking.team.has(interpreter.name) { continue }
     if objection_to(booking, interpreter) is none { found.push(at) }
   }

@@ -1,9 +1,18 @@
 // Suggests whom to book from the roster, and whom to release.
+part proofs/suggestions
+
 import ./bookings { Booking }
-import ./choosing { fewest_to_book, names_at }
+import ./choosing {
+  are_names_at, can_add, fewest_to_book, is_among, is_drawn_from, names_at, suffices,
+  whole_team_decides,
+}
 import ./fit { Report, judge }
 import ./names { Name }
+import ./soundness { are_told_apart, has_mistake, is_sound }
 import ./staffing
+import ./teams {
+  are_bookable, is_bookable, is_eligible, may_be_booked, more_still_work, works_with,
+}
 import ./tryouts { Tryout }
 
 pub data Suggestion {
@@ -28,42 +37,145 @@ pub fn Lineup.released(self) -> List<Name> { @proposed.filter(name => not @kept.
 
 // Fails with a Mistake if the booking has no clear meaning.
 pub fn suggest(booking: Booking) -> Suggestion {
+  claim succeeds == is_sound(booking)
+  claim if fails mistake { has_mistake(booking, mistake) }
+  claim terminates
+  claim never panics except ["deep recursion"]
+
+  // The report passes just when a team is suggested.
+  claim if succeeds { result.report.passes() == (result.lineup is not none) }
+
+  // A suggested team passes, also with any one stand-in, and has nobody who may not work.
+  claim if succeeds and result.lineup is some(lineup) { is_right_lineup(booking, lineup) }
+
+  // If any team from the roster would pass then one is suggested, and none has fewer new people.
+  claim if succeeds {
+    every team: List<Name> {
+      if is_from_roster(booking, team) and works_with(booking, team) {
+        result.lineup is some(lineup) and lineup.booked.size <= newcomers_in(booking, team)
+      }
+    }
+  }
+
   booking.validate()
   tryout = Tryout(booking)
   candidates = staffing.bookable(booking)
+  proof roster_has_no_repeats(booking)
+  proof teams_are_choices(booking, candidates)
   chosen = fewest_to_book(tryout, candidates) else {
     everyone = booking.team + names_at(booking, candidates)
-    return Suggestion { lineup: none, report: judge(Booking { ..booking, team: everyone }) }
+    proof whole_team_decides(booking, candidates, everyone)
+    proof additions_are_distinct(booking, booking.team, candidates, everyone)
+    return Suggestion { lineup: none, report: report_for(booking, everyone) }
   }
 
-  booked = names_at(booking, chosen)
+  lineup = lineup_for(tryout, candidates, chosen)
+  Suggestion { report: report_for(booking, lineup.team()), lineup }
+}
+
+pub spec fn is_right_lineup(booking: Booking, lineup: Lineup) -> Bool {
+  lineup.proposed == booking.team
+    and (every name in lineup.kept { booking.team.has(name) and is_eligible(booking, name) })
+    and (every recruit in lineup.booked { may_be_booked(booking, recruit.name) })
+    and any team: List<Name> {
+      team == lineup.kept + lineup.booked.map(recruit => recruit.name)
+        and works_with(booking, team)
+        and (every member in lineup.kept { is_needed(booking, team, member) })
+        and every recruit in lineup.booked {
+          every name in recruit.stand_ins {
+            may_be_booked(booking, name)
+              and not team.has(name)
+              and can_stand_in(booking, team, recruit.name, name)
+          }
+        }
+    }
+}
+
+// No part of the team would pass without this member.
+spec fn is_needed(booking: Booking, team: [Name], member: Name) -> Bool {
+  every others: List<Name> {
+    if every name in others { team.has(name) and name != member } {
+      not works_with(booking, others)
+    }
+  }
+}
+
+spec fn can_stand_in(booking: Booking, team: List<Name>, recruit: Name, stand_in: Name) -> Bool {
+  works_with(booking, team.map(name => if name == recruit { stand_in } else { name }))
+}
+
+spec fn is_from_roster(booking: Booking, team: [Name]) -> Bool {
+  every name in team { booking.team.has(name) or may_be_booked(booking, name) }
+}
+
+spec fn newcomers_in(booking: Booking, team: [Name]) -> Int {
+  team.count(name => not booking.team.has(name))
+}
+
+fn report_for(booking: Booking, team: List<Name>) -> Report {
+  proved require is_sound(booking), is_from_roster(booking, team), team.all_distinct(name => name)
+  claim succeeds and result.passes() == works_with(booking, team)
+
+  proof team_is_sound(booking, Booking { ..booking, team })
+  judge(Booking { ..booking, team })
+}
+
+fn lineup_for(tryout: Tryout, candidates: [Size], chosen: [Size]) -> Lineup {
+  spec booking = tryout.booking
+  proved require is_sound(booking), are_bookable(booking, candidates)
+  proved require are_bookable(booking, chosen), suffices(booking, chosen)
+  claim is_right_lineup(booking, result) and result.booked.size == chosen.size
+  claim (result.kept + result.booked.map(recruit => recruit.name)).all_distinct(name => name)
+
+  booked = names_at(tryout.booking, chosen)
+  proof roster_has_no_repeats(booking)
+  proof additions_are_distinct(booking, booking.team, chosen, booking.team + booked)
+  proof team_fits_roster(booking, booking.team + booked)
+  proof whole_team_decides(booking, chosen, booking.team + booked)
   kept = members_to_keep(tryout, booked)
   team = kept + booked
-  others = names_at(booking, candidates.filter(at => not chosen.has(at)))
-  lineup = Lineup {
-    proposed: booking.team,
-    kept,
-    booked: booked.map(name => Recruit {
-      name,
-      stand_ins: stand_ins_for(tryout, team, name, others),
-    }),
+  proof additions_are_distinct(booking, kept, chosen, team)
+  others = names_at(tryout.booking, candidates.filter(at => not chosen.has(at)))
+  prove every name in others { may_be_booked(booking, name) and not team.has(name) }
+  prove every member in kept { is_eligible(booking, member) } by {
+    needed_is_eligible(booking, team, member)
   }
 
-  Suggestion { lineup, report: judge(Booking { ..booking, team }) }
+  recruits =
+    booked.map(name => Recruit { name, stand_ins: stand_ins_for(tryout, team, name, others) })
+  prove recruits.map(recruit => recruit.name) == booked
+  Lineup { proposed: tryout.booking.team, kept, booked: recruits }
 }
 
 // Releases each member whom the team can do without, from the last to the first.
 fn members_to_keep(tryout: Tryout, booked: [Name]) -> List<Name> {
+  spec booking = tryout.booking
+  proved require are_kept(booking, booking.team, booked)
+  claim are_kept(booking, result, booked)
+  claim every member in result { is_needed(booking, result + booked, member) }
+
   var kept = copy tryout.booking.team
-  for member in reverse tryout.booking.team {
+  for at, member in reverse tryout.booking.team {
+    invariant are_kept(booking, kept, booked)
+    invariant every done in booking.team[at..] {
+      if kept.has(done) { is_needed(booking, kept + booked, done) }
+    }
+
     others = kept.filter(name => name != member)
-    if tryout.passes(others + booked) { kept = others }
+    smaller = others + booked
+    proof fewer_fail_too(booking, smaller)
+    prove works_with(booking, smaller) or is_needed(booking, kept + booked, member)
+    if tryout.passes(smaller) { kept = others }
   }
 
   kept
 }
 
-fn stand_ins_for(tryout: Tryout, team: [Name], recruit: Name, others: [Name]) -> List<Name> {
+fn stand_ins_for(tryout: Tryout, team: List<Name>, recruit: Name, others: [Name]) -> List<Name> {
+  claim every name in result {
+    others.has(name) and can_stand_in(tryout.booking, team, recruit, name)
+  }
+
   var found = List<Name>()
   for other in others {
     if found.size == max_stand_ins { break }

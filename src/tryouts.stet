@@ -1,13 +1,23 @@
 // Tells whether other teams would pass at the same appointment, without the cost of a report.
-import ./bookings { Booking }
-import ./chains { Goal, Link, shortest_chain }
+part proofs/tryouts
+
+import ./bookings { Booking, Participant }
+import ./chains { Chain, Goal, Link, is_chain, shortest_chain }
 import ./names { Name }
 import ./planning { find_plan }
-import ./plans { Speech }
+import ./plans { Plan, Speech, is_plan_for, is_solvable }
+import ./promises {
+  are_all_allowed_links, can_rest, gives_rest, has_every_plan, has_plan, has_plan_to_rest,
+  is_qualified, is_served, must_reach, serves_every_pair, spares, team_works,
+}
+import ./fit { anyone_can_rest }
 import ./reinforcing { speeches_in }
-import ./routes { plan_rests, while_resting }
-import ./speaking { all_tired_by, is_listening }
+import ./routes { goal_for, plan_rests, while_resting }
+import ./speaking {
+  all_tired_by, can_relieve, is_listening, is_speech_of, plans_match, resting_plans,
+}
 import ./staffing
+import ./teams { is_offered, works_with }
 
 // What's the same for every team.
 pub type Tryout {
@@ -15,10 +25,15 @@ pub type Tryout {
   links: List<Link>,  // These are for the whole roster, less those who may not work.
   tasks: Tasks,
 }
+  claim every link: Link { @links.has(link) == is_offered(@booking, link) }
+  claim are_tasks_of(@booking, @tasks)
 
 type Tasks = in_turns(List<Goal>) | at_once(List<Speech>)
 
 pub fn Tryout.new(booking: Booking) -> Tryout {
+  claim if booking.rules.subjects.has(booking.subject) { succeeds }
+  claim if succeeds { identical(result.booking, booking) }
+
   roster = booking.interpreters.map(interpreter => interpreter.name)
   Tryout {
     booking,
@@ -33,9 +48,23 @@ pub fn Tryout.new(booking: Booking) -> Tryout {
 
 // Lists each different goal of a required route once.
 fn goals_in(booking: Booking) -> List<Goal> {
+  claim are_goals_of(booking, result)
+
   var goals = Set<Goal>()
-  for speaker in booking.participants {
-    for listener in booking.participants {
+  for row, speaker in booking.participants {
+    invariant every goal in goals { is_goal_of(booking, goal) }
+    invariant every done in booking.participants[..row] {
+      has_goals(booking, done, booking.participants, goals)
+    }
+
+    for column, listener in booking.participants {
+      invariant every goal in goals { is_goal_of(booking, goal) }
+      invariant every done in booking.participants[..row] {
+        has_goals(booking, done, booking.participants, goals)
+      }
+
+      invariant has_goals(booking, speaker, booking.participants[..column], goals)
+
       if not is_listening(booking, speaker, listener) { continue }
       goals.add(Goal {
         sources: copy speaker.expresses,
@@ -49,7 +78,10 @@ fn goals_in(booking: Booking) -> List<Goal> {
 }
 
 pub fn Tryout.passes(self, team: List<Name>) -> Bool {
+  claim result == works_with(@booking, team)
+
   links = @links.filter(link => team.has(link.interpreter))
+  proof tasks_decide(@booking, Booking { ..@booking, team }, links, @tasks)
   match @tasks {
     :in_turns(goals) => goals.all(goal => has_chains(@booking, links, goal))
     :at_once(speeches) => speeches.all(speech => has_plans(@booking, links, speech))
@@ -58,13 +90,24 @@ pub fn Tryout.passes(self, team: List<Name>) -> Bool {
 
 // True if there's a chain, and still is one while any one interpreter rests.
 fn has_chains(booking: Booking, links: [Link], goal: Goal) -> Bool {
+  claim result == can_meet(booking, links, goal)
+
   chain = shortest_chain(links, goal) else return false
   plan_rests(booking, links, goal, chain).all(rest => rest.relief is not none)
 }
 
 // True if there's a plan, and still is one while any one interpreter rests.
 fn has_plans(booking: Booking, links: [Link], speech: Speech) -> Bool {
+  claim result == can_carry(booking, links, speech)
+
   usual = find_plan(links, speech) else return false
-  all_tired_by(booking, usual)
-    .all(name => find_plan(while_resting(booking, links, name), speech) is not none)
+  all_tired_by(booking, usual).all(name => has_relief(booking, links, speech, name))
+}
+
+fn has_relief(booking: Booking, links: [Link], speech: Speech, resting: Name) -> Bool {
+  claim result == can_relieve(booking, links, speech, resting)
+
+  remaining = while_resting(booking, links, resting)
+  proof resting_plans(booking, links, speech, resting, remaining)
+  find_plan(remaining, speech) is not none
 }

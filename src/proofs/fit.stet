@@ -93,7 +93,7 @@ proof fn plans_stay_shown(booking: Booking, speaker: Participant, before: [Route
 }
 
 // Every plan rests someone who isn't on the team.
-proof fn anyone_can_rest(booking: Booking, speaker: Participant, name: Name) {
+pub proof fn anyone_can_rest(booking: Booking, speaker: Participant, name: Name) {
   require has_every_plan(booking), booking.participants.has(speaker)
   claim has_plan_to_rest(booking, speaker, name)
 

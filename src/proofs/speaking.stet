@@ -72,7 +72,7 @@ pub spec fn can_relieve(booking: Booking, links: [Link], speech: Speech, name: N
   }
 }
 
-proof fn plans_match(booking: Booking, links: [Link], speaker: Participant, speech: Speech) {
+pub proof fn plans_match(booking: Booking, links: [Link], speaker: Participant, speech: Speech) {
   require are_all_allowed_links(booking, links), is_speech_of(booking, speaker, speech)
   claim has_plan(booking, speaker) == is_solvable(links, speech)
   claim every name: Name {

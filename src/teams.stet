@@ -1,0 +1,53 @@
+// Says what it means for other teams from the roster to pass, for the claims to use. Nothing here
+// calls the code that it's used to check.
+part proofs/teams
+
+import ./bookings { Booking, Interpreter, Participant }
+import ./chains { Chain, Link, is_walk, uses_nobody_twice }
+import ./fit { anyone_can_rest }
+import ./names { Name }
+import ./promises {
+  can_rest, can_work_at_once, gives_rest, has_credentials, has_every_plan, has_plan,
+  has_plan_to_rest, is_allowed, is_declined, is_plan, is_qualified, is_served, is_supported,
+  must_reach, serves_every_pair, spares, team_works,
+}
+
+// The team would pass, with everything else in the booking unchanged.
+pub spec fn works_with(booking: Booking, team: List<Name>) -> Bool {
+  team_works(Booking { ..booking, team })
+}
+
+// They're on the roster, aren't declined, and hold the subject's credentials.
+pub spec fn is_eligible(booking: Booking, name: Name) -> Bool {
+  not is_declined(booking, name) and any interpreter in booking.interpreters {
+    interpreter.name == name and has_credentials(booking, interpreter)
+  }
+}
+
+pub spec fn may_be_booked(booking: Booking, name: Name) -> Bool {
+  is_eligible(booking, name) and not booking.team.has(name)
+}
+
+// The same, of whoever is at this position in the roster.
+pub spec fn is_bookable(booking: Booking, at: Int) -> Bool {
+  booking.interpreters.get(at) is some(interpreter)
+    and not booking.team.has(interpreter.name)
+    and not is_declined(booking, interpreter.name)
+    and has_credentials(booking, interpreter)
+}
+
+// They're in the roster's order, with nobody twice.
+pub spec fn are_bookable(booking: Booking, positions: [Size]) -> Bool {
+  (every at in positions { is_bookable(booking, at) }) and every i in 0..positions.size {
+    every j in i + 1..positions.size { positions[i] < positions[j] }
+  }
+}
+
+// The link would be allowed if its interpreter were on the team.
+pub spec fn is_offered(booking: Booking, link: Link) -> Bool {
+  not is_declined(booking, link.interpreter) and any interpreter in booking.interpreters {
+    interpreter.name == link.interpreter
+      and interpreter.directions.has(link.direction)
+      and has_credentials(booking, interpreter)
+  }
+}
