@@ -38,9 +38,6 @@ pub fn changing_places(
   var plan = making_room(usual, resting, is_relieved)
   for listener, chain in usual {
     invariant is_plan_for(plan, links, speech) and changes_little(usual, plan, is_relieved)
-    invariant every at in 0..usual.size {
-      if is_relieved[at] { plan[at] == resting[at] }
-    }
 
     if is_relieved[listener] or plan[listener] == chain { continue }
 

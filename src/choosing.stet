@@ -2,7 +2,6 @@
 part proofs/choosing
 
 import ./bookings { Booking, Interpreter }
-import ./chains { Link }
 import ./names { Name }
 import ./teams {
   are_bookable, is_bookable, is_offered, more_still_work, replacement_works, works_with,
@@ -80,6 +79,8 @@ fn first_choice(tryout: Tryout, chosen: [Size], candidates: [Size], size: Size) 
   var left = copy candidates
   while left.size >= size {
     invariant are_bookable(booking, left) and is_among(left, candidates)
+
+    // Those who have been dropped take no choice away.
     invariant if can_add(booking, chosen, candidates, size) { can_add(booking, chosen, left, size) }
     decreases left.size
 

@@ -78,9 +78,6 @@ pub fn bookable(booking: Booking) -> List<Size> {
   var found = List<Size>()
   for at, interpreter in booking.interpreters {
     invariant are_bookable(booking, found) and every each in found { each < at }
-    invariant every done in 0..at {
-      if is_bookable(booking, done) { found.has(done) }
-    }
 
     if booking.team.has(interpreter.name) { continue }
     if objection_to(booking, interpreter) is none { found.push(at) }

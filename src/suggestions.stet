@@ -37,6 +37,7 @@ pub fn Lineup.released(self) -> List<Name> { @proposed.filter(name => not @kept.
 
 // Fails with a Mistake if the booking has no clear meaning.
 pub fn suggest(booking: Booking) -> Suggestion {
+  // It answers or refuses just as `judge` does.
   claim succeeds == is_sound(booking)
   claim if fails mistake { has_mistake(booking, mistake) }
   claim terminates
@@ -64,7 +65,6 @@ pub fn suggest(booking: Booking) -> Suggestion {
   proof teams_are_choices(booking, candidates)
   chosen = fewest_to_book(tryout, candidates) else {
     everyone = booking.team + names_at(booking, candidates)
-    proof whole_team_decides(booking, candidates, everyone)
     proof additions_are_distinct(booking, booking.team, candidates, everyone)
     return Suggestion { lineup: none, report: report_for(booking, everyone) }
   }
@@ -129,7 +129,6 @@ fn lineup_for(tryout: Tryout, candidates: [Size], chosen: [Size]) -> Lineup {
 
   booked = names_at(tryout.booking, chosen)
   proof roster_has_no_repeats(booking)
-  proof additions_are_distinct(booking, booking.team, chosen, booking.team + booked)
   proof team_fits_roster(booking, booking.team + booked)
   proof whole_team_decides(booking, chosen, booking.team + booked)
   kept = members_to_keep(tryout, booked)
@@ -156,7 +155,7 @@ fn members_to_keep(tryout: Tryout, booked: [Name]) -> List<Name> {
 
   var kept = copy tryout.booking.team
   for at, member in reverse tryout.booking.team {
-    invariant are_kept(booking, kept, booked)
+    // Releasing others later can't make someone spare, since a smaller team can't do more.
     invariant every done in booking.team[at..] {
       if kept.has(done) { is_needed(booking, kept + booked, done) }
     }

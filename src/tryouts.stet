@@ -53,9 +53,6 @@ fn goals_in(booking: Booking) -> List<Goal> {
   var goals = Set<Goal>()
   for row, speaker in booking.participants {
     invariant every goal in goals { is_goal_of(booking, goal) }
-    invariant every done in booking.participants[..row] {
-      has_goals(booking, done, booking.participants, goals)
-    }
 
     for column, listener in booking.participants {
       invariant every goal in goals { is_goal_of(booking, goal) }

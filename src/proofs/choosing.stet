@@ -33,8 +33,6 @@ pub proof fn whole_team_decides(booking: Booking, chosen: [Size], whole: List<Na
   require whole == booking.team + chosen.map(at => booking.interpreters[at].name)
   claim works_with(booking, whole) == suffices(booking, chosen)
 
-  prove is_drawn_from(booking, chosen, whole)
-  prove every at in chosen { whole.has(booking.interpreters[at].name) }
   prove every team: List<Name> {
     if is_drawn_from(booking, chosen, team) and works_with(booking, team) {
       works_with(booking, whole)
@@ -67,7 +65,6 @@ proof fn fewer_still_fail(
     }
   } by {
     all: List<Size> = [first] + others
-    more_suffice(booking, chosen + [first] + others, chosen + all)
     prove is_among(all, candidates)
   }
 }
@@ -84,7 +81,6 @@ proof fn too_few_are_left(
     not can_add(booking, chosen, candidates, size - 1)
   claim not can_add(booking, chosen, left, size)
 
-  prove not suffices(booking, chosen + left)
   prove every others: List<Size> {
     if is_among(others, left) { not suffices(booking, chosen + others) }
   } by {
@@ -106,11 +102,6 @@ proof fn swap_suffices(booking: Booking, before: [Size], after: [Size], first: S
 
   leaving = roster[second].name
   coming = roster[first].name
-  prove every link: Link {
-    if link.interpreter == leaving and is_offered(booking, link) {
-      is_offered(booking, Link { ..link, interpreter: coming })
-    }
-  }
 
   prove every team: List<Name> {
     if is_drawn_from(booking, before, team) and works_with(booking, team) {
@@ -144,9 +135,7 @@ proof fn covered_is_no_use(
   first = before[0]
   rest: List<Size> = others.filter(at => at != second)
   prove rest.size < others.size and is_among(rest, later)
-  if second == first {
-    more_suffice(booking, chosen + others, chosen + [first] + rest)
-  } else {
+  if second != first {
     swap_suffices(booking, chosen + others, chosen + [first] + rest, first, second)
   }
 }

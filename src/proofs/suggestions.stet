@@ -12,8 +12,6 @@ proof fn team_is_sound(booking: Booking, other: Booking) {
   require is_from_roster(booking, other.team), other.team.all_distinct(name => name)
   claim is_sound(other)
 
-  known = booking.interpreters.map(interpreter => interpreter.name)
-  prove every name in other.team { known.has(name) }
   prove are_told_apart(other.team)
 }
 
@@ -54,10 +52,7 @@ proof fn teams_are_choices(booking: Booking, candidates: [Size]) {
       is_bookable(booking, others[i]) and booking.interpreters[others[i]].name == name
     }
 
-    prove is_among(others, candidates) and others.size == newcomers_in(booking, team)
     prove is_drawn_from(booking, others, team)
-    prove is_drawn_from(booking, candidates, team)
-    prove suffices(booking, [] + others)
   }
 }
 

@@ -44,13 +44,6 @@ proof fn chain_carries_over(
   prove every p in 0..chain.size {
     other[p] == renamed(chain[p], leaving, coming) and is_allowed(before, chain[p])
   }
-
-  prove uses_nobody_twice(other)
-  prove every language in speaker.expresses {
-    if is_walk(chain, language, listener.understands) {
-      is_walk(other, language, listener.understands)
-    }
-  }
 }
 
 proof fn pair_carries_over(
@@ -106,11 +99,6 @@ proof fn plan_carries_over(
   }
 
   prove can_work_at_once(other)
-  prove every at, listener in before.participants {
-    if must_reach(before, speaker, listener) { is_qualified(after, speaker, listener, other[at]) }
-  } by {
-    chain_carries_over(before, after, leaving, coming, speaker, listener, plan[at])
-  }
 
   prove is_plan(after, speaker, other)
   prove every member: Name {

@@ -103,10 +103,6 @@ proof fn speech_decides(
       gives_rest(booking, plan, name) == gives_rest(trial, plan, name)
     }
   }
-
-  prove every name: Name {
-    can_relieve(booking, links, speech, name) == can_relieve(trial, links, speech, name)
-  }
 }
 
 proof fn tasks_decide(booking: Booking, trial: Booking, links: [Link], tasks: Tasks) {
