@@ -135,7 +135,10 @@ proof fn covered_is_no_use(
   first = before[0]
   rest: List<Size> = others.filter(at => at != second)
   prove rest.size < others.size and is_among(rest, later)
-  if second != first {
+  if second == first {
+    // The same people are chosen, in another order.
+    more_suffice(booking, chosen + others, chosen + [first] + rest)
+  } else {
     swap_suffices(booking, chosen + others, chosen + [first] + rest, first, second)
   }
 }
