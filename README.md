@@ -3,7 +3,8 @@
 A Stet library, with a small command, that decides whether a proposed team of interpreters lets
 everyone at an appointment understand everyone else. It traces a chain of interpretation between
 each pair of participants, and reports unsupported pairs, overloaded interpreters, moments when
-there's too much to do at once, and what one more person would need.
+there's too much to do at once, and what one more person would need. It can also suggest whom to
+book from the agency's roster, and whom to release.
 
 ## Running it
 
@@ -31,6 +32,19 @@ That team passes. Make the appointment longer, and it doesn't:
 It exits with 0 if the team passes, 1 if it doesn't, 2 for bad input, and 3 if the report couldn't
 be written, as on a full disk or a closed pipe.
 
+With `--suggest`, it says how to change the team, and then gives the report for that one:
+
+    $ sed 's/"Ana", "Dee"/"Bo", "Ana"/' examples/clinic.json | tmp/main --suggest
+    Suggested team:
+      release Bo
+      keep Ana
+      book Dee
+
+    The team passes.
+    ...
+
+It then exits with 0, or with 1 if no team from the roster would pass.
+
 ## A booking
 
 [examples/clinic.json](examples/clinic.json) is a whole one. A language is `signed`, `spoken` or
@@ -44,7 +58,7 @@ be written, as on a full disk or a closed pipe.
 | `subject`, `minutes` | What the appointment is about, and how long it lasts |
 | `participants` | Each has a `name`, lists of languages in `expresses` and `understands`, and any `declines` |
 | `required_pairs` | Such as `[["Pat", "Dr Lee"]]`. Leave it out to require every pair |
-| `interpreters` | Each has a `name`, one-way `directions`, and any `credentials`. List declined ones too |
+| `interpreters` | The roster, in order of preference. Each has a `name`, one-way `directions`, and any `credentials`. List declined ones too |
 | `team` | The names of the interpreters who are proposed |
 | `take_turns` | `true` if people will wait while an interpreter repeats things. Left out, it's `false` |
 
@@ -70,11 +84,24 @@ An unknown field, person or subject is refused, so that a typing slip can't canc
 - **What's shown.** Each pair gets a shortest chain, and a shortest relief for each interpreter in
   it who needs one. If a speaker's chains don't form a plan and there is one, that's shown instead.
   The same goes for the reliefs of one interpreter. Plans leave out pairs that aren't required.
+- **Changing places.** If Ana's reliefs can't be worked beside the speaker's other chains, each
+  chain that has to change gets a line `while Ana rests:`, with the new one. Her reliefs, those
+  lines and the unchanged chains form one plan that rests her.
 - **Taking turns.** With `take_turns`, there are no plans, and each pair is judged by itself. The
   team passes if every required pair has a chain both ways, and nobody is overloaded.
 - **One more person** needs something from each line of that section, and mustn't be declined. If
   no one person would do, the report describes two when people take turns, or when one chain would
   serve each speaker. Otherwise it says `One more person would not be enough.`
+
+## How a team is suggested
+
+- **Book.** Anyone on the roster may be booked who isn't on the team, isn't declined, and holds the
+  subject's credentials. The fewest who make the whole proposed team pass are added to it. A tie
+  goes to the choice whose first person is earliest in the roster, then whose second is, and so on.
+- **Release.** Then each proposed member whom the team can do without goes, from last to first.
+- **Stand-ins.** Under each booked person, `or else` names the first three others, at most, who
+  could take just that place. Only one swap at a time is promised.
+- **If no choice passes,** the report is for the proposed members and everyone who may be booked.
 
 [NOTES.md](NOTES.md) has the open questions and the smaller rules.
 
@@ -97,17 +124,22 @@ fn main() {
 
 A report also has `unsupported()`, `too_much`, `newcomer`, `set_aside` and `routes`. Where one more
 person would not be enough, `newcomer.is_possible()` is false, and its only need has no directions.
+Each route has its `chain`, its `rests`, and the `changes` that it makes while others rest.
+
+`suggest` takes the same `Booking`, and returns a `Suggestion` with a `lineup` and a `report`. The
+lineup is none if no team would pass. Otherwise it has `team()`, `kept`, `released()` and `booked`,
+where each person has a `name` and `stand_ins`.
 
 ## What's proved, and what's tested
 
-The claims are on `judge` in src/fit.stet. Their terms are defined in src/promises.stet,
-src/soundness.stet and src/advice.stet, and by the spec functions beside the code. src/proofs/ has
-the longer lemmas.
+The claims are on `judge` in src/fit.stet and `suggest` in src/suggestions.stet. Their terms are
+defined in src/promises.stet, src/soundness.stet, src/advice.stet and src/teams.stet, and by the
+spec functions beside the code. src/proofs/ has the longer lemmas.
 
 **Proved, for every booking:**
 
-- A sound booking gets a verdict. Judging ends, and doesn't panic unless memory or the stack runs
-  out.
+- A sound booking gets a verdict, or an answer from `suggest`. Both end, and don't panic unless
+  memory or the stack runs out.
 - Any other booking is refused, for a mistake that it really has: an unknown subject or person, as
   in a misspelled decline, a repeated name, fewer than two participants, an empty list of required
   pairs, or someone paired with themselves. Which names count as the same is left to `as_read` in
@@ -122,12 +154,16 @@ the longer lemmas.
 - The lists of unsupported pairs, overloaded interpreters and what's too much at once leave nothing
   out, and have nothing that's untrue. The team passes exactly when all three are empty.
 - Unless people take turns, a speaker's chains to their required listeners form a plan if there is
-  one, and the reliefs shown there for an interpreter belong to one plan that rests them, if there
-  is one. So on a team that passes, neither gives anyone two directions or two listeners' hands.
+  one. An interpreter's reliefs there, the changes of place for their rest and the unchanged chains
+  form one plan that rests them, if there is one. So following a passing report for the required
+  pairs never gives anyone two directions or two people's hands, even during a rest.
+- A change of place is only shown where the usual chain couldn't be worked beside the rest of that
+  plan. There are none for a rest that has no plan, for a pair that isn't required, or when people
+  take turns.
 - There's exactly one route from each participant to each other one. It has no chain only if no
   qualified one exists.
-- Every chain in the report, including each relief, is qualified. Nobody is given a direction that
-  they didn't list, so skill in one signed language never stands in for another.
+- Every chain in the report, including each relief and change, is qualified. Nobody is given a
+  direction that they didn't list, so skill in one signed language never stands in for another.
 - No chain in the report has an interpreter whom any participant has declined.
 - Each interpreter in a route's chain who needs a rest partner is shown a relief, unless no
   qualified one exists. It keeps them off all work that needs a rest partner.
@@ -138,19 +174,36 @@ the longer lemmas.
   take turns or one chain would serve each speaker, and only then may it say two. If it does, no one
   person is enough, and any two such people are. Two who don't fit it may also do.
 
+**Proved, for every suggestion:**
+
+- A suggested team passes, also with any one stand-in swapped in. Neither it nor its stand-ins have
+  anyone who is declined or lacks a credential, and no stand-in is on it or was proposed.
+- If any team of proposed members and people who may be booked would pass, one is suggested, and no
+  such team has fewer new people.
+- The suggested team wouldn't pass without any one of the members whom it keeps.
+- The report that comes with it passes exactly when a team is suggested.
+
 **Proved, for every language that's read:** two different texts, such as `signed ASL` and
 `tactile ASL`, are never read as the same language. Which texts are accepted is only tested.
 
 **Checked at run time,** as a booking is read or built: that names are well formed, that numbers are
 in range, that each participant has languages, and that a direction joins two different ones.
 
-**Only tested.** The other proofs begin at a `Booking` and end at a `Report`, so they don't cover
-reading the JSON, the wording, or the exit codes. Examples test those, including all four codes. The
-library and the command are also compared with a model that tries every chain, on drawn bookings
-of up to six participants, with varied required pairs and solo limits. It's also only tested that a
-route shows a shortest chain and shortest reliefs wherever no plan has to replace them, that the
-three lists are in order with no repeats, and that the description leaves out needs that others
-imply.
+**Only tested.** The other proofs begin at a `Booking` and end at a `Report` or a `Suggestion`, so
+they don't cover reading the JSON, the wording, or the exit codes. Examples test those, including
+all four codes. The library and the command are also compared with a model that tries every chain,
+on drawn bookings of up to six participants, with varied required pairs and solo limits. It's also
+only tested that a route shows a shortest chain and shortest reliefs wherever no plan has to replace
+them, that the three lists and the changes of place are in order with no repeats, and that the
+description leaves out needs that others imply.
+
+Of a suggestion, it's only tested which of equally small choices is booked, which of two spare
+members is released, that the stand-ins are the first three, that everyone is in order, and that the
+report is the one for that team. The model tries every choice from rosters of up to nine.
+
+Before a change of place is shown, a search tries to avoid it by moving the other displaced
+listeners elsewhere. That's only tested too. It could miss a way if the plan has chains that aren't
+shortest ones, though no drawn booking has shown that.
 
 ## Where it gets slow
 
@@ -166,3 +219,21 @@ take a tenth of a second, and the slowest that we could find take about three.
 - **Long relays.** If `max_relay` is above 3, finding a chain can take exponential time on a team
   with many separate relays that each need someone twice in the middle. So can finding a plan, if
   many languages can be reached from one another and the team only just fails.
+
+To find whom to book, `--suggest` tries each mix of the roster's different sets of directions. So a
+longer roster of the same sets adds little, and it helps to leave out directions that the
+appointment couldn't use. These are the slowest times that we saw, with a roster of 200 and about
+six participants:
+
+| Different sets of directions | People to book | Time |
+|-|-|-|
+| 12 | 6 | a second |
+| 12 | 8, 10, 12 | 4, 10, 45 seconds |
+| 24, 36 | 6 | 6, 50 seconds |
+| 200 | 2, 3, 4 | 0.1 seconds, 9 seconds, minutes |
+
+**If no team would pass,** the time goes on the report for the whole roster. With a dozen sets and
+relays of three at most, that's usually under a second, and the slowest that we found took four.
+With longer relays, about one drawn booking in 150 took over ten seconds. Where chains can go round
+in circles through tactile languages, the time can grow exponentially with `max_relay`: one booking
+took 2 seconds with a limit of 4, and over 30 with a limit of 10.
