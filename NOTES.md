@@ -1,7 +1,7 @@
 # Notes
 
 ## Open questions
-None.
+- What should a suggestion say when a requested person is declined or lacks a credential? The ticket for requests puts every requested person on the team, but rule 10 forbids these, and the rule is kept. For now such a request is passed over with no remark: the person isn't booked, and a proposed member gets a plain `release` line, since `release Cy (requested by Pat)` would read as if Pat had asked for the release. The agency may want a line that tells it which requests weren't met.
 
 ## Rules that must always hold
 1. A team passes only if every required pair has a qualified chain in both directions.
@@ -13,8 +13,11 @@ None.
 7. If the report says that one more person is enough, booking such a person makes the team pass, unless a participant has declined them.
 8. Unless people take turns, a team never passes if an interpreter would have to do two things at once, even to cover a colleague's rest. That means working two directions, or signing into two people's hands, for one speaker.
 9. Unless people take turns, following a passing report for the required pairs never gives anyone two things at once, even during a rest.
-10. A suggested team always passes, also with any one stand-in swapped in, and has nobody who is declined or lacks a credential.
-11. If some choice from the roster would pass, a team is suggested, and booking fewer people wouldn't do.
+10. A suggested team always passes, also with any one stand-in swapped in, and has nobody who is declined or lacks a credential, even if they're requested.
+11. If some choice from the roster would pass, a team is suggested. Beyond the requested people, booking fewer wouldn't do.
+12. A suggested team has every requested person whom rule 10 allows, and they get no stand-ins.
+13. Requests never change whether a given team passes, or its report.
+14. A booking with no requests gets exactly the answers that it got before there were requests.
 
 ## Other rules
 - Names are matched exactly as they're spelled. A misspelled language or credential is a different one, so it gives no chain. That includes an accent that was typed as a separate character.
@@ -22,7 +25,8 @@ None.
 - A name can't be blank or wholly invisible, have spaces at either end, or hold a control character.
 - A booking needs two participants, who each express and understand at least one language. An empty `required_pairs` is refused, since any team would pass.
 - `take_turns` has to be `true` or `false`, so `null` is refused too.
-- A decline counts even if the participant is in no required pair.
+- A decline or a request counts even if the participant is in no required pair.
+- A decline outweighs any request, even the same participant's. Having both isn't bad input.
 - Participants never relay for each other.
 - A pair that isn't required overloads nobody.
 - A declined member is set aside and named, and the team passes if the others can do without them.
@@ -36,5 +40,5 @@ None.
 - A speaker keeps their shortest chains if all of those together form a plan, and otherwise any of them may change. The same goes for one interpreter's reliefs under one speaker.
 - When it takes two more people, the description is of two who could each do the whole job. A pair who relay to each other, or who split the work, may also do, but isn't described.
 - If no one person would do, two are described only when people take turns, or when one chain would serve each speaker: the required listeners who need a link are at most one person, or all understand just the same languages, none tactile.
-- People are booked before anyone is released. So a suggestion books as few as it can, but may not be the smallest team that would pass.
+- People are booked before anyone is released. So beyond the requested people a suggestion books as few as it can, but may not be the smallest team that would pass.
 - A member who's released is never a stand-in, since they were on the proposed team.
