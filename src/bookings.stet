@@ -10,7 +10,7 @@ pub data Booking {
   minutes: Minutes,
   participants: List<Participant>,
   required_pairs: List<(Name, Name)>? = none,  // If there's no list, every pair is required.
-  // The roster, best first. It has the team and anyone who's declined.
+  // The roster, best first. It has the team and anyone who's declined or requested.
   interpreters: List<Interpreter>,
   team: List<Name>,
   take_turns: Bool = false,  // If so, people wait while an interpreter repeats things for others.
@@ -23,6 +23,7 @@ pub data Participant {
   expresses: Languages,
   understands: Languages,
   declines: List<Name> = [],
+  requests: List<Name> = [],  // These only affect which team is suggested.
 }
 
 pub data Interpreter { name: Name, directions: List<Direction>, credentials: List<Name> = [] }
@@ -74,6 +75,7 @@ pub type Mistake =
   | repeated_member(Name)
   | unknown_member(Name)
   | unknown_declined(Name)
+  | unknown_requested(Name)
   | unknown_subject(Name)
   | no_required_pairs
   | unknown_in_pair(Name)
@@ -88,6 +90,7 @@ pub Mistake is Shown {
       :repeated_member(name) => "{name} is on the team twice"
       :unknown_member(name) => "{name} is on the team, but isn't among the interpreters"
       :unknown_declined(name) => "{name} is declined, but isn't among the interpreters"
+      :unknown_requested(name) => "{name} is requested, but isn't among the interpreters"
       :unknown_subject(name) => "the rules have no subject called {name}"
       :no_required_pairs => "required_pairs is empty; leave it out to require every pair"
       :unknown_in_pair(name) => "{name} is in a required pair, but isn't a participant"
@@ -96,8 +99,8 @@ pub Mistake is Shown {
   }
 }
 
-// Every name has to refer to something, or a typing slip could cancel a participant's refusal or a
-// subject's credentials.
+// Every name has to refer to something, or a typing slip could cancel a participant's refusal or
+// request, or a subject's credentials.
 pub fn Booking.validate(self) fails Mistake {
   claim succeeds == is_sound(self)
   claim if fails mistake { has_mistake(self, mistake) }
@@ -138,6 +141,10 @@ fn Booking.validate_interpreters(self) {
   for participant in @participants {
     for name in participant.declines {
       if not known.has(name) { fail Mistake.unknown_declined(name) }
+    }
+
+    for name in participant.requests {
+      if not known.has(name) { fail Mistake.unknown_requested(name) }
     }
   }
 }

@@ -17,6 +17,16 @@ test "a misspelled refusal or subject isn't ignored" {
   expect Booking { ..sound(), subject: "Medical" }.validate() fails :unknown_subject("Medical")
 }
 
+test "a request has to name an interpreter, who needn't be on the team" {
+  var booking = Booking { ..sound(), team: [] }
+  booking.participants[1].requests = ["Ana", "Ana"]
+  booking.validate()
+
+  stranger = each<Name>("ana", "Pat")
+  booking.participants[1].requests.push(stranger)
+  expect booking.validate() fails Mistake.unknown_requested(stranger)
+}
+
 test "each name means one person" {
   var twins = sound()
   twins.participants.push(person("PAT", english))
@@ -119,6 +129,7 @@ test message {
   :repeated_member("Ana")      => "Ana is on the team twice"
   :unknown_member("Bo")        => "Bo is on the team, but isn't among the interpreters"
   :unknown_declined("Bo")      => "Bo is declined, but isn't among the interpreters"
+  :unknown_requested("Bo")     => "Bo is requested, but isn't among the interpreters"
   :unknown_subject("legal")    => "the rules have no subject called legal"
   :no_required_pairs           => "required_pairs is empty; leave it out to require every pair"
   :unknown_in_pair("Kim")      => "Kim is in a required pair, but isn't a participant"

@@ -248,3 +248,17 @@ test "each chain is a shortest one if people take turns, and reliefs spare peopl
     }
   }
 }
+
+test "requests change nothing in a team's report" {
+  var rng = random.new(17)
+  for round in 0..600 {
+    drawn = if round % 2 == 0 {
+      model.busy_booking(edit rng)
+    } else {
+      model.random_booking(edit rng)
+    }
+
+    booking = Booking { ..drawn, take_turns: rng.below(4) == 0 }
+    expect judge(model.with_requests(edit rng, booking)) == judge(booking)
+  }
+}

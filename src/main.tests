@@ -166,6 +166,15 @@ test "--suggest exits with 0 for a team, 1 for none, and 2 for bad input" with s
   })
 }
 
+test "a request for an unknown name is refused, with or without --suggest" with scenarios {
+  input = clinic.utf8_lossy().replace(`"declines": ["Bo"]`, `"requests": ["Anna"]`)
+  option = each("", "--suggest")
+  with_tool(() => {
+    expect run_command(option, input: input)
+      == refusal("Anna is requested, but isn't among the interpreters")
+  })
+}
+
 test "take_turns is true or false, and not a text or a number" with scenarios {
   value = each(`"true"`, `"yes"`, "1", "0")
   with_tool(() => {

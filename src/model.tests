@@ -311,6 +311,20 @@ pub fn roster_booking(edit rng: random.Rng) -> Booking {
   booking
 }
 
+// Has the participants ask for anyone on the roster, in any order, and now and then twice.
+pub fn with_requests(edit rng: random.Rng, take booking: Booking) -> Booking {
+  roster = booking.interpreters.map(interpreter => interpreter.name)
+  percent = [3, 8, 25][rng.below(3)]
+  var asking = booking
+  for edit participant in asking.participants {
+    participant.requests = some_of(edit rng, roster, percent)
+    participant.requests += some_of(edit rng, participant.requests, 20)
+    rng.shuffle(edit participant.requests)
+  }
+
+  asking
+}
+
 // Some have the names that the library gives the newcomer whom it imagines.
 const interpreter_names: List<Name> = ["Ana", "newcomer", "Bo", "newcomer+", "Cy", "Dee"]
 

@@ -29,7 +29,8 @@ pub spec fn has_sound_interpreters(booking: Booking) -> Bool {
     and are_told_apart(booking.team)
     and (every member in booking.team { known.has(member) })
     and every participant in booking.participants {
-      every declined in participant.declines { known.has(declined) }
+      (every declined in participant.declines { known.has(declined) })
+        and every requested in participant.requests { known.has(requested) }
     }
 }
 
@@ -46,6 +47,8 @@ pub spec fn has_mistake(booking: Booking, mistake: Mistake) -> Bool {
     :unknown_member(name) => booking.team.has(name) and not known.has(name)
     :unknown_declined(name) => not known.has(name)
       and any participant in booking.participants { participant.declines.has(name) }
+    :unknown_requested(name) => not known.has(name)
+      and any participant in booking.participants { participant.requests.has(name) }
     :unknown_subject(name) => name == booking.subject and not booking.rules.subjects.has(name)
     :no_required_pairs => booking.required_pairs is some([])
     :unknown_in_pair(name) => not present.has(name)
