@@ -34,24 +34,25 @@ pub spec fn is_among(choice: [Size], candidates: [Size]) -> Bool {
   every at in choice { candidates.has(at) }
 }
 
-// Of the smallest choices that make the team pass, this gives the earliest in the roster.
-pub fn fewest_to_book(tryout: Tryout, candidates: [Size]) -> List<Size>? {
+// Finds more people to add to those who are chosen already. Of the smallest choices that make the
+// team pass, this gives the earliest in the roster.
+pub fn fewest_to_book(tryout: Tryout, chosen: [Size], candidates: [Size]) -> List<Size>? {
   spec booking = tryout.booking
-  proved require can_choose_from(booking, [], candidates)
-  claim (result is not none) == suffices(booking, candidates)
+  proved require can_choose_from(booking, chosen, candidates)
+  claim (result is not none) == suffices(booking, chosen + candidates)
   claim if result is some(choice) {
-    is_choice(booking, [], candidates, choice)
-      and not can_add(booking, [], candidates, choice.size - 1)
+    is_choice(booking, chosen, candidates, choice)
+      and not can_add(booking, chosen, candidates, choice.size - 1)
   }
 
-  if is_enough(tryout, []) { return [] }
+  if is_enough(tryout, chosen) { return [] }
 
   // One more person never makes a team fail, so this saves trying every smaller choice.
-  if not is_enough(tryout, candidates) { return none }
+  if not is_enough(tryout, chosen + candidates) { return none }
   for size in 1..=candidates.size {
-    invariant not can_add(booking, [], candidates, size - 1)
+    invariant not can_add(booking, chosen, candidates, size - 1)
 
-    if first_choice(tryout, [], candidates, size) is some(choice) { return choice }
+    if first_choice(tryout, chosen, candidates, size) is some(choice) { return choice }
   }
 
   panic("booking everyone is enough")

@@ -4,7 +4,7 @@ import ./samples { asl, both_ways, bsl, english, one_way, visit }
 import ./staffing
 
 fn to_book(booking: Booking) -> List<Name>? {
-  names_at(booking, try fewest_to_book(Tryout(booking), staffing.bookable(booking)))
+  names_at(booking, try fewest_to_book(Tryout(booking), [], staffing.bookable(booking)))
 }
 
 fn unstaffed(roster: [Interpreter]) -> Booking { Booking { ..visit(asl, roster), team: [] } }
@@ -18,6 +18,13 @@ test "one person late in the roster is booked before two early ones" {
 test "someone who has the same directions as an earlier person can still be their partner" {
   roster = List.filled_by(3, i => both_ways("I{i}", asl, english))
   expect to_book(Booking { ..unstaffed(roster), minutes: 90 }) == ["I0", "I1"]
+}
+
+test "those who are chosen already count toward the team" {
+  halves = [one_way("Ana", asl, english), one_way("Bo", english, asl)]
+  tryout = Tryout(unstaffed(halves + [both_ways("Cy", asl, english)]))
+  expect fewest_to_book(tryout, [1], [0, 2]) == [0]
+  expect fewest_to_book(tryout, [2], [0, 1]) == []
 }
 
 test "nobody is added to a team that passes, and no choice is made if none would" {

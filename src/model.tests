@@ -172,10 +172,17 @@ fn choices_among(people: [Name], size: Int) -> List<List<Name>> {
     + choices_among(people[1..], size)
 }
 
+// True if someone asked for this interpreter, and they may work.
+fn is_wanted(booking: Booking, name: Name) -> Bool {
+  booking.participants.any(participant => participant.requests.has(name))
+    and bookable(Booking { ..booking, team: [] }).has(name)
+}
+
 pub fn to_book(booking: Booking) -> List<Name>? {
   people = bookable(booking)
   for size in 0..=people.size {
-    for choice in choices_among(people, size) {
+    for further in choices_among(people.filter(name => not is_wanted(booking, name)), size) {
+      choice = people.filter(name => is_wanted(booking, name) or further.has(name))
       if passes_with(booking, booking.team + choice) { return choice }
     }
   }
@@ -187,6 +194,7 @@ pub fn lineup_for(booking: Booking) -> Lineup? {
   booked = try to_book(booking)
   var kept = copy booking.team
   for at in reverse 0..booking.team.size {
+    if is_wanted(booking, kept[at]) { continue }
     if passes_with(booking, kept[..at] + kept[at + 1..] + booked) { kept.remove(at) }
   }
 
@@ -194,7 +202,7 @@ pub fn lineup_for(booking: Booking) -> Lineup? {
     staying = kept + booked.filter(other => other != name)
     able = bookable(booking)
       .filter(other => not booked.has(other) and passes_with(booking, staying + [other]))
-    Recruit { name, stand_ins: able.first_items(3) }
+    Recruit { name, stand_ins: able.first_items(if is_wanted(booking, name) { 0 } else { 3 }) }
   })
 
   Lineup { proposed: booking.team, kept, booked: recruits }

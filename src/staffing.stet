@@ -3,7 +3,7 @@ import ./bookings { Booking, Interpreter }
 import ./chains { Link }
 import ./names { Name }
 import ./promises { are_all_allowed_links, has_credentials, is_declined }
-import ./teams { are_bookable, is_bookable }
+import ./teams { are_bookable, is_bookable, must_come }
 
 // A member of the team who may not work, and all the reasons why.
 pub data SetAside { interpreter: Name, declined_by: List<Name>, missing_credentials: List<Name> }
@@ -81,6 +81,22 @@ pub fn bookable(booking: Booking) -> List<Size> {
 
     if booking.team.has(interpreter.name) { continue }
     if objection_to(booking, interpreter) is none { found.push(at) }
+  }
+
+  found
+}
+
+// Lists those whom someone has asked for, less any who may not work, in the roster's order.
+pub fn requested(booking: Booking) -> List<Name> {
+  claim if booking.rules.subjects.has(booking.subject) { succeeds }
+  claim if succeeds {
+    every name: Name { result.has(name) == must_come(booking, name) }
+  }
+
+  var found = List<Name>()
+  for interpreter in booking.interpreters {
+    if booking.participants.all(each => not each.requests.has(interpreter.name)) { continue }
+    if objection_to(booking, interpreter) is none { found.push(interpreter.name) }
   }
 
   found

@@ -11,7 +11,8 @@ import ./names { Name }
 import ./soundness { are_told_apart, has_mistake, is_sound }
 import ./staffing
 import ./teams {
-  are_bookable, is_bookable, is_eligible, may_be_booked, more_still_work, works_with,
+  are_bookable, is_bookable, is_eligible, is_requested, may_be_booked, more_still_work, must_come,
+  works_with,
 }
 import ./tryouts { Tryout }
 
@@ -49,27 +50,37 @@ pub fn suggest(booking: Booking) -> Suggestion {
   // A suggested team passes, also with any one stand-in, and has nobody who may not work.
   claim if succeeds and result.lineup is some(lineup) { is_right_lineup(booking, lineup) }
 
-  // If any team from the roster would pass then one is suggested, and none has fewer new people.
+  // It has everyone who's requested and may work, and none of them has a stand-in.
+  claim if succeeds and result.lineup is some(lineup) { meets_requests(booking, lineup) }
+
+  // If any team from the roster would pass then one is suggested, and none has fewer new people
+  // whom nobody asked for.
   claim if succeeds {
     every team: List<Name> {
       if is_from_roster(booking, team) and works_with(booking, team) {
-        result.lineup is some(lineup) and lineup.booked.size <= newcomers_in(booking, team)
+        result.lineup is some(lineup)
+          and further_in(booking, lineup.booked.map(recruit => recruit.name))
+            <= further_in(booking, team)
       }
     }
   }
 
   booking.validate()
   tryout = Tryout(booking)
+  requested = staffing.requested(booking)
   candidates = staffing.bookable(booking)
+  invited = candidates.filter(at => requested.has(booking.interpreters[at].name))
+  others = candidates.filter(at => not invited.has(at))
   proof roster_has_no_repeats(booking)
-  proof teams_are_choices(booking, candidates)
-  chosen = fewest_to_book(tryout, candidates) else {
+  proof teams_are_choices(booking, invited, others)
+  further = fewest_to_book(tryout, invited, others) else {
     everyone = booking.team + names_at(booking, candidates)
     proof additions_are_distinct(booking, booking.team, candidates, everyone)
     return Suggestion { lineup: none, report: report_for(booking, everyone) }
   }
 
-  lineup = lineup_for(tryout, candidates, chosen)
+  chosen = candidates.filter(at => invited.has(at) or further.has(at))
+  lineup = lineup_for(tryout, requested, candidates, chosen)
   Suggestion { report: report_for(booking, lineup.team()), lineup }
 }
 
@@ -80,7 +91,9 @@ pub spec fn is_right_lineup(booking: Booking, lineup: Lineup) -> Bool {
     and any team: List<Name> {
       team == lineup.kept + lineup.booked.map(recruit => recruit.name)
         and works_with(booking, team)
-        and (every member in lineup.kept { is_needed(booking, team, member) })
+        and (every member in lineup.kept {
+          is_requested(booking, member) or is_needed(booking, team, member)
+        })
         and every recruit in lineup.booked {
           every name in recruit.stand_ins {
             may_be_booked(booking, name)
@@ -88,6 +101,17 @@ pub spec fn is_right_lineup(booking: Booking, lineup: Lineup) -> Bool {
               and can_stand_in(booking, team, recruit.name, name)
           }
         }
+    }
+}
+
+pub spec fn meets_requests(booking: Booking, lineup: Lineup) -> Bool {
+  (every name: Name {
+    if must_come(booking, name) {
+      lineup.kept.has(name) or any recruit in lineup.booked { recruit.name == name }
+    }
+  })
+    and every recruit in lineup.booked {
+      if is_requested(booking, recruit.name) { recruit.stand_ins.is_empty() }
     }
 }
 
@@ -108,8 +132,9 @@ spec fn is_from_roster(booking: Booking, team: [Name]) -> Bool {
   every name in team { booking.team.has(name) or may_be_booked(booking, name) }
 }
 
-spec fn newcomers_in(booking: Booking, team: [Name]) -> Int {
-  team.count(name => not booking.team.has(name))
+// Counts those who are neither proposed nor requested.
+spec fn further_in(booking: Booking, team: [Name]) -> Int {
+  team.count(name => not booking.team.has(name) and not is_requested(booking, name))
 }
 
 fn report_for(booking: Booking, team: List<Name>) -> Report {
@@ -120,46 +145,66 @@ fn report_for(booking: Booking, team: List<Name>) -> Report {
   judge(Booking { ..booking, team })
 }
 
-fn lineup_for(tryout: Tryout, candidates: [Size], chosen: [Size]) -> Lineup {
+fn lineup_for(tryout: Tryout, requested: [Name], candidates: [Size], chosen: [Size]) -> Lineup {
   spec booking = tryout.booking
   proved require is_sound(booking), are_bookable(booking, candidates)
   proved require are_bookable(booking, chosen), suffices(booking, chosen)
-  claim is_right_lineup(booking, result) and result.booked.size == chosen.size
+  proved require every name: Name { requested.has(name) == must_come(booking, name) }
+  proved require every at in 0..booking.interpreters.size {
+    if is_bookable(booking, at) and is_requested(booking, booking.interpreters[at].name) {
+      chosen.has(at)
+    }
+  }
+
+  claim is_right_lineup(booking, result) and meets_requests(booking, result)
+  claim are_names_at(booking, chosen, result.booked.map(recruit => recruit.name))
   claim (result.kept + result.booked.map(recruit => recruit.name)).all_distinct(name => name)
 
   booked = names_at(tryout.booking, chosen)
   proof roster_has_no_repeats(booking)
   proof team_fits_roster(booking, booking.team + booked)
   proof whole_team_decides(booking, chosen, booking.team + booked)
-  kept = members_to_keep(tryout, booked)
+  kept = members_to_keep(tryout, requested, booked)
   team = kept + booked
   proof additions_are_distinct(booking, kept, chosen, team)
   others = names_at(tryout.booking, candidates.filter(at => not chosen.has(at)))
   prove every name in others { may_be_booked(booking, name) and not team.has(name) }
   prove every member in kept { is_eligible(booking, member) } by {
-    needed_is_eligible(booking, team, member)
+    if not requested.has(member) { needed_is_eligible(booking, team, member) }
   }
 
-  recruits =
-    booked.map(name => Recruit { name, stand_ins: stand_ins_for(tryout, team, name, others) })
+  recruits = booked.map(name => Recruit {
+    name,
+    stand_ins: if requested.has(name) { [] } else { stand_ins_for(tryout, team, name, others) },
+  })
+
   prove recruits.map(recruit => recruit.name) == booked
   Lineup { proposed: tryout.booking.team, kept, booked: recruits }
 }
 
-// Releases each member whom the team can do without, from the last to the first.
-fn members_to_keep(tryout: Tryout, booked: [Name]) -> List<Name> {
+// Releases each member who isn't requested and whom the team can do without, from last to first.
+fn members_to_keep(tryout: Tryout, requested: [Name], booked: [Name]) -> List<Name> {
   spec booking = tryout.booking
   proved require are_kept(booking, booking.team, booked)
   claim are_kept(booking, result, booked)
-  claim every member in result { is_needed(booking, result + booked, member) }
+  claim every member in result {
+    requested.has(member) or is_needed(booking, result + booked, member)
+  }
+
+  claim every member in booking.team {
+    if requested.has(member) { result.has(member) }
+  }
 
   var kept = copy tryout.booking.team
   for at, member in reverse tryout.booking.team {
     // Releasing others later can't make someone spare, since a smaller team can't do more.
     invariant every done in booking.team[at..] {
-      if kept.has(done) { is_needed(booking, kept + booked, done) }
+      if kept.has(done) {
+        requested.has(done) or is_needed(booking, kept + booked, done)
+      }
     }
 
+    if requested.has(member) { continue }
     others = kept.filter(name => name != member)
     smaller = others + booked
     proof fewer_fail_too(booking, smaller)

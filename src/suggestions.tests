@@ -37,3 +37,66 @@ test "the suggestion is the model's, with the report for its team" {
 
   expect released > 30 and replaceable > 30 and hopeless > 100
 }
+
+// Ana, Bo and Cy could each do the whole job.
+fn asking_for(requests: [Name], team: [Name]) -> Booking {
+  names: List<Name> = ["Ana", "Bo", "Cy"]
+  var booking = Booking { ..visit(asl, names.map(name => both_ways(name, asl, english))), team }
+  booking.participants[0].requests = requests
+  booking
+}
+
+test "requested people come even if the team would pass without them, in their usual places" {
+  expect suggest(asking_for(["Cy"], ["Ana"])).lineup?.team() == ["Cy"]
+  expect suggest(asking_for(["Cy", "Ana", "Bo"], ["Bo"])).lineup?.team() == ["Bo", "Ana", "Cy"]
+  expect suggest(asking_for(["Ana", "Cy"], ["Cy", "Bo", "Ana"])).lineup?.team() == ["Cy", "Ana"]
+}
+
+test "a requested person has no stand-ins, but their rest partner does" {
+  expect suggest(Booking { ..asking_for(["Bo"], []), minutes: 90 }).lineup?.booked
+    == [Recruit { name: "Ana", stand_ins: ["Cy"] }, Recruit { name: "Bo", stand_ins: [] }]
+}
+
+test "a request for someone who's declined or lacks a credential is passed over" {
+  var booking = asking_for([], each<List<Name>>([], ["Bo"], ["Bo", "Cy"]))
+  if each(true, false) {
+    booking.participants[each(0, 1)].declines = ["Bo"]
+  } else {
+    booking.subject = "medical"
+    for at in [0, 2] {
+      booking.interpreters[at].credentials = ["certified", "medical"]
+    }
+  }
+
+  usual = suggest(booking)
+  booking.participants[0].requests = ["Bo"]
+  expect suggest(booking) == usual and usual.lineup?.team().has("Bo") == false
+}
+
+test "with requests, the suggestion is the model's, with the report that it would get without" {
+  var rng = random.new(18), changed = 0, mixed = 0, barred = 0, hopeless = 0
+  for _ in 0..1500 {
+    plain = model.roster_booking(edit rng)
+    booking = model.with_requests(edit rng, plain)
+    suggestion = suggest(booking)
+    expect suggestion.lineup == model.lineup_for(booking)
+
+    usual = suggest(plain)
+    lineup = suggestion.lineup else {
+      expect suggestion == usual
+      hopeless += 1
+      continue
+    }
+
+    team = lineup.team()
+    expect suggestion.report == judge(Booking { ..plain, team }) and suggestion.report.passes()
+
+    asked = booking.participants.flat_map(participant => participant.requests)
+    invited = lineup.booked.count(recruit => asked.has(recruit.name))
+    if usual.lineup?.team() != team { changed += 1 }
+    if 0 < invited < lineup.booked.size { mixed += 1 }
+    if asked.any(name => not team.has(name)) { barred += 1 }
+  }
+
+  expect changed > 100 and mixed > 30 and barred > 10 and hopeless > 100
+}

@@ -24,6 +24,15 @@ pub spec fn is_eligible(booking: Booking, name: Name) -> Bool {
   }
 }
 
+pub spec fn is_requested(booking: Booking, name: Name) -> Bool {
+  any participant in booking.participants { participant.requests.has(name) }
+}
+
+// A request doesn't outweigh a decline or a missing credential.
+pub spec fn must_come(booking: Booking, name: Name) -> Bool {
+  is_requested(booking, name) and is_eligible(booking, name)
+}
+
 pub spec fn may_be_booked(booking: Booking, name: Name) -> Bool {
   is_eligible(booking, name) and not booking.team.has(name)
 }

@@ -34,25 +34,31 @@ spec fn position_of(booking: Booking, name: Name) -> Size {
   booking.interpreters.find_where(interpreter => interpreter.name == name) else 0
 }
 
-proof fn teams_are_choices(booking: Booking, candidates: [Size]) {
+proof fn teams_are_choices(booking: Booking, invited: [Size], candidates: [Size]) {
   require booking.interpreters.all_distinct(interpreter => interpreter.name)
   require every at in 0..booking.interpreters.size {
-    if is_bookable(booking, at) { candidates.has(at) }
+    if is_bookable(booking, at) {
+      if is_requested(booking, booking.interpreters[at].name) {
+        invited.has(at)
+      } else {
+        candidates.has(at)
+      }
+    }
   }
 
   claim every team: List<Name> {
     if is_from_roster(booking, team) and works_with(booking, team) {
-      suffices(booking, candidates)
-        and can_add(booking, [], candidates, newcomers_in(booking, team))
+      suffices(booking, invited + candidates)
+        and can_add(booking, invited, candidates, further_in(booking, team))
     }
   } by {
-    added = team.filter(name => not booking.team.has(name))
+    added = team.filter(name => not booking.team.has(name) and not is_requested(booking, name))
     others: List<Size> = added.map(name => position_of(booking, name))
     prove every i, name in added {
       is_bookable(booking, others[i]) and booking.interpreters[others[i]].name == name
     }
 
-    prove is_drawn_from(booking, others, team)
+    prove is_drawn_from(booking, invited + others, team)
   }
 }
 
