@@ -56,4 +56,5 @@ pub type Need = recruiting.Need
 pub type Suggestion = suggestions.Suggestion
 pub type Lineup = suggestions.Lineup
 pub type Recruit = suggestions.Recruit
+pub type Request = suggestions.Request
 pub type Mistake = bookings.Mistake

@@ -6,7 +6,7 @@ import ./chains { Chain, Link }
 import ./languages { Direction, Language }
 import ./names { Name }
 import ./samples { asl, bsl, english, meeting, spanish, tactile_asl, tactile_bsl }
-import ./suggestions { Lineup, Recruit }
+import ./suggestions { Lineup, Recruit, Request }
 
 pub fn all_chains(booking: Booking, speaker: Participant, listener: Participant) -> List<Chain> {
   speaker.expresses.flat_map(language => chains_after(booking, [], language, listener))
@@ -205,7 +205,20 @@ pub fn lineup_for(booking: Booking) -> Lineup? {
     Recruit { name, stand_ins: able.first_items(if is_wanted(booking, name) { 0 } else { 3 }) }
   })
 
-  Lineup { proposed: booking.team, kept, booked: recruits }
+  var requests = List<Request>()
+  for interpreter in booking.interpreters {
+    if not (kept + booked).has(interpreter.name) { continue }
+    var requested_by = List<Name>()
+    for participant in booking.participants {
+      if participant.requests.has(interpreter.name) { requested_by.push(participant.name) }
+    }
+
+    if requested_by != [] {
+      requests.push(Request { interpreter: interpreter.name, requested_by })
+    }
+  }
+
+  Lineup { proposed: booking.team, kept, booked: recruits, requests }
 }
 
 // True if two people are to be described when no one person would do.

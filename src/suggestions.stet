@@ -25,16 +25,26 @@ pub data Lineup {
   proposed: List<Name>,
   kept: List<Name>,       // These are in the order in which they were proposed.
   booked: List<Recruit>,  // These are in the roster's order.
+  // These are for those who are kept or booked, in the roster's order.
+  requests: List<Request> = [],
 }
 
 // Someone to book. Any one of their stand-ins could take their place, if nobody else is swapped.
 pub data Recruit { name: Name, stand_ins: List<Name> }
+
+// Someone who comes because they were asked for. Who asked is in the order of the participants.
+pub data Request { interpreter: Name, requested_by: List<Name> }
 
 const max_stand_ins = 3
 
 pub fn Lineup.team(self) -> List<Name> { @kept + @booked.map(recruit => recruit.name) }
 
 pub fn Lineup.released(self) -> List<Name> { @proposed.filter(name => not @kept.has(name)) }
+
+// Lists who asked for this member of the suggested team. It's empty for anyone else.
+pub fn Lineup.requested_by(self, name: Name) -> List<Name> {
+  @requests.first_where(request => request.interpreter == name)?.requested_by else []
+}
 
 // Fails with a Mistake if the booking has no clear meaning.
 pub fn suggest(booking: Booking) -> Suggestion {
@@ -52,6 +62,9 @@ pub fn suggest(booking: Booking) -> Suggestion {
 
   // It has everyone who's requested and may work, and none of them has a stand-in.
   claim if succeeds and result.lineup is some(lineup) { meets_requests(booking, lineup) }
+
+  // It says who asked for each of those, and names nobody who didn't.
+  claim if succeeds and result.lineup is some(lineup) { says_who_asked(booking, lineup.requests) }
 
   // If any team from the roster would pass then one is suggested, and none has fewer new people
   // whom nobody asked for.
@@ -115,6 +128,20 @@ pub spec fn meets_requests(booking: Booking, lineup: Lineup) -> Bool {
     }
 }
 
+pub spec fn says_who_asked(booking: Booking, requests: [Request]) -> Bool {
+  (every name: Name {
+    must_come(booking, name) == any request in requests { request.interpreter == name }
+  }) and every request in requests { names_who_asked(booking, request) }
+}
+
+spec fn names_who_asked(booking: Booking, request: Request) -> Bool {
+  every name: Name {
+    request.requested_by.has(name) == any participant in booking.participants {
+      participant.name == name and participant.requests.has(request.interpreter)
+    }
+  }
+}
+
 // No part of the team would pass without this member.
 spec fn is_needed(booking: Booking, team: [Name], member: Name) -> Bool {
   every others: List<Name> {
@@ -157,6 +184,7 @@ fn lineup_for(tryout: Tryout, requested: [Name], candidates: [Size], chosen: [Si
   }
 
   claim is_right_lineup(booking, result) and meets_requests(booking, result)
+  claim says_who_asked(booking, result.requests)
   claim are_names_at(booking, chosen, result.booked.map(recruit => recruit.name))
   claim (result.kept + result.booked.map(recruit => recruit.name)).all_distinct(name => name)
 
@@ -179,7 +207,15 @@ fn lineup_for(tryout: Tryout, requested: [Name], candidates: [Size], chosen: [Si
   })
 
   prove recruits.map(recruit => recruit.name) == booked
-  Lineup { proposed: tryout.booking.team, kept, booked: recruits }
+  requests = requested.map(name => request_for(tryout.booking, name))
+  Lineup { proposed: tryout.booking.team, kept, booked: recruits, requests }
+}
+
+fn request_for(booking: Booking, interpreter: Name) -> Request {
+  claim result.interpreter == interpreter and names_who_asked(booking, result)
+
+  askers = booking.participants.filter(participant => participant.requests.has(interpreter))
+  Request { interpreter, requested_by: askers.map(participant => participant.name) }
 }
 
 // Releases each member who isn't requested and whom the team can do without, from last to first.

@@ -57,6 +57,14 @@ test "a requested person has no stand-ins, but their rest partner does" {
     == [Recruit { name: "Ana", stand_ins: ["Cy"] }, Recruit { name: "Bo", stand_ins: [] }]
 }
 
+test "those who asked are given once each, in the order of the participants" {
+  var booking = asking_for(["Cy", "Bo", "Cy"], ["Ana", "Cy"])
+  booking.participants[1].requests = ["Cy"]
+  lineup = suggest(booking).lineup else panic("any one of them would do")
+  expect lineup.requested_by("Cy") == ["Pat", "Doc"] and lineup.requested_by("Bo") == ["Pat"]
+  expect lineup.requested_by("Ana") == []
+}
+
 test "a request for someone who's declined or lacks a credential is passed over" {
   var booking = asking_for([], each<List<Name>>([], ["Bo"], ["Bo", "Cy"]))
   if each(true, false) {

@@ -26,8 +26,8 @@ echo 'passes: false, overloaded: Ana and Dee' | diff - printed
 cat > src/main.tests <<'END'
 import agency/team_fit {
   Chain, Change, Direction, Interpreter, Language, Languages, Lineup, Link, Minutes, Mistake,
-  Modality, Name, Need, Newcomer, Participant, Recruit, RelayLength, Report, Rest, Route, Rules,
-  SetAside, SoloMinutes, Suggestion, TooMuch, judge, suggest,
+  Modality, Name, Need, Newcomer, Participant, Recruit, RelayLength, Report, Request, Rest, Route,
+  Rules, SetAside, SoloMinutes, Suggestion, TooMuch, judge, suggest,
 }
 
 test "the whole interface can be used from outside" {
@@ -72,6 +72,14 @@ test "the whole interface can be used from outside" {
   expect suggestion.lineup == Lineup { proposed: ["Bo"], kept: [], booked }
   expect suggestion.lineup?.team() == ["Ana"] and suggestion.lineup?.released() == ["Bo"]
   expect suggestion.report.passes() and suggest(booking).lineup is none
+
+  var asking = Booking { ..booking, minutes: 30 }
+  asking.participants[1].requests = ["Bo", "Ana"]
+  lineup = suggest(asking).lineup
+  expect lineup?.requests == [Request { interpreter: "Ana", requested_by: ["Doc"] }]
+  expect lineup?.requested_by("Ana") == ["Doc"] and lineup?.released() == ["Bo"]
+  asking.participants[1].requests = ["Cy"]
+  expect judge(asking) fails Mistake.unknown_requested("Cy")
 }
 END
 
