@@ -1,11 +1,12 @@
 // Words a report for the person who makes the booking.
 import ./chains { Chain }
 import ./fit { Report }
+import ./names { Name }
 import ./recruiting { Newcomer }
 import ./routes { Change, Rest, Route }
 import ./speaking { TooMuch }
 import ./staffing { SetAside }
-import ./suggestions { Recruit, Suggestion }
+import ./suggestions { Lineup, Recruit, Suggestion }
 
 pub fn describe(report: Report) -> Text {
   verdict = if report.passes() { "The team passes." } else { "The team does not pass." }
@@ -27,18 +28,24 @@ pub fn describe_suggestion(suggestion: Suggestion) -> Text {
     else return "No team from this roster would pass. With everyone who may be booked:\n\n{report}"
 
   members = lineup.proposed.map(name => if lineup.kept.has(name) {
-    "keep {name}"
+    "keep {name}{who_asked(lineup, name)}"
   } else {
     "release {name}"
   })
 
-  lines = members + lineup.booked.flat_map(recruit => recruit_lines(recruit))
+  lines = members + lineup.booked.flat_map(recruit => recruit_lines(lineup, recruit))
   listed = if lines.is_empty() { "nobody" } else { lines.join("\n  ") }
   "Suggested team:\n  {listed}\n\n{report}"
 }
 
-fn recruit_lines(recruit: Recruit) -> List<Text> {
-  ["book {recruit.name}"] + recruit.stand_ins.map(name => "  or else {name}")
+fn recruit_lines(lineup: Lineup, recruit: Recruit) -> List<Text> {
+  ["book {recruit.name}{who_asked(lineup, recruit.name)}"]
+    + recruit.stand_ins.map(name => "  or else {name}")
+}
+
+fn who_asked(lineup: Lineup, name: Name) -> Text {
+  askers = lineup.requested_by(name)
+  if askers.is_empty() { "" } else { " (requested by {askers.join(", ")})" }
 }
 
 fn section(title: Str, lines: [Text]) -> Text {

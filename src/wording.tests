@@ -121,7 +121,6 @@ test "the chains that are shown share out the work" {
 }
 
 test "a listener and a relay may share a link" {
-  lsm = Language { modality: :signed, name: "LSM" }
   people = [person("Doc", english), person("Pat", asl), person("Luz", lsm)]
   var booking = certified(people, [both_ways("Ana", english, asl), both_ways("Dee", asl, lsm)])
   booking.rules.max_relay = 2
@@ -270,10 +269,11 @@ fn unstaffed(people: [Participant], roster: [Interpreter]) -> Booking {
   booking
 }
 
+const lsm = Language { modality: :signed, name: "LSM" }
+
 fn signer(name: Name) -> Interpreter { both_ways(name, english, asl) }
 
 test "a suggestion books rest partners, with three stand-ins at most" {
-  lsm = Language { modality: :signed, name: "LSM" }
   hal = Interpreter {
     name: "Hal",
     directions: signer("Hal").directions + both_ways("Hal", english, tactile_asl).directions,
@@ -474,4 +474,190 @@ test "nobody is suggested for people who share a language" {
       Doc to Pat: understood directly
 
     """
+}
+
+fn asking(participant: Participant, requests: [Name]) -> Participant {
+  Participant { ..participant, requests }
+}
+
+// Ana is proposed, and Bo or Cy could do just as well.
+fn visit_asking_for(requests: [Name]) -> Booking {
+  people = [asking(person("Pat", asl), requests), person("Doc", english)]
+  Booking { ..unstaffed(people, [signer("Ana"), signer("Bo"), signer("Cy")]), team: ["Ana"] }
+}
+
+test "a requested person is booked in place of a member who would have done" {
+  booking = visit_asking_for(["Cy"])
+  expect describe_suggestion(suggest(booking)) == """
+    Suggested team:
+      release Ana
+      book Cy (requested by Pat)
+
+    The team passes.
+
+    Chains:
+      Pat to Doc: Cy (signed ASL to spoken English)
+      Doc to Pat: Cy (spoken English to signed ASL)
+
+    """
+}
+
+test "a requested member is kept, and a name that's listed twice counts once" {
+  booking = Booking { ..visit_asking_for(["Bo", "Bo"]), team: ["Ana", "Bo"] }
+  expect describe_suggestion(suggest(booking)) == """
+    Suggested team:
+      release Ana
+      keep Bo (requested by Pat)
+
+    The team passes.
+
+    Chains:
+      Pat to Doc: Bo (signed ASL to spoken English)
+      Doc to Pat: Bo (spoken English to signed ASL)
+
+    """
+}
+
+test "requested people take their usual places, with everyone who asked" {
+  people = [
+    asking(person("Pat", lsm), ["Dee", "Ana"]),
+    person("Doc", english),
+    asking(person("Mum", lsm), ["Dee"]),
+  ]
+  bo = Interpreter {
+    name: "Bo",
+    directions: signer("Bo").directions + both_ways("Bo", asl, lsm).directions,
+  }
+
+  roster = [
+    signer("Ana"),
+    bo,
+    both_ways("Cy", english, spanish),
+    both_ways("Dee", asl, lsm),
+    both_ways("Eve", asl, lsm),
+    both_ways("Fay", english, lsm),
+  ]
+  booking = Booking { ..unstaffed(people, roster), team: ["Ana", "Cy"], minutes: 120 }
+  expect describe_suggestion(suggest(booking)) == """
+    Suggested team:
+      keep Ana (requested by Pat)
+      release Cy
+      book Bo
+        or else Fay
+      book Dee (requested by Pat, Mum)
+
+    The team passes.
+
+    Chains:
+      Pat to Doc: Bo (signed LSM to signed ASL), then Ana (signed ASL to spoken English)
+        to relieve Bo: Dee (signed LSM to signed ASL), then Ana (signed ASL to spoken English)
+        to relieve Ana: Dee (signed LSM to signed ASL), then Bo (signed ASL to spoken English)
+      Pat to Mum: understood directly
+      Doc to Pat: Ana (spoken English to signed ASL), then Bo (signed ASL to signed LSM)
+        to relieve Ana: Bo (spoken English to signed ASL), then Dee (signed ASL to signed LSM)
+        to relieve Bo: Ana (spoken English to signed ASL), then Dee (signed ASL to signed LSM)
+      Doc to Mum: Ana (spoken English to signed ASL), then Bo (signed ASL to signed LSM)
+        to relieve Ana: Bo (spoken English to signed ASL), then Dee (signed ASL to signed LSM)
+        to relieve Bo: Ana (spoken English to signed ASL), then Dee (signed ASL to signed LSM)
+      Mum to Pat: understood directly
+      Mum to Doc: Bo (signed LSM to signed ASL), then Ana (signed ASL to spoken English)
+        to relieve Bo: Dee (signed LSM to signed ASL), then Ana (signed ASL to spoken English)
+        to relieve Ana: Dee (signed LSM to signed ASL), then Bo (signed ASL to spoken English)
+
+    """
+}
+
+test "whoever else is booked may relay to the requested person" {
+  roster = [
+    signer("Ana"),
+    both_ways("Bo", english, lsm),
+    both_ways("Cy", english, spanish),
+    both_ways("Dee", asl, lsm),
+  ]
+  booking = unstaffed([asking(person("Luz", lsm), ["Dee"]), person("Doc", english)], roster)
+  expect describe_suggestion(suggest(booking)) == """
+    Suggested team:
+      book Ana
+        or else Bo
+      book Dee (requested by Luz)
+
+    The team passes.
+
+    Chains:
+      Luz to Doc: Dee (signed LSM to signed ASL), then Ana (signed ASL to spoken English)
+      Doc to Luz: Ana (spoken English to signed ASL), then Dee (signed ASL to signed LSM)
+
+    """
+}
+
+test "a request counts even if the participant is in no required pair" {
+  people = [
+    person("Doc", english),
+    person("Nurse", english),
+    asking(person("Mum", spanish), ["Sol"]),
+  ]
+  var booking = unstaffed(people, [signer("Ana"), both_ways("Sol", english, spanish)])
+  booking.team = ["Ana"]
+  booking.required_pairs = [("Doc", "Nurse")]
+  expect describe_suggestion(suggest(booking)) == """
+    Suggested team:
+      release Ana
+      book Sol (requested by Mum)
+
+    The team passes.
+
+    Chains:
+      Doc to Nurse: understood directly
+      Doc to Mum (not required): Sol (spoken English to spoken Spanish)
+      Nurse to Doc: understood directly
+      Nurse to Mum (not required): Sol (spoken English to spoken Spanish)
+      Mum to Doc (not required): Sol (spoken Spanish to spoken English)
+      Mum to Nurse (not required): Sol (spoken Spanish to spoken English)
+
+    """
+}
+
+test "requests aren't mentioned if no team would pass" {
+  people = [asking(person("Pat", asl), ["Bo"]), person("Doc", english)]
+  var booking = unstaffed(people, [both_ways("Ana", english, spanish), signer("Bo")])
+  booking.minutes = 120
+  booking.rules.solo_minutes.spoken = 60
+  expect describe_suggestion(suggest(booking)) == """
+    No team from this roster would pass. With everyone who may be booked:
+
+    The team does not pass.
+
+    Overloaded interpreters:
+      Bo needs a rest partner
+
+    One more person would need:
+      the credential certified
+      signed ASL to spoken English, or signed ASL to spoken Spanish
+      spoken English to signed ASL, or spoken Spanish to signed ASL
+
+    Chains:
+      Pat to Doc: Bo (signed ASL to spoken English)
+        to relieve Bo: no qualified chain
+      Doc to Pat: Bo (spoken English to signed ASL)
+        to relieve Bo: no qualified chain
+
+    """
+}
+
+test "requests aren't mentioned in the report for a given team" {
+  expect describe(judge(visit_asking_for(["Bo"]))) == """
+    The team passes.
+
+    Chains:
+      Pat to Doc: Ana (signed ASL to spoken English)
+      Doc to Pat: Ana (spoken English to signed ASL)
+
+    """
+}
+
+test "a requested member who's declined is released, and nobody is said to have asked for that" {
+  var booking = visit_asking_for(["Ana"])
+  booking.participants[1].declines = ["Ana"]
+  expect describe_suggestion(suggest(booking))
+    .starts_with("Suggested team:\n  release Ana\n  book Bo\n    or else Cy\n\n")
 }
