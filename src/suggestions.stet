@@ -3,7 +3,7 @@ part proofs/suggestions
 
 import ./bookings { Booking }
 import ./choosing {
-  are_names_at, can_add, fewest_to_book, is_among, is_drawn_from, names_at, suffices,
+  are_names_at, can_add, fewest_to_book, is_among, is_drawn_from, more_suffice, names_at, suffices,
   whole_team_decides,
 }
 import ./fit { Report, judge }
@@ -82,17 +82,13 @@ pub fn suggest(booking: Booking) -> Suggestion {
   tryout = Tryout(booking)
   requested = staffing.requested(booking)
   candidates = staffing.bookable(booking)
-  invited = candidates.filter(at => requested.has(booking.interpreters[at].name))
-  others = candidates.filter(at => not invited.has(at))
   proof roster_has_no_repeats(booking)
-  proof teams_are_choices(booking, invited, others)
-  further = fewest_to_book(tryout, invited, others) else {
+  chosen = whom_to_book(tryout, requested, candidates) else {
     everyone = booking.team + names_at(booking, candidates)
     proof additions_are_distinct(booking, booking.team, candidates, everyone)
     return Suggestion { lineup: none, report: report_for(booking, everyone) }
   }
 
-  chosen = candidates.filter(at => invited.has(at) or further.has(at))
   lineup = lineup_for(tryout, requested, candidates, chosen)
   Suggestion { report: report_for(booking, lineup.team()), lineup }
 }
@@ -172,20 +168,57 @@ fn report_for(booking: Booking, team: List<Name>) -> Report {
   judge(Booking { ..booking, team })
 }
 
+// Chooses the candidates who are requested, and the fewest others who make the team pass.
+fn whom_to_book(tryout: Tryout, requested: [Name], candidates: [Size]) -> List<Size>? {
+  spec booking = tryout.booking
+  proved require is_sound(booking), are_bookable(booking, candidates)
+  proved require every name: Name { requested.has(name) == must_come(booking, name) }
+  proved require every at in 0..booking.interpreters.size {
+    if is_bookable(booking, at) { candidates.has(at) }
+  }
+
+  claim if result is some(chosen) {
+    are_bookable(booking, chosen)
+      and suffices(booking, chosen)
+      and has_all_requested(booking, chosen)
+  }
+
+  claim every team: List<Name> {
+    if is_from_roster(booking, team) and works_with(booking, team) {
+      result is some(chosen)
+        and further_in(booking, chosen.map(at => booking.interpreters[at].name))
+          <= further_in(booking, team)
+    }
+  }
+
+  roster = tryout.booking.interpreters
+  invited = candidates.filter(at => requested.has(roster[at].name))
+  others = candidates.filter(at => not invited.has(at))
+  proof roster_has_no_repeats(booking)
+  proof teams_are_choices(booking, invited, others)
+  further = try fewest_to_book(tryout, invited, others)
+  chosen = candidates.filter(at => invited.has(at) or further.has(at))
+  proof more_suffice(booking, invited + further, chosen)
+  proof only_further_count(
+    booking,
+    further,
+    chosen,
+    chosen.map(at => booking.interpreters[at].name),
+  )
+  chosen
+}
+
 fn lineup_for(tryout: Tryout, requested: [Name], candidates: [Size], chosen: [Size]) -> Lineup {
   spec booking = tryout.booking
   proved require is_sound(booking), are_bookable(booking, candidates)
   proved require are_bookable(booking, chosen), suffices(booking, chosen)
   proved require every name: Name { requested.has(name) == must_come(booking, name) }
-  proved require every at in 0..booking.interpreters.size {
-    if is_bookable(booking, at) and is_requested(booking, booking.interpreters[at].name) {
-      chosen.has(at)
-    }
-  }
+  proved require has_all_requested(booking, chosen)
 
   claim is_right_lineup(booking, result) and meets_requests(booking, result)
   claim says_who_asked(booking, result.requests)
-  claim are_names_at(booking, chosen, result.booked.map(recruit => recruit.name))
+  claim result.booked.map(recruit => recruit.name)
+    == chosen.map(at => booking.interpreters[at].name)
   claim (result.kept + result.booked.map(recruit => recruit.name)).all_distinct(name => name)
 
   booked = names_at(tryout.booking, chosen)

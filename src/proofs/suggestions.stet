@@ -62,6 +62,26 @@ proof fn teams_are_choices(booking: Booking, invited: [Size], candidates: [Size]
   }
 }
 
+spec fn has_all_requested(booking: Booking, chosen: [Size]) -> Bool {
+  every at, interpreter in booking.interpreters {
+    if is_bookable(booking, at) and is_requested(booking, interpreter.name) { chosen.has(at) }
+  }
+}
+
+// Those who are booked at someone's request don't add to the count.
+proof fn only_further_count(booking: Booking, further: [Size], chosen: [Size], booked: [Name]) {
+  require are_bookable(booking, chosen), are_names_at(booking, chosen, booked)
+  require every at in chosen {
+    further.has(at) or is_requested(booking, booking.interpreters[at].name)
+  }
+
+  claim further_in(booking, booked) <= further.size
+
+  unasked = chosen.filter(at => not is_requested(booking, booking.interpreters[at].name))
+  prove further_in(booking, booked) <= unasked.size
+  pigeonhole(unasked, at => at, further)
+}
+
 spec fn are_kept(booking: Booking, kept: [Name], booked: [Name]) -> Bool {
   kept.all_distinct(name => name)
     and (every name in kept { booking.team.has(name) })
