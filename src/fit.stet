@@ -1,5 +1,5 @@
 // Judges whether a team lets everyone understand everyone else.
-part proofs/fit
+part proofs/fit, proofs/requests
 
 import ./advice {
   can_be_met, fits_advice, is_enough, is_joined_by, is_pairwise, nothing_less_will_do,
@@ -9,8 +9,9 @@ import ./chains { Chain, Link }
 import ./names { Name }
 import ./promises {
   are_all_allowed_links, can_go_together, can_rest, gives_rest, has_every_plan, has_plan,
-  has_plan_to_rest, is_declined, is_overloaded, is_plan, is_required_pair, is_supported,
-  is_too_much, is_unsupported_pair, lacks_plan, must_reach, serves_every_pair, spares, team_works,
+  has_plan_to_rest, is_allowed, is_declined, is_overloaded, is_plan, is_qualified, is_required_pair,
+  is_served, is_supported, is_too_much, is_unsupported_pair, lacks_plan, must_reach,
+  serves_every_pair, spares, team_works,
 }
 import ./recruiting { Newcomer }
 import ./reinforcing
@@ -169,6 +170,17 @@ pub proof fn judging_again(booking: Booking, applicant: Interpreter, joined: Boo
   }
 
   if is_sound(joined) { prove is_joined_by(booking, applicant, joined) }
+}
+
+// Requests never change whether a given team passes.
+pub proof fn requests_change_no_verdict(booking: Booking, other: Booking) {
+  require differ_only_in_requests(booking, other)
+  claim if judge(booking) returns report and judge(other) returns again {
+    report.passes() == again.passes()
+  }
+
+  if team_works(booking) { work_ignores_requests(booking, other) }
+  if team_works(other) { work_ignores_requests(other, booking) }
 }
 
 // Take any two chains that are shown for one speaker and their required listeners, either as usual
