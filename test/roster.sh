@@ -1,8 +1,11 @@
 #!/bin/sh
 # Runs --suggest on a roster of 200, for six participants in four languages. Each interpreter works
 # between English and one of twelve languages. The three that are needed come last in each dozen, so
-# that nearly every other choice of six is tried first.
+# that nearly every other choice of six is tried first. It's also run with requests.
 set -eu
+
+# Every participant asks for these people.
+requests=
 
 # Calls a function on each number from 1 to a count, and joins what it prints with commas.
 list() { for i in $(seq "$2"); do "$1" "$i"; done | paste -sd, -; }
@@ -22,7 +25,7 @@ participant() {
     5) own=$(language 11) ;;
     6) own=$(language 0) ;;
   esac
-  echo "{\"name\": \"P$1\", \"expresses\": [$own], \"understands\": [$own]}"
+  echo "{\"name\": \"P$1\", \"expresses\": [$own], \"understands\": [$own], \"requests\": [$requests]}"
 }
 
 # Those past the last tactile interpreter have S1 where they would have had tactile ASL.
@@ -70,6 +73,34 @@ END
 try 200 false 0
 try 200 true 0
 
+# I1 is no use, and is booked all the same. I190 takes the place of I22.
+asked='(requested by P1, P2, P3, P4, P5, P6)'
+{
+  echo 'Suggested team:'
+  echo "  book I1 $asked"
+  echo '  book I10'
+  for other in 22 34 46; do echo "    or else I$other"; done
+  for i in 11 12 23 24; do
+    echo "  book I$i"
+    for later in 24 36 48; do echo "    or else I$((10 + (i - 10) % 12 + later))"; done
+  done
+  echo "  book I190 $asked"
+  printf '\nThe team passes.\n'
+} > expected
+
+requests='"I190", "I1"'
+try 200 false 0
+
+{
+  echo 'Suggested team:'
+  for i in $(seq 200); do echo "  book I$i $asked"; done
+  printf '\nThe team passes.\n'
+} > expected
+
+quoted_name() { echo "\"I$1\""; }
+requests=$(list quoted_name 200)
+try 200 false 0
+
 cat > expected <<END
 No team from this roster would pass. With everyone who may be booked:
 
@@ -81,5 +112,8 @@ Overloaded interpreters:
 One more person would need:
 END
 
+try 12 false 1
+
+requests=
 try 12 false 1
 try 12 true 1
