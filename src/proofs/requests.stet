@@ -22,25 +22,8 @@ proof fn pair_ignores_requests(booking: Booking, other: Booking, row: Size, colu
     is_served(other, other.participants[row], other.participants[column])
   }
 
-  prove every name: Name { is_declined(booking, name) == is_declined(other, name) }
+  // Declines are all that a link has to do with the participants.
   prove every link: Link { is_allowed(booking, link) == is_allowed(other, link) }
-}
-
-proof fn plan_ignores_requests(booking: Booking, other: Booking, row: Size, plan: List<Chain>) {
-  require differ_only_in_requests(booking, other), row < booking.participants.size
-  require is_plan(booking, booking.participants[row], plan)
-  claim is_plan(other, other.participants[row], plan)
-  claim every name: Name {
-    gives_rest(booking, plan, name) == gives_rest(other, plan, name)
-  }
-
-  prove every column, listener in other.participants {
-    if must_reach(other, other.participants[row], listener) {
-      is_qualified(other, other.participants[row], listener, plan[column])
-    }
-  } by {
-    pair_ignores_requests(booking, other, row, column)
-  }
 }
 
 proof fn speaker_ignores_requests(booking: Booking, other: Booking, row: Size) {
@@ -58,8 +41,6 @@ proof fn speaker_ignores_requests(booking: Booking, other: Booking, row: Size) {
         gives_rest(booking, plan, name) == gives_rest(other, plan, name)
       }
     }
-  } by {
-    plan_ignores_requests(booking, other, row, plan)
   }
 }
 

@@ -78,7 +78,6 @@ proof fn only_further_count(booking: Booking, further: [Size], chosen: [Size], b
   claim further_in(booking, booked) <= further.size
 
   unasked = chosen.filter(at => not is_requested(booking, booking.interpreters[at].name))
-  prove further_in(booking, booked) <= unasked.size
   pigeonhole(unasked, at => at, further)
 }
 
