@@ -56,13 +56,14 @@ It then exits with 0, or with 1 if no team from the roster would pass.
 | `rules.max_relay` | The most interpreters in one chain, so 1 allows no relays |
 | `rules.solo_minutes` | For each modality, the longest appointment that needs no rest partner |
 | `subject`, `minutes` | What the appointment is about, and how long it lasts |
-| `participants` | Each has a `name`, lists of languages in `expresses` and `understands`, and any `declines` |
+| `participants` | Each has a `name`, lists of languages in `expresses` and `understands`, and any `declines` and `requests` |
 | `required_pairs` | Such as `[["Pat", "Dr Lee"]]`. Leave it out to require every pair |
-| `interpreters` | The roster, in order of preference. Each has a `name`, one-way `directions`, and any `credentials`. List declined ones too |
+| `interpreters` | The roster, in order of preference. Each has a `name`, one-way `directions`, and any `credentials`. List declined and requested ones too |
 | `team` | The names of the interpreters who are proposed |
 | `take_turns` | `true` if people will wait while an interpreter repeats things. Left out, it's `false` |
 
-An unknown field, person or subject is refused, so that a typing slip can't cancel a decline.
+An unknown field, person or subject is refused, so that a typing slip can't cancel a decline or a
+request.
 
 ## How a team is judged
 
@@ -95,12 +96,18 @@ An unknown field, person or subject is refused, so that a typing slip can't canc
 
 ## How a team is suggested
 
+- **Requests.** Anyone who's named in a participant's `requests` is kept or booked first, even if
+  the team would pass without them. Their line says who asked, as in `book Dee (requested by Pat,
+  Mum)`. A request for someone who's declined or lacks a credential is passed over, with no remark.
+  A request chooses who comes, and not who works which chain.
 - **Book.** Anyone on the roster may be booked who isn't on the team, isn't declined, and holds the
-  subject's credentials. The fewest who make the whole proposed team pass are added to it. A tie
-  goes to the choice whose first person is earliest in the roster, then whose second is, and so on.
-- **Release.** Then each proposed member whom the team can do without goes, from last to first.
-- **Stand-ins.** Under each booked person, `or else` names the first three others, at most, who
-  could take just that place. Only one swap at a time is promised.
+  subject's credentials. The fewest who make the whole proposed team pass, with the requested
+  people, are added to it. A tie goes to the choice whose first person is earliest in the roster,
+  then whose second is, and so on.
+- **Release.** Then each proposed member who isn't requested, and whom the team can do without,
+  goes, from last to first.
+- **Stand-ins.** Under each booked person who isn't requested, `or else` names the first three
+  others, at most, who could take just that place. Only one swap at a time is promised.
 - **If no choice passes,** the report is for the proposed members and everyone who may be booked.
 
 [NOTES.md](NOTES.md) has the open questions and the smaller rules.
@@ -128,7 +135,9 @@ Each route has its `chain`, its `rests`, and the `changes` that it makes while o
 
 `suggest` takes the same `Booking`, and returns a `Suggestion` with a `lineup` and a `report`. The
 lineup is none if no team would pass. Otherwise it has `team()`, `kept`, `released()` and `booked`,
-where each person has a `name` and `stand_ins`.
+where each person has a `name` and `stand_ins`. Its `requests` has an entry for each requested
+person on that team, with the `interpreter` and who they were `requested_by`. To look up one person,
+call `lineup.requested_by(name)`.
 
 ## What's proved, and what's tested
 
@@ -141,9 +150,11 @@ spec functions beside the code. src/proofs/ has the longer lemmas.
 - A sound booking gets a verdict, or an answer from `suggest`. Both end, and don't panic unless
   memory or the stack runs out.
 - Any other booking is refused, for a mistake that it really has: an unknown subject or person, as
-  in a misspelled decline, a repeated name, fewer than two participants, an empty list of required
-  pairs, or someone paired with themselves. Which names count as the same is left to `as_read` in
-  src/names.stet, and only tested.
+  in a misspelled decline or request, a repeated name, fewer than two participants, an empty list of
+  required pairs, or someone paired with themselves. Which names count as the same is left to
+  `as_read` in src/names.stet, and only tested.
+- Requests never change whether a given team passes. That they change nothing else in its report is
+  only tested.
 
 **Proved, for every report:**
 
@@ -178,9 +189,11 @@ spec functions beside the code. src/proofs/ has the longer lemmas.
 
 - A suggested team passes, also with any one stand-in swapped in. Neither it nor its stand-ins have
   anyone who is declined or lacks a credential, and no stand-in is on it or was proposed.
+- It has every requested person who isn't declined and holds the credentials, and none of them has
+  a stand-in. `requests` lists just those people, each with just the participants who asked.
 - If any team of proposed members and people who may be booked would pass, one is suggested, and no
-  such team has fewer new people.
-- The suggested team wouldn't pass without any one of the members whom it keeps.
+  such team has fewer new people whom nobody requested.
+- Each member whom it keeps is requested, or else the suggested team wouldn't pass without them.
 - The report that comes with it passes exactly when a team is suggested.
 
 **Proved, for every language that's read:** two different texts, such as `signed ASL` and
@@ -198,8 +211,9 @@ them, that the three lists and the changes of place are in order with no repeats
 description leaves out needs that others imply.
 
 Of a suggestion, it's only tested which of equally small choices is booked, which of two spare
-members is released, that the stand-ins are the first three, that everyone is in order, and that the
-report is the one for that team. The model tries every choice from rosters of up to nine.
+members is released, that the stand-ins are the first three, that everyone is in order, that those who
+asked are named once each, that `requested_by(name)` finds them, and that the report is the one for
+that team. The model tries every choice from rosters of up to nine, with and without requests.
 
 Before a change of place is shown, a search tries to avoid it by moving the other displaced
 listeners elsewhere. That's only tested too. It could miss a way if the plan has chains that aren't
@@ -225,7 +239,7 @@ longer roster of the same sets adds little, and it helps to leave out directions
 appointment couldn't use. These are the slowest times that we saw, with a roster of 200 and about
 six participants:
 
-| Different sets of directions | People to book | Time |
+| Different sets of directions | People to book, beyond any requested | Time |
 |-|-|-|
 | 12 | 6 | a second |
 | 12 | 8, 10, 12 | 4, 10, 45 seconds |
