@@ -147,16 +147,15 @@ spec functions beside the code. src/proofs/ has the longer lemmas.
 
 **Proved, for every booking:**
 
-- A sound booking gets a verdict, or an answer from `suggest`. Both end, and don't panic unless
+- A booking is refused exactly when it has one of these mistakes, and the one that's named is real:
+  an unknown subject or person, as in a misspelled decline or request, a repeated name, fewer than
+  two participants, an empty list of required pairs, or someone paired with themselves.
+- Any other booking gets an answer from `judge` and from `suggest`. Both end, and don't panic unless
   memory or the stack runs out.
-- Any other booking is refused, for a mistake that it really has: an unknown subject or person, as
-  in a misspelled decline or request, a repeated name, fewer than two participants, an empty list of
-  required pairs, or someone paired with themselves. Which names count as the same is left to
-  `as_read` in src/names.stet, and only tested.
 - Requests never change whether a given team passes. That they change nothing else in its report is
   only tested.
 
-**Proved, for every report:**
+**Proved, for every report from `judge`:**
 
 - The team passes exactly when each speaker has a plan, and still has one while any one interpreter
   rests. If people take turns, it passes exactly when every required pair has a qualified chain in
@@ -167,7 +166,8 @@ spec functions beside the code. src/proofs/ has the longer lemmas.
 - Unless people take turns, a speaker's chains to their required listeners form a plan if there is
   one. An interpreter's reliefs there, the changes of place for their rest and the unchanged chains
   form one plan that rests them, if there is one. So following a passing report for the required
-  pairs never gives anyone two directions or two people's hands, even during a rest.
+  pairs never gives an interpreter two directions or two people's hands, even during a rest. There's
+  no such limit on a speaker, who may be counted on for several languages or people's hands at once.
 - A change of place is only shown where the usual chain couldn't be worked beside the rest of that
   plan. There are none for a rest that has no plan, for a pair that isn't required, or when people
   take turns.
@@ -179,11 +179,12 @@ spec functions beside the code. src/proofs/ has the longer lemmas.
 - Each interpreter in a route's chain who needs a rest partner is shown a relief, unless no
   qualified one exists. It keeps them off all work that needs a rest partner.
 - Just those members who are declined or lack a credential are set aside, with all the reasons.
-- A team that fails gets a description of one more person. Unless it says two, adding someone who
-  isn't on the team yet makes it pass exactly when they fit the description and aren't declined. So
-  if one of its needs offers no direction, no one person is enough. That never happens when people
-  take turns or one chain would serve each speaker, and only then may it say two. If it does, no one
-  person is enough, and any two such people are. Two who don't fit it may also do.
+- A team that fails is told what one more person would need, if any one person would do. Adding
+  someone new makes it pass exactly when they fit that description and aren't declined. If the
+  report says that one more person would not be enough, or describes two, no one person would do.
+- Where two are described, any two who fit and aren't declined are enough, though others may also
+  do. If no one person would do, two are described just when people take turns or one chain would
+  serve each speaker.
 
 **Proved, for every suggestion:**
 
@@ -194,7 +195,8 @@ spec functions beside the code. src/proofs/ has the longer lemmas.
 - If any team of proposed members and people who may be booked would pass, one is suggested, and no
   such team has fewer new people whom nobody requested.
 - Each member whom it keeps is requested, or else the suggested team wouldn't pass without them.
-- The report that comes with it passes exactly when a team is suggested.
+- The report that comes with it passes exactly when a team is suggested. That it's `judge`'s report
+  for that very team, so that the rules above hold for it, is only tested.
 
 **Proved, for every language that's read:** two different texts, such as `signed ASL` and
 `tactile ASL`, are never read as the same language. Which texts are accepted is only tested.
@@ -202,18 +204,23 @@ spec functions beside the code. src/proofs/ has the longer lemmas.
 **Checked at run time,** as a booking is read or built: that names are well formed, that numbers are
 in range, that each participant has languages, and that a direction joins two different ones.
 
-**Only tested.** The other proofs begin at a `Booking` and end at a `Report` or a `Suggestion`, so
-they don't cover reading the JSON, the wording, or the exit codes. Examples test those, including
-all four codes. The library and the command are also compared with a model that tries every chain,
-on drawn bookings of up to six participants, with varied required pairs and solo limits. It's also
-only tested that a route shows a shortest chain and shortest reliefs wherever no plan has to replace
-them, that the three lists and the changes of place are in order with no repeats, and that the
-description leaves out needs that others imply.
+**Only tested.** The other proofs begin at a `Booking` and end at a `Report` or a `Suggestion`.
+They leave out:
 
-Of a suggestion, it's only tested which of equally small choices is booked, which of two spare
-members is released, that the stand-ins are the first three, that everyone is in order, that those who
-asked are named once each, that `requested_by(name)` finds them, and that the report is the one for
-that team. The model tries every choice from rosters of up to nine, with and without requests.
+- Reading the JSON, the wording, and the four exit codes.
+- Which spellings count as a repeated name. The proofs take two names for two people, so a decline
+  doesn't follow someone who's also listed under another spelling.
+- In a report, that a route shows a shortest chain and shortest reliefs wherever no plan has to
+  replace them, that the three lists and the changes of place are in order with no repeats, and that
+  the description of one more person leaves out needs that others imply.
+- In a suggestion, which of equally small choices is booked, and which of two spare members is
+  released. Also that stand-ins are named whenever there are any, that they're the first three, that
+  everyone is in order, and that those who asked are named once each.
+- That a lineup's `team()`, `released()` and `requested_by(name)` give the right names.
+
+Besides examples, the tests compare the library and the command with a model, on drawn bookings with
+varied required pairs and solo limits. It tries every chain for up to six participants, and every
+choice from rosters of up to nine, with and without requests.
 
 Before a change of place is shown, a search tries to avoid it by moving the other displaced
 listeners elsewhere. That's only tested too. It could miss a way if the plan has chains that aren't
