@@ -64,3 +64,80 @@ README.md or NOTES.md names each of these, and each was seen.
 4. **Relays through tactile languages can be slow without `--suggest`.** Of 500 drawn meetings with
    three tactile languages and relays of three, one took 43 seconds, with 13 tactile participants
    and 24 interpreters. The next slowest took three.
+
+## 2027-01-08, a second review of the same code
+
+### What was tried
+- 120,000 small drawn bookings. The printed description of one more person, or of two, was checked
+  by adding 340,000 applicants and judging each with a separate model. No answer was wrong.
+- The same bookings through builds from before each of the last three tickets. Wherever a ticket
+  says that answers stay as they were, they did, to the byte.
+- The same again with every direction, language, credential, decline and required pair listed twice.
+  The verdict, the lists and the advice stayed the same. One report in 100 differed otherwise, and
+  in those that I read it had picked another chain of the same length.
+- A search of 7,000 bookings for slow ones at the sizes that the tickets give. The slowest took five
+  seconds. Also a lecture for 1,000 (4 seconds), and releasing from a team of 1,000 (3 seconds).
+- Names in several scripts, names that look like report lines, a name in both lists, malformed
+  pairs, odd arguments, links, a slow pipe and UTF-16. Only the name in both lists went wrong.
+
+### Bug 1: a participant who's on the roster is counted on to interpret
+**Input.** Dee, the agency's Deaf interpreter in examples/clinic.json, comes as Pat's relative:
+
+    sed '/"participants"/a {"name": "Dee", "expresses": ["signed ASL"], "understands": ["signed ASL"]},' \
+      examples/clinic.json | tmp/main
+
+**Right answer.** The team doesn't pass, or the booking is refused. NOTES.md says that "participants
+never relay for each other", and that people are "told apart by name alone". So there's one Dee, and
+nobody else who may work can reach Pat. An agency that lists its whole roster will meet this whenever
+one of its interpreters is a client. If two people called Dee were meant, they can't be told apart.
+
+**What it did.** It exits with 0, and gives no warning:
+
+    The team passes.
+    ...
+      Dr Lee to Dee: Ana (spoken English to signed ASL)
+      Dr Lee to Pat: Ana (spoken English to signed ASL), then Dee (signed ASL to tactile ASL)
+
+With an empty team, `--suggest` says `book Dee`, even if a later person on the roster could do the
+job. If Pat is renamed Dee in the original file, it passes with the patient signing into their own
+hands.
+
+### Bug 2: a gathering of 50 DeafBlind people takes minutes, with no relays and a team that passes
+**Input.** A host speaks English, and N people sign ASL and understand tactile ASL, for three hours.
+There's an interpreter for each of them and one spare, all with the same three directions. Save this
+as gen.py, and run `python3 gen.py 50 | tmp/main`:
+
+```python
+import json, sys
+E, A, T, n = "spoken English", "signed ASL", "tactile ASL", int(sys.argv[1])
+team = [f"I{i}" for i in range(n + 1)]
+ways = [{"from": E, "to": T}, {"from": A, "to": T}, {"from": A, "to": E}]
+print(json.dumps({
+  "rules": {"subjects": {"general": []}, "max_relay": 1,
+            "solo_minutes": {"signed": 60, "spoken": 120, "tactile": 30}},
+  "subject": "general", "minutes": 180, "team": team,
+  "participants": [{"name": "Host", "expresses": [E], "understands": [E]}]
+    + [{"name": f"P{i}", "expresses": [A], "understands": [T]} for i in range(n)],
+  "interpreters": [{"name": name, "directions": ways} for name in team]}))
+```
+
+**Right answer.** The team passes, in seconds: each listener has one interpreter, and the spare
+relieves each in turn. That's how such a meeting is ordinarily staffed. README.md gives a few seconds
+for 200 people and 47 interpreters, and its warnings are about relays and teams that fail. This is
+larger than the ticket's 30 people and 12 interpreters, but has only three languages.
+
+**What it did.** The verdict was right each time.
+
+| N | 20 | 30 | 40 | 50 | 60 |
+|-|-|-|-|-|-|
+| Seconds | 0.3 | 3 | 23 | 123 | 415 |
+
+For 50, it takes half a second if the meeting is too short to need rests, and two seconds if only
+the host's pairs are required.
+
+### For the owner to decide
+The four points of the first review still stand, since the code hasn't changed. There's one more:
+
+5. **Bilingual participants make a failing conference slower than README.md says.** It gives about
+   15 seconds when 25 languages all fail. With 200 people, 24 interpreters and no rest partners, that
+   took 6 seconds here. It took 45 when 100 of the people had two languages, and 80 when 175 did.
