@@ -661,3 +661,87 @@ test "a requested member who's declined is released, and nobody is said to have 
   expect describe_suggestion(suggest(booking))
     .starts_with("Suggested team:\n  release Ana\n  book Bo\n    or else Cy\n\n")
 }
+
+// Pat is DeafBlind, and brings a relative who signs.
+fn visit_with_relative(relative: Name, relayers: [Name]) -> Booking {
+  pat = Participant { name: "Pat", expresses: [asl], understands: [tactile_asl] }
+  roster = [signer("Ana")] + relayers.map(name => one_way(name, asl, tactile_asl))
+  unstaffed([pat, person("Doc", english), person(relative, asl)], roster)
+}
+
+test "a participant who's on the team is set aside" {
+  booking = Booking { ..visit_with_relative("Dee", ["Dee"]), team: ["Ana", "Dee"] }
+  expect describe(judge(booking)) == """
+    The team does not pass.
+
+    Unsupported pairs:
+      Doc to Pat
+      Dee to Pat
+
+    Set aside:
+      Dee is a participant
+
+    One more person would need:
+      the credential certified
+      spoken English to tactile ASL, or signed ASL to tactile ASL
+
+    Chains:
+      Pat to Doc: Ana (signed ASL to spoken English)
+      Pat to Dee: understood directly
+      Doc to Pat: no qualified chain
+      Doc to Dee: Ana (spoken English to signed ASL)
+      Dee to Pat: no qualified chain
+      Dee to Doc: Ana (signed ASL to spoken English)
+
+    """
+}
+
+test "a participant isn't a stand-in, however their name is typed" {
+  booking = visit_with_relative("DEE", ["Eve", "Dee", "Fay"])
+  expect describe_suggestion(suggest(booking)) == """
+    Suggested team:
+      book Ana
+      book Eve
+        or else Fay
+
+    The team passes.
+
+    Chains:
+      Pat to Doc: Ana (signed ASL to spoken English)
+      Pat to DEE: understood directly
+      Doc to Pat: Ana (spoken English to signed ASL), then Eve (signed ASL to tactile ASL)
+      Doc to DEE: Ana (spoken English to signed ASL)
+      DEE to Pat: Eve (signed ASL to tactile ASL)
+      DEE to Doc: Ana (signed ASL to spoken English)
+
+    """
+}
+
+test "being a participant is the first of a member's reasons" {
+  people = [Participant { ..person("Pat", asl), declines: ["Bo"] }, person("Bo", english)]
+  var booking = Booking { ..unstaffed(people, [signer("Ana"), signer("Bo")]), team: ["Bo", "Ana"] }
+  booking.rules.subjects["medical"] = ["certified", "medical"]
+  booking.interpreters[0].credentials.push("medical")
+  expect describe(judge(booking)) == """
+    The team passes.
+
+    Set aside:
+      Bo is a participant
+      Bo is declined by Pat
+      Bo lacks the credential medical
+
+    Chains:
+      Pat to Bo: Ana (signed ASL to spoken English)
+      Bo to Pat: Ana (spoken English to signed ASL)
+
+    """
+}
+
+test "a participant in no required pair is set aside too, in the roster's spelling" {
+  var booking = visit_with_relative(each<Name>("DEE O'DAY", "Dee  O’Day"), ["Dee O'Day"])
+  booking.team = ["Ana", "Dee O'Day"]
+  booking.required_pairs = [("Pat", "Doc")]
+  report = judge(booking)
+  expect not report.passes()
+  expect describe(report).contains("\nSet aside:\n  Dee O'Day is a participant\n\n")
+}
