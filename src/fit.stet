@@ -9,9 +9,9 @@ import ./chains { Chain, Link }
 import ./names { Name }
 import ./promises {
   are_all_allowed_links, can_go_together, can_rest, gives_rest, has_every_plan, has_plan,
-  has_plan_to_rest, is_allowed, is_declined, is_overloaded, is_plan, is_qualified, is_required_pair,
-  is_served, is_supported, is_too_much, is_unsupported_pair, lacks_plan, must_reach,
-  serves_every_pair, spares, team_works,
+  has_plan_to_rest, is_allowed, is_declined, is_overloaded, is_participant, is_plan, is_qualified,
+  is_required_pair, is_served, is_supported, is_too_much, is_unsupported_pair, lacks_plan,
+  must_reach, serves_every_pair, spares, team_works,
 }
 import ./recruiting { Newcomer }
 import ./reinforcing
@@ -105,6 +105,17 @@ pub fn judge(booking: Booking) -> Report {
       every chain: Chain {
         if route.shows(chain) {
           every link in chain { not is_declined(booking, link.interpreter) }
+        }
+      }
+    }
+  }
+
+  // Nobody who has come to take part is put to work.
+  claim if succeeds {
+    every route in result.routes {
+      every chain: Chain {
+        if route.shows(chain) {
+          every link in chain { not is_participant(booking, link.interpreter) }
         }
       }
     }

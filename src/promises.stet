@@ -4,9 +4,14 @@ import ./bookings { Booking, Interpreter, Participant }
 import ./chains { Chain, Link, is_walk, uses_nobody_twice }
 import ./languages { Language }
 import ./names { Name }
+import ./soundness { are_alike }
 
 pub spec fn is_declined(booking: Booking, interpreter: Name) -> Bool {
   any participant in booking.participants { participant.declines.has(interpreter) }
+}
+
+pub spec fn is_participant(booking: Booking, interpreter: Name) -> Bool {
+  any participant in booking.participants { are_alike(participant.name, interpreter) }
 }
 
 pub spec fn has_credentials(booking: Booking, interpreter: Interpreter) -> Bool {

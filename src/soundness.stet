@@ -69,7 +69,7 @@ pub spec fn is_repeated(names: [Name], name: Name) -> Bool {
   }
 }
 
-spec fn are_alike(first: Name, second: Name) -> Bool { as_read(first) == as_read(second) }
+pub spec fn are_alike(first: Name, second: Name) -> Bool { as_read(first) == as_read(second) }
 
 spec fn participant_names(booking: Booking) -> [Name] {
   booking.participants.map(participant => participant.name)

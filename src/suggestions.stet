@@ -8,6 +8,7 @@ import ./choosing {
 }
 import ./fit { Report, judge }
 import ./names { Name }
+import ./promises { is_participant }
 import ./soundness { are_told_apart, has_mistake, is_sound }
 import ./staffing
 import ./teams {
@@ -60,6 +61,9 @@ pub fn suggest(booking: Booking) -> Suggestion {
   // A suggested team passes, also with any one stand-in, and has nobody who may not work.
   claim if succeeds and result.lineup is some(lineup) { is_right_lineup(booking, lineup) }
 
+  // Nobody who has come to take part is kept, booked or named as a stand-in.
+  claim if succeeds and result.lineup is some(lineup) { has_no_participant(booking, lineup) }
+
   // It has everyone who's requested and may work, and none of them has a stand-in.
   claim if succeeds and result.lineup is some(lineup) { meets_requests(booking, lineup) }
 
@@ -110,6 +114,14 @@ pub spec fn is_right_lineup(booking: Booking, lineup: Lineup) -> Bool {
               and can_stand_in(booking, team, recruit.name, name)
           }
         }
+    }
+}
+
+pub spec fn has_no_participant(booking: Booking, lineup: Lineup) -> Bool {
+  (every name in lineup.kept { not is_participant(booking, name) })
+    and every recruit in lineup.booked {
+      not is_participant(booking, recruit.name)
+        and every name in recruit.stand_ins { not is_participant(booking, name) }
     }
 }
 
