@@ -65,12 +65,16 @@ It then exits with 0, or with 1 if no team from the roster would pass.
 An unknown field, person or subject is refused, so that a typing slip can't cancel a decline or a
 request.
 
+Two different people need different names. An interpreter who has a participant's name is taken to
+be that participant, even if it's typed as `DEE` for `Dee`.
+
 ## How a team is judged
 
+- **Who may work.** An interpreter may work if they aren't a participant, are declined by nobody,
+  and hold the subject's credentials. Other members are listed under `Set aside`, with the reasons.
 - **Chains.** A qualified chain leads from a language that the speaker expresses to one that the
   listener understands, in at most `max_relay` links. Each link is a different team member, who
-  lists that exact direction, holds the subject's credentials, and is declined by nobody. People
-  who share a language need no links.
+  may work and lists that exact direction. People who share a language need no links.
 - **Rest.** A direction needs a rest partner if the appointment is longer than the limit for either
   of its languages. An interpreter is overloaded if taking them off all such directions would cut
   a required pair's last chain. They may do lighter work meanwhile.
@@ -90,9 +94,9 @@ request.
   lines and the unchanged chains form one plan that rests her.
 - **Taking turns.** With `take_turns`, there are no plans, and each pair is judged by itself. The
   team passes if every required pair has a chain both ways, and nobody is overloaded.
-- **One more person** needs something from each line of that section, and mustn't be declined. If
-  no one person would do, the report describes two when people take turns, or when one chain would
-  serve each speaker. Otherwise it says `One more person would not be enough.`
+- **One more person** needs something from each line of that section, and mustn't be a participant
+  or be declined. If no one person would do, the report describes two when people take turns, or
+  when one chain would serve each speaker. Otherwise it says `One more person would not be enough.`
 
 ## How a team is suggested
 
@@ -100,10 +104,9 @@ request.
   the team would pass without them. Their line says who asked, as in `book Dee (requested by Pat,
   Mum)`. A request for someone who's declined or lacks a credential is passed over, with no remark.
   A request chooses who comes, and not who works which chain.
-- **Book.** Anyone on the roster may be booked who isn't on the team, isn't declined, and holds the
-  subject's credentials. The fewest who make the whole proposed team pass, with the requested
-  people, are added to it. A tie goes to the choice whose first person is earliest in the roster,
-  then whose second is, and so on.
+- **Book.** Anyone on the roster may be booked who may work and isn't on the team. The fewest who
+  make the whole proposed team pass, with the requested people, are added to it. A tie goes to the
+  choice whose first person is earliest in the roster, then whose second is, and so on.
 - **Release.** Then each proposed member who isn't requested, and whom the team can do without,
   goes, from last to first.
 - **Stand-ins.** Under each booked person who isn't requested, `or else` names the first three
@@ -175,23 +178,24 @@ spec functions beside the code. src/proofs/ has the longer lemmas.
   qualified one exists.
 - Every chain in the report, including each relief and change, is qualified. Nobody is given a
   direction that they didn't list, so skill in one signed language never stands in for another.
-- No chain in the report has an interpreter whom any participant has declined.
+- No chain in the report has a participant, or an interpreter whom any participant has declined.
 - Each interpreter in a route's chain who needs a rest partner is shown a relief, unless no
   qualified one exists. It keeps them off all work that needs a rest partner.
-- Just those members who are declined or lack a credential are set aside, with all the reasons.
+- Just those members who may not work are set aside, with all the reasons.
 - A team that fails is told what one more person would need, if any one person would do. Adding
-  someone new makes it pass exactly when they fit that description and aren't declined. If the
+  someone new makes it pass exactly when they fit that description and may work. If the
   report says that one more person would not be enough, or describes two, no one person would do.
-- Where two are described, any two who fit and aren't declined are enough, though others may also
+- Where two are described, any two who fit and may work are enough, though others may also
   do. If no one person would do, two are described just when people take turns or one chain would
   serve each speaker.
 
 **Proved, for every suggestion:**
 
 - A suggested team passes, also with any one stand-in swapped in. Neither it nor its stand-ins have
-  anyone who is declined or lacks a credential, and no stand-in is on it or was proposed.
-- It has every requested person who isn't declined and holds the credentials, and none of them has
-  a stand-in. `requests` lists just those people, each with just the participants who asked.
+  anyone who is a participant, is declined or lacks a credential, and no stand-in is on it or was
+  proposed.
+- It has every requested person who may work, and none of them has a stand-in. `requests` lists
+  just those people, each with just the participants who asked.
 - If any team of proposed members and people who may be booked would pass, one is suggested, and no
   such team has fewer new people whom nobody requested.
 - Each member whom it keeps is requested, or else the suggested team wouldn't pass without them.
@@ -208,8 +212,8 @@ in range, that each participant has languages, and that a direction joins two di
 They leave out:
 
 - Reading the JSON, the wording, and the four exit codes.
-- Which spellings count as a repeated name. The proofs take two names for two people, so a decline
-  doesn't follow someone who's also listed under another spelling.
+- Which spellings count as a repeated name, or as a participant's. The proofs take names that don't
+  for two people, so a decline doesn't follow someone who's also listed under another spelling.
 - In a report, that a route shows a shortest chain and shortest reliefs wherever no plan has to
   replace them, that the three lists and the changes of place are in order with no repeats, and that
   the description of one more person leaves out needs that others imply.

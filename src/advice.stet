@@ -2,7 +2,7 @@
 // Nothing here calls the code that it's used to check.
 import ./bookings { Booking, Interpreter, Participant }
 import ./names { Name }
-import ./promises { is_declined, needs_link, team_works }
+import ./promises { is_ruled_out, needs_link, team_works }
 import ./recruiting { Need, Newcomer }
 
 // The second booking is the first with the applicant added to its team, and nothing else changed.
@@ -28,7 +28,7 @@ pub spec fn meets(applicant: Interpreter, need: Need) -> Bool {
 }
 
 pub spec fn fits_advice(booking: Booking, applicant: Interpreter, newcomer: Newcomer) -> Bool {
-  not is_declined(booking, applicant.name)
+  not is_ruled_out(booking, applicant.name)
     and (every credential in newcomer.credentials { applicant.credentials.has(credential) })
     and every need in newcomer.needs { meets(applicant, need) }
 }

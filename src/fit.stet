@@ -121,7 +121,7 @@ pub fn judge(booking: Booking) -> Report {
     }
   }
 
-  // Just those members who are declined or lack a credential are set aside, with the reasons.
+  // Just those members who may not work are set aside, with the reasons.
   claim if succeeds { are_all_set_aside(booking, result.set_aside) }
 
   // A team that fails always gets advice. If that says one more person is enough, then booking

@@ -262,3 +262,16 @@ test "requests change nothing in a team's report" {
     expect judge(model.with_requests(edit rng, booking)) == judge(booking)
   }
 }
+
+test "with participants on the roster, the verdict and its reasons match the model's" {
+  var rng = random.new(19), spoiled = 0
+  for _ in 0..600 {
+    plain = model.busy_booking(edit rng)
+    booking = model.with_interpreters_present(edit rng, plain)
+    report = judge(booking)
+    expect_models_verdict(booking, report)
+    if model.passes(plain) and not report.passes() { spoiled += 1 }
+  }
+
+  expect spoiled > 20
+}

@@ -37,8 +37,14 @@ fn chains_after(
 
 fn may_work(booking: Booking, interpreter: Interpreter) -> Bool {
   booking.team.has(interpreter.name)
+    and not takes_part(booking, interpreter.name)
     and booking.participants.all(participant => not participant.declines.has(interpreter.name))
     and booking.rules.subjects[booking.subject].all(needed => interpreter.credentials.has(needed))
+}
+
+// Drawn names that stand for one person differ only in case.
+fn takes_part(booking: Booking, name: Name) -> Bool {
+  booking.participants.any(participant => participant.name.equals_no_case_ascii(name))
 }
 
 // True if the chain has this interpreter work in a language for longer than they may alone.
@@ -344,6 +350,24 @@ pub fn with_requests(edit rng: random.Rng, take booking: Booking) -> Booking {
   }
 
   asking
+}
+
+// Gives some of the participants the name of someone on the roster, now and then in capitals.
+pub fn with_interpreters_present(edit rng: random.Rng, take booking: Booking) -> Booking {
+  var mixed = booking, names = Map<Name, Name>()
+  for at, edit participant in mixed.participants {
+    var name = participant.name
+    if mixed.interpreters.get(at) is some(interpreter) and rng.below(4) == 0 {
+      name = if rng.below(2) == 0 { interpreter.name } else { Name(interpreter.name.upper_ascii()) }
+    }
+
+    names[participant.name] = name
+    participant.name = name
+  }
+
+  mixed.required_pairs =
+    mixed.required_pairs.map(pairs => pairs.map(pair => (names[pair.0], names[pair.1])))
+  mixed
 }
 
 // Some have the names that the library gives the newcomer whom it imagines.

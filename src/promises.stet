@@ -11,7 +11,14 @@ pub spec fn is_declined(booking: Booking, interpreter: Name) -> Bool {
 }
 
 pub spec fn is_participant(booking: Booking, interpreter: Name) -> Bool {
+  opaque  // Only src/staffing.stet's proofs need to know how names are compared.
+
   any participant in booking.participants { are_alike(participant.name, interpreter) }
+}
+
+// They may not work at this appointment, whatever their skills.
+pub spec fn is_ruled_out(booking: Booking, interpreter: Name) -> Bool {
+  is_participant(booking, interpreter) or is_declined(booking, interpreter)
 }
 
 pub spec fn has_credentials(booking: Booking, interpreter: Interpreter) -> Bool {
@@ -22,7 +29,7 @@ pub spec fn has_credentials(booking: Booking, interpreter: Interpreter) -> Bool 
 // The interpreter has to list this very direction, so no skill is inferred from another.
 pub spec fn is_allowed(booking: Booking, link: Link) -> Bool {
   booking.team.has(link.interpreter)
-    and not is_declined(booking, link.interpreter)
+    and not is_ruled_out(booking, link.interpreter)
     and any interpreter in booking.interpreters {
       interpreter.name == link.interpreter
         and interpreter.directions.has(link.direction)

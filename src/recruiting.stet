@@ -17,12 +17,12 @@ import ./languages { Direction, Language }
 import ./names { Name }
 import ./promises {
   are_all_allowed_links, can_rest, can_work_at_once, has_credentials, has_plan, has_plan_to_rest,
-  is_allowed, is_declined, is_qualified, is_served, is_supported, must_reach, needs_link,
+  is_allowed, is_qualified, is_ruled_out, is_served, is_supported, must_reach, needs_link,
   serves_every_pair, spares, team_works,
 }
 import ./routes { Route, goal_for, trace_route }
 
-// Describes someone whom no participant has declined, and with whom the team would pass.
+// Describes someone with whom the team would pass, unless they're a participant or are declined.
 pub data Newcomer {
   credentials: List<Name>,
   needs: List<Need>,

@@ -1,12 +1,19 @@
 // Decides which interpreters may work at this appointment.
 import ./bookings { Booking, Interpreter }
 import ./chains { Link }
-import ./names { Name }
-import ./promises { are_all_allowed_links, has_credentials, is_declined }
+import ./names { Name, as_read }
+import ./promises {
+  are_all_allowed_links, has_credentials, is_allowed, is_participant, is_ruled_out,
+}
 import ./teams { are_bookable, is_bookable, must_come }
 
 // A member of the team who may not work, and all the reasons why.
-pub data SetAside { interpreter: Name, declined_by: List<Name>, missing_credentials: List<Name> }
+pub data SetAside {
+  interpreter: Name,
+  is_participant: Bool = false,
+  declined_by: List<Name>,
+  missing_credentials: List<Name>,
+}
 
 // The entries are for just those members who may not work, and give just the true reasons.
 pub spec fn are_all_set_aside(booking: Booking, entries: [SetAside]) -> Bool {
@@ -24,12 +31,13 @@ pub spec fn are_all_set_aside(booking: Booking, entries: [SetAside]) -> Bool {
 
 spec fn is_barred(booking: Booking, interpreter: Interpreter) -> Bool {
   booking.team.has(interpreter.name)
-    and (is_declined(booking, interpreter.name) or not has_credentials(booking, interpreter))
+    and (is_ruled_out(booking, interpreter.name) or not has_credentials(booking, interpreter))
 }
 
 spec fn gives_reasons(booking: Booking, interpreter: Interpreter, entry: SetAside) -> Bool {
   needed = booking.rules.subjects.get(booking.subject) else return false
   entry.interpreter == interpreter.name
+    and entry.is_participant == is_participant(booking, interpreter.name)
     and (every name: Name {
       entry.declined_by.has(name) == any participant in booking.participants {
         participant.name == name and participant.declines.has(interpreter.name)
@@ -46,13 +54,22 @@ pub fn usable_links(booking: Booking) -> List<Link> {
   claim if booking.rules.subjects.has(booking.subject) { succeeds }
   claim if succeeds { are_all_allowed_links(booking, result) }
 
+  present = names_present(booking)
   var links = List<Link>()
-  for interpreter in booking.interpreters {
-    if not booking.team.has(interpreter.name) { continue }
-    if objection_to(booking, interpreter) is not none { continue }
-    for direction in interpreter.directions {
-      links.push(Link { interpreter: interpreter.name, direction })
+  for at, interpreter in booking.interpreters {
+    invariant every link in links { is_allowed(booking, link) }
+    invariant every done in booking.interpreters[..at] {
+      if booking.team.has(done.name) and not is_barred(booking, done) {
+        every direction in done.directions { links.has(Link { interpreter: done.name, direction }) }
+      }
     }
+
+    if not booking.team.has(interpreter.name) { continue }
+    if objection_to(booking, present, interpreter) is not none { continue }
+    links += interpreter.directions.map(direction => Link {
+      interpreter: interpreter.name,
+      direction,
+    })
   }
 
   links
@@ -62,8 +79,9 @@ pub fn set_aside(booking: Booking) -> List<SetAside> {
   claim if booking.rules.subjects.has(booking.subject) { succeeds }
   claim if succeeds { are_all_set_aside(booking, result) }
 
+  present = names_present(booking)
   members = booking.interpreters.filter(interpreter => booking.team.has(interpreter.name))
-  members.filter_map(member => objection_to(booking, member))
+  members.filter_map(member => objection_to(booking, present, member))
 }
 
 // Lists the positions in the roster of those who aren't on the team, and could join it.
@@ -75,12 +93,13 @@ pub fn bookable(booking: Booking) -> List<Size> {
     }
   }
 
+  present = names_present(booking)
   var found = List<Size>()
   for at, interpreter in booking.interpreters {
     invariant are_bookable(booking, found) and every each in found { each < at }
 
     if booking.team.has(interpreter.name) { continue }
-    if objection_to(booking, interpreter) is none { found.push(at) }
+    if objection_to(booking, present, interpreter) is none { found.push(at) }
   }
 
   found
@@ -93,29 +112,45 @@ pub fn requested(booking: Booking) -> List<Name> {
     every name: Name { result.has(name) == must_come(booking, name) }
   }
 
+  present = names_present(booking)
   var found = List<Name>()
   for interpreter in booking.interpreters {
     if booking.participants.all(each => not each.requests.has(interpreter.name)) { continue }
-    if objection_to(booking, interpreter) is none { found.push(interpreter.name) }
+    if objection_to(booking, present, interpreter) is none { found.push(interpreter.name) }
   }
 
   found
 }
 
-fn objection_to(booking: Booking, interpreter: Interpreter) -> SetAside? {
+// Reading a name is slow, so this reads the participants' once for the whole roster.
+fn names_present(booking: Booking) -> Set<Text> {
+  claim are_present(booking, result)
+
+  Set.of(booking.participants.map(participant => as_read(participant.name)))
+}
+
+spec fn are_present(booking: Booking, present: Set<Text>) -> Bool {
+  every name: Name { present.has(as_read(name)) == is_participant(booking, name) }
+}
+
+fn objection_to(booking: Booking, present: Set<Text>, interpreter: Interpreter) -> SetAside? {
+  proved require are_present(booking, present)
+  claim if booking.rules.subjects.has(booking.subject) { succeeds }
   claim if succeeds {
     (result is none)
-      == (has_credentials(booking, interpreter) and not is_declined(booking, interpreter.name))
+      == (has_credentials(booking, interpreter) and not is_ruled_out(booking, interpreter.name))
   }
 
   claim if succeeds and result is some(entry) { gives_reasons(booking, interpreter, entry) }
 
+  is_present = present.has(as_read(interpreter.name))
   objectors = booking.participants.filter(participant => participant.declines.has(interpreter.name))
   missing = booking.credentials().filter(credential => not interpreter.credentials.has(credential))
-  if objectors.is_empty() and missing.is_empty() { return none }
+  if not is_present and objectors.is_empty() and missing.is_empty() { return none }
 
   SetAside {
     interpreter: interpreter.name,
+    is_participant: is_present,
     declined_by: objectors.map(participant => participant.name),
     missing_credentials: missing,
   }

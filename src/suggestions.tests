@@ -108,3 +108,16 @@ test "with requests, the suggestion is the model's, with the report that it woul
 
   expect changed > 100 and mixed > 30 and barred > 10 and hopeless > 100
 }
+
+test "with participants on the roster, the suggestion is the model's, even if they're requested" {
+  var rng = random.new(20), changed = 0
+  for _ in 0..600 {
+    plain = model.with_requests(edit rng, model.roster_booking(edit rng))
+    booking = model.with_interpreters_present(edit rng, plain)
+    suggestion = suggest(booking)
+    expect suggestion.lineup == model.lineup_for(booking)
+    if suggestion.lineup?.team() != suggest(plain).lineup?.team() { changed += 1 }
+  }
+
+  expect changed > 50
+}

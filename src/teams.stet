@@ -8,7 +8,7 @@ import ./fit { anyone_can_rest }
 import ./names { Name }
 import ./promises {
   can_rest, can_work_at_once, gives_rest, has_credentials, has_every_plan, has_plan,
-  has_plan_to_rest, is_allowed, is_declined, is_plan, is_qualified, is_served, is_supported,
+  has_plan_to_rest, is_allowed, is_plan, is_qualified, is_ruled_out, is_served, is_supported,
   must_reach, serves_every_pair, spares, team_works,
 }
 
@@ -17,9 +17,9 @@ pub spec fn works_with(booking: Booking, team: List<Name>) -> Bool {
   team_works(Booking { ..booking, team })
 }
 
-// They're on the roster, aren't declined, and hold the subject's credentials.
+// They're on the roster, aren't ruled out, and hold the subject's credentials.
 pub spec fn is_eligible(booking: Booking, name: Name) -> Bool {
-  not is_declined(booking, name) and any interpreter in booking.interpreters {
+  not is_ruled_out(booking, name) and any interpreter in booking.interpreters {
     interpreter.name == name and has_credentials(booking, interpreter)
   }
 }
@@ -28,7 +28,7 @@ pub spec fn is_requested(booking: Booking, name: Name) -> Bool {
   any participant in booking.participants { participant.requests.has(name) }
 }
 
-// A request doesn't outweigh a decline or a missing credential.
+// A request doesn't outweigh any reason why someone may not work.
 pub spec fn must_come(booking: Booking, name: Name) -> Bool {
   is_requested(booking, name) and is_eligible(booking, name)
 }
@@ -41,7 +41,7 @@ pub spec fn may_be_booked(booking: Booking, name: Name) -> Bool {
 pub spec fn is_bookable(booking: Booking, at: Int) -> Bool {
   booking.interpreters.get(at) is some(interpreter)
     and not booking.team.has(interpreter.name)
-    and not is_declined(booking, interpreter.name)
+    and not is_ruled_out(booking, interpreter.name)
     and has_credentials(booking, interpreter)
 }
 
@@ -54,7 +54,7 @@ pub spec fn are_bookable(booking: Booking, positions: [Size]) -> Bool {
 
 // The link would be allowed if its interpreter were on the team.
 pub spec fn is_offered(booking: Booking, link: Link) -> Bool {
-  not is_declined(booking, link.interpreter) and any interpreter in booking.interpreters {
+  not is_ruled_out(booking, link.interpreter) and any interpreter in booking.interpreters {
     interpreter.name == link.interpreter
       and interpreter.directions.has(link.direction)
       and has_credentials(booking, interpreter)

@@ -58,8 +58,14 @@ fn too_much_line(entry: TooMuch) -> Text {
 }
 
 fn set_aside_lines(member: SetAside) -> List<Text> {
-  member.declined_by.map(name => "{member.interpreter} is declined by {name}")
-    + member.missing_credentials.map(name => "{member.interpreter} lacks the credential {name}")
+  reasons(member).map(reason => "{member.interpreter} {reason}")
+}
+
+fn reasons(person: SetAside) -> List<Text> {
+  presence: List<Text> = if person.is_participant { ["is a participant"] } else { [] }
+  presence
+    + person.declined_by.map(name => "is declined by {name}")
+    + person.missing_credentials.map(name => "lacks the credential {name}")
 }
 
 fn newcomer_section(newcomer: Newcomer) -> Text {

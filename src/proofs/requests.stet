@@ -22,7 +22,7 @@ proof fn pair_ignores_requests(booking: Booking, other: Booking, row: Size, colu
     is_served(other, other.participants[row], other.participants[column])
   }
 
-  // Declines are all that a link has to do with the participants.
+  // Names and declines are all that a link has to do with the participants.
   prove every link: Link { is_allowed(booking, link) == is_allowed(other, link) }
 }
 

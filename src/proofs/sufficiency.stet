@@ -306,7 +306,7 @@ proof fn same_help(booking: Booking, goal: Goal, direction: Direction, from: Nam
 }
 
 pub spec fn may_work(booking: Booking, applicant: Interpreter) -> Bool {
-  has_credentials(booking, applicant) and not is_declined(booking, applicant.name)
+  has_credentials(booking, applicant) and not is_ruled_out(booking, applicant.name)
 }
 
 pub proof fn links_after_joining(booking: Booking, applicant: Interpreter, joined: Booking) {
