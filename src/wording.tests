@@ -745,3 +745,61 @@ test "a participant in no required pair is set aside too, in the roster's spelli
   expect not report.passes()
   expect describe(report).contains("\nSet aside:\n  Dee O'Day is a participant\n\n")
 }
+
+test "each reason why a request isn't met has a line, after the suggested team" {
+  doc = Participant { ..person("Doc", english), declines: ["Bo", "Cy"], requests: ["Cy"] }
+  var booking = unstaffed(
+    [asking(person("Pat", asl), ["Cy", "Bo", "Fay"]), doc],
+    [signer("Ana"), signer("Bo"), signer("Cy"), signer("Fay")],
+  )
+  booking.interpreters[2].credentials = []
+  booking.team = ["Bo"]
+  expect describe_suggestion(suggest(booking)) == """
+    Suggested team:
+      release Bo
+      book Fay (requested by Pat)
+
+    Requests not met:
+      Bo (requested by Pat) is declined by Doc
+      Cy (requested by Pat, Doc) is declined by Doc
+      Cy (requested by Pat, Doc) lacks the credential certified
+
+    The team passes.
+
+    Chains:
+      Pat to Doc: Fay (signed ASL to spoken English)
+      Doc to Pat: Fay (spoken English to signed ASL)
+
+    """
+  expect not describe(judge(booking)).lower_ascii().contains("request")
+}
+
+test "requests that aren't met come first if no team would pass" {
+  people = [asking(person("Pat", asl), ["Ana"]), person("Ana", english)]
+  booking = Booking { ..unstaffed(people, [signer("Ana")]), team: ["Ana"] }
+  expect describe_suggestion(suggest(booking)) == """
+    Requests not met:
+      Ana (requested by Pat) is a participant
+
+    No team from this roster would pass. With everyone who may be booked:
+
+    The team does not pass.
+
+    Unsupported pairs:
+      Pat to Ana
+      Ana to Pat
+
+    Set aside:
+      Ana is a participant
+
+    One more person would need:
+      the credential certified
+      signed ASL to spoken English
+      spoken English to signed ASL
+
+    Chains:
+      Pat to Ana: no qualified chain
+      Ana to Pat: no qualified chain
+
+    """
+}
