@@ -57,4 +57,5 @@ pub type Suggestion = suggestions.Suggestion
 pub type Lineup = suggestions.Lineup
 pub type Recruit = suggestions.Recruit
 pub type Request = suggestions.Request
+pub type UnmetRequest = suggestions.UnmetRequest
 pub type Mistake = bookings.Mistake

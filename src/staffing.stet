@@ -7,7 +7,7 @@ import ./promises {
 }
 import ./teams { are_bookable, is_bookable, must_come }
 
-// A member of the team who may not work, and all the reasons why.
+// Someone who may not work, and all the reasons why.
 pub data SetAside {
   interpreter: Name,
   is_participant: Bool = false,
@@ -34,7 +34,7 @@ spec fn is_barred(booking: Booking, interpreter: Interpreter) -> Bool {
     and (is_ruled_out(booking, interpreter.name) or not has_credentials(booking, interpreter))
 }
 
-spec fn gives_reasons(booking: Booking, interpreter: Interpreter, entry: SetAside) -> Bool {
+pub spec fn gives_reasons(booking: Booking, interpreter: Interpreter, entry: SetAside) -> Bool {
   needed = booking.rules.subjects.get(booking.subject) else return false
   entry.interpreter == interpreter.name
     and entry.is_participant == is_participant(booking, interpreter.name)

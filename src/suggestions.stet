@@ -10,7 +10,7 @@ import ./fit { Report, judge }
 import ./names { Name }
 import ./promises { is_participant }
 import ./soundness { are_told_apart, has_mistake, is_sound }
-import ./staffing
+import ./staffing { SetAside, gives_reasons }
 import ./teams {
   are_bookable, is_bookable, is_eligible, is_requested, may_be_booked, more_still_work, must_come,
   works_with,
@@ -19,7 +19,8 @@ import ./tryouts { Tryout }
 
 pub data Suggestion {
   lineup: Lineup?,  // This is none if no team from the roster would pass.
-  report: Report,   // It's for the suggested team, or else for the team with all who may be booked.
+  report: Report,  // It's for the suggested team, or else for the team with all who may be booked.
+  unmet_requests: List<UnmetRequest> = [],  // These are in the roster's order.
 }
 
 pub data Lineup {
@@ -35,6 +36,9 @@ pub data Recruit { name: Name, stand_ins: List<Name> }
 
 // Someone who comes because they were asked for. Who asked is in the order of the participants.
 pub data Request { interpreter: Name, requested_by: List<Name> }
+
+// Someone who was asked for, but may not work.
+pub data UnmetRequest { request: Request, reasons: SetAside }
 
 const max_stand_ins = 3
 
@@ -69,6 +73,18 @@ pub fn suggest(booking: Booking) -> Suggestion {
 
   // It says who asked for each of those, and names nobody who didn't.
   claim if succeeds and result.lineup is some(lineup) { says_who_asked(booking, lineup.requests) }
+
+  // It lists just those who are requested and may not work, with who asked and the true reasons.
+  claim if succeeds { are_all_unmet(booking, result.unmet_requests) }
+
+  // No request goes unanswered, or gets two answers.
+  claim if succeeds and result.lineup is some(lineup) {
+    every name: Name {
+      if is_requested(booking, name) {
+        is_on_team(lineup, name) != is_listed(result.unmet_requests, name)
+      }
+    }
+  }
 
   // If any team from the roster would pass then one is suggested, and none has fewer new people
   // whom nobody asked for.
@@ -125,11 +141,13 @@ pub spec fn has_no_participant(booking: Booking, lineup: Lineup) -> Bool {
     }
 }
 
+pub spec fn is_on_team(lineup: Lineup, name: Name) -> Bool {
+  lineup.kept.has(name) or any recruit in lineup.booked { recruit.name == name }
+}
+
 pub spec fn meets_requests(booking: Booking, lineup: Lineup) -> Bool {
   (every name: Name {
-    if must_come(booking, name) {
-      lineup.kept.has(name) or any recruit in lineup.booked { recruit.name == name }
-    }
+    if must_come(booking, name) { is_on_team(lineup, name) }
   })
     and every recruit in lineup.booked {
       if is_requested(booking, recruit.name) { recruit.stand_ins.is_empty() }
@@ -147,6 +165,23 @@ spec fn names_who_asked(booking: Booking, request: Request) -> Bool {
     request.requested_by.has(name) == any participant in booking.participants {
       participant.name == name and participant.requests.has(request.interpreter)
     }
+  }
+}
+
+pub spec fn are_all_unmet(booking: Booking, entries: [UnmetRequest]) -> Bool {
+  (every name: Name {
+    is_listed(entries, name) == (is_requested(booking, name) and not is_eligible(booking, name))
+  }) and every entry in entries { is_explained(booking, entry) }
+}
+
+pub spec fn is_listed(entries: [UnmetRequest], name: Name) -> Bool {
+  any entry in entries { entry.request.interpreter == name }
+}
+
+spec fn is_explained(booking: Booking, entry: UnmetRequest) -> Bool {
+  names_who_asked(booking, entry.request) and any interpreter in booking.interpreters {
+    interpreter.name == entry.request.interpreter
+      and gives_reasons(booking, interpreter, entry.reasons)
   }
 }
 
