@@ -1,7 +1,7 @@
 # Notes
 
 ## Open questions
-- What should a suggestion say when a requested person is declined or lacks a credential? The ticket for requests puts every requested person on the team, but rule 10 forbids these, and the rule is kept. For now such a request is passed over with no remark: the person isn't booked, and a proposed member gets a plain `release` line, since `release Cy (requested by Pat)` would read as if Pat had asked for the release. The agency may want a line that tells it which requests weren't met.
+None.
 
 ## Rules that must always hold
 1. A team passes only if every required pair has a qualified chain in both directions.
@@ -18,6 +18,7 @@
 12. A suggested team has every requested person whom rule 10 allows, and they get no stand-ins.
 13. Requests never change whether a given team passes, or its report.
 14. No participant is ever in a chain, even one who's on the team and in no required pair.
+15. When a team is suggested, each requested person is either on it or listed as not met with just the true reasons, and never both.
 
 ## Other rules
 - Names are matched exactly as they're spelled. A misspelled language or credential is a different one, so it gives no chain. That includes an accent that was typed as a separate character.

@@ -102,8 +102,10 @@ be that participant, even if it's typed as `DEE` for `Dee`.
 
 - **Requests.** Anyone who's named in a participant's `requests` is kept or booked first, even if
   the team would pass without them. Their line says who asked, as in `book Dee (requested by Pat,
-  Mum)`. A request for someone who's declined or lacks a credential is passed over, with no remark.
-  A request chooses who comes, and not who works which chain.
+  Mum)`. A request chooses who comes, and not who works which chain.
+- **Requests not met.** A requested person who may not work is left off, and gets a line for each
+  reason, as in `Bo (requested by Pat) is declined by Doc`. They're in the roster's order. The
+  section follows the suggested team, or comes first if no team would pass.
 - **Book.** Anyone on the roster may be booked who may work and isn't on the team. The fewest who
   make the whole proposed team pass, with the requested people, are added to it. A tie goes to the
   choice whose first person is earliest in the roster, then whose second is, and so on.
@@ -140,7 +142,9 @@ Each route has its `chain`, its `rests`, and the `changes` that it makes while o
 lineup is none if no team would pass. Otherwise it has `team()`, `kept`, `released()` and `booked`,
 where each person has a `name` and `stand_ins`. Its `requests` has an entry for each requested
 person on that team, with the `interpreter` and who they were `requested_by`. To look up one person,
-call `lineup.requested_by(name)`.
+call `lineup.requested_by(name)`. With or without a lineup, the suggestion's `unmet_requests` has the
+`request` and the `reasons` for each requested person who may not work. Like a report's `set_aside`,
+those have `is_participant`, `declined_by` and `missing_credentials`.
 
 ## What's proved, and what's tested
 
@@ -196,6 +200,8 @@ spec functions beside the code. src/proofs/ has the longer lemmas.
   proposed.
 - It has every requested person who may work, and none of them has a stand-in. `requests` lists
   just those people, each with just the participants who asked.
+- `unmet_requests` lists just the requested people who may not work, each with just those who asked
+  and just the true reasons. So each requested person is on a suggested team or there, never both.
 - If any team of proposed members and people who may be booked would pass, one is suggested, and no
   such team has fewer new people whom nobody requested.
 - Each member whom it keeps is requested, or else the suggested team wouldn't pass without them.

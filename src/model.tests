@@ -6,7 +6,8 @@ import ./chains { Chain, Link }
 import ./languages { Direction, Language }
 import ./names { Name }
 import ./samples { asl, bsl, english, meeting, spanish, tactile_asl, tactile_bsl }
-import ./suggestions { Lineup, Recruit, Request }
+import ./staffing { SetAside }
+import ./suggestions { Lineup, Recruit, Request, UnmetRequest }
 
 pub fn all_chains(booking: Booking, speaker: Participant, listener: Participant) -> List<Chain> {
   speaker.expresses.flat_map(language => chains_after(booking, [], language, listener))
@@ -225,6 +226,29 @@ pub fn lineup_for(booking: Booking) -> Lineup? {
   }
 
   Lineup { proposed: booking.team, kept, booked: recruits, requests }
+}
+
+pub fn unmet_requests(booking: Booking) -> List<UnmetRequest> {
+  var found = List<UnmetRequest>()
+  for interpreter in booking.interpreters {
+    name = interpreter.name
+    askers = booking.participants.filter(each => each.requests.has(name))
+    if askers == [] or is_wanted(booking, name) { continue }
+    needed = booking.rules.subjects[booking.subject]
+    reasons = SetAside {
+      interpreter: name,
+      is_participant: takes_part(booking, name),
+      declined_by: booking.participants
+        .filter(each => each.declines.has(name))
+        .map(each => each.name),
+      missing_credentials: needed.filter(each => not interpreter.credentials.has(each)),
+    }
+
+    request = Request { interpreter: name, requested_by: askers.map(each => each.name) }
+    found.push(UnmetRequest { request, reasons })
+  }
+
+  found
 }
 
 // True if two people are to be described when no one person would do.

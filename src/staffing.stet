@@ -5,7 +5,7 @@ import ./names { Name, as_read }
 import ./promises {
   are_all_allowed_links, has_credentials, is_allowed, is_participant, is_ruled_out,
 }
-import ./teams { are_bookable, is_bookable, must_come }
+import ./teams { are_bookable, is_bookable, is_requested, must_come }
 
 // Someone who may not work, and all the reasons why.
 pub data SetAside {
@@ -120,6 +120,45 @@ pub fn requested(booking: Booking) -> List<Name> {
   }
 
   found
+}
+
+// Lists those whom someone has asked for but who may not work, in the roster's order.
+pub fn requested_in_vain(booking: Booking) -> List<SetAside> {
+  claim if booking.rules.subjects.has(booking.subject) { succeeds }
+  claim if succeeds { are_requested_in_vain(booking, booking.interpreters, result) }
+
+  present = names_present(booking)
+  var found = List<SetAside>()
+  for at, interpreter in booking.interpreters {
+    invariant are_requested_in_vain(booking, booking.interpreters[..at], found)
+
+    if booking.participants.all(each => not each.requests.has(interpreter.name)) { continue }
+    if objection_to(booking, present, interpreter) is some(entry) { found.push(entry) }
+  }
+
+  found
+}
+
+pub spec fn are_requested_in_vain(
+  booking: Booking,
+  people: [Interpreter],
+  entries: [SetAside],
+) -> Bool {
+  (every entry in entries {
+    any person in people {
+      is_requested_in_vain(booking, person) and gives_reasons(booking, person, entry)
+    }
+  })
+    and every person in people {
+      if is_requested_in_vain(booking, person) {
+        any entry in entries { entry.interpreter == person.name }
+      }
+    }
+}
+
+spec fn is_requested_in_vain(booking: Booking, interpreter: Interpreter) -> Bool {
+  is_requested(booking, interpreter.name)
+    and (is_ruled_out(booking, interpreter.name) or not has_credentials(booking, interpreter))
 }
 
 // Reading a name is slow, so this reads the participants' once for the whole roster.

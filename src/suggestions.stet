@@ -101,16 +101,17 @@ pub fn suggest(booking: Booking) -> Suggestion {
   booking.validate()
   tryout = Tryout(booking)
   requested = staffing.requested(booking)
+  unmet_requests = unmet_requests_in(booking)
   candidates = staffing.bookable(booking)
   proof roster_has_no_repeats(booking)
   chosen = whom_to_book(tryout, requested, candidates) else {
     everyone = booking.team + names_at(booking, candidates)
     proof additions_are_distinct(booking, booking.team, candidates, everyone)
-    return Suggestion { lineup: none, report: report_for(booking, everyone) }
+    return Suggestion { lineup: none, report: report_for(booking, everyone), unmet_requests }
   }
 
   lineup = lineup_for(tryout, requested, candidates, chosen)
-  Suggestion { report: report_for(booking, lineup.team()), lineup }
+  Suggestion { report: report_for(booking, lineup.team()), lineup, unmet_requests }
 }
 
 pub spec fn is_right_lineup(booking: Booking, lineup: Lineup) -> Bool {
@@ -296,6 +297,15 @@ fn request_for(booking: Booking, interpreter: Name) -> Request {
 
   askers = booking.participants.filter(participant => participant.requests.has(interpreter))
   Request { interpreter, requested_by: askers.map(participant => participant.name) }
+}
+
+fn unmet_requests_in(booking: Booking) -> List<UnmetRequest> {
+  proved require is_sound(booking)
+  claim succeeds and are_all_unmet(booking, result)
+
+  proof roster_has_no_repeats(booking)
+  staffing.requested_in_vain(booking)
+    .map(reasons => UnmetRequest { request: request_for(booking, reasons.interpreter), reasons })
 }
 
 // Releases each member who isn't requested and whom the team can do without, from last to first.

@@ -65,7 +65,7 @@ test "those who asked are given once each, in the order of the participants" {
   expect lineup.requested_by("Ana") == []
 }
 
-test "a request for someone who's declined or lacks a credential is passed over" {
+test "a request for someone who's declined or lacks a credential is listed, and changes nothing else" {
   var booking = asking_for([], each<List<Name>>([], ["Bo"], ["Bo", "Cy"]))
   if each(true, false) {
     booking.participants[each(0, 1)].declines = ["Bo"]
@@ -78,7 +78,10 @@ test "a request for someone who's declined or lacks a credential is passed over"
 
   usual = suggest(booking)
   booking.participants[0].requests = ["Bo"]
-  expect suggest(booking) == usual and usual.lineup?.team().has("Bo") == false
+  unmet_requests = model.unmet_requests(booking)
+  expect unmet_requests.map(unmet => unmet.request.interpreter) == ["Bo"]
+  expect suggest(booking) == Suggestion { ..usual, unmet_requests }
+  expect usual.lineup?.team().has("Bo") == false
 }
 
 test "with requests, the suggestion is the model's, with the report that it would get without" {
@@ -88,10 +91,11 @@ test "with requests, the suggestion is the model's, with the report that it woul
     booking = model.with_requests(edit rng, plain)
     suggestion = suggest(booking)
     expect suggestion.lineup == model.lineup_for(booking)
+    expect suggestion.unmet_requests == model.unmet_requests(booking)
 
     usual = suggest(plain)
     lineup = suggestion.lineup else {
-      expect suggestion == usual
+      expect Suggestion { ..suggestion, unmet_requests: [] } == usual
       hopeless += 1
       continue
     }
@@ -116,6 +120,7 @@ test "with participants on the roster, the suggestion is the model's, even if th
     booking = model.with_interpreters_present(edit rng, plain)
     suggestion = suggest(booking)
     expect suggestion.lineup == model.lineup_for(booking)
+    expect suggestion.unmet_requests == model.unmet_requests(booking)
     if suggestion.lineup?.team() != suggest(plain).lineup?.team() { changed += 1 }
   }
 

@@ -6,7 +6,7 @@ import ./recruiting { Newcomer }
 import ./routes { Change, Rest, Route }
 import ./speaking { TooMuch }
 import ./staffing { SetAside }
-import ./suggestions { Lineup, Recruit, Suggestion }
+import ./suggestions { Lineup, Recruit, Suggestion, UnmetRequest }
 
 pub fn describe(report: Report) -> Text {
   verdict = if report.passes() { "The team passes." } else { "The team does not pass." }
@@ -24,27 +24,38 @@ pub fn describe(report: Report) -> Text {
 
 pub fn describe_suggestion(suggestion: Suggestion) -> Text {
   report = describe(suggestion.report)
-  lineup = suggestion.lineup
-    else return "No team from this roster would pass. With everyone who may be booked:\n\n{report}"
+  unmet = unmet_section(suggestion.unmet_requests)
+  lineup = suggestion.lineup else {
+    heading = "No team from this roster would pass. With everyone who may be booked:"
+    return "{unmet}{heading}\n\n{report}"
+  }
 
   members = lineup.proposed.map(name => if lineup.kept.has(name) {
-    "keep {name}{who_asked(lineup, name)}"
+    "keep {name}{who_asked(lineup.requested_by(name))}"
   } else {
     "release {name}"
   })
 
   lines = members + lineup.booked.flat_map(recruit => recruit_lines(lineup, recruit))
   listed = if lines.is_empty() { "nobody" } else { lines.join("\n  ") }
-  "Suggested team:\n  {listed}\n\n{report}"
+  "Suggested team:\n  {listed}\n\n{unmet}{report}"
 }
 
 fn recruit_lines(lineup: Lineup, recruit: Recruit) -> List<Text> {
-  ["book {recruit.name}{who_asked(lineup, recruit.name)}"]
+  ["book {recruit.name}{who_asked(lineup.requested_by(recruit.name))}"]
     + recruit.stand_ins.map(name => "  or else {name}")
 }
 
-fn who_asked(lineup: Lineup, name: Name) -> Text {
-  askers = lineup.requested_by(name)
+fn unmet_section(requests: [UnmetRequest]) -> Text {
+  lines = requests.flat_map(unmet => {
+    person = "{unmet.request.interpreter}{who_asked(unmet.request.requested_by)}"
+    reasons(unmet.reasons).map(reason => "{person} {reason}")
+  })
+
+  if lines.is_empty() { "" } else { "Requests not met:\n  {lines.join("\n  ")}\n\n" }
+}
+
+fn who_asked(askers: [Name]) -> Text {
   if askers.is_empty() { "" } else { " (requested by {askers.join(", ")})" }
 }
 

@@ -27,7 +27,7 @@ cat > src/main.tests <<'END'
 import agency/team_fit {
   Chain, Change, Direction, Interpreter, Language, Languages, Lineup, Link, Minutes, Mistake,
   Modality, Name, Need, Newcomer, Participant, Recruit, RelayLength, Report, Request, Rest, Route,
-  Rules, SetAside, SoloMinutes, Suggestion, TooMuch, judge, suggest,
+  Rules, SetAside, SoloMinutes, Suggestion, TooMuch, UnmetRequest, judge, suggest,
 }
 
 test "the whole interface can be used from outside" {
@@ -78,6 +78,10 @@ test "the whole interface can be used from outside" {
   lineup = suggest(asking).lineup
   expect lineup?.requests == [Request { interpreter: "Ana", requested_by: ["Doc"] }]
   expect lineup?.requested_by("Ana") == ["Doc"] and lineup?.released() == ["Bo"]
+  request = Request { interpreter: "Bo", requested_by: ["Doc"] }
+  expect suggest(asking).unmet_requests == [UnmetRequest { request, reasons: report.set_aside[0] }]
+  asking.participants[1].name = "ANA"
+  expect judge(asking).set_aside.map(member => member.is_participant) == [true, false]
   asking.participants[1].requests = ["Cy"]
   expect judge(asking) fails Mistake.unknown_requested("Cy")
 }
