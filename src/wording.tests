@@ -803,3 +803,32 @@ test "requests that aren't met come first if no team would pass" {
 
     """
 }
+
+test "a credential that the subject lists twice is given once, in its first place" {
+  var booking = unstaffed([person("Pat", asl), person("Doc", english)], [signer("Cy")])
+  booking.rules.subjects["medical"] = ["medical", "certified", "medical"]
+  booking.interpreters[0].credentials = []
+  booking.team = ["Cy"]
+  expect describe(judge(booking)) == """
+    The team does not pass.
+
+    Unsupported pairs:
+      Pat to Doc
+      Doc to Pat
+
+    Set aside:
+      Cy lacks the credential medical
+      Cy lacks the credential certified
+
+    One more person would need:
+      the credential medical
+      the credential certified
+      signed ASL to spoken English
+      spoken English to signed ASL
+
+    Chains:
+      Pat to Doc: no qualified chain
+      Doc to Pat: no qualified chain
+
+    """
+}
