@@ -275,3 +275,26 @@ test "with participants on the roster, the verdict and its reasons match the mod
 
   expect spoiled > 20
 }
+
+test "credentials are given once each, in the order in which the subject first lists them" {
+  var rng = random.new(21)
+  known: List<Name> = ["certified", "medical", "legal"]
+  for round in 0..300 {
+    var booking = if round % 2 == 0 {
+      model.busy_booking(edit rng)
+    } else {
+      model.random_booking(edit rng)
+    }
+
+    listed = List.filled_by(rng.below(6), _ => known[rng.below(known.size)])
+    booking.rules.subjects[booking.subject] = listed
+    needed = known.filter_map(name => listed.find(name)).sorted().map(at => listed[at])
+
+    report = judge(booking)
+    if report.newcomer is some(newcomer) { expect newcomer.credentials == needed }
+    for member in report.set_aside {
+      missing = member.missing_credentials
+      expect missing == needed.filter(name => missing.has(name))
+    }
+  }
+}
