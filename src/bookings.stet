@@ -43,9 +43,16 @@ pub type Minutes = Int where it >= 1
 // This counts the interpreters in a chain, so 1 allows no relays.
 pub type RelayLength = Int where it >= 1
 
-// Lists the credentials that the subject calls for.
-pub fn Booking.credentials(self) -> [Name] fails Mistake {
-  @rules.subjects.get(@subject) else fail Mistake.unknown_subject(@subject)
+// Lists the credentials that the subject calls for. One that it repeats keeps its first place.
+pub fn Booking.credentials(self) -> List<Name> fails Mistake {
+  claim if @rules.subjects.get(@subject) is some(needed) {
+    succeeds and every name: Name { result.has(name) == needed.has(name) }
+  } else {
+    fails
+  }
+
+  listed = @rules.subjects.get(@subject) else fail Mistake.unknown_subject(@subject)
+  Set.of(listed).keys()
 }
 
 // A pair is required in both directions, whichever way around it's written.
