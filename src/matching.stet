@@ -67,6 +67,10 @@ fn free_someone(
   claim terminates
   decreases tried.count(is_tried => not is_tried)
 
+  // Otherwise, where people are alike, each new job would move everyone who has one already.
+  idle = options.first_where(option => picked.all(link => link.interpreter != option.interpreter))
+  if idle is some(option) { return option }
+
   for done, option in options {
     // Each option so far leads only to jobs that have been tried, and nobody has been moved.
     invariant are_taken(options[..done], picked, tried) and picked == old picked

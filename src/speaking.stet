@@ -5,7 +5,7 @@ import ./bookings { Booking, Languages, Participant }
 import ./chains { Chain, Goal, Link, is_chain }
 import ./changing { can_stay, changes_little, changing_places }
 import ./names { Name }
-import ./planning { can_be_wanted, plan_around }
+import ./planning { can_be_wanted, plan_around, plan_with }
 import ./plans { Plan, Speech, is_chain_for, is_plan_for, is_solvable, uses_only }
 import ./promises {
   are_all_allowed_links, can_rest, gives_rest, has_plan, has_plan_to_rest, is_allowed,
@@ -233,9 +233,15 @@ fn find_plans(booking: Booking, links: [Link], speech: Speech, alone: [Route]) -
     proof resting_plans(booking, links, speech, name, remaining)
     shown = List.filled_by(usual.size, at => relief_shown(booking, alone[at], usual[at], name))
     proof reliefs_can_be_wanted(booking, links, speech, alone, usual, name, remaining, shown)
-    if plan_around(shown, remaining, speech) is some(relief) {
-      is_relieved = usual.map(chain => tires(booking, chain, name))
-      prove can_stay(usual, is_relieved, remaining, speech)
+    is_relieved = usual.map(chain => tires(booking, chain, name))
+    prove can_stay(usual, is_relieved, remaining, speech)
+
+    // Someone spare can often take over, which saves planning for every other listener again.
+    staying: List<Chain?> =
+      List.filled_by(usual.size, at => if is_relieved[at] { shown[at] } else { usual[at] })
+    found = with_shortest_chains(staying, alone, remaining, speech)
+      else plan_around(shown, remaining, speech)
+    if found is some(relief) {
       reliefs[name] = changing_places(usual, relief, is_relieved, remaining, speech)
       prove moves_few(booking, usual, name, reliefs[name])
     } else {
@@ -244,6 +250,19 @@ fn find_plans(booking: Booking, links: [Link], speech: Speech, alone: [Route]) -
   }
 
   Plans { usual, reliefs, restless }
+}
+
+// Looks for a plan that has the wanted chains, and gives each other listener a shortest one.
+fn with_shortest_chains(wanted: [Chain?], alone: [Route], links: [Link], speech: Speech) -> Plan? {
+  proved require can_be_wanted(wanted, links, speech), alone.size == wanted.size
+  claim if result is some(plan) { is_plan_for(plan, links, speech) }
+
+  plan = try plan_with(wanted, links, speech)
+  for at, chain in plan {
+    if wanted[at] is none and alone[at].chain?.size != chain.size { return none }
+  }
+
+  plan
 }
 
 pub fn all_tired_by(booking: Booking, plan: [Chain]) -> List<Name> {

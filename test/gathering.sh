@@ -18,7 +18,7 @@ interpreter() { echo "{\"name\": \"I$1\", \"directions\": [$ways]}"; }
 
 member() { echo "\"I$1\""; }
 
-# Takes max_relay, the function that describes each interpreter, and then any options.
+# Takes max_relay, and then any options.
 try() {
   cat > booking.json <<END
 {
@@ -32,17 +32,18 @@ try() {
   "participants": [
     {"name": "Host", "expresses": [$english], "understands": [$english]}, $(list guest 50)
   ],
-  "interpreters": [$(list "$2" 51)],
+  "interpreters": [$(list interpreter 51)],
   "team": [$(list member 51)]
 }
 END
 
   # The limit is on processor time, which a busy machine doesn't add to.
-  shift 2
+  shift
   (ulimit -t 10 && "$PROGRAM" "$@" booking.json > out)
   grep -qx 'The team passes.' out
   [ "$(grep -c '^    to relieve I[0-9]*: I' out)" = $((51 * 50)) ]
 }
 
-try 1 interpreter
-try 2 interpreter
+try 1
+try 2
+try 2 --suggest
