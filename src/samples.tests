@@ -11,6 +11,8 @@ pub const tactile_bsl = Language { modality: :tactile, name: "BSL" }
 pub const english = Language { modality: :spoken, name: "English" }
 pub const spanish = Language { modality: :spoken, name: "Spanish" }
 
+pub fn other_language(number: Int) -> Language { Language { modality: :spoken, name: "L{number}" } }
+
 pub fn person(name: Name, language: Language) -> Participant {
   Participant { name, expresses: [language], understands: [language] }
 }
