@@ -1,6 +1,9 @@
 import random
+import ./languages { Language }
 import ./model
-import ./samples { asl, both_ways, english, visit }
+import ./samples {
+  asl, both_ways, bsl, english, meeting, other_language, person, spanish, tactile_asl, visit,
+}
 
 test "a booking with a mistake gets no suggestion" {
   booking = visit(asl, [both_ways("Ana", asl, english)])
@@ -125,4 +128,50 @@ test "with participants on the roster, the suggestion is the model's, even if th
   }
 
   expect changed > 50
+}
+
+// Draws a meeting in five languages, with two to four people between the first and each other one.
+fn five_languages(edit rng: random.Rng) -> Booking {
+  var used: List<Language> = [english, asl, spanish, bsl]
+  rng.shuffle(edit used)
+  used.push(tactile_asl)
+
+  people = List.filled_by(used.size, i => person("P{i}", used[i]))
+  roster = used[1..].flat_map(
+    language => List.filled_by(
+      2 + rng.below(3),
+      i => both_ways("{language} {i}", used[0], language),
+    )
+  )
+
+  var booking = Booking { ..meeting(people, roster), team: [], take_turns: rng.below(4) == 0 }
+  booking.minutes = [30, 90, 180, 180][rng.below(4)]
+  booking.rules.max_relay = 2 + rng.below(2)
+  booking
+}
+
+test "95 languages that lead nowhere change no lineup, and a roster of 200 is still quick" {
+  set_time_limit(30s)
+  var rng = random.new(23)
+  for _ in 0..8 {
+    plain = five_languages(edit rng)
+    common = plain.participants[0].expresses[0]
+    var booking = copy plain
+    for edit interpreter in booking.interpreters {
+      for _ in 0..rng.below(3) {
+        interpreter.directions += both_ways(
+          "Anyone",
+          common,
+          other_language(rng.below(95)),
+        ).directions
+      }
+    }
+
+    for i in plain.interpreters.size..200 {
+      booking.interpreters.insert(rng.below(i), both_ways("I{i}", common, other_language(i % 95)))
+    }
+
+    lineup = suggest(booking).lineup
+    expect lineup is not none and lineup == suggest(plain).lineup
+  }
 }
