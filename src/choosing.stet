@@ -2,9 +2,11 @@
 part proofs/choosing
 
 import ./bookings { Booking, Interpreter }
+import ./languages { Direction }
 import ./names { Name }
 import ./teams {
-  are_bookable, is_bookable, is_offered, more_still_work, replacement_works, works_with,
+  are_bookable, has_all_useful, is_bookable, is_offered, more_still_work, replacement_works,
+  works_with,
 }
 import ./tryouts { Tryout }
 
@@ -49,19 +51,28 @@ pub fn fewest_to_book(tryout: Tryout, chosen: [Size], candidates: [Size]) -> Lis
 
   // One more person never makes a team fail, so this saves trying every smaller choice.
   if not is_enough(tryout, chosen + candidates) { return none }
+
+  useful = tryout.useful_directions()
   for size in 1..=candidates.size {
     invariant not can_add(booking, chosen, candidates, size - 1)
 
-    if first_choice(tryout, chosen, candidates, size) is some(choice) { return choice }
+    if first_choice(tryout, useful, chosen, candidates, size) is some(choice) { return choice }
   }
 
   panic("booking everyone is enough")
 }
 
 // Finds this many more people to add to those who are chosen, given that fewer won't do.
-fn first_choice(tryout: Tryout, chosen: [Size], candidates: [Size], size: Size) -> List<Size>? {
+fn first_choice(
+  tryout: Tryout,
+  useful: Set<Direction>,
+  chosen: [Size],
+  candidates: [Size],
+  size: Size,
+) -> List<Size>? {
   spec booking = tryout.booking
   proved require can_choose_from(booking, chosen, candidates)
+  proved require has_all_useful(booking, useful)
   proved require not can_add(booking, chosen, candidates, size - 1)
   claim if result is some(choice) {
     choice.size == size and is_choice(booking, chosen, candidates, choice)
@@ -91,14 +102,14 @@ fn first_choice(tryout: Tryout, chosen: [Size], candidates: [Size], size: Size) 
     proof fewer_still_fail(booking, chosen, candidates, first, later, size)
 
     // allow(deep-input): each level books another person.
-    if first_choice(tryout, chosen + [first], left, size - 1) is some(others) {
+    if first_choice(tryout, useful, chosen + [first], left, size - 1) is some(others) {
       return [first] + others
     }
 
     // No choice has this person, so none has anyone whom they could replace. That's why the time
-    // depends on how many sets of directions there are, and not on how many people have each.
-    left.retain(other => not covers(roster[first], roster[other]))
-    proof covered_can_be_dropped(booking, chosen, before, later, left, size)
+    // depends on how many sets of useful directions there are, and not on how many have each.
+    left.retain(other => not covers(roster[first], roster[other], useful))
+    proof covered_can_be_dropped(booking, useful, chosen, before, later, left, size)
   }
 
   proof too_few_are_left(booking, chosen, candidates, left, size)
@@ -121,8 +132,8 @@ pub fn names_at(booking: Booking, positions: [Size]) -> List<Name> {
   positions.map(at => booking.interpreters[at].name)
 }
 
-fn covers(first: Interpreter, second: Interpreter) -> Bool {
-  claim result == can_replace(first, second)
+fn covers(first: Interpreter, second: Interpreter, useful: Set<Direction>) -> Bool {
+  claim result == can_replace(first, second, useful)
 
-  second.directions.all(direction => first.directions.has(direction))
+  second.directions.all(direction => first.directions.has(direction) or not useful.has(direction))
 }

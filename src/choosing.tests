@@ -1,6 +1,7 @@
 import random
+import ./bookings { Participant }
 import ./model
-import ./samples { asl, both_ways, bsl, english, one_way, visit }
+import ./samples { asl, both_ways, bsl, english, meeting, one_way, tactile_asl, visit }
 import ./staffing
 
 fn to_book(booking: Booking) -> List<Name>? {
@@ -31,6 +32,25 @@ test "nobody is added to a team that passes, and no choice is made if none would
   expect to_book(visit(asl, [both_ways("Ana", asl, english)])) == []
   expect to_book(unstaffed([both_ways("Ana", bsl, english)])) is none
   expect to_book(unstaffed([])) is none
+}
+
+test "a round trip through a language that nobody uses is booked if it reaches a second pair of hands" {
+  people = List.filled_by(3, i => Participant {
+    name: "P{i}",
+    expresses: [english],
+    understands: [if i == 0 { english } else { tactile_asl }],
+  })
+
+  roster = [
+    one_way("Ana", english, tactile_asl),
+    one_way("Bo", english, asl),
+    one_way("Cy", tactile_asl, bsl),
+    one_way("Dee", bsl, tactile_asl),
+    one_way("Eve", bsl, tactile_asl),
+  ]
+  var booking = Booking { ..meeting(people, roster), team: [] }
+  booking.rules.max_relay = 3
+  expect to_book(booking) == ["Ana", "Cy", "Dee", "Eve"]
 }
 
 test "the choice is the one that the model finds by trying them all" {

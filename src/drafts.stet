@@ -63,7 +63,7 @@ pub fn Job.inputs(self) -> List<Language> {
 }
 
 // Leaves out the languages that are more than max_links away.
-pub fn distances_from(sources: [Language], links: [Link], max_links: Size) -> Distances {
+pub fn distances_from(sources: [Language], links: [Link], max_links: RelayLength) -> Distances {
   claim are_settled(result, sources, links, max_links)
 
   var distances = Distances()

@@ -5,12 +5,18 @@ part proofs/teams
 import ./bookings { Booking, Interpreter, Participant }
 import ./chains { Chain, Link, is_walk, uses_nobody_twice }
 import ./fit { anyone_can_rest }
+import ./languages { Direction }
 import ./names { Name }
 import ./promises {
   can_rest, can_work_at_once, gives_rest, has_credentials, has_every_plan, has_plan,
   has_plan_to_rest, is_allowed, is_plan, is_qualified, is_ruled_out, is_served, is_supported,
   must_reach, serves_every_pair, spares, team_works,
 }
+import ./relevance {
+  chain_needs_no_detour, has_no_detours, is_shortened, may_be_needed, plan_needs_no_detour,
+  without_detours,
+}
+import ./routes { goal_for }
 
 // The team would pass, with everything else in the booking unchanged.
 pub spec fn works_with(booking: Booking, team: List<Name>) -> Bool {
@@ -58,5 +64,16 @@ pub spec fn is_offered(booking: Booking, link: Link) -> Bool {
     interpreter.name == link.interpreter
       and interpreter.directions.has(link.direction)
       and has_credentials(booking, interpreter)
+  }
+}
+
+// No team from the roster has a use for any other direction.
+pub spec fn has_all_useful(booking: Booking, useful: Set<Direction>) -> Bool {
+  opaque  // The search only has to carry this along.
+
+  every team: List<Name> {
+    every link: Link {
+      if may_be_needed(Booking { ..booking, team }, link) { useful.has(link.direction) }
+    }
   }
 }

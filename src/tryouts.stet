@@ -3,6 +3,7 @@ part proofs/tryouts
 
 import ./bookings { Booking, Participant }
 import ./chains { Chain, Goal, Link, is_chain, shortest_chain }
+import ./languages { Direction }
 import ./names { Name }
 import ./planning { find_plan }
 import ./plans { Plan, Speech, is_plan_for, is_solvable }
@@ -12,12 +13,13 @@ import ./promises {
 }
 import ./fit { anyone_can_rest }
 import ./reinforcing { speeches_in }
+import ./relevance { directions_on_the_way, is_on_the_way, may_be_needed }
 import ./routes { goal_for, plan_rests, while_resting }
 import ./speaking {
   all_tired_by, can_relieve, is_listening, is_speech_of, plans_match, resting_plans,
 }
 import ./staffing
-import ./teams { is_offered, works_with }
+import ./teams { has_all_useful, is_offered, works_with }
 
 // What's the same for every team.
 pub type Tryout {
@@ -72,6 +74,21 @@ fn goals_in(booking: Booking) -> List<Goal> {
   }
 
   goals.keys()
+}
+
+pub fn Tryout.useful_directions(self) -> Set<Direction> {
+  claim has_all_useful(@booking, result)
+
+  goals = goals_in(@booking)
+  var useful = Set<Direction>()
+  for at, goal in goals {
+    invariant has_all_on_the_way(useful, @links, goals[..at])
+
+    useful.extend(directions_on_the_way(@links, goal))
+  }
+
+  proof others_are_no_use(@booking, @links, goals, useful)
+  useful
 }
 
 pub fn Tryout.passes(self, team: List<Name>) -> Bool {

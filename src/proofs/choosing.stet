@@ -7,8 +7,10 @@ pub spec fn are_names_at(booking: Booking, positions: [Size], names: [Name]) -> 
   }
 }
 
-spec fn can_replace(first: Interpreter, second: Interpreter) -> Bool {
-  every direction in second.directions { first.directions.has(direction) }
+spec fn can_replace(first: Interpreter, second: Interpreter, useful: Set<Direction>) -> Bool {
+  every direction in second.directions {
+    first.directions.has(direction) or not useful.has(direction)
+  }
 }
 
 pub spec fn can_choose_from(booking: Booking, chosen: [Size], candidates: [Size]) -> Bool {
@@ -89,14 +91,23 @@ proof fn too_few_are_left(
 }
 
 // The first person takes the place of the second, in a team that doesn't have the first.
-proof fn swap_suffices(booking: Booking, before: [Size], after: [Size], first: Size, second: Size) {
+proof fn swap_suffices(
+  booking: Booking,
+  useful: Set<Direction>,
+  before: [Size],
+  after: [Size],
+  first: Size,
+  second: Size,
+) {
   spec roster = booking.interpreters
 
   require roster.all_distinct(interpreter => interpreter.name),
     is_bookable(booking, first),
     second < roster.size
-  require can_replace(roster[first], roster[second]), not before.has(first), after.has(first)
-  require every at in before { at == second or after.has(at) }
+  require can_replace(roster[first], roster[second], useful),
+    not before.has(first),
+    after.has(first)
+  require every at in before { at == second or after.has(at) }, has_all_useful(booking, useful)
 
   claim if suffices(booking, before) { suffices(booking, after) }
 
@@ -109,13 +120,14 @@ proof fn swap_suffices(booking: Booking, before: [Size], after: [Size], first: S
     }
   } by {
     other: List<Name> = team.map(name => if name == leaving { coming } else { name })
-    replacement_works(booking, team, other, leaving, coming)
+    replacement_works(booking, useful, team, other, leaving, coming)
     prove is_drawn_from(booking, after, other)
   }
 }
 
 proof fn covered_is_no_use(
   booking: Booking,
+  useful: Set<Direction>,
   chosen: [Size],
   before: [Size],
   later: [Size],
@@ -123,11 +135,12 @@ proof fn covered_is_no_use(
   second: Size,
 ) {
   require can_choose_from(booking, chosen, before), before.size > 0, later == before[1..]
+  require has_all_useful(booking, useful)
   require is_among(others, before), others.has(second), suffices(booking, chosen + others)
   require if others.has(before[0]) {
     second == before[0]
   } else {
-    can_replace(booking.interpreters[before[0]], booking.interpreters[second])
+    can_replace(booking.interpreters[before[0]], booking.interpreters[second], useful)
   }
 
   claim can_add(booking, chosen + [before[0]], later, others.size - 1)
@@ -139,12 +152,13 @@ proof fn covered_is_no_use(
     // The same people are chosen, in another order.
     more_suffice(booking, chosen + others, chosen + [first] + rest)
   } else {
-    swap_suffices(booking, chosen + others, chosen + [first] + rest, first, second)
+    swap_suffices(booking, useful, chosen + others, chosen + [first] + rest, first, second)
   }
 }
 
 proof fn covered_can_be_dropped(
   booking: Booking,
+  useful: Set<Direction>,
   chosen: [Size],
   before: [Size],
   later: [Size],
@@ -152,9 +166,10 @@ proof fn covered_can_be_dropped(
   size: Int,
 ) {
   require can_choose_from(booking, chosen, before), before.size > 0, later == before[1..]
+  require has_all_useful(booking, useful)
   require not can_add(booking, chosen + [before[0]], later, size - 1)
   require every at in later {
-    left.has(at) or can_replace(booking.interpreters[before[0]], booking.interpreters[at])
+    left.has(at) or can_replace(booking.interpreters[before[0]], booking.interpreters[at], useful)
   }
 
   claim if can_add(booking, chosen, before, size) { can_add(booking, chosen, left, size) }
@@ -167,9 +182,9 @@ proof fn covered_can_be_dropped(
     }
   } by {
     if others.has(before[0]) {
-      covered_is_no_use(booking, chosen, before, later, others, before[0])
+      covered_is_no_use(booking, useful, chosen, before, later, others, before[0])
     } else if not left.has(at) {
-      covered_is_no_use(booking, chosen, before, later, others, at)
+      covered_is_no_use(booking, useful, chosen, before, later, others, at)
     }
   }
 }

@@ -1,5 +1,5 @@
 // Why a team that works still does with more people, or with someone who can do more in a member's
-// place. The new team can use the old one's chains, with that one name changed.
+// place. The new team can use the old one's chains, less any detours, with that one name changed.
 part of teams
 
 spec fn renamed(link: Link, leaving: Name, coming: Name) -> Link {
@@ -15,7 +15,9 @@ spec fn takes_over(before: Booking, after: Booking, leaving: Name, coming: Name)
   identical(after, Booking { ..before, team: after.team })
     and (leaving == coming or not before.team.has(coming))
     and every link: Link {
-      if is_allowed(before, link) { is_allowed(after, renamed(link, leaving, coming)) }
+      if is_allowed(before, link) and may_be_needed(before, link) {
+        is_allowed(after, renamed(link, leaving, coming))
+      }
     }
 }
 
@@ -34,6 +36,7 @@ proof fn chain_carries_over(
   chain: Chain,
 ) {
   require takes_over(before, after, leaving, coming), is_qualified(before, speaker, listener, chain)
+  require every link in chain { may_be_needed(before, link) }
 
   spec other = renamed_chain(chain, leaving, coming)
   claim is_qualified(after, speaker, listener, other)
@@ -55,6 +58,8 @@ proof fn pair_carries_over(
   listener: Participant,
 ) {
   require takes_over(before, after, leaving, coming), is_served(before, speaker, listener)
+  require before.participants.has(speaker), before.participants.has(listener)
+  require must_reach(before, speaker, listener)
   claim is_served(after, speaker, listener)
 
   prove every chain: Chain {
@@ -66,7 +71,9 @@ proof fn pair_carries_over(
       }
     }
   } by {
-    chain_carries_over(before, after, leaving, coming, speaker, listener, chain)
+    chain_needs_no_detour(before, speaker, listener, chain)
+    short: Chain = without_detours(chain, goal_for(before, speaker, listener))
+    chain_carries_over(before, after, leaving, coming, speaker, listener, short)
   }
 
   prove every member in after.team { can_rest(after, speaker, listener, member) } by {
@@ -83,6 +90,7 @@ proof fn plan_carries_over(
   plan: List<Chain>,
 ) {
   require takes_over(before, after, leaving, coming), is_plan(before, speaker, plan)
+  require before.participants.has(speaker), has_no_detours(before, speaker, plan)
   claim has_plan(after, speaker)
   claim every member: Name {
     if gives_rest(before, plan, former(member, leaving, coming)) {
@@ -99,6 +107,12 @@ proof fn plan_carries_over(
   }
 
   prove can_work_at_once(other)
+
+  prove every i, listener in before.participants {
+    if must_reach(before, speaker, listener) { is_qualified(after, speaker, listener, other[i]) }
+  } by {
+    chain_carries_over(before, after, leaving, coming, speaker, listener, plan[i])
+  }
 
   prove is_plan(after, speaker, other)
   prove every member: Name {
@@ -124,6 +138,14 @@ proof fn speaker_carries_over(
 
   prove every plan: List<Chain> {
     if is_plan(before, speaker, plan) {
+      any other: List<Chain> { is_shortened(before, speaker, plan, other) }
+    }
+  } by {
+    plan_needs_no_detour(before, speaker, plan)
+  }
+
+  prove every plan: List<Chain> {
+    if is_plan(before, speaker, plan) and has_no_detours(before, speaker, plan) {
       has_plan(after, speaker) and every member: Name {
         if gives_rest(before, plan, former(member, leaving, coming)) {
           has_plan_to_rest(after, speaker, member)
@@ -175,23 +197,30 @@ pub proof fn more_still_work(booking: Booking, team: List<Name>, larger: List<Na
 
 pub proof fn replacement_works(
   booking: Booking,
+  useful: Set<Direction>,
   team: List<Name>,
   other: List<Name>,
   leaving: Name,
   coming: Name,
 ) {
-  require works_with(booking, team), not team.has(coming)
+  require works_with(booking, team), not team.has(coming), has_all_useful(booking, useful)
   require every name in team {
     other.has(if name == leaving { coming } else { name })
   }
 
   require every link: Link {
-    if link.interpreter == leaving and is_offered(booking, link) {
+    if link.interpreter == leaving and is_offered(booking, link) and useful.has(link.direction) {
       is_offered(booking, Link { ..link, interpreter: coming })
     }
   }
 
   claim works_with(booking, other)
+
+  prove every link: Link {
+    if may_be_needed(Booking { ..booking, team }, link) { useful.has(link.direction) }
+  } by {
+    unfold has_all_useful(booking, useful)
+  }
 
   work_carries_over(
     Booking { ..booking, team },

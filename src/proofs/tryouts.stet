@@ -148,3 +148,34 @@ proof fn tasks_decide(booking: Booking, trial: Booking, links: [Link], tasks: Ta
     }
   }
 }
+
+spec fn has_all_on_the_way(useful: Set<Direction>, links: [Link], goals: [Goal]) -> Bool {
+  every goal in goals {
+    every direction: Direction {
+      if is_on_the_way(direction, links, goal) { useful.has(direction) }
+    }
+  }
+}
+
+// A chain of any team is a chain of the whole roster.
+proof fn others_are_no_use(booking: Booking, links: [Link], goals: [Goal], useful: Set<Direction>) {
+  require every link: Link { links.has(link) == is_offered(booking, link) }
+  require are_goals_of(booking, goals), has_all_on_the_way(useful, links, goals)
+  claim has_all_useful(booking, useful) by { unfold has_all_useful(booking, useful) }
+
+  prove every team: List<Name> {
+    every link: Link {
+      if may_be_needed(Booking { ..booking, team }, link) { useful.has(link.direction) }
+    }
+  } by {
+    prove every speaker in booking.participants {
+      every listener in booking.participants {
+        every chain: Chain {
+          if is_qualified(Booking { ..booking, team }, speaker, listener, chain) {
+            is_chain(chain, links, goal_for(booking, speaker, listener))
+          }
+        }
+      }
+    }
+  }
+}
