@@ -2,6 +2,7 @@
 import json { Json }
 import ./languages { Direction, Language, Modality }
 import ./names { Name, first_repeated }
+import ./promises { are_all_credentials }
 import ./soundness { has_mistake, has_sound_interpreters, has_sound_participants, is_sound }
 
 pub data Booking {
@@ -45,11 +46,8 @@ pub type RelayLength = Int where it >= 1
 
 // Lists the credentials that the subject calls for. One that it repeats keeps its first place.
 pub fn Booking.credentials(self) -> List<Name> fails Mistake {
-  claim if @rules.subjects.get(@subject) is some(needed) {
-    succeeds and every name: Name { result.has(name) == needed.has(name) }
-  } else {
-    fails
-  }
+  claim succeeds == @rules.subjects.has(@subject)
+  claim if succeeds { are_all_credentials(self, result) }
 
   listed = @rules.subjects.get(@subject) else fail Mistake.unknown_subject(@subject)
   Set.of(listed).keys()

@@ -26,6 +26,12 @@ pub spec fn has_credentials(booking: Booking, interpreter: Interpreter) -> Bool 
   every credential in needed { interpreter.credentials.has(credential) }
 }
 
+pub spec fn are_all_credentials(booking: Booking, credentials: [Name]) -> Bool {
+  needed = booking.rules.subjects.get(booking.subject) else return false
+  (every name in needed { credentials.has(name) })
+    and every name in credentials { needed.has(name) }
+}
+
 // The interpreter has to list this very direction, so no skill is inferred from another.
 pub spec fn is_allowed(booking: Booking, link: Link) -> Bool {
   booking.team.has(link.interpreter)

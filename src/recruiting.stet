@@ -16,9 +16,9 @@ import ./fit { are_all_routes }
 import ./languages { Direction, Language }
 import ./names { Name }
 import ./promises {
-  are_all_allowed_links, can_rest, can_work_at_once, has_credentials, has_plan, has_plan_to_rest,
-  is_allowed, is_qualified, is_ruled_out, is_served, is_supported, must_reach, needs_link,
-  serves_every_pair, spares, team_works,
+  are_all_allowed_links, are_all_credentials, can_rest, can_work_at_once, has_credentials, has_plan,
+  has_plan_to_rest, is_allowed, is_qualified, is_ruled_out, is_served, is_supported, must_reach,
+  needs_link, serves_every_pair, spares, team_works,
 }
 import ./routes { Route, goal_for, trace_route }
 

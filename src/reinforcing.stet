@@ -16,8 +16,8 @@ import ./names { Name }
 import ./planning { find_plan }
 import ./plans { Plan, Speech, is_chain_for, is_plan_for, is_solvable, uses_only }
 import ./promises {
-  are_all_allowed_links, can_work_at_once, gives_rest, has_every_plan, has_plan, has_plan_to_rest,
-  is_allowed, is_plan, is_tiring, serves_every_pair, spares, team_works,
+  are_all_allowed_links, are_all_credentials, can_work_at_once, gives_rest, has_every_plan,
+  has_plan, has_plan_to_rest, is_allowed, is_plan, is_tiring, serves_every_pair, spares, team_works,
 }
 import ./recruiting {
   Need, Newcomer, candidates, is_necessary, links_after_joining, may_work, narrows,

@@ -253,7 +253,7 @@ proof fn trials_give_necessities(
 // Any one pair that fails shows that the credentials are needed too.
 proof fn advice_is_needed(booking: Booking, links: [Link], pair: Pair, advice: Newcomer) {
   require are_all_allowed_links(booking, links), is_failing_pair(booking, pair)
-  require booking.rules.subjects.get(booking.subject) == advice.credentials
+  require are_all_credentials(booking, advice.credentials)
   require every need in advice.needs { is_necessary(booking, need) }
   require if advice.needs_partner { is_necessary(booking, []) }
   claim nothing_less_will_do(booking, advice)

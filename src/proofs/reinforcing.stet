@@ -521,7 +521,7 @@ proof fn mender_may_work(booking: Booking, applicant: Interpreter, joined: Booki
 
 proof fn advice_is_exact(booking: Booking, needs: [Need], advice: Newcomer) {
   require not booking.take_turns, not team_works(booking), not advice.needs_partner
-  require booking.rules.subjects.get(booking.subject) == advice.credentials
+  require are_all_credentials(booking, advice.credentials)
   require are_enough(booking, needs), narrows(advice.needs, needs)
   require every need in advice.needs { is_necessary(booking, need) }
   claim one_is_enough(booking, advice), nothing_less_will_do(booking, advice)

@@ -414,8 +414,7 @@ proof fn one_mends(
   joined: Booking,
 ) {
   require not booking.team.has(newcomer), remedies_every_pair(booking, newcomer, advice)
-  require booking.rules.subjects.get(booking.subject) == advice.credentials,
-    not advice.needs_partner
+  require are_all_credentials(booking, advice.credentials), not advice.needs_partner
   require is_joined_by(booking, applicant, joined), fits_advice(booking, applicant, advice)
   claim serves_every_pair(joined)
 
@@ -504,7 +503,7 @@ proof fn two_mend(
   with_two: Booking,
 ) {
   require not booking.team.has(newcomer), remedies_every_pair(booking, newcomer, advice)
-  require booking.rules.subjects.get(booking.subject) == advice.credentials
+  require are_all_credentials(booking, advice.credentials)
   require is_joined_by(booking, first, with_one), fits_advice(booking, first, advice)
   require is_joined_by(with_one, second, with_two), fits_advice(with_one, second, advice)
   claim serves_every_pair(with_two)
@@ -527,7 +526,7 @@ proof fn two_mend(
 
 proof fn advice_is_enough(booking: Booking, newcomer: Name, advice: Newcomer) {
   require not booking.team.has(newcomer), remedies_every_pair(booking, newcomer, advice)
-  require booking.rules.subjects.get(booking.subject) == advice.credentials
+  require are_all_credentials(booking, advice.credentials)
   require is_pairwise(booking)
   claim is_enough(booking, advice)
 
