@@ -2,8 +2,10 @@
 part proofs/choosing
 
 import ./bookings { Booking, Interpreter }
+import ./demands { is_binding, quotas_for }
 import ./languages { Direction }
 import ./names { Name }
+import ./quotas { Quota, can_be_filled, fills, might_fill }
 import ./teams {
   are_bookable, has_all_useful, is_bookable, is_offered, more_still_work, replacement_works,
   works_with,
@@ -53,10 +55,13 @@ pub fn fewest_to_book(tryout: Tryout, chosen: [Size], candidates: [Size]) -> Lis
   if not is_enough(tryout, chosen + candidates) { return none }
 
   useful = tryout.useful_directions()
+  quotas = quotas_for(tryout.booking, tryout.links)
   for size in 1..=candidates.size {
     invariant not can_add(booking, chosen, candidates, size - 1)
 
-    if first_choice(tryout, useful, chosen, candidates, size) is some(choice) { return choice }
+    if first_choice(tryout, useful, quotas, chosen, candidates, size) is some(choice) {
+      return choice
+    }
   }
 
   panic("booking everyone is enough")
@@ -66,6 +71,7 @@ pub fn fewest_to_book(tryout: Tryout, chosen: [Size], candidates: [Size]) -> Lis
 fn first_choice(
   tryout: Tryout,
   useful: Set<Direction>,
+  quotas: [Quota],
   chosen: [Size],
   candidates: [Size],
   size: Size,
@@ -73,6 +79,7 @@ fn first_choice(
   spec booking = tryout.booking
   proved require can_choose_from(booking, chosen, candidates)
   proved require has_all_useful(booking, useful)
+  proved require every quota in quotas { is_binding(booking, quota) }
   proved require not can_add(booking, chosen, candidates, size - 1)
   claim if result is some(choice) {
     choice.size == size and is_choice(booking, chosen, candidates, choice)
@@ -83,6 +90,8 @@ fn first_choice(
   claim terminates
   decreases size
 
+  proof choices_fill_quotas(booking, quotas, chosen, candidates, size)
+  if not might_fill(quotas, chosen, candidates, size) { return none }
   if size == 0 {
     return if is_enough(tryout, chosen) { [] } else { none }
   }
@@ -102,7 +111,7 @@ fn first_choice(
     proof fewer_still_fail(booking, chosen, candidates, first, later, size)
 
     // allow(deep-input): each level books another person.
-    if first_choice(tryout, useful, chosen + [first], left, size - 1) is some(others) {
+    if first_choice(tryout, useful, quotas, chosen + [first], left, size - 1) is some(others) {
       return [first] + others
     }
 

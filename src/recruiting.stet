@@ -20,6 +20,7 @@ import ./promises {
   has_plan_to_rest, is_allowed, is_qualified, is_ruled_out, is_served, is_supported, must_reach,
   needs_link, serves_every_pair, spares, team_works,
 }
+import ./relevance { is_walk_around, is_within_reach, within_reach }
 import ./routes { Route, goal_for, trace_route }
 
 // Describes someone with whom the team would pass, unless they're a participant or are declined.
@@ -173,7 +174,15 @@ fn try_directions(
   claim are_all_trials(booking, links, goal, newcomer, result)
 
   var trials = List<Trial>(), extended = copy links
-  directions = candidates(links, speaker.expresses, listener.understands)
+  directions = within_reach(
+    candidates(links, speaker.expresses, listener.understands),
+    links,
+    Goal {
+      sources: speaker.expresses,
+      targets: listener.understands,
+      max_links: booking.rules.max_relay,
+    },
+  )
   for at, direction in directions {
     // Each trial adds just its own link to the team's.
     invariant extended == links

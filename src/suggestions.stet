@@ -240,6 +240,9 @@ fn whom_to_book(tryout: Tryout, requested: [Name], candidates: [Size]) -> List<S
   }
 
   roster = tryout.booking.interpreters
+
+  // The claim that `suggest` never panics needs this.
+  prove every at in candidates { at < roster.size }
   invited = candidates.filter(at => requested.has(roster[at].name))
   others = candidates.filter(at => not invited.has(at))
   proof roster_has_no_repeats(booking)

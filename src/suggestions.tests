@@ -150,6 +150,17 @@ fn five_languages(edit rng: random.Rng) -> Booking {
   booking
 }
 
+// Brings the roster up to 200, with people between the first language and 95 that nobody uses.
+fn filled_up(edit rng: random.Rng, take booking: Booking) -> Booking {
+  var full = booking
+  common = full.participants[0].expresses[0]
+  for i in full.interpreters.size..200 {
+    full.interpreters.insert(rng.below(i), both_ways("I{i}", common, other_language(i % 95)))
+  }
+
+  full
+}
+
 test "95 languages that lead nowhere change no lineup, and a roster of 200 is still quick" {
   set_time_limit(30s)
   var rng = random.new(23)
@@ -167,11 +178,36 @@ test "95 languages that lead nowhere change no lineup, and a roster of 200 is st
       }
     }
 
-    for i in plain.interpreters.size..200 {
-      booking.interpreters.insert(rng.below(i), both_ways("I{i}", common, other_language(i % 95)))
-    }
-
-    lineup = suggest(booking).lineup
+    lineup = suggest(filled_up(edit rng, booking)).lineup
     expect lineup is not none and lineup == suggest(plain).lineup
   }
+}
+
+test "a roster of 200 is still quick if its other languages could be relayed through" {
+  set_time_limit(30s)
+  var rng = random.new(25)
+  for _ in 0..8 {
+    plain = five_languages(edit rng)
+    var booking = copy plain
+    for edit interpreter in booking.interpreters {
+      way = interpreter.directions[0]
+      interpreter.directions =
+        model.all_directions([way.from, way.to, other_language(rng.below(95))])
+    }
+
+    // Rests are the same for every direction, so a relay saves nobody.
+    booking.minutes = [30, 180][rng.below(2)]
+    expect suggest(filled_up(edit rng, booking)).lineup?.team()
+      == suggest(Booking { ..plain, minutes: booking.minutes }).lineup?.team()
+  }
+}
+
+test "a roster of 200 that has no rest partners is still quick to advise on" {
+  set_time_limit(30s)
+  var rng = random.new(26)
+  var booking = Booking { ..five_languages(edit rng), minutes: 180, take_turns: each(false, true) }
+  booking.interpreters.retain(interpreter => interpreter.name.ends_with(" 0"))
+  suggestion = suggest(filled_up(edit rng, booking))
+  expect suggestion.lineup is none and suggestion.report.overloaded().size == 4
+  expect suggestion.report.newcomer?.is_possible() == true
 }

@@ -24,7 +24,7 @@ import ./teams { has_all_useful, is_offered, works_with }
 // What's the same for every team.
 pub type Tryout {
   pub readonly booking: Booking,
-  links: List<Link>,  // These are for the whole roster, less those who may not work.
+  pub readonly links: List<Link>,  // These are for the whole roster, less those who may not work.
   tasks: Tasks,
 }
   claim every link: Link { @links.has(link) == is_offered(@booking, link) }

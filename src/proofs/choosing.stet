@@ -49,6 +49,56 @@ pub proof fn more_suffice(booking: Booking, fewer: [Size], more: [Size]) {
   claim if suffices(booking, fewer) { suffices(booking, more) }
 }
 
+proof fn more_meet_quota(quota: Quota, fewer: [Size], more: [Size]) {
+  require fewer.all_distinct(at => at), is_among(fewer, more), quota.is_met_by(fewer)
+  claim quota.is_met_by(more)
+
+  counted = fewer.filter(at => quota.has(at))
+  prove counted.all_distinct(at => at)
+  prove every at in counted { more.has(at) and quota.has(at) }
+  pigeonhole(counted, at => at, more.filter(at => quota.has(at)))
+}
+
+proof fn choices_fill_quotas(
+  booking: Booking,
+  quotas: [Quota],
+  chosen: [Size],
+  candidates: [Size],
+  size: Int,
+) {
+  require can_choose_from(booking, chosen, candidates),
+    every quota in quotas { is_binding(booking, quota) }
+  claim if can_add(booking, chosen, candidates, size) {
+    can_be_filled(quotas, chosen, candidates, size)
+  }
+
+  prove every others: List<Size> {
+    if others.size <= size and is_among(others, candidates) and suffices(booking, chosen + others) {
+      can_be_filled(quotas, chosen, candidates, size)
+    }
+  } by {
+    // The same people are taken with nobody twice.
+    added = candidates.filter(at => others.has(at))
+    pigeonhole(added, at => at, others)
+    once: List<Size> = added
+    everyone: List<Size> =
+      range_list(0, booking.interpreters.size).filter(at => (chosen + once).has(at))
+    prove every at in chosen + others { at < booking.interpreters.size and (chosen + once).has(at) }
+    prove every at in chosen + others { everyone.has(at) } by {
+      prove range_list(0, booking.interpreters.size)[at] == at
+    }
+
+    prove everyone.all_distinct(at => at)
+    more_suffice(booking, chosen + others, everyone)
+    prove every quota in quotas { quota.is_met_by(chosen + once) } by {
+      prove quota.is_met_by(everyone) by { unfold is_binding(booking, quota) }
+      more_meet_quota(quota, everyone, chosen + once)
+    }
+
+    prove fills(quotas, chosen, candidates, once)
+  }
+}
+
 proof fn fewer_still_fail(
   booking: Booking,
   chosen: [Size],

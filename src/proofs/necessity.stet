@@ -23,6 +23,11 @@ pub spec fn is_candidate(
     and (targets.has(direction.to) or any link in links { link.direction.from == direction.to })
 }
 
+spec fn is_worth_trying(links: [Link], goal: Goal, direction: Direction) -> Bool {
+  is_candidate(links, goal.sources, goal.targets, direction)
+    and is_within_reach(direction, links, goal)
+}
+
 spec fn are_all_trials(
   booking: Booking,
   links: [Link],
@@ -32,7 +37,7 @@ spec fn are_all_trials(
 ) -> Bool {
   (every trial in trials { is_right_trial(booking, goal, newcomer, trial) })
     and every direction: Direction {
-      if is_candidate(links, goal.sources, goal.targets, direction)
+      if is_worth_trying(links, goal, direction)
           and connects(booking, goal, Link { interpreter: newcomer, direction }) {
         any trial in trials { trial.direction == direction }
       }
@@ -57,7 +62,7 @@ proof fn new_chain_takes_a_candidate(
   spec goal = goal_for(booking, speaker, listener)
   claim may_work(booking, applicant)
   claim any direction in applicant.directions {
-    is_candidate(links, goal.sources, goal.targets, direction)
+    is_worth_trying(links, goal, direction)
       and is_chain_with(booking, goal, Link { interpreter: applicant.name, direction }, chain)
   }
 
@@ -66,6 +71,7 @@ proof fn new_chain_takes_a_candidate(
     extra = chain[at]
     prove applicant.directions.has(extra.direction)
     prove every i in 0..chain.size { i == at or links.has(chain[i]) }
+    prove is_walk_around(chain, at, links, goal)
     prove at == 0 or chain[at - 1].direction.to == extra.direction.from
     prove at == chain.size - 1 or chain[at + 1].direction.from == extra.direction.to
   }
@@ -84,7 +90,7 @@ proof fn mender_has_a_candidate(
   require is_served(joined, speaker, listener), not is_served(booking, speaker, listener)
   claim may_work(booking, applicant)
   claim any direction in applicant.directions {
-    is_candidate(links, speaker.expresses, listener.understands, direction)
+    is_worth_trying(links, goal_for(booking, speaker, listener), direction)
   }
 
   prove every chain: Chain {
@@ -95,7 +101,7 @@ proof fn mender_has_a_candidate(
     if is_qualified(joined, speaker, listener, chain)
         and not is_qualified(booking, speaker, listener, chain) {
       may_work(booking, applicant) and any direction in applicant.directions {
-        is_candidate(links, speaker.expresses, listener.understands, direction)
+        is_worth_trying(links, goal_for(booking, speaker, listener), direction)
       }
     }
   } by {
@@ -126,9 +132,7 @@ proof fn a_candidate_helps(
 
   spec goal = goal_for(booking, speaker, listener)
 
-  require any direction in applicant.directions {
-    is_candidate(links, goal.sources, goal.targets, direction)
-  }
+  require any direction in applicant.directions { is_worth_trying(links, goal, direction) }
 
   require if resting is some(name) {
     if name == newcomer {
@@ -139,7 +143,7 @@ proof fn a_candidate_helps(
   }
 
   claim any direction in applicant.directions {
-    is_candidate(links, goal.sources, goal.targets, direction)
+    is_worth_trying(links, goal, direction)
       and helps(booking, goal, Link { interpreter: newcomer, direction }, resting)
   }
 
@@ -223,6 +227,7 @@ proof fn sparing_is_possible(
   extra = Link { interpreter: newcomer, direction: Direction { from, to } }
   direct: Chain = [extra]
   prove is_chain_with(booking, goal, extra, direct)
+  prove is_walk_around(direct, 0, links, goal)
 }
 
 proof fn trials_give_necessities(

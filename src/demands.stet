@@ -1,0 +1,141 @@
+// Works out how many people any team would need to work into or out of each language.
+part proofs/demands
+
+import ./bookings { Booking, Languages, Participant }
+import ./chains { Chain, Link, uses_nobody_twice }
+import ./choosing { is_drawn_from, suffices }
+import ./fit { anyone_can_rest }
+import ./languages { Language }
+import ./names { Name }
+import ./plans { Speech }
+import ./promises {
+  can_rest, gives_rest, is_allowed, is_plan, is_qualified, is_tiring, needs_link, spares,
+  team_works,
+}
+import ./quotas { Quota }
+import ./reinforcing { speeches_in }
+import ./speaking { is_speech_of }
+import ./teams { is_offered, works_with }
+
+// This many people have to work at once, each from or into one of the languages.
+data Demand { end: End, languages: List<Language>, people: Size }
+
+type End = from | to
+
+fn Demand.is_served_by(self, link: Link) -> Bool {
+  match @end {
+    :from => @languages.has(link.direction.from)
+    :to => @languages.has(link.direction.to)
+  }
+}
+
+// Every choice of people that makes the team pass meets the quota.
+pub spec fn is_binding(booking: Booking, quota: Quota) -> Bool {
+  opaque  // The search only has to carry this along.
+
+  every chosen: List<Size> {
+    if suffices(booking, chosen) { quota.is_met_by(chosen) }
+  }
+}
+
+// The links are the whole roster's. Quotas that the fewest people count toward come first.
+pub fn quotas_for(booking: Booking, links: [Link]) -> List<Quota> {
+  proved require every link: Link { links.has(link) == is_offered(booking, link) }
+  claim every quota in result { is_binding(booking, quota) }
+
+  var demands = Set<Demand>()
+  for speech in speeches_in(booking) {
+    invariant every demand in demands { is_demanded(booking, demand) }
+
+    demands.extend(demands_of(booking, speech))
+  }
+
+  var quotas = List<Quota>()
+  for demand in demands {
+    invariant every quota in quotas { is_binding(booking, quota) }
+
+    quota = quota_for(booking, links, demand)
+    if quota.size > 0 { quotas.push(quota) }
+  }
+
+  quotas.sorted_by(quota => quota.counts.value.count(each => each))
+}
+
+fn quota_for(booking: Booking, links: [Link], demand: Demand) -> Quota {
+  proved require every link: Link { links.has(link) == is_offered(booking, link) }
+  proved require is_demanded(booking, demand)
+  claim is_binding(booking, result)
+
+  serving = links.filter(link => demand.is_served_by(link))
+  able = Set.of(serving.map(link => link.interpreter))
+  needs_spare = serving.all(link => booking.needs_partner(link.direction))
+  quota = Quota {
+    counts: Frozen.of(booking.interpreters.map(interpreter => able.has(interpreter.name))),
+    size: demand.people + Int(needs_spare) - booking.team.count(name => able.has(name)),
+  }
+
+  proof demand_gives_quota(booking, demand, able, needs_spare, quota)
+  quota
+}
+
+fn demands_of(booking: Booking, speech: Speech) -> List<Demand> {
+  proved require any speaker in booking.participants { is_speech_of(booking, speaker, speech) }
+  claim every demand in result { is_demanded(booking, demand) }
+
+  first = speech.audience.find_where(wish => wish is not none) else return []
+  var demands: List<Demand> = [Demand { end: :from, languages: speech.sources, people: 1 }]
+  proof speech_makes_demand(booking, speech, [first], demands[0])
+  for group in groups_in(speech.audience, booking.take_turns) {
+    invariant every demand in demands { is_demanded(booking, demand) }
+
+    if not need_one_each(booking, speech, group) { continue }
+    languages = group.flat_map(listener => speech.audience[listener] else [])
+    demand = Demand { end: :to, languages, people: group.size }
+    proof speech_makes_demand(booking, speech, group, demand)
+    demands.push(demand)
+  }
+
+  demands
+}
+
+// There are this many groups of six kinds of listener. Leaving some out only makes a search longer.
+const max_groups = 63
+
+// Proposes groups of listeners who might each need an interpreter of their own.
+fn groups_in(audience: [Languages?], take_turns: Bool) -> List<List<Size>> {
+  var kinds = Map<Languages, List<Size>>()
+  for listener, wish in audience {
+    targets = wish else continue
+    is_shared = take_turns or targets.any(target => not target.is_tactile())
+    if not (is_shared and kinds.has(targets)) { kinds.get_or_insert(targets, []).push(listener) }
+  }
+
+  var groups = List<List<Size>>()
+  for _, kind in kinds {
+    if not take_turns and groups.size < max_groups { groups += groups.map(group => group + kind) }
+    groups.push(kind)
+  }
+
+  groups
+}
+
+fn need_one_each(booking: Booking, speech: Speech, group: [Size]) -> Bool {
+  claim if result { are_apart(booking, speech, group) }
+
+  if group.is_empty() or booking.take_turns and group.size > 1 { return false }
+  for at, listener in group {
+    invariant every i in 0..at { is_apart(speech, group[..i], group[i]) }
+
+    some(some(targets)) = speech.audience.get(listener) else return false
+    if group[..at].any(other => other == listener or could_share(speech, other, targets)) {
+      return false
+    }
+  }
+
+  true
+}
+
+fn could_share(speech: Speech, listener: Size, languages: [Language]) -> Bool {
+  some(some(targets)) = speech.audience.get(listener) else return false
+  targets.any(target => not target.is_tactile() and languages.has(target))
+}

@@ -1,0 +1,64 @@
+// Rules out choices of people by counting them, which is far quicker than trying them as a team.
+// Each person is given by their position in the roster.
+part proofs/quotas
+
+import ./choosing { is_among }
+
+// At least this many have to be chosen from those who count toward it.
+pub data Quota { counts: Frozen<List<Bool>>, size: Int }
+
+pub fn Quota.has(self, person: Size) -> Bool { @counts.value.get(person) == true }
+
+pub spec fn Quota.is_met_by(self, chosen: [Size]) -> Bool { chosen.count(at => @has(at)) >= @size }
+
+// It would meet every quota to add at most this many of the candidates to those who are chosen.
+pub spec fn can_be_filled(quotas: [Quota], chosen: [Size], candidates: [Size], size: Int) -> Bool {
+  any others: List<Size> {
+    others.size <= size and fills(quotas, chosen, candidates, others)
+  }
+}
+
+pub spec fn fills(quotas: [Quota], chosen: [Size], candidates: [Size], others: [Size]) -> Bool {
+  others.all_distinct(at => at)
+    and is_among(others, candidates)
+    and every quota in quotas { quota.is_met_by(chosen + others) }
+}
+
+// This is quickest if the quotas that the fewest people count toward come first.
+pub fn might_fill(quotas: [Quota], chosen: [Size], candidates: [Size], size: Size) -> Bool {
+  claim if can_be_filled(quotas, chosen, candidates, size) { result }
+  claim terminates
+  decreases size
+
+  unmet = quotas.filter(quota => chosen.count(at => quota.has(at)) < quota.size)
+  scarcest = unmet.first() else return true
+  if unmet.any(quota => chosen.count(at => quota.has(at)) + size < quota.size) { return false }
+
+  var left = copy candidates
+  loop {
+    // Those who have been dropped take no way of filling the quotas away.
+    invariant if can_be_filled(quotas, chosen, candidates, size) {
+      can_be_filled(unmet, chosen, left, size)
+    }
+
+    decreases left.size
+
+    able = left.filter(at => scarcest.has(at))
+    best = able.max_by(at => unmet.count(quota => quota.has(at))) else break
+    spec before = left
+    left.retain(at => at != best)
+    spec later = left
+
+    // allow(deep-input): each level chooses another person.
+    if might_fill(unmet, chosen + [best], left, size - 1) { return true }
+    left.retain(other => not counts_wherever(unmet, best, other))
+    proof lesser_can_be_dropped(unmet, chosen, best, before, later, left, size)
+  }
+
+  proof nobody_is_left(unmet, chosen, left, size)
+  false
+}
+
+fn counts_wherever(quotas: [Quota], first: Size, second: Size) -> Bool {
+  quotas.all(quota => quota.has(first) or not quota.has(second))
+}
