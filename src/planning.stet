@@ -139,11 +139,14 @@ fn serve(
   // Either someone works into one of their shared languages, or nobody does.
   shared =
     targets.first_where(target => not target.is_tactile() and draft.may_arrive(target, deadline))
-  if shared is some(language) {
-    // Giving up early is only worth a matching where the search is about to branch.
+
+  // Giving up early is only worth a matching if the search is about to branch, or is sure to fail.
+  if shared is not none or draft.jobs.size > links.size {
     proof finishing_needs_a_matching(draft, links, speech, false)
     if match_jobs(draft.jobs.map(job => job.options)) is none { return none }
+  }
 
+  if shared is some(language) {
     sharing = draft.with_job(links, :share(language), [language], deadline)
     proof job_is_suitable(draft, sharing, links, speech, :share(language), [language], deadline)
     if serve(links, speech, deadline, others, sharing) is some(posts) { return posts }
