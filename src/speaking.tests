@@ -1,7 +1,7 @@
 import random
 import ./model
 import ./routes { trace_route }
-import ./samples { asl, english, meeting, person, spanish, tactile_asl, tactile_bsl }
+import ./samples { asl, english, link, meeting, one_way, person, spanish, tactile_asl, tactile_bsl }
 import ./staffing
 import ./languages { Direction, Language }
 import ./bookings { Interpreter }
@@ -212,4 +212,25 @@ test "large gatherings of tactile listeners pass in seconds" {
   set_time_limit(30s)
   var rng = random.new(22)
   for _ in 0..4 { expect fit.judge(gathering(edit rng)).passes() }
+}
+
+test "a chain that gave way to another is the relief for that one, if it's the shortest" {
+  ana = Interpreter {
+    name: "Ana",
+    directions: [Direction { from: english, to: asl }, Direction { from: english, to: spanish }],
+  }
+
+  booking = meeting(
+    [person("Doc", english), person("Mum", spanish), person("Pat", asl)],
+    [
+      ana,
+      one_way("Bo", english, asl),
+      one_way("Cy", english, spanish),
+      one_way("Dee", spanish, asl),
+    ],
+  )
+
+  to_pat = first_turn(Booking { ..booking, minutes: 90 }).1.routes[2]
+  expect to_pat.chain == [link("Bo", english, asl)]
+  expect to_pat.relief_for("Bo") == [link("Ana", english, asl)]
 }
