@@ -234,3 +234,27 @@ test "a chain that gave way to another is the relief for that one, if it's the s
   expect to_pat.chain == [link("Bo", english, asl)]
   expect to_pat.relief_for("Bo") == [link("Ana", english, asl)]
 }
+
+test "someone who needs just one relief gets the shortest, if only one is that short and it fits" {
+  var rng = random.new(27), checked = 0
+  for _ in 0..3000 {
+    booking = model.busy_booking(edit rng)
+    speaker = booking.participants[0]
+    listeners = model.listeners_of(booking, speaker).map(listener => listener.name)
+    routes = first_turn(booking).1.routes.filter(route => listeners.has(route.listener))
+    for name in booking.team {
+      rests = routes.map(route => route.rests.filter(rest => rest.interpreter == name))
+      at = rests.find_where(each => each != []) else continue
+      if rests.count(each => each != []) > 1 { continue }
+
+      var choices = model.sparing(booking, model.choices_of(booking, speaker), name)
+      least = choices[at].map(chain => chain.size).min()
+      choices[at].retain(chain => chain.size == least)
+      if choices[at].size != 1 or not model.can_choose(choices) { continue }
+      expect rests[at][0].relief == choices[at][0]
+      checked += 1
+    }
+  }
+
+  expect checked > 300
+}
