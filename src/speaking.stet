@@ -236,10 +236,19 @@ fn find_plans(booking: Booking, links: [Link], speech: Speech, alone: [Route]) -
     is_relieved = usual.map(chain => tires(booking, chain, name))
     prove can_stay(usual, is_relieved, remaining, speech)
 
+    // A shortest chain that was replaced by one that tires them is a shortest relief for that one.
+    shortest: List<Chain?> = List.filled_by(usual.size, at => {
+      can_return = is_relieved[at] and wanted[at] is some(chain) and not tires(booking, chain, name)
+      if can_return { wanted[at] } else { shown[at] }
+    })
+
+    prove can_be_wanted(shortest, remaining, speech)
+
     // Someone spare can often take over, which saves planning for every other listener again.
     staying: List<Chain?> =
       List.filled_by(usual.size, at => if is_relieved[at] { shown[at] } else { usual[at] })
     found = with_shortest_chains(staying, alone, remaining, speech)
+      else (if shortest == shown { none } else { plan_with(shortest, remaining, speech) })
       else plan_around(shown, remaining, speech)
     if found is some(relief) {
       reliefs[name] = changing_places(usual, relief, is_relieved, remaining, speech)
