@@ -877,3 +877,13 @@ test "eight are booked when each of them has another language besides" {
   expect describe_suggestion(suggest(booking))
     == "Suggested team:\n{booked.join("")}\n{report_for_eight()}"
 }
+
+test "eight are booked when others could reach the needed languages only from unused ones" {
+  set_time_limit(30s)
+  unfed = List.filled_by(95, i => both_ways("I{i}", other_language(i), needed[i % 4]))
+  var booking = among_other_languages(48, unfed + needed.flat_map(language => two_for(language)))
+  booking.rules.max_relay = each(2, 3)
+  booked = needed.map(language => "  book {language} 1\n  book {language} 2\n")
+  expect describe_suggestion(suggest(booking))
+    == "Suggested team:\n{booked.join("")}\n{report_for_eight()}"
+}
