@@ -202,6 +202,32 @@ test "a roster of 200 is still quick if its other languages could be relayed thr
   }
 }
 
+test "a roster of 200 is still quick if its other languages join the participants' own" {
+  set_time_limit(30s)
+  var rng = random.new(28)
+  for _ in 0..6 {
+    plain = Booking { ..five_languages(edit rng), minutes: 180 }
+    used = plain.participants.map(participant => participant.expresses[0])
+    var booking = copy plain
+    for i in 0..92 {
+      var first = both_ways("I{i}", other_language(i), used[rng.below(5)])
+      second = both_ways("J{i}", other_language(i), used[rng.below(5)])
+
+      // Someone who has both halves of a relay still can't work it alone.
+      if rng.below(3) == 0 {
+        first.directions += second.directions
+      } else {
+        booking.interpreters.insert(0, second)
+      }
+
+      booking.interpreters.insert(0, first)
+    }
+
+    lineup = suggest(booking).lineup
+    expect lineup is not none and lineup == suggest(plain).lineup
+  }
+}
+
 test "a roster of 200 that has no rest partners is still quick to advise on" {
   set_time_limit(30s)
   var rng = random.new(26)
