@@ -5,7 +5,8 @@ import ./bookings { Booking, Interpreter }
 import ./demands { is_binding, quotas_for }
 import ./languages { Direction }
 import ./names { Name }
-import ./quotas { Quota, can_be_filled, fills, might_fill }
+import ./quotas { Quota, can_be_filled, fills, might_fill, scarcest_first }
+import ./relaying { Relays }
 import ./teams {
   are_bookable, has_all_useful, is_bookable, is_offered, more_still_work, replacement_works,
   works_with,
@@ -55,11 +56,13 @@ pub fn fewest_to_book(tryout: Tryout, chosen: [Size], candidates: [Size]) -> Lis
   if not is_enough(tryout, chosen + candidates) { return none }
 
   useful = tryout.useful_directions()
-  quotas = quotas_for(tryout.booking, tryout.links)
+  var relays = Relays(tryout)
+  quotas = scarcest_first(relays.quotas() + quotas_for(tryout.booking, tryout.links))
   for size in 1..=candidates.size {
+    invariant identical(relays.booking, booking)
     invariant not can_add(booking, chosen, candidates, size - 1)
 
-    if first_choice(tryout, useful, quotas, chosen, candidates, size) is some(choice) {
+    if first_choice(tryout, useful, edit relays, quotas, chosen, candidates, size) is some(choice) {
       return choice
     }
   }
@@ -71,6 +74,7 @@ pub fn fewest_to_book(tryout: Tryout, chosen: [Size], candidates: [Size]) -> Lis
 fn first_choice(
   tryout: Tryout,
   useful: Set<Direction>,
+  edit relays: Relays,
   quotas: [Quota],
   chosen: [Size],
   candidates: [Size],
@@ -78,7 +82,7 @@ fn first_choice(
 ) -> List<Size>? {
   spec booking = tryout.booking
   proved require can_choose_from(booking, chosen, candidates)
-  proved require has_all_useful(booking, useful)
+  proved require has_all_useful(booking, useful), identical(relays.booking, booking)
   proved require every quota in quotas { is_binding(booking, quota) }
   proved require not can_add(booking, chosen, candidates, size - 1)
   claim if result is some(choice) {
@@ -87,6 +91,7 @@ fn first_choice(
     not can_add(booking, chosen, candidates, size)
   }
 
+  claim identical(relays.booking, booking)
   claim terminates
   decreases size
 
@@ -100,6 +105,7 @@ fn first_choice(
   var left = copy candidates
   while left.size >= size {
     invariant are_bookable(booking, left) and is_among(left, candidates)
+    invariant identical(relays.booking, booking)
 
     // Those who have been dropped take no choice away.
     invariant if can_add(booking, chosen, candidates, size) { can_add(booking, chosen, left, size) }
@@ -110,8 +116,15 @@ fn first_choice(
     spec later = left
     proof fewer_still_fail(booking, chosen, candidates, first, later, size)
 
+    // The claim that `suggest` never panics needs this.
+    prove first < roster.size and every other in left { other < roster.size }
+
+    // If this person rules out every choice, their own quotas are the likeliest to show it.
+    more = relays.quotas_beside(roster[first]) + quotas
+
     // allow(deep-input): each level books another person.
-    if first_choice(tryout, useful, quotas, chosen + [first], left, size - 1) is some(others) {
+    if first_choice(tryout, useful, edit relays, more, chosen + [first], left, size - 1)
+        is some(others) {
       return [first] + others
     }
 

@@ -38,7 +38,7 @@ pub spec fn is_binding(booking: Booking, quota: Quota) -> Bool {
   }
 }
 
-// The links are the whole roster's. Quotas that the fewest people count toward come first.
+// The links are the whole roster's.
 pub fn quotas_for(booking: Booking, links: [Link]) -> List<Quota> {
   proved require every link: Link { links.has(link) == is_offered(booking, link) }
   claim every quota in result { is_binding(booking, quota) }
@@ -58,7 +58,7 @@ pub fn quotas_for(booking: Booking, links: [Link]) -> List<Quota> {
     if quota.size > 0 { quotas.push(quota) }
   }
 
-  quotas.sorted_by(quota => quota.counts.value.count(each => each))
+  quotas
 }
 
 fn quota_for(booking: Booking, links: [Link], demand: Demand) -> Quota {
@@ -69,12 +69,21 @@ fn quota_for(booking: Booking, links: [Link], demand: Demand) -> Quota {
   serving = links.filter(link => demand.is_served_by(link))
   able = Set.of(serving.map(link => link.interpreter))
   needs_spare = serving.all(link => booking.needs_partner(link.direction))
+  proof demand_needs_people(booking, demand, able, needs_spare)
+  quota_among(booking, able, demand.people + Int(needs_spare))
+}
+
+// Those who are proposed already count toward the people who are needed.
+pub fn quota_among(booking: Booking, able: Set<Name>, people: Int) -> Quota {
+  proved require people >= 0, needs_at_least(booking, able, people)
+  claim is_binding(booking, result)
+
   quota = Quota {
     counts: Frozen.of(booking.interpreters.map(interpreter => able.has(interpreter.name))),
-    size: demand.people + Int(needs_spare) - booking.team.count(name => able.has(name)),
+    size: people - booking.team.count(name => able.has(name)),
   }
 
-  proof demand_gives_quota(booking, demand, able, needs_spare, quota)
+  proof need_gives_quota(booking, able, people, quota)
   quota
 }
 

@@ -24,7 +24,11 @@ pub spec fn fills(quotas: [Quota], chosen: [Size], candidates: [Size], others: [
     and every quota in quotas { quota.is_met_by(chosen + others) }
 }
 
-// This is quickest if the quotas that the fewest people count toward come first.
+pub fn scarcest_first(quotas: [Quota]) -> List<Quota> {
+  quotas.sorted_by(quota => quota.counts.value.count(each => each))
+}
+
+// This is quickest if the scarcest quotas come first.
 pub fn might_fill(quotas: [Quota], chosen: [Size], candidates: [Size], size: Size) -> Bool {
   claim if can_be_filled(quotas, chosen, candidates, size) { result }
   claim terminates

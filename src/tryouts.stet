@@ -49,7 +49,7 @@ pub fn Tryout.new(booking: Booking) -> Tryout {
 }
 
 // Lists each different goal of a required route once.
-fn goals_in(booking: Booking) -> List<Goal> {
+pub fn goals_in(booking: Booking) -> List<Goal> {
   claim are_goals_of(booking, result)
 
   var goals = Set<Goal>()

@@ -160,13 +160,21 @@ proof fn staff_is_counted(trial: Booking, demand: Demand, needs_spare: Bool, sta
   }
 }
 
-proof fn demand_gives_quota(
-  booking: Booking,
-  demand: Demand,
-  able: Set<Name>,
-  needs_spare: Bool,
-  quota: Quota,
-) {
+// The staff include every member who's able.
+pub spec fn is_staff_of(team: [Name], able: Set<Name>, staff: [Name]) -> Bool {
+  every name in team { staff.has(name) or not able.has(name) }
+}
+
+// Any team that passes has this many of those who are able.
+pub spec fn needs_at_least(booking: Booking, able: Set<Name>, people: Int) -> Bool {
+  every team: List<Name> {
+    every staff: List<Name> {
+      if works_with(booking, team) and is_staff_of(team, able, staff) { staff.size >= people }
+    }
+  }
+}
+
+proof fn demand_needs_people(booking: Booking, demand: Demand, able: Set<Name>, needs_spare: Bool) {
   require is_demanded(booking, demand)
   require every link: Link {
     if is_offered(booking, link) and demand.is_served_by(link) {
@@ -174,9 +182,23 @@ proof fn demand_gives_quota(
     }
   }
 
+  claim needs_at_least(booking, able, demand.people + Int(needs_spare))
+
+  prove every team: List<Name> {
+    every staff: List<Name> {
+      if works_with(booking, team) and is_staff_of(team, able, staff) {
+        staff.size >= demand.people + Int(needs_spare)
+      }
+    }
+  } by {
+    staff_is_counted(Booking { ..booking, team }, demand, needs_spare, staff)
+  }
+}
+
+proof fn need_gives_quota(booking: Booking, able: Set<Name>, people: Int, quota: Quota) {
+  require needs_at_least(booking, able, people)
   require quota.counts.value == booking.interpreters.map(interpreter => able.has(interpreter.name))
-  require quota.size
-    == demand.people + Int(needs_spare) - booking.team.count(name => able.has(name))
+  require quota.size == people - booking.team.count(name => able.has(name))
   claim is_binding(booking, quota) by { unfold is_binding(booking, quota) }
 
   prove every chosen: List<Size> {
@@ -188,7 +210,6 @@ proof fn demand_gives_quota(
   } by {
     staff = booking.team.filter(name => able.has(name))
       + chosen.filter(at => quota.has(at)).map(at => booking.interpreters[at].name)
-    prove every name in team { staff.has(name) or not able.has(name) }
-    staff_is_counted(Booking { ..booking, team }, demand, needs_spare, staff)
+    prove is_staff_of(team, able, staff)
   }
 }

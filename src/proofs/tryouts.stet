@@ -1,7 +1,7 @@
 // Why a team that can do each of the tasks is just one that passes.
 part of tryouts
 
-spec fn is_goal_of(booking: Booking, goal: Goal) -> Bool {
+pub spec fn is_goal_of(booking: Booking, goal: Goal) -> Bool {
   any speaker in booking.participants {
     any listener in booking.participants {
       must_reach(booking, speaker, listener) and goal == goal_for(booking, speaker, listener)
@@ -20,7 +20,7 @@ spec fn has_goals(
   }
 }
 
-spec fn are_goals_of(booking: Booking, goals: [Goal]) -> Bool {
+pub spec fn are_goals_of(booking: Booking, goals: [Goal]) -> Bool {
   (every goal in goals { is_goal_of(booking, goal) }) and every speaker in booking.participants {
     every listener in booking.participants {
       if must_reach(booking, speaker, listener) { goals.has(goal_for(booking, speaker, listener)) }
