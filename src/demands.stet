@@ -1,4 +1,4 @@
-// Works out how many people any team would need to work into or out of each language.
+// Works out how many people any team would need at once, for listeners who can't share a link.
 part proofs/demands
 
 import ./bookings { Booking, Languages, Participant }
@@ -17,17 +17,10 @@ import ./reinforcing { speeches_in }
 import ./speaking { is_speech_of }
 import ./teams { is_offered, works_with }
 
-// This many people have to work at once, each from or into one of the languages.
-data Demand { end: End, languages: List<Language>, people: Size }
+// This many people have to work at once, each into one of the languages.
+data Demand { languages: List<Language>, people: Size }
 
-type End = from | to
-
-fn Demand.is_served_by(self, link: Link) -> Bool {
-  match @end {
-    :from => @languages.has(link.direction.from)
-    :to => @languages.has(link.direction.to)
-  }
-}
+fn Demand.is_served_by(self, link: Link) -> Bool { @languages.has(link.direction.to) }
 
 // Every choice of people that makes the team pass meets the quota.
 pub spec fn is_binding(booking: Booking, quota: Quota) -> Bool {
@@ -42,6 +35,8 @@ pub spec fn is_binding(booking: Booking, quota: Quota) -> Bool {
 pub fn quotas_for(booking: Booking, links: [Link]) -> List<Quota> {
   proved require every link: Link { links.has(link) == is_offered(booking, link) }
   claim every quota in result { is_binding(booking, quota) }
+
+  if booking.take_turns { return [] }
 
   var demands = Set<Demand>()
   for speech in speeches_in(booking) {
@@ -89,17 +84,17 @@ pub fn quota_among(booking: Booking, able: Set<Name>, people: Int) -> Quota {
 
 fn demands_of(booking: Booking, speech: Speech) -> List<Demand> {
   proved require any speaker in booking.participants { is_speech_of(booking, speaker, speech) }
+  proved require not booking.take_turns
   claim every demand in result { is_demanded(booking, demand) }
 
-  first = speech.audience.find_where(wish => wish is not none) else return []
-  var demands: List<Demand> = [Demand { end: :from, languages: speech.sources, people: 1 }]
-  proof speech_makes_demand(booking, speech, [first], demands[0])
-  for group in groups_in(speech.audience, booking.take_turns) {
+  var demands = List<Demand>()
+  for group in groups_in(speech.audience) {
     invariant every demand in demands { is_demanded(booking, demand) }
 
-    if not need_one_each(booking, speech, group) { continue }
+    // src/relaying.stet has a closer count for one listener.
+    if group.size < 2 or not need_one_each(speech, group) { continue }
     languages = group.flat_map(listener => speech.audience[listener] else [])
-    demand = Demand { end: :to, languages, people: group.size }
+    demand = Demand { languages, people: group.size }
     proof speech_makes_demand(booking, speech, group, demand)
     demands.push(demand)
   }
@@ -111,27 +106,26 @@ fn demands_of(booking: Booking, speech: Speech) -> List<Demand> {
 const max_groups = 63
 
 // Proposes groups of listeners who might each need an interpreter of their own.
-fn groups_in(audience: [Languages?], take_turns: Bool) -> List<List<Size>> {
+fn groups_in(audience: [Languages?]) -> List<List<Size>> {
   var kinds = Map<Languages, List<Size>>()
   for listener, wish in audience {
     targets = wish else continue
-    is_shared = take_turns or targets.any(target => not target.is_tactile())
+    is_shared = targets.any(target => not target.is_tactile())
     if not (is_shared and kinds.has(targets)) { kinds.get_or_insert(targets, []).push(listener) }
   }
 
   var groups = List<List<Size>>()
   for _, kind in kinds {
-    if not take_turns and groups.size < max_groups { groups += groups.map(group => group + kind) }
+    if groups.size < max_groups { groups += groups.map(group => group + kind) }
     groups.push(kind)
   }
 
   groups
 }
 
-fn need_one_each(booking: Booking, speech: Speech, group: [Size]) -> Bool {
-  claim if result { are_apart(booking, speech, group) }
+fn need_one_each(speech: Speech, group: [Size]) -> Bool {
+  claim if result { are_apart(speech, group) }
 
-  if group.is_empty() or booking.take_turns and group.size > 1 { return false }
   for at, listener in group {
     invariant every i in 0..at { is_apart(speech, group[..i], group[i]) }
 

@@ -1,4 +1,4 @@
-// Why no quota turns away a team that would pass: its chains' first or last links meet the demand.
+// Why no quota turns away a team that would pass: its chains' last links meet the demand.
 part of demands
 
 spec fn is_apart(speech: Speech, others: [Size], listener: Size) -> Bool {
@@ -8,9 +8,8 @@ spec fn is_apart(speech: Speech, others: [Size], listener: Size) -> Bool {
 }
 
 // They all need a link at the same time, and no two could have the same last one.
-spec fn are_apart(booking: Booking, speech: Speech, group: [Size]) -> Bool {
-  (if booking.take_turns { group.size == 1 } else { group.size > 0 })
-    and every i in 0..group.size { is_apart(speech, group[..i], group[i]) }
+spec fn are_apart(speech: Speech, group: [Size]) -> Bool {
+  every i in 0..group.size { is_apart(speech, group[..i], group[i]) }
 }
 
 spec fn is_work_for(trial: Booking, demand: Demand, resting: Name, work: [Link]) -> Bool {
@@ -34,38 +33,9 @@ spec fn is_demanded(booking: Booking, demand: Demand) -> Bool {
 }
 
 spec fn is_demand_of(speech: Speech, group: [Size], demand: Demand) -> Bool {
-  demand.people == group.size and match demand.end {
-    :from => group.size == 1 and demand.languages == speech.sources
-    :to => every listener in group {
-      speech.audience.get(listener) is some(some(targets))
-        and every target in targets { demand.languages.has(target) }
-    }
-  }
-}
-
-proof fn chain_meets_demand(
-  trial: Booking,
-  speaker: Participant,
-  speech: Speech,
-  group: [Size],
-  demand: Demand,
-  resting: Name,
-) {
-  require team_works(trial), trial.participants.has(speaker), is_speech_of(trial, speaker, speech)
-  require group.size == 1, are_apart(trial, speech, group), is_demand_of(speech, group, demand)
-  claim is_staffed(trial, demand, resting)
-
-  listener = trial.participants[group[0]]
-  prove needs_link(trial, speaker, listener)
-  prove can_rest(trial, speaker, listener, resting)
-  prove every chain: Chain {
-    if is_qualified(trial, speaker, listener, chain) and spares(trial, chain, resting) {
-      is_staffed(trial, demand, resting)
-    }
-  } by {
-    prove chain.size > 0
-    work: List<Link> = [chain[if demand.end is :from { 0 } else { chain.size - 1 }]]
-    prove is_work_for(trial, demand, resting, work)
+  demand.people == group.size and every listener in group {
+    speech.audience.get(listener) is some(some(targets))
+      and every target in targets { demand.languages.has(target) }
   }
 }
 
@@ -81,7 +51,7 @@ proof fn plan_meets_demand(
   require is_speech_of(trial, speaker, speech),
     is_plan(trial, speaker, plan),
     gives_rest(trial, plan, resting)
-  require group.size > 1, are_apart(trial, speech, group), is_demand_of(speech, group, demand)
+  require are_apart(speech, group), is_demand_of(speech, group, demand)
   claim is_staffed(trial, demand, resting)
 
   prove every at in group {
@@ -104,7 +74,10 @@ proof fn plan_meets_demand(
 
 proof fn speech_makes_demand(booking: Booking, speech: Speech, group: List<Size>, demand: Demand) {
   require any speaker in booking.participants { is_speech_of(booking, speaker, speech) }
-  require are_apart(booking, speech, group), is_demand_of(speech, group, demand)
+  require not booking.take_turns,
+    group.size > 0,
+    are_apart(speech, group),
+    is_demand_of(speech, group, demand)
   claim is_demanded(booking, demand)
 
   prove every speaker in booking.participants {
@@ -117,17 +90,13 @@ proof fn speech_makes_demand(booking: Booking, speech: Speech, group: List<Size>
     }
   } by {
     trial = Booking { ..booking, team }
-    if group.size == 1 {
-      chain_meets_demand(trial, speaker, speech, group, demand, resting)
-    } else {
-      anyone_can_rest(trial, speaker, resting)
-      prove every plan: List<Chain> {
-        if is_plan(trial, speaker, plan) and gives_rest(trial, plan, resting) {
-          is_staffed(trial, demand, resting)
-        }
-      } by {
-        plan_meets_demand(trial, speaker, speech, group, demand, resting, plan)
+    anyone_can_rest(trial, speaker, resting)
+    prove every plan: List<Chain> {
+      if is_plan(trial, speaker, plan) and gives_rest(trial, plan, resting) {
+        is_staffed(trial, demand, resting)
       }
+    } by {
+      plan_meets_demand(trial, speaker, speech, group, demand, resting, plan)
     }
   }
 }
