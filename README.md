@@ -115,7 +115,7 @@ be that participant, even if it's typed as `DEE` for `Dee`.
   others, at most, who could take just that place. Only one swap at a time is promised.
 - **If no choice passes,** the report is for the proposed members and everyone who may be booked.
 
-[NOTES.md](NOTES.md) has the open questions and the smaller rules.
+[NOTES.md](NOTES.md) has the smaller rules.
 
 ## Using the library
 
@@ -221,8 +221,9 @@ They leave out:
 - Which spellings count as a repeated name, or as a participant's. The proofs take names that don't
   for two people, so a decline doesn't follow someone who's also listed under another spelling.
 - In a report, that a route shows a shortest chain and shortest reliefs wherever no plan has to
-  replace them, that the three lists and the changes of place are in order with no repeats, and that
-  the description of one more person leaves out needs that others imply.
+  replace them, that the three lists and the changes of place are in order with no repeats, that
+  each credential is given once, and that the description of one more person leaves out needs that
+  others imply.
 - In a suggestion, which of equally small choices is booked, and which of two spare members is
   released. Also that stand-ins are named whenever there are any, that they're the first three, that
   everyone is in order, and that those who asked are named once each.
@@ -230,7 +231,7 @@ They leave out:
 
 Besides examples, the tests compare the library and the command with a model, on drawn bookings with
 varied required pairs and solo limits. It tries every chain for up to six participants, and every
-choice from rosters of up to nine, with and without requests.
+choice from rosters of up to nine, with and without requests and participants on the roster.
 
 Before a change of place is shown, a search tries to avoid it by moving the other displaced
 listeners elsewhere. That's only tested too. It could miss a way if the plan has chains that aren't
@@ -240,10 +241,13 @@ shortest ones, though no drawn booking has shown that.
 
 No limit on time or memory is proved. A conference of 200 people, 25 languages and 47 interpreters
 takes a few seconds. With 30 people, 6 languages, 12 interpreters and relays of three, most bookings
-take a tenth of a second, and the slowest that we could find take about three.
+take a tenth of a second, and the slowest that we could find take about three. A gathering of 50
+DeafBlind people with 51 interpreters passes in about a second, and takes ten to fail with 50.
 
 - **Many languages that all fail** make it slow to describe one more person: about 15 seconds for
   25 languages, and 70 for 35. That's doubled or so if interpreters each have several languages.
+  Bilingual participants add more: a failing conference of 200 in 25 languages took 53 seconds when
+  half were bilingual.
 - **Relays through tactile languages** are the hard part of finding a plan, since each serves one
   person. The search is exact, so it can take exponential time on a larger team that's just too
   small for many tactile listeners, with several tactile languages to relay through.
@@ -251,17 +255,17 @@ take a tenth of a second, and the slowest that we could find take about three.
   with many separate relays that each need someone twice in the middle. So can finding a plan, if
   many languages can be reached from one another and the team only just fails.
 
-To find whom to book, `--suggest` tries each mix of the roster's different sets of directions. So a
-longer roster of the same sets adds little, and it helps to leave out directions that the
-appointment couldn't use. These are the slowest times that we saw, with a roster of 200 and about
-six participants:
+To find whom to book, `--suggest` tries each mix of the roster's different sets of directions. It
+ignores the directions that the appointment couldn't use, and skips any mix that has too few people
+at either end of a route. With five participants, relays of up to three and a roster of 200 in 100
+languages, booking eight usually takes under a tenth of a second, and rarely two seconds.
 
-| Different sets of directions | People to book, beyond any requested | Time |
-|-|-|-|
-| 12 | 6 | a second |
-| 12 | 8, 10, 12 | 4, 10, 45 seconds |
-| 24, 36 | 6 | 6, 50 seconds |
-| 200 | 2, 3, 4 | 0.1 seconds, 9 seconds, minutes |
+- **Relays among people with many languages.** The search is exact, so it can take exponential time
+  if the team has to rely on relays, and the roster's other languages give many ways to form them.
+  When two of the five could only be reached through ASL, and those who could help had up to three
+  more languages each, about one drawn roster in 100 took over ten seconds.
+- **Booking dozens at once** is slow too. For the gathering above, adding the last interpreter takes
+  four seconds, but booking all 51 takes much longer.
 
 **If no team would pass,** the time goes on the report for the whole roster. With a dozen sets and
 relays of three at most, that's usually under a second, and the slowest that we found took four.
