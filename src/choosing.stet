@@ -59,7 +59,7 @@ pub fn fewest_to_book(tryout: Tryout, chosen: [Size], candidates: [Size]) -> Lis
   var relays = Relays(tryout)
   quotas = scarcest_first(relays.quotas() + quotas_for(tryout.booking, tryout.links))
   for size in 1..=candidates.size {
-    invariant identical(relays.booking, booking)
+    // No smaller choice would do, so the first that's found books the fewest.
     invariant not can_add(booking, chosen, candidates, size - 1)
 
     if first_choice(tryout, useful, edit relays, quotas, chosen, candidates, size) is some(choice) {

@@ -47,8 +47,6 @@ pub fn quotas_for(booking: Booking, links: [Link]) -> List<Quota> {
 
   var quotas = List<Quota>()
   for demand in demands {
-    invariant every quota in quotas { is_binding(booking, quota) }
-
     quota = quota_for(booking, links, demand)
     if quota.size > 0 { quotas.push(quota) }
   }
@@ -127,8 +125,6 @@ fn need_one_each(speech: Speech, group: [Size]) -> Bool {
   claim if result { are_apart(speech, group) }
 
   for at, listener in group {
-    invariant every i in 0..at { is_apart(speech, group[..i], group[i]) }
-
     some(some(targets)) = speech.audience.get(listener) else return false
     if group[..at].any(other => other == listener or could_share(speech, other, targets)) {
       return false

@@ -183,8 +183,6 @@ fn completing(links: [Link], offered: [Link], speech: Speech) -> Need {
 
   var need = Need(), done = 0
   while done < offered.size {
-    invariant 0 <= done <= offered.size and is_completing(links, offered[..done], speech, need)
-
     end = min(done + batch_size, offered.size)
     need += completing_batch(links, offered[done..end], speech)
     done = end

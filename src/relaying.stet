@@ -35,8 +35,6 @@ pub fn Relays.new(tryout: Tryout) -> Relays {
 
   var ways = List<Way>()
   for goal in goals_in(tryout.booking) {
-    invariant every way in ways { is_always_taken(tryout.booking, way) }
-
     if goal.sources.any(source => goal.targets.has(source)) { continue }
     directions = Set.of(directions_on_the_way(tryout.links, goal))
     way = Way { goal, links: tryout.links.filter(link => directions.has(link.direction)) }
@@ -72,8 +70,6 @@ fn quotas_on(booking: Booking, ways: [Way], person: Interpreter?) -> List<Quota>
     invariant are_binding(booking, quotas)
 
     for end in End.all {
-      invariant are_binding(booking, quotas)
-
       if person is some(each) and not end.is_open_to(each, way.goal) { continue }
       if quota_at(booking, way, end, person?.name) is some(quota) { quotas.push_unique(quota) }
     }

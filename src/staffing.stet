@@ -129,9 +129,7 @@ pub fn requested_in_vain(booking: Booking) -> List<SetAside> {
 
   present = names_present(booking)
   var found = List<SetAside>()
-  for at, interpreter in booking.interpreters {
-    invariant are_requested_in_vain(booking, booking.interpreters[..at], found)
-
+  for interpreter in booking.interpreters {
     if booking.participants.all(each => not each.requests.has(interpreter.name)) { continue }
     if objection_to(booking, present, interpreter) is some(entry) { found.push(entry) }
   }

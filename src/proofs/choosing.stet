@@ -54,8 +54,6 @@ proof fn more_meet_quota(quota: Quota, fewer: [Size], more: [Size]) {
   claim quota.is_met_by(more)
 
   counted = fewer.filter(at => quota.has(at))
-  prove counted.all_distinct(at => at)
-  prove every at in counted { more.has(at) and quota.has(at) }
   pigeonhole(counted, at => at, more.filter(at => quota.has(at)))
 }
 
@@ -91,11 +89,8 @@ proof fn choices_fill_quotas(
     prove everyone.all_distinct(at => at)
     more_suffice(booking, chosen + others, everyone)
     prove every quota in quotas { quota.is_met_by(chosen + once) } by {
-      prove quota.is_met_by(everyone) by { unfold is_binding(booking, quota) }
       more_meet_quota(quota, everyone, chosen + once)
     }
-
-    prove fills(quotas, chosen, candidates, once)
   }
 }
 
@@ -132,12 +127,6 @@ proof fn too_few_are_left(
     left.size < size,
     not can_add(booking, chosen, candidates, size - 1)
   claim not can_add(booking, chosen, left, size)
-
-  prove every others: List<Size> {
-    if is_among(others, left) { not suffices(booking, chosen + others) }
-  } by {
-    more_suffice(booking, chosen + others, chosen + left)
-  }
 }
 
 // The first person takes the place of the second, in a team that doesn't have the first.

@@ -230,7 +230,6 @@ proof fn job_can_be_added(
 
     longer = Witness { plan: w.plan, spots: w.spots + [spot] }
     prove stands_for(longer, spot, after.jobs[at], may_swap)
-    prove every j in 0..before.jobs.size { stands_for(longer, w.spots[j], after.jobs[j], may_swap) }
   }
 }
 
@@ -335,7 +334,6 @@ proof fn reaching_is_needed(
     if is_witness(w, before, links, speech, false) { can_finish(after, links, speech, false) }
   } by {
     last = Spot { listener, at: w.plan[listener].size - 1 }
-    prove is_in(w.plan, last) and last.at < deadline
     job_can_be_added(
       w,
       before,

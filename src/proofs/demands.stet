@@ -68,8 +68,6 @@ proof fn plan_meets_demand(
   } by {
     prove is_apart(speech, group[..j], group[j]) and group[..j].has(group[i])
   }
-
-  prove is_work_for(trial, demand, resting, work)
 }
 
 proof fn speech_makes_demand(booking: Booking, speech: Speech, group: List<Size>, demand: Demand) {
@@ -113,12 +111,10 @@ proof fn staff_is_counted(trial: Booking, demand: Demand, needs_spare: Bool, sta
   claim staff.size >= demand.people + Int(needs_spare)
 
   anyone: Name = "anyone"
-  prove is_staffed(trial, demand, anyone)
   prove every usual: List<Link> {
     if is_work_for(trial, demand, anyone, usual) { staff.size >= demand.people + Int(needs_spare) }
   } by {
     pigeonhole(usual, link => link.interpreter, staff)
-    prove is_staffed(trial, demand, usual[0].interpreter)
     prove every relief: List<Link> {
       if needs_spare and is_work_for(trial, demand, usual[0].interpreter, relief) {
         staff.size > demand.people
@@ -168,7 +164,7 @@ proof fn need_gives_quota(booking: Booking, able: Set<Name>, people: Int, quota:
   require needs_at_least(booking, able, people)
   require quota.counts.value == booking.interpreters.map(interpreter => able.has(interpreter.name))
   require quota.size == people - booking.team.count(name => able.has(name))
-  claim is_binding(booking, quota) by { unfold is_binding(booking, quota) }
+  claim is_binding(booking, quota)
 
   prove every chosen: List<Size> {
     every team: List<Name> {

@@ -70,7 +70,6 @@ proof fn new_chain_takes_a_candidate(
   if chain.find_where(link => link.interpreter == applicant.name) is some(at) {
     extra = chain[at]
     prove applicant.directions.has(extra.direction)
-    prove every i in 0..chain.size { i == at or links.has(chain[i]) }
     prove is_walk_around(chain, at, links, goal)
     prove at == 0 or chain[at - 1].direction.to == extra.direction.from
     prove at == chain.size - 1 or chain[at + 1].direction.from == extra.direction.to

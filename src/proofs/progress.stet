@@ -103,8 +103,6 @@ proof fn avoiding_is_progress(
   require any link in before.jobs[at].options.value { languages.has(link.direction.from) }
   require is_avoiding(before, after, at, languages)
   claim is_successor(before.jobs, after.jobs, links, speech), is_progress(before.jobs, after.jobs)
-
-  prove not is_no_looser(after.jobs[at], before.jobs[at])
 }
 
 proof fn delay_is_progress(

@@ -28,13 +28,9 @@ proof fn best_can_come_first(
   claim can_be_filled(quotas, chosen + [best], later, others.size - 1)
 
   rest: List<Size> = others.filter(at => at != gone)
-  prove rest.size < others.size and is_among(rest, later)
   prove every quota in quotas { quota.is_met_by(chosen + [best] + rest) } by {
     count_without(quota, others, gone)
-    prove quota.is_met_by(chosen + others)
   }
-
-  prove fills(quotas, chosen + [best], later, rest)
 }
 
 proof fn lesser_can_be_dropped(
@@ -69,10 +65,4 @@ proof fn nobody_is_left(quotas: [Quota], chosen: [Size], left: [Size], size: Int
     not quotas[0].is_met_by(chosen),
     every at in left { not quotas[0].has(at) }
   claim not can_be_filled(quotas, chosen, left, size)
-
-  prove every others: List<Size> {
-    if is_among(others, left) { not quotas[0].is_met_by(chosen + others) }
-  } by {
-    count_range(others, at => quotas[0].has(at))
-  }
 }

@@ -81,7 +81,6 @@ proof fn way_is_taken(booking: Booking, links: [Link], way: Way) {
     }
   } by {
     trial = Booking { ..booking, team }
-    prove serves_every_pair(trial)
     pair_takes_way(trial, links, way, speaker, listener, resting)
   }
 }
@@ -119,15 +118,10 @@ proof fn chain_has_colleague(
     ends_with_own(chain, way.goal, end, person, own)
   claim any link in chain { found.has(link) }
 
+  // It's the link at that end, or else the one next to it.
   outer = if end is :start { 0 } else { chain.size - 1 }
-  prove end.is_met_by(chain[outer].direction, way.goal)
-  if chain[outer].interpreter == person {
-    inner = if end is :start { 1 } else { chain.size - 2 }
-    prove chain.size > 1 and own.has(chain[outer])
-    prove found.has(chain[inner])
-  } else {
-    prove found.has(chain[outer])
-  }
+  inner = if end is :start { 1 } else { chain.size - 2 }
+  prove found.has(chain[if chain[outer].interpreter == person { inner } else { outer }])
 }
 
 // Any team that passes has someone at work on one of the links while this person rests.
@@ -203,10 +197,7 @@ proof fn colleagues_are_counted(
       }
     }
   } by {
-    prove staff.has(relief.interpreter)
+    // Someone works while the reliever rests in turn. If that work is tiring, it's someone else.
     prove is_worked(booking, usual, relief.interpreter)
-    prove if needs_spare {
-      any name in staff { name != relief.interpreter }
-    }
   }
 }

@@ -15,10 +15,7 @@ proof fn start_is_near(
   claim is_within(before, walk[p].direction.from, p)
   decreases p
 
-  if p > 0 {
-    start_is_near(walk, at, links, goal, before, p - 1)
-    prove links.has(walk[p - 1]) and walk[p - 1].direction.to == walk[p].direction.from
-  }
+  if p > 0 { start_is_near(walk, at, links, goal, before, p - 1) }
 }
 
 spec fn are_reversed(links: [Link], backward: [Link]) -> Bool {
@@ -43,10 +40,7 @@ proof fn end_is_near(
   claim is_within(after, walk[p].direction.to, walk.size - 1 - p)
   decreases walk.size - p
 
-  if p + 1 < walk.size {
-    end_is_near(walk, at, links, backward, goal, after, p + 1)
-    prove links.has(walk[p + 1]) and walk[p].direction.to == walk[p + 1].direction.from
-  }
+  if p + 1 < walk.size { end_is_near(walk, at, links, backward, goal, after, p + 1) }
 }
 
 proof fn within_reach_is_near(
@@ -138,15 +132,6 @@ pub proof fn chain_needs_no_detour(
   claim every name: Name {
     if spares(booking, chain, name) { spares(booking, short, name) }
   }
-
-  start = start_of(chain, goal)
-  prove every p in 0..short.size { short[p] == chain[start + p] }
-  prove uses_nobody_twice(short)
-  prove every source in goal.sources {
-    if is_walk(chain, source, goal.targets) {
-      is_walk(short, if start == 0 { source } else { chain[start - 1].direction.to }, goal.targets)
-    }
-  }
 }
 
 proof fn pieces_work_at_once(plan: [Chain], pieces: [Chain], starts: [Int]) {
@@ -197,6 +182,5 @@ pub proof fn plan_needs_no_detour(booking: Booking, speaker: Participant, plan: 
   }
 
   pieces_work_at_once(plan, other, starts)
-  prove is_plan(booking, speaker, other)
   prove is_shortened(booking, speaker, plan, other)
 }

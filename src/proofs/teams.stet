@@ -218,8 +218,6 @@ pub proof fn replacement_works(
 
   prove every link: Link {
     if may_be_needed(Booking { ..booking, team }, link) { useful.has(link.direction) }
-  } by {
-    unfold has_all_useful(booking, useful)
   }
 
   work_carries_over(

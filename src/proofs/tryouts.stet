@@ -161,7 +161,7 @@ spec fn has_all_on_the_way(useful: Set<Direction>, links: [Link], goals: [Goal])
 proof fn others_are_no_use(booking: Booking, links: [Link], goals: [Goal], useful: Set<Direction>) {
   require every link: Link { links.has(link) == is_offered(booking, link) }
   require are_goals_of(booking, goals), has_all_on_the_way(useful, links, goals)
-  claim has_all_useful(booking, useful) by { unfold has_all_useful(booking, useful) }
+  claim has_all_useful(booking, useful)
 
   prove every team: List<Name> {
     every link: Link {
