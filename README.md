@@ -65,8 +65,8 @@ It then exits with 0, or with 1 if no team from the roster would pass.
 An unknown field, person or subject is refused, so that a typing slip can't cancel a decline or a
 request.
 
-Two different people need different names. An interpreter who has a participant's name is taken to
-be that participant, even if it's typed as `DEE` for `Dee`.
+Two participants, or two interpreters, can't have the same name. An interpreter who has a participant's name
+is taken to be that participant, even if it's typed as `DEE` for `Dee`.
 
 ## How a team is judged
 
@@ -77,26 +77,32 @@ be that participant, even if it's typed as `DEE` for `Dee`.
   may work and lists that exact direction. People who share a language need no links.
 - **Rest.** A direction needs a rest partner if the appointment is longer than the limit for either
   of its languages. An interpreter is overloaded if taking them off all such directions would cut
-  a required pair's last chain. They may do lighter work meanwhile.
+  a required pair's last chain. They may do lighter work meanwhile. Interpreters rest one at a
+  time, so one colleague may relieve several.
 - **Plans.** People speak one at a time. A speaker's plan is a qualified chain to each of their
   required listeners, in which no interpreter has two different directions. Chains may share a
   link, but a link into a tactile language reaches one person: a listener, or the next interpreter.
+  A speaker has no such limit, and may be counted on for several languages or people's hands.
 - **The verdict.** A team passes if each speaker has a plan, and still has one while any one
   interpreter rests.
 - **Too much at once** has `while Doc speaks` if Doc has a chain to every required listener but no
   plan. It has `while Doc speaks and Ana rests` if Doc has a plan but none that rests Ana, unless
   Ana is already listed as overloaded.
 - **What's shown.** Each pair gets a shortest chain, and a shortest relief for each interpreter in
-  it who needs one. If a speaker's chains don't form a plan and there is one, that's shown instead.
-  The same goes for the reliefs of one interpreter. Plans leave out pairs that aren't required.
+  it who needs one. If a speaker's chains don't form a plan and there is one, that's shown instead,
+  and any of the chains may differ. The same goes for the reliefs of one interpreter. Plans leave
+  out pairs that aren't required.
 - **Changing places.** If Ana's reliefs can't be worked beside the speaker's other chains, each
   chain that has to change gets a line `while Ana rests:`, with the new one. Her reliefs, those
-  lines and the unchanged chains form one plan that rests her.
+  lines and the unchanged chains form one plan that rests her. A team that fails gets these lines
+  too, for each rest that has a plan.
 - **Taking turns.** With `take_turns`, there are no plans, and each pair is judged by itself. The
   team passes if every required pair has a chain both ways, and nobody is overloaded.
 - **One more person** needs something from each line of that section, and mustn't be a participant
   or be declined. If no one person would do, the report describes two when people take turns, or
-  when one chain would serve each speaker. Otherwise it says `One more person would not be enough.`
+  when one chain would serve each speaker. One chain does if at most one required listener needs an
+  interpreter, or if all who do understand just the same languages, none of them tactile. Otherwise
+  the report says `One more person would not be enough.`
 
 ## How a team is suggested
 
