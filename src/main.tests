@@ -189,6 +189,21 @@ test "a declined interpreter can't come back under a name that looks the same" w
   })
 }
 
+test "two interpreters can't differ only in case and in their apostrophes" with scenarios {
+  input = clinic.utf8_lossy().replace("Ana", "Ana O'Neil").replace("Dee", "ANA O’NEIL")
+  with_tool(() => {
+    expect run_command("", input: input) == refusal("two interpreters are called ANA O’NEIL")
+  })
+}
+
+test "an empty list of required pairs gets no suggestion" with scenarios {
+  input = clinic.utf8_lossy().replace(`"minutes": 30`, `"minutes": 30, "required_pairs": []`)
+  with_tool(() => {
+    expect run_command("--suggest", input: input)
+      == refusal("required_pairs is empty; leave it out to require every pair")
+  })
+}
+
 // Changes one byte of the example, or truncates it there.
 test "damaged input is refused or judged, without a panic" (position: u16, new_byte: u8?) {
   var input = copy clinic

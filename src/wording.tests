@@ -3,7 +3,8 @@ import ./fit { judge }
 import ./languages { Language }
 import ./names { Name }
 import ./samples {
-  asl, both_ways, english, meeting, one_way, other_language, person, spanish, tactile_asl, visit,
+  asl, both_ways, bsl, english, meeting, one_way, other_language, person, spanish, tactile_asl,
+  visit,
 }
 import ./suggestions { suggest }
 
@@ -45,6 +46,66 @@ test "each need has a line of its own, even when it takes two people" {
     Chains:
       Pat to Doc: no qualified chain
       Doc to Pat: no qualified chain
+
+    """
+}
+
+test "a minute past the limit, it takes two people with the credential" {
+  booking = unstaffed([person("Pat", asl), person("Doc", english)], [])
+  expect describe(judge(Booking { ..booking, minutes: 61 })) == """
+    The team does not pass.
+
+    Unsupported pairs:
+      Pat to Doc
+      Doc to Pat
+
+    One more person would have no rest partner. Two would be enough, each with:
+      the credential certified
+      signed ASL to spoken English
+      spoken English to signed ASL
+
+    Chains:
+      Pat to Doc: no qualified chain
+      Doc to Pat: no qualified chain
+
+    """
+}
+
+test "nobody relays to themselves, so the newcomer may take either half or both" {
+  pat = Participant { name: "Pat", expresses: [bsl], understands: [english] }
+  var ana = one_way("Ana", bsl, asl)
+  ana.directions += one_way("Ana", asl, english).directions
+  booking = Booking { ..unstaffed([pat, person("Doc", english)], [ana]), team: ["Ana"] }
+  expect describe(judge(booking)) == """
+    The team does not pass.
+
+    Unsupported pairs:
+      Pat to Doc
+
+    One more person would need:
+      the credential certified
+      signed BSL to spoken English, or signed BSL to signed ASL, or signed ASL to spoken English
+
+    Chains:
+      Pat to Doc: no qualified chain
+      Doc to Pat: understood directly
+
+    """
+}
+
+test "a bilingual participant is reached in whichever language the team has" {
+  mum = Participant { name: "Mum", expresses: [spanish, asl], understands: [spanish, asl] }
+  booking = unstaffed([person("Pat", asl), person("Doc", english), mum], [signer("Ana")])
+  expect describe(judge(Booking { ..booking, team: ["Ana"], minutes: 60 })) == """
+    The team passes.
+
+    Chains:
+      Pat to Doc: Ana (signed ASL to spoken English)
+      Pat to Mum: understood directly
+      Doc to Pat: Ana (spoken English to signed ASL)
+      Doc to Mum: Ana (spoken English to signed ASL)
+      Mum to Pat: understood directly
+      Mum to Doc: Ana (signed ASL to spoken English)
 
     """
 }
@@ -227,6 +288,40 @@ test "a colleague who leaves their own chain to cover a rest is replaced there" 
       Mum to Doc: Bo (spoken Spanish to spoken English)
         to relieve Bo: Sol (spoken Spanish to spoken English)
       Mum to Pat (not required): no qualified chain
+
+    """
+}
+
+test "someone who changes places for a rest may be on a chain that needs no relief" {
+  people = [
+    person("Doc", english),
+    Participant { name: "Mum", expresses: [english], understands: [spanish] },
+    Participant { name: "Pat", expresses: [english], understands: [asl] },
+  ]
+  var ana = one_way("Ana", english, asl)
+  ana.directions += one_way("Ana", english, spanish).directions
+  team = [
+    ana,
+    one_way("Bo", english, asl),
+    one_way("Cy", english, spanish),
+    one_way("Dee", spanish, asl),
+  ]
+  var booking = Booking { ..certified(people, team), minutes: 90 }
+  booking.rules.max_relay = 2
+  booking.required_pairs = [("Doc", "Mum"), ("Doc", "Pat")]
+  expect describe(judge(booking)) == """
+    The team passes.
+
+    Chains:
+      Doc to Mum: Ana (spoken English to spoken Spanish)
+        while Bo rests: Cy (spoken English to spoken Spanish)
+      Doc to Pat: Bo (spoken English to signed ASL)
+        to relieve Bo: Ana (spoken English to signed ASL)
+      Mum to Doc: understood directly
+      Mum to Pat (not required): Ana (spoken English to signed ASL)
+        to relieve Ana: Bo (spoken English to signed ASL)
+      Pat to Doc: understood directly
+      Pat to Mum (not required): Ana (spoken English to spoken Spanish)
 
     """
 }
@@ -739,6 +834,34 @@ test "being a participant is the first of a member's reasons" {
     """
 }
 
+test "members are set aside in the roster's order, with a line for each who declined them" {
+  people = [
+    Participant { ..person("Pat", asl), declines: ["Cy"] },
+    person("Doc", english),
+    Participant { ..person("Mum", english), declines: ["Cy", "Ana"] },
+  ]
+  var booking = unstaffed(people, [signer("Ana"), signer("Bo"), signer("Cy")])
+  booking.team = ["Cy", "Bo", "Ana"]
+  booking.required_pairs = [("Doc", "Pat")]
+  expect describe(judge(booking)) == """
+    The team passes.
+
+    Set aside:
+      Ana is declined by Mum
+      Cy is declined by Pat
+      Cy is declined by Mum
+
+    Chains:
+      Pat to Doc: Bo (signed ASL to spoken English)
+      Pat to Mum (not required): Bo (signed ASL to spoken English)
+      Doc to Pat: Bo (spoken English to signed ASL)
+      Doc to Mum (not required): understood directly
+      Mum to Pat (not required): Bo (spoken English to signed ASL)
+      Mum to Doc (not required): understood directly
+
+    """
+}
+
 test "a participant in no required pair is set aside too, in the roster's spelling" {
   var booking = visit_with_relative(each<Name>("DEE O'DAY", "Dee  O’Day"), ["Dee O'Day"])
   booking.team = ["Ana", "Dee O'Day"]
@@ -774,6 +897,35 @@ test "each reason why a request isn't met has a line, after the suggested team" 
 
     """
   expect not describe(judge(booking)).lower_ascii().contains("request")
+}
+
+test "a request isn't met for a participant, or for someone whom the same person declines" {
+  pat = Participant { ..person("Pat", asl), requests: ["Bo", "Ana"], declines: ["Ana"] }
+  booking = unstaffed(
+    [pat, person("Doc", english), person("BO", asl)],
+    [signer("Ana"), signer("Bo"), signer("Cy"), signer("Dee")],
+  )
+  expect describe_suggestion(suggest(Booking { ..booking, team: ["Bo"] })) == """
+    Suggested team:
+      release Bo
+      book Cy
+        or else Dee
+
+    Requests not met:
+      Ana (requested by Pat) is declined by Pat
+      Bo (requested by Pat) is a participant
+
+    The team passes.
+
+    Chains:
+      Pat to Doc: Cy (signed ASL to spoken English)
+      Pat to BO: understood directly
+      Doc to Pat: Cy (spoken English to signed ASL)
+      Doc to BO: Cy (spoken English to signed ASL)
+      BO to Pat: understood directly
+      BO to Doc: Cy (signed ASL to spoken English)
+
+    """
 }
 
 test "requests that aren't met come first if no team would pass" {
