@@ -218,6 +218,12 @@ pub fn tired_by(booking: Booking, chain: [Link]) -> List<Name> {
   chain.filter(link => booking.needs_partner(link.direction)).map(link => link.interpreter)
 }
 
+pub fn tires(booking: Booking, chain: [Link], interpreter: Name) -> Bool {
+  claim result == not spares(booking, chain, interpreter)
+
+  chain.any(link => link.interpreter == interpreter and booking.needs_partner(link.direction))
+}
+
 pub fn Route.is_unsupported(self) -> Bool { @is_required and @chain is none }
 
 // Lists the interpreters who can't rest without cutting this route, if it's required.

@@ -3,18 +3,18 @@ part proofs/speaking
 
 import ./bookings { Booking, Languages, Participant }
 import ./chains { Chain, Goal, Link, is_chain }
-import ./changing { can_stay, changes_little, changing_places }
 import ./names { Name }
-import ./planning { can_be_wanted, plan_around, plan_with }
+import ./planning { plan_around }
 import ./plans { Plan, Speech, is_chain_for, is_plan_for, is_solvable, uses_only }
 import ./promises {
   are_all_allowed_links, can_rest, gives_rest, has_plan, has_plan_to_rest, is_allowed,
   is_in_the_way, is_plan, is_qualified, is_required_pair, lacks_plan, must_reach, needs_link,
   reaches_everyone, spares,
 }
+import ./relieving { are_usable, can_relieve, moves_few, plan_for_rest }
 import ./routes {
-  Change, Rest, Route, are_left_by, has_right_changes, has_right_rests, is_right, is_right_rest,
-  plan_rest, tired_by, while_resting,
+  Change, Rest, Route, has_right_changes, has_right_rests, is_right, is_right_rest, plan_rest,
+  tired_by, tires,
 }
 
 // The speaker has no plan, or has one but none that lets this interpreter rest.
@@ -138,8 +138,8 @@ pub fn is_listening(booking: Booking, speaker: Participant, listener: Participan
 // The plans for one speech. Anyone whom the usual plan doesn't tire can already rest in it.
 pub data Plans {
   usual: Plan,
-  reliefs: Map<Name, Plan>,  // These are in the order of the names.
-  restless: List<Name>,      // These are tired by every plan.
+  during_rest: Map<Name, Plan>,  // These are in the order of the names.
+  restless: List<Name>,          // These are tired by every plan.
 }
 
 // What has been found for each speech so far, since many speakers may have the same one.
@@ -215,63 +215,28 @@ fn find_plans(booking: Booking, links: [Link], speech: Speech, alone: [Route]) -
   proved require are_usable(booking, links, speech, alone)
   claim are_right(booking, links, speech, result)
 
-  wanted: List<Chain?> = List.filled_by(alone.size, at => if speech.audience[at] is none {
+  shortest: List<Chain?> = List.filled_by(alone.size, at => if speech.audience[at] is none {
     none
   } else {
     alone[at].chain
   })
 
-  usual = try plan_around(wanted, links, speech)
+  usual = try plan_around(shortest, links, speech)
 
-  var reliefs = Map<Name, Plan>(), restless = List<Name>()
+  var during_rest = Map<Name, Plan>(), restless = List<Name>()
   tired = all_tired_by(booking, usual)
   for done, name in tired {
-    invariant every earlier in tired[..done] { reliefs.has(earlier) or restless.has(earlier) }
-    invariant are_reliefs(booking, links, speech, usual, reliefs)
+    invariant every earlier in tired[..done] { during_rest.has(earlier) or restless.has(earlier) }
+    invariant are_plans_for_rests(booking, links, speech, usual, during_rest)
 
-    remaining = while_resting(booking, links, name)
-    proof resting_plans(booking, links, speech, name, remaining)
-    shown = List.filled_by(usual.size, at => relief_shown(booking, alone[at], usual[at], name))
-    proof reliefs_can_be_wanted(booking, links, speech, alone, usual, name, remaining, shown)
-    is_relieved = usual.map(chain => tires(booking, chain, name))
-    prove can_stay(usual, is_relieved, remaining, speech)
-
-    // A shortest chain that was replaced by one that tires them is a shortest relief for that one.
-    shortest: List<Chain?> = List.filled_by(usual.size, at => {
-      can_return = is_relieved[at] and wanted[at] is some(chain) and not tires(booking, chain, name)
-      if can_return { wanted[at] } else { shown[at] }
-    })
-
-    prove can_be_wanted(shortest, remaining, speech)
-
-    // Someone spare can often take over, which saves planning for every other listener again.
-    staying: List<Chain?> =
-      List.filled_by(usual.size, at => if is_relieved[at] { shown[at] } else { usual[at] })
-    found = with_shortest_chains(staying, alone, remaining, speech)
-      else (if shortest == shown { none } else { plan_with(shortest, remaining, speech) })
-      else plan_around(shown, remaining, speech)
-    if found is some(relief) {
-      reliefs[name] = changing_places(usual, relief, is_relieved, remaining, speech)
-      prove moves_few(booking, usual, name, reliefs[name])
+    if plan_for_rest(booking, links, speech, alone, usual, name) is some(plan) {
+      during_rest[name] = plan
     } else {
       restless.push(name)
     }
   }
 
-  Plans { usual, reliefs, restless }
-}
-
-// Looks for a plan that has the wanted chains, and gives each other listener a shortest one.
-fn with_shortest_chains(wanted: [Chain?], alone: [Route], links: [Link], speech: Speech) -> Plan? {
-  proved require can_be_wanted(wanted, links, speech), alone.size == wanted.size
-  claim if result is some(plan) { is_plan_for(plan, links, speech) }
-
-  plan = try plan_with(wanted, links, speech)
-  for at, chain in plan {
-    if wanted[at] is none and alone[at].chain?.size != chain.size { return none }
-  }
-
-  plan
+  Plans { usual, during_rest, restless }
 }
 
 pub fn all_tired_by(booking: Booking, plan: [Chain]) -> List<Name> {
@@ -280,29 +245,15 @@ pub fn all_tired_by(booking: Booking, plan: [Chain]) -> List<Name> {
   Set.of(plan.flat_map(chain => tired_by(booking, chain))).keys().sorted()
 }
 
-// Finds the route's relief for the interpreter, if it would still be shown under the planned chain.
-fn relief_shown(booking: Booking, route: Route, planned: [Link], interpreter: Name) -> Chain? {
-  claim is_relief_shown(route, planned, interpreter, result)
-
-  if not tires(booking, planned, interpreter) { return none }
-  (try route.rests.first_where(rest => rest.interpreter == interpreter)).relief
-}
-
-fn tires(booking: Booking, chain: [Link], interpreter: Name) -> Bool {
-  claim result == not spares(booking, chain, interpreter)
-
-  chain.any(link => link.interpreter == interpreter and booking.needs_partner(link.direction))
-}
-
 // Lists the rests that move a listener to another chain, apart from those that have a relief there.
 fn changes_for(booking: Booking, plans: Plans, at: Size) -> List<Change> {
-  proved require at < plans.usual.size, every _, relief in plans.reliefs { at < relief.size }
+  proved require at < plans.usual.size, every _, plan in plans.during_rest { at < plan.size }
   claim are_changes(booking, plans, at, result)
 
   var changes = List<Change>()
-  for resting, relief in plans.reliefs {
-    if relief[at] != plans.usual[at] and not tires(booking, plans.usual[at], resting) {
-      changes.push(Change { resting, chain: relief[at] })
+  for resting, plan in plans.during_rest {
+    if plan[at] != plans.usual[at] and not tires(booking, plans.usual[at], resting) {
+      changes.push(Change { resting, chain: plan[at] })
     }
   }
 
@@ -331,8 +282,8 @@ fn planned_route(
   }
 
   rests = tired_by(booking, plans.usual[at]).map(interpreter => {
-    if plans.reliefs.get(interpreter) is some(relief) {
-      Rest { interpreter, relief: relief[at] }
+    if plans.during_rest.get(interpreter) is some(plan) {
+      Rest { interpreter, relief: plan[at] }
     } else {
       plan_rest(booking, links, goal, interpreter)
     }

@@ -14,10 +14,9 @@ import ./promises {
 import ./fit { anyone_can_rest }
 import ./reinforcing { speeches_in }
 import ./relevance { directions_on_the_way, is_on_the_way, may_be_needed }
+import ./relieving { can_relieve, resting_plans }
 import ./routes { goal_for, plan_rests, while_resting }
-import ./speaking {
-  all_tired_by, can_relieve, is_listening, is_speech_of, plans_match, resting_plans,
-}
+import ./speaking { all_tired_by, is_listening, is_speech_of, plans_match }
 import ./staffing
 import ./teams { has_all_useful, is_offered, works_with }
 

@@ -66,12 +66,6 @@ pub proof fn can_be_trimmed(plan: Plan, speech: Speech) {
   prove is_trimmed(chains, plan, speech)
 }
 
-pub spec fn can_relieve(booking: Booking, links: [Link], speech: Speech, name: Name) -> Bool {
-  any plan: Plan {
-    is_plan_for(plan, links, speech) and gives_rest(booking, plan, name)
-  }
-}
-
 pub proof fn plans_match(booking: Booking, links: [Link], speaker: Participant, speech: Speech) {
   require are_all_allowed_links(booking, links), is_speech_of(booking, speaker, speech)
   claim has_plan(booking, speaker) == is_solvable(links, speech)
@@ -95,67 +89,34 @@ pub proof fn plans_match(booking: Booking, links: [Link], speaker: Participant, 
   }
 }
 
-pub proof fn resting_plans(
-  booking: Booking,
-  links: [Link],
-  speech: Speech,
-  name: Name,
-  remaining: [Link],
-) {
-  require are_left_by(booking, links, name, remaining)
-  claim every plan: Plan {
-    is_plan_for(plan, remaining, speech)
-      == (is_plan_for(plan, links, speech) and gives_rest(booking, plan, name))
-  }
-}
-
-spec fn are_reliefs(
+spec fn are_plans_for_rests(
   booking: Booking,
   links: [Link],
   speech: Speech,
   usual: Plan,
-  reliefs: Map<Name, Plan>,
+  during_rest: Map<Name, Plan>,
 ) -> Bool {
-  every name, relief in reliefs {
-    is_plan_for(relief, links, speech)
-      and gives_rest(booking, relief, name)
-      and moves_few(booking, usual, name, relief)
-  }
-}
-
-// A chain that doesn't tire the one who rests is only replaced if it would be in the way.
-spec fn moves_few(booking: Booking, usual: Plan, resting: Name, relief: Plan) -> Bool {
-  relief.size == usual.size and every at, chain in usual {
-    not spares(booking, chain, resting) or relief[at] == chain or is_in_the_way(chain, relief, at)
+  every name, plan in during_rest {
+    is_plan_for(plan, links, speech)
+      and gives_rest(booking, plan, name)
+      and moves_few(booking, usual, name, plan)
   }
 }
 
 spec fn are_right(booking: Booking, links: [Link], speech: Speech, found: Plans?) -> Bool {
   plans = found else return not is_solvable(links, speech)
   is_plan_for(plans.usual, links, speech)
-    and are_reliefs(booking, links, speech, plans.usual, plans.reliefs)
+    and are_plans_for_rests(booking, links, speech, plans.usual, plans.during_rest)
     and (every name in plans.restless { not can_relieve(booking, links, speech, name) })
     and every name: Name {
-      gives_rest(booking, plans.usual, name) or plans.reliefs.has(name) or plans.restless.has(name)
+      gives_rest(booking, plans.usual, name)
+        or plans.during_rest.has(name)
+        or plans.restless.has(name)
     }
 }
 
 pub spec fn are_all_right(booking: Booking, links: [Link], known: KnownPlans) -> Bool {
   every speech, found in known { are_right(booking, links, speech, found) }
-}
-
-// What the routes show to those who need a link could go in a plan.
-spec fn are_usable(booking: Booking, links: [Link], speech: Speech, routes: [Route]) -> Bool {
-  routes.size == speech.audience.size and every at, route in routes {
-    if speech.audience[at] is not none {
-      (if route.chain is some(chain) { is_chain_for(chain, links, speech, at) })
-        and every rest in route.rests {
-          if rest.relief is some(relief) {
-            is_chain_for(relief, links, speech, at) and spares(booking, relief, rest.interpreter)
-          }
-        }
-    }
-  }
 }
 
 proof fn routes_can_be_wanted(
@@ -178,31 +139,9 @@ proof fn routes_can_be_wanted(
   }
 }
 
-spec fn is_relief_shown(route: Route, planned: [Link], name: Name, shown: Chain?) -> Bool {
-  shown is none
-    or planned.size > 0
-      and any rest in route.rests { rest.interpreter == name and rest.relief == shown }
-}
-
-proof fn reliefs_can_be_wanted(
-  booking: Booking,
-  links: [Link],
-  speech: Speech,
-  routes: [Route],
-  usual: Plan,
-  name: Name,
-  remaining: [Link],
-  shown: [Chain?],
-) {
-  require are_usable(booking, links, speech, routes), is_plan_for(usual, links, speech)
-  require are_left_by(booking, links, name, remaining), shown.size == usual.size
-  require every at, wish in shown { is_relief_shown(routes[at], usual[at], name, wish) }
-  claim can_be_wanted(shown, remaining, speech)
-}
-
 spec fn are_plans_of(booking: Booking, speaker: Participant, plans: Plans) -> Bool {
-  is_plan(booking, speaker, plans.usual) and every name, relief in plans.reliefs {
-    is_plan(booking, speaker, relief) and gives_rest(booking, relief, name)
+  is_plan(booking, speaker, plans.usual) and every name, plan in plans.during_rest {
+    is_plan(booking, speaker, plan) and gives_rest(booking, plan, name)
   }
 }
 
@@ -228,15 +167,15 @@ proof fn plans_are_the_speakers(
 spec fn are_changes(booking: Booking, plans: Plans, at: Int, changes: [Change]) -> Bool {
   0 <= at < plans.usual.size
     and (every change in changes {
-      plans.reliefs.get(change.resting) is some(relief)
-        and at < relief.size
-        and change.chain == relief[at]
+      plans.during_rest.get(change.resting) is some(plan)
+        and at < plan.size
+        and change.chain == plan[at]
         and change.chain != plans.usual[at]
         and spares(booking, plans.usual[at], change.resting)
     })
-    and every name, relief in plans.reliefs {
-      at < relief.size
-        and if relief[at] != plans.usual[at] and spares(booking, plans.usual[at], name) {
+    and every name, plan in plans.during_rest {
+      at < plan.size
+        and if plan[at] != plans.usual[at] and spares(booking, plans.usual[at], name) {
           any change in changes { change.resting == name }
         }
     }
@@ -246,8 +185,8 @@ spec fn is_planned(booking: Booking, route: Route, plans: Plans, at: Int) -> Boo
   are_changes(booking, plans, at, route.changes)
     and route.chain == plans.usual[at]
     and every rest in route.rests {
-      if plans.reliefs.get(rest.interpreter) is some(relief) {
-        at < relief.size and rest.relief == relief[at]
+      if plans.during_rest.get(rest.interpreter) is some(plan) {
+        at < plan.size and rest.relief == plan[at]
       }
     }
 }
@@ -271,11 +210,11 @@ proof fn plans_are_shown(
   claim shows_plans(booking, speaker, routes)
 
   prove shows(booking, speaker, routes, plans.usual, none)
-  prove every name, relief in plans.reliefs { shows(booking, speaker, routes, relief, name) }
+  prove every name, plan in plans.during_rest { shows(booking, speaker, routes, plan, name) }
 
-  // Nobody is shown a relief if the usual plan rests them.
+  // Nobody is shown a plan if the usual plan rests them.
   prove every name: Name {
-    if gives_rest(booking, plans.usual, name) and not plans.reliefs.has(name) {
+    if gives_rest(booking, plans.usual, name) and not plans.during_rest.has(name) {
       shows(booking, speaker, routes, plans.usual, name)
     }
   }
