@@ -301,6 +301,8 @@ fn trace_routes(booking: Booking, links: [Link]) -> (List<Route>, List<TooMuch>)
     }
 
     missing += too_much
+
+    // The route from the speaker to themselves only held their place in the turn.
     spec to_everyone = routes
     var to_others = routes
     to_others.remove(row)

@@ -20,11 +20,11 @@ import ./routes {
 // The speaker has no plan, or has one but none that lets this interpreter rest.
 pub data TooMuch { speaker: Name, resting: Name? }
 
-// What happens while one participant speaks.
-pub data Turn {
-  routes: List<Route>,  // There's one to each participant, in the booking's order.
-  too_much: List<TooMuch>,
-}
+// What happens while one participant speaks. There's a route to each participant, in the booking's
+// order, so that a listener has the same position here as in a speech and in a plan. That takes a
+// placeholder from the speaker to themselves. Without it the positions would depend on who speaks,
+// and speakers with the same speech couldn't share their plans.
+pub data Turn { routes: List<Route>, too_much: List<TooMuch> }
 
 // There's a right route to each participant.
 pub spec fn are_routes_from(booking: Booking, speaker: Participant, routes: [Route]) -> Bool {
@@ -159,14 +159,18 @@ pub fn plan_turn(
   proved require not booking.take_turns
   claim is_right_turn(booking, speaker, result) and are_all_right(booking, links, known)
 
-  speech = speech_of(booking, speaker)
-  if alone.any(route => route.listener != speaker.name and route.is_unsupported()) {
-    return Turn { routes: alone, too_much: [] }
-  }
+  if leaves_someone_out(speaker, alone) { return Turn { routes: alone, too_much: [] } }
 
+  speech = speech_of(booking, speaker)
   proof routes_can_be_wanted(booking, links, speaker, speech, alone)
   if not known.has(speech) { known[speech] = find_plans(booking, links, speech, alone) }
   turn_from(booking, links, speaker, speech, alone, known[speech])
+}
+
+// True if a required listener has no chain at all, which is reported as an unsupported pair. The
+// placeholder doesn't count. It can lack a chain too, as for someone who signs but can't see signs.
+fn leaves_someone_out(speaker: Participant, alone: [Route]) -> Bool {
+  alone.any(route => route.listener != speaker.name and route.is_unsupported())
 }
 
 fn turn_from(
