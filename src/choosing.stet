@@ -8,8 +8,7 @@ import ./names { Name }
 import ./quotas { Quota, can_be_filled, fills, might_fill, scarcest_first }
 import ./relaying { Relays }
 import ./teams {
-  are_bookable, has_all_useful, is_bookable, is_offered, more_still_work, replacement_works,
-  works_with,
+  are_bookable, has_all_useful, is_bookable, more_still_work, replacement_works, works_with,
 }
 import ./tryouts { Tryout }
 

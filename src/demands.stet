@@ -9,13 +9,13 @@ import ./languages { Language }
 import ./names { Name }
 import ./plans { Speech }
 import ./promises {
-  can_rest, gives_rest, is_allowed, is_plan, is_qualified, is_tiring, needs_link, spares,
-  team_works,
+  can_rest, gives_rest, is_allowed, is_offered, is_plan, is_qualified, is_tiring, needs_link,
+  spares, team_works,
 }
 import ./quotas { Quota }
 import ./reinforcing { speeches_in }
 import ./speaking { is_speech_of }
-import ./teams { is_offered, works_with }
+import ./teams { works_with }
 
 // This many people have to work at once, each into one of the languages.
 data Demand { languages: List<Language>, people: Size }

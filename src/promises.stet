@@ -32,15 +32,22 @@ pub spec fn are_all_credentials(booking: Booking, credentials: [Name]) -> Bool {
     and every name in credentials { needed.has(name) }
 }
 
-// The interpreter has to list this very direction, so no skill is inferred from another.
+// Every other term for who can be in a chain, be booked or be set aside is built on this one.
+pub spec fn may_work(booking: Booking, interpreter: Interpreter) -> Bool {
+  not is_ruled_out(booking, interpreter.name) and has_credentials(booking, interpreter)
+}
+
+// Someone on the roster who may work lists this very direction. No skill is inferred from another.
+pub spec fn is_offered(booking: Booking, link: Link) -> Bool {
+  any interpreter in booking.interpreters {
+    interpreter.name == link.interpreter
+      and interpreter.directions.has(link.direction)
+      and may_work(booking, interpreter)
+  }
+}
+
 pub spec fn is_allowed(booking: Booking, link: Link) -> Bool {
-  booking.team.has(link.interpreter)
-    and not is_ruled_out(booking, link.interpreter)
-    and any interpreter in booking.interpreters {
-      interpreter.name == link.interpreter
-        and interpreter.directions.has(link.direction)
-        and has_credentials(booking, interpreter)
-    }
+  booking.team.has(link.interpreter) and is_offered(booking, link)
 }
 
 pub spec fn are_all_allowed_links(booking: Booking, links: [Link]) -> Bool {

@@ -16,8 +16,8 @@ import ./fit { are_all_routes }
 import ./languages { Direction, Language }
 import ./names { Name }
 import ./promises {
-  are_all_allowed_links, are_all_credentials, can_rest, can_work_at_once, has_credentials, has_plan,
-  has_plan_to_rest, is_allowed, is_qualified, is_ruled_out, is_served, is_supported, must_reach,
+  are_all_allowed_links, are_all_credentials, can_rest, can_work_at_once, has_plan,
+  has_plan_to_rest, is_allowed, is_qualified, is_served, is_supported, may_work, must_reach,
   needs_link, serves_every_pair, spares, team_works,
 }
 import ./relevance { is_walk_around, is_within_reach, within_reach }

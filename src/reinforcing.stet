@@ -17,11 +17,12 @@ import ./planning { find_plan }
 import ./plans { Plan, Speech, is_chain_for, is_plan_for, is_solvable, uses_only }
 import ./promises {
   are_all_allowed_links, are_all_credentials, can_work_at_once, gives_rest, has_every_plan,
-  has_plan, has_plan_to_rest, is_allowed, is_plan, is_tiring, serves_every_pair, spares, team_works,
+  has_plan, has_plan_to_rest, is_allowed, is_plan, is_tiring, may_work, serves_every_pair, spares,
+  team_works,
 }
 import ./recruiting {
-  Need, Newcomer, candidates, is_necessary, links_after_joining, may_work, narrows,
-  pairs_are_enough, unused_name, without_implied,
+  Need, Newcomer, candidates, is_necessary, links_after_joining, narrows, pairs_are_enough,
+  unused_name, without_implied,
 }
 import ./routes { Route, are_left_by, tired_by, while_resting }
 import ./speaking { can_be_trimmed, is_speech_of, plan_can_be_found, speech_of }

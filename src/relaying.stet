@@ -8,14 +8,15 @@ import ./demands { is_binding, is_staff_of, needs_at_least, quota_among }
 import ./languages { Direction, Language }
 import ./names { Name }
 import ./promises {
-  can_rest, is_allowed, is_qualified, is_served, is_tiring, must_reach, serves_every_pair, spares,
+  can_rest, is_allowed, is_offered, is_qualified, is_served, is_tiring, must_reach,
+  serves_every_pair, spares,
 }
 import ./quotas { Quota }
 import ./relevance {
   chain_needs_no_detour, directions_on_the_way, has_no_detour, is_on_the_way, without_detours,
 }
 import ./routes { goal_for }
-import ./teams { is_offered, works_with }
+import ./teams { works_with }
 import ./tryouts { Tryout, goals_in, is_goal_of }
 
 // The roster's links that could be in a chain for one required route.

@@ -2,9 +2,7 @@
 import ./bookings { Booking, Interpreter }
 import ./chains { Link }
 import ./names { Name, as_read }
-import ./promises {
-  are_all_allowed_links, has_credentials, is_allowed, is_participant, is_ruled_out,
-}
+import ./promises { are_all_allowed_links, is_allowed, is_participant, may_work }
 import ./teams { are_bookable, is_bookable, is_requested, must_come }
 
 // Someone who may not work, and all the reasons why.
@@ -30,8 +28,7 @@ pub spec fn are_all_set_aside(booking: Booking, entries: [SetAside]) -> Bool {
 }
 
 spec fn is_barred(booking: Booking, interpreter: Interpreter) -> Bool {
-  booking.team.has(interpreter.name)
-    and (is_ruled_out(booking, interpreter.name) or not has_credentials(booking, interpreter))
+  booking.team.has(interpreter.name) and not may_work(booking, interpreter)
 }
 
 pub spec fn gives_reasons(booking: Booking, interpreter: Interpreter, entry: SetAside) -> Bool {
@@ -155,8 +152,7 @@ pub spec fn are_requested_in_vain(
 }
 
 spec fn is_requested_in_vain(booking: Booking, interpreter: Interpreter) -> Bool {
-  is_requested(booking, interpreter.name)
-    and (is_ruled_out(booking, interpreter.name) or not has_credentials(booking, interpreter))
+  is_requested(booking, interpreter.name) and not may_work(booking, interpreter)
 }
 
 // Reading a name is slow, so this reads the participants' once for the whole roster.
@@ -173,11 +169,7 @@ spec fn are_present(booking: Booking, present: Set<Text>) -> Bool {
 fn objection_to(booking: Booking, present: Set<Text>, interpreter: Interpreter) -> SetAside? {
   proved require are_present(booking, present)
   claim if booking.rules.subjects.has(booking.subject) { succeeds }
-  claim if succeeds {
-    (result is none)
-      == (has_credentials(booking, interpreter) and not is_ruled_out(booking, interpreter.name))
-  }
-
+  claim if succeeds { (result is none) == may_work(booking, interpreter) }
   claim if succeeds and result is some(entry) { gives_reasons(booking, interpreter, entry) }
 
   is_present = present.has(as_read(interpreter.name))

@@ -8,9 +8,9 @@ import ./fit { anyone_can_rest }
 import ./languages { Direction }
 import ./names { Name }
 import ./promises {
-  can_rest, can_work_at_once, gives_rest, has_credentials, has_every_plan, has_plan,
-  has_plan_to_rest, is_allowed, is_plan, is_qualified, is_ruled_out, is_served, is_supported,
-  must_reach, serves_every_pair, spares, team_works,
+  can_rest, can_work_at_once, gives_rest, has_every_plan, has_plan, has_plan_to_rest, is_allowed,
+  is_offered, is_plan, is_qualified, is_served, is_supported, may_work, must_reach,
+  serves_every_pair, spares, team_works,
 }
 import ./relevance {
   chain_needs_no_detour, has_no_detours, is_shortened, may_be_needed, plan_needs_no_detour,
@@ -23,10 +23,10 @@ pub spec fn works_with(booking: Booking, team: List<Name>) -> Bool {
   team_works(Booking { ..booking, team })
 }
 
-// They're on the roster, aren't ruled out, and hold the subject's credentials.
+// The name is that of someone on the roster who may work.
 pub spec fn is_eligible(booking: Booking, name: Name) -> Bool {
-  not is_ruled_out(booking, name) and any interpreter in booking.interpreters {
-    interpreter.name == name and has_credentials(booking, interpreter)
+  any interpreter in booking.interpreters {
+    interpreter.name == name and may_work(booking, interpreter)
   }
 }
 
@@ -47,23 +47,13 @@ pub spec fn may_be_booked(booking: Booking, name: Name) -> Bool {
 pub spec fn is_bookable(booking: Booking, at: Int) -> Bool {
   booking.interpreters.get(at) is some(interpreter)
     and not booking.team.has(interpreter.name)
-    and not is_ruled_out(booking, interpreter.name)
-    and has_credentials(booking, interpreter)
+    and may_work(booking, interpreter)
 }
 
 // They're in the roster's order, with nobody twice.
 pub spec fn are_bookable(booking: Booking, positions: [Size]) -> Bool {
   (every at in positions { is_bookable(booking, at) }) and every i in 0..positions.size {
     every j in i + 1..positions.size { positions[i] < positions[j] }
-  }
-}
-
-// The link would be allowed if its interpreter were on the team.
-pub spec fn is_offered(booking: Booking, link: Link) -> Bool {
-  not is_ruled_out(booking, link.interpreter) and any interpreter in booking.interpreters {
-    interpreter.name == link.interpreter
-      and interpreter.directions.has(link.direction)
-      and has_credentials(booking, interpreter)
   }
 }
 

@@ -9,7 +9,7 @@ import ./planning { find_plan }
 import ./plans { Plan, Speech, is_plan_for, is_solvable }
 import ./promises {
   are_all_allowed_links, can_rest, gives_rest, has_every_plan, has_plan, has_plan_to_rest,
-  is_qualified, is_served, must_reach, serves_every_pair, spares, team_works,
+  is_offered, is_qualified, is_served, must_reach, serves_every_pair, spares, team_works,
 }
 import ./fit { anyone_can_rest }
 import ./reinforcing { speeches_in }
@@ -18,7 +18,7 @@ import ./relieving { can_relieve, resting_plans }
 import ./routes { goal_for, plan_rests, while_resting }
 import ./speaking { all_tired_by, is_listening, is_speech_of, plans_match }
 import ./staffing
-import ./teams { has_all_useful, is_offered, works_with }
+import ./teams { has_all_useful, works_with }
 
 // What's the same for every team.
 pub type Tryout {

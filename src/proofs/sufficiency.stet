@@ -305,10 +305,6 @@ proof fn same_help(booking: Booking, goal: Goal, direction: Direction, from: Nam
   }
 }
 
-pub spec fn may_work(booking: Booking, applicant: Interpreter) -> Bool {
-  has_credentials(booking, applicant) and not is_ruled_out(booking, applicant.name)
-}
-
 pub proof fn links_after_joining(booking: Booking, applicant: Interpreter, joined: Booking) {
   require is_joined_by(booking, applicant, joined)
   claim every link: Link {
