@@ -122,7 +122,7 @@ pub fn judge(booking: Booking) -> Report {
   }
 
   // Just those members who may not work are set aside, with the reasons.
-  claim if succeeds { are_all_set_aside(booking, result.set_aside) }
+  claim if succeeds { are_all_set_aside(booking, :members, result.set_aside) }
 
   // A team that fails always gets advice. If that says one more person is enough, then booking
   // anyone who fits it makes the team pass. If it says two, then booking any two who fit it does.

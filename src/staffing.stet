@@ -2,7 +2,7 @@
 import ./bookings { Booking, Interpreter }
 import ./chains { Link }
 import ./names { Name, as_read }
-import ./promises { are_all_allowed_links, is_allowed, is_participant, may_work }
+import ./promises { are_all_allowed_links, is_participant, may_work }
 import ./teams { are_bookable, is_bookable, is_requested, must_come }
 
 // Someone who may not work, and all the reasons why.
@@ -13,22 +13,32 @@ pub data SetAside {
   missing_credentials: List<Name>,
 }
 
-// The entries are for just those members who may not work, and give just the true reasons.
-pub spec fn are_all_set_aside(booking: Booking, entries: [SetAside]) -> Bool {
+// The parts of the roster that are asked about. Someone who's requested is in one of the others
+// too.
+pub type Group = members | others | requested
+
+spec fn is_in(booking: Booking, group: Group, name: Name) -> Bool {
+  match group {
+    :members => booking.team.has(name)
+    :others => not booking.team.has(name)
+    :requested => is_requested(booking, name)
+  }
+}
+
+// The entries are for just those in the group who may not work, and give just the true reasons.
+pub spec fn are_all_set_aside(booking: Booking, group: Group, entries: [SetAside]) -> Bool {
   (every entry in entries {
     any interpreter in booking.interpreters {
-      is_barred(booking, interpreter) and gives_reasons(booking, interpreter, entry)
+      is_in(booking, group, interpreter.name)
+        and not may_work(booking, interpreter)
+        and gives_reasons(booking, interpreter, entry)
     }
   })
     and every interpreter in booking.interpreters {
-      if is_barred(booking, interpreter) {
+      if is_in(booking, group, interpreter.name) and not may_work(booking, interpreter) {
         any entry in entries { gives_reasons(booking, interpreter, entry) }
       }
     }
-}
-
-spec fn is_barred(booking: Booking, interpreter: Interpreter) -> Bool {
-  booking.team.has(interpreter.name) and not may_work(booking, interpreter)
 }
 
 pub spec fn gives_reasons(booking: Booking, interpreter: Interpreter, entry: SetAside) -> Bool {
@@ -51,34 +61,23 @@ pub fn usable_links(booking: Booking) -> List<Link> {
   claim if booking.rules.subjects.has(booking.subject) { succeeds }
   claim if succeeds { are_all_allowed_links(booking, result) }
 
-  present = names_present(booking)
-  var links = List<Link>()
-  for at, interpreter in booking.interpreters {
-    invariant every link in links { is_allowed(booking, link) }
-    invariant every done in booking.interpreters[..at] {
-      if booking.team.has(done.name) and not is_barred(booking, done) {
-        every direction in done.directions { links.has(Link { interpreter: done.name, direction }) }
-      }
-    }
+  screen(booking, :members).cleared.flat_map(at => links_of(booking.interpreters[at]))
+}
 
-    if not booking.team.has(interpreter.name) { continue }
-    if objection_to(booking, present, interpreter) is not none { continue }
-    links += interpreter.directions.map(direction => Link {
-      interpreter: interpreter.name,
-      direction,
-    })
+fn links_of(interpreter: Interpreter) -> List<Link> {
+  claim every link: Link {
+    result.has(link)
+      == (link.interpreter == interpreter.name and interpreter.directions.has(link.direction))
   }
 
-  links
+  interpreter.directions.map(direction => Link { interpreter: interpreter.name, direction })
 }
 
 pub fn set_aside(booking: Booking) -> List<SetAside> {
   claim if booking.rules.subjects.has(booking.subject) { succeeds }
-  claim if succeeds { are_all_set_aside(booking, result) }
+  claim if succeeds { are_all_set_aside(booking, :members, result) }
 
-  present = names_present(booking)
-  members = booking.interpreters.filter(interpreter => booking.team.has(interpreter.name))
-  members.filter_map(member => objection_to(booking, present, member))
+  screen(booking, :members).set_aside
 }
 
 // Lists the positions in the roster of those who aren't on the team, and could join it.
@@ -90,69 +89,76 @@ pub fn bookable(booking: Booking) -> List<Size> {
     }
   }
 
-  present = names_present(booking)
-  var found = List<Size>()
-  for at, interpreter in booking.interpreters {
-    invariant are_bookable(booking, found) and every each in found { each < at }
-
-    if booking.team.has(interpreter.name) { continue }
-    if objection_to(booking, present, interpreter) is none { found.push(at) }
-  }
-
-  found
+  screen(booking, :others).cleared
 }
 
-// Lists those whom someone has asked for, less any who may not work, in the roster's order.
-pub fn requested(booking: Booking) -> List<Name> {
+// Divides those whom someone has asked for into those who may work and those who may not.
+pub fn requested(booking: Booking) -> (List<Name>, List<SetAside>) {
   claim if booking.rules.subjects.has(booking.subject) { succeeds }
   claim if succeeds {
-    every name: Name { result.has(name) == must_come(booking, name) }
+    every name: Name { result.0.has(name) == must_come(booking, name) }
   }
 
-  present = names_present(booking)
-  var found = List<Name>()
-  for interpreter in booking.interpreters {
-    if booking.participants.all(each => not each.requests.has(interpreter.name)) { continue }
-    if objection_to(booking, present, interpreter) is none { found.push(interpreter.name) }
-  }
+  claim if succeeds { are_all_set_aside(booking, :requested, result.1) }
 
-  found
+  screening = screen(booking, :requested)
+  (screening.cleared.map(at => booking.interpreters[at].name), screening.set_aside)
 }
 
-// Lists those whom someone has asked for but who may not work, in the roster's order.
-pub fn requested_in_vain(booking: Booking) -> List<SetAside> {
+// Both lists are in the roster's order.
+data Screening {
+  cleared: List<Size>,  // These are the positions of those who may work.
+  set_aside: List<SetAside>,
+}
+
+fn screen(booking: Booking, group: Group) -> Screening {
   claim if booking.rules.subjects.has(booking.subject) { succeeds }
-  claim if succeeds { are_requested_in_vain(booking, booking.interpreters, result) }
-
-  present = names_present(booking)
-  var found = List<SetAside>()
-  for interpreter in booking.interpreters {
-    if booking.participants.all(each => not each.requests.has(interpreter.name)) { continue }
-    if objection_to(booking, present, interpreter) is some(entry) { found.push(entry) }
+  claim if succeeds {
+    are_cleared(booking, group, booking.interpreters, result.cleared)
   }
 
-  found
+  claim if succeeds { are_all_set_aside(booking, group, result.set_aside) }
+
+  present = names_present(booking)
+  var cleared = List<Size>(), entries = List<SetAside>()
+  for at, interpreter in booking.interpreters {
+    invariant are_cleared(booking, group, booking.interpreters[..at], cleared)
+
+    if not group.has(booking, interpreter.name) { continue }
+    if objection_to(booking, present, interpreter) is some(entry) {
+      entries.push(entry)
+    } else {
+      cleared.push(at)
+    }
+  }
+
+  Screening { cleared, set_aside: entries }
 }
 
-pub spec fn are_requested_in_vain(
+// The positions rise, and are of just those people who are in the group and may work.
+spec fn are_cleared(
   booking: Booking,
+  group: Group,
   people: [Interpreter],
-  entries: [SetAside],
+  cleared: [Size],
 ) -> Bool {
-  (every entry in entries {
-    any person in people {
-      is_requested_in_vain(booking, person) and gives_reasons(booking, person, entry)
-    }
-  })
-    and every person in people {
-      if is_requested_in_vain(booking, person) {
-        any entry in entries { entry.interpreter == person.name }
-      }
+  (every at in cleared { at < people.size })
+    and (every at, person in people {
+      cleared.has(at) == (is_in(booking, group, person.name) and may_work(booking, person))
+    })
+    and every i in 0..cleared.size {
+      every j in i + 1..cleared.size { cleared[i] < cleared[j] }
     }
 }
 
-spec fn is_requested_in_vain(booking: Booking, interpreter: Interpreter) -> Bool {
-  is_requested(booking, interpreter.name) and not may_work(booking, interpreter)
+fn Group.has(self, booking: Booking, name: Name) -> Bool {
+  claim result == is_in(booking, self, name)
+
+  match self {
+    :members => booking.team.has(name)
+    :others => not booking.team.has(name)
+    :requested => booking.participants.any(participant => participant.requests.has(name))
+  }
 }
 
 // Reading a name is slow, so this reads the participants' once for the whole roster.

@@ -10,7 +10,7 @@ import ./fit { Report, judge }
 import ./names { Name }
 import ./promises { is_participant }
 import ./soundness { are_told_apart, has_mistake, is_sound }
-import ./staffing { SetAside, gives_reasons }
+import ./staffing { SetAside, are_all_set_aside, gives_reasons }
 import ./teams {
   are_bookable, is_bookable, is_eligible, is_requested, may_be_booked, more_still_work, must_come,
   works_with,
@@ -100,8 +100,8 @@ pub fn suggest(booking: Booking) -> Suggestion {
 
   booking.validate()
   tryout = Tryout(booking)
-  requested = staffing.requested(booking)
-  unmet_requests = unmet_requests_in(booking)
+  (requested, set_aside) = staffing.requested(booking)
+  unmet_requests = unmet_requests_for(booking, set_aside)
   candidates = staffing.bookable(booking)
   proof roster_has_no_repeats(booking)
   chosen = whom_to_book(tryout, requested, candidates) else {
@@ -302,13 +302,15 @@ fn request_for(booking: Booking, interpreter: Name) -> Request {
   Request { interpreter, requested_by: askers.map(participant => participant.name) }
 }
 
-fn unmet_requests_in(booking: Booking) -> List<UnmetRequest> {
-  proved require is_sound(booking)
-  claim succeeds and are_all_unmet(booking, result)
+fn unmet_requests_for(booking: Booking, set_aside: [SetAside]) -> List<UnmetRequest> {
+  proved require is_sound(booking), are_all_set_aside(booking, :requested, set_aside)
+  claim are_all_unmet(booking, result)
 
   proof roster_has_no_repeats(booking)
-  staffing.requested_in_vain(booking)
-    .map(reasons => UnmetRequest { request: request_for(booking, reasons.interpreter), reasons })
+  set_aside.map(reasons => UnmetRequest {
+    request: request_for(booking, reasons.interpreter),
+    reasons,
+  })
 }
 
 // Releases each member who isn't requested and whom the team can do without, from last to first.
