@@ -2,7 +2,7 @@
 import json { Json }
 import ./languages { Direction, Language, Modality }
 import ./names { Name, first_repeated }
-import ./promises { are_all_credentials }
+import ./promises { are_all_credentials, must_reach }
 import ./soundness { has_mistake, has_sound_interpreters, has_sound_participants, is_sound }
 
 pub data Booking {
@@ -57,6 +57,12 @@ pub fn Booking.credentials(self) -> List<Name> fails Mistake {
 pub fn Booking.requires(self, first: Name, second: Name) -> Bool {
   pairs = @required_pairs else return true
   pairs.has((first, second)) or pairs.has((second, first))
+}
+
+pub fn Booking.is_listening(self, speaker: Participant, listener: Participant) -> Bool {
+  claim result == must_reach(self, speaker, listener)
+
+  speaker.name != listener.name and @requires(speaker.name, listener.name)
 }
 
 // A direction between two modalities takes the stricter of their limits.

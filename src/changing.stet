@@ -1,6 +1,6 @@
 // Works out who has to change places while a colleague rests.
 import ./chains { Chain, Link }
-import ./planning { can_be_wanted, plan_with }
+import ./planning { plan_with }
 import ./plans { Plan, Speech, is_chain_for, is_plan_for }
 import ./promises { can_go_together, can_work_at_once, is_in_the_way }
 

@@ -5,7 +5,7 @@ import ./bookings { Booking, Interpreter }
 import ./demands { is_binding, quotas_for }
 import ./languages { Direction }
 import ./names { Name }
-import ./quotas { Quota, can_be_filled, fills, might_fill, scarcest_first }
+import ./quotas { Quota, can_be_filled, might_fill, scarcest_first }
 import ./relaying { Relays }
 import ./teams {
   are_bookable, has_all_useful, is_bookable, more_still_work, replacement_works, works_with,

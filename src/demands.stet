@@ -8,13 +8,9 @@ import ./fit { anyone_can_rest }
 import ./languages { Language }
 import ./names { Name }
 import ./plans { Speech }
-import ./promises {
-  can_rest, gives_rest, is_allowed, is_offered, is_plan, is_qualified, is_tiring, needs_link,
-  spares, team_works,
-}
+import ./promises { gives_rest, is_allowed, is_offered, is_plan, is_tiring, spares }
 import ./quotas { Quota }
-import ./reinforcing { speeches_in }
-import ./speaking { is_speech_of }
+import ./speeches { is_speech_of, speeches_in }
 import ./teams { works_with }
 
 // This many people have to work at once, each into one of the languages.

@@ -13,6 +13,7 @@ import ./advice {
 import ./bookings { Booking, Interpreter, Languages, Participant }
 import ./chains { Chain, Goal, Link, is_chain, is_walk, reaches, uses_nobody_twice }
 import ./fit { are_all_routes }
+import ./goals { goal_for, route_goal }
 import ./languages { Direction, Language }
 import ./names { Name }
 import ./promises {
@@ -21,7 +22,7 @@ import ./promises {
   needs_link, serves_every_pair, spares, team_works,
 }
 import ./relevance { is_walk_around, is_within_reach, within_reach }
-import ./routes { Route, goal_for, trace_route }
+import ./routes { Route, trace_route }
 
 // Describes someone with whom the team would pass, unless they're a participant or are declined.
 pub data Newcomer {
@@ -177,11 +178,7 @@ fn try_directions(
   directions = within_reach(
     candidates(links, speaker.expresses, listener.understands),
     links,
-    Goal {
-      sources: speaker.expresses,
-      targets: listener.understands,
-      max_links: booking.rules.max_relay,
-    },
+    route_goal(booking, speaker, listener),
   )
   for at, direction in directions {
     // Each trial adds just its own link to the team's.

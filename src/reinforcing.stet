@@ -25,7 +25,8 @@ import ./recruiting {
   unused_name, without_implied,
 }
 import ./routes { Route, are_left_by, tired_by, while_resting }
-import ./speaking { can_be_trimmed, is_speech_of, plan_can_be_found, speech_of }
+import ./speaking { can_be_trimmed, plan_can_be_found }
+import ./speeches { is_given, is_speech_of, speech_of, speeches_in }
 
 // Describes whom a team that fails would need.
 pub fn newcomer_for(booking: Booking, links: [Link], traced: [Route]) -> Newcomer? {
@@ -119,16 +120,6 @@ fn needs_of_plans(booking: Booking, links: [Link]) -> List<Need> {
 
   proof covered_needs_are_enough(booking, links, speeches, newcomer, resting, needs)
   needs
-}
-
-// Lists each different speech once.
-pub fn speeches_in(booking: Booking) -> List<Speech> {
-  claim every speech in result { is_given(booking, speech) }
-  claim every speaker in booking.participants {
-    any speech in result { is_speech_of(booking, speaker, speech) }
-  }
-
-  Set.of(booking.participants.map(speaker => speech_of(booking, speaker))).keys()
 }
 
 // Returns none if the team already has a plan for the speech while this person rests.

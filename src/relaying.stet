@@ -5,19 +5,18 @@ part proofs/relaying
 import ./bookings { Booking, Interpreter, Participant }
 import ./chains { Chain, Goal, Link, is_chain }
 import ./demands { is_binding, is_staff_of, needs_at_least, quota_among }
+import ./goals { goal_for, goals_in, is_goal_of }
 import ./languages { Direction, Language }
 import ./names { Name }
 import ./promises {
-  can_rest, is_allowed, is_offered, is_qualified, is_served, is_tiring, must_reach,
-  serves_every_pair, spares,
+  can_rest, is_allowed, is_offered, is_qualified, is_served, is_tiring, must_reach, spares,
 }
 import ./quotas { Quota }
 import ./relevance {
   chain_needs_no_detour, directions_on_the_way, has_no_detour, is_on_the_way, without_detours,
 }
-import ./routes { goal_for }
 import ./teams { works_with }
-import ./tryouts { Tryout, goals_in, is_goal_of }
+import ./tryouts { Tryout }
 
 // The roster's links that could be in a chain for one required route.
 data Way { goal: Goal, links: List<Link> }

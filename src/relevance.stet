@@ -2,12 +2,12 @@
 part proofs/relevance
 
 import ./bookings { Booking, Participant, RelayLength }
-import ./chains { Chain, Goal, Link, is_chain, is_walk, reaches, uses_nobody_twice }
+import ./chains { Chain, Goal, Link, is_chain, reaches }
 import ./drafts { Distances, are_settled, distances_from, is_within }
+import ./goals { goal_for }
 import ./languages { Direction }
 import ./names { Name }
 import ./promises { can_work_at_once, gives_rest, is_plan, is_qualified, must_reach, spares }
-import ./routes { goal_for }
 
 // With the links' help, someone who works this direction could carry the message all the way.
 pub spec fn is_within_reach(direction: Direction, links: [Link], goal: Goal) -> Bool {

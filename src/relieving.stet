@@ -4,7 +4,7 @@ import ./chains { Chain, Link }
 import ./changing { can_stay, changing_places }
 import ./names { Name }
 import ./planning { can_be_wanted, plan_around, plan_with }
-import ./plans { Plan, Speech, is_chain_for, is_plan_for, is_solvable }
+import ./plans { Plan, Speech, is_chain_for, is_plan_for }
 import ./promises { gives_rest, is_in_the_way, spares }
 import ./routes { Route, are_left_by, tires, while_resting }
 

@@ -1,6 +1,7 @@
 // Traces how one participant's words reach another.
 import ./bookings { Booking, Participant }
 import ./chains { Chain, Goal, Link, is_chain, shortest_chain }
+import ./goals { goal_for, route_goal }
 import ./names { Name }
 import ./promises {
   are_all_allowed_links, can_rest, has_plan_to_rest, is_qualified, is_required_pair, is_served,
@@ -96,14 +97,6 @@ pub spec fn Route.shows_while(self, resting: Name, chain: Chain) -> Bool {
     or @chain == chain and not @has_rest_for(resting) and not @has_change_for(resting)
 }
 
-pub spec fn goal_for(booking: Booking, speaker: Participant, listener: Participant) -> Goal {
-  Goal {
-    sources: speaker.expresses,
-    targets: listener.understands,
-    max_links: booking.rules.max_relay,
-  }
-}
-
 pub spec fn is_right_for_links(booking: Booking, links: [Link], goal: Goal, route: Route) -> Bool {
   if route.chain is none {
     return not any chain: Chain { is_chain(chain, links, goal) }
@@ -129,11 +122,7 @@ pub fn trace_route(
     is_right_for_links(booking, links, goal_for(booking, speaker, listener), result)
   }
 
-  goal = Goal {
-    sources: speaker.expresses,
-    targets: listener.understands,
-    max_links: booking.rules.max_relay,
-  }
+  goal = route_goal(booking, speaker, listener)
 
   chain = shortest_chain(links, goal)
   route = Route {

@@ -1,21 +1,23 @@
 // Fits one speaker's routes together, so that the team can work them all at once.
 part proofs/speaking
 
-import ./bookings { Booking, Languages, Participant }
-import ./chains { Chain, Goal, Link, is_chain }
+import ./bookings { Booking, Participant }
+import ./chains { Chain, Link, is_chain }
+import ./goals { route_goal }
 import ./names { Name }
 import ./planning { plan_around }
 import ./plans { Plan, Speech, is_chain_for, is_plan_for, is_solvable, uses_only }
 import ./promises {
   are_all_allowed_links, can_rest, gives_rest, has_plan, has_plan_to_rest, is_allowed,
-  is_in_the_way, is_plan, is_qualified, is_required_pair, lacks_plan, must_reach, needs_link,
-  reaches_everyone, spares,
+  is_in_the_way, is_plan, is_qualified, is_required_pair, lacks_plan, must_reach, reaches_everyone,
+  spares,
 }
 import ./relieving { are_usable, can_relieve, moves_few, plan_for_rest }
 import ./routes {
   Change, Rest, Route, has_right_changes, has_right_rests, is_right, is_right_rest, plan_rest,
   tired_by, tires,
 }
+import ./speeches { is_speech_of, speech_of }
 
 // The speaker has no plan, or has one but none that lets this interpreter rest.
 pub data TooMuch { speaker: Name, resting: Name? }
@@ -98,43 +100,6 @@ pub spec fn shows_rest(route: Route, resting: Name, plan: [Chain], at: Int) -> B
     and (route.has_rest_for(resting) or route.has_change_for(resting) or route.chain == plan[at])
 }
 
-pub spec fn is_speech_of(booking: Booking, speaker: Participant, speech: Speech) -> Bool {
-  speech.sources == speaker.expresses
-    and speech.max_links == booking.rules.max_relay
-    and speech.audience.size == booking.participants.size
-    and every at, listener in booking.participants {
-      if needs_link(booking, speaker, listener) {
-        speech.audience[at] == listener.understands
-      } else {
-        speech.audience[at] is none
-      }
-    }
-}
-
-pub fn speech_of(booking: Booking, speaker: Participant) -> Speech {
-  claim is_speech_of(booking, speaker, result)
-
-  audience = booking.participants.map(listener => targets_for(booking, speaker, listener))
-  Speech { sources: speaker.expresses, audience, max_links: booking.rules.max_relay }
-}
-
-fn targets_for(booking: Booking, speaker: Participant, listener: Participant) -> Languages? {
-  claim if needs_link(booking, speaker, listener) {
-    result == listener.understands
-  } else {
-    result is none
-  }
-
-  if speaker.expresses.any(language => listener.understands.has(language)) { return none }
-  if is_listening(booking, speaker, listener) { listener.understands } else { none }
-}
-
-pub fn is_listening(booking: Booking, speaker: Participant, listener: Participant) -> Bool {
-  claim result == must_reach(booking, speaker, listener)
-
-  speaker.name != listener.name and booking.requires(speaker.name, listener.name)
-}
-
 // The plans for one speech. Anyone whom the usual plan doesn't tire can already rest in it.
 pub data Plans {
   usual: Plan,
@@ -197,7 +162,7 @@ fn turn_from(
     // A planned route is right for its pair, as the one that it replaces was.
     invariant are_routes_from(booking, speaker, routes)
 
-    if is_listening(booking, speaker, listener) {
+    if booking.is_listening(speaker, listener) {
       routes[at] = planned_route(booking, links, speaker, at, plans)
     }
   }
@@ -279,11 +244,7 @@ fn planned_route(
     and is_planned(booking, result, plans, at)
 
   listener = booking.participants[at]
-  goal = Goal {
-    sources: speaker.expresses,
-    targets: listener.understands,
-    max_links: booking.rules.max_relay,
-  }
+  goal = route_goal(booking, speaker, listener)
 
   rests = tired_by(booking, plans.usual[at]).map(interpreter => {
     if plans.during_rest.get(interpreter) is some(plan) {

@@ -3,7 +3,7 @@ part proofs/suggestions
 
 import ./bookings { Booking }
 import ./choosing {
-  are_names_at, can_add, fewest_to_book, is_among, is_drawn_from, more_suffice, names_at, suffices,
+  are_names_at, can_add, fewest_to_book, is_drawn_from, more_suffice, names_at, suffices,
   whole_team_decides,
 }
 import ./fit { Report, judge }

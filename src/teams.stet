@@ -2,21 +2,21 @@
 // calls the code that it's used to check.
 part proofs/teams
 
-import ./bookings { Booking, Interpreter, Participant }
-import ./chains { Chain, Link, is_walk, uses_nobody_twice }
+import ./bookings { Booking, Participant }
+import ./chains { Chain, Link }
 import ./fit { anyone_can_rest }
+import ./goals { goal_for }
 import ./languages { Direction }
 import ./names { Name }
 import ./promises {
   can_rest, can_work_at_once, gives_rest, has_every_plan, has_plan, has_plan_to_rest, is_allowed,
-  is_offered, is_plan, is_qualified, is_served, is_supported, may_work, must_reach,
-  serves_every_pair, spares, team_works,
+  is_offered, is_plan, is_qualified, is_served, is_supported, may_work, must_reach, spares,
+  team_works,
 }
 import ./relevance {
   chain_needs_no_detour, has_no_detours, is_shortened, may_be_needed, plan_needs_no_detour,
   without_detours,
 }
-import ./routes { goal_for }
 
 // The team would pass, with everything else in the booking unchanged.
 pub spec fn works_with(booking: Booking, team: List<Name>) -> Bool {

@@ -3,20 +3,21 @@ part proofs/tryouts
 
 import ./bookings { Booking, Participant }
 import ./chains { Chain, Goal, Link, is_chain, shortest_chain }
+import ./goals { are_goals_of, goal_for, goals_in }
 import ./languages { Direction }
 import ./names { Name }
 import ./planning { find_plan }
-import ./plans { Plan, Speech, is_plan_for, is_solvable }
+import ./plans { Plan, Speech, is_solvable }
 import ./promises {
   are_all_allowed_links, can_rest, gives_rest, has_every_plan, has_plan, has_plan_to_rest,
-  is_offered, is_qualified, is_served, must_reach, serves_every_pair, spares, team_works,
+  is_offered, is_qualified, is_served, must_reach, spares, team_works,
 }
 import ./fit { anyone_can_rest }
-import ./reinforcing { speeches_in }
 import ./relevance { directions_on_the_way, is_on_the_way, may_be_needed }
 import ./relieving { can_relieve, resting_plans }
-import ./routes { goal_for, plan_rests, while_resting }
-import ./speaking { all_tired_by, is_listening, is_speech_of, plans_match }
+import ./routes { plan_rests, while_resting }
+import ./speaking { all_tired_by, plans_match }
+import ./speeches { are_speeches_of, is_speech_of, speeches_in }
 import ./staffing
 import ./teams { has_all_useful, works_with }
 
@@ -45,34 +46,6 @@ pub fn Tryout.new(booking: Booking) -> Tryout {
       :at_once(speeches_in(booking))
     },
   }
-}
-
-// Lists each different goal of a required route once.
-pub fn goals_in(booking: Booking) -> List<Goal> {
-  claim are_goals_of(booking, result)
-
-  var goals = Set<Goal>()
-  for row, speaker in booking.participants {
-    invariant every goal in goals { is_goal_of(booking, goal) }
-
-    for column, listener in booking.participants {
-      invariant every goal in goals { is_goal_of(booking, goal) }
-      invariant every done in booking.participants[..row] {
-        has_goals(booking, done, booking.participants, goals)
-      }
-
-      invariant has_goals(booking, speaker, booking.participants[..column], goals)
-
-      if not is_listening(booking, speaker, listener) { continue }
-      goals.add(Goal {
-        sources: copy speaker.expresses,
-        targets: listener.understands,
-        max_links: booking.rules.max_relay,
-      })
-    }
-  }
-
-  goals.keys()
 }
 
 pub fn Tryout.useful_directions(self) -> Set<Direction> {

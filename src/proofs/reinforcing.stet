@@ -7,10 +7,6 @@ spec fn are_alike(first: [Language], second: [Language]) -> Bool {
     and every language in second { first.has(language) and not language.is_tactile() }
 }
 
-spec fn is_given(booking: Booking, speech: Speech) -> Bool {
-  any speaker in booking.participants { is_speech_of(booking, speaker, speech) }
-}
-
 spec fn completes(links: [Link], extra: Link, speech: Speech) -> Bool {
   is_solvable(links + [extra], speech)
 }

@@ -1,42 +1,6 @@
 // Why a team that can do each of the tasks is just one that passes.
 part of tryouts
 
-pub spec fn is_goal_of(booking: Booking, goal: Goal) -> Bool {
-  any speaker in booking.participants {
-    any listener in booking.participants {
-      must_reach(booking, speaker, listener) and goal == goal_for(booking, speaker, listener)
-    }
-  }
-}
-
-spec fn has_goals(
-  booking: Booking,
-  speaker: Participant,
-  listeners: [Participant],
-  goals: Set<Goal>,
-) -> Bool {
-  every listener in listeners {
-    if must_reach(booking, speaker, listener) { goals.has(goal_for(booking, speaker, listener)) }
-  }
-}
-
-pub spec fn are_goals_of(booking: Booking, goals: [Goal]) -> Bool {
-  (every goal in goals { is_goal_of(booking, goal) }) and every speaker in booking.participants {
-    every listener in booking.participants {
-      if must_reach(booking, speaker, listener) { goals.has(goal_for(booking, speaker, listener)) }
-    }
-  }
-}
-
-spec fn are_speeches_of(booking: Booking, speeches: [Speech]) -> Bool {
-  (every speech in speeches {
-    any speaker in booking.participants { is_speech_of(booking, speaker, speech) }
-  })
-    and every speaker in booking.participants {
-      any speech in speeches { is_speech_of(booking, speaker, speech) }
-    }
-}
-
 spec fn are_tasks_of(booking: Booking, tasks: Tasks) -> Bool {
   match tasks {
     :in_turns(goals) => booking.take_turns and are_goals_of(booking, goals)
