@@ -2,8 +2,8 @@
 // Nothing here calls the code that it's used to check.
 import ./bookings { Booking, Interpreter, Participant }
 import ./names { Name }
+import ./pair_needs { Need, Newcomer }
 import ./promises { is_ruled_out, needs_link, team_works }
-import ./recruiting { Need, Newcomer }
 
 // The second booking is the first with the applicant added to its team, and nothing else changed.
 // They may already have been among its interpreters, and the lists may be in any order.

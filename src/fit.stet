@@ -7,14 +7,14 @@ import ./advice {
 import ./bookings { Booking, Interpreter, Participant }
 import ./chains { Chain, Link }
 import ./names { Name }
+import ./pair_needs { Newcomer }
+import ./plan_needs
 import ./promises {
   are_all_allowed_links, can_go_together, can_rest, gives_rest, has_every_plan, has_plan,
   has_plan_to_rest, is_allowed, is_declined, is_overloaded, is_participant, is_plan, is_qualified,
   is_required_pair, is_served, is_supported, is_too_much, is_unsupported_pair, lacks_plan,
   must_reach, serves_every_pair, spares, team_works,
 }
-import ./recruiting { Newcomer }
-import ./reinforcing
 import ./routes { Route, is_right, trace_route }
 import ./soundness { has_mistake, is_sound }
 import ./speaking { KnownPlans, TooMuch, Turn, are_routes_from, plan_turn, shows_plans }
@@ -158,7 +158,7 @@ pub fn judge(booking: Booking) -> Report {
   proof verdict_is_exact(booking, report.routes, report.too_much)
   proof plans_ask_one_thing(booking, report.routes)
   if not report.passes() {
-    report.newcomer = reinforcing.newcomer_for(booking, links, report.routes)
+    report.newcomer = plan_needs.newcomer_for(booking, links, report.routes)
   }
 
   report

@@ -1,6 +1,6 @@
 // Why the description of one more person asks for nothing that the team could do without, and for
 // nothing that's impossible.
-part of recruiting
+part of pair_needs
 
 // Nobody who doesn't meet the need can make the team work.
 pub spec fn is_necessary(booking: Booking, need: Need) -> Bool {

@@ -1,5 +1,5 @@
 // Why serving each pair is enough, if one chain would do for all of a speaker's listeners.
-part of recruiting
+part of pair_needs
 
 proof fn joining_keeps_it_pairwise(booking: Booking, applicant: Interpreter, joined: Booking) {
   require is_pairwise(booking), is_joined_by(booking, applicant, joined)

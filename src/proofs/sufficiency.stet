@@ -1,6 +1,6 @@
 // Why the description of one more person is enough. The code tries one direction at a time, under a
 // made-up name. These lemmas carry what it finds over to a real applicant with many directions.
-part of recruiting
+part of pair_needs
 
 // The chain would be qualified if the team could also work the extra link.
 spec fn is_chain_with(booking: Booking, goal: Goal, extra: Link, chain: [Link]) -> Bool {

@@ -1,6 +1,6 @@
 // Why the needs of the plans are exact. The code tries one direction at a time, under a made-up
 // name. These lemmas carry what it finds over to a real applicant with many directions.
-part of reinforcing
+part of plan_needs
 
 spec fn are_alike(first: [Language], second: [Language]) -> Bool {
   (every language in first { second.has(language) })

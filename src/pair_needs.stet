@@ -3,7 +3,7 @@
 // Nobody is in a chain twice, so each missing chain or relief takes just one of the newcomer's
 // directions. Trying the directions one at a time therefore finds every way to fill each gap.
 //
-// To read the code without its proof, run `stet doc src/recruiting.stet --code`.
+// To read the code without its proof, run `stet doc src/pair_needs.stet --code`.
 part proofs/sufficiency, proofs/necessity, proofs/pairwise
 
 import ./advice {
@@ -46,7 +46,7 @@ pub type Need = List<Direction>
 data Trial { direction: Direction, overloaded: List<Name> }
 
 // Returns none if no route fails the team.
-pub fn newcomer_for(booking: Booking, links: [Link], traced: [Route]) -> Newcomer? {
+pub fn newcomer_for_pairs(booking: Booking, links: [Link], traced: [Route]) -> Newcomer? {
   proved require are_all_allowed_links(booking, links), are_all_routes(booking, traced)
   claim if booking.rules.subjects.has(booking.subject) { succeeds }
   claim if succeeds { (result is none) == serves_every_pair(booking) }

@@ -2,7 +2,7 @@
 //
 // A plan gives the newcomer just one direction. So each plan that's missing makes one need, which
 // lists the directions that would complete it.
-part proofs/reinforcing
+part proofs/plan_needs
 
 import ./advice {
   can_be_met, fits_advice, is_enough, is_joined_by, is_pairwise, meets, needs_one_chain,
@@ -13,16 +13,16 @@ import ./chains { Link, uses_nobody_twice }
 import ./fit { are_all_routes }
 import ./languages { Direction, Language }
 import ./names { Name }
+import ./pair_needs {
+  Need, Newcomer, candidates, is_necessary, links_after_joining, narrows, newcomer_for_pairs,
+  pairs_are_enough, unused_name, without_implied,
+}
 import ./planning { find_plan }
 import ./plans { Plan, Speech, is_chain_for, is_plan_for, is_solvable, uses_only }
 import ./promises {
   are_all_allowed_links, are_all_credentials, can_work_at_once, gives_rest, has_every_plan,
   has_plan, has_plan_to_rest, is_allowed, is_plan, is_tiring, may_work, serves_every_pair, spares,
   team_works,
-}
-import ./recruiting {
-  Need, Newcomer, candidates, is_necessary, links_after_joining, narrows, pairs_are_enough,
-  unused_name, without_implied,
 }
 import ./routes { Route, are_left_by, tired_by, while_resting }
 import ./speaking { can_be_trimmed, plan_can_be_found }
@@ -42,7 +42,7 @@ pub fn newcomer_for(booking: Booking, links: [Link], traced: [Route]) -> Newcome
 
   if booking.take_turns or booking.participants.all(speaker => takes_one_chain(booking, speaker)) {
     proof if serves_every_pair(booking) { pairs_are_enough(booking) }
-    return recruiting.newcomer_for(booking, links, traced)
+    return newcomer_for_pairs(booking, links, traced)
   }
 
   var needs = needs_of_plans(booking, links)
@@ -50,7 +50,7 @@ pub fn newcomer_for(booking: Booking, links: [Link], traced: [Route]) -> Newcome
 
   // What each pair needs is implied by what the plans need. It goes first so that the description
   // reads the same whether or not people take turns, wherever it means the same.
-  if not needs.has([]) and recruiting.newcomer_for(booking, links, traced) is some(for_pairs) {
+  if not needs.has([]) and newcomer_for_pairs(booking, links, traced) is some(for_pairs) {
     needs = for_pairs.needs + needs
   }
 
