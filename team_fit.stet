@@ -7,7 +7,7 @@ import ./src/chains
 import ./src/fit
 import ./src/languages
 import ./src/names
-import ./src/pair_needs
+import ./src/newcomers
 import ./src/routes
 import ./src/speaking
 import ./src/staffing
@@ -51,8 +51,8 @@ pub type Chain = chains.Chain
 pub type Link = chains.Link
 pub type TooMuch = speaking.TooMuch
 pub type SetAside = staffing.SetAside
-pub type Newcomer = pair_needs.Newcomer
-pub type Need = pair_needs.Need
+pub type Newcomer = newcomers.Newcomer
+pub type Need = newcomers.Need
 pub type Suggestion = suggestions.Suggestion
 pub type Lineup = suggestions.Lineup
 pub type Recruit = suggestions.Recruit

@@ -2,7 +2,7 @@
 // Nothing here calls the code that it's used to check.
 import ./bookings { Booking, Interpreter, Participant }
 import ./names { Name }
-import ./pair_needs { Need, Newcomer }
+import ./newcomers { Need, Newcomer }
 import ./promises { is_ruled_out, needs_link, team_works }
 
 // The second booking is the first with the applicant added to its team, and nothing else changed.

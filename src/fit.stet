@@ -7,8 +7,7 @@ import ./advice {
 import ./bookings { Booking, Interpreter, Participant }
 import ./chains { Chain, Link }
 import ./names { Name }
-import ./pair_needs { Newcomer }
-import ./plan_needs
+import ./newcomers { Newcomer, newcomer_for }
 import ./promises {
   are_all_allowed_links, can_go_together, can_rest, gives_rest, has_every_plan, has_plan,
   has_plan_to_rest, is_allowed, is_declined, is_overloaded, is_participant, is_plan, is_qualified,
@@ -158,7 +157,7 @@ pub fn judge(booking: Booking) -> Report {
   proof verdict_is_exact(booking, report.routes, report.too_much)
   proof plans_ask_one_thing(booking, report.routes)
   if not report.passes() {
-    report.newcomer = plan_needs.newcomer_for(booking, links, report.routes)
+    report.newcomer = newcomer_for(booking, links, report.routes)
   }
 
   report

@@ -14,8 +14,11 @@ import ./bookings { Booking, Interpreter, Languages, Participant }
 import ./chains { Chain, Goal, Link, is_chain, is_walk, reaches, uses_nobody_twice }
 import ./fit { are_all_routes }
 import ./goals { goal_for, route_goal }
-import ./languages { Direction, Language }
+import ./languages { Direction }
 import ./names { Name }
+import ./newcomers {
+  Need, Newcomer, candidates, is_candidate, narrows, unused_name, without_implied,
+}
 import ./promises {
   are_all_allowed_links, are_all_credentials, can_rest, can_work_at_once, has_plan,
   has_plan_to_rest, is_allowed, is_qualified, is_served, is_supported, may_work, must_reach,
@@ -23,24 +26,6 @@ import ./promises {
 }
 import ./relevance { is_walk_around, is_within_reach, within_reach }
 import ./routes { Route, trace_route }
-
-// Describes someone with whom the team would pass, unless they're a participant or are declined.
-pub data Newcomer {
-  credentials: List<Name>,
-  needs: List<Need>,
-  needs_partner: Bool,  // If so, no one person is enough, but two who fit this description are.
-}
-
-// This is false if no one person would do and there's no advice for two. The only need then has no
-// directions, so that nobody fits the description.
-pub fn Newcomer.is_possible(self) -> Bool {
-  claim result == can_be_met(self)
-
-  @needs.all(need => not need.is_empty())
-}
-
-// The newcomer has to work in at least one of these directions.
-pub type Need = List<Direction>
 
 // How a route would fare if the newcomer worked in just this direction, which gives it a chain.
 data Trial { direction: Direction, overloaded: List<Name> }
@@ -146,23 +131,6 @@ fn failing_pairs(booking: Booking, traced: [Route]) -> List<(Participant, Partic
   pairs.values()
 }
 
-pub fn unused_name(team: [Name]) -> Name {
-  claim not team.has(result)
-
-  var name = "newcomer"
-  while team.has(Name(name)) {
-    // It always has a visible character, as a Name must.
-    invariant name.size > 0 and name[0] == 'n'
-
-    // The name ends up longer than any member's.
-    decreases team.sum(member => member.size) - name.size + 1
-
-    name += "+"
-  }
-
-  name
-}
-
 fn try_directions(
   booking: Booking,
   links: [Link],
@@ -209,32 +177,6 @@ fn try_directions(
   trials
 }
 
-// The newcomer takes the message from the speaker or a colleague, and passes it to the listener or
-// a colleague.
-pub fn candidates(links: [Link], expressed: [Language], understood: [Language]) -> List<Direction> {
-  claim every direction: Direction {
-    if is_candidate(links, expressed, understood, direction) { result.has(direction) }
-  }
-
-  sources = Set.of(expressed + links.map(link => link.direction.to)).keys()
-  targets = Set.of(understood + links.map(link => link.direction.from)).keys()
-  prove every direction: Direction {
-    if is_candidate(links, expressed, understood, direction) {
-      sources.has(direction.from) and targets.has(direction.to)
-    }
-  }
-
-  directions_between(sources, targets)
-}
-
-fn directions_between(sources: [Language], targets: [Language]) -> List<Direction> {
-  claim every direction: Direction {
-    if sources.has(direction.from) and targets.has(direction.to) { result.has(direction) }
-  }
-
-  sources.flat_map(from => targets.filter(to => to != from).map(to => Direction { from, to }))
-}
-
 // The route needs a chain, and a way to spare each member of the team.
 fn needs_of_team(team: [Name], trials: [Trial]) -> List<Need> {
   claim are_team_needs(team, trials, result)
@@ -247,18 +189,4 @@ fn sparing(interpreter: Name, trials: [Trial]) -> Need {
   claim is_sparing(interpreter, trials, result)
 
   trials.filter(trial => not trial.overloaded.has(interpreter)).map(trial => trial.direction)
-}
-
-// Drops each need that's met by anyone who meets a narrower one.
-pub fn without_implied(needs: [Need]) -> List<Need> {
-  claim narrows(result, needs)
-  claim every need in result { needs.has(need) }
-
-  var kept = List<Need>()
-  for need in needs.sorted_by(each => each.size) {
-    is_implied = kept.any(narrower => narrower.all(direction => need.has(direction)))
-    if not is_implied { kept.push(need) }
-  }
-
-  kept
 }

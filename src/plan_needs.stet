@@ -4,45 +4,33 @@
 // lists the directions that would complete it.
 part proofs/plan_needs
 
-import ./advice {
-  can_be_met, fits_advice, is_enough, is_joined_by, is_pairwise, meets, needs_one_chain,
-  nothing_less_will_do, one_is_enough,
-}
+import ./advice { fits_advice, is_joined_by, meets, nothing_less_will_do, one_is_enough }
 import ./bookings { Booking, Interpreter, Participant }
 import ./chains { Link, uses_nobody_twice }
 import ./fit { are_all_routes }
 import ./languages { Direction, Language }
 import ./names { Name }
-import ./pair_needs {
-  Need, Newcomer, candidates, is_necessary, links_after_joining, narrows, newcomer_for_pairs,
-  pairs_are_enough, unused_name, without_implied,
-}
+import ./newcomers { Need, Newcomer, candidates, narrows, unused_name, without_implied }
+import ./pair_needs { is_necessary, links_after_joining, newcomer_for_pairs }
 import ./planning { find_plan }
 import ./plans { Plan, Speech, is_chain_for, is_plan_for, is_solvable, uses_only }
 import ./promises {
   are_all_allowed_links, are_all_credentials, can_work_at_once, gives_rest, has_every_plan,
-  has_plan, has_plan_to_rest, is_allowed, is_plan, is_tiring, may_work, serves_every_pair, spares,
-  team_works,
+  has_plan, has_plan_to_rest, is_allowed, is_plan, is_tiring, may_work, spares, team_works,
 }
 import ./routes { Route, are_left_by, tired_by, while_resting }
 import ./speaking { can_be_trimmed, plan_can_be_found }
-import ./speeches { is_given, is_speech_of, speech_of, speeches_in }
+import ./speeches { is_given, is_speech_of, speeches_in }
 
-// Describes whom a team that fails would need.
-pub fn newcomer_for(booking: Booking, links: [Link], traced: [Route]) -> Newcomer? {
+// Describes one person, even if nobody could fit the description.
+pub fn newcomer_for_plans(booking: Booking, links: [Link], traced: [Route]) -> Newcomer {
   proved require are_all_allowed_links(booking, links), are_all_routes(booking, traced)
-  proved require not team_works(booking)
+  proved require not team_works(booking), not booking.take_turns
   claim if booking.rules.subjects.has(booking.subject) { succeeds }
   claim if succeeds {
-    result is some(advice)
-      and is_enough(booking, advice)
-      and nothing_less_will_do(booking, advice)
-      and if is_pairwise(booking) { can_be_met(advice) } else { not advice.needs_partner }
-  }
-
-  if booking.take_turns or booking.participants.all(speaker => takes_one_chain(booking, speaker)) {
-    proof if serves_every_pair(booking) { pairs_are_enough(booking) }
-    return newcomer_for_pairs(booking, links, traced)
+    not result.needs_partner
+      and one_is_enough(booking, result)
+      and nothing_less_will_do(booking, result)
   }
 
   var needs = needs_of_plans(booking, links)
@@ -62,26 +50,6 @@ pub fn newcomer_for(booking: Booking, links: [Link], traced: [Route]) -> Newcome
 
   proof advice_is_exact(booking, for_plans, advice)
   advice
-}
-
-// True if a chain to any of the listeners who need one would be a plan for them all.
-fn takes_one_chain(booking: Booking, speaker: Participant) -> Bool {
-  claim result == needs_one_chain(booking, speaker)
-
-  audience = speech_of(booking, speaker).audience
-  first = audience.find_where(wish => wish is not none) else return true
-  understood = booking.participants[first].understands
-  for at in first + 1..audience.size {
-    invariant every done in first + 1..at {
-      if audience[done] is some(targets) { are_alike(understood, targets) }
-    }
-
-    targets = audience[at] else continue
-    if targets.any(target => target.is_tactile() or not understood.has(target)) { return false }
-    if understood.any(language => not targets.has(language)) { return false }
-  }
-
-  true
 }
 
 // Stops at a need that no direction meets, since then no one person would do.

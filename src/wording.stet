@@ -2,7 +2,7 @@
 import ./chains { Chain }
 import ./fit { Report }
 import ./names { Name }
-import ./pair_needs { Newcomer }
+import ./newcomers { Newcomer }
 import ./routes { Change, Rest, Route }
 import ./speaking { TooMuch }
 import ./staffing { SetAside }

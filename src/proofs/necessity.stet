@@ -13,16 +13,6 @@ pub spec fn is_necessary(booking: Booking, need: Need) -> Bool {
   }
 }
 
-pub spec fn is_candidate(
-  links: [Link],
-  sources: [Language],
-  targets: [Language],
-  direction: Direction,
-) -> Bool {
-  (sources.has(direction.from) or any link in links { link.direction.to == direction.from })
-    and (targets.has(direction.to) or any link in links { link.direction.from == direction.to })
-}
-
 spec fn is_worth_trying(links: [Link], goal: Goal, direction: Direction) -> Bool {
   is_candidate(links, goal.sources, goal.targets, direction)
     and is_within_reach(direction, links, goal)

@@ -2,11 +2,6 @@
 // name. These lemmas carry what it finds over to a real applicant with many directions.
 part of plan_needs
 
-spec fn are_alike(first: [Language], second: [Language]) -> Bool {
-  (every language in first { second.has(language) })
-    and every language in second { first.has(language) and not language.is_tactile() }
-}
-
 spec fn completes(links: [Link], extra: Link, speech: Speech) -> Bool {
   is_solvable(links + [extra], speech)
 }

@@ -161,15 +161,6 @@ proof fn trials_give_remedies(
   }
 }
 
-// Whoever meets the first needs meets the second.
-pub spec fn narrows(narrower: [Need], needs: [Need]) -> Bool {
-  every need in needs {
-    any other in narrower {
-      every direction in other { need.has(direction) }
-    }
-  }
-}
-
 proof fn narrowing(booking: Booking, goal: Goal, newcomer: Name, needs: [Need], narrower: [Need]) {
   require narrows(narrower, needs)
   claim every resting: Name? {
