@@ -2,11 +2,11 @@
 part proofs/choosing
 
 import ./bookings { Booking, Interpreter }
-import ./demands { is_binding, quotas_for }
 import ./languages { Direction }
+import ./listener_quotas { quotas_for_listeners }
 import ./names { Name }
-import ./quotas { Quota, can_be_filled, might_fill, scarcest_first }
-import ./relaying { Relays }
+import ./quotas { Quota, can_be_filled, is_binding, might_fill, scarcest_first }
+import ./route_quotas { RouteQuotas }
 import ./teams {
   are_bookable, has_all_useful, is_bookable, more_still_work, replacement_works, works_with,
 }
@@ -55,13 +55,15 @@ pub fn fewest_to_book(tryout: Tryout, chosen: [Size], candidates: [Size]) -> Lis
   if not is_enough(tryout, chosen + candidates) { return none }
 
   useful = tryout.useful_directions()
-  var relays = Relays(tryout)
-  quotas = scarcest_first(relays.quotas() + quotas_for(tryout.booking, tryout.links))
+  var for_routes = RouteQuotas(tryout)
+  quotas =
+    scarcest_first(for_routes.for_any_team() + quotas_for_listeners(tryout.booking, tryout.links))
   for size in 1..=candidates.size {
     // No smaller choice would do, so the first that's found books the fewest.
     invariant not can_add(booking, chosen, candidates, size - 1)
 
-    if first_choice(tryout, useful, edit relays, quotas, chosen, candidates, size) is some(choice) {
+    if first_choice(tryout, useful, edit for_routes, quotas, chosen, candidates, size)
+        is some(choice) {
       return choice
     }
   }
@@ -73,7 +75,7 @@ pub fn fewest_to_book(tryout: Tryout, chosen: [Size], candidates: [Size]) -> Lis
 fn first_choice(
   tryout: Tryout,
   useful: Set<Direction>,
-  edit relays: Relays,
+  edit for_routes: RouteQuotas,
   quotas: [Quota],
   chosen: [Size],
   candidates: [Size],
@@ -81,7 +83,7 @@ fn first_choice(
 ) -> List<Size>? {
   spec booking = tryout.booking
   proved require can_choose_from(booking, chosen, candidates)
-  proved require has_all_useful(booking, useful), identical(relays.booking, booking)
+  proved require has_all_useful(booking, useful), identical(for_routes.booking, booking)
   proved require every quota in quotas { is_binding(booking, quota) }
   proved require not can_add(booking, chosen, candidates, size - 1)
   claim if result is some(choice) {
@@ -90,7 +92,7 @@ fn first_choice(
     not can_add(booking, chosen, candidates, size)
   }
 
-  claim identical(relays.booking, booking)
+  claim identical(for_routes.booking, booking)
   claim terminates
   decreases size
 
@@ -104,7 +106,7 @@ fn first_choice(
   var left = copy candidates
   while left.size >= size {
     invariant are_bookable(booking, left) and is_among(left, candidates)
-    invariant identical(relays.booking, booking)
+    invariant identical(for_routes.booking, booking)
 
     // Those who have been dropped take no choice away.
     invariant if can_add(booking, chosen, candidates, size) { can_add(booking, chosen, left, size) }
@@ -119,10 +121,10 @@ fn first_choice(
     prove first < roster.size and every other in left { other < roster.size }
 
     // If this person rules out every choice, their own quotas are the likeliest to show it.
-    more = relays.quotas_beside(roster[first]) + quotas
+    more = for_routes.beside(roster[first]) + quotas
 
     // allow(deep-input): each level books another person.
-    if first_choice(tryout, useful, edit relays, more, chosen + [first], left, size - 1)
+    if first_choice(tryout, useful, edit for_routes, more, chosen + [first], left, size - 1)
         is some(others) {
       return [first] + others
     }

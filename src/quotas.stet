@@ -1,8 +1,12 @@
 // Rules out choices of people by counting them, which is far quicker than trying them as a team.
-// Each person is given by their position in the roster.
+// Each person is given by their position in the roster. The quotas themselves come from
+// src/route_quotas.stet and src/listener_quotas.stet.
 part proofs/quotas
 
-import ./choosing { is_among }
+import ./bookings { Booking }
+import ./choosing { is_among, is_drawn_from, suffices }
+import ./names { Name }
+import ./teams { works_with }
 
 // At least this many have to be chosen from those who count toward it.
 pub data Quota { counts: Frozen<List<Bool>>, size: Int }
@@ -10,6 +14,47 @@ pub data Quota { counts: Frozen<List<Bool>>, size: Int }
 pub fn Quota.has(self, person: Size) -> Bool { @counts.value.get(person) == true }
 
 pub spec fn Quota.is_met_by(self, chosen: [Size]) -> Bool { chosen.count(at => @has(at)) >= @size }
+
+// Every choice of people that makes the team pass meets the quota.
+pub spec fn is_binding(booking: Booking, quota: Quota) -> Bool {
+  opaque  // The search only has to carry this along.
+
+  every chosen: List<Size> {
+    if suffices(booking, chosen) { quota.is_met_by(chosen) }
+  }
+}
+
+pub spec fn are_binding(booking: Booking, quotas: [Quota]) -> Bool {
+  every quota in quotas { is_binding(booking, quota) }
+}
+
+// The staff include every member who's able.
+pub spec fn is_staff_of(team: [Name], able: Set<Name>, staff: [Name]) -> Bool {
+  every name in team { staff.has(name) or not able.has(name) }
+}
+
+// Any team that passes has this many of those who are able.
+pub spec fn needs_at_least(booking: Booking, able: Set<Name>, people: Int) -> Bool {
+  every team: List<Name> {
+    every staff: List<Name> {
+      if works_with(booking, team) and is_staff_of(team, able, staff) { staff.size >= people }
+    }
+  }
+}
+
+// Those who are proposed already count toward the people who are needed.
+pub fn quota_among(booking: Booking, able: Set<Name>, people: Int) -> Quota {
+  proved require people >= 0, needs_at_least(booking, able, people)
+  claim is_binding(booking, result)
+
+  quota = Quota {
+    counts: Frozen.of(booking.interpreters.map(interpreter => able.has(interpreter.name))),
+    size: people - booking.team.count(name => able.has(name)),
+  }
+
+  proof need_gives_quota(booking, able, people, quota)
+  quota
+}
 
 // It would meet every quota to add at most this many of the candidates to those who are chosen.
 pub spec fn can_be_filled(quotas: [Quota], chosen: [Size], candidates: [Size], size: Int) -> Bool {

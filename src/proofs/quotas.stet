@@ -1,4 +1,5 @@
-// Why the search misses no way to fill the quotas, though it skips those who count toward fewer.
+// Why the search misses no way to fill the quotas, though it skips those who count toward fewer,
+// and why a count of the people whom any team needs makes a quota.
 part of quotas
 
 proof fn count_without(quota: Quota, others: [Size], gone: Size) {
@@ -65,4 +66,23 @@ proof fn nobody_is_left(quotas: [Quota], chosen: [Size], left: [Size], size: Int
     not quotas[0].is_met_by(chosen),
     every at in left { not quotas[0].has(at) }
   claim not can_be_filled(quotas, chosen, left, size)
+}
+
+proof fn need_gives_quota(booking: Booking, able: Set<Name>, people: Int, quota: Quota) {
+  require needs_at_least(booking, able, people)
+  require quota.counts.value == booking.interpreters.map(interpreter => able.has(interpreter.name))
+  require quota.size == people - booking.team.count(name => able.has(name))
+  claim is_binding(booking, quota)
+
+  prove every chosen: List<Size> {
+    every team: List<Name> {
+      if is_drawn_from(booking, chosen, team) and works_with(booking, team) {
+        quota.is_met_by(chosen)
+      }
+    }
+  } by {
+    staff = booking.team.filter(name => able.has(name))
+      + chosen.filter(at => quota.has(at)).map(at => booking.interpreters[at].name)
+    prove is_staff_of(team, able, staff)
+  }
 }

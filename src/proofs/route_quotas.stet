@@ -1,6 +1,6 @@
 // Why these quotas turn away no team that would pass: nobody is in a chain twice, so one of the two
 // links at either end is someone else's.
-part of relaying
+part of route_quotas
 
 spec fn is_taken_by(trial: Booking, way: Way, resting: Name, chain: [Link]) -> Bool {
   chain.size > 0

@@ -1,8 +1,8 @@
 import ./bookings { Minutes }
 import ./samples { asl, both_ways, bsl, english, spanish, visit }
 
-fn relays_for(minutes: Minutes, roster: [Interpreter]) -> Relays {
-  Relays(Tryout(Booking { ..visit(asl, roster), team: [], minutes }))
+fn route_quotas_for(minutes: Minutes, roster: [Interpreter]) -> RouteQuotas {
+  RouteQuotas(Tryout(Booking { ..visit(asl, roster), team: [], minutes }))
 }
 
 // Gives a quota's size, and who counts toward it.
@@ -12,8 +12,8 @@ fn worded(quota: Quota, roster: [Interpreter]) -> Text {
 }
 
 fn beside_first(minutes: Minutes, roster: [Interpreter]) -> List<Text> {
-  var relays = relays_for(minutes, roster)
-  relays.quotas_beside(roster[0]).map(quota => worded(quota, roster))
+  var for_routes = route_quotas_for(minutes, roster)
+  for_routes.beside(roster[0]).map(quota => worded(quota, roster))
 }
 
 fn with_both_halves(name: Name) -> Interpreter {
@@ -28,7 +28,8 @@ test "someone who's out of a relay's reach counts toward no quota" {
     both_ways("Cy", bsl, spanish),
     both_ways("Dee", spanish, english),
   ]
-  expect relays_for(90, roster).quotas().map(quota => worded(quota, roster)) == ["2 of Bo"]
+  expect route_quotas_for(90, roster).for_any_team().map(quota => worded(quota, roster))
+    == ["2 of Bo"]
 }
 
 test "someone who could be a whole chain has no quotas beside them" {

@@ -1,15 +1,14 @@
 // Works out how many people any team would need at once, for listeners who can't share a link.
-part proofs/demands
+part proofs/listener_quotas
 
 import ./bookings { Booking, Languages, Participant }
 import ./chains { Chain, Link, uses_nobody_twice }
-import ./choosing { is_drawn_from, suffices }
 import ./fit { anyone_can_rest }
 import ./languages { Language }
 import ./names { Name }
 import ./plans { Speech }
 import ./promises { gives_rest, is_allowed, is_offered, is_plan, is_tiring, spares }
-import ./quotas { Quota }
+import ./quotas { Quota, is_binding, is_staff_of, needs_at_least, quota_among }
 import ./speeches { is_speech_of, speeches_in }
 import ./teams { works_with }
 
@@ -18,17 +17,8 @@ data Demand { languages: List<Language>, people: Size }
 
 fn Demand.is_served_by(self, link: Link) -> Bool { @languages.has(link.direction.to) }
 
-// Every choice of people that makes the team pass meets the quota.
-pub spec fn is_binding(booking: Booking, quota: Quota) -> Bool {
-  opaque  // The search only has to carry this along.
-
-  every chosen: List<Size> {
-    if suffices(booking, chosen) { quota.is_met_by(chosen) }
-  }
-}
-
 // The links are the whole roster's.
-pub fn quotas_for(booking: Booking, links: [Link]) -> List<Quota> {
+pub fn quotas_for_listeners(booking: Booking, links: [Link]) -> List<Quota> {
   proved require every link: Link { links.has(link) == is_offered(booking, link) }
   claim every quota in result { is_binding(booking, quota) }
 
@@ -62,20 +52,6 @@ fn quota_for(booking: Booking, links: [Link], demand: Demand) -> Quota {
   quota_among(booking, able, demand.people + Int(needs_spare))
 }
 
-// Those who are proposed already count toward the people who are needed.
-pub fn quota_among(booking: Booking, able: Set<Name>, people: Int) -> Quota {
-  proved require people >= 0, needs_at_least(booking, able, people)
-  claim is_binding(booking, result)
-
-  quota = Quota {
-    counts: Frozen.of(booking.interpreters.map(interpreter => able.has(interpreter.name))),
-    size: people - booking.team.count(name => able.has(name)),
-  }
-
-  proof need_gives_quota(booking, able, people, quota)
-  quota
-}
-
 fn demands_of(booking: Booking, speech: Speech) -> List<Demand> {
   proved require any speaker in booking.participants { is_speech_of(booking, speaker, speech) }
   proved require not booking.take_turns
@@ -85,7 +61,7 @@ fn demands_of(booking: Booking, speech: Speech) -> List<Demand> {
   for group in groups_in(speech.audience) {
     invariant every demand in demands { is_demanded(booking, demand) }
 
-    // src/relaying.stet has a closer count for one listener.
+    // src/route_quotas.stet has a closer count for one listener.
     if group.size < 2 or not need_one_each(speech, group) { continue }
     languages = group.flat_map(listener => speech.audience[listener] else [])
     demand = Demand { languages, people: group.size }

@@ -1,17 +1,16 @@
 // Works out how many people any team would need at each end of each route. It only counts those who
 // are within a relay's reach of the other end, and asks for more beside anyone who needs a relay.
-part proofs/relaying
+part proofs/route_quotas
 
 import ./bookings { Booking, Interpreter, Participant }
 import ./chains { Chain, Goal, Link, is_chain }
-import ./demands { is_binding, is_staff_of, needs_at_least, quota_among }
 import ./goals { goal_for, goals_in, is_goal_of }
 import ./languages { Direction, Language }
 import ./names { Name }
 import ./promises {
   can_rest, is_allowed, is_offered, is_qualified, is_served, is_tiring, must_reach, spares,
 }
-import ./quotas { Quota }
+import ./quotas { Quota, are_binding, is_binding, is_staff_of, needs_at_least, quota_among }
 import ./relevance {
   chain_needs_no_detour, directions_on_the_way, has_no_detour, is_on_the_way, without_detours,
 }
@@ -22,15 +21,15 @@ import ./tryouts { Tryout }
 data Way { goal: Goal, links: List<Link> }
 
 // A search comes back to the same people many times, so this keeps what it has worked out for them.
-pub type Relays { pub readonly booking: Booking, ways: List<Way>, known: Map<Name, List<Quota>> }
+pub type RouteQuotas {
+  pub readonly booking: Booking,
+  ways: List<Way>,
+  known: Map<Name, List<Quota>>,
+}
   claim every way in @ways { is_always_taken(@booking, way) }
   claim every _, quotas in @known { are_binding(@booking, quotas) }
 
-pub spec fn are_binding(booking: Booking, quotas: [Quota]) -> Bool {
-  every quota in quotas { is_binding(booking, quota) }
-}
-
-pub fn Relays.new(tryout: Tryout) -> Relays {
+pub fn RouteQuotas.new(tryout: Tryout) -> RouteQuotas {
   claim identical(result.booking, tryout.booking)
 
   var ways = List<Way>()
@@ -42,17 +41,17 @@ pub fn Relays.new(tryout: Tryout) -> Relays {
     ways.push(way)
   }
 
-  Relays { booking: tryout.booking, ways, known: Map() }
+  RouteQuotas { booking: tryout.booking, ways, known: Map() }
 }
 
-pub fn Relays.quotas(self) -> List<Quota> {
+pub fn RouteQuotas.for_any_team(self) -> List<Quota> {
   claim are_binding(@booking, result)
 
   quotas_on(@booking, @ways, none)
 }
 
 // Someone who needs a relay counts toward the quotas above, but is no use without these colleagues.
-pub fn Relays.quotas_beside(edit self, person: Interpreter) -> List<Quota> {
+pub fn RouteQuotas.beside(edit self, person: Interpreter) -> List<Quota> {
   claim identical(@booking, old @booking) and are_binding(@booking, result)
 
   if @known.get(person.name) is some(quotas) { return quotas }

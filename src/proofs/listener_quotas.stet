@@ -1,5 +1,5 @@
 // Why no quota turns away a team that would pass: its chains' last links meet the demand.
-part of demands
+part of listener_quotas
 
 spec fn is_apart(speech: Speech, others: [Size], listener: Size) -> Bool {
   speech.audience.get(listener) is some(some(targets)) and every other in others {
@@ -125,20 +125,6 @@ proof fn staff_is_counted(trial: Booking, demand: Demand, needs_spare: Bool, sta
   }
 }
 
-// The staff include every member who's able.
-pub spec fn is_staff_of(team: [Name], able: Set<Name>, staff: [Name]) -> Bool {
-  every name in team { staff.has(name) or not able.has(name) }
-}
-
-// Any team that passes has this many of those who are able.
-pub spec fn needs_at_least(booking: Booking, able: Set<Name>, people: Int) -> Bool {
-  every team: List<Name> {
-    every staff: List<Name> {
-      if works_with(booking, team) and is_staff_of(team, able, staff) { staff.size >= people }
-    }
-  }
-}
-
 proof fn demand_needs_people(booking: Booking, demand: Demand, able: Set<Name>, needs_spare: Bool) {
   require is_demanded(booking, demand)
   require every link: Link {
@@ -157,24 +143,5 @@ proof fn demand_needs_people(booking: Booking, demand: Demand, able: Set<Name>, 
     }
   } by {
     staff_is_counted(Booking { ..booking, team }, demand, needs_spare, staff)
-  }
-}
-
-proof fn need_gives_quota(booking: Booking, able: Set<Name>, people: Int, quota: Quota) {
-  require needs_at_least(booking, able, people)
-  require quota.counts.value == booking.interpreters.map(interpreter => able.has(interpreter.name))
-  require quota.size == people - booking.team.count(name => able.has(name))
-  claim is_binding(booking, quota)
-
-  prove every chosen: List<Size> {
-    every team: List<Name> {
-      if is_drawn_from(booking, chosen, team) and works_with(booking, team) {
-        quota.is_met_by(chosen)
-      }
-    }
-  } by {
-    staff = booking.team.filter(name => able.has(name))
-      + chosen.filter(at => quota.has(at)).map(at => booking.interpreters[at].name)
-    prove is_staff_of(team, able, staff)
   }
 }
