@@ -49,10 +49,10 @@ pub fn fewest_to_book(tryout: Tryout, chosen: [Size], candidates: [Size]) -> Lis
       and not can_add(booking, chosen, candidates, choice.size - 1)
   }
 
-  if is_enough(tryout, chosen) { return [] }
+  if passes_with(tryout, chosen) { return [] }
 
   // One more person never makes a team fail, so this saves trying every smaller choice.
-  if not is_enough(tryout, chosen + candidates) { return none }
+  if not passes_with(tryout, chosen + candidates) { return none }
 
   useful = tryout.useful_directions()
   var for_routes = RouteQuotas(tryout)
@@ -99,7 +99,7 @@ fn first_choice(
   proof choices_fill_quotas(booking, quotas, chosen, candidates, size)
   if not might_fill(quotas, chosen, candidates, size) { return none }
   if size == 0 {
-    return if is_enough(tryout, chosen) { [] } else { none }
+    return if passes_with(tryout, chosen) { [] } else { none }
   }
 
   roster = tryout.booking.interpreters
@@ -139,7 +139,7 @@ fn first_choice(
   none
 }
 
-fn is_enough(tryout: Tryout, chosen: [Size]) -> Bool {
+fn passes_with(tryout: Tryout, chosen: [Size]) -> Bool {
   proved require every at in chosen { at < tryout.booking.interpreters.size }
   claim result == suffices(tryout.booking, chosen)
 

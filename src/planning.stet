@@ -12,7 +12,7 @@ import ./languages { Language }
 import ./matching { is_matching, match_jobs }
 import ./names { Name }
 import ./plans { Plan, Speech, is_chain_for, is_plan_for, is_simultaneous, is_solvable }
-import ./posts { Post, are_complete, feeder_of, is_fed, is_served, plan_of }
+import ./posts { Post, are_complete, feeder_of, is_fed, has_post, plan_of }
 import ./promises { can_work_at_once }
 
 pub fn find_plan(links: [Link], speech: Speech) -> Plan? {
@@ -120,7 +120,7 @@ fn serve(
   proved require are_suitable(draft.jobs, links, speech), is_long_enough(deadline, links, speech)
   claim if result is some(posts) {
     are_filled(posts, draft.jobs, links, speech)
-      and every listener in waiting { is_served(posts, speech, listener) }
+      and every listener in waiting { has_post(posts, speech, listener) }
   }
 
   claim if result is none { not can_finish(draft, links, speech, false) }

@@ -35,7 +35,7 @@ pub spec fn feeds(posts: [Post], feeder: Int, at: Int) -> Bool {
     }
 }
 
-pub spec fn is_served(posts: [Post], speech: Speech, listener: Size) -> Bool {
+pub spec fn has_post(posts: [Post], speech: Speech, listener: Size) -> Bool {
   some(some(targets)) = speech.audience.get(listener) else return true
   any post in posts { post.duty.serves(listener, targets) }
 }
@@ -58,7 +58,7 @@ pub fn feeder_of(posts: [Post], at: Size) -> Size? {
 
 pub fn plan_of(posts: [Post], links: [Link], speech: Speech) -> Plan {
   proved require are_complete(posts, links, speech)
-  proved require every listener in 0..speech.audience.size { is_served(posts, speech, listener) }
+  proved require every listener in 0..speech.audience.size { has_post(posts, speech, listener) }
   claim is_plan_for(result, links, speech)
 
   plan = List.filled_by(speech.audience.size, listener => chain_to(posts, links, speech, listener))
@@ -68,7 +68,7 @@ pub fn plan_of(posts: [Post], links: [Link], speech: Speech) -> Plan {
 
 fn chain_to(posts: [Post], links: [Link], speech: Speech, listener: Size) -> Chain {
   require listener < speech.audience.size
-  proved require are_complete(posts, links, speech), is_served(posts, speech, listener)
+  proved require are_complete(posts, links, speech), has_post(posts, speech, listener)
   claim is_chain_for(result, links, speech, listener) and keeps_to_duties(posts, result, listener)
 
   targets = speech.audience[listener] else return []
