@@ -41,6 +41,15 @@ pub spec fn is_chain(chain: [Link], links: [Link], goal: Goal) -> Bool {
     and chain.size <= goal.max_links
 }
 
+// The link, with one interpreter's name changed to another's.
+pub spec fn renamed(link: Link, from: Name, to: Name) -> Link {
+  if link.interpreter == from { Link { ..link, interpreter: to } } else { link }
+}
+
+pub spec fn renamed_chain(chain: [Link], from: Name, to: Name) -> [Link] {
+  chain.map(link => renamed(link, from, to))
+}
+
 // A walk is like a chain, except that it may use an interpreter twice. The shortest walk is quick
 // to find, and is nearly always a chain. If it does give someone two links, then a shortest chain
 // does without one of them, or else without that link's rivals, so this tries both.

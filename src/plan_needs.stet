@@ -6,7 +6,7 @@ part proofs/plan_needs
 
 import ./advice { fits_advice, is_joined_by, meets, nothing_less_will_do, one_is_enough }
 import ./bookings { Booking, Interpreter, Participant }
-import ./chains { Link, uses_nobody_twice }
+import ./chains { Link, renamed_chain, uses_nobody_twice }
 import ./fit { are_all_routes }
 import ./languages { Direction, Language }
 import ./names { Name }

@@ -8,9 +8,8 @@ import ./names { Name }
 import ./planning { plan_around }
 import ./plans { Plan, Speech, is_chain_for, is_plan_for, is_solvable, uses_only }
 import ./promises {
-  are_all_allowed_links, can_rest, gives_rest, has_plan, has_plan_to_rest, is_allowed,
-  is_in_the_way, is_plan, is_qualified, is_required_pair, lacks_plan, must_reach, reaches_everyone,
-  spares,
+  are_all_allowed_links, can_rest, gives_rest, has_plan, has_plan_to_rest, is_in_the_way, is_plan,
+  is_qualified, is_required_pair, lacks_plan, must_reach, reaches_everyone, spares,
 }
 import ./relieving { are_usable, can_relieve, moves_few, plan_for_rest }
 import ./routes {

@@ -3,7 +3,7 @@
 part proofs/teams
 
 import ./bookings { Booking, Participant }
-import ./chains { Chain, Link }
+import ./chains { Chain, Link, renamed, renamed_chain }
 import ./fit { anyone_can_rest }
 import ./goals { goal_for }
 import ./languages { Direction }

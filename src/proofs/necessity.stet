@@ -144,7 +144,13 @@ proof fn a_candidate_helps(
         helps(booking, goal, Link { interpreter: newcomer, direction }, resting)
       }
     } by {
-      renaming(booking, goal, Link { interpreter: applicant.name, direction }, newcomer, chain)
+      chain_survives_renaming(
+        booking,
+        goal,
+        Link { interpreter: applicant.name, direction },
+        newcomer,
+        chain,
+      )
     }
   }
 }

@@ -51,7 +51,7 @@ proof fn none_completes(links: [Link], offered: [Link], speech: Speech) {
 }
 
 // It doesn't matter what the newcomer is called.
-proof fn renaming(links: [Link], from: Link, to: Link, speech: Speech) {
+proof fn plan_survives_renaming(links: [Link], from: Link, to: Link, speech: Speech) {
   require from.direction == to.direction
   require every link in links {
     link.interpreter != from.interpreter and link.interpreter != to.interpreter
@@ -62,7 +62,7 @@ proof fn renaming(links: [Link], from: Link, to: Link, speech: Speech) {
   prove every plan: Plan {
     if is_plan_for(plan, links + [from], speech) { completes(links, to, speech) }
   } by {
-    other = plan.map(chain => renamed(chain, from, to))
+    other = plan.map(chain => renamed_chain(chain, from.interpreter, to.interpreter))
     plan_uses_its_links(plan, links + [from], links, speech)
     prove every i in 0..plan.size {
       other[i].size == plan[i].size and every p in 0..plan[i].size {
@@ -81,10 +81,6 @@ proof fn renaming(links: [Link], from: Link, to: Link, speech: Speech) {
       prove uses_nobody_twice(other[i])
     }
   }
-}
-
-spec fn renamed(chain: [Link], from: Link, to: Link) -> [Link] {
-  chain.map(link => if link == from { to } else { link })
 }
 
 // The direction takes the message from the speaker or a colleague, to a listener or a colleague.
@@ -238,7 +234,7 @@ proof fn need_mends(
   } by {
     own = Link { ..link, interpreter: applicant.name }
     links_after_joining(booking, applicant, joined)
-    renaming(remaining, link, own, speech)
+    plan_survives_renaming(remaining, link, own, speech)
     solvable_lets_rest(joined, remaining + [own], speech, real_name(resting, newcomer, applicant))
   }
 }
@@ -350,7 +346,12 @@ proof fn need_is_necessary(
       }
     } by {
       link = Link { interpreter: newcomer, direction }
-      renaming(remaining, Link { interpreter: applicant.name, direction }, link, speech)
+      plan_survives_renaming(
+        remaining,
+        Link { interpreter: applicant.name, direction },
+        link,
+        speech,
+      )
       what_completes_could_help(remaining, link, speech)
     }
 

@@ -1,25 +1,6 @@
 // Lemmas that carry what the search finds for a speech over to the booking's own terms.
 part of speaking
 
-pub proof fn found_plan_is_a_plan(
-  booking: Booking,
-  links: [Link],
-  speaker: Participant,
-  speech: Speech,
-  plan: [Chain],
-) {
-  require is_speech_of(booking, speaker, speech), is_plan_for(plan, links, speech)
-  require every link in links { is_allowed(booking, link) }
-  claim is_plan(booking, speaker, plan)
-
-  prove every at, listener in booking.participants {
-    is_chain_for(plan[at], links, speech, at)
-      and if must_reach(booking, speaker, listener) {
-        is_qualified(booking, speaker, listener, plan[at])
-      }
-  }
-}
-
 // A plan might give links to someone who needs none, but it can do without them.
 pub proof fn plan_can_be_found(
   booking: Booking,

@@ -242,12 +242,14 @@ proof fn all_remedied(
   }
 }
 
-spec fn renamed(chain: [Link], from: Name, to: Name) -> [Link] {
-  chain.map(link => if link.interpreter == from { Link { ..link, interpreter: to } } else { link })
-}
-
 // It doesn't matter what the newcomer is called.
-proof fn renaming(booking: Booking, goal: Goal, extra: Link, name: Name, chain: Chain) {
+proof fn chain_survives_renaming(
+  booking: Booking,
+  goal: Goal,
+  extra: Link,
+  name: Name,
+  chain: Chain,
+) {
   require not booking.team.has(extra.interpreter), not booking.team.has(name)
   require is_chain_with(booking, goal, extra, chain)
 
@@ -259,7 +261,7 @@ proof fn renaming(booking: Booking, goal: Goal, extra: Link, name: Name, chain: 
 
   claim if spares(booking, chain, extra.interpreter) { relieves(booking, goal, link, name) }
 
-  other = renamed(chain, extra.interpreter, name)
+  other = renamed_chain(chain, extra.interpreter, name)
   prove other.size == chain.size
 
   prove every source in goal.sources {
@@ -292,7 +294,7 @@ proof fn same_help(booking: Booking, goal: Goal, direction: Direction, from: Nam
         and if spares(booking, chain, from) { relieves(booking, goal, link, to) }
     }
   } by {
-    renaming(booking, goal, extra, to, chain)
+    chain_survives_renaming(booking, goal, extra, to, chain)
   }
 }
 

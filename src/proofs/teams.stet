@@ -2,14 +2,6 @@
 // place. The new team can use the old one's chains, less any detours, with that one name changed.
 part of teams
 
-spec fn renamed(link: Link, leaving: Name, coming: Name) -> Link {
-  if link.interpreter == leaving { Link { ..link, interpreter: coming } } else { link }
-}
-
-spec fn renamed_chain(chain: [Link], leaving: Name, coming: Name) -> [Link] {
-  chain.map(link => renamed(link, leaving, coming))
-}
-
 // The two names may be the same, and then nobody is replaced.
 spec fn takes_over(before: Booking, after: Booking, leaving: Name, coming: Name) -> Bool {
   identical(after, Booking { ..before, team: after.team })
