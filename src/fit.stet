@@ -73,9 +73,16 @@ pub fn judge(booking: Booking) -> Report {
     every speaker in booking.participants { shows_plans(booking, speaker, result.routes) }
   }
 
+  // A team that passes is shown a chain for each required route, and a relief for each rest on it.
+  claim if succeeds and result.passes() {
+    every route in result.routes {
+      if route.is_required { route.chain is not none and route.has_every_relief() }
+    }
+  }
+
   // Nobody on a team that passes is shown doing two things at once, even to cover a rest.
   claim if succeeds and result.passes() and not booking.take_turns {
-    asks_one_thing_at_a_time(result.routes) and can_be_followed_in_rests(result.routes)
+    can_be_followed(result.routes)
   }
 
   // There's exactly one route from each participant to each other one.
@@ -193,10 +200,10 @@ pub proof fn requests_change_no_verdict(booking: Booking, other: Booking) {
   if team_works(other) { work_ignores_requests(other, booking) }
 }
 
-// Take any two chains that are shown for one speaker and their required listeners, either as usual
-// or to relieve the same person. Whoever is in both has the same link, and it doesn't end in the
-// hands of two listeners.
-pub spec fn asks_one_thing_at_a_time(traced: [Route]) -> Bool {
+// Take any two chains that someone who follows the report would use for one speaker and their
+// required listeners, as usual or while anyone rests. They can be worked at once, whether each is a
+// relief, a change or the usual chain.
+pub spec fn can_be_followed(traced: [Route]) -> Bool {
   every a in traced {
     every b in traced {
       if a.speaker == b.speaker and a.listener != b.listener and a.is_required and b.is_required {
@@ -206,43 +213,13 @@ pub spec fn asks_one_thing_at_a_time(traced: [Route]) -> Bool {
   }
 }
 
-// Take any two chains that someone who follows the report would use for one speaker and their
-// required listeners while anyone rests, whether each is a relief, a change or the usual chain.
-pub spec fn can_be_followed_in_rests(traced: [Route]) -> Bool {
-  every a in traced {
-    every b in traced {
-      if a.speaker == b.speaker and a.listener != b.listener and a.is_required and b.is_required {
-        are_compatible_in_rests(a, b)
-      }
-    }
-  }
-}
-
-spec fn are_compatible_in_rests(a: Route, b: Route) -> Bool {
-  every resting: Name {
+spec fn are_compatible(a: Route, b: Route) -> Bool {
+  every resting: Name? {
     every first: Chain {
       every second: Chain {
         if a.shows_while(resting, first) and b.shows_while(resting, second) {
           can_go_together(first, second)
         }
-      }
-    }
-  }
-}
-
-spec fn are_compatible(a: Route, b: Route) -> Bool {
-  do_not_clash(a.chain, b.chain) and every first in a.rests {
-    every second in b.rests {
-      first.interpreter != second.interpreter or do_not_clash(first.relief, second.relief)
-    }
-  }
-}
-
-spec fn do_not_clash(first: Chain?, second: Chain?) -> Bool {
-  first is some(a) and second is some(b) and every p, link in a {
-    every other in b {
-      if link.interpreter == other.interpreter {
-        link == other and not (p == a.size - 1 and link.direction.to.modality is :tactile)
       }
     }
   }

@@ -90,11 +90,13 @@ pub spec fn Route.has_change_for(self, resting: Name) -> Bool {
   any change in @changes { change.resting == resting }
 }
 
-// Someone who follows the report would use this chain while the interpreter rests.
-pub spec fn Route.shows_while(self, resting: Name, chain: Chain) -> Bool {
-  (any rest in @rests { rest.interpreter == resting and rest.relief == chain })
-    or (any change in @changes { change.resting == resting and change.chain == chain })
-    or @chain == chain and not @has_rest_for(resting) and not @has_change_for(resting)
+// Someone who follows the report would use this chain while that person rests, or while nobody
+// does.
+pub spec fn Route.shows_while(self, resting: Name?, chain: Chain) -> Bool {
+  name = resting else return @chain == chain
+  (any rest in @rests { rest.interpreter == name and rest.relief == chain })
+    or (any change in @changes { change.resting == name and change.chain == chain })
+    or @chain == chain and not @has_rest_for(name) and not @has_change_for(name)
 }
 
 pub spec fn is_right_for_links(booking: Booking, links: [Link], goal: Goal, route: Route) -> Bool {

@@ -150,18 +150,9 @@ proof fn pair_has_no_clash(
   require traced.has(b), b.speaker == speaker.name, b.listener == booking.participants[j].name
   require must_reach(booking, speaker, booking.participants[i])
   require must_reach(booking, speaker, booking.participants[j])
-  claim do_not_clash(a.chain, b.chain)
-  claim every first in a.rests {
-    every second in b.rests {
-      first.interpreter != second.interpreter or do_not_clash(first.relief, second.relief)
-    }
-  } by {
-    anyone_can_rest(booking, speaker, first.interpreter)
-  }
+  claim are_compatible(a, b)
 
-  claim are_compatible_in_rests(a, b)
-
-  prove every resting: Name {
+  prove every resting: Name? {
     every first: Chain {
       every second: Chain {
         if a.shows_while(resting, first) and b.shows_while(resting, second) {
@@ -170,21 +161,19 @@ proof fn pair_has_no_clash(
       }
     }
   } by {
-    anyone_can_rest(booking, speaker, resting)
+    if resting is some(name) { anyone_can_rest(booking, speaker, name) }
   }
 }
 
 proof fn plans_ask_one_thing(booking: Booking, traced: [Route]) {
   require are_traced(booking, booking.participants, traced)
-  claim if has_every_plan(booking) and not booking.take_turns {
-    asks_one_thing_at_a_time(traced) and can_be_followed_in_rests(traced)
-  }
+  claim if has_every_plan(booking) and not booking.take_turns { can_be_followed(traced) }
 
   if has_every_plan(booking) and not booking.take_turns {
     prove every a in traced {
       every b in traced {
         if a.speaker == b.speaker and a.listener != b.listener and a.is_required and b.is_required {
-          are_compatible(a, b) and are_compatible_in_rests(a, b)
+          are_compatible(a, b)
         }
       }
     } by {
