@@ -73,8 +73,8 @@ pub fn judge(booking: Booking) -> Report {
     every speaker in booking.participants { shows_plans(booking, speaker, result.routes) }
   }
 
-  // A team that passes is shown a chain for each required route, and a relief for each rest on it.
-  claim if succeeds and result.passes() {
+  // A team that works is shown a chain for each required route, and a relief for each rest on it.
+  claim if succeeds and team_works(booking) {
     every route in result.routes {
       if route.is_required { route.chain is not none and route.has_every_relief() }
     }
