@@ -1,5 +1,5 @@
 import random
-import ./model
+import ./draws
 import ./samples { asl, bsl, english, link, spanish, tactile_asl }
 
 // Names the interpreters in the chain that's found.
@@ -86,14 +86,14 @@ fn own(language: Language, number: Int) -> Language {
 test "forty copies of any group are searched promptly, and do no better than three" {
   var rng = random.new(3), found = 0, hopeless = 0
   relayed =
-    model.all_directions().filter(way => way.from.modality is :signed or way.to.modality is :signed)
+    draws.all_directions().filter(way => way.from.modality is :signed or way.to.modality is :signed)
   for _ in 0..150 {
     names: List<Name> = ["Ana", "Bo", "Cy"]
     group = names[..1 + rng.below(3)].flat_map(
-      name => model.some_of(edit rng, relayed, 20).map(way => link(name, way.from, way.to))
+      name => draws.some_of(edit rng, relayed, 20).map(way => link(name, way.from, way.to))
     )
 
-    sources = [english] + model.some_of(edit rng, [spanish], 50)
+    sources = [english] + draws.some_of(edit rng, [spanish], 50)
     goal = Goal { sources, targets: [tactile_asl], max_links: 2 + rng.below(2) }
     expected = shortest_chain(copies(group, 3), goal)?.size
     var links = copies(group, 40)

@@ -1,5 +1,6 @@
 import random
 import ./bookings { Participant }
+import ./draws
 import ./model
 import ./samples { asl, both_ways, bsl, english, meeting, one_way, tactile_asl, visit }
 import ./staffing
@@ -56,7 +57,7 @@ test "a round trip through a language that nobody uses is booked if it reaches a
 test "the choice is the one that the model finds by trying them all" {
   var rng = random.new(15), several = 0, hopeless = 0
   for _ in 0..400 {
-    booking = model.roster_booking(edit rng)
+    booking = draws.roster_booking(edit rng)
     choice = to_book(booking)
     expect choice == model.to_book(booking)
 

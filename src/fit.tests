@@ -1,7 +1,8 @@
 import random
-import ./model
 import ./bookings { Interpreter }
+import ./draws
 import ./languages { Language }
+import ./model
 import ./samples {
   asl, both_ways, bsl, english, meeting, one_way, person, spanish, tactile_asl, visit,
 }
@@ -167,7 +168,7 @@ fn expect_models_verdict(booking: Booking, report: Report) {
 test "the verdict and its reasons match the model's" {
   var rng = random.new(1), passed = 0, unsupported = 0, overloaded = 0
   for _ in 0..3000 {
-    booking = model.random_booking(edit rng)
+    booking = draws.random_booking(edit rng)
     report = judge(booking)
     expect_models_verdict(booking, report)
 
@@ -181,7 +182,7 @@ test "the verdict and its reasons match the model's" {
 
 test "the drawn bookings include crowded ones, with several required pairs and any strictest limit" {
   var rng = random.new(1)
-  drawn = List.filled_by(3000, _ => model.random_booking(edit rng))
+  drawn = List.filled_by(3000, _ => draws.random_booking(edit rng))
   crowded = drawn.filter(
     booking => booking.participants.size > 3 and (booking.required_pairs?.size else 0) > 1
   )
@@ -196,14 +197,14 @@ test "the drawn bookings include crowded ones, with several required pairs and a
 
 test "on any drawn booking, the verdict and its reasons match the model's" (seed: u64) {
   var rng = random.new(seed)
-  booking = Booking { ..model.random_booking(edit rng), take_turns: each(false, true) }
+  booking = Booking { ..draws.random_booking(edit rng), take_turns: each(false, true) }
   expect_models_verdict(booking, judge(booking))
 }
 
 test "on busy bookings, what's too much at once matches the model's list" {
   var rng = random.new(11), passed = 0, planless = 0, restless = 0
   for _ in 0..1500 {
-    booking = model.busy_booking(edit rng)
+    booking = draws.busy_booking(edit rng)
     report = judge(booking)
     expect_models_verdict(booking, report)
 
@@ -219,7 +220,7 @@ test "taking turns changes no pair that isn't required, and neither of the first
   seed: u64,
 ) {
   var rng = random.new(seed)
-  booking = model.busy_booking(edit rng)
+  booking = draws.busy_booking(edit rng)
   at_once = judge(booking)
   in_turns = judge(Booking { ..booking, take_turns: true })
   expect at_once.unsupported() == in_turns.unsupported()
@@ -232,7 +233,7 @@ test "taking turns changes no pair that isn't required, and neither of the first
 
 test "each chain is a shortest one if people take turns, and reliefs spare people" (seed: u64) {
   var rng = random.new(seed)
-  booking = Booking { ..model.random_booking(edit rng), take_turns: each(false, true) }
+  booking = Booking { ..draws.random_booking(edit rng), take_turns: each(false, true) }
   people = Map.of(booking.participants, participant => (participant.name, participant))
   for route in judge(booking).routes {
     possible = model.all_chains(booking, people[route.speaker], people[route.listener])
@@ -252,22 +253,17 @@ test "each chain is a shortest one if people take turns, and reliefs spare peopl
 test "requests change nothing in a team's report" {
   var rng = random.new(17)
   for round in 0..600 {
-    drawn = if round % 2 == 0 {
-      model.busy_booking(edit rng)
-    } else {
-      model.random_booking(edit rng)
-    }
-
+    drawn = draws.busy_or_random(edit rng, round)
     booking = Booking { ..drawn, take_turns: rng.below(4) == 0 }
-    expect judge(model.with_requests(edit rng, booking)) == judge(booking)
+    expect judge(draws.with_requests(edit rng, booking)) == judge(booking)
   }
 }
 
 test "with participants on the roster, the verdict and its reasons match the model's" {
   var rng = random.new(19), spoiled = 0
   for _ in 0..600 {
-    plain = model.busy_booking(edit rng)
-    booking = model.with_interpreters_present(edit rng, plain)
+    plain = draws.busy_booking(edit rng)
+    booking = draws.with_interpreters_present(edit rng, plain)
     report = judge(booking)
     expect_models_verdict(booking, report)
     if model.passes(plain) and not report.passes() { spoiled += 1 }
@@ -280,12 +276,7 @@ test "credentials are given once each, in the order in which the subject first l
   var rng = random.new(21)
   known: List<Name> = ["certified", "medical", "legal"]
   for round in 0..300 {
-    var booking = if round % 2 == 0 {
-      model.busy_booking(edit rng)
-    } else {
-      model.random_booking(edit rng)
-    }
-
+    var booking = draws.busy_or_random(edit rng, round)
     listed = List.filled_by(rng.below(6), _ => known[rng.below(known.size)])
     booking.rules.subjects[booking.subject] = listed
     needed = known.filter_map(name => listed.find(name)).sorted().map(at => listed[at])

@@ -1,6 +1,7 @@
 // These tests run the real main on a simulated machine.
 import random
 import server/scenarios { CommandResult, run_command }
+import ./draws
 import ./model
 
 const clinic: [u8] = embed "../examples/clinic.json"
@@ -93,9 +94,9 @@ fn lines_under(heading: Str, report: Str) -> List<Text> {
 test "the command's exit code, verdict and lists match the model's" (seed: u64) with scenarios {
   var rng = random.new(seed)
   drawn = if rng.below(3) == 0 {
-    model.busy_booking(edit rng)
+    draws.busy_booking(edit rng)
   } else {
-    model.random_booking(edit rng)
+    draws.random_booking(edit rng)
   }
 
   booking = Booking { ..drawn, take_turns: rng.below(4) == 0 }

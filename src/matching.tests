@@ -1,6 +1,6 @@
 import random
+import ./draws
 import ./languages { Direction }
-import ./model
 import ./names { Name }
 import ./samples { asl, english }
 
@@ -38,7 +38,7 @@ fn can_fill(jobs: [Options], busy: [Name]) -> Bool {
 test "the jobs are filled whenever there's a way" (seed: u64) {
   var rng = random.new(seed)
   people: List<Name> = ["Ana", "Bo", "Cy", "Dee", "Eli", "Fay"]
-  jobs = List.filled_by(rng.below(7), _ => open_to(model.some_of(edit rng, people, 35)))
+  jobs = List.filled_by(rng.below(7), _ => open_to(draws.some_of(edit rng, people, 35)))
   found = match_jobs(jobs)
   expect (found is not none) == can_fill(jobs, [])
 

@@ -1,5 +1,6 @@
 import random
 import ./bookings { Interpreter }
+import ./draws
 import ./fit { judge }
 import ./model
 import ./samples { joined }
@@ -7,15 +8,10 @@ import ./samples { joined }
 test "two people are described just where one chain would do, and anything else is for one person" {
   var rng = random.new(12), for_one = 0, for_two = 0, for_nobody = 0, as_in_turns = 0
   for round in 0..600 {
-    booking = if round % 2 == 0 {
-      model.busy_booking(edit rng)
-    } else {
-      model.random_booking(edit rng)
-    }
-
+    booking = draws.busy_or_random(edit rng, round)
     advice = judge(booking).newcomer else continue
     in_turns = judge(Booking { ..booking, take_turns: true }).newcomer
-    directions = model.all_directions(model.languages_in(booking))
+    directions = draws.all_directions(draws.languages_in(booking))
     polyglot = Interpreter { name: "New", directions, credentials: ["certified", "medical"] }
     if model.passes(joined(booking, polyglot)) {
       expect advice.is_possible() and not advice.needs_partner

@@ -1,5 +1,6 @@
 import random
 import ./bookings { Interpreter }
+import ./draws
 import ./fit { judge }
 import ./model
 import ./samples { asl, both_ways, bsl, english, joined, meeting, one_way, person, spanish, visit }
@@ -66,15 +67,15 @@ test "by the model, an applicant mends the team exactly when they fit the descri
   var rng = random.new(2), mended_by_one = 0, mended_by_two = 0, unfit = 0
   take_turns = each(false, true)
   for _ in 0..600 {
-    booking = Booking { ..model.random_booking(edit rng), take_turns }
+    booking = Booking { ..draws.random_booking(edit rng), take_turns }
     newcomer = judge(booking).newcomer else {
       expect model.passes(booking)
       continue
     }
 
     for percent in [15, 30, 50, 70, 100] {
-      directions = model.some_of(edit rng, model.all_directions(), percent)
-      credentials = model.some_of<Name>(edit rng, ["certified", "medical"], 95)
+      directions = draws.some_of(edit rng, draws.all_directions(), percent)
+      credentials = draws.some_of<Name>(edit rng, ["certified", "medical"], 95)
       applicant = Interpreter { name: "New", directions, credentials }
       with_one = joined(booking, applicant)
       is_fit = fits(applicant, newcomer)

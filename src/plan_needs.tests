@@ -1,5 +1,6 @@
 import random
 import ./bookings { Interpreter }
+import ./draws
 import ./model
 import ./samples { asl, english, joined, meeting, one_way, person }
 import ./staffing
@@ -7,16 +8,16 @@ import ./staffing
 test "by the model, an applicant gives everyone their plans exactly when they meet every need" {
   var rng = random.new(10), mended = 0, unfit = 0, hopeless = 0
   for _ in 0..400 {
-    booking = model.busy_booking(edit rng)
+    booking = draws.busy_booking(edit rng)
     needs = needs_of_plans(booking, staffing.usable_links(booking))
     expect needs.is_empty() == model.has_all_plans(booking)
     if needs.is_empty() { continue }
 
-    possible = model.all_directions(model.languages_in(booking))
+    possible = draws.all_directions(draws.languages_in(booking))
     for percent in [20, 40, 60, 100] {
       applicant = Interpreter {
         name: "New",
-        directions: model.some_of(edit rng, possible, percent),
+        directions: draws.some_of(edit rng, possible, percent),
       }
 
       is_fit = needs.all(need => need.any(direction => applicant.directions.has(direction)))
@@ -39,7 +40,7 @@ test "a need has every direction that would do, even among more than are offered
 
   // Now each of those languages can lead on to others, which makes about a hundred directions to
   // try.
-  onward = Interpreter { name: "Bo", directions: model.all_directions(signed) }
+  onward = Interpreter { name: "Bo", directions: draws.all_directions(signed) }
   crowded = joined(booking, onward)
   expect needs_of_plans(crowded, staffing.usable_links(crowded)) == [expected]
 }

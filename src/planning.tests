@@ -1,5 +1,6 @@
 import random
 import ./bookings { Booking, Languages }
+import ./draws
 import ./model
 import ./samples { asl, bsl, english, link, spanish, tactile_asl }
 import ./staffing
@@ -72,7 +73,7 @@ fn expect_plan_among(choices: [List<Chain>], plan: Plan) {
 test "a plan is found whenever the model has one, and it's one of the model's" {
   var rng = random.new(5), found = 0, crowded_out = 0
   for _ in 0..3000 {
-    booking = model.busy_booking(edit rng)
+    booking = draws.busy_booking(edit rng)
     (speech, choices) = first_speech(booking)
     answer = find_plan(staffing.usable_links(booking), speech)
     expect (answer is not none) == model.can_choose(choices)
@@ -91,7 +92,7 @@ test "a plan is found whenever the model has one, and it's one of the model's" {
 test "shortest chains that are wanted are kept whenever the model has a plan with them" {
   var rng = random.new(6), kept = 0, replaced = 0
   for _ in 0..3000 {
-    booking = model.busy_booking(edit rng)
+    booking = draws.busy_booking(edit rng)
     (speech, choices) = first_speech(booking)
     var wanted = List<Chain?>(), narrowed = List<List<Chain>>()
     for chains in choices {
@@ -122,7 +123,7 @@ test "shortest chains that are wanted are kept whenever the model has a plan wit
 // others have to relay through any of four tactile languages.
 fn relay_team(size: Size, direct: Size) -> List<Link> {
   between = List.filled_by(4, i => Language { modality: :tactile, name: "T{i}" })
-  directions = model.all_directions([english, tactile_asl] + between)
+  directions = draws.all_directions([english, tactile_asl] + between)
   var links = List<Link>()
   for i in 0..size {
     for direction in directions {

@@ -1,4 +1,5 @@
 import random
+import ./draws
 import ./model
 import ./samples { asl, bsl, english, link, spanish, tactile_asl }
 
@@ -25,7 +26,7 @@ test "a link into a tactile language reaches one listener, or one colleague" {
 test "chains are simultaneous exactly when the model has them go together" {
   var rng = random.new(4), together = 0, apart = 0
   for _ in 0..1000 {
-    booking = model.random_booking(edit rng)
+    booking = draws.random_booking(edit rng)
     plan = booking.participants.filter_map(listener => {
       chains = model.all_chains(booking, booking.participants[0], listener)
       if chains.is_empty() { none } else { chains[rng.below(chains.size)] }

@@ -1,11 +1,12 @@
 import random
+import ./bookings { Interpreter }
+import ./draws
+import ./fit
+import ./languages { Direction, Language }
 import ./model
 import ./routes { trace_route }
 import ./samples { asl, english, link, meeting, one_way, person, spanish, tactile_asl, tactile_bsl }
 import ./staffing
-import ./languages { Direction, Language }
-import ./bookings { Interpreter }
-import ./fit
 
 // Gives the first participant's routes as they're traced alone, and as they're fitted together.
 fn first_turn(booking: Booking) -> (List<Route>, Turn) {
@@ -32,7 +33,7 @@ fn belong_to_a_plan(given: [Chain?], choices: [List<Chain>]) -> Bool {
 test "the plans that a speaker lacks are the ones that the model lacks" {
   var rng = random.new(7), planless = 0, restless = 0
   for _ in 0..2000 {
-    booking = model.busy_booking(edit rng)
+    booking = draws.busy_booking(edit rng)
     resting = first_turn(booking).1.too_much.map(entry => entry.resting)
     expect resting == model.too_much_for(booking, booking.participants[0])
 
@@ -45,7 +46,7 @@ test "the plans that a speaker lacks are the ones that the model lacks" {
 test "the chains form a plan if there is one, and change only if they must" {
   var rng = random.new(8), changed = 0
   for _ in 0..2000 {
-    booking = model.busy_booking(edit rng)
+    booking = draws.busy_booking(edit rng)
     (alone, turn) = first_turn(booking)
     choices = model.choices_of(booking, booking.participants[0])
     if not model.can_choose(choices) {
@@ -70,7 +71,7 @@ test "the chains form a plan if there is one, and change only if they must" {
 test "an interpreter's reliefs belong to one plan if there is one, and change only if they must" {
   var rng = random.new(9), changed = 0, unplanned = 0
   for _ in 0..2000 {
-    booking = model.busy_booking(edit rng)
+    booking = draws.busy_booking(edit rng)
     choices = model.choices_of(booking, booking.participants[0])
     if not model.can_choose(choices) { continue }
 
@@ -121,7 +122,7 @@ fn shown_while(routes: [Route], name: Name) -> List<Chain?> {
 test "reliefs, changes and unchanged chains form one plan, and no change could be left out" {
   var rng = random.new(10), changed = 0, several = 0
   for _ in 0..3000 {
-    booking = model.busy_booking(edit rng)
+    booking = draws.busy_booking(edit rng)
     choices = model.choices_of(booking, booking.participants[0])
     (_, turn) = first_turn(booking)
     routes = required(turn.routes)
@@ -164,7 +165,7 @@ test "reliefs, changes and unchanged chains form one plan, and no change could b
 test "plans that were found for other speakers change nothing" {
   var rng = random.new(13), reused = 0
   for _ in 0..1000 {
-    booking = model.busy_booking(edit rng)
+    booking = draws.busy_booking(edit rng)
     links = staffing.usable_links(booking)
     var known = KnownPlans()
     for speaker in booking.participants {
@@ -197,7 +198,7 @@ fn gathering(edit rng: random.Rng) -> Booking {
   needed = tactile.flat_map(to => [Direction { from: english, to }, Direction { from: asl, to }])
     + [Direction { from: asl, to: english }]
   team = List.filled_by(guests.size + 1 + rng.below(2), i => {
-    var directions = needed + model.some_of(edit rng, model.all_directions([english, spanish]), 30)
+    var directions = needed + draws.some_of(edit rng, draws.all_directions([english, spanish]), 30)
     rng.shuffle(edit directions)
     Interpreter { name: "I{i}", directions }
   })
@@ -238,7 +239,7 @@ test "a chain that gave way to another is the relief for that one, if it's the s
 test "someone who needs just one relief gets the shortest, if only one is that short and it fits" {
   var rng = random.new(27), checked = 0
   for _ in 0..3000 {
-    booking = model.busy_booking(edit rng)
+    booking = draws.busy_booking(edit rng)
     speaker = booking.participants[0]
     listeners = model.listeners_of(booking, speaker).map(listener => listener.name)
     routes = first_turn(booking).1.routes.filter(route => listeners.has(route.listener))

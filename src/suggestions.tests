@@ -1,4 +1,5 @@
 import random
+import ./draws
 import ./languages { Language }
 import ./model
 import ./samples {
@@ -21,7 +22,7 @@ test "the last to be proposed is released first" {
 test "the suggestion is the model's, with the report for its team" {
   var rng = random.new(16), released = 0, replaceable = 0, hopeless = 0
   for _ in 0..1500 {
-    booking = model.roster_booking(edit rng)
+    booking = draws.roster_booking(edit rng)
     suggestion = suggest(booking)
     expect suggestion.lineup == model.lineup_for(booking)
 
@@ -90,8 +91,8 @@ test "a request for someone who's declined or lacks a credential is listed, and 
 test "with requests, the suggestion is the model's, with the report that it would get without" {
   var rng = random.new(18), changed = 0, mixed = 0, barred = 0, hopeless = 0
   for _ in 0..1500 {
-    plain = model.roster_booking(edit rng)
-    booking = model.with_requests(edit rng, plain)
+    plain = draws.roster_booking(edit rng)
+    booking = draws.with_requests(edit rng, plain)
     suggestion = suggest(booking)
     expect suggestion.lineup == model.lineup_for(booking)
     expect suggestion.unmet_requests == model.unmet_requests(booking)
@@ -119,8 +120,8 @@ test "with requests, the suggestion is the model's, with the report that it woul
 test "with participants on the roster, the suggestion is the model's, even if they're requested" {
   var rng = random.new(20), changed = 0
   for _ in 0..600 {
-    plain = model.with_requests(edit rng, model.roster_booking(edit rng))
-    booking = model.with_interpreters_present(edit rng, plain)
+    plain = draws.with_requests(edit rng, draws.roster_booking(edit rng))
+    booking = draws.with_interpreters_present(edit rng, plain)
     suggestion = suggest(booking)
     expect suggestion.lineup == model.lineup_for(booking)
     expect suggestion.unmet_requests == model.unmet_requests(booking)
@@ -192,7 +193,7 @@ test "a roster of 200 is still quick if its other languages could be relayed thr
     for edit interpreter in booking.interpreters {
       way = interpreter.directions[0]
       interpreter.directions =
-        model.all_directions([way.from, way.to, other_language(rng.below(95))])
+        draws.all_directions([way.from, way.to, other_language(rng.below(95))])
     }
 
     // Rests are the same for every direction, so a relay saves nobody.
