@@ -9,30 +9,33 @@ fn to_book(booking: Booking) -> List<Name>? {
   names_at(booking, try fewest_to_book(Tryout(booking), [], staffing.bookable(booking)))
 }
 
-fn unstaffed(roster: [Interpreter]) -> Booking { Booking { ..visit(asl, roster), team: [] } }
+// Pat signs and Doc speaks English, and nobody is proposed yet.
+fn visit_with_roster(roster: [Interpreter]) -> Booking {
+  Booking { ..visit(asl, roster), team: [] }
+}
 
 test "one person late in the roster is booked before two early ones" {
   halves = [one_way("Ana", asl, english), one_way("Bo", english, asl)]
-  expect to_book(unstaffed(halves)) == ["Ana", "Bo"]
-  expect to_book(unstaffed(halves + [both_ways("Cy", asl, english)])) == ["Cy"]
+  expect to_book(visit_with_roster(halves)) == ["Ana", "Bo"]
+  expect to_book(visit_with_roster(halves + [both_ways("Cy", asl, english)])) == ["Cy"]
 }
 
 test "someone who has the same directions as an earlier person can still be their partner" {
   roster = List.filled_by(3, i => both_ways("I{i}", asl, english))
-  expect to_book(Booking { ..unstaffed(roster), minutes: 90 }) == ["I0", "I1"]
+  expect to_book(Booking { ..visit_with_roster(roster), minutes: 90 }) == ["I0", "I1"]
 }
 
 test "those who are chosen already count toward the team" {
   halves = [one_way("Ana", asl, english), one_way("Bo", english, asl)]
-  tryout = Tryout(unstaffed(halves + [both_ways("Cy", asl, english)]))
+  tryout = Tryout(visit_with_roster(halves + [both_ways("Cy", asl, english)]))
   expect fewest_to_book(tryout, [1], [0, 2]) == [0]
   expect fewest_to_book(tryout, [2], [0, 1]) == []
 }
 
 test "nobody is added to a team that passes, and no choice is made if none would" {
   expect to_book(visit(asl, [both_ways("Ana", asl, english)])) == []
-  expect to_book(unstaffed([both_ways("Ana", bsl, english)])) is none
-  expect to_book(unstaffed([])) is none
+  expect to_book(visit_with_roster([both_ways("Ana", bsl, english)])) is none
+  expect to_book(visit_with_roster([])) is none
 }
 
 test "a round trip through a language that nobody uses is booked if it reaches a second pair of hands" {

@@ -3,8 +3,8 @@ import ./fit { judge }
 import ./languages { Language }
 import ./names { Name }
 import ./samples {
-  asl, both_ways, bsl, english, meeting, one_way, other_language, person, spanish, tactile_asl,
-  visit,
+  asking, asl, both_ways, bsl, certified, english, family_visit, lsm, one_way, other_language,
+  person, signer, spanish, tactile_asl, tactile_signer, tactile_visit, trilingual, unstaffed, visit,
 }
 import ./suggestions { suggest }
 
@@ -110,27 +110,6 @@ test "a bilingual participant is reached in whichever language the team has" {
     """
 }
 
-// Doc has to reach Pat, who signs, and Mum, who speaks Spanish.
-fn family_visit(interpreters: [Interpreter]) -> Booking {
-  people = [person("Doc", english), person("Pat", asl), person("Mum", spanish)]
-  Booking { ..certified(people, interpreters), required_pairs: [("Doc", "Pat"), ("Doc", "Mum")] }
-}
-
-fn certified(people: [Participant], interpreters: [Interpreter]) -> Booking {
-  var booking = meeting(people, interpreters)
-  for edit interpreter in booking.interpreters { interpreter.credentials = ["certified"] }
-  booking.rules.subjects["medical"] = ["certified"]
-  booking.rules.max_relay = 1
-  booking.subject = "medical"
-  booking
-}
-
-fn trilingual(name: Name) -> Interpreter {
-  var interpreter = both_ways(name, english, asl)
-  interpreter.directions += both_ways(name, english, spanish).directions
-  interpreter
-}
-
 test "one interpreter can't work into two languages at once" {
   expect describe(judge(family_visit([trilingual("Tri")]))) == """
     The team does not pass.
@@ -199,11 +178,6 @@ test "a listener and a relay may share a link" {
       Luz to Pat: Dee (signed LSM to signed ASL)
 
     """
-}
-
-fn tactile_visit() -> Booking {
-  people = [person("Doc", english), person("Kim", tactile_asl), person("Lou", tactile_asl)]
-  certified(people, [both_ways("Bo", english, tactile_asl)])
 }
 
 test "each tactile listener needs an interpreter of their own" {
@@ -359,17 +333,6 @@ test "what's too much at once comes before those who are set aside" {
   expect describe(judge(booking)).contains("  while Doc speaks\n\nSet aside:\n")
 }
 
-// Nobody is proposed yet, and relays of two are allowed.
-fn unstaffed(people: [Participant], roster: [Interpreter]) -> Booking {
-  var booking = Booking { ..certified(people, roster), team: [] }
-  booking.rules.max_relay = 2
-  booking
-}
-
-const lsm = Language { modality: :signed, name: "LSM" }
-
-fn signer(name: Name) -> Interpreter { both_ways(name, english, asl) }
-
 test "a suggestion books rest partners, with three stand-ins at most" {
   hal = Interpreter {
     name: "Hal",
@@ -498,8 +461,6 @@ test "those who are declined, spare, or only serve a pair that isn't required ar
     """
 }
 
-fn tactile_signer(name: Name) -> Interpreter { both_ways(name, english, tactile_asl) }
-
 test "a member is released if whoever is booked makes them spare" {
   roster = [
     signer("Ana"),
@@ -571,10 +532,6 @@ test "nobody is suggested for people who share a language" {
       Doc to Pat: understood directly
 
     """
-}
-
-fn asking(participant: Participant, requests: [Name]) -> Participant {
-  Participant { ..participant, requests }
 }
 
 // Ana is proposed, and Bo or Cy could do just as well.
