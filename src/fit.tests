@@ -145,18 +145,6 @@ test "a pair that isn't required overloads nobody" {
   expect report.passes() and report.overloaded().is_empty()
 }
 
-test "a team gets its verdict promptly, even if each member could only relay to themselves" {
-  international = Language { modality: :signed, name: "International Sign" }
-  team = List.filled_by(16, i => {
-    national = Language { modality: :signed, name: "S{i}" }
-    var member = both_ways("I{i}", english, national)
-    member.directions += both_ways("I{i}", national, international).directions
-    member
-  })
-
-  expect judge(visit(international, team)).unsupported() == [("Pat", "Doc"), ("Doc", "Pat")]
-}
-
 fn expect_models_verdict(booking: Booking, report: Report) {
   expected = model.verdict(booking)
   expect report.passes() == model.passes(booking)

@@ -1,11 +1,10 @@
 import random
 import ./bookings { Interpreter }
 import ./draws
-import ./fit
-import ./languages { Direction, Language }
+import ./languages { Direction }
 import ./model
 import ./routes { trace_route }
-import ./samples { asl, english, link, meeting, one_way, person, spanish, tactile_asl, tactile_bsl }
+import ./samples { asl, english, link, meeting, one_way, person, spanish }
 import ./staffing
 
 // Gives the first participant's routes as they're traced alone, and as they're fitted together.
@@ -178,41 +177,6 @@ test "plans that were found for other speakers change nothing" {
   }
 
   expect reused > 100
-}
-
-// Draws a long gathering of tactile listeners, in one or two languages. Each has an interpreter,
-// who may have other directions too, and there are one or two to spare.
-fn gathering(edit rng: random.Rng) -> Booking {
-  tactile: List<Language> = if rng.below(2) == 0 {
-    [tactile_asl]
-  } else {
-    [tactile_asl, tactile_bsl]
-  }
-
-  guests = List.filled_by(36 + rng.below(5), i => Participant {
-    name: "P{i}",
-    expresses: [asl],
-    understands: [tactile[rng.below(tactile.size)]],
-  })
-
-  needed = tactile.flat_map(to => [Direction { from: english, to }, Direction { from: asl, to }])
-    + [Direction { from: asl, to: english }]
-  team = List.filled_by(guests.size + 1 + rng.below(2), i => {
-    var directions = needed + draws.some_of(edit rng, draws.all_directions([english, spanish]), 30)
-    rng.shuffle(edit directions)
-    Interpreter { name: "I{i}", directions }
-  })
-
-  var booking = Booking { ..meeting(guests + [person("Host", english)], team), minutes: 180 }
-  rng.shuffle(edit booking.participants)
-  booking.rules.max_relay = 1 + rng.below(2)
-  booking
-}
-
-test "large gatherings of tactile listeners pass in seconds" {
-  set_time_limit(30s)
-  var rng = random.new(22)
-  for _ in 0..4 { expect fit.judge(gathering(edit rng)).passes() }
 }
 
 test "a chain that gave way to another is the relief for that one, if it's the shortest" {

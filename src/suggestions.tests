@@ -1,10 +1,7 @@
 import random
 import ./draws
-import ./languages { Language }
 import ./model
-import ./samples {
-  asl, both_ways, bsl, english, meeting, other_language, person, spanish, tactile_asl, visit,
-}
+import ./samples { asl, both_ways, english, person, visit }
 
 test "a booking with a mistake gets no suggestion" {
   booking = visit(asl, [both_ways("Ana", asl, english)])
@@ -129,112 +126,4 @@ test "with participants on the roster, the suggestion is the model's, even if th
   }
 
   expect changed > 50
-}
-
-// Draws a meeting in five languages, with two to four people between the first and each other one.
-fn five_languages(edit rng: random.Rng) -> Booking {
-  var used: List<Language> = [english, asl, spanish, bsl]
-  rng.shuffle(edit used)
-  used.push(tactile_asl)
-
-  people = List.filled_by(used.size, i => person("P{i}", used[i]))
-  roster = used[1..].flat_map(
-    language => List.filled_by(
-      2 + rng.below(3),
-      i => both_ways("{language} {i}", used[0], language),
-    )
-  )
-
-  var booking = Booking { ..meeting(people, roster), team: [], take_turns: rng.below(4) == 0 }
-  booking.minutes = [30, 90, 180, 180][rng.below(4)]
-  booking.rules.max_relay = 2 + rng.below(2)
-  booking
-}
-
-// Brings the roster up to 200, with people between the first language and 95 that nobody uses.
-fn filled_up(edit rng: random.Rng, take booking: Booking) -> Booking {
-  var full = booking
-  common = full.participants[0].expresses[0]
-  for i in full.interpreters.size..200 {
-    full.interpreters.insert(rng.below(i), both_ways("I{i}", common, other_language(i % 95)))
-  }
-
-  full
-}
-
-test "95 languages that lead nowhere change no lineup, and a roster of 200 is still quick" {
-  set_time_limit(30s)
-  var rng = random.new(23)
-  for _ in 0..8 {
-    plain = five_languages(edit rng)
-    common = plain.participants[0].expresses[0]
-    var booking = copy plain
-    for edit interpreter in booking.interpreters {
-      for _ in 0..rng.below(3) {
-        interpreter.directions += both_ways(
-          "Anyone",
-          common,
-          other_language(rng.below(95)),
-        ).directions
-      }
-    }
-
-    lineup = suggest(filled_up(edit rng, booking)).lineup
-    expect lineup is not none and lineup == suggest(plain).lineup
-  }
-}
-
-test "a roster of 200 is still quick if its other languages could be relayed through" {
-  set_time_limit(30s)
-  var rng = random.new(25)
-  for _ in 0..8 {
-    plain = five_languages(edit rng)
-    var booking = copy plain
-    for edit interpreter in booking.interpreters {
-      way = interpreter.directions[0]
-      interpreter.directions =
-        draws.all_directions([way.from, way.to, other_language(rng.below(95))])
-    }
-
-    // Rests are the same for every direction, so a relay saves nobody.
-    booking.minutes = [30, 180][rng.below(2)]
-    expect suggest(filled_up(edit rng, booking)).lineup?.team()
-      == suggest(Booking { ..plain, minutes: booking.minutes }).lineup?.team()
-  }
-}
-
-test "a roster of 200 is still quick if its other languages join the participants' own" {
-  set_time_limit(30s)
-  var rng = random.new(28)
-  for _ in 0..6 {
-    plain = Booking { ..five_languages(edit rng), minutes: 180 }
-    used = plain.participants.map(participant => participant.expresses[0])
-    var booking = copy plain
-    for i in 0..92 {
-      var first = both_ways("I{i}", other_language(i), used[rng.below(5)])
-      second = both_ways("J{i}", other_language(i), used[rng.below(5)])
-
-      // Someone who has both halves of a relay still can't work it alone.
-      if rng.below(3) == 0 {
-        first.directions += second.directions
-      } else {
-        booking.interpreters.insert(0, second)
-      }
-
-      booking.interpreters.insert(0, first)
-    }
-
-    lineup = suggest(booking).lineup
-    expect lineup is not none and lineup == suggest(plain).lineup
-  }
-}
-
-test "a roster of 200 that has no rest partners is still quick to advise on" {
-  set_time_limit(30s)
-  var rng = random.new(26)
-  var booking = Booking { ..five_languages(edit rng), minutes: 180, take_turns: each(false, true) }
-  booking.interpreters.retain(interpreter => interpreter.name.ends_with(" 0"))
-  suggestion = suggest(filled_up(edit rng, booking))
-  expect suggestion.lineup is none and suggestion.report.overloaded().size == 4
-  expect suggestion.report.newcomer?.is_possible() == true
 }

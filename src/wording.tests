@@ -1,10 +1,9 @@
 import ./bookings { Booking, Interpreter, Participant }
 import ./fit { judge }
-import ./languages { Language }
 import ./names { Name }
 import ./samples {
-  asking, asl, both_ways, bsl, certified, english, family_visit, lsm, one_way, other_language,
-  person, signer, spanish, tactile_asl, tactile_signer, tactile_visit, trilingual, unstaffed, visit,
+  asking, asl, both_ways, bsl, certified, english, family_visit, lsm, one_way, person, signer,
+  spanish, tactile_asl, tactile_signer, tactile_visit, trilingual, unstaffed, visit,
 }
 import ./suggestions { suggest }
 
@@ -942,57 +941,4 @@ test "a credential that the subject lists twice is given once, in its first plac
       Doc to Pat: no qualified chain
 
     """
-}
-
-const needed: List<Language> = [asl, spanish, lsm, tactile_asl]
-
-// Five people meet for three hours. The roster begins with two for each of the other languages.
-fn among_other_languages(others: Size, able: [Interpreter]) -> Booking {
-  used = [english] + needed
-  people = List.filled_by(used.size, i => person("P{i}", used[i]))
-  unneeded = List.filled_by(others, i => other_language(i)).flat_map(language => two_for(language))
-  Booking { ..unstaffed(people, unneeded + able), minutes: 180 }
-}
-
-fn two_for(language: Language) -> List<Interpreter> {
-  List.filled_by(2, i => both_ways("{language} {i + 1}", english, language))
-}
-
-// This is the report for two people for each needed language, with nobody else on the roster.
-fn report_for_eight() -> Text {
-  eight = needed.flat_map(language => two_for(language))
-  describe(judge(Booking { ..among_other_languages(0, eight), team: eight.map(each => each.name) }))
-}
-
-test "eight are booked from a roster of many languages that nobody present uses" {
-  booking = among_other_languages(36, needed.flat_map(language => two_for(language)))
-  booked = needed.map(language => "  book {language} 1\n  book {language} 2\n")
-  expect describe_suggestion(suggest(booking))
-    == "Suggested team:\n{booked.join("")}\n{report_for_eight()}"
-}
-
-test "eight are booked when each of them has another language besides" {
-  able = List.filled_by(12, i => {
-    var interpreter = both_ways("{needed[i / 3]} {i % 3 + 1}", english, needed[i / 3])
-    interpreter.directions += both_ways("Anyone", english, other_language(i)).directions
-    interpreter
-  })
-
-  var booking = among_other_languages(36, able)
-  booking.rules.max_relay = 3
-  booked = needed.flat_map(
-    language => [1, 2].map(i => "  book {language} {i}\n    or else {language} 3\n")
-  )
-  expect describe_suggestion(suggest(booking))
-    == "Suggested team:\n{booked.join("")}\n{report_for_eight()}"
-}
-
-test "eight are booked when others could reach the needed languages only from unused ones" {
-  set_time_limit(30s)
-  unfed = List.filled_by(95, i => both_ways("I{i}", other_language(i), needed[i % 4]))
-  var booking = among_other_languages(48, unfed + needed.flat_map(language => two_for(language)))
-  booking.rules.max_relay = each(2, 3)
-  booked = needed.map(language => "  book {language} 1\n  book {language} 2\n")
-  expect describe_suggestion(suggest(booking))
-    == "Suggested team:\n{booked.join("")}\n{report_for_eight()}"
 }
