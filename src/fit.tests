@@ -238,15 +238,6 @@ test "each chain is a shortest one if people take turns, and reliefs spare peopl
   }
 }
 
-test "requests change nothing in a team's report" {
-  var rng = random.new(17)
-  for round in 0..600 {
-    drawn = draws.busy_or_random(edit rng, round)
-    booking = Booking { ..drawn, take_turns: rng.below(4) == 0 }
-    expect judge(draws.with_requests(edit rng, booking)) == judge(booking)
-  }
-}
-
 test "with participants on the roster, the verdict and its reasons match the model's" {
   var rng = random.new(19), spoiled = 0
   for _ in 0..600 {

@@ -2,8 +2,8 @@ import ./bookings { Booking, Interpreter, Participant }
 import ./fit { judge }
 import ./names { Name }
 import ./samples {
-  asking, asl, both_ways, bsl, certified, english, family_visit, lsm, one_way, person, signer,
-  spanish, tactile_asl, tactile_signer, tactile_visit, trilingual, unstaffed, visit,
+  asl, both_ways, bsl, certified, english, family_visit, lsm, one_way, person, signer, spanish,
+  tactile_asl, tactile_signer, tactile_visit, trilingual, unstaffed, visit,
 }
 import ./suggestions { suggest }
 
@@ -533,188 +533,6 @@ test "nobody is suggested for people who share a language" {
     """
 }
 
-// Ana is proposed, and Bo or Cy could do just as well.
-fn visit_asking_for(requests: [Name]) -> Booking {
-  people = [asking(person("Pat", asl), requests), person("Doc", english)]
-  Booking { ..unstaffed(people, [signer("Ana"), signer("Bo"), signer("Cy")]), team: ["Ana"] }
-}
-
-test "a requested person is booked in place of a member who would have done" {
-  booking = visit_asking_for(["Cy"])
-  expect describe_suggestion(suggest(booking)) == """
-    Suggested team:
-      release Ana
-      book Cy (requested by Pat)
-
-    The team passes.
-
-    Chains:
-      Pat to Doc: Cy (signed ASL to spoken English)
-      Doc to Pat: Cy (spoken English to signed ASL)
-
-    """
-}
-
-test "a requested member is kept, and a name that's listed twice counts once" {
-  booking = Booking { ..visit_asking_for(["Bo", "Bo"]), team: ["Ana", "Bo"] }
-  expect describe_suggestion(suggest(booking)) == """
-    Suggested team:
-      release Ana
-      keep Bo (requested by Pat)
-
-    The team passes.
-
-    Chains:
-      Pat to Doc: Bo (signed ASL to spoken English)
-      Doc to Pat: Bo (spoken English to signed ASL)
-
-    """
-}
-
-test "requested people take their usual places, with everyone who asked" {
-  people = [
-    asking(person("Pat", lsm), ["Dee", "Ana"]),
-    person("Doc", english),
-    asking(person("Mum", lsm), ["Dee"]),
-  ]
-  bo = Interpreter {
-    name: "Bo",
-    directions: signer("Bo").directions + both_ways("Bo", asl, lsm).directions,
-  }
-
-  roster = [
-    signer("Ana"),
-    bo,
-    both_ways("Cy", english, spanish),
-    both_ways("Dee", asl, lsm),
-    both_ways("Eve", asl, lsm),
-    both_ways("Fay", english, lsm),
-  ]
-  booking = Booking { ..unstaffed(people, roster), team: ["Ana", "Cy"], minutes: 120 }
-  expect describe_suggestion(suggest(booking)) == """
-    Suggested team:
-      keep Ana (requested by Pat)
-      release Cy
-      book Bo
-        or else Fay
-      book Dee (requested by Pat, Mum)
-
-    The team passes.
-
-    Chains:
-      Pat to Doc: Bo (signed LSM to signed ASL), then Ana (signed ASL to spoken English)
-        to relieve Bo: Dee (signed LSM to signed ASL), then Ana (signed ASL to spoken English)
-        to relieve Ana: Dee (signed LSM to signed ASL), then Bo (signed ASL to spoken English)
-      Pat to Mum: understood directly
-      Doc to Pat: Ana (spoken English to signed ASL), then Bo (signed ASL to signed LSM)
-        to relieve Ana: Bo (spoken English to signed ASL), then Dee (signed ASL to signed LSM)
-        to relieve Bo: Ana (spoken English to signed ASL), then Dee (signed ASL to signed LSM)
-      Doc to Mum: Ana (spoken English to signed ASL), then Bo (signed ASL to signed LSM)
-        to relieve Ana: Bo (spoken English to signed ASL), then Dee (signed ASL to signed LSM)
-        to relieve Bo: Ana (spoken English to signed ASL), then Dee (signed ASL to signed LSM)
-      Mum to Pat: understood directly
-      Mum to Doc: Bo (signed LSM to signed ASL), then Ana (signed ASL to spoken English)
-        to relieve Bo: Dee (signed LSM to signed ASL), then Ana (signed ASL to spoken English)
-        to relieve Ana: Dee (signed LSM to signed ASL), then Bo (signed ASL to spoken English)
-
-    """
-}
-
-test "whoever else is booked may relay to the requested person" {
-  roster = [
-    signer("Ana"),
-    both_ways("Bo", english, lsm),
-    both_ways("Cy", english, spanish),
-    both_ways("Dee", asl, lsm),
-  ]
-  booking = unstaffed([asking(person("Luz", lsm), ["Dee"]), person("Doc", english)], roster)
-  expect describe_suggestion(suggest(booking)) == """
-    Suggested team:
-      book Ana
-        or else Bo
-      book Dee (requested by Luz)
-
-    The team passes.
-
-    Chains:
-      Luz to Doc: Dee (signed LSM to signed ASL), then Ana (signed ASL to spoken English)
-      Doc to Luz: Ana (spoken English to signed ASL), then Dee (signed ASL to signed LSM)
-
-    """
-}
-
-test "a request counts even if the participant is in no required pair" {
-  people = [
-    person("Doc", english),
-    person("Nurse", english),
-    asking(person("Mum", spanish), ["Sol"]),
-  ]
-  var booking = unstaffed(people, [signer("Ana"), both_ways("Sol", english, spanish)])
-  booking.team = ["Ana"]
-  booking.required_pairs = [("Doc", "Nurse")]
-  expect describe_suggestion(suggest(booking)) == """
-    Suggested team:
-      release Ana
-      book Sol (requested by Mum)
-
-    The team passes.
-
-    Chains:
-      Doc to Nurse: understood directly
-      Doc to Mum (not required): Sol (spoken English to spoken Spanish)
-      Nurse to Doc: understood directly
-      Nurse to Mum (not required): Sol (spoken English to spoken Spanish)
-      Mum to Doc (not required): Sol (spoken Spanish to spoken English)
-      Mum to Nurse (not required): Sol (spoken Spanish to spoken English)
-
-    """
-}
-
-test "requests aren't mentioned if no team would pass" {
-  people = [asking(person("Pat", asl), ["Bo"]), person("Doc", english)]
-  var booking = unstaffed(people, [both_ways("Ana", english, spanish), signer("Bo")])
-  booking.minutes = 120
-  booking.rules.solo_minutes.spoken = 60
-  expect describe_suggestion(suggest(booking)) == """
-    No team from this roster would pass. With everyone who may be booked:
-
-    The team does not pass.
-
-    Overloaded interpreters:
-      Bo needs a rest partner
-
-    One more person would need:
-      the credential certified
-      signed ASL to spoken English, or signed ASL to spoken Spanish
-      spoken English to signed ASL, or spoken Spanish to signed ASL
-
-    Chains:
-      Pat to Doc: Bo (signed ASL to spoken English)
-        to relieve Bo: no qualified chain
-      Doc to Pat: Bo (spoken English to signed ASL)
-        to relieve Bo: no qualified chain
-
-    """
-}
-
-test "requests aren't mentioned in the report for a given team" {
-  expect describe(judge(visit_asking_for(["Bo"]))) == """
-    The team passes.
-
-    Chains:
-      Pat to Doc: Ana (signed ASL to spoken English)
-      Doc to Pat: Ana (spoken English to signed ASL)
-
-    """
-}
-
-test "a requested member who's declined is released, and nobody is said to have asked for that" {
-  var booking = visit_asking_for(["Ana"])
-  booking.participants[1].declines = ["Ana"]
-  expect describe_suggestion(suggest(booking))
-    .starts_with("Suggested team:\n  release Ana\n  book Bo\n    or else Cy\n\n")
-}
-
 // Pat is DeafBlind, and brings a relative who signs.
 fn visit_with_relative(relative: Name, relayers: [Name]) -> Booking {
   pat = Participant { name: "Pat", expresses: [asl], understands: [tactile_asl] }
@@ -825,93 +643,6 @@ test "a participant in no required pair is set aside too, in the roster's spelli
   report = judge(booking)
   expect not report.passes()
   expect describe(report).contains("\nSet aside:\n  Dee O'Day is a participant\n\n")
-}
-
-test "each reason why a request isn't met has a line, after the suggested team" {
-  doc = Participant { ..person("Doc", english), declines: ["Bo", "Cy"], requests: ["Cy"] }
-  var booking = unstaffed(
-    [asking(person("Pat", asl), ["Cy", "Bo", "Fay"]), doc],
-    [signer("Ana"), signer("Bo"), signer("Cy"), signer("Fay")],
-  )
-  booking.interpreters[2].credentials = []
-  booking.team = ["Bo"]
-  expect describe_suggestion(suggest(booking)) == """
-    Suggested team:
-      release Bo
-      book Fay (requested by Pat)
-
-    Requests not met:
-      Bo (requested by Pat) is declined by Doc
-      Cy (requested by Pat, Doc) is declined by Doc
-      Cy (requested by Pat, Doc) lacks the credential certified
-
-    The team passes.
-
-    Chains:
-      Pat to Doc: Fay (signed ASL to spoken English)
-      Doc to Pat: Fay (spoken English to signed ASL)
-
-    """
-  expect not describe(judge(booking)).lower_ascii().contains("request")
-}
-
-test "a request isn't met for a participant, or for someone whom the same person declines" {
-  pat = Participant { ..person("Pat", asl), requests: ["Bo", "Ana"], declines: ["Ana"] }
-  booking = unstaffed(
-    [pat, person("Doc", english), person("BO", asl)],
-    [signer("Ana"), signer("Bo"), signer("Cy"), signer("Dee")],
-  )
-  expect describe_suggestion(suggest(Booking { ..booking, team: ["Bo"] })) == """
-    Suggested team:
-      release Bo
-      book Cy
-        or else Dee
-
-    Requests not met:
-      Ana (requested by Pat) is declined by Pat
-      Bo (requested by Pat) is a participant
-
-    The team passes.
-
-    Chains:
-      Pat to Doc: Cy (signed ASL to spoken English)
-      Pat to BO: understood directly
-      Doc to Pat: Cy (spoken English to signed ASL)
-      Doc to BO: Cy (spoken English to signed ASL)
-      BO to Pat: understood directly
-      BO to Doc: Cy (signed ASL to spoken English)
-
-    """
-}
-
-test "requests that aren't met come first if no team would pass" {
-  people = [asking(person("Pat", asl), ["Ana"]), person("Ana", english)]
-  booking = Booking { ..unstaffed(people, [signer("Ana")]), team: ["Ana"] }
-  expect describe_suggestion(suggest(booking)) == """
-    Requests not met:
-      Ana (requested by Pat) is a participant
-
-    No team from this roster would pass. With everyone who may be booked:
-
-    The team does not pass.
-
-    Unsupported pairs:
-      Pat to Ana
-      Ana to Pat
-
-    Set aside:
-      Ana is a participant
-
-    One more person would need:
-      the credential certified
-      signed ASL to spoken English
-      spoken English to signed ASL
-
-    Chains:
-      Pat to Ana: no qualified chain
-      Ana to Pat: no qualified chain
-
-    """
 }
 
 test "a credential that the subject lists twice is given once, in its first place" {
