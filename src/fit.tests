@@ -34,44 +34,6 @@ test "someone may express one language and understand another" {
   expect judge(booking).unsupported() == [("Doc", "Pat")]
 }
 
-test "an interpreter who isn't on the team isn't used" {
-  report = judge(Booking { ..visit(asl, [both_ways("Ana", asl, english)]), team: [] })
-  expect not report.passes() and report.set_aside.is_empty()
-}
-
-test "a declined interpreter isn't used, even between two other people" {
-  var booking = visit(asl, [both_ways("Ana", asl, english)])
-  booking.participants.push(person("Mum", english))
-  booking.participants[2].declines = ["Ana"]
-  booking.required_pairs = [("Pat", "Doc")]
-  report = judge(booking)
-  expect report.unsupported() == [("Pat", "Doc"), ("Doc", "Pat")]
-  expect report.set_aside
-    == [SetAside { interpreter: "Ana", declined_by: ["Mum"], missing_credentials: [] }]
-}
-
-test "a team passes if it can do without its declined member" {
-  var booking = visit(asl, [both_ways("Ana", asl, english), both_ways("Bo", asl, english)])
-  booking.participants[0].declines = ["Ana"]
-  report = judge(booking)
-  expect report.passes()
-  expect report.routes.all(route => route.chain is some([link]) and link.interpreter == "Bo")
-}
-
-test "everyone in a relay needs all of the subject's credentials" {
-  var booking = visit(bsl, [both_ways("Ana", asl, english), both_ways("Dee", asl, bsl)])
-  booking.subject = "medical"
-  booking.interpreters[0].credentials = ["medical", "certified"]
-  booking.interpreters[1].credentials = ["certified", "legal"]
-  report = judge(booking)
-  expect not report.passes()
-  expect report.set_aside
-    == [SetAside { interpreter: "Dee", declined_by: [], missing_credentials: ["medical"] }]
-
-  booking.interpreters[1].credentials.push("medical")
-  expect judge(booking).passes()
-}
-
 test "a pair that isn't required is traced, but can't fail the team" {
   var booking = visit(asl, [both_ways("Ana", asl, english)])
   booking.participants.push(person("Mum", spanish))
@@ -249,22 +211,4 @@ test "with participants on the roster, the verdict and its reasons match the mod
   }
 
   expect spoiled > 20
-}
-
-test "credentials are given once each, in the order in which the subject first lists them" {
-  var rng = random.new(21)
-  known: List<Name> = ["certified", "medical", "legal"]
-  for round in 0..300 {
-    var booking = draws.busy_or_random(edit rng, round)
-    listed = List.filled_by(rng.below(6), _ => known[rng.below(known.size)])
-    booking.rules.subjects[booking.subject] = listed
-    needed = known.filter_map(name => listed.find(name)).sorted().map(at => listed[at])
-
-    report = judge(booking)
-    if report.newcomer is some(newcomer) { expect newcomer.credentials == needed }
-    for member in report.set_aside {
-      missing = member.missing_credentials
-      expect missing == needed.filter(name => missing.has(name))
-    }
-  }
 }

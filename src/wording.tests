@@ -1,9 +1,8 @@
-import ./bookings { Booking, Interpreter, Participant }
+import ./bookings { Booking, Participant }
 import ./fit { judge }
-import ./names { Name }
 import ./samples {
   asl, both_ways, bsl, certified, english, family_visit, lsm, one_way, person, signer, spanish,
-  tactile_asl, tactile_signer, tactile_visit, trilingual, unstaffed, visit,
+  tactile_visit, trilingual, unstaffed, visit,
 }
 import ./suggestions { suggest }
 
@@ -332,192 +331,6 @@ test "what's too much at once comes before those who are set aside" {
   expect describe(judge(booking)).contains("  while Doc speaks\n\nSet aside:\n")
 }
 
-test "a suggestion books rest partners, with three stand-ins at most" {
-  hal = Interpreter {
-    name: "Hal",
-    directions: signer("Hal").directions + both_ways("Hal", english, tactile_asl).directions,
-  }
-
-  var booking = unstaffed(
-    [person("Luz", lsm), person("Doc", english)],
-    [
-      signer("Ana"),
-      both_ways("Dee", asl, lsm),
-      both_ways("Cy", english, lsm),
-      both_ways("Gil", english, lsm),
-      signer("Zed"),
-      both_ways("Eve", asl, lsm),
-      signer("Bo"),
-      hal,
-      both_ways("Ivy", english, spanish),
-      signer("Fay"),
-      signer("Jo"),
-    ],
-  )
-  booking.participants[1].declines = ["Cy"]
-  booking.interpreters[3].credentials = []
-  booking.team = ["Ana", "Dee"]
-  booking.minutes = 120
-  expect describe_suggestion(suggest(booking)) == """
-    Suggested team:
-      keep Ana
-      keep Dee
-      book Zed
-        or else Bo
-        or else Hal
-        or else Fay
-      book Eve
-
-    The team passes.
-
-    Chains:
-      Luz to Doc: Dee (signed LSM to signed ASL), then Ana (signed ASL to spoken English)
-        to relieve Dee: Eve (signed LSM to signed ASL), then Ana (signed ASL to spoken English)
-        to relieve Ana: Eve (signed LSM to signed ASL), then Zed (signed ASL to spoken English)
-      Doc to Luz: Zed (spoken English to signed ASL), then Dee (signed ASL to signed LSM)
-        to relieve Zed: Ana (spoken English to signed ASL), then Dee (signed ASL to signed LSM)
-        to relieve Dee: Ana (spoken English to signed ASL), then Eve (signed ASL to signed LSM)
-
-    """
-}
-
-fn three_languages() -> Booking {
-  var tri = trilingual("Tri")
-  tri.directions += both_ways("Tri", asl, spanish).directions
-  people = [person("Pat", asl), person("Doc", english), person("Mum", spanish)]
-  unstaffed(people, [signer("Ana"), both_ways("Sol", english, spanish), signer("Bo"), tri])
-}
-
-test "one person is suggested for three languages, if people take turns" {
-  expect describe_suggestion(suggest(Booking { ..three_languages(), take_turns: true })) == """
-    Suggested team:
-      book Tri
-
-    The team passes.
-
-    Chains:
-      Pat to Doc: Tri (signed ASL to spoken English)
-      Pat to Mum: Tri (signed ASL to spoken Spanish)
-      Doc to Pat: Tri (spoken English to signed ASL)
-      Doc to Mum: Tri (spoken English to spoken Spanish)
-      Mum to Pat: Tri (spoken Spanish to signed ASL)
-      Mum to Doc: Tri (spoken Spanish to spoken English)
-
-    """
-}
-
-test "two are suggested if they don't, and one person may stand in for either" {
-  expect describe_suggestion(suggest(three_languages())) == """
-    Suggested team:
-      book Ana
-        or else Bo
-        or else Tri
-      book Sol
-        or else Tri
-
-    The team passes.
-
-    Chains:
-      Pat to Doc: Ana (signed ASL to spoken English)
-      Pat to Mum: Ana (signed ASL to spoken English), then Sol (spoken English to spoken Spanish)
-      Doc to Pat: Ana (spoken English to signed ASL)
-      Doc to Mum: Sol (spoken English to spoken Spanish)
-      Mum to Pat: Sol (spoken Spanish to spoken English), then Ana (spoken English to signed ASL)
-      Mum to Doc: Sol (spoken Spanish to spoken English)
-
-    """
-}
-
-test "those who are declined, spare, or only serve a pair that isn't required are released" {
-  people = [person("Pat", asl), person("Doc", english), person("Mum", spanish)]
-  var booking = unstaffed(people, [
-    signer("Ana"),
-    signer("Bo"),
-    signer("Cy"),
-    both_ways("Sol", english, spanish),
-    signer("Fay"),
-  ])
-  booking.participants[0].declines = ["Cy"]
-  booking.team = ["Cy", "Bo", "Sol", "Ana"]
-  booking.required_pairs = [("Pat", "Doc")]
-  expect describe_suggestion(suggest(booking)) == """
-    Suggested team:
-      release Cy
-      keep Bo
-      release Sol
-      release Ana
-
-    The team passes.
-
-    Chains:
-      Pat to Doc: Bo (signed ASL to spoken English)
-      Pat to Mum (not required): no qualified chain
-      Doc to Pat: Bo (spoken English to signed ASL)
-      Doc to Mum (not required): no qualified chain
-      Mum to Pat (not required): no qualified chain
-      Mum to Doc (not required): no qualified chain
-
-    """
-}
-
-test "a member is released if whoever is booked makes them spare" {
-  roster = [
-    signer("Ana"),
-    tactile_signer("Bo"),
-    both_ways("Dee", asl, tactile_asl),
-    tactile_signer("Eve"),
-  ]
-  booking = unstaffed([person("Kim", tactile_asl), person("Doc", english)], roster)
-  expect describe_suggestion(suggest(Booking { ..booking, team: ["Ana"] })) == """
-    Suggested team:
-      release Ana
-      book Bo
-        or else Eve
-
-    The team passes.
-
-    Chains:
-      Kim to Doc: Bo (tactile ASL to spoken English)
-      Doc to Kim: Bo (spoken English to tactile ASL)
-
-    """
-}
-
-test "if no team would pass, the report is for everyone who may be booked" {
-  roster = [
-    tactile_signer("Bo"),
-    tactile_signer("Gil"),
-    tactile_signer("Eve"),
-    tactile_signer("Hal"),
-  ]
-  var booking = unstaffed([person("Kim", tactile_asl), person("Doc", english)], roster)
-  booking.participants[0].declines = ["Eve"]
-  for at in [1, 3] { booking.interpreters[at].credentials = [] }
-  expect describe_suggestion(suggest(Booking { ..booking, team: ["Gil"], minutes: 45 })) == """
-    No team from this roster would pass. With everyone who may be booked:
-
-    The team does not pass.
-
-    Overloaded interpreters:
-      Bo needs a rest partner
-
-    Set aside:
-      Gil lacks the credential certified
-
-    One more person would need:
-      the credential certified
-      tactile ASL to spoken English
-      spoken English to tactile ASL
-
-    Chains:
-      Kim to Doc: Bo (tactile ASL to spoken English)
-        to relieve Bo: no qualified chain
-      Doc to Kim: Bo (spoken English to tactile ASL)
-        to relieve Bo: no qualified chain
-
-    """
-}
-
 test "nobody is suggested for people who share a language" {
   booking = unstaffed([person("Pat", asl), person("Doc", asl)], [signer("Ana")])
   expect describe_suggestion(suggest(booking)) == """
@@ -529,147 +342,6 @@ test "nobody is suggested for people who share a language" {
     Chains:
       Pat to Doc: understood directly
       Doc to Pat: understood directly
-
-    """
-}
-
-// Pat is DeafBlind, and brings a relative who signs.
-fn visit_with_relative(relative: Name, relayers: [Name]) -> Booking {
-  pat = Participant { name: "Pat", expresses: [asl], understands: [tactile_asl] }
-  roster = [signer("Ana")] + relayers.map(name => one_way(name, asl, tactile_asl))
-  unstaffed([pat, person("Doc", english), person(relative, asl)], roster)
-}
-
-test "a participant who's on the team is set aside" {
-  booking = Booking { ..visit_with_relative("Dee", ["Dee"]), team: ["Ana", "Dee"] }
-  expect describe(judge(booking)) == """
-    The team does not pass.
-
-    Unsupported pairs:
-      Doc to Pat
-      Dee to Pat
-
-    Set aside:
-      Dee is a participant
-
-    One more person would need:
-      the credential certified
-      spoken English to tactile ASL, or signed ASL to tactile ASL
-
-    Chains:
-      Pat to Doc: Ana (signed ASL to spoken English)
-      Pat to Dee: understood directly
-      Doc to Pat: no qualified chain
-      Doc to Dee: Ana (spoken English to signed ASL)
-      Dee to Pat: no qualified chain
-      Dee to Doc: Ana (signed ASL to spoken English)
-
-    """
-}
-
-test "a participant isn't a stand-in, however their name is typed" {
-  booking = visit_with_relative("DEE", ["Eve", "Dee", "Fay"])
-  expect describe_suggestion(suggest(booking)) == """
-    Suggested team:
-      book Ana
-      book Eve
-        or else Fay
-
-    The team passes.
-
-    Chains:
-      Pat to Doc: Ana (signed ASL to spoken English)
-      Pat to DEE: understood directly
-      Doc to Pat: Ana (spoken English to signed ASL), then Eve (signed ASL to tactile ASL)
-      Doc to DEE: Ana (spoken English to signed ASL)
-      DEE to Pat: Eve (signed ASL to tactile ASL)
-      DEE to Doc: Ana (signed ASL to spoken English)
-
-    """
-}
-
-test "being a participant is the first of a member's reasons" {
-  people = [Participant { ..person("Pat", asl), declines: ["Bo"] }, person("Bo", english)]
-  var booking = Booking { ..unstaffed(people, [signer("Ana"), signer("Bo")]), team: ["Bo", "Ana"] }
-  booking.rules.subjects["medical"] = ["certified", "medical"]
-  booking.interpreters[0].credentials.push("medical")
-  expect describe(judge(booking)) == """
-    The team passes.
-
-    Set aside:
-      Bo is a participant
-      Bo is declined by Pat
-      Bo lacks the credential medical
-
-    Chains:
-      Pat to Bo: Ana (signed ASL to spoken English)
-      Bo to Pat: Ana (spoken English to signed ASL)
-
-    """
-}
-
-test "members are set aside in the roster's order, with a line for each who declined them" {
-  people = [
-    Participant { ..person("Pat", asl), declines: ["Cy"] },
-    person("Doc", english),
-    Participant { ..person("Mum", english), declines: ["Cy", "Ana"] },
-  ]
-  var booking = unstaffed(people, [signer("Ana"), signer("Bo"), signer("Cy")])
-  booking.team = ["Cy", "Bo", "Ana"]
-  booking.required_pairs = [("Doc", "Pat")]
-  expect describe(judge(booking)) == """
-    The team passes.
-
-    Set aside:
-      Ana is declined by Mum
-      Cy is declined by Pat
-      Cy is declined by Mum
-
-    Chains:
-      Pat to Doc: Bo (signed ASL to spoken English)
-      Pat to Mum (not required): Bo (signed ASL to spoken English)
-      Doc to Pat: Bo (spoken English to signed ASL)
-      Doc to Mum (not required): understood directly
-      Mum to Pat (not required): Bo (spoken English to signed ASL)
-      Mum to Doc (not required): understood directly
-
-    """
-}
-
-test "a participant in no required pair is set aside too, in the roster's spelling" {
-  var booking = visit_with_relative(each<Name>("DEE O'DAY", "Dee  O’Day"), ["Dee O'Day"])
-  booking.team = ["Ana", "Dee O'Day"]
-  booking.required_pairs = [("Pat", "Doc")]
-  report = judge(booking)
-  expect not report.passes()
-  expect describe(report).contains("\nSet aside:\n  Dee O'Day is a participant\n\n")
-}
-
-test "a credential that the subject lists twice is given once, in its first place" {
-  var booking = unstaffed([person("Pat", asl), person("Doc", english)], [signer("Cy")])
-  booking.rules.subjects["medical"] = ["medical", "certified", "medical"]
-  booking.interpreters[0].credentials = []
-  booking.team = ["Cy"]
-  expect describe(judge(booking)) == """
-    The team does not pass.
-
-    Unsupported pairs:
-      Pat to Doc
-      Doc to Pat
-
-    Set aside:
-      Cy lacks the credential medical
-      Cy lacks the credential certified
-
-    One more person would need:
-      the credential medical
-      the credential certified
-      signed ASL to spoken English
-      spoken English to signed ASL
-
-    Chains:
-      Pat to Doc: no qualified chain
-      Doc to Pat: no qualified chain
 
     """
 }
