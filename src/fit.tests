@@ -4,8 +4,10 @@ import ./draws
 import ./languages { Language }
 import ./model
 import ./samples {
-  asl, both_ways, bsl, english, meeting, one_way, person, spanish, tactile_asl, visit,
+  asl, both_ways, bsl, english, meeting, one_way, person, signer, spanish, tactile_asl, unstaffed,
+  visit,
 }
+import ./wording { describe }
 
 test "people who share a language need no team" { expect judge(visit(english, [])).passes() }
 
@@ -32,6 +34,23 @@ test "someone may express one language and understand another" {
 
   booking.rules.max_relay = 1
   expect judge(booking).unsupported() == [("Doc", "Pat")]
+}
+
+test "a bilingual participant is reached in whichever language the team has" {
+  mum = Participant { name: "Mum", expresses: [spanish, asl], understands: [spanish, asl] }
+  booking = unstaffed([person("Pat", asl), person("Doc", english), mum], [signer("Ana")])
+  expect describe(judge(Booking { ..booking, team: ["Ana"], minutes: 60 })) == """
+    The team passes.
+
+    Chains:
+      Pat to Doc: Ana (signed ASL to spoken English)
+      Pat to Mum: understood directly
+      Doc to Pat: Ana (spoken English to signed ASL)
+      Doc to Mum: Ana (spoken English to signed ASL)
+      Mum to Pat: understood directly
+      Mum to Doc: Ana (signed ASL to spoken English)
+
+    """
 }
 
 test "a pair that isn't required is traced, but can't fail the team" {
