@@ -2,6 +2,7 @@
 # Runs the built program on a long conference: 200 participants, 25 languages and 47 interpreters.
 # Each signed language has two interpreters to and from English, except S24, which has one.
 set -eu
+. "$(dirname "$0")/helpers.sh"
 
 language() { if [ "$1" = 0 ]; then echo '"spoken English"'; else echo "\"signed S$1\""; fi; }
 
@@ -16,25 +17,7 @@ interpreter() {
   echo "{\"name\": \"I$1\", \"directions\": [{\"from\": $a, \"to\": $b}, {\"from\": $b, \"to\": $a}]}"
 }
 
-member() { echo "\"I$1\""; }
-
-# Calls a function on each number from 1 to a count, and joins what it prints with commas.
-list() { for i in $(seq "$2"); do "$1" "$i"; done | paste -sd, -; }
-
-cat > booking.json <<END
-{
-  "rules": {
-    "subjects": {"general": []},
-    "max_relay": 1000,
-    "solo_minutes": {"signed": 60, "spoken": 120, "tactile": 30}
-  },
-  "subject": "general",
-  "minutes": 480,
-  "participants": [$(list participant 200)],
-  "interpreters": [$(list interpreter 47)],
-  "team": [$(list member 47)]
-}
-END
+write_booking 1000 480 "$(list participant 200)" "$(list interpreter 47)" "$(list member 47)"
 
 cat > expected <<END
 The team does not pass.

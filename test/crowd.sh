@@ -3,9 +3,7 @@
 # Everyone can work between any two languages, except that only some go straight from English to
 # tactile ASL. The rest have to relay through one of four other languages.
 set -eu
-
-# Calls a function on each number from 1 to a count, and joins what it prints with commas.
-list() { for i in $(seq "$2"); do "$1" "$i"; done | paste -sd, -; }
+. "$(dirname "$0")/helpers.sh"
 
 language() {
   case $1 in
@@ -31,27 +29,12 @@ directions() {
 
 interpreter() { echo "{\"name\": \"I$1\", \"directions\": [$(directions "$1")]}"; }
 
-member() { echo "\"I$1\""; }
-
 # Takes the modality of the four other languages, the number of tactile listeners, the number who
 # work straight into their language, the exit code, and then any lines that the report has to have.
 try() {
   between=$1 tactile=$2 direct=$3 expected_code=$4
   shift 4
-  cat > booking.json <<END
-{
-  "rules": {
-    "subjects": {"general": []},
-    "max_relay": 3,
-    "solo_minutes": {"signed": 60, "spoken": 120, "tactile": 30}
-  },
-  "subject": "general",
-  "minutes": 480,
-  "participants": [$(list participant 30)],
-  "interpreters": [$(list interpreter 12)],
-  "team": [$(list member 12)]
-}
-END
+  write_booking 3 480 "$(list participant 30)" "$(list interpreter 12)" "$(list member 12)"
 
   code=0
   "$PROGRAM" booking.json > out || code=$?

@@ -3,12 +3,10 @@
 # between English and one of twelve languages. The three that are needed come last in each dozen, so
 # that nearly every other choice of six is tried first. It's also run with requests.
 set -eu
+. "$(dirname "$0")/helpers.sh"
 
 # Every participant asks for these people.
 requests=
-
-# Calls a function on each number from 1 to a count, and joins what it prints with commas.
-list() { for i in $(seq "$2"); do "$1" "$i"; done | paste -sd, -; }
 
 language() {
   case $1 in
@@ -39,21 +37,7 @@ interpreter() {
 # the file called expected.
 try() {
   last_tactile=$1
-  cat > booking.json <<END
-{
-  "rules": {
-    "subjects": {"general": []},
-    "max_relay": 3,
-    "solo_minutes": {"signed": 60, "spoken": 120, "tactile": 30}
-  },
-  "subject": "general",
-  "minutes": 480,
-  "participants": [$(list participant 6)],
-  "interpreters": [$(list interpreter 200)],
-  "team": [],
-  "take_turns": $2
-}
-END
+  write_booking 3 480 "$(list participant 6)" "$(list interpreter 200)" '' "$2"
 
   code=0
   "$PROGRAM" --suggest booking.json > out || code=$?
@@ -97,8 +81,7 @@ try 200 false 0
   printf '\nThe team passes.\n'
 } > expected
 
-quoted_name() { echo "\"I$1\""; }
-requests=$(list quoted_name 200)
+requests=$(list member 200)
 try 200 false 0
 
 cat > expected <<END
