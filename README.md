@@ -1,17 +1,64 @@
 # Interpreting Team Fit
 
-A Stet library, with a small command, that decides whether a proposed team of interpreters lets
-everyone at an appointment understand everyone else. It traces a chain of interpretation between
-each pair of participants, and reports unsupported pairs, overloaded interpreters, moments when
-there's too much to do at once, and what one more person would need. It can also suggest whom to
-book from the agency's roster, and whom to release.
+This is a Stet library, with a small command, for an agency that books sign language interpreters.
+It decides whether a proposed team lets everyone at an appointment understand everyone else. It
+traces a chain of interpretation between each pair of participants. If the team falls short, it says
+why, and what one more person would need. It can also suggest whom to book from the agency's roster,
+and whom to release.
 
 ## Running it
 
-    stet build
-    tmp/main examples/clinic.json
+The command reads a booking in JSON. In [examples/clinic.json](examples/clinic.json), Pat signs ASL
+and understands it by touch, and Dr Lee speaks English. The agency proposes Ana and Dee.
 
-That team passes. Make the appointment longer, and it doesn't:
+```json
+{
+  "rules": {
+    "subjects": {"general": [], "medical": ["certified", "medical"]},
+    "max_relay": 2,
+    "solo_minutes": {"signed": 60, "spoken": 120, "tactile": 30}
+  },
+  "subject": "medical",
+  "minutes": 30,
+  "participants": [
+    {"name": "Pat", "expresses": ["signed ASL"], "understands": ["tactile ASL"], "declines": ["Bo"]},
+    {"name": "Dr Lee", "expresses": ["spoken English"], "understands": ["spoken English"]}
+  ],
+  "interpreters": [
+    {
+      "name": "Ana",
+      "credentials": ["certified", "medical"],
+      "directions": [
+        {"from": "spoken English", "to": "signed ASL"},
+        {"from": "signed ASL", "to": "spoken English"}
+      ]
+    },
+    {
+      "name": "Bo",
+      "credentials": ["certified"],
+      "directions": [{"from": "spoken English", "to": "tactile ASL"}]
+    },
+    {
+      "name": "Dee",
+      "credentials": ["certified", "medical"],
+      "directions": [{"from": "signed ASL", "to": "tactile ASL"}]
+    }
+  ],
+  "team": ["Ana", "Dee"]
+}
+```
+
+Run `stet build` in this folder, which writes the command to tmp/main. Then give it the booking:
+
+    $ tmp/main examples/clinic.json
+    The team passes.
+
+    Chains:
+      Pat to Dr Lee: Ana (signed ASL to spoken English)
+      Dr Lee to Pat: Ana (spoken English to signed ASL), then Dee (signed ASL to tactile ASL)
+
+With no file, it reads standard input. At 45 minutes, Dee would be over the agency's limit for
+tactile work, so the same team fails:
 
     $ sed 's/"minutes": 30/"minutes": 45/' examples/clinic.json | tmp/main
     The team does not pass.
@@ -29,10 +76,8 @@ That team passes. Make the appointment longer, and it doesn't:
       Dr Lee to Pat: Ana (spoken English to signed ASL), then Dee (signed ASL to tactile ASL)
         to relieve Dee: no qualified chain
 
-It exits with 0 if the team passes, 1 if it doesn't, 2 for bad input, and 3 if the report couldn't
-be written, as on a full disk or a closed pipe.
-
-With `--suggest`, it says how to change the team, and then gives the report for that one:
+With `--suggest`, it says how to change the team, and then gives the report for the new one. Here
+the agency has proposed Bo, whom Pat has declined:
 
     $ sed 's/"Ana", "Dee"/"Bo", "Ana"/' examples/clinic.json | tmp/main --suggest
     Suggested team:
@@ -41,14 +86,18 @@ With `--suggest`, it says how to change the team, and then gives the report for 
       book Dee
 
     The team passes.
-    ...
 
-It then exits with 0, or with 1 if no team from the roster would pass.
+    Chains:
+      Pat to Dr Lee: Ana (signed ASL to spoken English)
+      Dr Lee to Pat: Ana (spoken English to signed ASL), then Dee (signed ASL to tactile ASL)
+
+The command exits with 0 if the team passes, and with 1 if it doesn't. With `--suggest`, 1 means
+that no team from the roster would pass. It exits with 2 for bad input, and with 3 if the report
+couldn't be written, as on a full disk or a closed pipe.
 
 ## A booking
 
-[examples/clinic.json](examples/clinic.json) is a whole one. A language is `signed`, `spoken` or
-`tactile`, and then its name, as in `"tactile ASL"`.
+A language is `signed`, `spoken` or `tactile`, and then its name, as in `"tactile ASL"`.
 
 | Field | Meaning |
 |-|-|
@@ -126,7 +175,8 @@ is taken to be that participant, even if it's typed as `DEE` for `Dee`.
 ## Using the library
 
 `judge` in team_fit.stet takes a `Booking` and returns a `Report`, or fails with a `Mistake`. It
-does no input or output. In your own project, run `stet add THIS_FOLDER agency/team_fit`, and then:
+does no input or output. In your own project, run `stet add THIS_FOLDER agency/team_fit`, with this
+folder's path for THIS_FOLDER. Then put this in src/main.stet:
 
 ```stet
 import io
@@ -136,9 +186,11 @@ import agency/team_fit { Booking }
 fn main() {
   booking = json.decode_strict<Booking>(io.read_stdin())
   report = team_fit.judge(Booking { ..booking, minutes: 90 })
-  Console.print("passes: {report.passes()}, overloaded: {report.overloaded()}")
+  Console.print("passes: {report.passes()}, overloaded: {report.overloaded().join(" and ")}")
 }
 ```
+
+`stet run < THIS_FOLDER/examples/clinic.json` then prints `passes: false, overloaded: Ana and Dee`.
 
 A report also has `unsupported()`, `too_much`, `newcomer`, `set_aside` and `routes`. Where one more
 person would not be enough, `newcomer.is_possible()` is false, and its only need has no directions.
@@ -153,6 +205,11 @@ call `lineup.requested_by(name)`. With or without a lineup, the suggestion's `un
 those have `is_participant`, `declined_by` and `missing_credentials`.
 
 ## What's proved, and what's tested
+
+The verdict, the chains, the description of one more person and the suggested team are proved right
+for every booking, in the ways listed below. Reading the JSON, the printed words, most choices among
+equally good answers, and speed are only tested. `stet prove --thorough` checks the proofs, and
+`stet test --thorough --scripts` runs the tests.
 
 The claims are on `judge` in src/fit.stet and `suggest` in src/suggestions.stet. Their terms are
 defined in src/promises.stet, src/soundness.stet, src/advice.stet and src/teams.stet, and by the
@@ -179,8 +236,8 @@ spec functions beside the code. src/proofs/ has the longer lemmas.
 - Unless people take turns, a speaker's chains to their required listeners form a plan if there is
   one. An interpreter's reliefs there, the changes of place for their rest and the unchanged chains
   form one plan that rests them, if there is one. So following a passing report for the required
-  pairs never gives an interpreter two directions or two people's hands, even during a rest. There's
-  no such limit on a speaker, who may be counted on for several languages or people's hands at once.
+  pairs never gives an interpreter two directions or two people's hands, even during a rest.
+- A team that passes is shown a chain for each required route, and a relief for each rest on it.
 - A change of place is only shown where the usual chain couldn't be worked beside the rest of that
   plan. There are none for a rest that has no plan, for a pair that isn't required, or when people
   take turns.
@@ -217,23 +274,23 @@ spec functions beside the code. src/proofs/ has the longer lemmas.
 **Proved, for every language that's read:** two different texts, such as `signed ASL` and
 `tactile ASL`, are never read as the same language. Which texts are accepted is only tested.
 
-**Checked at run time,** as a booking is read or built: that names are well formed, that numbers are
-in range, that each participant has languages, and that a direction joins two different ones.
+**Checked at run time.** As a booking is read or built, it's checked that names are well formed,
+that numbers are in range, that each participant has languages, and that a direction joins two
+different ones.
 
-**Only tested.** The other proofs begin at a `Booking` and end at a `Report` or a `Suggestion`.
-They leave out:
+**Only tested.** The other proofs begin at a `Booking` and end at a `Report` or a `Suggestion`. So
+only tests check the following.
 
-- Reading the JSON, the wording, and the four exit codes.
-- Which spellings count as a repeated name, or as a participant's. The proofs take names that don't
+- The JSON is read correctly, the wording is right, and so are the four exit codes.
+- The right spellings count as a repeated name, or as a participant's. The proofs take any others
   for two people, so a decline doesn't follow someone who's also listed under another spelling.
-- In a report, that a route shows a shortest chain and shortest reliefs wherever no plan has to
-  replace them, that the three lists and the changes of place are in order with no repeats, that
-  each credential is given once, and that the description of one more person leaves out needs that
-  others imply.
-- In a suggestion, which of equally small choices is booked, and which of two spare members is
-  released. Also that stand-ins are named whenever there are any, that they're the first three, that
-  everyone is in order, and that those who asked are named once each.
-- That a lineup's `team()`, `released()` and `requested_by(name)` give the right names.
+- A route shows a shortest chain and shortest reliefs wherever no plan has to replace them.
+- A report's three lists and its changes of place are in order with no repeats, each credential is
+  given once, and the description of one more person leaves out needs that others imply.
+- A suggestion books the right one of equally small choices, and releases the right one of two spare
+  members. It names stand-ins whenever there are any, and they're the first three. Everyone is in
+  order, and those who asked are named once each.
+- A lineup's `team()`, `released()` and `requested_by(name)` give the right names.
 
 Besides examples, the tests compare the library and the command with a model, on drawn bookings with
 varied required pairs and solo limits. It tries every chain for up to six participants, and every
@@ -245,36 +302,25 @@ shortest ones, though no drawn booking has shown that.
 
 ## Where it gets slow
 
-No limit on time or memory is proved. A conference of 200 people, 25 languages and 47 interpreters
-takes a few seconds. With 30 people, 6 languages, 12 interpreters and relays of three, most bookings
-take a tenth of a second, and the slowest that we could find take about three. A gathering of 50
-DeafBlind people with 51 interpreters passes in about a second, and takes ten to fail with 50.
+No limit on time or memory is proved. These sizes usually take a few seconds at most:
 
-- **Many languages that all fail** make it slow to describe one more person: about 15 seconds for
-  25 languages, and 70 for 35. That's doubled or so if interpreters each have several languages.
-  Bilingual participants add more: a failing conference of 200 in 25 languages took 53 seconds when
-  half were bilingual.
-- **Relays through tactile languages** are the hard part of finding a plan, since each serves one
-  person. The search is exact, so it can take exponential time on a larger team that's just too
-  small for many tactile listeners, with several tactile languages to relay through.
-- **Long relays.** If `max_relay` is above 3, finding a chain can take exponential time on a team
-  with many separate relays that each need someone twice in the middle. So can finding a plan, if
-  many languages can be reached from one another and the team only just fails.
+- A conference has 200 people, 25 languages and 47 interpreters.
+- A meeting has 30 people, 6 languages, 12 interpreters and relays of three.
+- A gathering has 50 DeafBlind people and 51 interpreters.
+- `--suggest` books eight people for five participants, from a roster of 200 in 100 languages.
 
-To find whom to book, `--suggest` tries each mix of the roster's different sets of directions. It
-ignores the directions that the appointment couldn't use, and skips any mix that has too few people
-at either end of a route. With five participants, relays of up to three and a roster of 200 in 100
-languages, booking eight usually takes under a tenth of a second, and rarely two seconds.
+The searches are exact, so the following kinds of booking can take from ten seconds to minutes, and
+some take exponential time.
 
-- **Relays among people with many languages.** The search is exact, so it can take exponential time
-  if the team has to rely on relays, and the roster's other languages give many ways to form them.
-  When two of the five could only be reached through ASL, and those who could help had up to three
-  more languages each, about one drawn roster in 100 took over ten seconds.
-- **Booking dozens at once** is slow too. For the gathering above, adding the last interpreter takes
-  four seconds, but booking all 51 takes much longer.
-
-**If no team would pass,** the time goes on the report for the whole roster. With a dozen sets and
-relays of three at most, that's usually under a second, and the slowest that we found took four.
-With longer relays, about one drawn booking in 150 took over ten seconds. Where chains can go round
-in circles through tactile languages, the time can grow exponentially with `max_relay`: one booking
-took 2 seconds with a limit of 4, and over 30 with a limit of 10.
+- **Many languages all fail.** It's slow to describe one more person for 25 languages or more, and
+  slower still if interpreters have several languages or participants are bilingual.
+- **The team is just too small for many tactile listeners.** It's worst with several tactile
+  languages to relay through, when a dozen listeners and two dozen interpreters can be slow.
+- **`max_relay` is above 3.** Finding a chain is slow if many separate relays each need someone
+  twice in the middle. So is finding a plan, if many languages can be reached from one another and
+  the team only just fails.
+- **`--suggest` has to rely on relays among people with many languages,** since there are then many
+  ways to form them.
+- **`--suggest` has to book dozens at once,** as for the gathering above with nobody proposed.
+- **No team from the roster would pass.** The report is then for the whole roster, which can be slow
+  with relays longer than three, above all if chains can go in circles through tactile languages.
