@@ -114,8 +114,8 @@ A language is `signed`, `spoken` or `tactile`, and then its name, as in `"tactil
 An unknown field, person or subject is refused, so that a typing slip can't cancel a decline or a
 request.
 
-Two participants, or two interpreters, can't have the same name. An interpreter who has a participant's name
-is taken to be that participant, even if it's typed as `DEE` for `Dee`.
+Two participants, or two interpreters, can't have the same name. An interpreter who has a
+participant's name is taken to be that participant, even if it's typed as `DEE` for `Dee`.
 
 ## How a team is judged
 
@@ -200,9 +200,9 @@ Each route has its `chain`, its `rests`, and the `changes` that it makes while o
 lineup is none if no team would pass. Otherwise it has `team()`, `kept`, `released()` and `booked`,
 where each person has a `name` and `stand_ins`. Its `requests` has an entry for each requested
 person on that team, with the `interpreter` and who they were `requested_by`. To look up one person,
-call `lineup.requested_by(name)`. With or without a lineup, the suggestion's `unmet_requests` has the
-`request` and the `reasons` for each requested person who may not work. Like a report's `set_aside`,
-those have `is_participant`, `declined_by` and `missing_credentials`.
+call `lineup.requested_by(name)`. With or without a lineup, the suggestion's `unmet_requests` has
+the `request` and the `reasons` for each requested person who may not work. Like a report's
+`set_aside`, those have `is_participant`, `declined_by` and `missing_credentials`.
 
 ## What's proved, and what's tested
 
