@@ -59,7 +59,7 @@ pub fn Booking.requires(self, first: Name, second: Name) -> Bool {
   pairs.has((first, second)) or pairs.has((second, first))
 }
 
-pub fn Booking.is_listening(self, speaker: Participant, listener: Participant) -> Bool {
+internal fn Booking.is_listening(self, speaker: Participant, listener: Participant) -> Bool {
   claim result == must_reach(self, speaker, listener)
 
   speaker.name != listener.name and @requires(speaker.name, listener.name)
