@@ -196,6 +196,7 @@ pub proof fn requests_change_no_verdict(booking: Booking, other: Booking) {
     report.passes() == again.passes()
   }
 
+  // If the team works for either booking, it works for the other.
   if team_works(booking) { work_ignores_requests(booking, other) }
   if team_works(other) { work_ignores_requests(other, booking) }
 }

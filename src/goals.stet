@@ -47,7 +47,6 @@ pub fn goals_in(booking: Booking) -> List<Goal> {
     invariant every goal in goals { is_goal_of(booking, goal) }
 
     for column, listener in booking.participants {
-      invariant every goal in goals { is_goal_of(booking, goal) }
       invariant every done in booking.participants[..row] {
         has_goals(booking, done, booking.participants, goals)
       }

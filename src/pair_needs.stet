@@ -11,7 +11,7 @@ import ./advice {
   nothing_less_will_do, one_is_enough,
 }
 import ./bookings { Booking, Interpreter, Languages, Participant }
-import ./chains { Chain, Goal, Link, is_chain, is_walk, reaches, renamed_chain, uses_nobody_twice }
+import ./chains { Chain, Goal, Link, is_chain, reaches, renamed_chain, uses_nobody_twice }
 import ./fit { are_all_routes }
 import ./goals { goal_for, route_goal }
 import ./languages { Direction }

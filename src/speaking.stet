@@ -195,7 +195,6 @@ fn find_plans(booking: Booking, links: [Link], speech: Speech, alone: [Route]) -
   tired = all_tired_by(booking, usual)
   for done, name in tired {
     invariant every earlier in tired[..done] { during_rest.has(earlier) or restless.has(earlier) }
-    invariant are_plans_for_rests(booking, links, speech, usual, during_rest)
 
     if plan_for_rest(booking, links, speech, alone, usual, name) is some(plan) {
       during_rest[name] = plan

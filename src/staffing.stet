@@ -122,6 +122,7 @@ fn screen(booking: Booking, group: Group) -> Screening {
   present = names_present(booking)
   var cleared = List<Size>(), entries = List<SetAside>()
   for at, interpreter in booking.interpreters {
+    // Everyone so far who's in the group and may work has been cleared, and nobody else.
     invariant are_cleared(booking, group, booking.interpreters[..at], cleared)
 
     if not group.has(booking, interpreter.name) { continue }

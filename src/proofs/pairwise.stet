@@ -26,10 +26,6 @@ proof fn one_chain_is_a_plan(booking: Booking, speaker: Participant, chain: Chai
     empty
   })
 
-  prove every listener in booking.participants {
-    if needs_link(booking, speaker, listener) { is_qualified(booking, speaker, listener, chain) }
-  }
-
   prove can_work_at_once(plan)
 }
 

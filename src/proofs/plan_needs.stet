@@ -104,7 +104,6 @@ proof fn what_completes_could_help(links: [Link], extra: Link, speech: Speech) {
       }
     } by {
       prove link == extra or links.has(link)
-      prove links.has(link) or p + 1 == chain.size or links.has(chain[p + 1])
     }
   }
 }

@@ -264,10 +264,6 @@ proof fn chain_survives_renaming(
   other = renamed_chain(chain, extra.interpreter, name)
   prove other.size == chain.size
 
-  prove every source in goal.sources {
-    is_walk(other, source, goal.targets) == is_walk(chain, source, goal.targets)
-  }
-
   prove is_chain_with(booking, goal, link, other)
 
   prove spares(booking, chain, extra.interpreter) == spares(booking, other, name)
